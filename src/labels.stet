@@ -82,12 +82,15 @@ fn parse_numbered_leaf(text: Str) -> Leaf? {
   Leaf { numbering: :roman, number: try parse_roman(text) }
 }
 
-// Reads a leaf's name, in either case. No sheet has the letter r or v, since those mark sides.
+// No sheet has the letter r or v, since those mark sides.
+pub fn can_mark_sheet(letter: Letter) -> Bool { letter is not 'r' | 'v' }
+
+// Reads a leaf's name, in either case.
 pub fn parse_leaf(written: Str) -> Leaf? {
   text = written.lower_ascii()
   if parse_numbered_leaf(text) is some(leaf) { return leaf }
   letter = try Letter.of(try text.bytes.last())
-  if letter is 'r' | 'v' { return none }
+  if not can_mark_sheet(letter) { return none }
   Leaf { ..try parse_numbered_leaf(text[..text.size - 1]), letter }
 }
 

@@ -1,0 +1,48 @@
+// Lists a notebook's leaves, with the lost ones in parentheses, or else says what's wrong.
+fn leaves_of(leaves: Str, lost: Str) -> Text {
+  books = parse("notebook,leaves,lost\nA,\"{leaves}\",\"{lost}\"\n") catch e { return "{e}" }
+  fronts = books[0].pages.filter(page => page.label.side is :front)
+  fronts
+    .map(page => if page.is_lost { "({page.label.leaf})" } else { "{page.label.leaf}" })
+    .join(" ")
+}
+
+test leaves_of {
+  "i-iv 1-3", ""       => "i ii iii iv 1 2 3"
+  "1–3, I; 7", "2"     => "1 (2) 3 i 7"
+  "1-3 2c 2a-2b", "2b" => "1 2 2a (2b) 2c 3"
+  "iia i-iii", ""      => "i ii iia iii"
+  "1-3 1a", "1-2"      => "(1) 1a (2) 3"
+  "1 1q-1s", ""        => "1 1q 1s"
+  "", ""               => "line 2: the notebook has no leaves"
+  "1-3 3", ""          => "line 2: leaf 3 is listed twice"
+  "1-3 4a", ""         => "line 2: sheet 4a needs leaf 4 to follow"
+  "1-20", "71"         => "line 2: leaf 71 is lost, but isn't one of the leaves"
+}
+
+test "a range runs upward, between leaves of one kind" {
+  item = each("3-1", "i-4", "1-2a", "1a-2b", "1b-1a", "12r", "1-", "-", "1-2-3", "cover")
+  expected = "line 2: \"{item}\" isn't a leaf or a range such as 12a, 1-48 or i-iv"
+  expect leaves_of(item, "") == expected
+  expect leaves_of("1-3", item) == expected
+}
+
+test "a spreadsheet's export is read, whatever its other columns" {
+  books = parse("\u{feff}Site,Lost,Notebook ,Leaves\r\nUr,,A,1\r\n,,,\r\nUr,2, B ,1-2\r\n")
+  expect books.map(book => book.name) == ["A", "B"]
+  expect books[1].pages.map(page => "{page.label}") == ["1r", "1v", "2r", "2v"]
+  expect books[1].pages.map(page => page.is_lost) == [false, false, true, true]
+}
+
+fn error_in(text: Str) -> Text {
+  _ = parse(text) catch e { return "{e}" }
+  "none"
+}
+
+test error_in {
+  ""                                   => "line 1: there's no column called notebook"
+  "notebook,leaves,lots\n"             => "line 1: there's no column called lost"
+  "notebook,leaves,lost\nA,1,\nA,2,\n" => "line 3: A is described twice"
+  "notebook,leaves,lost\n../A,1,\n"    => "line 2: \"../A\" can't be the name of a folder"
+  "notebook,leaves,lost\nA,1\n"        => "line 2: a row has a different number of cells than the header"
+}
