@@ -1,0 +1,48 @@
+// What a file's name says: whether it's a picture, its shot number and its label.
+
+// `checked` formats have their structure checked. The others are only read through.
+pub type Format = checked | unchecked
+
+table format_of_extension(extension: Str) -> Format? {
+  "jpg" or "jpeg" or "png" or "tif" or "tiff" => :checked
+  "bmp" or "gif" or "heic" or "jp2" or "webp" => :unchecked
+  "arw" or "cr2" or "cr3" or "dng" or "nef" or "orf" or "raf" => :unchecked
+  "iiq" or "pef" or "rw2"                     => :unchecked
+  else                                        => none
+}
+
+fn last_name(path: Str) -> Str { path.cut_last('/').1 else path }
+
+// Returns none for a file that isn't a picture. Hidden files and folders hold thumbnails and
+// resource forks, which are named like their pictures and mustn't stand in for them.
+pub fn format_of(path: Str) -> Format? {
+  if path.split('/').any(name => name.starts_with(".")) { return none }
+  (_, extension) = last_name(path).cut_last('.')
+  format_of_extension((try extension).lower_ascii())
+}
+
+// `label` is empty if the name has none.
+pub data Name { shot: Size, label: Text }
+
+const digits = ascii_set("0123456789")
+const separators = ascii_set("_- .")
+
+// The first number is the shot, and the label is what follows the separator after it.
+fn parse_stem(stem: Str) -> Name? {
+  start = try stem.find_in(digits)
+  end = stem.skip(start, digits)
+  label_start = stem.skip(end, separators)
+  if label_start == end and end < stem.size { return none }
+  Name { shot: try Size.of(try stem[start..end].parse_digits(10)), label: stem[label_start..] }
+}
+
+// Reads a picture's path, such as backs/IMG_0023_12v.jpg. The name may begin with the notebook's,
+// whose digits are then not taken for the shot number.
+pub fn parse(path: Str, notebook: Str) -> Name? {
+  (stem, _) = last_name(path).cut_last('.')
+  if stem.strip_prefix(notebook) is some(rest) and rest.skip(0, separators) > 0 {
+    if parse_stem(rest) is some(name) { return name }
+  }
+
+  parse_stem(stem)
+}

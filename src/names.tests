@@ -1,0 +1,23 @@
+test format_of {
+  "0001_1r.JPG"             => :checked
+  "backs/0001_1v.tiff"      => :checked
+  "0001_1r.nef"             => :unchecked
+  "0001_1r.jpg.xmp"         => none
+  "jpg"                     => none
+  "._0001_1r.jpg"           => none
+  ".thumbnails/0001_1r.jpg" => none
+}
+
+test parse {
+  "0023_12v.jpg", "A"                 => Name { shot: 23, label: "12v" }
+  "run 2/IMG_0023-xiv-v.jpg", "A"     => Name { shot: 23, label: "xiv-v" }
+  "DSC0023 - 12a.back.tif", "A"       => Name { shot: 23, label: "12a.back" }
+  "trench-3_0023_12v.jpg", "trench-3" => Name { shot: 23, label: "12v" }
+  "1962_0023.jpg", "1962"             => Name { shot: 23, label: "" }
+  "12_5r.jpg", "1"                    => Name { shot: 12, label: "5r" }
+  "1_1r.jpg", "1"                     => Name { shot: 1, label: "1r" }
+  "IMG_0024.jpg", "A"                 => Name { shot: 24, label: "" }
+  "12r.jpg", "A"                      => none
+  "cover.jpg", "A"                    => none
+  "99999999999999999999_1r.jpg", "A"  => none
+}
