@@ -1,0 +1,128 @@
+// Decides which picture stands for each page, and which pages have to be scanned again.
+import ./catalog { Page }
+import ./pictures { Picture }
+
+// Pages and pictures are given by their positions. `chosen` has an item for each page.
+pub data Placement {
+  chosen: List<Size?>,
+  alternates: List<Size>,
+  unplaced: List<Size>,
+  requests: List<Size>,
+}
+
+// The picture is named for this page, and is readable and nonempty.
+spec fn can_stand_for(picture: Picture, page: Int) -> Bool {
+  picture.flaw is none and picture.subject is :page(named) and named == page
+}
+
+fn usable_page(picture: Picture) -> Size? {
+  if picture.flaw is none and picture.subject is :page(page) { page } else { none }
+}
+
+// Returns the latest usable picture of each page.
+fn choose(page_count: Size, pictures: [Picture]) -> List<Size?> {
+  claim result.size == page_count
+  claim every page, choice in result {
+    if choice is some(at) { at < pictures.size and can_stand_for(pictures[at], page) }
+  }
+
+  claim every picture in pictures {
+    if usable_page(picture) is some(page) {
+      page < page_count and result[page] is some(at) and pictures[at].order() >= picture.order()
+    }
+  }
+
+  var chosen = List<Size?>.filled(page_count, none)
+  for at, picture in pictures {
+    page = usable_page(picture) else continue
+    if chosen[page] is some(held) and pictures[held].order() > picture.order() { continue }
+    chosen[page] = at
+  }
+
+  chosen
+}
+
+spec fn is_chosen(chosen: [Size?], pictures: [Picture], at: Int) -> Bool {
+  0 <= at < pictures.size
+    and pictures[at].subject is :page(page)
+    and page < chosen.size
+    and chosen[page] == at
+}
+
+// A picture is named for one page, so no other can have chosen it.
+proof fn chosen_at_most_once(chosen: [Size?], pictures: [Picture], at: Int) {
+  require every page, choice in chosen {
+    if choice is some(held) { held < pictures.size and can_stand_for(pictures[held], page) }
+  }
+
+  claim chosen.count(choice => choice == at) == Int(is_chosen(chosen, pictures, at))
+
+  if chosen.size > 0 { chosen_at_most_once(chosen[..chosen.size - 1], pictures, at) }
+}
+
+pub fn place(pages: [Page], pictures: [Picture]) -> Placement {
+  claim result.chosen.size == pages.size
+
+  // Every picture is placed once, marked as an alternate or listed as unplaced.
+  claim every at in 0..pictures.size {
+    result.chosen.count(choice => choice == at)
+        + result.alternates.count(other => other == at)
+        + result.unplaced.count(other => other == at)
+      == 1
+  }
+
+  // A leaf that the catalog records as lost is never requested.
+  claim every page in result.requests { page < pages.size and not pages[page].is_lost }
+
+  // Any other page is requested just if it has no picture that's readable and nonempty.
+  claim every at, page in pages {
+    if not page.is_lost {
+      result.requests.has(at) == (not any picture in pictures { can_stand_for(picture, at) })
+    }
+  }
+
+  // Only a picture that's readable, nonempty and named for a page is ever placed there.
+  claim every page, choice in result.chosen {
+    if choice is some(at) { at < pictures.size and can_stand_for(pictures[at], page) }
+  }
+
+  // A page that has such pictures gets the latest, so a bad retake never costs it a good shot.
+  claim every page, choice in result.chosen {
+    every picture in pictures {
+      if can_stand_for(picture, page) {
+        choice is some(at) and pictures[at].order() >= picture.order()
+      }
+    }
+  }
+
+  // An alternate could be used in place of the picture that was placed.
+  claim every at in result.alternates {
+    at < pictures.size and pictures[at].flaw is none and pictures[at].subject is :page(_)
+  }
+
+  chosen = choose(pages.size, pictures)
+  prove every at in 0..pictures.size {
+    chosen.count(choice => choice == at) == Int(is_chosen(chosen, pictures, at))
+  } by {
+    chosen_at_most_once(chosen, pictures, at)
+  }
+
+  var alternates = List<Size>(), unplaced = List<Size>(), requests = List<Size>()
+  for at, picture in pictures {
+    invariant every other in 0..pictures.size {
+      alternates.count(each => each == other) + unplaced.count(each => each == other)
+        == Int(other < at and not is_chosen(chosen, pictures, other))
+    }
+
+    match usable_page(picture) {
+      some(page) => if chosen[page] != at { alternates.push(at) }
+      none => unplaced.push(at)
+    }
+  }
+
+  for at, page in pages {
+    if chosen[at] is none and not page.is_lost { requests.push(at) }
+  }
+
+  Placement { chosen, alternates, unplaced, requests }
+}
