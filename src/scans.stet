@@ -1,0 +1,57 @@
+// Finds the files in the scans' folders, and checks that each picture can be read. Links are never
+// followed, and pipes and devices are never read.
+import cores
+import io
+import ./names
+import ./pictures { File, Flaw }
+
+// What's directly inside the folder of scans.
+pub data Top { folders: List<Text>, loose_files: List<File> }
+
+pub fn list_top(scans: io.Folder) -> Top {
+  entries = scans.list()
+  Top {
+    folders: entries.filter(entry => entry.stat.kind is :folder).map(entry => entry.name),
+    loose_files: entries
+      .filter(entry => entry.stat.kind is not :folder)
+      .map(entry => File { path: entry.name }),
+  }
+}
+
+// Lists the files in a folder and below it, without reading them.
+pub fn list_files(folder: io.Folder) -> List<File> {
+  entries = folder.walk(enter: _ => true)
+  entries.filter(entry => entry.stat.kind is not :folder).map(entry => File { path: entry.name })
+}
+
+fn read_picture(folder: io.Folder, path: Str) -> Flaw? {
+  file = folder.open(path)
+
+  // Where the system can't tell, a writer is only noticed if it writes during the read.
+  if folder.is_open_for_writing(path) == true { return :being_written }
+  file.fail_if_changed(() => {
+    if file.size() == 0 { return Flaw.empty }
+    file.read_with(_ => {})  // A failing disk only shows when its bytes are read.
+    none
+  })
+}
+
+fn find_flaw(folder: io.Folder, path: Str) -> Flaw? {
+  if names.format_of(path) is none { return none }
+  read_picture(folder, path) catch e {
+    match e.reason {
+      :changed => :being_written
+      :denied | :busy | :missing | :link | :not_file | :other => :unreadable(e.reason)
+
+      // Running out of open files, for one, says nothing about the picture.
+      else => fail e
+    }
+  }
+}
+
+// Lists and reads a notebook's files. A notebook with no folder has none.
+pub fn read_notebook(scans: io.Folder, name: Str) -> List<File> {
+  if scans.stat(name) is none { return [] }
+  folder = scans.subfolder(name)
+  cores.map(list_files(folder), file => File { ..file, flaw: find_flaw(folder, file.path) })
+}
