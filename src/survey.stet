@@ -1,0 +1,72 @@
+// Surveys one notebook, and puts the findings in words.
+import ./catalog { Book }
+import ./labels { Label }
+import ./pictures { File, Flaw, Picture }
+import ./placement
+
+pub type Status = placed | fetch | lost | alternate | unplaced
+
+// A finding about a page, a file or both.
+pub data Row {
+  status: Status,
+  page: Label? = none,
+  file: Text? = none,
+  shot: Size? = none,
+  note: Text = "",
+}
+
+// `order` has a row for each page, and `set_aside` has one for each file that isn't in `order`.
+pub data Survey { notebook: Text, order: List<Row>, set_aside: List<Row> }
+
+pub fn Survey.count(self, status: Status) -> Int {
+  @order.count(row => row.status == status) + @set_aside.count(row => row.status == status)
+}
+
+fn describe_flaw(flaw: Flaw) -> Text {
+  match flaw {
+    :empty => "empty"
+    :being_written => "still being written"
+    :unreadable(:denied) => "unreadable: access is denied"
+    :unreadable(:link) => "a link, which isn't followed"
+    :unreadable(:not_file) => "not a regular file"
+    :unreadable(:missing) => "removed during the survey"
+    :unreadable(_) => "unreadable: the disk failed to read it"
+  }
+}
+
+fn picture_row(book: Book, picture: Picture, status: Status, note: Str) -> Row {
+  page = if picture.subject is :page(at) { some(book.pages[at].label) } else { none }
+  Row { status, page, file: picture.path, shot: picture.shot, note }
+}
+
+fn unplaced_note(picture: Picture) -> Text {
+  var reasons = List<Text>()
+  if picture.subject is :unknown(mismatch) { reasons.push(mismatch.message) }
+  if picture.flaw is some(flaw) { reasons.push(describe_flaw(flaw)) }
+  reasons.join("; ")
+}
+
+pub fn of(book: Book, files: [File]) -> Survey {
+  found = pictures.identify(book, files)
+  placed = placement.place(book.pages, found)
+
+  var order = book.pages.map(page => Row { status: :lost, page: page.label })
+  for at in placed.requests { order[at].status = :fetch }
+  for at, choice in placed.chosen {
+    picture = found[choice else continue]
+    note = if book.pages[at].is_lost { "the catalog records this leaf as lost" } else { "" }
+    order[at] = picture_row(book, picture, :placed, note)
+  }
+
+  alternates = placed.alternates.map(at => picture_row(book, found[at], :alternate, ""))
+  unplaced =
+    placed.unplaced.map(at => picture_row(book, found[at], :unplaced, unplaced_note(found[at])))
+  Survey { notebook: book.name, order, set_aside: alternates + unplaced }
+}
+
+// Lists files that belong to no notebook of the catalog.
+pub fn of_uncataloged(folder: Str, files: [File]) -> Survey {
+  note = "not in the folder of a cataloged notebook"
+  set_aside = files.map(file => Row { status: :unplaced, file: file.path, note })
+  Survey { notebook: folder, order: [], set_aside }
+}
