@@ -1,6 +1,6 @@
 test format_of {
   "0001_1r.JPG"             => :checked
-  "backs/0001_1v.tiff"      => :checked
+  "backs/0001_1v.jpeg"      => :checked
   "0001_1r.nef"             => :unchecked
   "0001_1r.jpg.xmp"         => none
   "jpg"                     => none

@@ -1,11 +1,12 @@
 // The files in a notebook's folder, matched to the catalog's pages by their names.
 import system { FsError }
 import ./catalog { Book }
+import ./formats/window { Damage }
 import ./labels { Label }
 import ./names
 
 // Why a picture can't stand for its page.
-pub type Flaw = empty | being_written | unreadable(FsError)
+pub type Flaw = empty | being_written | damaged(Damage) | unreadable(FsError)
 
 // A file as it was found. `path` is below the notebook's folder.
 pub data File { path: Text, flaw: Flaw? = none }

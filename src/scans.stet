@@ -2,7 +2,9 @@
 // followed, and pipes and devices are never read.
 import cores
 import io
-import ./names
+import ./formats/structure
+import ./formats/window { Window }
+import ./names { Format }
 import ./pictures { File, Flaw }
 
 // What's directly inside the folder of scans.
@@ -24,7 +26,7 @@ pub fn list_files(folder: io.Folder) -> List<File> {
   entries.filter(entry => entry.stat.kind is not :folder).map(entry => File { path: entry.name })
 }
 
-fn read_picture(folder: io.Folder, path: Str) -> Flaw? {
+fn read_picture(folder: io.Folder, path: Str, format: Format) -> Flaw? {
   file = folder.open(path)
 
   // Where the system can't tell, a writer is only noticed if it writes during the read.
@@ -32,13 +34,14 @@ fn read_picture(folder: io.Folder, path: Str) -> Flaw? {
   file.fail_if_changed(() => {
     if file.size() == 0 { return Flaw.empty }
     file.read_with(_ => {})  // A failing disk only shows when its bytes are read.
-    none
+    if format is :unchecked { return none }
+    structure.find_damage(Window(file)).map(damage => Flaw.damaged(damage))
   })
 }
 
 fn find_flaw(folder: io.Folder, path: Str) -> Flaw? {
-  if names.format_of(path) is none { return none }
-  read_picture(folder, path) catch e {
+  format = try names.format_of(path)
+  read_picture(folder, path, format) catch e {
     match e.reason {
       :changed => :being_written
       :denied | :busy | :missing | :link | :not_file | :other => :unreadable(e.reason)

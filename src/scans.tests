@@ -58,3 +58,8 @@ test "a notebook with no folder has no files" {
   expect list_top(io.Folder.open_to_read("scans"))
     == Top { folders: ["B"], loose_files: [File { path: "stray.nef" }] }
 }
+
+test "a JPEG has its structure checked" {
+  Fs.write_file("scans/A/1_1r.jpg", [0xff, 0xd8, 0xff])
+  expect read_a()[0].flaw == :damaged(:cut_short)
+}

@@ -26,6 +26,7 @@ fn describe_flaw(flaw: Flaw) -> Text {
   match flaw {
     :empty => "empty"
     :being_written => "still being written"
+    :damaged(damage) => damage.message
     :unreadable(:denied) => "unreadable: access is denied"
     :unreadable(:link) => "a link, which isn't followed"
     :unreadable(:not_file) => "not a regular file"

@@ -1,0 +1,43 @@
+import io
+import system { FakeDisk }
+
+with Fs, Disk, FileInfo, FileControl = FakeDisk.new()
+
+const sample_jpeg: [u8] = embed "../../test/samples/page.jpg"
+
+// Small pieces put a boundary in the middle of every kind of field.
+fn damage_in(bytes: [u8], piece_size: Size = 7) -> Damage? {
+  Fs.write_file("picture", bytes)
+  file = io.open("picture")
+  find_damage(Window(file, piece_size))
+}
+
+fn expect_only_whole(sample: [u8]) {
+  for piece_size in [1, 2, 7, 4096] { expect damage_in(sample, piece_size) is none }
+  for size in 0..sample.size {
+    expect damage_in(sample[..size]) is some(:cut_short | :unknown_format)
+  }
+}
+
+test "other files aren't pictures" {
+  expect damage_in(each("<html>", "\0\0\0\0\0\0\0\0\0\0")) == :unknown_format
+}
+
+test "a JPEG is whole, and isn't if it's cut anywhere" { expect_only_whole(sample_jpeg) }
+
+test "a thumbnail's end isn't taken for the JPEG's" {
+  length = u16(sample_jpeg.size + 2).be_bytes()
+  expect_only_whole(concat([[0xff, 0xd8, 0xff, 0xe1], length, sample_jpeg, sample_jpeg[2..]]))
+}
+
+test "a JPEG may have restarts, padding, several scans and a trailer" {
+  body = sample_jpeg[..sample_jpeg.size - 2]
+  more: List<u8> = [0xff, 0xd0, 1, 0xff, 0, 0xff, 0xff, 0xda, 0, 2, 1, 0xff, 0xff, 0xd9, 1, 2]
+  expect damage_in(concat([body, more])) is none
+}
+
+test "a JPEG with no picture data, or whose end was zeroed, isn't whole" {
+  expect damage_in([0xff, 0xd8, 0xff, 0xd9]) == :malformed
+  expect damage_in([0xff, 0xd8, 0xff, 0xda, 0, 2, 1, 0xff, 0xd9]) == :malformed
+  expect damage_in(concat([sample_jpeg[..sample_jpeg.size - 9], [0; 9]])) == :cut_short
+}
