@@ -4,6 +4,7 @@ import system { FakeDisk }
 with Fs, Disk, FileInfo, FileControl = FakeDisk.new()
 
 const sample_jpeg: [u8] = embed "../../test/samples/page.jpg"
+const sample_png: [u8] = embed "../../test/samples/page.png"
 
 // Small pieces put a boundary in the middle of every kind of field.
 fn damage_in(bytes: [u8], piece_size: Size = 7) -> Damage? {
@@ -40,4 +41,20 @@ test "a JPEG with no picture data, or whose end was zeroed, isn't whole" {
   expect damage_in([0xff, 0xd8, 0xff, 0xd9]) == :malformed
   expect damage_in([0xff, 0xd8, 0xff, 0xda, 0, 2, 1, 0xff, 0xd9]) == :malformed
   expect damage_in(concat([sample_jpeg[..sample_jpeg.size - 9], [0; 9]])) == :cut_short
+}
+
+test "a PNG is whole, and isn't if it's cut anywhere" { expect_only_whole(sample_png) }
+
+test "a change to any byte of a PNG is noticed" {
+  for at in 0..sample_png.size {
+    var changed = copy sample_png
+    changed[at] ^= 0x10
+    expect damage_in(changed) is not none
+  }
+}
+
+test "a PNG needs its header and some pixels" {
+  header_end = 33
+  expect damage_in(concat([sample_png[..header_end], sample_png.last_items(12)])) == :malformed
+  expect damage_in(concat([png.signature, sample_png[header_end..]])) == :malformed
 }
