@@ -4,8 +4,7 @@
 pub type Format = checked | unchecked
 
 table format_of_extension(extension: Str) -> Format? {
-  "jpg" or "jpeg" or "png"                    => :checked
-  "tif" or "tiff"                             => :unchecked
+  "jpg" or "jpeg" or "png" or "tif" or "tiff" => :checked
   "bmp" or "gif" or "heic" or "jp2" or "webp" => :unchecked
   "arw" or "cr2" or "cr3" or "dng" or "nef" or "orf" or "raf" => :unchecked
   "iiq" or "pef" or "rw2"                     => :unchecked

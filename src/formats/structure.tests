@@ -58,3 +58,58 @@ test "a PNG needs its header and some pixels" {
   expect damage_in(concat([sample_png[..header_end], sample_png.last_items(12)])) == :malformed
   expect damage_in(concat([png.signature, sample_png[header_end..]])) == :malformed
 }
+
+fn put(edit out: List<u8>, layout: tiff.Layout, number: Int, width: Int) {
+  bytes = u64(number).le_bytes()[..width]
+  out.extend(if layout.order is :big { bytes.reversed() } else { copy bytes })
+}
+
+// Builds a TIFF whose directory comes first, and then its pixels, in three strips or tiles.
+fn sample_tiff(layout: tiff.Layout, is_tiled: Bool = false, is_looped: Bool = false) -> List<u8> {
+  width = layout.width
+  directory = 2 * width
+  lists = directory + layout.count_width + 4 * (4 + 2 * width) + width
+  pixels = lists + 24
+  (offsets_tag, sizes_tag) = if is_tiled { (324, 325) } else { (273, 279) }
+
+  var out = copy layout.signature
+  if width == 8 {
+    for number in [8, 0] { put(edit out, layout, number, 2) }
+  }
+
+  put(edit out, layout, directory, width)
+  put(edit out, layout, 4, layout.count_width)
+  for tag in [256, 257, offsets_tag, sizes_tag] {
+    put(edit out, layout, tag, 2)
+    put(edit out, layout, 4, 2)
+    put(edit out, layout, if tag <= 257 { 1 } else { 3 }, width)
+    if tag <= 257 {
+      put(edit out, layout, 3, 4)
+      out.grow_by(width - 4, 0)
+    } else {
+      put(edit out, layout, if tag == offsets_tag { lists } else { lists + 12 }, width)
+    }
+  }
+
+  put(edit out, layout, if is_looped { directory } else { 0 }, width)
+  for number in [pixels, pixels + 3, pixels + 6, 3, 3, 3] { put(edit out, layout, number, 4) }
+  concat([out, "abcdefghi"])
+}
+
+test "a TIFF is whole, and isn't if it's cut anywhere" {
+  expect_only_whole(sample_tiff(each(tiff.Layout.all), is_tiled: each(false, true)))
+}
+
+test "a TIFF that wasn't finished, or whose directories loop, isn't whole" {
+  expect damage_in("II*\0\0\0\0\0pixels") == :cut_short
+  expect damage_in("II*\0\u{8}\0\0\0\0\0\0\0\0\0") == :malformed
+  expect damage_in(sample_tiff(:big, is_looped: true)) == :malformed
+}
+
+// A panic or an endless loop fails this test.
+test "any damage to a picture gives a verdict" (changes: List<(u16, u8)>) {
+  var bytes =
+    each(copy sample_jpeg, copy sample_png, sample_tiff(:little), sample_tiff(:big_bigtiff))
+  for (at, byte) in changes { bytes[Int(at) % bytes.size] = byte }
+  expect damage_in(bytes, 3) == damage_in(bytes, 4096)
+}
