@@ -34,8 +34,8 @@ test "a survey accounts for every page and every file" with scenarios {
           3r   (fetch)
           3v   6_3v.nef
         Fetch and scan again
-          1av
-          3r
+          1av  skipped opening: shot 6 follows straight on from shot 5
+          3r   skipped opening: shot 6 follows straight on from shot 5
         Alternates
           3_1r.nef
         Unplaced
@@ -47,7 +47,7 @@ test "a survey accounts for every page and every file" with scenarios {
           1r  (fetch)
           1v  (fetch)
         Fetch and scan again
-          1r to 1v
+          1r to 1v  no picture
       C: not in the catalog
         Unplaced
           1_1r.nef  not in the folder of a cataloged notebook

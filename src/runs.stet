@@ -1,21 +1,25 @@
 // Compares the camera's numbers with the order of the pages, to see what happened at each gap.
 import ./catalog { Page }
+import ./labels { Side }
 import ./pictures { Picture }
 
 // The ways of working through a book. Turning the pile over gives the backs in reverse.
 pub type Run = both_sides | fronts | backs | backs_reversed
 
-// Returns the pages that a run takes, in its order, out of those that were there to be shot.
-pub fn Run.order(self, pages: [Page], is_there: fn(Size) -> Bool) -> List<Size> {
+pub fn Run.takes(self, side: Side) -> Bool {
+  match self {
+    :both_sides => true
+    :fronts => side is :front
+    :backs | :backs_reversed => side is :back
+  }
+}
+
+// Returns the pages that a run takes, in its order. A lost page leaves no gap in it.
+pub fn Run.order(self, pages: [Page], shots: [Set<Size>]) -> List<Size> {
   var order = List<Size>()
   for at, page in pages {
-    is_in_run = match self {
-      :both_sides => true
-      :fronts => page.label.side is :front
-      :backs | :backs_reversed => page.label.side is :back
-    }
-
-    if is_in_run and is_there(at) { order.push(at) }
+    is_there = not page.is_lost or not shots[at].is_empty()
+    if is_there and @takes(page.label.side) { order.push(at) }
   }
 
   if self is :backs_reversed { order.reverse() }
@@ -40,23 +44,21 @@ pub fn shots_by_page(page_count: Size, pictures: [Picture]) -> List<Set<Size>> {
   shots
 }
 
-// Finds a shot of one page that's followed, `distance` numbers later, by a shot of another.
-fn shot_leading_to(from: Set<Size>, to: Set<Size>, distance: Size) -> Size? {
-  for shot in from {
-    if Size.of(shot + distance) is some(later) and to.has(later) { return shot }
-  }
-
-  none
+fn has_shot(shots: Set<Size>, number: Int) -> Bool {
+  Size.of(number) is some(shot) and shots.has(shot)
 }
 
-// Says whether the pages at `step` and `step + 1` of a run were shot one after the other.
-fn is_in_step(order: [Size], shots: [Set<Size>], step: Int) -> Bool {
-  0 <= step < order.size - 1
-    and shot_leading_to(shots[order[step]], shots[order[step + 1]], 1) is not none
+// Says whether the run goes on from this shot of the page at `step`, past any immediate retakes, to
+// the page beside it. `direction` is 1 or -1.
+fn goes_on(order: [Size], shots: [Set<Size>], step: Size, shot: Int, direction: Int) -> Bool {
+  neighbor = order.get(step + direction) else return false
+  var number = shot
+  while has_shot(shots[order[step]], number) { number += direction }
+  has_shot(shots[neighbor], number)
 }
 
 // Calls `found` for each page between two steps of a run, if the numbers fit exactly. They can fit
-// by chance in a run that was never made, so the run has to go on in step beside the gap.
+// by chance in a run that was never made, so the run has to go on beside the gap.
 fn trace_gap(
   run: Run,
   order: [Size],
@@ -65,18 +67,24 @@ fn trace_gap(
   after: Size,
   found: fn(Size, Finding),
 ) {
-  support = Int(is_in_step(order, shots, before - 1)) + Int(is_in_step(order, shots, after))
-  if support == 0 { return }
+  for distance in [after - before, 1] {
+    for shot in shots[order[before]] {
+      if not has_shot(shots[order[after]], shot + distance) { continue }
+      support = Int(goes_on(order, shots, before, shot, -1))
+        + Int(goes_on(order, shots, after, shot + distance, 1))
+      if support == 0 { continue }
 
-  from = shots[order[before]]
-  to = shots[order[after]]
-  if shot_leading_to(from, to, after - before) is some(shot) {
-    for step in before + 1..after {
-      found(order[step], Finding { run, trace: :due_at(shot + step - before), support })
-    }
-  } else if shot_leading_to(from, to, 1) is some(shot) {
-    for step in before + 1..after {
-      found(order[step], Finding { run, trace: :passed_after(shot), support })
+      for step in before + 1..after {
+        trace: Trace = if distance == 1 {
+          :passed_after(shot)
+        } else {
+          :due_at(shot + step - before)
+        }
+
+        found(order[step], Finding { run, trace, support })
+      }
+
+      return
     }
   }
 }
@@ -86,7 +94,7 @@ fn trace_gap(
 pub fn trace_gaps(pages: [Page], shots: [Set<Size>]) -> List<Finding?> {
   var best = List<Finding?>.filled(pages.size, none)
   for run in Run.all {
-    order = run.order(pages, at => not pages[at].is_lost or not shots[at].is_empty())
+    order = run.order(pages, shots)
     var last_shot: Size? = none
     for step, page in order {
       if shots[page].is_empty() { continue }

@@ -1,5 +1,6 @@
 // Surveys one notebook, and puts the findings in words.
 import ./catalog { Book }
+import ./causes { Cause }
 import ./labels { Label }
 import ./pictures { File, Flaw, Picture }
 import ./placement
@@ -47,12 +48,30 @@ fn unplaced_note(picture: Picture) -> Text {
   reasons.join("; ")
 }
 
+// `cause` is none if the page has pictures.
+fn fetch_note(cause: Cause?, found: [Picture]) -> Text {
+  known = cause else return "none of its pictures is usable"
+  match known {
+    :passed_over(skip, shot) =>
+      "{skip.message}: shot {shot + 1} follows straight on from shot {shot}"
+    :file_missing(shot) => "file missing: it was due as shot {shot}"
+    :misnamed(shot, suspects) =>
+      "may be misnamed: it was due as shot {shot}, which is {found[suspects[0]].path}"
+    :unknown => "no picture"
+  }
+}
+
 pub fn of(book: Book, files: [File]) -> Survey {
   found = pictures.identify(book, files)
+  page_causes = causes.explain(book.pages, found)
   placed = placement.place(book.pages, found)
 
   var order = book.pages.map(page => Row { status: :lost, page: page.label })
-  for at in placed.requests { order[at].status = :fetch }
+  for at in placed.requests {
+    order[at].status = :fetch
+    order[at].note = fetch_note(page_causes[at], found)
+  }
+
   for at, choice in placed.chosen {
     picture = found[choice else continue]
     note = if book.pages[at].is_lost { "the catalog records this leaf as lost" } else { "" }
