@@ -66,3 +66,12 @@ pub fn explain(pages: [Page], pictures: [Picture]) -> List<Cause?> {
 
   causes
 }
+
+// Notes on each suspect which page it may really be.
+pub fn mark_suspects(edit pictures: [Picture], causes: [Cause?]) {
+  for page, cause in causes {
+    if cause is some(:misnamed(_, suspects)) {
+      for at in suspects { pictures[at].may_be = page }
+    }
+  }
+}

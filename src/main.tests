@@ -37,7 +37,7 @@ test "a survey accounts for every page and every file" with scenarios {
           1av  skipped opening: shot 6 follows straight on from shot 5
           3r   skipped opening: shot 6 follows straight on from shot 5
         Alternates
-          3_1r.nef
+          3_1r.nef  repeats 1r, for which 7_1r.nef is used
         Unplaced
           notes.txt    not a picture
           8_1v.nef     empty

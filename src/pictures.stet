@@ -24,7 +24,8 @@ pub table Mismatch | message: Str {
 // A page is given by its position in the book.
 pub type Subject = page(Size) | unknown(Mismatch)
 
-pub data Picture { path: Text, shot: Size?, subject: Subject, flaw: Flaw? }
+// `may_be` is another page, with no picture, that was due when this one was shot.
+pub data Picture { path: Text, shot: Size?, subject: Subject, flaw: Flaw?, may_be: Size? = none }
 
 // Files with no shot number come before all the others.
 pub fn Picture.order(self) -> Int { @shot else -1 }

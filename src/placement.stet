@@ -19,7 +19,13 @@ fn usable_page(picture: Picture) -> Size? {
   if picture.flaw is none and picture.subject is :page(page) { page } else { none }
 }
 
-// Returns the latest usable picture of each page.
+// The later shot wins, unless it may show another page and the earlier one is beyond doubt.
+fn is_better(picture: Picture, other: Picture) -> Bool {
+  if (picture.may_be is none) != (other.may_be is none) { return picture.may_be is none }
+  picture.order() > other.order()
+}
+
+// Returns the best usable picture of each page.
 fn choose(page_count: Size, pictures: [Picture]) -> List<Size?> {
   claim result.size == page_count
   claim every page, choice in result {
@@ -28,14 +34,14 @@ fn choose(page_count: Size, pictures: [Picture]) -> List<Size?> {
 
   claim every picture in pictures {
     if usable_page(picture) is some(page) {
-      page < page_count and result[page] is some(at) and pictures[at].order() >= picture.order()
+      page < page_count and result[page] is some(at) and not is_better(picture, pictures[at])
     }
   }
 
   var chosen = List<Size?>.filled(page_count, none)
   for at, picture in pictures {
     page = usable_page(picture) else continue
-    if chosen[page] is some(held) and pictures[held].order() > picture.order() { continue }
+    if chosen[page] is some(held) and is_better(pictures[held], picture) { continue }
     chosen[page] = at
   }
 
@@ -86,11 +92,17 @@ pub fn place(pages: [Page], pictures: [Picture]) -> Placement {
     if choice is some(at) { at < pictures.size and can_stand_for(pictures[at], page) }
   }
 
-  // A page that has such pictures gets the latest, so a bad retake never costs it a good shot.
+  // A page that has such pictures gets one, so a bad retake never costs it a good shot. It gets the
+  // latest that isn't suspected of being another page, or else the latest of all.
   claim every page, choice in result.chosen {
     every picture in pictures {
       if can_stand_for(picture, page) {
-        choice is some(at) and pictures[at].order() >= picture.order()
+        choice is some(at)
+          and if pictures[at].may_be is none {
+            picture.may_be is not none or pictures[at].order() >= picture.order()
+          } else {
+            picture.may_be is not none and pictures[at].order() >= picture.order()
+          }
       }
     }
   }

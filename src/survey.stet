@@ -36,16 +36,30 @@ fn describe_flaw(flaw: Flaw) -> Text {
   }
 }
 
-fn picture_row(book: Book, picture: Picture, status: Status, note: Str) -> Row {
+// Everything that's wrong or odd about a picture, which explains why it has its status.
+fn remarks(book: Book, picture: Picture) -> List<Text> {
+  var found = List<Text>()
+  match picture.subject {
+    :page(at) => if book.pages[at].is_lost { found.push("the catalog records this leaf as lost") }
+    :unknown(mismatch) => found.push(mismatch.message)
+  }
+
+  if picture.flaw is some(flaw) { found.push(describe_flaw(flaw)) }
+  if picture.may_be is some(at) { found.push("may be {book.pages[at].label}") }
+  found
+}
+
+fn picture_row(book: Book, picture: Picture, status: Status, notes: List<Text> = []) -> Row {
   page = if picture.subject is :page(at) { some(book.pages[at].label) } else { none }
+  note = (notes + remarks(book, picture)).join("; ")
   Row { status, page, file: picture.path, shot: picture.shot, note }
 }
 
-fn unplaced_note(picture: Picture) -> Text {
-  var reasons = List<Text>()
-  if picture.subject is :unknown(mismatch) { reasons.push(mismatch.message) }
-  if picture.flaw is some(flaw) { reasons.push(describe_flaw(flaw)) }
-  reasons.join("; ")
+fn alternate_row(book: Book, picture: Picture, order: [Row]) -> Row {
+  :page(at) = picture.subject else panic("an alternate is named for a page")
+  label = book.pages[at].label
+  placed = order[at].file else panic("an alternate's page has a picture")
+  picture_row(book, picture, :alternate, ["repeats {label}, for which {placed} is used"])
 }
 
 // `cause` is none if the page has pictures.
@@ -62,8 +76,9 @@ fn fetch_note(cause: Cause?, found: [Picture]) -> Text {
 }
 
 pub fn of(book: Book, files: [File]) -> Survey {
-  found = pictures.identify(book, files)
+  var found = pictures.identify(book, files)
   page_causes = causes.explain(book.pages, found)
+  causes.mark_suspects(edit found, page_causes)
   placed = placement.place(book.pages, found)
 
   var order = book.pages.map(page => Row { status: :lost, page: page.label })
@@ -73,14 +88,11 @@ pub fn of(book: Book, files: [File]) -> Survey {
   }
 
   for at, choice in placed.chosen {
-    picture = found[choice else continue]
-    note = if book.pages[at].is_lost { "the catalog records this leaf as lost" } else { "" }
-    order[at] = picture_row(book, picture, :placed, note)
+    if choice is some(picture) { order[at] = picture_row(book, found[picture], :placed) }
   }
 
-  alternates = placed.alternates.map(at => picture_row(book, found[at], :alternate, ""))
-  unplaced =
-    placed.unplaced.map(at => picture_row(book, found[at], :unplaced, unplaced_note(found[at])))
+  alternates = placed.alternates.map(at => alternate_row(book, found[at], order))
+  unplaced = placed.unplaced.map(at => picture_row(book, found[at], :unplaced))
   Survey { notebook: book.name, order, set_aside: alternates + unplaced }
 }
 
