@@ -24,17 +24,28 @@ pub table Mismatch | message: Str {
 // A page is given by its position in the book.
 pub type Subject = page(Size) | unknown(Mismatch)
 
-// `may_be` is another page, with no picture, that was due when this one was shot.
-pub data Picture { path: Text, shot: Size?, subject: Subject, flaw: Flaw?, may_be: Size? = none }
+// `label` is as it's written in the name. `may_be` is another page, with no picture, that was due
+// when this one was shot.
+pub data Picture {
+  path: Text,
+  flaw: Flaw?,
+  subject: Subject,
+  shot: Size? = none,
+  label: Text = "",
+  may_be: Size? = none,
+}
 
 // Files with no shot number come before all the others.
 pub fn Picture.order(self) -> Int { @shot else -1 }
 
+fn pages_named(label: Str, pages: Map<Label, Size>) -> List<Size> {
+  labels.readings(label).filter_map(reading => pages.get(reading))
+}
+
 fn subject_of(label: Str, pages: Map<Label, Size>) -> Subject {
-  if label.is_empty() { return :unknown(:no_label) }
-  readings = labels.readings(label)
-  if readings.is_empty() { return :unknown(:bad_label) }
-  match readings.filter_map(reading => pages.get(reading)) {
+  match pages_named(label, pages) {
+    [] if label.is_empty() => :unknown(:no_label)
+    [] if labels.readings(label).is_empty() => :unknown(:bad_label)
     [] => :unknown(:not_in_catalog)
     [page] => :page(page)
     else => :unknown(:ambiguous)
@@ -44,17 +55,67 @@ fn subject_of(label: Str, pages: Map<Label, Size>) -> Subject {
 fn identify_file(file: File, notebook: Str, pages: Map<Label, Size>) -> Picture {
   claim result.path == file.path and result.flaw == file.flaw
 
-  unmatched = Picture {
-    path: file.path,
-    shot: none,
-    subject: :unknown(:not_a_picture),
-    flaw: file.flaw,
-  }
-
+  unmatched = Picture { path: file.path, flaw: file.flaw, subject: :unknown(:not_a_picture) }
   if names.format_of(file.path) is none { return unmatched }
   name = names.parse(file.path, notebook)
     else return Picture { ..unmatched, subject: :unknown(:no_shot_number) }
-  Picture { ..unmatched, shot: name.shot, subject: subject_of(name.label, pages) }
+  Picture {
+    ..unmatched,
+    shot: name.shot,
+    label: name.label,
+    subject: subject_of(name.label, pages),
+  }
+}
+
+// Says whether the folder always writes the side on its Roman fronts, as in iir.
+fn marks_roman_fronts(book: Book, found: [Picture]) -> Bool {
+  var has_marked = false
+  for picture in found {
+    :page(at) = picture.subject else continue
+    label = book.pages[at].label
+    if label.leaf.numbering is not :roman or label.side is :back { continue }
+    if labels.parse_leaf(picture.label) is not none { return false }
+    has_marked = true
+  }
+
+  has_marked
+}
+
+// Says whether some run would shoot `next` straight after `page`. Only backs are shot in reverse.
+fn can_follow(book: Book, page: Size, next: Size) -> Bool {
+  next - page is 1 | 2 or (next - page == -2 and book.pages[page].label.side is :back)
+}
+
+// Says whether the shot just before or just after this one agrees that it shows `page`.
+fn fits_sequence(book: Book, found: [Picture], at: Size, page: Size) -> Bool {
+  for direction in [-1, 1] {
+    neighbor = found.get(at + direction) else continue
+    :page(known) = neighbor.subject else continue
+    if neighbor.order() != found[at].order() + direction { continue }
+    (first, second) = if direction < 0 { (known, page) } else { (page, known) }
+    if can_follow(book, first, second) { return true }
+  }
+
+  false
+}
+
+// Settles labels such as iv, by the folder's habits or else by the neighboring shots. All of them
+// are judged before any is changed, so that one guess can't lead to another.
+fn settled(book: Book, pages: Map<Label, Size>, found: [Picture]) -> List<Picture> {
+  is_always_back = marks_roman_fronts(book, found)
+  List.filled_by(found.size, at => {
+    picture = found[at]
+    if picture.subject is not :unknown(:ambiguous) { return picture }
+    fitting = pages_named(picture.label, pages).filter(page => {
+      if is_always_back {
+        book.pages[page].label.side is :back
+      } else {
+        fits_sequence(book, found, at, page)
+      }
+    })
+
+    if fitting is [page] { Picture { ..picture, subject: :page(page) } } else { picture }
+  })
 }
 
 // Returns a picture for each file, in the order that they were shot.
@@ -63,5 +124,5 @@ pub fn identify(book: Book, files: [File]) -> List<Picture> {
   for at, page in book.pages { pages[page.label] = at }
   var found = files.map(file => identify_file(file, book.name, pages))
   found.sort_by(picture => (picture.order(), picture.path[..]))
-  found
+  settled(book, pages, found)
 }

@@ -20,3 +20,20 @@ test subjects {
   "iii-iv", "1_iv.jpg"                     => "iv-r"
   "i-iv", "1_iv.jpg"                       => "ambiguous"
 }
+
+test "iv is a back in a folder that marks its Roman fronts, wherever it was shot" {
+  expect subjects("i-v", "1_iiir.jpg 2_iv.jpg") == "iii-r i-v"
+}
+
+test "otherwise the neighboring shots say which page iv is" {
+  expect subjects("i-v", "1_i.jpg 2_iv.jpg 3_ii.jpg 6_iiiv.jpg 7_iv.jpg")
+    == "i-r i-v ii-r iii-v iv-r"
+  expect subjects("i-iv", "3_iii.jpg 4_iv.jpg 5_iv.jpg 6_iiv.jpg") == "iii-r iv-r i-v ii-v"
+  expect subjects("i-v", "5_v.jpg 6_iv.jpg 7_iiv.jpg") == "v-r i-v ii-v"
+  expect subjects("i-v", "9_iiv.jpg 10_iv.jpg") == "ii-v i-v"
+}
+
+test "iv stays unplaced if its neighbors disagree, or are far off" {
+  expect subjects("i-v", "1_i.jpg 2_iv.jpg 3_v.jpg") == "i-r ambiguous v-r"
+  expect subjects("i-v", "1_iii.jpg 9_iv.jpg") == "iii-r ambiguous"
+}
