@@ -1,4 +1,4 @@
-// missing-leaves CATALOG SCANS
+// missing-leaves [--csv] CATALOG SCANS [NOTEBOOK...]
 //
 // Surveys each notebook's folder in SCANS against the catalog, and prints what it finds.
 import cli
@@ -10,11 +10,15 @@ import ./survey { Survey }
 
 // Puts scanned notebooks in reading order, and lists the pages to fetch and scan again.
 data Options {
-  catalog: cli.File,  // a CSV file with the columns notebook, leaves and lost
-  scans: cli.File,    // a folder that has a folder of pictures for each notebook
+  catalog: cli.File,      // a CSV file with the columns notebook, leaves and lost
+  scans: cli.File,        // a folder that has a folder of pictures for each notebook
+  notebooks: List<Text>,  // survey only these
+  csv: Bool,              // print one table, with a row for each page and each other file
 }
 
-Options is cli.Cli { catalog as "CATALOG", scans as "SCANS" }
+Options is cli.Cli {
+  catalog as "CATALOG", scans as "SCANS", notebooks as "NOTEBOOK"
+}
 
 table Outcome    | exit_code: u8 {
   complete       | 0
@@ -26,42 +30,57 @@ fn complain(message: Str) { io.print_error("missing-leaves: {message}") }
 
 // Prints a folder's survey. A folder that can't be listed gets none, since its pages may well be
 // there.
-fn print_survey(make: fn() -> Survey fails io.Error) -> Outcome {
+fn print_survey(as_csv: Bool, make: fn() -> Survey fails io.Error) -> Outcome {
   found = make() catch e {
     complain("not surveyed: {e}")
     return :failed
   }
 
-  io.with_stdout(add => add(report.text(found)))
+  io.with_stdout(add => if as_csv { add(report.csv_rows(found)) } else { add(report.text(found)) })
   if found.count(:fetch) > 0 { :pages_to_fetch } else { :complete }
 }
 
-// Returns the worst outcome of any folder.
-fn survey_all(books: [Book], root: io.Folder) -> Outcome {
+// Lists the files that are in no cataloged notebook's folder.
+fn print_uncataloged(books: [Book], root: io.Folder, as_csv: Bool) -> List<Outcome> {
   top = scans.list_top(root)
-  var outcomes = List<Outcome>()
-  for book in books {
-    outcomes.push(print_survey(() => survey.of(book, scans.read_notebook(root, book.name))))
-  }
-
   cataloged = Set.of(books.map(book => book.name))
+  var outcomes = List<Outcome>()
   for name in top.folders {
     if cataloged.has(name) { continue }
-    outcomes.push(
-      print_survey(() => survey.of_uncataloged(name, scans.list_files(root.subfolder(name))))
-    )
+    outcomes.push(print_survey(as_csv, () => {
+      survey.of_uncataloged(name, scans.list_files(root.subfolder(name)))
+    }))
   }
 
   if not top.loose_files.is_empty() {
-    outcomes.push(print_survey(() => survey.of_uncataloged(".", top.loose_files)))
+    outcomes.push(print_survey(as_csv, () => survey.of_uncataloged(".", top.loose_files)))
   }
 
-  outcomes.max_by(outcome => outcome.exit_code) else :complete
+  outcomes
 }
 
+// Returns the worst outcome of any folder.
 fn run(options: Options) -> Outcome {
   books = catalog.parse(io.read_text(options.catalog.path()))
-  survey_all(books, io.Folder.open_to_read(options.scans.path()))
+  wanted = options.notebooks
+  if wanted.first_where(name => not books.any(book => book.name == name)) is some(name) {
+    complain("{name} isn't in the catalog")
+    return :failed
+  }
+
+  root = io.Folder.open_to_read(options.scans.path())
+  if options.csv { io.with_stdout(add => add(report.csv_header)) }
+
+  var outcomes = List<Outcome>()
+  for book in books {
+    if not wanted.is_empty() and not wanted.has(book.name) { continue }
+    outcomes.push(
+      print_survey(options.csv, () => survey.of(book, scans.read_notebook(root, book.name)))
+    )
+  }
+
+  if wanted.is_empty() { outcomes.append(print_uncataloged(books, root, options.csv)) }
+  outcomes.max_by(outcome => outcome.exit_code) else :complete
 }
 
 fn main() -> u8 {

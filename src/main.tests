@@ -60,6 +60,23 @@ test "a survey accounts for every page and every file" with scenarios {
   })
 }
 
+test "--csv prints the same findings as one table" with scenarios {
+  with_catalog("A,1-2,2", () => {
+    write_pictures("A", "1_1r 2_1r =sum")
+    stdout = """
+      notebook,page,status,shot,file,note
+      A,1r,placed,2,2_1r.nef,
+      A,1v,fetch,,,no picture
+      A,2r,lost,,,
+      A,2v,lost,,,
+      A,1r,alternate,1,1_1r.nef,"repeats 1r, for which 2_1r.nef is used"
+      "A","","unplaced","","'=sum.nef","its name has no shot number"
+
+      """
+    expect run_command("--csv catalog.csv scans") == CommandResult { exit_code: 1, stdout }
+  })
+}
+
 test "with nothing to fetch, the exit code is 0" with scenarios {
   with_catalog("A,1-2,2", () => {
     write_pictures("A", "1_1r 2_1v")
@@ -98,5 +115,21 @@ test "a reader that goes away ends the tool with 141" with scenarios {
     process = start_command("catalog.csv scans")
     process.close_output()
     expect process.wait_for_exit(1m) == 141
+  })
+}
+
+test "only the notebooks that are named are surveyed" with scenarios {
+  with_catalog("A,1,\nB,1,", () => {
+    write_pictures("B", "1_1r 2_1v")
+    write_pictures("C", "1_1r")
+    stdout = """
+      B: 2 of 2 pages placed, 0 to fetch, 0 lost
+        Reading order
+          1r  1_1r.nef
+          1v  2_1v.nef
+
+      """
+    expect run_command("catalog.csv scans B") == CommandResult { stdout }
+    expect run_command("catalog.csv scans B C") == failure("C isn't in the catalog")
   })
 }

@@ -1,5 +1,7 @@
-// Lays a survey out for a person to read.
+// Lays a survey out as text to read, or as CSV.
+import csv
 import printf
+import system
 import unicode
 import ./survey { Row, Survey }
 
@@ -49,4 +51,24 @@ pub fn text(found: Survey) -> Text {
     + section("Fetch and scan again", fetch_lines(found.order))
     + section("Alternates", file_lines(found.set_aside, :alternate))
     + section("Unplaced", file_lines(found.set_aside, :unplaced))
+}
+
+pub const csv_header = "notebook,page,status,shot,file,note\n"
+
+// A name that isn't UTF-8 keeps its own bytes, so that it still names the file.
+pub fn csv_rows(found: Survey) -> List<u8> {
+  var writer = csv.Writer.for_people(',', line_ending: :lf)
+  for row in found.order + found.set_aside {
+    shot = row.shot.map(shot => "{shot}") else ""
+    writer.write_row([
+      found.notebook,
+      page_text(row),
+      row.status.name,
+      shot,
+      row.file else "",
+      row.note,
+    ])
+  }
+
+  system.raw_name_bytes(writer.take_text())
 }

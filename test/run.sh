@@ -44,6 +44,8 @@ expect_text out '2v  8_2v.nef'
 echo picture > "$(printf 'scans/A/\377\033\n_9_1r.nef')"
 expect_exit 0 "$PROGRAM" catalog.csv scans
 expect_text out '1r  ���_9_1r.nef'
+expect_exit 0 "$PROGRAM" --csv catalog.csv scans
+LC_ALL=C expect_text out "$(printf '"A","1r","placed","9","\377\033')"
 
 rm scans/A/2_1v.nef
 expect_exit 1 "$PROGRAM" catalog.csv scans
