@@ -69,6 +69,10 @@ pub fn explain(pages: [Page], pictures: [Picture]) -> List<Cause?> {
 
 // Notes on each suspect which page it may really be.
 pub fn mark_suspects(edit pictures: [Picture], causes: [Cause?]) {
+  claim every at, picture in old pictures {
+    pictures[at] == Picture { ..picture, may_be: pictures[at].may_be }
+  }
+
   for page, cause in causes {
     if cause is some(:misnamed(_, suspects)) {
       for at in suspects { pictures[at].may_be = page }

@@ -102,6 +102,11 @@ fn fits_sequence(book: Book, found: [Picture], at: Size, page: Size) -> Bool {
 // Settles labels such as iv, by the folder's habits or else by the neighboring shots. All of them
 // are judged before any is changed, so that one guess can't lead to another.
 fn settled(book: Book, pages: Map<Label, Size>, found: [Picture]) -> List<Picture> {
+  claim result.size == found.size
+  claim every at, picture in found {
+    result[at].path == picture.path and result[at].flaw == picture.flaw
+  }
+
   is_always_back = marks_roman_fronts(book, found)
   List.filled_by(found.size, at => {
     picture = found[at]
@@ -120,6 +125,16 @@ fn settled(book: Book, pages: Map<Label, Size>, found: [Picture]) -> List<Pictur
 
 // Returns a picture for each file, in the order that they were shot.
 pub fn identify(book: Book, files: [File]) -> List<Picture> {
+  // No file is dropped or made up, and each keeps its flaw.
+  claim result.size == files.size
+  claim every file in files {
+    any picture in result { picture.path == file.path and picture.flaw == file.flaw }
+  }
+
+  claim every picture in result {
+    any file in files { picture.path == file.path and picture.flaw == file.flaw }
+  }
+
   var pages = Map<Label, Size>()
   for at, page in book.pages { pages[page.label] = at }
   var found = files.map(file => identify_file(file, book.name, pages))

@@ -76,20 +76,49 @@ fn fetch_note(cause: Cause?, found: [Picture]) -> Text {
 }
 
 pub fn of(book: Book, files: [File]) -> Survey {
+  // The reading order has the catalog's pages, in its order.
+  claim result.order.size == book.pages.size
+  claim every at, row in result.order { row.page == book.pages[at].label }
+
+  // A page without a picture is shown as lost if the catalog says so, and otherwise is requested.
+  claim every at, row in result.order {
+    row.status
+      == if row.file is not none {
+        Status.placed
+      } else if book.pages[at].is_lost {
+        :lost
+      } else {
+        :fetch
+      }
+  }
+
+  claim every row in result.set_aside { row.status is :alternate | :unplaced }
+
+  // No file is left out.
+  claim every file in files {
+    (any row in result.order { row.file == file.path })
+      or any row in result.set_aside { row.file == file.path }
+  }
+
+  // Every file in the reading order is one that was found to be readable and nonempty.
+  claim every row in result.order {
+    if row.file is some(path) {
+      any file in files { file.path == path and file.flaw is none }
+    }
+  }
+
   var found = pictures.identify(book, files)
   page_causes = causes.explain(book.pages, found)
   causes.mark_suspects(edit found, page_causes)
   placed = placement.place(book.pages, found)
 
-  var order = book.pages.map(page => Row { status: :lost, page: page.label })
-  for at in placed.requests {
-    order[at].status = :fetch
-    order[at].note = fetch_note(page_causes[at], found)
-  }
-
-  for at, choice in placed.chosen {
-    if choice is some(picture) { order[at] = picture_row(book, found[picture], :placed) }
-  }
+  requested = Set.of(placed.requests)
+  order = List.filled_by(book.pages.size, at => {
+    if placed.chosen[at] is some(picture) { return picture_row(book, found[picture], :placed) }
+    page = book.pages[at].label
+    if not requested.has(at) { return Row { status: :lost, page } }
+    Row { status: :fetch, page, note: fetch_note(page_causes[at], found) }
+  })
 
   alternates = placed.alternates.map(at => alternate_row(book, found[at], order))
   unplaced = placed.unplaced.map(at => picture_row(book, found[at], :unplaced))
