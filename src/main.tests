@@ -1,4 +1,5 @@
 // These tests run the real main on a simulated machine.
+import csv
 import server/scenarios { CommandResult, run_command, start_command, write_file }
 
 // Raw pictures are only read through, so any bytes will do for them.
@@ -131,5 +132,76 @@ test "only the notebooks that are named are surveyed" with scenarios {
       """
     expect run_command("catalog.csv scans B") == CommandResult { stdout }
     expect run_command("catalog.csv scans B C") == failure("C isn't in the catalog")
+  })
+}
+
+// The pages of the model's book in reading order, and then two labels that it doesn't have.
+table Written | label: Str | page: Str {
+  roman_front | "i"        | "i-r"
+  roman_back  | "iv"       | "i-v"
+  front       | "1r"       | "1r"
+  back        | "01V"      | "1v"
+  sheet_front | "1a"       | "1ar"
+  sheet_back  | "1a-back"  | "1av"
+  last_front  | "2"        | "2r"
+  last_back   | "2v"       | "2v"
+  other_leaf  | "3r"       | ""
+  cover       | "cover"    | ""
+}
+
+type State = whole | empty | cut_short
+type ShotNumber = Int where 0 <= it <= 12
+data Shot { number: ShotNumber, written: Written, state: State }
+type Shots = List<Shot> where it.size <= 16
+
+const sample_png: [u8] = embed "../test/samples/page.png"
+
+test "any folder's table keeps the rules" (shots: Shots, is_lost: [Bool; 4]) with scenarios {
+  leaves = ["i", "1", "1a", "2"]
+  var lost = ""
+  for at, leaf in leaves {
+    if is_lost[at] { lost.add("{leaf} ") }
+  }
+
+  with_catalog("A,i 1-2 1a,{lost}", () => {
+    write_file("scans/A/notes.txt", "")
+    var files = Map<Text, Shot>()
+    for shot in shots { files["{shot.number}_{shot.written.label}.png"] = shot }
+    for name, shot in files {
+      size = match shot.state {
+        :whole => sample_png.size
+        :empty => 0
+        :cut_short => 100
+      }
+
+      write_file("scans/A/{name}", sample_png[..size])
+    }
+
+    result = run_command("--csv catalog.csv scans")
+    rows = csv.rows(result.stdout, ',')[1..]
+    expect rows.size == 8 + files.size + 1 - rows.count(row => row[2] == "placed")
+    for name, shot in files {
+      expect rows.count(row => row[4] == name) == 1
+      is_usable = shot.state is :whole and shot.written.page != ""
+      expect rows.any(row => row[4] == name and row[2] == "unplaced") == not is_usable
+    }
+
+    for at, written in Written.all[..8] {
+      row = rows[at]
+      good = files.filter_map((name, shot) => {
+        if shot.written == written and shot.state is :whole { (shot.number, name) } else { none }
+      })
+
+      sure = good.filter(
+        ((_, name)) => not rows.any(other => other[4] == name and other[5].contains("may be"))
+      )
+      best = sure.max() else good.max()
+      expect row[1] == written.page
+      expect row[4] == (best.map(((_, name)) => name) else "")
+      expect row[2]
+        == if best is not none { "placed" } else if is_lost[at / 2] { "lost" } else { "fetch" }
+    }
+
+    expect result.exit_code == Int(rows.any(row => row[2] == "fetch"))
   })
 }

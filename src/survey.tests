@@ -29,3 +29,55 @@ test "a picture of a lost leaf is pointed out" {
   expect found.order.map(row => row.status) == [:placed, :lost]
   expect found.order[0].note == "the catalog records this leaf as lost"
 }
+
+// The rest of this file plays an operator who shoots a book of 12 leaves and makes one slip.
+type Method = leaf_by_leaf | backs_later | backs_reversed | backs_counted_again
+
+table Slip                | note: Str {
+  turns_two_leaves        | "skipped opening"
+  leaf_has_fallen_out     | "leaf seems absent"
+  misses_a_page           | "skipped:"
+  loses_a_file            | "file missing"
+  forgets_to_change_label | "may be misnamed"
+}
+
+fn label_of(page: Int) -> Text { "{page / 2 + 1}{if page % 2 == 0 { "r" } else { "v" }}" }
+
+fn shooting_order(method: Method) -> List<Int> {
+  fronts = List.filled_by(12, leaf => 2 * leaf)
+  backs = fronts.map(page => page + 1)
+  match method {
+    :leaf_by_leaf => (fronts + backs).sorted()
+    :backs_later | :backs_counted_again => fronts + backs
+    :backs_reversed => fronts + backs.reversed()
+  }
+}
+
+test "each slip is found and named, however the book was shot" {
+  method = each(Method.all)
+  slip = each(Slip.all)
+  for page in 4..20 {
+    missed: List<Int> = match slip {
+      :turns_two_leaves => [page / 2 * 2 - 1, page / 2 * 2]
+      :leaf_has_fallen_out => [page / 2 * 2, page / 2 * 2 + 1]
+      else => [page]
+    }
+
+    var names = "", shot = 100, label = ""
+    for shown in shooting_order(method) {
+      if method is :backs_counted_again and shown == 1 { shot = 100 }
+      is_missed = missed.has(shown)
+      if is_missed and slip is :turns_two_leaves | :leaf_has_fallen_out | :misses_a_page {
+        continue
+      }
+
+      shot += 1
+      if not is_missed { label = label_of(shown) }
+      if not (is_missed and slip is :loses_a_file) { names.add("{shot}_{label} ") }
+    }
+
+    requests = surveyed("1-12", "", names).order.filter(row => row.status is :fetch)
+    expect requests.map(row => row.page.map(each => "{each}") else "") == missed.map(label_of)
+    for row in requests { expect row.note.first_bytes(slip.note.size) == slip.note }
+  }
+}
