@@ -51,8 +51,10 @@ fn parse_range(item: Str) -> List<Leaf>? {
 
   var leaves = List<Leaf>()
   match (first.letter, last.letter) {
-    (none, none) => for number in first.number..=last.number {
-      leaves.push(Leaf { ..first, number })
+    (none, none) => {
+      // Asking for it all at once makes a range that can't fit in memory fail straight away.
+      leaves.reserve(try Size.of(last.number - first.number + 1))
+      for number in first.number..=last.number { leaves.push(Leaf { ..first, number }) }
     }
     (some(low), some(high)) if first.number == last.number => for letter in low..=high {
       if labels.can_mark_sheet(letter) { leaves.push(Leaf { ..first, letter: Letter(letter) }) }
