@@ -20,3 +20,26 @@ SPEC.md is a short brief, so these were decided here. The owner may want them ot
 4. Every other page either has a readable picture or is on the list to fetch, and never both.
 5. The reading order is the catalog's order, and a picture only stands for a page that its name gives.
 6. The survey never changes the scans or the catalog.
+
+## Other rules
+- A range of numbered leaves doesn't include the sheets inserted among them, so `12-13` under lost
+  leaves 12a wanted. No sheet has the letter r or v.
+- Any mistake in the catalog, such as a lost leaf that isn't one of the leaves, stops the whole
+  survey. A range too large for memory ends it with exit code 102.
+- The first number in a file's name is its shot, unless the name begins with the notebook's own.
+- Shot numbers are compared across all of a notebook's subfolders, so a retake has to have a higher
+  number than the shot that it improves on. Between equal numbers, the path that sorts last wins.
+- A label such as `iv` may be leaf 4 or the back of leaf i. If the notebook has both, it's the back
+  in a folder whose Roman fronts all have their side written. Otherwise the shots just before and
+  after it decide, and if they can't, it's unplaced. Writing `i-v` or `iv-r` avoids this.
+- A picture is known by its extension: jpg, jpeg, png, tif and tiff, which are checked for damage,
+  and bmp, gif, heic, jp2, webp, arw, cr2, cr3, dng, iiq, nef, orf, pef, raf and rw2, which are only
+  read through. Other files, hidden files and those in hidden folders are listed as unplaced.
+- Linux only says that a file is open for writing to its owner or root, on a local disk. Elsewhere a
+  writer is noticed only if the file changes while it's read.
+- A notebook with no folder has all its pages requested, except the lost ones. One whose folder is a
+  link or can't be listed gets no survey, and the others go on.
+- Files outside the cataloged notebooks' folders are listed as unplaced, unless notebooks are named.
+  Unplaced files don't affect the exit code.
+- A gap is explained only if the shot numbers fit it exactly, and the run goes on beside it.
+- In the CSV, a cell that a spreadsheet could take for a formula gets a `'` in front.
