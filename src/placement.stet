@@ -55,17 +55,6 @@ spec fn is_chosen(chosen: [Size?], pictures: [Picture], at: Int) -> Bool {
     and chosen[page] == at
 }
 
-// A picture is named for one page, so no other can have chosen it.
-proof fn chosen_at_most_once(chosen: [Size?], pictures: [Picture], at: Int) {
-  require every page, choice in chosen {
-    if choice is some(held) { held < pictures.size and can_stand_for(pictures[held], page) }
-  }
-
-  claim chosen.count(choice => choice == at) == Int(is_chosen(chosen, pictures, at))
-
-  if chosen.size > 0 { chosen_at_most_once(chosen[..chosen.size - 1], pictures, at) }
-}
-
 pub fn place(pages: [Page], pictures: [Picture]) -> Placement {
   claim result.chosen.size == pages.size
 
@@ -113,11 +102,6 @@ pub fn place(pages: [Page], pictures: [Picture]) -> Placement {
   }
 
   chosen = choose(pages.size, pictures)
-  prove every at in 0..pictures.size {
-    chosen.count(choice => choice == at) == Int(is_chosen(chosen, pictures, at))
-  } by {
-    chosen_at_most_once(chosen, pictures, at)
-  }
 
   var alternates = List<Size>(), unplaced = List<Size>(), requests = List<Size>()
   for at, picture in pictures {
