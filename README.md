@@ -77,8 +77,8 @@ passes, and so may a JPEG or TIFF that's damaged only in its pixel data.
 | no picture | The shot numbers don't say why. |
 
 ## What's proved
-These hold for any notebook, given its list of pages, the page that each file's name was matched to,
-and whether each file was found to be readable.
+These hold for any notebook, given its list of pages and what was found of each file: its shot
+number, the page that its name was matched to, and whether it's readable or may be misnamed.
 - Every file is placed once, marked as an alternate or listed as unplaced.
 - A page that's marked as lost is never requested. Any other is requested just if it has no
   readable, nonempty picture.

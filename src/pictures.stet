@@ -36,7 +36,11 @@ pub data Picture {
 }
 
 // Files with no shot number come before all the others.
-pub fn Picture.order(self) -> Int { @shot else -1 }
+pub fn Picture.order(self) -> Int {
+  claim if @shot is some(shot) { result == shot } else { result < 0 }
+
+  @shot else -1
+}
 
 fn pages_named(label: Str, pages: Map<Label, Size>) -> List<Size> {
   labels.readings(label).filter_map(reading => pages.get(reading))
