@@ -12,6 +12,8 @@ SPEC.md is a short brief, so these were decided here. The owner may want them ot
   survey only says which page such a picture may be.
 - **What if a leaf is recorded as lost, but has a picture?** The picture is placed, with a note. The
   leaf is still never requested.
+- **How many leaves can a notebook have?** The spec gives no limit, so there's none. Each takes about
+  600 bytes, so a range that's mistyped into the tens of millions can use up the machine's memory.
 
 ## Rules that must always hold
 1. Every picture is placed once, marked as an alternate or listed as unplaced.
