@@ -2,9 +2,10 @@
 import csv
 import server/scenarios { CommandResult, run_command, start_command, write_file }
 
-// Raw pictures are only read through, so any bytes will do for them.
+const sample_png: [u8] = embed "../test/samples/page.png"
+
 fn write_pictures(folder: Str, names: Str) {
-  for name in names.words() { write_file("scans/{folder}/{name}.nef", "picture") }
+  for name in names.words() { write_file("scans/{folder}/{name}.png", sample_png) }
 }
 
 fn with_catalog(rows: Str, scene: fn()) {
@@ -17,32 +18,32 @@ fn with_catalog(rows: Str, scene: fn()) {
 test "a survey accounts for every page and every file" with scenarios {
   with_catalog("A,i 1-3 1a,2\nB,1,", () => {
     write_pictures("A", "1_ir 2_iv 3_1r 4_1v 5_1a 6_3v 7_1r 9_cover")
-    write_file("scans/A/8_1v.nef", "")
+    write_file("scans/A/8_1v.png", "")
     write_file("scans/A/notes.txt", "")
     write_pictures("C", "1_1r")
     write_file("scans/stray.jpg", "")
     stdout = """
       A: 6 of 10 pages placed, 2 to fetch, 2 lost
         Reading order
-          i-r  1_ir.nef
-          i-v  2_iv.nef
-          1r   7_1r.nef
-          1v   4_1v.nef
-          1ar  5_1a.nef
+          i-r  1_ir.png
+          i-v  2_iv.png
+          1r   7_1r.png
+          1v   4_1v.png
+          1ar  5_1a.png
           1av  (fetch)
           2r   (lost)
           2v   (lost)
           3r   (fetch)
-          3v   6_3v.nef
+          3v   6_3v.png
         Fetch and scan again
           1av  skipped opening: shot 6 follows straight on from shot 5
           3r   skipped opening: shot 6 follows straight on from shot 5
         Alternates
-          3_1r.nef  repeats 1r, for which 7_1r.nef is used
+          3_1r.png  repeats 1r, for which 7_1r.png is used
         Unplaced
           notes.txt    not a picture
-          8_1v.nef     empty
-          9_cover.nef  its label isn't understood
+          8_1v.png     empty
+          9_cover.png  its label isn't understood
       B: 0 of 2 pages placed, 2 to fetch, 0 lost
         Reading order
           1r  (fetch)
@@ -51,7 +52,7 @@ test "a survey accounts for every page and every file" with scenarios {
           1r to 1v  no picture
       C: not in the catalog
         Unplaced
-          1_1r.nef  not in the folder of a cataloged notebook
+          1_1r.png  not in the folder of a cataloged notebook
       .: not in the catalog
         Unplaced
           stray.jpg  not in the folder of a cataloged notebook
@@ -66,12 +67,12 @@ test "--csv prints the same findings as one table" with scenarios {
     write_pictures("A", "1_1r 2_1r =sum")
     stdout = """
       notebook,page,status,shot,file,note
-      A,1r,placed,2,2_1r.nef,
+      A,1r,placed,2,2_1r.png,
       A,1v,fetch,,,no picture
       A,2r,lost,,,
       A,2v,lost,,,
-      A,1r,alternate,1,1_1r.nef,"repeats 1r, for which 2_1r.nef is used"
-      "A","","unplaced","","'=sum.nef","its name has no shot number"
+      A,1r,alternate,1,1_1r.png,"repeats 1r, for which 2_1r.png is used"
+      "A","","unplaced","","'=sum.png","its name has no shot number"
 
       """
     expect run_command("--csv catalog.csv scans") == CommandResult { exit_code: 1, stdout }
@@ -126,8 +127,8 @@ test "only the notebooks that are named are surveyed" with scenarios {
     stdout = """
       B: 2 of 2 pages placed, 0 to fetch, 0 lost
         Reading order
-          1r  1_1r.nef
-          1v  2_1v.nef
+          1r  1_1r.png
+          1v  2_1v.png
 
       """
     expect run_command("catalog.csv scans B") == CommandResult { stdout }
@@ -153,8 +154,6 @@ type State = whole | empty | cut_short
 type ShotNumber = Int where 0 <= it <= 12
 data Shot { number: ShotNumber, written: Written, state: State }
 type Shots = List<Shot> where it.size <= 16
-
-const sample_png: [u8] = embed "../test/samples/page.png"
 
 test "any folder's table keeps the rules" (shots: Shots, is_lost: [Bool; 4]) with scenarios {
   leaves = ["i", "1", "1a", "2"]

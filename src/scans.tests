@@ -3,48 +3,50 @@ import system { FakeDisk }
 
 with Fs, Disk, FileInfo, FileControl = FakeDisk.new()
 
+const sample_png: [u8] = embed "../test/samples/page.png"
+
 fn read_a() -> List<File> { read_notebook(io.Folder.open_to_read("scans"), "A") }
 
 test "pictures are read, in subfolders too, and other files are only listed" {
-  Fs.write_file("scans/A/1_1r.nef", "picture")
-  Fs.write_file("scans/A/backs/2_1v.nef", "")
+  Fs.write_file("scans/A/1_1r.png", sample_png)
+  Fs.write_file("scans/A/backs/2_1v.png", "")
   Fs.write_file("scans/A/notes.txt", "")
   expect read_a() == [
-    File { path: "1_1r.nef" },
-    File { path: "backs/2_1v.nef", flaw: :empty },
+    File { path: "1_1r.png" },
+    File { path: "backs/2_1v.png", flaw: :empty },
     File { path: "notes.txt" },
   ]
 }
 
 test "a picture that may not be read is flawed" {
-  Fs.write_file("scans/A/1_1r.nef", "picture")
-  file_details.chmod("scans/A/1_1r.nef", 0)
+  Fs.write_file("scans/A/1_1r.png", sample_png)
+  file_details.chmod("scans/A/1_1r.png", 0)
   expect read_a()[0].flaw == :unreadable(:denied)
 }
 
 test "a picture on a failing disk is flawed" {
-  Fs.write_file("scans/A/1_1r.nef", "picture")
+  Fs.write_file("scans/A/1_1r.png", sample_png)
   Disk.read_at_yielding.answer_next(:failed(:other))
   expect read_a()[0].flaw == :unreadable(:other)
 }
 
 test "a shortage of open files isn't blamed on the picture" {
-  Fs.write_file("scans/A/1_1r.nef", "picture")
+  Fs.write_file("scans/A/1_1r.png", sample_png)
   Disk.read_at_yielding.answer_next(:failed(:too_many))
   expect read_a() fails io.Error { reason: :too_many, .. }
 }
 
 test "a picture that's open for writing is flawed until it's closed" {
-  Fs.write_file("scans/A/1_1r.nef", "picture")
-  writer = io.open_to_write("scans/A/1_1r.nef")
+  Fs.write_file("scans/A/1_1r.png", sample_png)
+  writer = io.open_to_write("scans/A/1_1r.png")
   expect read_a()[0].flaw == :being_written
   writer.close()
   expect read_a()[0].flaw is none
 }
 
 test "links aren't followed" {
-  Fs.write_file("scans/A/1_1r.nef", "picture")
-  file_details.make_symlink("1_1r.nef", "scans/A/2_1v.nef")
+  Fs.write_file("scans/A/1_1r.png", sample_png)
+  file_details.make_symlink("1_1r.png", "scans/A/2_1v.png")
   expect read_a()[1].flaw == :unreadable(:link)
 
   file_details.make_symlink("A", "scans/B")
@@ -52,11 +54,11 @@ test "links aren't followed" {
 }
 
 test "a notebook with no folder has no files" {
-  Fs.write_file("scans/B/1_1r.nef", "picture")
-  Fs.write_file("scans/stray.nef", "picture")
+  Fs.write_file("scans/B/1_1r.png", sample_png)
+  Fs.write_file("scans/stray.png", sample_png)
   expect read_a() == []
   expect list_top(io.Folder.open_to_read("scans"))
-    == Top { folders: ["B"], loose_files: [File { path: "stray.nef" }] }
+    == Top { folders: ["B"], loose_files: [File { path: "stray.png" }] }
 }
 
 test "a JPEG has its structure checked" {

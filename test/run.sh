@@ -18,36 +18,37 @@ expect_text() {
   grep -qF -- "$2" "$1" || { echo "expected '$2' in $1, but got: $(cat "$1")"; exit 1; }
 }
 
+picture=$(dirname "$0")/samples/page.png
 printf 'notebook,leaves,lost\nA,1-2,\n' > catalog.csv
 mkdir -p scans/A
-for name in 1_1r 2_1v 3_2r 4_2v; do echo picture > "scans/A/$name.nef"; done
+for name in 1_1r 2_1v 3_2r 4_2v; do cp "$picture" "scans/A/$name.png"; done
 expect_exit 0 "$PROGRAM" catalog.csv scans
 
 # None of these retakes can be read, and the pipe mustn't make the survey wait.
-: > scans/A/5_1r.nef
-mkfifo scans/A/6_1v.nef
-ln -s 1_1r.nef scans/A/7_2r.nef
-exec 3> scans/A/8_2v.nef
-echo half >&3
+: > scans/A/5_1r.png
+mkfifo scans/A/6_1v.png
+ln -s 1_1r.png scans/A/7_2r.png
+exec 3> scans/A/8_2v.png
+cat "$picture" >&3
 expect_exit 0 "$PROGRAM" catalog.csv scans
-expect_text out '5_1r.nef  empty'
-expect_text out '6_1v.nef  not a regular file'
-expect_text out "7_2r.nef  a link, which isn't followed"
-expect_text out '8_2v.nef  still being written'
-expect_text out '2v  4_2v.nef'
+expect_text out '5_1r.png  empty'
+expect_text out '6_1v.png  not a regular file'
+expect_text out "7_2r.png  a link, which isn't followed"
+expect_text out '8_2v.png  still being written'
+expect_text out '2v  4_2v.png'
 
 exec 3>&-
 expect_exit 0 "$PROGRAM" catalog.csv scans
-expect_text out '2v  8_2v.nef'
+expect_text out '2v  8_2v.png'
 
 # A name may have any bytes in it, and they mustn't reach the terminal.
-echo picture > "$(printf 'scans/A/\377\033\n_9_1r.nef')"
+cp "$picture" "$(printf 'scans/A/\377\033\n_9_1r.png')"
 expect_exit 0 "$PROGRAM" catalog.csv scans
-expect_text out '1r  ���_9_1r.nef'
+expect_text out '1r  ���_9_1r.png'
 expect_exit 0 "$PROGRAM" --csv catalog.csv scans
 LC_ALL=C expect_text out "$(printf '"A","1r","placed","9","\377\033')"
 
-rm scans/A/2_1v.nef
+rm scans/A/2_1v.png
 expect_exit 1 "$PROGRAM" catalog.csv scans
 expect_text out '1v  (fetch)'
 
