@@ -1,6 +1,7 @@
 // These tests run the real main on a simulated machine.
 import csv
 import server/scenarios { CommandResult, run_command, start_command, write_file }
+import ./formats/samples
 
 const sample_png: [u8] = embed "../test/samples/page.png"
 
@@ -133,6 +134,51 @@ test "only the notebooks that are named are surveyed" with scenarios {
       """
     expect run_command("catalog.csv scans B") == CommandResult { stdout }
     expect run_command("catalog.csv scans B C") == failure("C isn't in the catalog")
+  })
+}
+
+fn write_tiffs(names: Str) {
+  for name in names.words() { write_file("scans/A/{name}.tif", samples.plain_tiff()) }
+}
+
+test "a raw retake that's cut short or full of zeros leaves the good picture" with scenarios {
+  with_catalog("A,1,", () => {
+    write_tiffs("1_1r 2_1v")
+    write_file("scans/A/3_1r.nef", samples.raw()[..300])
+    write_file("scans/A/4_1v.dng", List.filled(64, u8(0)))
+    stdout = """
+      A: 2 of 2 pages placed, 0 to fetch, 0 lost
+        Reading order
+          1r  1_1r.tif
+          1v  2_1v.tif
+        Unplaced
+          3_1r.nef  cut short
+          4_1v.dng  damaged
+
+      """
+    expect run_command("catalog.csv scans") == CommandResult { stdout }
+  })
+}
+
+test "a whole raw retake is placed, and a TIFF's sub-directories count" with scenarios {
+  with_catalog("A,1,", () => {
+    write_tiffs("1_1r 2_1v")
+    write_file("scans/A/3_1r.nef", samples.raw())
+    write_file("scans/A/4_1v.ARW", samples.raw_with_bare_directory())
+    write_file("scans/A/5_1r.tif", samples.raw()[..300])
+    stdout = """
+      A: 2 of 2 pages placed, 0 to fetch, 0 lost
+        Reading order
+          1r  3_1r.nef
+          1v  4_1v.ARW
+        Alternates
+          1_1r.tif  repeats 1r, for which 3_1r.nef is used
+          2_1v.tif  repeats 1v, for which 4_1v.ARW is used
+        Unplaced
+          5_1r.tif  cut short
+
+      """
+    expect run_command("catalog.csv scans") == CommandResult { stdout }
   })
 }
 

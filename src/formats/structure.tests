@@ -1,5 +1,6 @@
 import io
 import system { FakeDisk }
+import ./samples { put }
 
 with Fs, Disk, FileInfo, FileControl = FakeDisk.new()
 
@@ -59,11 +60,6 @@ test "a PNG needs its header and some pixels" {
   expect damage_in(concat([png.signature, sample_png[header_end..]])) == :malformed
 }
 
-fn put(edit out: List<u8>, layout: tiff.Layout, number: Int, width: Int) {
-  bytes = u64(number).le_bytes()[..width]
-  out.extend(if layout.order is :big { bytes.reversed() } else { copy bytes })
-}
-
 // Builds a TIFF whose directory comes first, and then its pixels, in three strips or tiles.
 fn sample_tiff(layout: tiff.Layout, is_tiled: Bool = false, is_looped: Bool = false) -> List<u8> {
   width = layout.width
@@ -72,12 +68,7 @@ fn sample_tiff(layout: tiff.Layout, is_tiled: Bool = false, is_looped: Bool = fa
   pixels = lists + 24
   (offsets_tag, sizes_tag) = if is_tiled { (324, 325) } else { (273, 279) }
 
-  var out = copy layout.signature
-  if width == 8 {
-    for number in [8, 0] { put(edit out, layout, number, 2) }
-  }
-
-  put(edit out, layout, directory, width)
+  var out = samples.tiff_header(directory, layout)
   put(edit out, layout, 4, layout.count_width)
   for tag in [256, 257, offsets_tag, sizes_tag] {
     put(edit out, layout, tag, 2)
