@@ -1,5 +1,7 @@
 import file_details
 import system { FakeDisk }
+import ./formats/samples { Tree }
+import ./formats/tiff { Layout }
 
 with Fs, Disk, FileInfo, FileControl = FakeDisk.new()
 
@@ -64,4 +66,51 @@ test "a notebook with no folder has no files" {
 test "a JPEG has its structure checked" {
   Fs.write_file("scans/A/1_1r.jpg", [0xff, 0xd8, 0xff])
   expect read_a()[0].flaw == :damaged(:cut_short)
+}
+
+fn flaw_in(extension: Str, bytes: [u8]) -> Flaw? {
+  path = "1_1r.{extension}"
+  Fs.write_file("scans/A/{path}", bytes)
+  find_flaw(io.Folder.open_to_read("scans/A"), path)
+}
+
+// Returns a file without its last byte, and cut at some other place past its signature.
+fn cut_copies(bytes: [u8], signature_size: Int, cut: u16) -> List<List<u8>> {
+  size = signature_size + Int(cut) % (bytes.size - signature_size)
+  [copy bytes[..bytes.size - 1], copy bytes[..size]]
+}
+
+type RawExtension = dng | nef | cr2 | arw | pef
+
+test "a raw file is usable just if it's all there, and has more than thumbnails" (
+  extension: RawExtension,
+  tree: Tree,
+  layout: Layout,
+  turn: u8,
+  cut: u16,
+) {
+  bytes = samples.tree_of_directories(tree, layout, turn).bytes
+  has_picture = tree.any(drawn => drawn.contents is :strips | :tiles | :no_size)
+  expect flaw_in(extension.name, bytes) == if has_picture { none } else { :damaged(:malformed) }
+  for part in cut_copies(bytes, 4, cut) {
+    expect flaw_in(extension.name, part) == :damaged(:cut_short)
+  }
+}
+
+test "a plain TIFF is usable just if it's all there, and each page has a size and pixels" (
+  tree: Tree,
+  layout: Layout,
+  turn: u8,
+  cut: u16,
+) {
+  built = samples.tree_of_directories(tree, layout, turn)
+  if not built.pages.all(contents => contents is :strips | :tiles | :thumbnail) {
+    expect flaw_in("tif", built.bytes) == :damaged(:malformed)
+    return
+  }
+
+  expect flaw_in("tif", built.bytes) is none
+  for part in cut_copies(built.bytes, 4, cut) {
+    expect flaw_in("tif", part) == :damaged(:cut_short)
+  }
 }

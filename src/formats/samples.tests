@@ -69,3 +69,77 @@ pub fn raw_with_bare_directory() -> List<u8> {
   add_directory(edit out, square(2, 80))
   concat([out, "pppp"])
 }
+
+// How an earlier directory leads to this one.
+pub type Link = next | sub_directory | exif | gps | interoperability
+
+// What a directory points to. `no_pixels` has a size, and `no_size` has pixels.
+pub type Contents = strips | tiles | no_size | no_pixels | empty_strip | thumbnail | jpeg | nothing
+
+// `parent` picks one of the earlier directories.
+pub data Drawn { parent: u8, link: Link, contents: Contents }
+pub type Tree = List<Drawn> where 1 <= it.size <= 6
+
+// `pages` is the contents of the first directory, and of those that follow it as next ones.
+pub data Built { bytes: List<u8>, pages: List<Contents> }
+
+const next_tag = 0  // This stands for the position after a directory's fields.
+const slot_size = 400
+
+table tag_of(link: Link) -> Int {
+  :next             => next_tag
+  :sub_directory    => 330
+  :exif             => 34665
+  :gps              => 34853
+  :interoperability => 40965
+}
+
+fn fields_of(contents: Contents, pixels: Int) -> List<Field> {
+  size: List<Field> = [(256, [2]), (257, [2])]
+  match contents {
+    :strips => size + [(254, [0]), (273, [pixels, pixels + 2]), (279, [2, 2])]
+    :tiles => size + [(324, [pixels, pixels + 2]), (325, [2, 2])]
+    :no_size => [(273, [pixels]), (279, [4])]
+    :no_pixels => size
+    :empty_strip => size + [(273, [0]), (279, [0])]
+    :thumbnail => square(2, pixels) + [(254, [1])]
+    :jpeg => [(513, [pixels]), (514, [4])]
+    :nothing => [(274, [1])]
+  }
+}
+
+// Builds a file in TIFF's form. Each directory has a slot for itself and its pixels, and `turn`
+// rotates the slots, so that any of them can be last. The file ends with something that it gives.
+pub fn tree_of_directories(tree: Tree, layout: Layout, turn: Int) -> Built {
+  starts = List.filled_by(tree.size, index => 16 + (index + turn) % tree.size * slot_size)
+  var links = List.filled(tree.size, Map<Int, List<Int>>()), taken: List<Link> = [:next]
+  var pages = [0] + List<Int>()
+  for index in 1..tree.size {
+    parent = Int(tree[index].parent) % index
+    var link = tree[index].link
+
+    // A directory has one of each link but sub-directories, and metadata has no next directory.
+    is_metadata = taken[parent] is not :next | :sub_directory
+    if links[parent].has(tag_of(link)) or (link is :next and is_metadata) { link = :sub_directory }
+    links[parent].get_or_insert(tag_of(link), []).push(starts[index])
+    taken.push(link)
+    if link is :next and pages.has(parent) { pages.push(index) }
+  }
+
+  var bytes = tiff_header(starts[0], layout)
+  for start in starts.sorted() {
+    index = starts.find(start) else panic("it's one of the starts")
+    contents = tree[index].contents
+    pixels = start + slot_size - 4
+    var fields = fields_of(contents, pixels), next = 0
+    for tag, positions in links[index] {
+      if tag == next_tag { next = positions[0] } else { fields.push((tag, positions)) }
+    }
+
+    bytes.grow_to(start, 0)
+    add_directory(edit bytes, fields.sorted_by(field => field.0), next, layout)
+    if contents is not :no_pixels | :empty_strip | :nothing { bytes.grow_to(pixels + 4, 'p') }
+  }
+
+  Built { bytes, pages: pages.map(index => tree[index].contents) }
+}
