@@ -1,29 +1,31 @@
 # Notes
 
 ## Open questions
-SPEC.md is a short brief, so these were decided here. The owner may want them otherwise.
+Neither SPEC.md nor a ticket settles these, so they were decided here. The owner may want them
+otherwise.
 
-- **What does the catalog look like?** It's taken to be a CSV file with a row for each notebook.
-- **Does a label number a leaf or a page?** A leaf, since labels have fronts and backs. A label with
-  no side, such as `12a`, is the front. Each picture shows one side, and both sides are wanted.
-- **What is "readable"?** Every byte can be read from the disk, and a JPEG, PNG or TIFF is
-  structurally whole. Nothing looks at the pixels, so a blurred or black picture counts as readable.
-- **May the shot numbers overrule a label?** No. A wrong guess would hide a missing page, so the
-  survey only says which page such a picture may be.
-- **What if a leaf is recorded as lost, but has a picture?** The picture is placed, with a note. The
-  leaf is still never requested.
+- **Which directories are sub-directories?** Those under the SubIFDs tag, and also the Exif, GPS and
+  interoperability ones. So a TIFF whose Exif position is stale may be unplaced, though its pixels
+  are whole. In a plain TIFF, a sub-directory needn't have a size or pixels.
+- **What if a raw file is all there, but its only pixels are a thumbnail's?** It's damaged, since a
+  thumbnail isn't enough. A thumbnail is a directory that's marked as a reduced copy, or a preview
+  in the JPEG fields.
 - **How many leaves can a notebook have?** The spec gives no limit, so there's none. Each takes about
   600 bytes, so a range that's mistyped into the tens of millions can use up the machine's memory.
 
 ## Rules that must always hold
 1. Every picture is placed once, marked as an alternate or listed as unplaced.
 2. A leaf that the catalog records as lost is never requested.
-3. A retake replaces an earlier shot only when it is readable and nonempty.
+3. A retake replaces an earlier shot only when it is readable and nonempty. One that's cut short or
+   damaged, in a way that README.md says is checked, never does.
 4. Every other page either has a readable picture or is on the list to fetch, and never both.
 5. The reading order is the catalog's order, and a picture only stands for a page that its name gives.
 6. The survey never changes the scans or the catalog.
 
 ## Other rules
+- A label numbers a leaf, each picture shows one side, and both sides are wanted.
+- Shot numbers never overrule a label. The survey only says which page such a picture may be.
+- A picture of a lost leaf is placed, with a note.
 - A range of numbered leaves doesn't include the sheets inserted among them, so `12-13` under lost
   leaves 12a wanted. No sheet has the letter r or v.
 - Any mistake in the catalog, such as a lost leaf that isn't one of the leaves, stops the whole
@@ -34,9 +36,10 @@ SPEC.md is a short brief, so these were decided here. The owner may want them ot
 - A label such as `iv` may be leaf 4 or the back of leaf i. If the notebook has both, it's the back
   in a folder whose Roman fronts all have their side written. Otherwise the shots just before and
   after it decide, and if they can't, it's unplaced. Writing `i-v` or `iv-r` avoids this.
-- A picture is known by its extension: jpg, jpeg, png, tif and tiff, which are checked for damage,
-  and bmp, gif, heic, jp2, webp, arw, cr2, cr3, dng, iiq, nef, orf, pef, raf and rw2, which are only
-  read through. Other files, hidden files and those in hidden folders are listed as unplaced.
+- A picture is known by its extension, in either case. Other files, hidden files and those in hidden
+  folders are listed as unplaced.
+- A raw file is "cut short" if anything that it gives lies past its end, whatever else is wrong with
+  it. Directories that loop, and strips that lack a position or a size, make it "damaged".
 - Linux only says that a file is open for writing to its owner or root, on a local disk. Elsewhere a
   writer is noticed only if the file changes while it's read.
 - A notebook with no folder has all its pages requested, except the lost ones. One whose folder is a

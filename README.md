@@ -63,8 +63,23 @@ A name has the shot number and then the label, as in `0023_12v.jpg`, `IMG_0007_x
 a front. Pictures may be in subfolders. A later shot of the same page is a retake.
 
 A picture isn't used if it's empty, can't be read to its end, is still being written, or is a link.
-A JPEG, PNG or TIFF also has to be structurally whole. Pixels aren't decoded, so a blurred picture
-passes, and so may a JPEG or TIFF that's damaged only in its pixel data.
+Most formats also have to be structurally whole. One that isn't is unplaced, as "cut short" or
+"damaged".
+
+| Extension | What's checked |
+|-|-|
+| jpg, jpeg | Its segments lead from its start to its end, by way of some picture data. |
+| png | Its chunks lead from its header to its end, and match their checksums. |
+| tif, tiff | Every directory and sub-directory, and all their pixel data, lie inside the file. Each page has a size and pixels. |
+| dng, nef, cr2, arw, pef | It begins as a TIFF does. Every directory and sub-directory, and all their pixel data, lie inside the file. At least one has pixels that aren't marked as a thumbnail. |
+| cr3, heic, jp2, bmp, gif, webp, iiq, orf, raf, rw2 | Nothing: it's only read through. |
+
+A whole JPEG or PNG is usable under any of these extensions.
+
+Pixels aren't decoded, so some damage still passes:
+- A picture that's blurred or dark.
+- Pixel data that's wrong or zeroed in a file of the right length, except in a PNG.
+- Damage to what only a camera maker's private notes point to.
 
 | A request says | It means |
 |-|-|

@@ -1,13 +1,14 @@
 // What a file's name says: whether it's a picture, its shot number and its label.
+import ./formats/structure { Family }
 
 // `checked` formats have their structure checked. The others are only read through.
-pub type Format = checked | unchecked
+pub type Format = checked(Family) | unchecked
 
 table format_of_extension(extension: Str) -> Format? {
-  "jpg" or "jpeg" or "png" or "tif" or "tiff" => :checked
+  "jpg" or "jpeg" or "png" or "tif" or "tiff" => :checked(:plain)
+  "arw" or "cr2" or "dng" or "nef" or "pef"   => :checked(:raw_tiff)
   "bmp" or "gif" or "heic" or "jp2" or "webp" => :unchecked
-  "arw" or "cr2" or "cr3" or "dng" or "nef" or "orf" or "raf" => :unchecked
-  "iiq" or "pef" or "rw2"                     => :unchecked
+  "cr3" or "iiq" or "orf" or "raf" or "rw2"   => :unchecked
   else                                        => none
 }
 

@@ -1,7 +1,8 @@
 test format_of {
-  "0001_1r.JPG"             => :checked
-  "backs/0001_1v.jpeg"      => :checked
-  "0001_1r.nef"             => :unchecked
+  "0001_1r.JPG"             => :checked(:plain)
+  "backs/0001_1v.jpeg"      => :checked(:plain)
+  "0001_1r.nef"             => :checked(:raw_tiff)
+  "0001_1r.orf"             => :unchecked
   "0001_1r.jpg.xmp"         => none
   "jpg"                     => none
   "._0001_1r.jpg"           => none

@@ -34,8 +34,8 @@ fn read_picture(folder: io.Folder, path: Str, format: Format) -> Flaw? {
   file.fail_if_changed(() => {
     if file.size() == 0 { return Flaw.empty }
     file.read_with(_ => {})  // A failing disk only shows when its bytes are read.
-    if format is :unchecked { return none }
-    structure.find_damage(Window(file)).map(damage => Flaw.damaged(damage))
+    :checked(family) = format else return none
+    structure.find_damage(Window(file), family).map(damage => Flaw.damaged(damage))
   })
 }
 

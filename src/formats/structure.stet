@@ -1,20 +1,41 @@
-// Checks that a picture is whole, by the format that its first bytes give. Pixels aren't decoded.
+// Checks that a picture is whole. Pixels aren't decoded.
 import ./jpeg
 import ./png
 import ./tiff
 import ./window { Damage, Window }
 
-fn check(edit file: Window) {
-  if file.starts_with(jpeg.signature) { return jpeg.check(edit file) }
-  if file.starts_with(png.signature) { return png.check(edit file) }
+// What a file's extension says it holds. `plain` is a JPEG, a PNG or a TIFF, whichever its first
+// bytes give, and a JPEG or a PNG will do for the others too.
+pub type Family = plain | raw_tiff
+
+fn tiff_layout(edit file: Window) -> tiff.Layout? {
   for layout in tiff.Layout.all {
-    if file.starts_with(layout.signature) { return tiff.check(edit file, layout) }
+    if file.starts_with(layout.signature) { return layout }
   }
 
-  fail Damage.unknown_format
+  none
 }
 
-pub fn find_damage(take file: Window) -> Damage? {
-  check(edit file) catch Damage(damage) { return damage }
+fn check(edit file: Window, family: Family) {
+  if file.starts_with(jpeg.signature) { return jpeg.check(edit file) }
+  if file.starts_with(png.signature) { return png.check(edit file) }
+  match family {
+    :plain => {
+      layout = tiff_layout(edit file) else fail Damage.unknown_format
+      tiff.check(edit file, layout)
+    }
+    :raw_tiff => {
+      layout = tiff_layout(edit file) else fail Damage.malformed
+      tiff.check_raw(edit file, layout)
+    }
+  }
+}
+
+pub fn find_damage(take file: Window, family: Family) -> Damage? {
+  check(edit file, family) catch Damage(damage) {
+    // Outside the plain formats, all that lies past a file's end makes it cut short, however far.
+    return if damage is :huge_number and family is not :plain { :cut_short } else { damage }
+  }
+
   none
 }

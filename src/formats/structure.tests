@@ -1,6 +1,6 @@
 import io
 import system { FakeDisk }
-import ./samples { put }
+import ./samples { Field, put }
 
 with Fs, Disk, FileInfo, FileControl = FakeDisk.new()
 
@@ -8,10 +8,10 @@ const sample_jpeg: [u8] = embed "../../test/samples/page.jpg"
 const sample_png: [u8] = embed "../../test/samples/page.png"
 
 // Small pieces put a boundary in the middle of every kind of field.
-fn damage_in(bytes: [u8], piece_size: Size = 7) -> Damage? {
+fn damage_in(bytes: [u8], piece_size: Size = 7, family: Family = :plain) -> Damage? {
   Fs.write_file("picture", bytes)
   file = io.open("picture")
-  find_damage(Window(file, piece_size))
+  find_damage(Window(file, piece_size), family)
 }
 
 fn expect_only_whole(sample: [u8]) {
@@ -97,10 +97,82 @@ test "a TIFF that wasn't finished, or whose directories loop, isn't whole" {
   expect damage_in(sample_tiff(:big, is_looped: true)) == :malformed
 }
 
+// A file with a picture of one pixel, whose directory has more fields and leads to a second one.
+const second_directory = 200
+
+fn two_directories(first: List<Field>, next: Int, second: List<Field>, last: Int = 0) -> List<u8> {
+  var out = samples.tiff_header(8)
+  samples.add_directory(edit out, samples.square(1, second_directory - 1) + first, next)
+  out.grow_to(second_directory, 'p')
+  samples.add_directory(edit out, second, last)
+  out
+}
+
+fn raw_damage(bytes: [u8]) -> Damage? { damage_in(bytes, family: :raw_tiff) }
+
+test "a raw file has to begin as a TIFF does, and have a directory" {
+  expect raw_damage(each("II", "picture", "IIRO\u{8}\0\0\0", "II*\0\0\0\0\0pixels")) == :malformed
+}
+
+test "a raw file whose end was zeroed isn't whole, though its thumbnail is" {
+  var bytes = samples.tiff_header(8)
+  samples.add_directory(edit bytes, samples.square(2, 86) + [(254, [1]), (330, [90])])
+  expect raw_damage(concat([bytes, "tttt", [0; 200]])) == :malformed
+}
+
+test "a directory may be shared, but mayn't lead back to itself" {
+  family = each(Family.plain, :raw_tiff)
+  below: List<Field> = [(330, [second_directory, second_directory])]
+  page = samples.square(1, 1)
+  expect damage_in(two_directories(below, second_directory, page), family: family) is none
+  expect damage_in(two_directories(below, 0, page, last: 8), family: family) == :malformed
+  expect damage_in(two_directories(below, 0, page + below), family: family) == :malformed
+  expect damage_in(two_directories([], second_directory, page, last: 8), family: family)
+    == :malformed
+}
+
+test "metadata may be left out by a position of 0, and stray bytes after it are ignored" {
+  bytes = two_directories([(34665, [second_directory]), (34853, [0])], 0, [(274, [1])], last: 9999)
+  expect damage_in(bytes, family: each(Family.plain, :raw_tiff)) is none
+}
+
+test "each of a raw file's strips needs a position and a size" {
+  strips = each<List<Field>>(
+    [(273, [1])],
+    [(273, [1, 2]), (279, [1])],
+    [(273, [1, 0]), (279, [1, 1])],
+    [(273, [1, 2]), (279, [1, 0])],
+  )
+  expect raw_damage(two_directories([], second_directory, strips)) == :malformed
+
+  // Being cut short is what's reported, even if it's found later.
+  expect raw_damage(two_directories([(330, [9999])], second_directory, strips)) == :cut_short
+}
+
+test "a raw file that points beyond the end of any file is cut short" {
+  bytes = samples.tiff_header(1 << 62, :little_bigtiff)
+  expect raw_damage(bytes) == :cut_short
+  expect damage_in(bytes)?.message == "damaged"
+}
+
+test "a JPEG or a PNG is checked as one under another format's extension" {
+  sample = each(sample_jpeg, sample_png)
+  expect raw_damage(sample) is none
+  expect raw_damage(sample[..100]) == :cut_short
+}
+
 // A panic or an endless loop fails this test.
 test "any damage to a picture gives a verdict" (changes: List<(u16, u8)>) {
-  var bytes =
-    each(copy sample_jpeg, copy sample_png, sample_tiff(:little), sample_tiff(:big_bigtiff))
+  (sample, family) = each(
+    (copy sample_jpeg, Family.plain),
+    (copy sample_png, Family.plain),
+    (sample_tiff(:little), Family.plain),
+    (sample_tiff(:big_bigtiff), Family.plain),
+    (samples.raw(), Family.plain),
+    (samples.raw(), Family.raw_tiff),
+    (sample_tiff(:big_bigtiff), Family.raw_tiff),
+  )
+  var bytes = copy sample
   for (at, byte) in changes { bytes[Int(at) % bytes.size] = byte }
-  expect damage_in(bytes, 3) == damage_in(bytes, 4096)
+  expect damage_in(bytes, 3, family) == damage_in(bytes, 4096, family)
 }

@@ -6,6 +6,7 @@ pub table Damage | message: Str {
   unknown_format | "not a JPEG, PNG or TIFF inside"
   cut_short      | "cut short"
   malformed      | "damaged"
+  huge_number    | "damaged"  // a position or a size that's beyond the end of any file
 }
 
 pub type ByteOrder = big | little
@@ -51,7 +52,7 @@ pub fn Window.number(edit self, at: Int, width: Size, order: ByteOrder = :big) -
     number = number * 256 + bytes[if order is :big { index } else { width - 1 - index }]
   }
 
-  Size.of(number) else fail Damage.malformed
+  Size.of(number) else fail Damage.huge_number
 }
 
 pub fn Window.starts_with(edit self, signature: [u8]) -> Bool {
