@@ -182,6 +182,47 @@ test "a whole raw retake is placed, and a TIFF's sub-directories count" with sce
   })
 }
 
+test "a page whose only cr3 is cut short is requested" with scenarios {
+  with_catalog("A,1-2,2", () => {
+    write_file("scans/A/1_1r.cr3", samples.cr3())
+    write_file("scans/A/2_1v.cr3", samples.cr3()[..75])
+    stdout = """
+      A: 1 of 4 pages placed, 1 to fetch, 2 lost
+        Reading order
+          1r  1_1r.cr3
+          1v  (fetch)
+          2r  (lost)
+          2v  (lost)
+        Fetch and scan again
+          1v  none of its pictures is usable
+        Unplaced
+          2_1v.cr3  cut short
+
+      """
+    expect run_command("catalog.csv scans") == CommandResult { exit_code: 1, stdout }
+  })
+}
+
+test "a heic retake is placed only if it has picture data" with scenarios {
+  with_catalog("A,1,", () => {
+    write_tiffs("1_1r 2_1v")
+    write_file("scans/A/3_1r.heic", samples.heic())
+    write_file("scans/A/4_1v.heic", samples.heic()[..36])
+    stdout = """
+      A: 2 of 2 pages placed, 0 to fetch, 0 lost
+        Reading order
+          1r  3_1r.heic
+          1v  2_1v.tif
+        Alternates
+          1_1r.tif  repeats 1r, for which 3_1r.heic is used
+        Unplaced
+          4_1v.heic  damaged
+
+      """
+    expect run_command("catalog.csv scans") == CommandResult { stdout }
+  })
+}
+
 // The pages of the model's book in reading order, and then two labels that it doesn't have.
 table Written | label: Str | page: Str {
   roman_front | "i"        | "i-r"

@@ -143,3 +143,17 @@ pub fn tree_of_directories(tree: Tree, layout: Layout, turn: Int) -> Built {
 
   Built { bytes, pages: pages.map(index => tree[index].contents) }
 }
+
+pub fn box(kind: Str, contents: [u8]) -> List<u8> {
+  concat([u32(8 + contents.size).be_bytes(), kind, contents])
+}
+
+pub fn cr3() -> List<u8> {
+  first = box("ftyp", "crx \0\0\0\u{1}crx isom")
+  concat([first, box("moov", box("free", "")), box("mdat", "p".repeat(32))])
+}
+
+pub fn heic() -> List<u8> {
+  first = box("ftyp", "heic\0\0\0\0mif1heic")
+  concat([first, box("meta", "\0\0\0\0"), box("mdat", "p".repeat(32))])
+}
