@@ -114,3 +114,50 @@ test "a plain TIFF is usable just if it's all there, and each page has a size an
     expect flaw_in("tif", part) == :damaged(:cut_short)
   }
 }
+
+table BoxedExtension | first: Str | data: Str {
+  cr3                | "ftyp"     | "mdat"
+  heic               | "ftyp"     | "mdat"
+  jp2                | "jP  "     | "jp2c"
+}
+
+type ContentsSize = Int where 0 <= it <= 5
+data DrawnBox { is_data: Bool, size: ContentsSize, has_long_length: Bool }
+type DrawnBoxes = List<DrawnBox> where it.size <= 4
+
+test "a file of boxes is usable just if it ends where a box does, after some picture data" (
+  extension: BoxedExtension,
+  boxes: DrawnBoxes,
+  last_runs_to_end: Bool,
+) {
+  // The places where the file could end, each with whether picture data comes before it.
+  var bytes = samples.box(extension.first, [0x0d, 0x0a, 0x87, 0x0a]), has_data = false
+  var ends = Map.of_pairs([(Int(bytes.size), false)])
+  for index, box in boxes {
+    kind = if box.is_data { extension.data } else { "free" }
+    is_open = last_runs_to_end and index == boxes.size - 1
+    bytes.extend(
+      if is_open {
+        concat([[0; 4], kind])
+      } else if box.has_long_length {
+        concat([u32(1).be_bytes(), kind, u64(16 + box.size).be_bytes()])
+      } else {
+        concat([u32(8 + box.size).be_bytes(), kind])
+      }
+    )
+
+    for written in 0..=box.size {
+      if written > 0 { bytes.push('p') }
+      if written > 0 and box.is_data { has_data = true }
+      if is_open or written == box.size { ends[bytes.size] = has_data }
+    }
+  }
+
+  for size in 8..=bytes.size {
+    expect flaw_in(extension.name, bytes[..size]) == match ends.get(size) {
+      some(true) => none
+      some(false) => :damaged(:malformed)
+      none => :damaged(:cut_short)
+    }
+  }
+}
