@@ -40,6 +40,7 @@ otherwise.
   folders are listed as unplaced.
 - A raw file is "cut short" if anything that it gives lies past its end, whatever else is wrong with
   it. Directories that loop, and strips that lack a position or a size, make it "damaged".
+- An mdat or jp2c box that's empty holds no picture data. A first box is known by its type alone.
 - Linux only says that a file is open for writing to its owner or root, on a local disk. Elsewhere a
   writer is noticed only if the file changes while it's read.
 - A notebook with no folder has all its pages requested, except the lost ones. One whose folder is a

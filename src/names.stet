@@ -7,8 +7,10 @@ pub type Format = checked(Family) | unchecked
 table format_of_extension(extension: Str) -> Format? {
   "jpg" or "jpeg" or "png" or "tif" or "tiff" => :checked(:plain)
   "arw" or "cr2" or "dng" or "nef" or "pef"   => :checked(:raw_tiff)
-  "bmp" or "gif" or "heic" or "jp2" or "webp" => :unchecked
-  "cr3" or "iiq" or "orf" or "raf" or "rw2"   => :unchecked
+  "cr3" or "heic"                             => :checked(:boxed(:iso_media))
+  "jp2"                                       => :checked(:boxed(:jpeg_2000))
+  "bmp" or "gif" or "webp"                    => :unchecked
+  "iiq" or "orf" or "raf" or "rw2"            => :unchecked
   else                                        => none
 }
 

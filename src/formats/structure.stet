@@ -1,4 +1,5 @@
 // Checks that a picture is whole. Pixels aren't decoded.
+import ./boxes
 import ./jpeg
 import ./png
 import ./tiff
@@ -6,7 +7,7 @@ import ./window { Damage, Window }
 
 // What a file's extension says it holds. `plain` is a JPEG, a PNG or a TIFF, whichever its first
 // bytes give, and a JPEG or a PNG will do for the others too.
-pub type Family = plain | raw_tiff
+pub type Family = plain | raw_tiff | boxed(boxes.Layout)
 
 fn tiff_layout(edit file: Window) -> tiff.Layout? {
   for layout in tiff.Layout.all {
@@ -28,6 +29,7 @@ fn check(edit file: Window, family: Family) {
       layout = tiff_layout(edit file) else fail Damage.malformed
       tiff.check_raw(edit file, layout)
     }
+    :boxed(layout) => boxes.check(edit file, layout)
   }
 }
 

@@ -155,10 +155,29 @@ test "a raw file that points beyond the end of any file is cut short" {
   expect damage_in(bytes)?.message == "damaged"
 }
 
+fn heic_damage(bytes: [u8]) -> Damage? { damage_in(bytes, family: :boxed(:iso_media)) }
+
+test "a file of boxes has to begin with its own format's first box" {
+  expect heic_damage(each("ftyp", "not a picture", "\0\0\0\0\0\0\0\0\0")) == :malformed
+  expect heic_damage(samples.box("mdat", "pixels")) == :malformed
+  expect heic_damage(samples.plain_tiff()) == :malformed
+  expect damage_in(samples.heic(), family: :boxed(:jpeg_2000)) == :malformed
+}
+
+test "a box can't be shorter than its header, or longer than the file" {
+  short = u32(each(2..8)).be_bytes()
+  expect heic_damage(concat([samples.heic(), short, "free"])) == :malformed
+  for length in [0, 1, 8, 15, 17, 1 << 32, u64(1) << 63, u64.max_value()] {
+    bytes = concat([samples.heic(), u32(1).be_bytes(), "free", length.be_bytes()])
+    expect heic_damage(bytes) == if length < 16 { :malformed } else { :cut_short }
+  }
+}
+
 test "a JPEG or a PNG is checked as one under another format's extension" {
   sample = each(sample_jpeg, sample_png)
-  expect raw_damage(sample) is none
-  expect raw_damage(sample[..100]) == :cut_short
+  family = each(Family.raw_tiff, :boxed(:iso_media), :boxed(:jpeg_2000))
+  expect damage_in(sample, family: family) is none
+  expect damage_in(sample[..100], family: family) == :cut_short
 }
 
 // A panic or an endless loop fails this test.
@@ -171,6 +190,7 @@ test "any damage to a picture gives a verdict" (changes: List<(u16, u8)>) {
     (samples.raw(), Family.plain),
     (samples.raw(), Family.raw_tiff),
     (sample_tiff(:big_bigtiff), Family.raw_tiff),
+    (samples.heic(), Family.boxed(:iso_media)),
   )
   var bytes = copy sample
   for (at, byte) in changes { bytes[Int(at) % bytes.size] = byte }

@@ -1,0 +1,38 @@
+// Checks that a file's top-level boxes lead from its start to its end, by way of some picture data.
+import ./window { Damage, Window }
+
+// The types of the box that a file begins with, and of those that hold its picture.
+pub table Layout | first: [u8] | picture: [u8] {
+  iso_media      | "ftyp"      | "mdat"
+  jpeg_2000      | "jP  "      | "jp2c"
+}
+
+const short_header = 8
+const long_header = 16
+
+fn has_type(edit file: Window, box: Int, kind: [u8]) -> Bool {
+  file.at_least(box + 4, 4).starts_with(kind)
+}
+
+// A box is its length, its type and its contents. A length of 0 means the rest of the file, and a
+// length of 1 means that the real one follows the type, in 64 bits.
+pub fn check(edit file: Window, layout: Layout) {
+  if file.size < short_header or not has_type(edit file, 0, layout.first) { fail Damage.malformed }
+
+  var at = 0, has_picture = false
+  while at < file.size {
+    is_picture = has_type(edit file, at, layout.picture)
+    (header, length) = match file.number(at, 4) {
+      0 => (short_header, file.size - at)
+      1 => (long_header, file.number(at + short_header, 8))
+      given => (short_header, given)
+    }
+
+    if length < header { fail Damage.malformed }
+    file.check_range(at, length)
+    if is_picture and length > header { has_picture = true }
+    at += length
+  }
+
+  if not has_picture { fail Damage.malformed }
+}
