@@ -223,6 +223,47 @@ test "a heic retake is placed only if it has picture data" with scenarios {
   })
 }
 
+test "an unchecked picture gives way to a checked one, and says what it is" with scenarios {
+  with_catalog("A,1,", () => {
+    write_tiffs("1_1r")
+    write_file("scans/A/2_1v.raf", "picture")
+    write_file("scans/A/3_1r.bmp", "BM")
+    write_file("scans/A/4_1v.raf", "picture")
+    write_file("scans/A/5_1v.raf", "")
+    stdout = """
+      notebook,page,status,shot,file,note
+      A,1r,placed,1,1_1r.tif,
+      A,1v,placed,4,4_1v.raf,not checked for damage
+      "A","1v","alternate","2","2_1v.raf","repeats 1v, for which 4_1v.raf is used; not checked for damage"
+      "A","1r","alternate","3","3_1r.bmp","repeats 1r, for which 1_1r.tif is used; not checked for damage"
+      A,1v,unplaced,5,5_1v.raf,empty
+
+      """
+    expect run_command("--csv catalog.csv scans") == CommandResult { stdout }
+  })
+}
+
+test "a checked picture that may be misnamed gives way to an unchecked one" with scenarios {
+  with_catalog("A,1-2,", () => {
+    write_tiffs("1_1r 3_1v 4_2v")
+    write_file("scans/A/2_1v.raf", "picture")
+    stdout = """
+      A: 3 of 4 pages placed, 1 to fetch, 0 lost
+        Reading order
+          1r  1_1r.tif
+          1v  2_1v.raf  not checked for damage
+          2r  (fetch)
+          2v  4_2v.tif
+        Fetch and scan again
+          2r  may be misnamed: it was due as shot 3, which is 3_1v.tif
+        Alternates
+          3_1v.tif  repeats 1v, for which 2_1v.raf is used; may be 2r
+
+      """
+    expect run_command("catalog.csv scans") == CommandResult { exit_code: 1, stdout }
+  })
+}
+
 // The pages of the model's book in reading order, and then two labels that it doesn't have.
 table Written | label: Str | page: Str {
   roman_front | "i"        | "i-r"
