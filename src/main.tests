@@ -3,6 +3,7 @@ import csv
 import server/scenarios { CommandResult, run_command, start_command, write_file }
 import ./formats/samples
 
+const sample_jpeg: [u8] = embed "../test/samples/page.jpg"
 const sample_png: [u8] = embed "../test/samples/page.png"
 
 fn write_pictures(folder: Str, names: Str) {
@@ -264,6 +265,49 @@ test "a checked picture that may be misnamed gives way to an unchecked one" with
   })
 }
 
+// Each extension that's a picture's, with a whole file for those that are checked.
+fn formats() -> List<(Text, List<u8>?)> {
+  [
+    ("jpg jpeg", copy sample_jpeg),
+    ("png", copy sample_png),
+    ("tif tiff", samples.plain_tiff()),
+    ("dng nef cr2 arw pef", samples.raw()),
+    ("cr3", samples.cr3()),
+    ("heic", samples.heic()),
+    ("jp2", samples.jp2()),
+    ("bmp gif webp iiq orf raf rw2", none),
+  ]
+}
+
+test "in any format, a retake replaces a good picture only if it's known to be whole"
+    with scenarios {
+  (extensions, whole) = each(formats())
+  bytes = whole else sample_png
+  broken: List<List<u8>> = [
+    [],
+    copy bytes[..2],
+    copy bytes[..bytes.size / 2],
+    copy bytes[..bytes.size - 1],
+    List.filled(bytes.size, u8(0)),
+  ]
+
+  with_catalog("A,1,", () => {
+    write_tiffs("1_1r 2_1v")
+    for extension in extensions.words() {
+      for at, contents in broken { write_file("scans/A/{10 + at}_1r.{extension}", contents) }
+      write_file("scans/A/20_1v.{extension}", bytes)
+    }
+
+    rows = csv.rows(run_command("--csv catalog.csv scans").stdout, ',')
+    expect rows[1][4] == "1_1r.tif"
+    expect rows[2][3] == if whole is none { "2" } else { "20" }
+    for row in rows[3..] {
+      if row[3] == "20" { expect row[2] == "alternate" }
+      if row[1] == "1r" and whole is not none { expect row[2] == "unplaced" }
+    }
+  })
+}
+
 // The pages of the model's book in reading order, and then two labels that it doesn't have.
 table Written | label: Str | page: Str {
   roman_front | "i"        | "i-r"
@@ -280,8 +324,12 @@ table Written | label: Str | page: Str {
 
 type State = whole | empty | cut_short
 type ShotNumber = Int where 0 <= it <= 12
-data Shot { number: ShotNumber, written: Written, state: State }
+data Shot { number: ShotNumber, written: Written, state: State, is_checked: Bool }
 type Shots = List<Shot> where it.size <= 16
+
+fn is_readable(shot: Shot) -> Bool {
+  shot.state is :whole or (shot.state is :cut_short and not shot.is_checked)
+}
 
 test "any folder's table keeps the rules" (shots: Shots, is_lost: [Bool; 4]) with scenarios {
   leaves = ["i", "1", "1a", "2"]
@@ -293,7 +341,11 @@ test "any folder's table keeps the rules" (shots: Shots, is_lost: [Bool; 4]) wit
   with_catalog("A,i 1-2 1a,{lost}", () => {
     write_file("scans/A/notes.txt", "")
     var files = Map<Text, Shot>()
-    for shot in shots { files["{shot.number}_{shot.written.label}.png"] = shot }
+    for shot in shots {
+      extension = if shot.is_checked { "png" } else { "raf" }
+      files["{shot.number}_{shot.written.label}.{extension}"] = shot
+    }
+
     for name, shot in files {
       size = match shot.state {
         :whole => sample_png.size
@@ -309,22 +361,23 @@ test "any folder's table keeps the rules" (shots: Shots, is_lost: [Bool; 4]) wit
     expect rows.size == 8 + files.size + 1 - rows.count(row => row[2] == "placed")
     for name, shot in files {
       expect rows.count(row => row[4] == name) == 1
-      is_usable = shot.state is :whole and shot.written.page != ""
+      is_usable = is_readable(shot) and shot.written.page != ""
       expect rows.any(row => row[4] == name and row[2] == "unplaced") == not is_usable
+      expect rows.any(row => row[4] == name and row[5].ends_with("not checked for damage"))
+        == (is_usable and not shot.is_checked)
     }
 
     for at, written in Written.all[..8] {
       row = rows[at]
       good = files.filter_map((name, shot) => {
-        if shot.written == written and shot.state is :whole { (shot.number, name) } else { none }
+        if shot.written != written or not is_readable(shot) { return none }
+        is_sure = not rows.any(other => other[4] == name and other[5].contains("may be"))
+        (is_sure, shot.is_checked, shot.number, name)
       })
 
-      sure = good.filter(
-        ((_, name)) => not rows.any(other => other[4] == name and other[5].contains("may be"))
-      )
-      best = sure.max() else good.max()
+      best = good.max()
       expect row[1] == written.page
-      expect row[4] == (best.map(((_, name)) => name) else "")
+      expect row[4] == (best.map(((_, _, _, name)) => name) else "")
       expect row[2]
         == if best is not none { "placed" } else if is_lost[at / 2] { "lost" } else { "fetch" }
     }

@@ -25,11 +25,12 @@ pub table Mismatch | message: Str {
 pub type Subject = page(Size) | unknown(Mismatch)
 
 // `label` is as it's written in the name. `may_be` is another page, with no picture, that was due
-// when this one was shot.
+// when this one was shot. `is_checked` says that its format is one in which damage is looked for.
 pub data Picture {
   path: Text,
   flaw: Flaw?,
   subject: Subject,
+  is_checked: Bool = false,
   shot: Size? = none,
   label: Text = "",
   may_be: Size? = none,
@@ -60,11 +61,12 @@ fn identify_file(file: File, notebook: Str, pages: Map<Label, Size>) -> Picture 
   claim result.path == file.path and result.flaw == file.flaw
 
   unmatched = Picture { path: file.path, flaw: file.flaw, subject: :unknown(:not_a_picture) }
-  if names.format_of(file.path) is none { return unmatched }
+  format = names.format_of(file.path) else return unmatched
   name = names.parse(file.path, notebook)
     else return Picture { ..unmatched, subject: :unknown(:no_shot_number) }
   Picture {
     ..unmatched,
+    is_checked: format is :checked(_),
     shot: name.shot,
     label: name.label,
     subject: subject_of(name.label, pages),

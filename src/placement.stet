@@ -15,6 +15,9 @@ spec fn can_stand_for(picture: Picture, page: Int) -> Bool {
   picture.flaw is none and picture.subject is :page(named) and named == page
 }
 
+// A name that isn't in doubt counts for more than a format that's checked.
+spec fn trust(picture: Picture) -> Int { 2 * Int(picture.may_be is none) + Int(picture.is_checked) }
+
 fn usable_page(picture: Picture) -> Size? {
   if picture.flaw is none and picture.subject is :page(page) { page } else { none }
 }
@@ -82,16 +85,22 @@ pub fn place(pages: [Page], pictures: [Picture]) -> Placement {
   }
 
   // A page that has such pictures gets one, so a bad retake never costs it a good shot. It gets the
-  // latest that isn't suspected of being another page, or else the latest of all.
+  // latest of the most trusted ones.
   claim every page, choice in result.chosen {
     every picture in pictures {
       if can_stand_for(picture, page) {
         choice is some(at)
-          and if pictures[at].may_be is none {
-            picture.may_be is not none or pictures[at].order() >= picture.order()
-          } else {
-            picture.may_be is not none and pictures[at].order() >= picture.order()
-          }
+          and trust(pictures[at]) >= trust(picture)
+          and (trust(pictures[at]) > trust(picture) or pictures[at].order() >= picture.order())
+      }
+    }
+  }
+
+  // A file that may be broken is never placed while its page has one that's known to be good.
+  claim every page, choice in result.chosen {
+    if choice is some(at) and not pictures[at].is_checked {
+      not any picture in pictures {
+        can_stand_for(picture, page) and picture.is_checked and picture.may_be is none
       }
     }
   }

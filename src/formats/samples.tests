@@ -157,3 +157,8 @@ pub fn heic() -> List<u8> {
   first = box("ftyp", "heic\0\0\0\0mif1heic")
   concat([first, box("meta", "\0\0\0\0"), box("mdat", "p".repeat(32))])
 }
+
+pub fn jp2() -> List<u8> {
+  first = box("jP  ", [0x0d, 0x0a, 0x87, 0x0a])
+  concat([first, box("ftyp", "jp2 \0\0\0\0jp2 "), box("jp2c", "p".repeat(32))])
+}
