@@ -21,6 +21,8 @@ otherwise.
 4. Every other page either has a readable picture or is on the list to fetch, and never both.
 5. The reading order is the catalog's order, and a picture only stands for a page that its name gives.
 6. The survey never changes the scans or the catalog.
+7. An unchecked picture is never placed while its page has a usable, checked picture whose name isn't
+   in doubt.
 
 ## Other rules
 - A label numbers a leaf, each picture shows one side, and both sides are wanted.
@@ -38,6 +40,7 @@ otherwise.
   after it decide, and if they can't, it's unplaced. Writing `i-v` or `iv-r` avoids this.
 - A picture is known by its extension, in either case. Other files, hidden files and those in hidden
   folders are listed as unplaced.
+- The extension alone says whether a picture is checked, so a JPEG that's named .bmp isn't.
 - A raw file is "cut short" if anything that it gives lies past its end, whatever else is wrong with
   it. Directories that loop, and strips that lack a position or a size, make it "damaged".
 - An mdat or jp2c box that's empty holds no picture data. A first box is known by its type alone.

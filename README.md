@@ -77,8 +77,14 @@ Most formats also have to be structurally whole. One that isn't is unplaced, as 
 
 A whole JPEG or PNG is usable under any of these extensions.
 
+Of a page's usable pictures, one that may be misnamed gives way to any that isn't in doubt. After
+that, one that's only read through gives way to any that's checked, earlier or later. Otherwise the
+latest is placed. If an unchecked picture is placed or is an alternate, its note ends with "not
+checked for damage".
+
 Pixels aren't decoded, so some damage still passes:
 - A picture that's blurred or dark.
+- Anything but an empty file, in a format that's only read through.
 - Pixel data that's wrong or zeroed in a file of the right length, except in a PNG.
 - Damage to what only a camera maker's private notes point to.
 - In a cr3, heic or jp2, anything inside a box. A cut also passes if it's between boxes after some
@@ -96,15 +102,19 @@ Pixels aren't decoded, so some damage still passes:
 
 ## What's proved
 These hold for any notebook, given its list of pages and what was found of each file: its shot
-number, the page that its name was matched to, and whether it's readable or may be misnamed.
+number, the page that its name was matched to, and whether it's readable, is in a checked
+format or may be misnamed.
 - Every file is placed once, marked as an alternate or listed as unplaced.
 - A page that's marked as lost is never requested. Any other is requested just if it has no
   readable, nonempty picture.
-- Only a readable, nonempty picture is placed, and only on the page that it was matched to. The
-  latest is chosen, except that one which may be misnamed gives way to any that isn't in doubt.
+- Only a readable, nonempty picture is placed, and only on the page that it was matched to. One
+  whose name isn't in doubt is preferred, then one that's checked, and then the latest.
+- An unchecked picture is never placed while its page has a usable, checked picture whose name isn't
+  in doubt.
 - The reading order has each of the notebook's pages, in order.
 
-Reading the catalog, matching names to pages, finding the files, judging whether they're readable,
-explaining the gaps and printing the results are only tested.
+Reading the catalog, matching names to pages, finding the files, telling which formats are checked,
+judging whether a picture is readable and whole, explaining the gaps, and writing the notes and the
+results are only tested.
 
 The program may read only CATALOG and SCANS, and may write no file. That's enforced as it runs.

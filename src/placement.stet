@@ -22,9 +22,11 @@ fn usable_page(picture: Picture) -> Size? {
   if picture.flaw is none and picture.subject is :page(page) { page } else { none }
 }
 
-// The later shot wins, unless it may show another page and the earlier one is beyond doubt.
+// A picture whose name is beyond doubt wins, then one that's checked for damage, then the later
+// one.
 fn is_better(picture: Picture, other: Picture) -> Bool {
   if (picture.may_be is none) != (other.may_be is none) { return picture.may_be is none }
+  if picture.is_checked != other.is_checked { return picture.is_checked }
   picture.order() > other.order()
 }
 

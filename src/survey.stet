@@ -51,8 +51,9 @@ fn remarks(book: Book, picture: Picture) -> List<Text> {
 
 fn picture_row(book: Book, picture: Picture, status: Status, notes: List<Text> = []) -> Row {
   page = if picture.subject is :page(at) { some(book.pages[at].label) } else { none }
-  note = (notes + remarks(book, picture)).join("; ")
-  Row { status, page, file: picture.path, shot: picture.shot, note }
+  var words = notes + remarks(book, picture)
+  if not picture.is_checked and status is not :unplaced { words.push("not checked for damage") }
+  Row { status, page, file: picture.path, shot: picture.shot, note: words.join("; ") }
 }
 
 fn alternate_row(book: Book, picture: Picture, order: [Row]) -> Row {

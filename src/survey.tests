@@ -30,6 +30,14 @@ test "a picture of a lost leaf is pointed out" {
   expect found.order[0].note == "the catalog records this leaf as lost"
 }
 
+test "an unchecked picture's note ends by saying so, unless it's unplaced" {
+  files = "1_1r 2_1v 3_1v 4_2v 5_9r".words().map(name => File { path: "{name}.raf" })
+  found = of(catalog.describe("A", "1-2", "1"), files)
+  expect found.order[0].note == "the catalog records this leaf as lost; not checked for damage"
+  expect found.set_aside[0].note.ends_with("; may be 2r; not checked for damage")
+  expect found.set_aside[1].note == "the catalog has no such page"
+}
+
 // The rest of this file plays an operator who shoots a book of 12 leaves and makes one slip.
 type Method = leaf_by_leaf | backs_later | backs_reversed | backs_counted_again
 
