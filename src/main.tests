@@ -113,6 +113,14 @@ test "a bad catalog or a missing folder of scans stops the survey" with scenario
   })
 }
 
+test "a cell that lists more than 100000 leaves stops the survey" with scenarios {
+  with_catalog(each("A,1-100000 1a,", "A,1-1000000,", "A,1,1-40000000000"), () => {
+    write_tiffs("1_1r 2_1v")
+    expect run_command("catalog.csv scans")
+      == failure("catalog.csv: line 2: a cell lists more than 100000 leaves")
+  })
+}
+
 test "a reader that goes away ends the tool with 141" with scenarios {
   with_catalog("A,1,", () => {
     write_pictures("A", "1_1r")
