@@ -68,6 +68,8 @@ fn parse_range(item: Str) -> List<Leaf>? {
 const item_separators = ascii_set(" \t\r\n,;")
 
 fn parse_leaves(cell: Str) -> List<Leaf> {
+  claim if succeeds { result.size <= 100_000 }
+
   var leaves = List<Leaf>()
   for item in cell.replace("–", "-").split_in(item_separators) {
     if item.is_empty() { continue }
@@ -155,6 +157,11 @@ fn parse_rows(text: Str) -> List<Book> {
 
 // Reads a CSV file with the columns notebook, leaves and lost, and any others.
 pub fn parse(text: Str) -> List<Book> {
+  // No notebook has more than 100000 leaves, of two pages each.
+  claim if succeeds {
+    every book in result { book.pages.size <= 2 * 100_000 }
+  }
+
   parse_rows(text) catch csv.ParseError(e) {
     fail Error { line: e.line, problem: :not_csv("{e.kind.message()}") }
   }

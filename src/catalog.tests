@@ -27,6 +27,39 @@ test "a range runs upward, between leaves of one kind" {
   expect leaves_of("1-3", item) == expected
 }
 
+const too_many = "line 2: a cell lists more than 100000 leaves"
+
+test "a cell may list 100000 leaves and no more, of any kinds and in any number of ranges" {
+  // Each of these lists 100000.
+  cell = each("1-100000", "7-60006, 70001-110000", "1-99994 i-iv 5q-5s", "1q 1-99999")
+  books = parse("notebook,leaves,lost\nA,\"{cell}\",\"{cell}\"\n")
+  expect books[0].pages.size == 200_000 and books[0].pages.all(page => page.is_lost)
+
+  for more in ["200000", "x", "7a", "7a-7c", "200001-300000"] {
+    expect leaves_of("{cell} {more}", "") == too_many
+    expect leaves_of("1", "{more} {cell}") == too_many
+  }
+}
+
+type Digit = Int where 0 <= it <= 9
+
+test "a longer range is refused, however long" (first: u16, digits: List<Digit>) {
+  range = "{first}-{Int(first) + 100_000}{digits.map(digit => "{digit}").join("")}"
+  expect leaves_of(range, "") == too_many
+  expect leaves_of("1", range) == too_many
+}
+
+test "a range is refused for its length at the edges of a number's size, and in Roman numerals" {
+  range = each(
+    "0-72057594037927936",
+    "1-72057594037927937",
+    "0-9223372036854775807",
+    "1-18446744073709551617",
+    "i-{"m".repeat(100)}i",
+  )
+  expect leaves_of(range, "") == too_many
+}
+
 test "a spreadsheet's export is read, whatever its other columns" {
   books = parse("\u{feff}Site,Lost,Notebook ,Leaves\r\nUr,,A,1\r\n,,,\r\nUr,2, B ,1-2\r\n")
   expect books.map(book => book.name) == ["A", "B"]
