@@ -10,8 +10,8 @@ otherwise.
 - **What if a raw file is all there, but its only pixels are a thumbnail's?** It's damaged, since a
   thumbnail isn't enough. A thumbnail is a directory that's marked as a reduced copy, or a preview
   in the JPEG fields.
-- **How many leaves can a notebook have?** The spec gives no limit, so there's none. Each takes about
-  600 bytes, so a range that's mistyped into the tens of millions can use up the machine's memory.
+- **Does a leaf that a lost cell lists twice count twice toward the limit?** Yes, so
+  `1-60000 1-60000` is refused.
 
 ## Rules that must always hold
 1. Every picture is placed once, marked as an alternate or listed as unplaced.
@@ -31,7 +31,7 @@ otherwise.
 - A range of numbered leaves doesn't include the sheets inserted among them, so `12-13` under lost
   leaves 12a wanted. No sheet has the letter r or v.
 - Any mistake in the catalog, such as a lost leaf that isn't one of the leaves, stops the whole
-  survey. A range too large for memory ends it with exit code 102.
+  survey.
 - The first number in a file's name is its shot, unless the name begins with the notebook's own.
 - Shot numbers are compared across all of a notebook's subfolders, so a retake has to have a higher
   number than the shot that it improves on. Between equal numbers, the path that sorts last wins.

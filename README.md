@@ -57,6 +57,9 @@ It's a CSV file in UTF-8, with at least these columns.
 | leaves | Its leaves in order, such as `i-iv 1-48 12a 30a-30c`. A sheet with a letter goes after the leaf with its number, wherever it's listed. |
 | lost | Those of its leaves that are lost, such as `17 20-21`, or nothing. |
 
+A notebook has at most 100000 leaves, inserted sheets included. A leaves cell or a lost cell that
+lists more is a mistake in the catalog.
+
 ## The pictures
 A name has the shot number and then the label, as in `0023_12v.jpg`, `IMG_0007_xiv-r.tif` or
 `0031_12a.png`. The side is r, recto or front, or else v, verso or back, and a label with no side is
@@ -113,8 +116,10 @@ format or may be misnamed.
   in doubt.
 - The reading order has each of the notebook's pages, in order.
 
-Reading the catalog, matching names to pages, finding the files, telling which formats are checked,
-judging whether a picture is readable and whole, explaining the gaps, and writing the notes and the
-results are only tested.
+It's also proved that no notebook that's read from a catalog has more than 100000 leaves.
+
+The rest is only tested: reading the catalog and refusing a longer list, matching names to pages,
+finding the files, telling which formats are checked, judging whether a picture is readable and
+whole, explaining the gaps, and writing the notes and the results.
 
 The program may read only CATALOG and SCANS, and may write no file. That's enforced as it runs.

@@ -2,6 +2,8 @@
 import csv
 import ./labels { Label, Leaf, Letter }
 
+const max_leaves = 100_000
+
 // One side of a leaf.
 pub data Page { label: Label, is_lost: Bool }
 
@@ -14,6 +16,7 @@ pub type Problem =
   | bad_name(Text)
   | repeated_name(Text)
   | no_leaves
+  | too_many_leaves
   | bad_range(Text)
   | repeated_leaf(Leaf)
   | no_leaf_to_follow(Leaf)
@@ -29,6 +32,7 @@ pub Error is Shown {
       :bad_name(name) => "\"{name}\" can't be the name of a folder"
       :repeated_name(name) => "{name} is described twice"
       :no_leaves => "the notebook has no leaves"
+      :too_many_leaves => "a cell lists more than {max_leaves} leaves"
       :bad_range(item) => "\"{item}\" isn't a leaf or a range such as 12a, 1-48 or i-iv"
       :repeated_leaf(leaf) => "leaf {leaf} is listed twice"
       :no_leaf_to_follow(sheet) => "sheet {sheet} needs leaf {host_of(sheet)} to follow"
@@ -42,9 +46,19 @@ pub Error is Shown {
 // Returns the leaf that a sheet is inserted after.
 fn host_of(sheet: Leaf) -> Leaf { Leaf { ..sheet, letter: none } }
 
+fn check_leaf_count(count: Int) {
+  if count > max_leaves { fail Problem.too_many_leaves }
+}
+
 // Expands 7, 1-48, i-iv or 12a-12c.
 fn parse_range(item: Str) -> List<Leaf>? {
   (from, to) = item.cut('-')
+
+  // A range is also too long if its end has too many digits to be read as a leaf.
+  if from.parse_size_clamped() is some(start) and to?.parse_size_clamped() is some(end) {
+    check_leaf_count(end - start + 1)
+  }
+
   first = try labels.parse_leaf(from)
   last = try labels.parse_leaf(to else from)
   if first.numbering != last.numbering { return none }
@@ -52,8 +66,7 @@ fn parse_range(item: Str) -> List<Leaf>? {
   var leaves = List<Leaf>()
   match (first.letter, last.letter) {
     (none, none) => {
-      // Asking for it all at once makes a range that can't fit in memory fail straight away.
-      leaves.reserve(try Size.of(last.number - first.number + 1))
+      check_leaf_count(last.number - first.number + 1)
       for number in first.number..=last.number { leaves.push(Leaf { ..first, number }) }
     }
     (some(low), some(high)) if first.number == last.number => for letter in low..=high {
@@ -74,6 +87,7 @@ fn parse_leaves(cell: Str) -> List<Leaf> {
   for item in cell.replace("–", "-").split_in(item_separators) {
     if item.is_empty() { continue }
     leaves.append(parse_range(item) else fail Problem.bad_range(item))
+    check_leaf_count(leaves.size)
   }
 
   leaves

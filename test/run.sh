@@ -52,6 +52,14 @@ rm scans/A/2_1v.png
 expect_exit 1 "$PROGRAM" catalog.csv scans
 expect_text out '1v  (fetch)'
 
+# The largest notebook is surveyed, and a range that couldn't fit in memory is refused.
+printf 'notebook,leaves,lost\nA,1-100000,\n' > largest.csv
+expect_exit 1 "$PROGRAM" largest.csv scans
+expect_text out 'A: 3 of 200000 pages placed'
+printf 'notebook,leaves,lost\nA,1-40000000000,\n' > mistyped.csv
+expect_exit 2 "$PROGRAM" mistyped.csv scans
+expect_text err 'line 2: a cell lists more than 100000 leaves'
+
 expect_exit 2 "$PROGRAM" catalog.csv missing
 expect_text err 'no such file or folder'
 
