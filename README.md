@@ -66,14 +66,14 @@ A name has the shot number and then the label, as in `0023_12v.jpg`, `IMG_0007_x
 a front. Pictures may be in subfolders. A later shot of the same page is a retake.
 
 A picture isn't used if it's empty, can't be read to its end, is still being written, or is a link.
-Most formats also have to be structurally whole. One that isn't is unplaced, as "cut short" or
-"damaged".
+Most formats also have to be structurally whole. One that isn't is unplaced, with a reason such as
+"cut short" or "damaged".
 
 | Extension | What's checked |
 |-|-|
 | jpg, jpeg | Its segments lead from its start to its end, by way of some picture data. |
 | png | Its chunks lead from its header to its end, and match their checksums. |
-| tif, tiff | Every directory and sub-directory, and all their pixel data, lie inside the file. Each page has a size and pixels. |
+| tif, tiff | Every directory and sub-directory, and all their strips or tiles, lie inside the file. Each page has a size and pixels. |
 | dng, nef, cr2, arw, pef | It begins as a TIFF does. Every directory and sub-directory, and all their pixel data, lie inside the file. At least one has pixels that aren't marked as a thumbnail. |
 | cr3, heic, jp2 | It begins with its format's first box, no top-level box runs past its end, and one holds picture data. |
 | bmp, gif, webp, iiq, orf, raf, rw2 | Nothing: it's only read through. |
@@ -87,8 +87,9 @@ checked for damage".
 
 Pixels aren't decoded, so some damage still passes:
 - A picture that's blurred or dark.
-- Anything but an empty file, in a format that's only read through.
+- Any damage but emptiness, in a format that's only read through.
 - Pixel data that's wrong or zeroed in a file of the right length, except in a PNG.
+- In a raw file, a directory that was zeroed, if another has a preview that isn't marked as one.
 - Damage to what only a camera maker's private notes point to.
 - In a cr3, heic or jp2, anything inside a box. A cut also passes if it's between boxes after some
   picture data, or in a last box whose length is given as 0.
@@ -105,8 +106,8 @@ Pixels aren't decoded, so some damage still passes:
 
 ## What's proved
 These hold for any notebook, given its list of pages and what was found of each file: its shot
-number, the page that its name was matched to, and whether it's readable, is in a checked
-format or may be misnamed.
+number, the page that its name was matched to, and whether it's readable, is in a checked format
+or may be misnamed.
 - Every file is placed once, marked as an alternate or listed as unplaced.
 - A page that's marked as lost is never requested. Any other is requested just if it has no
   readable, nonempty picture.

@@ -22,8 +22,7 @@ fn usable_page(picture: Picture) -> Size? {
   if picture.flaw is none and picture.subject is :page(page) { page } else { none }
 }
 
-// A picture whose name is beyond doubt wins, then one that's checked for damage, then the later
-// one.
+// A name that's beyond doubt wins, then a format that's checked, and then the later shot.
 fn is_better(picture: Picture, other: Picture) -> Bool {
   if (picture.may_be is none) != (other.may_be is none) { return picture.may_be is none }
   if picture.is_checked != other.is_checked { return picture.is_checked }
