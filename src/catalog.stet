@@ -50,8 +50,63 @@ fn check_leaf_count(count: Int) {
   if count > max_leaves { fail Problem.too_many_leaves }
 }
 
+// A range of numbered leaves leaves out the sheets among them, and one of sheets has only sheets.
+spec fn is_between(first: Leaf, leaf: Leaf, last: Leaf) -> Bool {
+  leaf.numbering == first.numbering
+    and first.number <= leaf.number <= last.number
+    and match (first.letter, leaf.letter, last.letter) {
+      (none, none, none) => true
+      (some(low), some(letter), some(high)) => low <= letter <= high and letter is not 'r' | 'v'
+      else => false
+    }
+}
+
+// Returns no leaves if the two can't be the ends of a range.
+fn leaves_between(first: Leaf, last: Leaf) -> List<Leaf> {
+  claim if succeeds and not result.is_empty() {
+    every leaf: Leaf { result.has(leaf) == is_between(first, leaf, last) }
+  }
+
+  if first.numbering != last.numbering { return [] }
+
+  var leaves = List<Leaf>()
+  match (first.letter, last.letter) {
+    (none, none) => {
+      check_leaf_count(last.number - first.number + 1)
+      for number in first.number..last.number + 1 {
+        invariant every leaf: Leaf {
+          leaves.has(leaf) == (is_between(first, leaf, last) and leaf.number < number)
+        }
+
+        leaves.push(Leaf { ..first, number })
+      }
+    }
+    (some(low), some(high)) if first.number == last.number => for letter in low..high + 1 {
+      invariant every leaf: Leaf {
+        leaves.has(leaf) == (is_between(first, leaf, last) and (leaf.letter else 0) < letter)
+      }
+
+      if labels.can_mark_sheet(letter) { leaves.push(Leaf { ..first, letter: Letter(letter) }) }
+    }
+    else => {}
+  }
+
+  leaves
+}
+
+spec fn is_in_range(item: Str, leaf: Leaf) -> Bool {
+  (from, to) = item.cut('-')
+  labels.parse_leaf(from) is some(first)
+    and labels.parse_leaf(to else from) is some(last)
+    and is_between(first, leaf, last)
+}
+
 // Expands 7, 1-48, i-iv or 12a-12c.
 fn parse_range(item: Str) -> List<Leaf>? {
+  claim if succeeds and result is some(leaves) {
+    every leaf: Leaf { leaves.has(leaf) == is_in_range(item, leaf) }
+  }
+
   (from, to) = item.cut('-')
 
   // A range is also too long if its end has too many digits to be read as a leaf.
@@ -61,30 +116,30 @@ fn parse_range(item: Str) -> List<Leaf>? {
 
   first = try labels.parse_leaf(from)
   last = try labels.parse_leaf(to else from)
-  if first.numbering != last.numbering { return none }
-
-  var leaves = List<Leaf>()
-  match (first.letter, last.letter) {
-    (none, none) => {
-      check_leaf_count(last.number - first.number + 1)
-      for number in first.number..=last.number { leaves.push(Leaf { ..first, number }) }
-    }
-    (some(low), some(high)) if first.number == last.number => for letter in low..=high {
-      if labels.can_mark_sheet(letter) { leaves.push(Leaf { ..first, letter: Letter(letter) }) }
-    }
-    else => return none
-  }
-
+  leaves = leaves_between(first, last)
   if leaves.is_empty() { none } else { leaves }
 }
 
 const item_separators = ascii_set(" \t\r\n,;")
 
+// A word processor may have turned the hyphens into dashes.
+fn items_of(cell: Str) -> List<Text> {
+  cell.replace("–", "-").split_in(item_separators).map(item => copy item)
+}
+
+// The cell names this leaf, by itself or in a range.
+pub spec fn lists(cell: Str, leaf: Leaf) -> Bool {
+  any item in items_of(cell) { not item.is_empty() and is_in_range(item, leaf) }
+}
+
 fn parse_leaves(cell: Str) -> List<Leaf> {
   claim if succeeds { result.size <= 100_000 }
+  claim if succeeds {
+    every leaf: Leaf { result.has(leaf) == lists(cell, leaf) }
+  }
 
   var leaves = List<Leaf>()
-  for item in cell.replace("–", "-").split_in(item_separators) {
+  for item in items_of(cell) {
     if item.is_empty() { continue }
     leaves.append(parse_range(item) else fail Problem.bad_range(item))
     check_leaf_count(leaves.size)
@@ -95,6 +150,12 @@ fn parse_leaves(cell: Str) -> List<Leaf> {
 
 // Keeps the order of the numbered leaves, and puts each inserted sheet after its own.
 fn in_binding_order(listed: [Leaf]) -> List<Leaf> {
+  claim if succeeds {
+    every leaf: Leaf { result.has(leaf) == listed.has(leaf) }
+  }
+
+  claim if succeeds { result.size == listed.size }
+
   var positions = Map<Leaf, Size>()
   for at, leaf in listed {
     if positions.has(leaf) { fail Problem.repeated_leaf(leaf) }
@@ -117,6 +178,15 @@ fn pages_of(leaves: [Leaf], lost: Set<Leaf>) -> List<Page> {
       and page.is_lost == lost.has(page.label.leaf)
   }
 
+  claim every label: Label {
+    (any page in result { page.label == label }) == leaves.has(label.leaf)
+  } by {
+    prove every at in 0..leaves.size {
+      result[2 * at].label == Label { leaf: leaves[at], side: :front }
+        and result[2 * at + 1].label == Label { leaf: leaves[at], side: :back }
+    }
+  }
+
   List.filled_by(2 * leaves.size, at => Page {
     label: Label { leaf: leaves[at / 2], side: if at % 2 == 0 { :front } else { :back } },
     is_lost: lost.has(leaves[at / 2]),
@@ -125,6 +195,27 @@ fn pages_of(leaves: [Leaf], lost: Set<Leaf>) -> List<Page> {
 
 // Builds a book from the cells of its row.
 pub fn describe(name: Str, leaves_cell: Str, lost_cell: Str) -> Book {
+  claim if succeeds { result.name == name }
+
+  // A page is lost just if the lost cell lists its leaf.
+  claim if succeeds {
+    every page in result.pages { page.is_lost == lists(lost_cell, page.label.leaf) }
+  }
+
+  // The book has both sides of each leaf that the leaves cell lists, and no other page.
+  claim if succeeds {
+    every label: Label {
+      (any page in result.pages { page.label == label }) == lists(leaves_cell, label.leaf)
+    }
+  }
+
+  // No loss is passed over.
+  claim if succeeds {
+    every leaf: Leaf {
+      if lists(lost_cell, leaf) { lists(leaves_cell, leaf) }
+    }
+  }
+
   if name is "" | "." | ".." or name.has('/') or name.has(0) { fail Problem.bad_name(name) }
   leaves = in_binding_order(parse_leaves(leaves_cell))
   if leaves.is_empty() { fail Problem.no_leaves }

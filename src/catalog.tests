@@ -20,6 +20,30 @@ test leaves_of {
   "1-20", "71"         => "line 2: leaf 71 is lost, but isn't one of the leaves"
 }
 
+// Each kind of leaf, in order. A range can join any two of one kind.
+const kinds = ["i ii iii iv v", "8 9 10 11", "9a 9b 9c"]
+
+type Kind = Int where 0 <= it <= 2
+data Loss { kind: Kind, start: u8, length: u8, is_capital: Bool }
+
+test "a lost cell is accepted and understood, however it's written" (losses: List<Loss>) {
+  separator = each(" ", ",", "; ", "\t", "\r\n")
+  dash = each("-", "–")
+  var cell = "", lost = Set<Text>()
+  for loss in losses {
+    all = kinds[loss.kind].words().list()
+    range = all[Int(loss.start) % all.size..].first_items(1 + Int(loss.length) % all.size)
+    item = if range is [only] { copy only } else { "{range[0]}{dash}{range[range.size - 1]}" }
+    cell.add(if loss.is_capital { item.upper_ascii() } else { item })
+    cell.add(separator)
+    for leaf in range { lost.add(leaf) }
+  }
+
+  expected = "i ii iii iv v 8 9 9a 9b 9c 10 11".words()
+    .map(leaf => if lost.has(leaf) { "({leaf})" } else { copy leaf })
+  expect leaves_of("i-v 8-11 9a-9c", cell) == expected.join(" ")
+}
+
 test "a range runs upward, between leaves of one kind" {
   item = each("3-1", "i-4", "1-2a", "1a-2b", "1b-1a", "12r", "1-", "-", "1-2-3", "cover")
   expected = "line 2: \"{item}\" isn't a leaf or a range such as 12a, 1-48 or i-iv"
