@@ -95,14 +95,17 @@ fn leaves_between(first: Leaf, last: Leaf) -> List<Leaf> {
 }
 
 spec fn is_in_range(item: Str, leaf: Leaf) -> Bool {
+  opaque
   (from, to) = item.cut('-')
-  labels.parse_leaf(from) is some(first)
+  not item.is_empty()
+    and labels.parse_leaf(from) is some(first)
     and labels.parse_leaf(to else from) is some(last)
     and is_between(first, leaf, last)
 }
 
 // Expands 7, 1-48, i-iv or 12a-12c.
 fn parse_range(item: Str) -> List<Leaf>? {
+  require not item.is_empty()
   claim if succeeds and result is some(leaves) {
     every leaf: Leaf { leaves.has(leaf) == is_in_range(item, leaf) }
   }
@@ -129,7 +132,8 @@ fn items_of(cell: Str) -> List<Text> {
 
 // The cell names this leaf, by itself or in a range.
 pub spec fn lists(cell: Str, leaf: Leaf) -> Bool {
-  any item in items_of(cell) { not item.is_empty() and is_in_range(item, leaf) }
+  opaque
+  cell.size <= Size.max_items() and any item in items_of(cell) { is_in_range(item, leaf) }
 }
 
 fn parse_leaves(cell: Str) -> List<Leaf> {
@@ -139,7 +143,12 @@ fn parse_leaves(cell: Str) -> List<Leaf> {
   }
 
   var leaves = List<Leaf>()
-  for item in items_of(cell) {
+  items = items_of(cell)
+  for at, item in items {
+    invariant every leaf: Leaf {
+      leaves.has(leaf) == any done in 0..at { is_in_range(items[done], leaf) }
+    }
+
     if item.is_empty() { continue }
     leaves.append(parse_range(item) else fail Problem.bad_range(item))
     check_leaf_count(leaves.size)
@@ -193,20 +202,26 @@ fn pages_of(leaves: [Leaf], lost: Set<Leaf>) -> List<Page> {
   })
 }
 
+// The book has both sides of each leaf that the cell lists, and no other page.
+pub spec fn has_leaves(book: Book, cell: Str) -> Bool {
+  opaque
+  every label: Label {
+    (any page in book.pages { page.label == label }) == lists(cell, label.leaf)
+  }
+}
+
+// A page is lost just if the cell lists its leaf.
+pub spec fn has_losses(book: Book, cell: Str) -> Bool {
+  opaque
+  every page in book.pages { page.is_lost == lists(cell, page.label.leaf) }
+}
+
 // Builds a book from the cells of its row.
 pub fn describe(name: Str, leaves_cell: Str, lost_cell: Str) -> Book {
   claim if succeeds { result.name == name }
 
-  // A page is lost just if the lost cell lists its leaf.
   claim if succeeds {
-    every page in result.pages { page.is_lost == lists(lost_cell, page.label.leaf) }
-  }
-
-  // The book has both sides of each leaf that the leaves cell lists, and no other page.
-  claim if succeeds {
-    every label: Label {
-      (any page in result.pages { page.label == label }) == lists(leaves_cell, label.leaf)
-    }
+    has_leaves(result, leaves_cell) and has_losses(result, lost_cell)
   }
 
   // No loss is passed over.
@@ -227,23 +242,78 @@ pub fn describe(name: Str, leaves_cell: Str, lost_cell: Str) -> Book {
     fail Problem.lost_but_not_listed(leaf)
   }
 
-  Book { name, pages: pages_of(leaves, Set.of(lost)) }
+  pages = pages_of(leaves, Set.of(lost))
+  prove every page in pages { page.is_lost == lost.has(page.label.leaf) }
+  prove every page in pages { page.is_lost == lists(lost_cell, page.label.leaf) }
+  Book { name, pages }
 }
 
 fn column(names: [Text], wanted: Str) -> Size {
+  claim if succeeds { result < names.size and has_title(names[result], wanted) }
+
   names.find_where(name => name.trim().lower_ascii() == wanted)
     else fail Error { line: 1, problem: :no_column(wanted) }
 }
 
+spec fn has_title(heading: Str, title: Str) -> Bool { heading.trim().lower_ascii() == title }
+
+// The book is what a row says, under the headings notebook, leaves and lost.
+pub spec fn is_described(book: Book, header: [Text], row: [Text]) -> Bool {
+  opaque
+  row.size == header.size
+    and (any at, heading in header {
+      has_title(heading, "notebook") and book.name == row[at].trim()
+    })
+    and (any at, heading in header { has_title(heading, "leaves") and has_leaves(book, row[at]) })
+    and (any at, heading in header { has_title(heading, "lost") and has_losses(book, row[at]) })
+}
+
+// Each book comes from a row below the header, and each such row that isn't blank gives a book.
+pub spec fn are_described(books: [Book], table: [List<Text>], row_count: Int) -> Bool {
+  1 <= row_count <= table.size
+    and (every book in books {
+      any at in 1..row_count { is_described(book, table[0], table[at]) }
+    })
+    and every at in 1..row_count {
+      table[at].all(cell => cell.is_blank())
+        or any book in books { is_described(book, table[0], table[at]) }
+    }
+}
+
 fn parse_rows(text: Str) -> List<Book> {
+  claim if succeeds { csv.rows(text, ',') succeeds }
+  claim if succeeds and csv.rows(text, ',') returns table {
+    are_described(result, table, table.size)
+  }
+
   var reader = csv.named_reader(text, ',')
   name_at = column(reader.names, "notebook")
   leaves_at = column(reader.names, "leaves")
   lost_at = column(reader.names, "lost")
 
   var books = List<Book>(), names = Set<Text>()
+  spec var rows_read = 1
+  spec body = csv.without_bom(text, true)
+  spec cells = csv.table_of(body, ',')
+  spec limit = reader.max_cells
+  spec header = reader.names
+  proof csv.table_splits_at_first_record(header, body, ',')
   while reader.next() {
+    invariant reader.max_cells == limit
+    invariant if csv.is_table(reader.remaining(), ',', limit) { csv.is_table(body, ',', limit) }
+    invariant reader.names == header and reader.separator_byte() == ',' and not reader.is_exact()
+    invariant 1 <= rows_read <= cells.size
+      and cells[rows_read..] == csv.table_of(reader.remaining(), ',')
+    invariant if csv.rows(text, ',') returns table {
+      table[0] == header and are_described(books, table, rows_read)
+    }
+
     row = reader.row
+    prove if csv.rows(text, ',') returns table {
+      rows_read < table.size and table[rows_read] == row
+    }
+
+    spec rows_read += 1
     if row.all(cell => cell.is_blank()) { continue }
     book = describe(row[name_at].trim(), row[leaves_at], row[lost_at]) catch problem {
       fail Error { line: reader.line, problem }
@@ -251,6 +321,13 @@ fn parse_rows(text: Str) -> List<Book> {
 
     if names.has(book.name) {
       fail Error { line: reader.line, problem: :repeated_name(book.name) }
+    }
+
+    prove has_title(header[leaves_at], "leaves") and has_leaves(book, row[leaves_at])
+    prove has_title(header[lost_at], "lost") and has_losses(book, row[lost_at])
+    prove is_described(book, header, row)
+    prove if csv.rows(text, ',') returns table {
+      is_described(book, table[0], table[rows_read - 1])
     }
 
     names.add(book.name)
@@ -262,6 +339,11 @@ fn parse_rows(text: Str) -> List<Book> {
 
 // Reads a CSV file with the columns notebook, leaves and lost, and any others.
 pub fn parse(text: Str) -> List<Book> {
+  // The books, with their pages and losses, are those that the rows describe.
+  claim if succeeds {
+    csv.rows(text, ',') returns table and are_described(result, table, table.size)
+  }
+
   // No notebook has more than 100000 leaves, of two pages each.
   claim if succeeds {
     every book in result { book.pages.size <= 2 * 100_000 }
