@@ -32,6 +32,8 @@ otherwise.
   leaves 12a wanted. No sheet has the letter r or v.
 - Any mistake in the catalog, such as a lost leaf that isn't one of the leaves, stops the whole
   survey.
+- Headings may be in either case, with spaces around them. Two that read as notebook, as leaves or as
+  lost are a mistake in the catalog.
 - The first number in a file's name is its shot, unless the name begins with the notebook's own.
 - Shot numbers are compared across all of a notebook's subfolders, so a retake has to have a higher
   number than the shot that it improves on. Between equal numbers, the path that sorts last wins.

@@ -13,6 +13,7 @@ pub data Book { name: Text, pages: List<Page> }
 pub type Problem =
   | not_csv(Text)
   | no_column(Text)
+  | repeated_column(Text)
   | bad_name(Text)
   | repeated_name(Text)
   | no_leaves
@@ -29,6 +30,7 @@ pub Error is Shown {
     message = match @problem {
       :not_csv(reason) => reason
       :no_column(name) => "there's no column called {name}"
+      :repeated_column(name) => "there's more than one column called {name}"
       :bad_name(name) => "\"{name}\" can't be the name of a folder"
       :repeated_name(name) => "{name} is described twice"
       :no_leaves => "the notebook has no leaves"
@@ -248,24 +250,32 @@ pub fn describe(name: Str, leaves_cell: Str, lost_cell: Str) -> Book {
   Book { name, pages }
 }
 
-fn column(names: [Text], wanted: Str) -> Size {
-  claim if succeeds { result < names.size and has_title(names[result], wanted) }
-
-  names.find_where(name => name.trim().lower_ascii() == wanted)
-    else fail Error { line: 1, problem: :no_column(wanted) }
+// Only this column has the title, in either case and with any spaces around it.
+spec fn is_column(header: [Text], at: Int, title: Str) -> Bool {
+  0 <= at < header.size
+    and every other, heading in header { (heading.trim().lower_ascii() == title) == (other == at) }
 }
 
-spec fn has_title(heading: Str, title: Str) -> Bool { heading.trim().lower_ascii() == title }
+fn column(names: [Text], wanted: Str) -> Size {
+  claim if succeeds { is_column(names, result, wanted) }
+
+  titles = names.map(name => name.trim().lower_ascii())
+  at = titles.find(wanted) else fail Error { line: 1, problem: :no_column(wanted) }
+
+  // Reading just one of them could pass over a loss.
+  if titles[at + 1..].has(wanted) { fail Error { line: 1, problem: :repeated_column(wanted) } }
+  at
+}
 
 // The book is what a row says, under the headings notebook, leaves and lost.
 pub spec fn is_described(book: Book, header: [Text], row: [Text]) -> Bool {
   opaque
   row.size == header.size
-    and (any at, heading in header {
-      has_title(heading, "notebook") and book.name == row[at].trim()
+    and (any at, cell in row {
+      is_column(header, at, "notebook") and book.name == cell.trim()
     })
-    and (any at, heading in header { has_title(heading, "leaves") and has_leaves(book, row[at]) })
-    and (any at, heading in header { has_title(heading, "lost") and has_losses(book, row[at]) })
+    and (any at, cell in row { is_column(header, at, "leaves") and has_leaves(book, cell) })
+    and (any at, cell in row { is_column(header, at, "lost") and has_losses(book, cell) })
 }
 
 // Each book comes from a row below the header, and each such row that isn't blank gives a book.
@@ -323,8 +333,8 @@ fn parse_rows(text: Str) -> List<Book> {
       fail Error { line: reader.line, problem: :repeated_name(book.name) }
     }
 
-    prove has_title(header[leaves_at], "leaves") and has_leaves(book, row[leaves_at])
-    prove has_title(header[lost_at], "lost") and has_losses(book, row[lost_at])
+    prove is_column(header, leaves_at, "leaves") and has_leaves(book, row[leaves_at])
+    prove is_column(header, lost_at, "lost") and has_losses(book, row[lost_at])
     prove is_described(book, header, row)
     prove if csv.rows(text, ',') returns table {
       is_described(book, table[0], table[rows_read - 1])

@@ -91,6 +91,12 @@ test "a spreadsheet's export is read, whatever its other columns" {
   expect books[1].pages.map(page => page.is_lost) == [false, false, true, true]
 }
 
+test "a second column of losses isn't passed over, though other headings may be alike" {
+  expect error_in("notebook,leaves,Lost,{each("lost", "Lost ", "LOST")}\nA,1-2,,2\n")
+    == "line 1: there's more than one column called lost"
+  expect error_in("notebook,leaves,lost,Site,site\nA,1-2,2,,\n") == "none"
+}
+
 fn error_in(text: Str) -> Text {
   _ = parse(text) catch e { return "{e}" }
   "none"
