@@ -63,11 +63,19 @@ spec fn is_between(first: Leaf, leaf: Leaf, last: Leaf) -> Bool {
     }
 }
 
+spec fn are_rising(leaves: [Leaf]) -> Bool {
+  every later in 0..leaves.size {
+    every earlier in 0..later { leaves[earlier].number <= leaves[later].number }
+  }
+}
+
 // Returns no leaves if the two can't be the ends of a range.
 fn leaves_between(first: Leaf, last: Leaf) -> List<Leaf> {
   claim if succeeds and not result.is_empty() {
     every leaf: Leaf { result.has(leaf) == is_between(first, leaf, last) }
   }
+
+  claim if succeeds { are_rising(result) }
 
   if first.numbering != last.numbering { return [] }
 
@@ -80,6 +88,8 @@ fn leaves_between(first: Leaf, last: Leaf) -> List<Leaf> {
           leaves.has(leaf) == (is_between(first, leaf, last) and leaf.number < number)
         }
 
+        invariant are_rising(leaves) and every leaf in leaves { leaf.number < number }
+
         leaves.push(Leaf { ..first, number })
       }
     }
@@ -87,6 +97,8 @@ fn leaves_between(first: Leaf, last: Leaf) -> List<Leaf> {
       invariant every leaf: Leaf {
         leaves.has(leaf) == (is_between(first, leaf, last) and (leaf.letter else 0) < letter)
       }
+
+      invariant every leaf in leaves { leaf.number == first.number }
 
       if labels.can_mark_sheet(letter) { leaves.push(Leaf { ..first, letter: Letter(letter) }) }
     }
@@ -109,7 +121,7 @@ spec fn is_in_range(item: Str, leaf: Leaf) -> Bool {
 fn parse_range(item: Str) -> List<Leaf>? {
   require not item.is_empty()
   claim if succeeds and result is some(leaves) {
-    every leaf: Leaf { leaves.has(leaf) == is_in_range(item, leaf) }
+    are_rising(leaves) and every leaf: Leaf { leaves.has(leaf) == is_in_range(item, leaf) }
   }
 
   (from, to) = item.cut('-')
@@ -138,7 +150,26 @@ pub spec fn lists(cell: Str, leaf: Leaf) -> Bool {
   cell.size <= Size.max_items() and any item in items_of(cell) { is_in_range(item, leaf) }
 }
 
+// The first leaf is in an earlier item of the cell than the second, or is lower in the same range.
+spec fn is_listed_before(cell: Str, first: Leaf, second: Leaf) -> Bool {
+  opaque
+  if cell.size > Size.max_items() { return false }
+  items = items_of(cell)
+  any later in 0..items.size {
+    is_in_range(items[later], second) and any earlier in 0..=later {
+      is_in_range(items[earlier], first) and (earlier < later or first.number <= second.number)
+    }
+  }
+}
+
+spec fn are_in_listed_order(leaves: [Leaf], cell: Str) -> Bool {
+  every later in 0..leaves.size {
+    every earlier in 0..later { is_listed_before(cell, leaves[earlier], leaves[later]) }
+  }
+}
+
 fn parse_leaves(cell: Str) -> List<Leaf> {
+  claim if succeeds { are_in_listed_order(result, cell) }
   claim if succeeds { result.size <= 100_000 }
   claim if succeeds {
     every leaf: Leaf { result.has(leaf) == lists(cell, leaf) }
@@ -151,12 +182,39 @@ fn parse_leaves(cell: Str) -> List<Leaf> {
       leaves.has(leaf) == any done in 0..at { is_in_range(items[done], leaf) }
     }
 
+    invariant are_in_listed_order(leaves, cell)
+
     if item.is_empty() { continue }
-    leaves.append(parse_range(item) else fail Problem.bad_range(item))
+    range = parse_range(item) else fail Problem.bad_range(item)
+    prove every leaf in range { is_in_range(items[at], leaf) }
+    prove every first in leaves {
+      every second in range { is_listed_before(cell, first, second) }
+    }
+
+    prove are_in_listed_order(range, cell)
+    leaves.append(range)
     check_leaf_count(leaves.size)
   }
 
   leaves
+}
+
+// Numbered leaves are in the cell's order, and each is followed by its sheets, in the alphabet's.
+spec fn is_bound_before(cell: Str, first: Leaf, second: Leaf) -> Bool {
+  if first.numbering == second.numbering and first.number == second.number {
+    second.letter is some(letter)
+      and (first.letter is none or first.letter is some(other) and other < letter)
+  } else {
+    is_listed_before(cell, Leaf { ..first, letter: none }, Leaf { ..second, letter: none })
+  }
+}
+
+spec fn comes_before(listed: [Leaf], first: Leaf, second: Leaf) -> Bool {
+  if host_of(first) == host_of(second) { return (first.letter else 0) < (second.letter else 0) }
+  any later in 0..listed.size {
+    listed[later] == host_of(second)
+      and any earlier in 0..later { listed[earlier] == host_of(first) }
+  }
 }
 
 // Keeps the order of the numbered leaves, and puts each inserted sheet after its own.
@@ -166,9 +224,17 @@ fn in_binding_order(listed: [Leaf]) -> List<Leaf> {
   }
 
   claim if succeeds { result.size == listed.size }
+  claim if succeeds {
+    every later in 0..result.size {
+      every earlier in 0..later { comes_before(listed, result[earlier], result[later]) }
+    }
+  }
 
   var positions = Map<Leaf, Size>()
   for at, leaf in listed {
+    invariant every done in 0..at { positions.get(listed[done]) == done }
+    invariant every known, place in positions { place < at and listed[place] == known }
+
     if positions.has(leaf) { fail Problem.repeated_leaf(leaf) }
     positions[leaf] = at
   }
@@ -177,7 +243,22 @@ fn in_binding_order(listed: [Leaf]) -> List<Leaf> {
     fail Problem.no_leaf_to_follow(sheet)
   }
 
-  listed.sorted_by(leaf => (positions[host_of(leaf)], leaf.letter else 0))
+  bound = listed.sorted_by(leaf => (positions[host_of(leaf)], leaf.letter else 0))
+  prove every later in 0..listed.size {
+    every earlier in 0..later { listed[earlier] != listed[later] }
+  }
+
+  prove every later in 0..bound.size {
+    every earlier in 0..later { bound[earlier] != bound[later] }
+  }
+
+  prove every leaf in bound {
+    positions.has(host_of(leaf))
+      and positions[host_of(leaf)] < listed.size
+      and listed[positions[host_of(leaf)]] == host_of(leaf)
+  }
+
+  bound
 }
 
 fn pages_of(leaves: [Leaf], lost: Set<Leaf>) -> List<Page> {
@@ -212,6 +293,22 @@ pub spec fn has_leaves(book: Book, cell: Str) -> Bool {
   }
 }
 
+// The pages are in the order in which the cell's leaves are bound, each front before its back. So
+// no page is there twice.
+pub spec fn has_order(book: Book, cell: Str) -> Bool {
+  opaque
+  every later in 0..book.pages.size {
+    every earlier in 0..later {
+      (first, second) = (book.pages[earlier].label, book.pages[later].label)
+      if first.leaf == second.leaf {
+        first.side is :front and second.side is :back
+      } else {
+        is_bound_before(cell, first.leaf, second.leaf)
+      }
+    }
+  }
+}
+
 // A page is lost just if the cell lists its leaf.
 pub spec fn has_losses(book: Book, cell: Str) -> Bool {
   opaque
@@ -226,6 +323,8 @@ pub fn describe(name: Str, leaves_cell: Str, lost_cell: Str) -> Book {
     has_leaves(result, leaves_cell) and has_losses(result, lost_cell)
   }
 
+  claim if succeeds { has_order(result, leaves_cell) }
+
   // No loss is passed over.
   claim if succeeds {
     every leaf: Leaf {
@@ -236,6 +335,9 @@ pub fn describe(name: Str, leaves_cell: Str, lost_cell: Str) -> Book {
   if name is "" | "." | ".." or name.has('/') or name.has(0) { fail Problem.bad_name(name) }
   leaves = in_binding_order(parse_leaves(leaves_cell))
   if leaves.is_empty() { fail Problem.no_leaves }
+  prove every later in 0..leaves.size {
+    every earlier in 0..later { is_bound_before(leaves_cell, leaves[earlier], leaves[later]) }
+  }
 
   // A slip here would send someone to look for a lost leaf, so it isn't passed over.
   lost = parse_leaves(lost_cell)
@@ -274,7 +376,9 @@ pub spec fn is_described(book: Book, header: [Text], row: [Text]) -> Bool {
     and (any at, cell in row {
       is_column(header, at, "notebook") and book.name == cell.trim()
     })
-    and (any at, cell in row { is_column(header, at, "leaves") and has_leaves(book, cell) })
+    and (any at, cell in row {
+      is_column(header, at, "leaves") and has_leaves(book, cell) and has_order(book, cell)
+    })
     and (any at, cell in row { is_column(header, at, "lost") and has_losses(book, cell) })
 }
 
@@ -333,7 +437,9 @@ fn parse_rows(text: Str) -> List<Book> {
       fail Error { line: reader.line, problem: :repeated_name(book.name) }
     }
 
-    prove is_column(header, leaves_at, "leaves") and has_leaves(book, row[leaves_at])
+    prove is_column(header, leaves_at, "leaves")
+      and has_leaves(book, row[leaves_at])
+      and has_order(book, row[leaves_at])
     prove is_column(header, lost_at, "lost") and has_losses(book, row[lost_at])
     prove is_described(book, header, row)
     prove if csv.rows(text, ',') returns table {
