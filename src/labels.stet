@@ -111,12 +111,16 @@ fn without_separator(text: Str) -> Str {
 // Returns each page that a label could mean. A leaf with no side means its front, so a few labels
 // have two readings: iv is the front of leaf 4, or the back of leaf 1.
 pub fn readings(written: Str) -> List<Label> {
+  claim every later, label in result {
+    every earlier in 0..later { result[earlier] != label }
+  }
+
   text = written.lower_ascii()
   var found = List<Label>()
   if parse_leaf(text) is some(leaf) { found.push(Label { leaf, side: :front }) }
   for (word, side) in side_words {
     rest = text.strip_suffix(word) else continue
-    if parse_leaf(without_separator(rest)) is some(leaf) { found.push(Label { leaf, side }) }
+    if parse_leaf(without_separator(rest)) is some(leaf) { found.push_unique(Label { leaf, side }) }
   }
 
   found

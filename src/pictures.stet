@@ -3,7 +3,7 @@ import system { FsError }
 import ./catalog { Book }
 import ./formats/window { Damage }
 import ./labels { Label }
-import ./names
+import ./names { Name }
 
 // Why a picture can't stand for its page.
 pub type Flaw = empty | being_written | damaged(Damage) | unreadable(FsError)
@@ -43,7 +43,83 @@ pub fn Picture.order(self) -> Int {
   @shot else -1
 }
 
+// What a file's name says, if it's a picture's and has a shot number.
+spec fn name_of(path: Str, book: Book) -> Name? {
+  if path.size > Size.max_items() or book.name.size > Size.max_items() { return none }
+  if names.format_of(path) is none { none } else { names.parse(path, book.name) }
+}
+
+pub spec fn shot_of(path: Str, book: Book) -> Size? { name_of(path, book)?.shot }
+
+pub spec fn has_checked_format(path: Str) -> Bool {
+  path.size <= Size.max_items() and names.format_of(path) is some(:checked(_))
+}
+
+spec fn can_mean(label: Str, book: Book, page: Int) -> Bool {
+  0 <= page < book.pages.size
+    and label.size <= Size.max_items()
+    and labels.readings(label).has(book.pages[page].label)
+}
+
+// The label in the file's name can mean this page.
+pub spec fn is_named_for(path: Str, book: Book, page: Int) -> Bool {
+  opaque
+  name_of(path, book) is some(name) and can_mean(name.label, book, page)
+}
+
+// It can't mean any other page of the book, as iv may.
+pub spec fn is_named_only_for(path: Str, book: Book, page: Int) -> Bool {
+  is_named_for(path, book, page)
+    and every other in 0..book.pages.size { other == page or not is_named_for(path, book, other) }
+}
+
+// A picture is only matched to a page that its name gives, and always is if its name gives just
+// one. Its shot number, and whether it counts as checked, come from its own name too.
+pub spec fn agrees_with_name(picture: Picture, book: Book) -> Bool {
+  opaque
+  picture.shot == shot_of(picture.path, book)
+    and (picture.subject is not :unknown(:ambiguous)
+      or name_of(picture.path, book)?.label == picture.label)
+    and picture.is_checked == (picture.shot is not none and has_checked_format(picture.path))
+    and match picture.subject {
+      :page(page) => is_named_for(picture.path, book, page)
+      :unknown(_) => not any page in 0..book.pages.size {
+        is_named_only_for(picture.path, book, page)
+      }
+    }
+}
+
+// The map gives the position of each of the book's labels.
+spec fn is_index(pages: Map<Label, Size>, book: Book) -> Bool {
+  (every label, at in pages { at < book.pages.size and book.pages[at].label == label })
+    and every page in book.pages { pages.has(page.label) }
+}
+
+fn index_pages(book: Book) -> Map<Label, Size> {
+  claim is_index(result, book)
+
+  var pages = Map<Label, Size>()
+  for at, page in book.pages { pages[page.label] = at }
+  pages
+}
+
 fn pages_named(label: Str, pages: Map<Label, Size>) -> List<Size> {
+  claim every page in result {
+    any reading in labels.readings(label) { pages.get(reading) == page }
+  }
+
+  claim every reading in labels.readings(label) {
+    if pages.get(reading) is some(page) { result.has(page) }
+  }
+
+  claim if result.size > 1 {
+    any first in labels.readings(label) {
+      any second in labels.readings(label) {
+        first != second and pages.has(first) and pages.has(second)
+      }
+    }
+  }
+
   labels.readings(label).filter_map(reading => pages.get(reading))
 }
 
@@ -57,13 +133,43 @@ fn subject_of(label: Str, pages: Map<Label, Size>) -> Subject {
   }
 }
 
-fn identify_file(file: File, notebook: Str, pages: Map<Label, Size>) -> Picture {
-  claim result.path == file.path and result.flaw == file.flaw
+fn identify_file(file: File, book: Book, pages: Map<Label, Size>) -> Picture {
+  claim result.path == file.path and result.flaw == file.flaw and result.may_be is none
+  claim if is_index(pages, book) { agrees_with_name(result, book) }
 
   unmatched = Picture { path: file.path, flaw: file.flaw, subject: :unknown(:not_a_picture) }
   format = names.format_of(file.path) else return unmatched
-  name = names.parse(file.path, notebook)
+  name = names.parse(file.path, book.name)
     else return Picture { ..unmatched, subject: :unknown(:no_shot_number) }
+  prove every page in 0..book.pages.size {
+    is_named_for(file.path, book, page) == labels.readings(name.label).has(book.pages[page].label)
+  }
+
+  prove if is_index(pages, book) {
+    every page in 0..book.pages.size {
+      if is_named_only_for(file.path, book, page) { pages_named(name.label, pages) == [page] }
+    }
+  } by {
+    spec named = pages_named(name.label, pages)
+    prove every page in named {
+      page < book.pages.size and is_named_for(file.path, book, page)
+    }
+
+    prove every page in 0..book.pages.size {
+      if is_named_for(file.path, book, page) { named.size > 0 }
+    }
+
+    prove if named.size > 1 {
+      any first in 0..book.pages.size {
+        any second in 0..book.pages.size {
+          first != second
+            and is_named_for(file.path, book, first)
+            and is_named_for(file.path, book, second)
+        }
+      }
+    }
+  }
+
   Picture {
     ..unmatched,
     is_checked: format is :checked(_),
@@ -108,10 +214,14 @@ fn fits_sequence(book: Book, found: [Picture], at: Size, page: Size) -> Bool {
 // Settles labels such as iv, by the folder's habits or else by the neighboring shots. All of them
 // are judged before any is changed, so that one guess can't lead to another.
 fn settled(book: Book, pages: Map<Label, Size>, found: [Picture]) -> List<Picture> {
+  proved require is_index(pages, book)
+    and every picture in found { agrees_with_name(picture, book) }
   claim result.size == found.size
   claim every at, picture in found {
-    result[at].path == picture.path and result[at].flaw == picture.flaw
+    result[at] == Picture { ..picture, subject: result[at].subject }
   }
+
+  claim every picture in result { agrees_with_name(picture, book) }
 
   is_always_back = marks_roman_fronts(book, found)
   List.filled_by(found.size, at => {
@@ -125,6 +235,8 @@ fn settled(book: Book, pages: Map<Label, Size>, found: [Picture]) -> List<Pictur
       }
     })
 
+    prove every page in fitting { can_mean(picture.label, book, page) }
+    prove every page in fitting { is_named_for(picture.path, book, page) }
     if fitting is [page] { Picture { ..picture, subject: :page(page) } } else { picture }
   })
 }
@@ -141,9 +253,25 @@ pub fn identify(book: Book, files: [File]) -> List<Picture> {
     any file in files { picture.path == file.path and picture.flaw == file.flaw }
   }
 
-  var pages = Map<Label, Size>()
-  for at, page in book.pages { pages[page.label] = at }
-  var found = files.map(file => identify_file(file, book.name, pages))
+  // None is repeated either.
+  claim is_permutation(result.map(picture => picture.path), files.map(file => file.path))
+
+  claim every picture in result { agrees_with_name(picture, book) and picture.may_be is none }
+
+  // Between equal shot numbers, the path that sorts last comes last.
+  claim every later, picture in result {
+    every earlier in 0..later {
+      (result[earlier].order(), result[earlier].path) <= (picture.order(), picture.path)
+    }
+  }
+
+  pages = index_pages(book)
+  var found = files.map(file => identify_file(file, book, pages))
+  spec unsorted = found
   found.sort_by(picture => (picture.order(), picture.path[..]))
-  settled(book, pages, found)
+  proof permutation_map(found, unsorted, picture => picture.path)
+  prove unsorted.map(picture => picture.path) == files.map(file => file.path)
+  identified = settled(book, pages, found)
+  prove identified.map(picture => picture.path) == found.map(picture => picture.path)
+  identified
 }

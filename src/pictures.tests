@@ -37,3 +37,37 @@ test "iv stays unplaced if its neighbors disagree, or are far off" {
   expect subjects("i-v", "1_i.jpg 2_iv.jpg 3_v.jpg") == "i-r ambiguous v-r"
   expect subjects("i-v", "1_iii.jpg 9_iv.jpg") == "iii-r ambiguous"
 }
+
+table Extension | is_checked: Bool {
+  jpg           | true
+  tiff          | true
+  nef           | true
+  heic          | true
+  webp          | false
+  raf           | false
+}
+
+type LeafNumber = Int where 1 <= it <= 30
+type Width = Int where 1 <= it <= 12
+
+test "a name gives back the shot, page and format that it was written from" (
+  shot: u32,
+  width: Width,
+  leaf: LeafNumber,
+  is_back: Bool,
+  extension: Extension,
+  is_capital: Bool,
+) {
+  start = each("", "IMG_", "run 2.1/DSC", "1962-b_", "backs/1962-b ")
+  separator = each("_", " - ")
+  side = if is_back { each("v", "-verso", " back") } else { each("", "r", "_recto", ".front") }
+  rest = "{leaf}{side}.{extension.name}"
+  path = "{start}{Int(shot).zero_pad(width)}{separator}"
+    + if is_capital { rest.upper_ascii() } else { rest }
+
+  [picture] = identify(catalog.describe("1962-b", "1-30", ""), [File { path }])
+    else panic("a file gives one picture")
+  expect picture.shot == Int(shot)
+  expect picture.subject == :page(2 * (leaf - 1) + Int(is_back))
+  expect picture.is_checked == extension.is_checked
+}
