@@ -16,6 +16,21 @@ pub fn Run.takes(self, side: Side) -> Bool {
 
 // Returns the pages that a run takes, in its order. A lost page leaves no gap in it.
 pub fn Run.order(self, pages: [Page], shots: [Set<Size>]) -> List<Size> {
+  claim every at in result { at < pages.size }
+  claim every at, page in pages {
+    result.has(at) == (@takes(page.label.side) and not (page.is_lost and shots[at].is_empty()))
+  }
+
+  claim every later in 0..result.size {
+    every earlier in 0..later {
+      if self is :backs_reversed {
+        result[earlier] > result[later]
+      } else {
+        result[earlier] < result[later]
+      }
+    }
+  }
+
   var order = List<Size>()
   for at, page in pages {
     is_there = not page.is_lost or not shots[at].is_empty()
@@ -36,6 +51,15 @@ pub data Finding { run: Run, trace: Trace, support: Int }
 
 // Returns the shot numbers that are named for each page. A bad picture still shows what was shot.
 pub fn shots_by_page(page_count: Size, pictures: [Picture]) -> List<Set<Size>> {
+  claim result.size == page_count
+  claim every page, named in result {
+    every shot: Size {
+      named.has(shot) == any picture in pictures {
+        picture.subject is :page(at) and at == page and picture.shot == shot
+      }
+    }
+  }
+
   var shots = List.filled(page_count, Set<Size>())
   for picture in pictures {
     if picture.subject is :page(page) and picture.shot is some(shot) { shots[page].add(shot) }
@@ -48,43 +72,119 @@ fn has_shot(shots: Set<Size>, number: Int) -> Bool {
   Size.of(number) is some(shot) and shots.has(shot)
 }
 
+// Some page of the run at `step` has this shot.
+spec fn is_shot_at(order: [Size], shots: [Set<Size>], step: Int, shot: Int) -> Bool {
+  0 <= step < order.size
+    and order[step] < shots.size
+    and any named in shots[order[step]] { named == shot }
+}
+
+// The shots from this one to one of the next page in `direction` are all retakes of its own page.
+spec fn leads_on(order: [Size], shots: [Set<Size>], step: Int, shot: Int, direction: Int) -> Bool {
+  opaque
+  any next: Size {
+    is_shot_at(order, shots, step + direction, next)
+      and (if direction > 0 { next > shot } else { next < shot })
+      and every number in min(shot, next) + 1..max(shot, next) {
+        is_shot_at(order, shots, step, number)
+      }
+  }
+}
+
+// The camera took one shot for each page between these steps, from `shot` at the first of them on,
+// and the run goes on beside the gap.
+spec fn is_exact_fit(
+  order: [Size],
+  shots: [Set<Size>],
+  before: Int,
+  after: Int,
+  shot: Int,
+) -> Bool {
+  opaque
+  last = shot + after - before
+  is_shot_at(order, shots, before, shot)
+    and is_shot_at(order, shots, after, last)
+    and (leads_on(order, shots, before, shot, -1) or leads_on(order, shots, after, last, 1))
+}
+
+spec fn is_gap(order: [Size], shots: [Set<Size>], before: Int, after: Int) -> Bool {
+  0 <= before < after < order.size and every step in before + 1..after {
+    order[step] < shots.size and shots[order[step]].is_empty()
+  }
+}
+
+// The page is in a gap that the numbers fit exactly, and this is the shot that falls to it.
+pub spec fn was_due(order: [Size], shots: [Set<Size>], page: Int, shot: Int) -> Bool {
+  opaque
+  any after in 0..order.size {
+    any step in 0..after {
+      order[step] == page and any before in 0..step {
+        is_gap(order, shots, before, after)
+          and is_exact_fit(order, shots, before, after, shot - (step - before))
+      }
+    }
+  }
+}
+
 // Says whether the run goes on from this shot of the page at `step`, past any immediate retakes, to
 // the page beside it. `direction` is 1 or -1.
 fn goes_on(order: [Size], shots: [Set<Size>], step: Size, shot: Int, direction: Int) -> Bool {
+  claim if result and direction is 1 | -1 and is_shot_at(order, shots, step, shot) {
+    leads_on(order, shots, step, shot, direction)
+  }
+
   neighbor = order.get(step + direction) else return false
   var number = shot
-  while has_shot(shots[order[step]], number) { number += direction }
+  while has_shot(shots[order[step]], number) {
+    invariant if direction == 1 {
+      number >= shot and every passed in shot..number { is_shot_at(order, shots, step, passed) }
+    }
+
+    invariant if direction == -1 {
+      number <= shot
+        and every passed in number + 1..shot + 1 { is_shot_at(order, shots, step, passed) }
+    }
+
+    number += direction
+  }
+
+  prove if neighbor < shots.size and has_shot(shots[neighbor], number) {
+    is_shot_at(order, shots, step + direction, number)
+  }
+
   has_shot(shots[neighbor], number)
 }
 
-// Calls `found` for each page between two steps of a run, if the numbers fit exactly. They can fit
-// by chance in a run that was never made, so the run has to go on beside the gap.
-fn trace_gap(
-  run: Run,
-  order: [Size],
-  shots: [Set<Size>],
-  before: Size,
-  after: Size,
-  found: fn(Size, Finding),
-) {
-  for distance in [after - before, 1] {
+// `shot` is the last before a gap. `is_passed` says that the very next one is beyond the gap.
+data Fit { shot: Size, is_passed: Bool, support: Int }
+
+// Looks for numbers that fit the gap between two steps of a run exactly. They can fit by chance in
+// a run that was never made, so the run has to go on beside the gap.
+fn fit_gap(order: [Size], shots: [Set<Size>], before: Size, after: Size) -> Fit? {
+  claim if result is some(fit) and not fit.is_passed {
+    is_exact_fit(order, shots, before, after, fit.shot)
+  }
+
+  for is_passed in [false, true] {
+    distance = if is_passed { 1 } else { after - before }
     for shot in shots[order[before]] {
       if not has_shot(shots[order[after]], shot + distance) { continue }
+      prove is_shot_at(order, shots, before, shot)
+        and is_shot_at(order, shots, after, shot + distance)
       support = Int(goes_on(order, shots, before, shot, -1))
         + Int(goes_on(order, shots, after, shot + distance, 1))
-      if support == 0 { continue }
+      if support > 0 { return Fit { shot, is_passed, support } }
+    }
+  }
 
-      for step in before + 1..after {
-        trace: Trace = if distance == 1 {
-          :passed_after(shot)
-        } else {
-          :due_at(shot + step - before)
-        }
+  none
+}
 
-        found(order[step], Finding { run, trace, support })
-      }
-
-      return
+// Each finding that a page was due is borne out by the numbers in the run that it names.
+pub spec fn are_founded(findings: [Finding?], pages: [Page], shots: [Set<Size>]) -> Bool {
+  every page, finding in findings {
+    if finding is some(Finding { run, trace: :due_at(shot), .. }) {
+      was_due(run.order(pages, shots), shots, page, shot)
     }
   }
 }
@@ -92,19 +192,43 @@ fn trace_gap(
 // Returns the best supported finding for each page. Each gap is judged by its own neighbors, so a
 // book may have been shot in several ways, and the camera may have started counting again.
 pub fn trace_gaps(pages: [Page], shots: [Set<Size>]) -> List<Finding?> {
+  claim result.size == pages.size and are_founded(result, pages, shots)
+
   var best = List<Finding?>.filled(pages.size, none)
   for run in Run.all {
+    invariant best.size == pages.size and are_founded(best, pages, shots)
+
     order = run.order(pages, shots)
     var last_shot: Size? = none
-    for step, page in order {
-      if shots[page].is_empty() { continue }
-      if last_shot is some(before) and before + 1 < step {
-        trace_gap(run, order, shots, before, step, (missing, finding) => {
-          if finding.support > (best[missing]?.support else 0) { best[missing] = finding }
-        })
+    for after, page in order {
+      invariant best.size == pages.size and are_founded(best, pages, shots)
+      invariant if last_shot is some(before) {
+        before < after and every step in before + 1..after {
+          order[step] < shots.size and shots[order[step]].is_empty()
+        }
       }
 
-      last_shot = step
+      if shots[page].is_empty() { continue }
+      if last_shot is some(before)
+          and before + 1 < after
+          and fit_gap(order, shots, before, after) is some(fit) {
+        prove is_gap(order, shots, before, after)
+        for step in before + 1..after {
+          invariant best.size == pages.size and are_founded(best, pages, shots)
+
+          if fit.support <= (best[order[step]]?.support else 0) { continue }
+          trace: Trace = if fit.is_passed {
+            :passed_after(fit.shot)
+          } else {
+            :due_at(fit.shot + step - before)
+          }
+
+          prove if trace is :due_at(shot) { was_due(order, shots, order[step], shot) }
+          best[order[step]] = Finding { run, trace, support: fit.support }
+        }
+      }
+
+      last_shot = after
     }
   }
 
