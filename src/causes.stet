@@ -26,6 +26,10 @@ table skip_between(first: Side, last: Side) -> Skip {
 }
 
 fn pictures_by_shot(pictures: [Picture]) -> Map<Size, List<Size>> {
+  claim every shot, holders in result {
+    every at in holders { at < pictures.size and pictures[at].shot == shot }
+  }
+
   var holders = Map<Size, List<Size>>()
   for at, picture in pictures {
     if picture.shot is some(shot) { holders.get_or_insert(shot, []).push(at) }
@@ -39,8 +43,59 @@ fn is_from_other_run(picture: Picture, run: Run, pages: [Page], shots: [Set<Size
   picture.subject is :page(page) and not run.takes(pages[page].label.side) and shots[page].size == 1
 }
 
+// The only grounds for doubt: in some run, the picture has the very shot number that was due to
+// the page. The one shot of a page that the run doesn't take is above suspicion.
+pub spec fn has_grounds(picture: Picture, page: Int, pages: [Page], shots: [Set<Size>]) -> Bool {
+  opaque
+  picture.shot is some(shot) and any run: Run {
+    runs.was_due(run.order(pages, shots), shots, page, shot)
+      and not (picture.subject is :page(own)
+        and own < pages.size
+        and own < shots.size
+        and shots[own].size == 1
+        and not run.takes(pages[own].label.side))
+  }
+}
+
+// Whatever the runs, a doubt needs a page that's wanted but has no shot, and shots on both sides of
+// the picture's own. So the last shot of all is never doubted.
+pub proof fn doubt_needs_a_gap(picture: Picture, page: Size, pages: [Page], shots: [Set<Size>]) {
+  require shots.size == pages.size
+  require has_grounds(picture, page, pages, shots)
+  claim page < pages.size and not pages[page].is_lost and shots[page].is_empty()
+  claim any named in shots {
+    any shot in named { shot < picture.order() }
+  }
+
+  claim any named in shots {
+    any shot in named { shot > picture.order() }
+  }
+}
+
+pub spec fn is_suspect(cause: Cause?, at: Int) -> Bool {
+  cause is some(:misnamed(_, suspects)) and any suspect in suspects { suspect == at }
+}
+
+spec fn is_fair(
+  cause: Cause?,
+  page: Int,
+  pages: [Page],
+  pictures: [Picture],
+  shots: [Set<Size>],
+) -> Bool {
+  cause is not some(:misnamed(_, _))
+    or cause is some(:misnamed(_, suspects)) and every at in suspects {
+      at < pictures.size and has_grounds(pictures[at], page, pages, shots)
+    }
+}
+
 // Returns a cause for each page that no picture is named for, and none for the others.
 pub fn explain(pages: [Page], pictures: [Picture]) -> List<Cause?> {
+  claim result.size == pages.size
+  claim every page, cause in result {
+    is_fair(cause, page, pages, pictures, runs.shots_by_page(pages.size, pictures))
+  }
+
   shots = runs.shots_by_page(pages.size, pictures)
   findings = runs.trace_gaps(pages, shots)
   holders = pictures_by_shot(pictures)
@@ -49,8 +104,14 @@ pub fn explain(pages: [Page], pictures: [Picture]) -> List<Cause?> {
   // Pages that were passed over together make one stretch, even if they were in separate runs.
   order = Run.both_sides.order(pages, shots)
   for stretch in order.chunks_by(page => findings[page]?.trace is some(:passed_after(_))) {
+    invariant causes.size == pages.size
+      and every page, cause in causes { is_fair(cause, page, pages, pictures, shots) }
+
     skip = skip_between(pages[stretch[0]].label.side, pages[stretch[stretch.size - 1]].label.side)
     for page in stretch {
+      invariant causes.size == pages.size
+        and every other, cause in causes { is_fair(cause, other, pages, pictures, shots) }
+
       finding = findings[page] else continue
       causes[page] = match finding.trace {
         :passed_after(shot) => :passed_over(skip, shot)
@@ -58,6 +119,11 @@ pub fn explain(pages: [Page], pictures: [Picture]) -> List<Cause?> {
           suspects = (holders.get(shot) else []).filter(
             at => not is_from_other_run(pictures[at], finding.run, pages, shots)
           )
+          prove runs.was_due(finding.run.order(pages, shots), shots, page, shot)
+          prove every at in suspects {
+            at < pictures.size and has_grounds(pictures[at], page, pages, shots)
+          }
+
           if suspects.is_empty() { :file_missing(shot) } else { :misnamed(shot, suspects) }
         }
       }
@@ -71,6 +137,16 @@ pub fn explain(pages: [Page], pictures: [Picture]) -> List<Cause?> {
 pub fn mark_suspects(edit pictures: [Picture], causes: [Cause?]) {
   claim every at, picture in old pictures {
     pictures[at] == Picture { ..picture, may_be: pictures[at].may_be }
+  }
+
+  // The suspects are put in doubt, and no other picture is.
+  claim pictures.size == (old pictures).size
+  claim every at, picture in pictures {
+    if any cause in causes { is_suspect(cause, at) } {
+      picture.may_be is some(page) and page < causes.size and is_suspect(causes[page], at)
+    } else {
+      picture.may_be == (old pictures)[at].may_be
+    }
   }
 
   for page, cause in causes {

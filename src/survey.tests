@@ -89,3 +89,33 @@ test "each slip is found and named, however the book was shot" {
     for row in requests { expect row.note.first_bytes(slip.note.size) == slip.note }
   }
 }
+
+test "only the shot with a stale label is doubted, and it displaces no picture" {
+  method = each(Method.all)
+  extension = each("jpg", "raf")
+  order = shooting_order(method)
+  for slip_at, missed in order {
+    if missed < 4 or missed >= 20 { continue }
+
+    // The stale shot is always in a checked format, so that only the doubt can hold it back.
+    var files = List<File>(), expected = List<Text?>.filled(24, none)
+    for at, shown in order {
+      shot = if method is :backs_counted_again { at % 12 + 1 } else { at + 1 }
+      if at == slip_at {
+        files.push(File { path: "{shot}_{label_of(order[at - 1])}.jpg" })
+      } else {
+        files.push(File { path: "{shot}_{label_of(shown)}.{extension}" })
+        expected[shown] = files[at].path
+      }
+    }
+
+    found = of(catalog.describe("A", "1-12", ""), files)
+    expect found.order.map(row => row.file) == expected
+    doubted = (found.order + found.set_aside).filter(row => {
+      row.status is not :fetch and row.note.contains("may be")
+    })
+
+    expect doubted.map(row => row.file else "") == [files[slip_at].path]
+    expect doubted[0].note.ends_with("may be {label_of(missed)}")
+  }
+}
