@@ -11,7 +11,7 @@ pub data Placement {
 }
 
 // The picture is named for this page, and is readable and nonempty.
-spec fn can_stand_for(picture: Picture, page: Int) -> Bool {
+pub spec fn can_stand_for(picture: Picture, page: Int) -> Bool {
   picture.flaw is none and picture.subject is :page(named) and named == page
 }
 
@@ -39,6 +39,14 @@ fn choose(page_count: Size, pictures: [Picture]) -> List<Size?> {
   claim every picture in pictures {
     if usable_page(picture) is some(page) {
       page < page_count and result[page] is some(at) and not is_better(picture, pictures[at])
+    }
+  }
+
+  claim every page, choice in result {
+    if choice is some(at) {
+      every later in at + 1..pictures.size {
+        if can_stand_for(pictures[later], page) { is_better(pictures[at], pictures[later]) }
+      }
     }
   }
 
@@ -97,6 +105,18 @@ pub fn place(pages: [Page], pictures: [Picture]) -> Placement {
     }
   }
 
+  // Of those that tie, it gets the last in the list.
+  claim every page, choice in result.chosen {
+    if choice is some(at) {
+      every later in at + 1..pictures.size {
+        if can_stand_for(pictures[later], page) {
+          trust(pictures[later]) != trust(pictures[at])
+            or pictures[later].order() != pictures[at].order()
+        }
+      }
+    }
+  }
+
   // A file that may be broken is never placed while its page has one that's known to be good.
   claim every page, choice in result.chosen {
     if choice is some(at) and not pictures[at].is_checked {
@@ -109,6 +129,11 @@ pub fn place(pages: [Page], pictures: [Picture]) -> Placement {
   // An alternate could be used in place of the picture that was placed.
   claim every at in result.alternates {
     at < pictures.size and pictures[at].flaw is none and pictures[at].subject is :page(_)
+  }
+
+  // An unplaced picture couldn't be.
+  claim every at in result.unplaced {
+    at < pictures.size and not (pictures[at].flaw is none and pictures[at].subject is :page(_))
   }
 
   chosen = choose(pages.size, pictures)

@@ -3,7 +3,8 @@ import ./catalog { Book }
 import ./causes { Cause }
 import ./labels { Label }
 import ./pictures { File, Flaw, Picture }
-import ./placement
+import ./placement { Placement }
+import ./runs
 
 pub type Status = placed | fetch | lost | alternate | unplaced
 
@@ -21,6 +22,10 @@ pub data Survey { notebook: Text, order: List<Row>, set_aside: List<Row> }
 
 pub fn Survey.count(self, status: Status) -> Int {
   @order.count(row => row.status == status) + @set_aside.count(row => row.status == status)
+}
+
+spec fn Survey.rows_with(self, path: Str) -> Int {
+  @order.count(row => row.file == path) + @set_aside.count(row => row.file == path)
 }
 
 fn describe_flaw(flaw: Flaw) -> Text {
@@ -76,6 +81,192 @@ fn fetch_note(cause: Cause?, found: [Picture]) -> Text {
   }
 }
 
+// A page that isn't lost has no file that's named for it alone, and this file's shot is neither the
+// folder's first nor its last. Without that, there's no cause to doubt its name.
+spec fn could_be_doubted(path: Str, book: Book, files: [File]) -> Bool {
+  opaque
+  pictures.shot_of(path, book) is some(shot)
+    and (any at, page in book.pages {
+      not page.is_lost and not any file in files { pictures.is_named_only_for(file.path, book, at) }
+    })
+    and (any file in files {
+      pictures.shot_of(file.path, book) is some(other) and other < shot
+    })
+    and any file in files {
+      pictures.shot_of(file.path, book) is some(other) and other > shot
+    }
+}
+
+// `causes` has an item for each page.
+data Evidence { pictures: List<Picture>, causes: List<Cause?> }
+
+// Matches the files to pages, explains the gaps, and marks the pictures that may be misnamed.
+fn examine(book: Book, files: [File]) -> Evidence {
+  spec named = pictures.identify(book, files)
+  spec shots = runs.shots_by_page(book.pages.size, named)
+
+  // Only a doubt is added to what a file and its name say, and only on good grounds.
+  claim result.pictures.size == named.size
+  claim every at, picture in result.pictures {
+    picture == Picture { ..named[at], may_be: picture.may_be }
+  }
+
+  claim every picture in result.pictures { pictures.agrees_with_name(picture, book) }
+  claim every picture in result.pictures {
+    if picture.may_be is some(page) { causes.has_grounds(picture, page, book.pages, shots) }
+  }
+
+  claim every picture in result.pictures {
+    picture.may_be is none or could_be_doubted(picture.path, book, files)
+  }
+
+  var found = pictures.identify(book, files)
+  page_causes = causes.explain(book.pages, found)
+  causes.mark_suspects(edit found, page_causes)
+  prove every at, picture in found { picture == Picture { ..named[at], may_be: picture.may_be } }
+  prove every at, picture in found {
+    if picture.may_be is some(page) { causes.has_grounds(named[at], page, book.pages, shots) }
+  }
+
+  prove every at, picture in found {
+    if picture.may_be is not none { could_be_doubted(picture.path, book, files) }
+  } by {
+    if picture.may_be is some(page) { doubt_shows_in_names(book, files, named, shots, at, page) }
+  }
+
+  Evidence { pictures: found, causes: page_causes }
+}
+
+proof fn doubt_shows_in_names(
+  book: Book,
+  files: [File],
+  named: [Picture],
+  shots: [Set<Size>],
+  at: Size,
+  page: Size,
+) {
+  require every picture in named { pictures.agrees_with_name(picture, book) }
+  require every picture in named {
+    any file in files { file.path == picture.path }
+  }
+
+  require every file in files {
+    any picture in named { file.path == picture.path }
+  }
+
+  require shots.size == book.pages.size
+  require every own, taken in shots {
+    every shot: Size {
+      taken.has(shot) == any picture in named {
+        picture.subject is :page(each) and each == own and picture.shot == shot
+      }
+    }
+  }
+
+  require at < named.size and causes.has_grounds(named[at], page, book.pages, shots)
+  claim could_be_doubted(named[at].path, book, files)
+
+  causes.doubt_needs_a_gap(named[at], page, book.pages, shots)
+  prove every picture in named { picture.shot == pictures.shot_of(picture.path, book) }
+  prove named[at].shot is not none
+  prove every picture in named { picture.subject is not :page(_) or picture.shot is not none }
+  prove every picture in named { picture.subject != :page(page) }
+  prove every picture in named { not pictures.is_named_only_for(picture.path, book, page) }
+  prove any picture in named { picture.shot is some(shot) and shot < named[at].order() }
+  prove any picture in named { picture.shot is some(shot) and shot > named[at].order() }
+}
+
+// Places the pictures, and makes a row for each page and each other picture.
+fn tabulate(book: Book, evidence: Evidence) -> Survey {
+  claim result.order.size == book.pages.size
+  claim every at, row in result.order { row.page == book.pages[at].label }
+  claim every at, row in result.order {
+    row.status
+      == if row.file is not none {
+        Status.placed
+      } else if book.pages[at].is_lost {
+        :lost
+      } else {
+        :fetch
+      }
+  }
+
+  claim every row in result.set_aside { row.status is :alternate | :unplaced }
+  claim every path: Text {
+    result.rows_with(path) == evidence.pictures.count(picture => picture.path == path)
+  }
+
+  claim every row in result.order {
+    if row.file is some(path) {
+      any picture in evidence.pictures { picture.path == path and picture.flaw is none }
+    }
+  }
+
+  found = evidence.pictures
+  placed = placement.place(book.pages, found)
+
+  requested = Set.of(placed.requests)
+  order = List.filled_by(book.pages.size, at => {
+    if placed.chosen[at] is some(picture) { return picture_row(book, found[picture], :placed) }
+    page = book.pages[at].label
+    if not requested.has(at) { return Row { status: :lost, page } }
+    Row { status: :fetch, page, note: fetch_note(evidence.causes[at], found) }
+  })
+
+  alternates = placed.alternates.map(at => alternate_row(book, found[at], order))
+  unplaced = placed.unplaced.map(at => picture_row(book, found[at], :unplaced))
+  prove every path: Text {
+    order.count(row => row.file == path) + (alternates + unplaced).count(row => row.file == path)
+      == found.count(picture => picture.path == path)
+  } by {
+    paths_are_counted_once(placed, found, path, found.size)
+    prove order.count(row => row.file == path)
+      == placed.chosen.count(choice => choice is some(at) and has_path(found, found.size, at, path))
+    prove alternates.count(row => row.file == path)
+      == placed.alternates.count(at => has_path(found, found.size, at, path))
+    prove unplaced.count(row => row.file == path)
+      == placed.unplaced.count(at => has_path(found, found.size, at, path))
+  }
+
+  Survey { notebook: book.name, order, set_aside: alternates + unplaced }
+}
+
+spec fn has_path(found: [Picture], done: Int, at: Int, path: Str) -> Bool {
+  0 <= at < done <= found.size and found[at].path == path
+}
+
+// Since each position is in the placement once, each path is in it as often as in the pictures.
+proof fn paths_are_counted_once(placed: Placement, found: [Picture], path: Str, done: Int) {
+  require 0 <= done <= found.size
+  require every at in 0..found.size {
+    placed.chosen.count(choice => choice == at)
+        + placed.alternates.count(other => other == at)
+        + placed.unplaced.count(other => other == at)
+      == 1
+  }
+
+  claim placed.chosen.count(choice => choice is some(at) and has_path(found, done, at, path))
+      + placed.alternates.count(at => has_path(found, done, at, path))
+      + placed.unplaced.count(at => has_path(found, done, at, path))
+    == found[..done].count(picture => picture.path == path)
+
+  if done > 0 {
+    last = done - 1
+    paths_are_counted_once(placed, found, path, last)
+    if found[last].path == path {
+      prove placed.chosen.count(choice => choice is some(at) and has_path(found, done, at, path))
+        == placed.chosen.count(choice => choice is some(at) and has_path(found, last, at, path))
+          + placed.chosen.count(choice => choice == last)
+      prove placed.alternates.count(at => has_path(found, done, at, path))
+        == placed.alternates.count(at => has_path(found, last, at, path))
+          + placed.alternates.count(at => at == last)
+      prove placed.unplaced.count(at => has_path(found, done, at, path))
+        == placed.unplaced.count(at => has_path(found, last, at, path))
+          + placed.unplaced.count(at => at == last)
+    }
+  }
+}
+
 pub fn of(book: Book, files: [File]) -> Survey {
   // The reading order has the catalog's pages, in its order.
   claim result.order.size == book.pages.size
@@ -95,6 +286,11 @@ pub fn of(book: Book, files: [File]) -> Survey {
 
   claim every row in result.set_aside { row.status is :alternate | :unplaced }
 
+  // Each file has just one row, and no row has a file that wasn't found.
+  claim every path: Text {
+    result.rows_with(path) == files.count(file => file.path == path)
+  }
+
   // No file is left out.
   claim every file in files {
     (any row in result.order { row.file == file.path })
@@ -108,22 +304,36 @@ pub fn of(book: Book, files: [File]) -> Survey {
     }
   }
 
-  var found = pictures.identify(book, files)
-  page_causes = causes.explain(book.pages, found)
-  causes.mark_suspects(edit found, page_causes)
-  placed = placement.place(book.pages, found)
+  evidence = examine(book, files)
+  spec found = evidence.pictures
+  prove every file in files {
+    any picture in found { picture.path == file.path and picture.flaw == file.flaw }
+  }
 
-  requested = Set.of(placed.requests)
-  order = List.filled_by(book.pages.size, at => {
-    if placed.chosen[at] is some(picture) { return picture_row(book, found[picture], :placed) }
-    page = book.pages[at].label
-    if not requested.has(at) { return Row { status: :lost, page } }
-    Row { status: :fetch, page, note: fetch_note(page_causes[at], found) }
-  })
+  prove every picture in found {
+    any file in files { picture.path == file.path and picture.flaw == file.flaw }
+  }
 
-  alternates = placed.alternates.map(at => alternate_row(book, found[at], order))
-  unplaced = placed.unplaced.map(at => picture_row(book, found[at], :unplaced))
-  Survey { notebook: book.name, order, set_aside: alternates + unplaced }
+  prove found.map(picture => picture.path)
+    == pictures.identify(book, files).map(picture => picture.path)
+  prove every path: Text {
+    found.count(picture => picture.path == path) == files.count(file => file.path == path)
+  } by {
+    permutation_count_of(found.map(picture => picture.path), files.map(file => file.path), path)
+  }
+
+  survey = tabulate(book, evidence)
+  prove every file in files {
+    (any row in survey.order { row.file == file.path })
+      or any row in survey.set_aside { row.file == file.path }
+  } by {
+    prove files.count(other => other.path == file.path) > 0
+    prove survey.rows_with(file.path) > 0
+    count_range(survey.order, row => row.file == file.path)
+    count_range(survey.set_aside, row => row.file == file.path)
+  }
+
+  survey
 }
 
 // Lists files that belong to no notebook of the catalog.
