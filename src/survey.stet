@@ -106,7 +106,7 @@ fn examine(book: Book, files: [File]) -> Evidence {
   spec shots = runs.shots_by_page(book.pages.size, named)
 
   // Only a doubt is added to what a file and its name say, and only on good grounds.
-  claim result.pictures.size == named.size
+  claim result.pictures.size == named.size and are_sorted(result.pictures)
   claim every at, picture in result.pictures {
     picture == Picture { ..named[at], may_be: picture.may_be }
   }
@@ -176,8 +176,52 @@ proof fn doubt_shows_in_names(
   prove any picture in named { picture.shot is some(shot) and shot > named[at].order() }
 }
 
+// A name that isn't in doubt comes first, then a checked format, the shot number and the path.
+spec fn is_as_good(picture: Picture, other: Picture) -> Bool {
+  if (picture.may_be is none) != (other.may_be is none) { return picture.may_be is none }
+  if picture.is_checked != other.is_checked { return picture.is_checked }
+  ((picture.shot else -1), picture.path) >= ((other.shot else -1), other.path)
+}
+
+// The row has the best of the page's usable pictures, and only lacks a file if there are none.
+spec fn has_best(row: Row, page: Int, found: [Picture]) -> Bool {
+  opaque
+  if row.file is none {
+    return not any picture in found { placement.can_stand_for(picture, page) }
+  }
+
+  any best in found {
+    row.file == best.path
+      and row.shot == best.shot
+      and placement.can_stand_for(best, page)
+      and every picture in found {
+        if placement.can_stand_for(picture, page) { is_as_good(best, picture) }
+      }
+  }
+}
+
+spec fn are_sorted(found: [Picture]) -> Bool {
+  every later, picture in found {
+    every earlier in 0..later {
+      (found[earlier].order(), found[earlier].path) <= (picture.order(), picture.path)
+    }
+  }
+}
+
+// An alternate is usable, and an unplaced file isn't.
+spec fn is_rightly_set_aside(row: Row, picture: Picture) -> Bool {
+  row.file == picture.path
+    and row.status
+      == if picture.flaw is none and picture.subject is :page(_) {
+        Status.alternate
+      } else {
+        :unplaced
+      }
+}
+
 // Places the pictures, and makes a row for each page and each other picture.
 fn tabulate(book: Book, evidence: Evidence) -> Survey {
+  proved require are_sorted(evidence.pictures)
   claim result.order.size == book.pages.size
   claim every at, row in result.order { row.page == book.pages[at].label }
   claim every at, row in result.order {
@@ -196,10 +240,9 @@ fn tabulate(book: Book, evidence: Evidence) -> Survey {
     result.rows_with(path) == evidence.pictures.count(picture => picture.path == path)
   }
 
-  claim every row in result.order {
-    if row.file is some(path) {
-      any picture in evidence.pictures { picture.path == path and picture.flaw is none }
-    }
+  claim every page, row in result.order { has_best(row, page, evidence.pictures) }
+  claim every row in result.set_aside {
+    any picture in evidence.pictures { is_rightly_set_aside(row, picture) }
   }
 
   found = evidence.pictures
@@ -212,6 +255,15 @@ fn tabulate(book: Book, evidence: Evidence) -> Survey {
     if not requested.has(at) { return Row { status: :lost, page } }
     Row { status: :fetch, page, note: fetch_note(evidence.causes[at], found) }
   })
+
+  prove every page, row in order { has_best(row, page, found) } by {
+    if placed.chosen[page] is some(best) {
+      prove row.file == found[best].path and row.shot == found[best].shot
+      prove every at, picture in found {
+        if placement.can_stand_for(picture, page) { is_as_good(found[best], picture) }
+      }
+    }
+  }
 
   alternates = placed.alternates.map(at => alternate_row(book, found[at], order))
   unplaced = placed.unplaced.map(at => picture_row(book, found[at], :unplaced))
@@ -228,6 +280,8 @@ fn tabulate(book: Book, evidence: Evidence) -> Survey {
       == placed.unplaced.count(at => has_path(found, found.size, at, path))
   }
 
+  prove every index, at in placed.alternates { is_rightly_set_aside(alternates[index], found[at]) }
+  prove every index, at in placed.unplaced { is_rightly_set_aside(unplaced[index], found[at]) }
   Survey { notebook: book.name, order, set_aside: alternates + unplaced }
 }
 
@@ -267,6 +321,10 @@ proof fn paths_are_counted_once(placed: Placement, found: [Picture], path: Str, 
   }
 }
 
+spec fn merit(path: Str, book: Book) -> (Bool, Int) {
+  (pictures.has_checked_format(path), pictures.shot_of(path, book) else -1)
+}
+
 pub fn of(book: Book, files: [File]) -> Survey {
   // The reading order has the catalog's pages, in its order.
   claim result.order.size == book.pages.size
@@ -297,10 +355,43 @@ pub fn of(book: Book, files: [File]) -> Survey {
       or any row in result.set_aside { row.file == file.path }
   }
 
-  // Every file in the reading order is one that was found to be readable and nonempty.
-  claim every row in result.order {
+  // Every file in the reading order was found to be readable and nonempty, and is named for its
+  // page.
+  claim every page, row in result.order {
     if row.file is some(path) {
-      any file in files { file.path == path and file.flaw is none }
+      pictures.is_named_for(path, book, page)
+        and any file in files { file.path == path and file.flaw is none }
+    }
+  }
+
+  // A page that has a usable picture gets the best one.
+  claim every page, row in result.order { has_best(row, page, examine(book, files).pictures) }
+
+  // The same from the side of a good file: its page is never requested. Unless there's cause to
+  // doubt it, it never gives way to an unchecked picture if it's checked, or to an earlier shot of
+  // its own kind.
+  claim every page, row in result.order {
+    every file in files {
+      if file.flaw is none and pictures.is_named_only_for(file.path, book, page) {
+        row.file is some(path)
+          and (could_be_doubted(file.path, book, files)
+            or merit(path, book) >= merit(file.path, book))
+      }
+    }
+  }
+
+  // An alternate is readable and named for a page. An unplaced file is flawed, or has no one page.
+  claim every row in result.set_aside {
+    any file in files {
+      row.file == file.path
+        and if row.status is :alternate {
+          file.flaw is none
+            and any page in 0..book.pages.size { pictures.is_named_for(file.path, book, page) }
+        } else {
+          file.flaw is not none or not any page in 0..book.pages.size {
+            pictures.is_named_only_for(file.path, book, page)
+          }
+        }
     }
   }
 
@@ -331,6 +422,31 @@ pub fn of(book: Book, files: [File]) -> Survey {
     prove survey.rows_with(file.path) > 0
     count_range(survey.order, row => row.file == file.path)
     count_range(survey.set_aside, row => row.file == file.path)
+  }
+
+  prove every picture in found {
+    if picture.subject is :page(page) {
+      pictures.is_named_for(picture.path, book, page)
+        and merit(picture.path, book) == (picture.is_checked, picture.shot else -1)
+    }
+  }
+
+  prove every picture in found {
+    every page in 0..book.pages.size {
+      if pictures.is_named_only_for(picture.path, book, page) {
+        picture.subject is :page(own) and own == page
+      }
+    }
+  }
+
+  prove every page, row in survey.order {
+    every picture in found {
+      if placement.can_stand_for(picture, page) {
+        row.file is some(path)
+          and (could_be_doubted(picture.path, book, files)
+            or merit(path, book) >= merit(picture.path, book))
+      }
+    }
   }
 
   survey
