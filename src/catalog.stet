@@ -353,7 +353,7 @@ pub fn describe(name: Str, leaves_cell: Str, lost_cell: Str) -> Book {
 }
 
 // Only this column has the title, in either case and with any spaces around it.
-spec fn is_column(header: [Text], at: Int, title: Str) -> Bool {
+pub spec fn is_column(header: [Text], at: Int, title: Str) -> Bool {
   0 <= at < header.size
     and every other, heading in header { (heading.trim().lower_ascii() == title) == (other == at) }
 }
@@ -382,19 +382,29 @@ pub spec fn is_described(book: Book, header: [Text], row: [Text]) -> Bool {
     and (any at, cell in row { is_column(header, at, "lost") and has_losses(book, cell) })
 }
 
+spec fn is_blank(row: [Text]) -> Bool { row.all(cell => cell.is_blank()) }
+
 // Each book comes from a row below the header, and each such row that isn't blank gives a book.
 pub spec fn are_described(books: [Book], table: [List<Text>], row_count: Int) -> Bool {
   1 <= row_count <= table.size
     and (every book in books {
-      any at in 1..row_count { is_described(book, table[0], table[at]) }
+      any at in 1..row_count {
+        not is_blank(table[at]) and is_described(book, table[0], table[at])
+      }
     })
     and every at in 1..row_count {
-      table[at].all(cell => cell.is_blank())
-        or any book in books { is_described(book, table[0], table[at]) }
+      is_blank(table[at]) or any book in books { is_described(book, table[0], table[at]) }
     }
 }
 
+spec fn have_own_names(books: [Book]) -> Bool {
+  every later, book in books {
+    every earlier in 0..later { books[earlier].name != book.name }
+  }
+}
+
 fn parse_rows(text: Str) -> List<Book> {
+  claim if succeeds { have_own_names(result) }
   claim if succeeds { csv.rows(text, ',') succeeds }
   claim if succeeds and csv.rows(text, ',') returns table {
     are_described(result, table, table.size)
@@ -413,6 +423,7 @@ fn parse_rows(text: Str) -> List<Book> {
   spec header = reader.names
   proof csv.table_splits_at_first_record(header, body, ',')
   while reader.next() {
+    invariant have_own_names(books) and every book in books { names.has(book.name) }
     invariant reader.max_cells == limit
     invariant if csv.is_table(reader.remaining(), ',', limit) { csv.is_table(body, ',', limit) }
     invariant reader.names == header and reader.separator_byte() == ',' and not reader.is_exact()
@@ -453,6 +464,18 @@ fn parse_rows(text: Str) -> List<Book> {
   books
 }
 
+// Some row of the table has this notebook's name, and lists this leaf under the heading lost.
+pub spec fn records_as_lost(table: [List<Text>], notebook: Str, leaf: Leaf) -> Bool {
+  any at in 1..table.size {
+    row = table[at]
+    not is_blank(row)
+      and (any place, cell in row {
+        is_column(table[0], place, "notebook") and cell.trim() == notebook
+      })
+      and any place, cell in row { is_column(table[0], place, "lost") and lists(cell, leaf) }
+  }
+}
+
 // Reads a CSV file with the columns notebook, leaves and lost, and any others.
 pub fn parse(text: Str) -> List<Book> {
   // The books, with their pages and losses, are those that the rows describe.
@@ -460,12 +483,66 @@ pub fn parse(text: Str) -> List<Book> {
     csv.rows(text, ',') returns table and are_described(result, table, table.size)
   }
 
+  claim if succeeds { have_own_names(result) }
+
+  // So a page is lost just if the catalog records the loss of its leaf.
+  claim if succeeds and csv.rows(text, ',') returns table {
+    every book in result {
+      every page in book.pages {
+        page.is_lost == records_as_lost(table, book.name, page.label.leaf)
+      }
+    }
+  }
+
   // No notebook has more than 100000 leaves, of two pages each.
   claim if succeeds {
     every book in result { book.pages.size <= 2 * 100_000 }
   }
 
-  parse_rows(text) catch csv.ParseError(e) {
+  books = parse_rows(text) catch csv.ParseError(e) {
     fail Error { line: e.line, problem: :not_csv("{e.kind.message()}") }
+  }
+
+  prove if csv.rows(text, ',') returns table {
+    every book in books {
+      every page in book.pages {
+        page.is_lost == records_as_lost(table, book.name, page.label.leaf)
+      }
+    }
+  } by {
+    if csv.rows(text, ',') returns table { losses_are_the_recorded_ones(books, table) }
+  }
+
+  books
+}
+
+proof fn losses_are_the_recorded_ones(books: [Book], table: [List<Text>]) {
+  require are_described(books, table, table.size) and have_own_names(books)
+  claim every book in books {
+    every page in book.pages {
+      page.is_lost == records_as_lost(table, book.name, page.label.leaf)
+    }
+  }
+
+  prove every book in books {
+    every at in 1..table.size {
+      if not is_blank(table[at]) and any place, cell in table[at] {
+        is_column(table[0], place, "notebook") and cell.trim() == book.name
+      } {
+        is_described(book, table[0], table[at])
+      }
+    }
+  }
+
+  prove every book in books {
+    every at in 1..table.size {
+      if is_described(book, table[0], table[at]) {
+        every page in book.pages {
+          page.is_lost == any place, cell in table[at] {
+            is_column(table[0], place, "lost") and lists(cell, page.label.leaf)
+          }
+        }
+      }
+    }
   }
 }

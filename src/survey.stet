@@ -1,4 +1,5 @@
 // Surveys one notebook, and puts the findings in words.
+import csv
 import ./catalog { Book }
 import ./causes { Cause }
 import ./labels { Label }
@@ -450,6 +451,24 @@ pub fn of(book: Book, files: [File]) -> Survey {
   }
 
   survey
+}
+
+// From the catalog's text to the survey: a leaf that it records as lost is never requested, and no
+// other is shown as lost.
+pub proof fn lost_leaves_are_never_requested(text: Str, book: Book, files: [File]) {
+  claim if catalog.parse(text) returns books
+      and csv.rows(text, ',') returns table
+      and books.has(book)
+      and of(book, files) returns survey {
+    every row in survey.order {
+      row.page is some(label)
+        and if catalog.records_as_lost(table, book.name, label.leaf) {
+          row.status is not :fetch
+        } else {
+          row.status is not :lost
+        }
+    }
+  }
 }
 
 // Lists files that belong to no notebook of the catalog.
