@@ -61,6 +61,21 @@ fn print_uncataloged(books: [Book], root: io.Folder, as_csv: Bool) -> List<Outco
 
 // Returns the worst outcome of any folder.
 fn run(options: Options) -> Outcome {
+  // The catalog is read from the file that was named.
+  claim before catalog.parse(text) {
+    any io.read_text(path, _) returned contents {
+      path == options.catalog.path() and contents == text
+    }
+  }
+
+  // Each survey is of a book just as the catalog gave it, and of all that was found under its name.
+  claim before survey.of(book, files) {
+    (any catalog.parse(_) returned books { books.has(book) })
+      and last scans.read_notebook(_, name) returned found
+      and name == book.name
+      and found == files
+  }
+
   books = catalog.parse(io.read_text(options.catalog.path()))
   wanted = options.notebooks
   if wanted.first_where(name => not books.any(book => book.name == name)) is some(name) {

@@ -27,6 +27,18 @@ pub fn list_files(folder: io.Folder) -> List<File> {
 }
 
 fn read_picture(folder: io.Folder, path: Str, format: Format) -> Flaw? {
+  // A picture only passes if it has some bytes, they were read, and any check of its format passed.
+  claim if succeeds and result is none {
+    (any io.Folder.open(_, name) returned _ { name == path })
+      and (any io.File.size(_) returned size { size > 0 })
+      and io.File.read_with returned _
+      and if format is :checked(family) {
+        any structure.find_damage(_, checked) returned damage {
+          checked == family and damage is none
+        }
+      }
+  }
+
   file = folder.open(path)
 
   // Where the system can't tell, a writer is only noticed if it writes during the read.
@@ -40,6 +52,11 @@ fn read_picture(folder: io.Folder, path: Str, format: Format) -> Flaw? {
 }
 
 fn find_flaw(folder: io.Folder, path: Str) -> Flaw? {
+  // No failure to read a picture is passed over, and it's checked as its extension says.
+  claim if succeeds and result is none and names.format_of(path) is some(format) {
+    read_picture(path: path, format: format) returned none
+  }
+
   format = try names.format_of(path)
   read_picture(folder, path, format) catch e {
     match e.reason {

@@ -46,6 +46,20 @@ test "a picture that's open for writing is flawed until it's closed" {
   expect read_a()[0].flaw is none
 }
 
+test "whatever the disk does, no file is dropped and no broken picture passes" {
+  Fs.write_file("scans/A/1_1r.png", sample_png)
+  Fs.write_file("scans/A/2_1r.png", sample_png[..100])
+  Fs.write_file("scans/A/backs/3_1v.raf", "")
+  simulate(() => {
+    files = read_a() catch _ { return }  // A notebook that fails gets no survey.
+    expect files.map(file => file.path) == ["1_1r.png", "2_1r.png", "backs/3_1v.raf"]
+    expect files[1].flaw is not none and files[2].flaw is not none
+
+    // Nor is a whole picture called damaged, as if reading it again couldn't help.
+    expect files[0].flaw is none | some(:unreadable(_))
+  })
+}
+
 test "links aren't followed" {
   Fs.write_file("scans/A/1_1r.png", sample_png)
   file_details.make_symlink("1_1r.png", "scans/A/2_1v.png")
