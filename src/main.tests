@@ -1,5 +1,6 @@
 // These tests run the real main on a simulated machine.
 import csv
+import sim
 import server/scenarios { CommandResult, run_command, start_command, write_file }
 import ./formats/samples
 
@@ -166,6 +167,33 @@ test "a raw retake that's cut short or full of zeros leaves the good picture" wi
 
       """
     expect run_command("catalog.csv scans") == CommandResult { stdout }
+  })
+}
+
+test "a retake that changes while it's read leaves the good picture" with scenarios {
+  with_catalog("A,1,", () => {
+    write_pictures("A", "1_1r")
+    var rows = List<Text>()
+    for operation in 1..100 {
+      write_file("scans/A/2_1r.png", sample_png)
+      (result, change) = sim.pause_at_file_operation(
+        operation,
+        1m,
+        () => run_command("--csv catalog.csv scans"),
+        _ => write_file("scans/A/2_1r.png", sample_png[..100]),
+      )
+
+      rows.push(result.stdout.lines().filter(line => line.contains("2_1r.png,")).join("\n"))
+      if change is none { break }
+    }
+
+    // It's cut before the read, during it, and then after it.
+    rows.dedup()
+    expect rows == [
+      "A,1r,unplaced,2,2_1r.png,cut short",
+      "A,1r,unplaced,2,2_1r.png,still being written",
+      "A,1r,placed,2,2_1r.png,",
+    ]
   })
 }
 

@@ -44,8 +44,16 @@ fn read_picture(folder: io.Folder, path: Str, format: Format) -> Flaw? {
   // Where the system can't tell, a writer is only noticed if it writes during the read.
   if folder.is_open_for_writing(path) == true { return :being_written }
   file.fail_if_changed(() => {
-    if file.size() == 0 { return Flaw.empty }
-    file.read_with(_ => {})  // A failing disk only shows when its bytes are read.
+    size = file.size()
+    if size == 0 { return Flaw.empty }
+
+    // A failing disk only shows when its bytes are read. A file that's cut meanwhile fails as a
+    // slow disk does, so only its size tells the two apart.
+    file.read_with(_ => {}) catch e {
+      if e.reason is :busy and file.size() != size { return Flaw.being_written }
+      fail e
+    }
+
     :checked(family) = format else return none
     structure.find_damage(Window(file), family).map(damage => Flaw.damaged(damage))
   })
