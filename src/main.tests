@@ -101,6 +101,33 @@ test "a folder that can't be listed is reported, and the others are surveyed" wi
   })
 }
 
+test "the exit code is the worst of any notebook's, in any order" with scenarios {
+  // A notebook is named for the code that it would give alone.
+  (first, second) = (each(0..=2), each(0..=2))
+  with_catalog("A{first},1,\nB{second},1,", () => {
+    for (letter, code) in [("A", first), ("B", second)] {
+      write_pictures("{letter}{code}", if code == 1 { "1_1r" } else { "1_1r 2_1v" })
+    }
+
+    write_pictures("uncataloged", "1_1r")
+    scenarios.main_host().edit_disk(disk => disk.denied = ["scans/A2", "scans/B2"])
+    expect run_command("catalog.csv scans").exit_code == max(first, second)
+  })
+}
+
+test "a file outside the cataloged notebooks is listed once, however deep it is" with scenarios {
+  with_catalog(each("", "A,1,1"), () => {
+    write_pictures("a/backs", "1_1r")
+    write_pictures("a", "1_1r")
+    write_pictures(".hidden", "1_1r")
+    result = run_command("--csv catalog.csv scans")
+    unplaced = csv.rows(result.stdout, ',').filter(row => row[2] == "unplaced")
+    expect unplaced.map(row => "{row[0]}/{row[4]}")
+      == [".hidden/1_1r.png", "a/1_1r.png", "a/backs/1_1r.png"]
+    expect result.exit_code == 0
+  })
+}
+
 fn failure(message: Str) -> CommandResult {
   CommandResult { exit_code: 2, stderr: "missing-leaves: {message}\n" }
 }
