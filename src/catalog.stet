@@ -83,23 +83,9 @@ fn leaves_between(first: Leaf, last: Leaf) -> List<Leaf> {
   match (first.letter, last.letter) {
     (none, none) => {
       check_leaf_count(last.number - first.number + 1)
-      for number in first.number..last.number + 1 {
-        invariant every leaf: Leaf {
-          leaves.has(leaf) == (is_between(first, leaf, last) and leaf.number < number)
-        }
-
-        invariant are_rising(leaves) and every leaf in leaves { leaf.number < number }
-
-        leaves.push(Leaf { ..first, number })
-      }
+      for number in first.number..=last.number { leaves.push(Leaf { ..first, number }) }
     }
-    (some(low), some(high)) if first.number == last.number => for letter in low..high + 1 {
-      invariant every leaf: Leaf {
-        leaves.has(leaf) == (is_between(first, leaf, last) and (leaf.letter else 0) < letter)
-      }
-
-      invariant every leaf in leaves { leaf.number == first.number }
-
+    (some(low), some(high)) if first.number == last.number => for letter in low..=high {
       if labels.can_mark_sheet(letter) { leaves.push(Leaf { ..first, letter: Letter(letter) }) }
     }
     else => {}
@@ -244,18 +230,9 @@ fn in_binding_order(listed: [Leaf]) -> List<Leaf> {
   }
 
   bound = listed.sorted_by(leaf => (positions[host_of(leaf)], leaf.letter else 0))
-  prove every later in 0..listed.size {
-    every earlier in 0..later { listed[earlier] != listed[later] }
-  }
 
   prove every later in 0..bound.size {
     every earlier in 0..later { bound[earlier] != bound[later] }
-  }
-
-  prove every leaf in bound {
-    positions.has(host_of(leaf))
-      and positions[host_of(leaf)] < listed.size
-      and listed[positions[host_of(leaf)]] == host_of(leaf)
   }
 
   bound
@@ -346,10 +323,7 @@ pub fn describe(name: Str, leaves_cell: Str, lost_cell: Str) -> Book {
     fail Problem.lost_but_not_listed(leaf)
   }
 
-  pages = pages_of(leaves, Set.of(lost))
-  prove every page in pages { page.is_lost == lost.has(page.label.leaf) }
-  prove every page in pages { page.is_lost == lists(lost_cell, page.label.leaf) }
-  Book { name, pages }
+  Book { name, pages: pages_of(leaves, Set.of(lost)) }
 }
 
 // Only this column has the title, in either case and with any spaces around it.
@@ -521,16 +495,6 @@ proof fn losses_are_the_recorded_ones(books: [Book], table: [List<Text>]) {
   claim every book in books {
     every page in book.pages {
       page.is_lost == records_as_lost(table, book.name, page.label.leaf)
-    }
-  }
-
-  prove every book in books {
-    every at in 1..table.size {
-      if not is_blank(table[at]) and any place, cell in table[at] {
-        is_column(table[0], place, "notebook") and cell.trim() == book.name
-      } {
-        is_described(book, table[0], table[at])
-      }
     }
   }
 

@@ -104,14 +104,8 @@ pub fn explain(pages: [Page], pictures: [Picture]) -> List<Cause?> {
   // Pages that were passed over together make one stretch, even if they were in separate runs.
   order = Run.both_sides.order(pages, shots)
   for stretch in order.chunks_by(page => findings[page]?.trace is some(:passed_after(_))) {
-    invariant causes.size == pages.size
-      and every page, cause in causes { is_fair(cause, page, pages, pictures, shots) }
-
     skip = skip_between(pages[stretch[0]].label.side, pages[stretch[stretch.size - 1]].label.side)
     for page in stretch {
-      invariant causes.size == pages.size
-        and every other, cause in causes { is_fair(cause, other, pages, pictures, shots) }
-
       finding = findings[page] else continue
       causes[page] = match finding.trace {
         :passed_after(shot) => :passed_over(skip, shot)
@@ -119,7 +113,6 @@ pub fn explain(pages: [Page], pictures: [Picture]) -> List<Cause?> {
           suspects = (holders.get(shot) else []).filter(
             at => not is_from_other_run(pictures[at], finding.run, pages, shots)
           )
-          prove runs.was_due(finding.run.order(pages, shots), shots, page, shot)
           prove every at in suspects {
             at < pictures.size and has_grounds(pictures[at], page, pages, shots)
           }

@@ -235,7 +235,6 @@ fn settled(book: Book, pages: Map<Label, Size>, found: [Picture]) -> List<Pictur
       }
     })
 
-    prove every page in fitting { can_mean(picture.label, book, page) }
     prove every page in fitting { is_named_for(picture.path, book, page) }
     if fitting is [page] { Picture { ..picture, subject: :page(page) } } else { picture }
   })

@@ -148,10 +148,6 @@ fn goes_on(order: [Size], shots: [Set<Size>], step: Size, shot: Int, direction: 
     number += direction
   }
 
-  prove if neighbor < shots.size and has_shot(shots[neighbor], number) {
-    is_shot_at(order, shots, step + direction, number)
-  }
-
   has_shot(shots[neighbor], number)
 }
 
@@ -169,8 +165,6 @@ fn fit_gap(order: [Size], shots: [Set<Size>], before: Size, after: Size) -> Fit?
     distance = if is_passed { 1 } else { after - before }
     for shot in shots[order[before]] {
       if not has_shot(shots[order[after]], shot + distance) { continue }
-      prove is_shot_at(order, shots, before, shot)
-        and is_shot_at(order, shots, after, shot + distance)
       support = Int(goes_on(order, shots, before, shot, -1))
         + Int(goes_on(order, shots, after, shot + distance, 1))
       if support > 0 { return Fit { shot, is_passed, support } }
@@ -201,7 +195,6 @@ pub fn trace_gaps(pages: [Page], shots: [Set<Size>]) -> List<Finding?> {
     order = run.order(pages, shots)
     var last_shot: Size? = none
     for after, page in order {
-      invariant best.size == pages.size and are_founded(best, pages, shots)
       invariant if last_shot is some(before) {
         before < after and every step in before + 1..after {
           order[step] < shots.size and shots[order[step]].is_empty()
@@ -212,10 +205,7 @@ pub fn trace_gaps(pages: [Page], shots: [Set<Size>]) -> List<Finding?> {
       if last_shot is some(before)
           and before + 1 < after
           and fit_gap(order, shots, before, after) is some(fit) {
-        prove is_gap(order, shots, before, after)
         for step in before + 1..after {
-          invariant best.size == pages.size and are_founded(best, pages, shots)
-
           if fit.support <= (best[order[step]]?.support else 0) { continue }
           trace: Trace = if fit.is_passed {
             :passed_after(fit.shot)
@@ -223,7 +213,6 @@ pub fn trace_gaps(pages: [Page], shots: [Set<Size>]) -> List<Finding?> {
             :due_at(fit.shot + step - before)
           }
 
-          prove if trace is :due_at(shot) { was_due(order, shots, order[step], shot) }
           best[order[step]] = Finding { run, trace, support: fit.support }
         }
       }

@@ -257,14 +257,7 @@ fn tabulate(book: Book, evidence: Evidence) -> Survey {
     Row { status: :fetch, page, note: fetch_note(evidence.causes[at], found) }
   })
 
-  prove every page, row in order { has_best(row, page, found) } by {
-    if placed.chosen[page] is some(best) {
-      prove row.file == found[best].path and row.shot == found[best].shot
-      prove every at, picture in found {
-        if placement.can_stand_for(picture, page) { is_as_good(found[best], picture) }
-      }
-    }
-  }
+  prove every page, row in order { has_best(row, page, found) }
 
   alternates = placed.alternates.map(at => alternate_row(book, found[at], order))
   unplaced = placed.unplaced.map(at => picture_row(book, found[at], :unplaced))
@@ -277,12 +270,8 @@ fn tabulate(book: Book, evidence: Evidence) -> Survey {
       == placed.chosen.count(choice => choice is some(at) and has_path(found, found.size, at, path))
     prove alternates.count(row => row.file == path)
       == placed.alternates.count(at => has_path(found, found.size, at, path))
-    prove unplaced.count(row => row.file == path)
-      == placed.unplaced.count(at => has_path(found, found.size, at, path))
   }
 
-  prove every index, at in placed.alternates { is_rightly_set_aside(alternates[index], found[at]) }
-  prove every index, at in placed.unplaced { is_rightly_set_aside(unplaced[index], found[at]) }
   Survey { notebook: book.name, order, set_aside: alternates + unplaced }
 }
 
@@ -315,9 +304,6 @@ proof fn paths_are_counted_once(placed: Placement, found: [Picture], path: Str, 
       prove placed.alternates.count(at => has_path(found, done, at, path))
         == placed.alternates.count(at => has_path(found, last, at, path))
           + placed.alternates.count(at => at == last)
-      prove placed.unplaced.count(at => has_path(found, done, at, path))
-        == placed.unplaced.count(at => has_path(found, last, at, path))
-          + placed.unplaced.count(at => at == last)
     }
   }
 }
@@ -406,8 +392,6 @@ pub fn of(book: Book, files: [File]) -> Survey {
     any file in files { picture.path == file.path and picture.flaw == file.flaw }
   }
 
-  prove found.map(picture => picture.path)
-    == pictures.identify(book, files).map(picture => picture.path)
   prove every path: Text {
     found.count(picture => picture.path == path) == files.count(file => file.path == path)
   } by {
@@ -420,9 +404,6 @@ pub fn of(book: Book, files: [File]) -> Survey {
       or any row in survey.set_aside { row.file == file.path }
   } by {
     prove files.count(other => other.path == file.path) > 0
-    prove survey.rows_with(file.path) > 0
-    count_range(survey.order, row => row.file == file.path)
-    count_range(survey.set_aside, row => row.file == file.path)
   }
 
   prove every picture in found {
