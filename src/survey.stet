@@ -1,4 +1,6 @@
 // Surveys one notebook, and puts the findings in words.
+part proofs/survey
+
 import csv
 import ./catalog { Book }
 import ./causes { Cause }
@@ -138,45 +140,6 @@ fn examine(book: Book, files: [File]) -> Evidence {
   Evidence { pictures: found, causes: page_causes }
 }
 
-proof fn doubt_shows_in_names(
-  book: Book,
-  files: [File],
-  named: [Picture],
-  shots: [Set<Size>],
-  at: Size,
-  page: Size,
-) {
-  require every picture in named { pictures.agrees_with_name(picture, book) }
-  require every picture in named {
-    any file in files { file.path == picture.path }
-  }
-
-  require every file in files {
-    any picture in named { file.path == picture.path }
-  }
-
-  require shots.size == book.pages.size
-  require every own, taken in shots {
-    every shot: Size {
-      taken.has(shot) == any picture in named {
-        picture.subject is :page(each) and each == own and picture.shot == shot
-      }
-    }
-  }
-
-  require at < named.size and causes.has_grounds(named[at], page, book.pages, shots)
-  claim could_be_doubted(named[at].path, book, files)
-
-  causes.doubt_needs_a_gap(named[at], page, book.pages, shots)
-  prove every picture in named { picture.shot == pictures.shot_of(picture.path, book) }
-  prove named[at].shot is not none
-  prove every picture in named { picture.subject is not :page(_) or picture.shot is not none }
-  prove every picture in named { picture.subject != :page(page) }
-  prove every picture in named { not pictures.is_named_only_for(picture.path, book, page) }
-  prove any picture in named { picture.shot is some(shot) and shot < named[at].order() }
-  prove any picture in named { picture.shot is some(shot) and shot > named[at].order() }
-}
-
 // A name that isn't in doubt comes first, then a checked format, the shot number and the path.
 spec fn is_as_good(picture: Picture, other: Picture) -> Bool {
   if (picture.may_be is none) != (other.may_be is none) { return picture.may_be is none }
@@ -275,43 +238,12 @@ fn tabulate(book: Book, evidence: Evidence) -> Survey {
   Survey { notebook: book.name, order, set_aside: alternates + unplaced }
 }
 
-spec fn has_path(found: [Picture], done: Int, at: Int, path: Str) -> Bool {
-  0 <= at < done <= found.size and found[at].path == path
-}
-
-// Since each position is in the placement once, each path is in it as often as in the pictures.
-proof fn paths_are_counted_once(placed: Placement, found: [Picture], path: Str, done: Int) {
-  require 0 <= done <= found.size
-  require every at in 0..found.size {
-    placed.chosen.count(choice => choice == at)
-        + placed.alternates.count(other => other == at)
-        + placed.unplaced.count(other => other == at)
-      == 1
-  }
-
-  claim placed.chosen.count(choice => choice is some(at) and has_path(found, done, at, path))
-      + placed.alternates.count(at => has_path(found, done, at, path))
-      + placed.unplaced.count(at => has_path(found, done, at, path))
-    == found[..done].count(picture => picture.path == path)
-
-  if done > 0 {
-    last = done - 1
-    paths_are_counted_once(placed, found, path, last)
-    if found[last].path == path {
-      prove placed.chosen.count(choice => choice is some(at) and has_path(found, done, at, path))
-        == placed.chosen.count(choice => choice is some(at) and has_path(found, last, at, path))
-          + placed.chosen.count(choice => choice == last)
-      prove placed.alternates.count(at => has_path(found, done, at, path))
-        == placed.alternates.count(at => has_path(found, last, at, path))
-          + placed.alternates.count(at => at == last)
-    }
-  }
-}
-
+// What decides between two files if neither is in doubt.
 spec fn merit(path: Str, book: Book) -> (Bool, Int) {
   (pictures.has_checked_format(path), pictures.shot_of(path, book) else -1)
 }
 
+// Says which file stands for each page of the book, and what becomes of the other pages and files.
 pub fn of(book: Book, files: [File]) -> Survey {
   // The reading order has the catalog's pages, in its order.
   claim result.order.size == book.pages.size

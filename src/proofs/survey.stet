@@ -1,0 +1,75 @@
+part of survey
+
+// Restates what any doubt needs in terms of just the files' names.
+proof fn doubt_shows_in_names(
+  book: Book,
+  files: [File],
+  named: [Picture],
+  shots: [Set<Size>],
+  at: Size,
+  page: Size,
+) {
+  require every picture in named { pictures.agrees_with_name(picture, book) }
+  require every picture in named {
+    any file in files { file.path == picture.path }
+  }
+
+  require every file in files {
+    any picture in named { file.path == picture.path }
+  }
+
+  require shots.size == book.pages.size
+  require every own, taken in shots {
+    every shot: Size {
+      taken.has(shot) == any picture in named {
+        picture.subject is :page(each) and each == own and picture.shot == shot
+      }
+    }
+  }
+
+  require at < named.size and causes.has_grounds(named[at], page, book.pages, shots)
+  claim could_be_doubted(named[at].path, book, files)
+
+  causes.doubt_needs_a_gap(named[at], page, book.pages, shots)
+  prove every picture in named { picture.shot == pictures.shot_of(picture.path, book) }
+  prove named[at].shot is not none
+  prove every picture in named { picture.subject is not :page(_) or picture.shot is not none }
+  prove every picture in named { picture.subject != :page(page) }
+  prove every picture in named { not pictures.is_named_only_for(picture.path, book, page) }
+  prove any picture in named { picture.shot is some(shot) and shot < named[at].order() }
+  prove any picture in named { picture.shot is some(shot) and shot > named[at].order() }
+}
+
+// The picture at `at` is among the first `done`, and has this path.
+spec fn has_path(found: [Picture], done: Int, at: Int, path: Str) -> Bool {
+  0 <= at < done <= found.size and found[at].path == path
+}
+
+// Since each position is in the placement once, each path is in it as often as in the pictures.
+proof fn paths_are_counted_once(placed: Placement, found: [Picture], path: Str, done: Int) {
+  require 0 <= done <= found.size
+  require every at in 0..found.size {
+    placed.chosen.count(choice => choice == at)
+        + placed.alternates.count(other => other == at)
+        + placed.unplaced.count(other => other == at)
+      == 1
+  }
+
+  claim placed.chosen.count(choice => choice is some(at) and has_path(found, done, at, path))
+      + placed.alternates.count(at => has_path(found, done, at, path))
+      + placed.unplaced.count(at => has_path(found, done, at, path))
+    == found[..done].count(picture => picture.path == path)
+
+  if done > 0 {
+    last = done - 1
+    paths_are_counted_once(placed, found, path, last)
+    if found[last].path == path {
+      prove placed.chosen.count(choice => choice is some(at) and has_path(found, done, at, path))
+        == placed.chosen.count(choice => choice is some(at) and has_path(found, last, at, path))
+          + placed.chosen.count(choice => choice == last)
+      prove placed.alternates.count(at => has_path(found, done, at, path))
+        == placed.alternates.count(at => has_path(found, last, at, path))
+          + placed.alternates.count(at => at == last)
+    }
+  }
+}
