@@ -7,6 +7,8 @@ import ./pictures { Picture }
 pub type Run = both_sides | fronts | backs | backs_reversed
 
 pub fn Run.takes(self, side: Side) -> Bool {
+  claim result == (self is :both_sides or (self is :fronts) == (side is :front))
+
   match self {
     :both_sides => true
     :fronts => side is :front
