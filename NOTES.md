@@ -23,6 +23,7 @@ otherwise.
 6. The survey never changes the scans or the catalog.
 7. An unchecked picture is never placed while its page has a usable, checked picture whose name isn't
    in doubt.
+8. A name is only put in doubt if its shot was due to a page that isn't lost and has no picture.
 
 ## Other rules
 - A label numbers a leaf, each picture shows one side, and both sides are wanted.
@@ -30,6 +31,8 @@ otherwise.
 - A picture of a lost leaf is placed, with a note.
 - A range of numbered leaves doesn't include the sheets inserted among them, so `12-13` under lost
   leaves 12a wanted. No sheet has the letter r or v.
+- A name that spells a Roman numeral is that leaf, so `xc` is leaf 90. Sheet c of leaf x can only be
+  listed inside a range, such as `xa-xd`, and no picture can be named for it.
 - Any mistake in the catalog, such as a lost leaf that isn't one of the leaves, stops the whole
   survey.
 - Headings may be in either case, with spaces around them. Two that read as notebook, as leaves or as

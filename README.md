@@ -105,22 +105,42 @@ Pixels aren't decoded, so some damage still passes:
 | no picture | The shot numbers don't say why. |
 
 ## What's proved
-These hold for any notebook, given its list of pages and what was found of each file: its shot
-number, the page that its name was matched to, and whether it's readable, is in a checked format
-or may be misnamed.
-- Every file is placed once, marked as an alternate or listed as unplaced.
-- A page that's marked as lost is never requested. Any other is requested just if it has no
-  readable, nonempty picture.
-- Only a readable, nonempty picture is placed, and only on the page that it was matched to. One
-  whose name isn't in doubt is preferred, then one that's checked, and then the latest.
-- An unchecked picture is never placed while its page has a usable, checked picture whose name isn't
-  in doubt.
+**The catalog.** If it's accepted, then:
+- Each row that isn't blank gives one notebook. Its pages are both sides of each leaf in its leaves
+  cell, once each and in the catalog's order. It has at most 100000 leaves.
+- A page is marked as lost just if the row's lost cell lists its leaf, alone or in a range.
+
+**A notebook's survey,** for any files that were found in its folder:
+- Every file is placed once, marked as an alternate or listed as unplaced. An alternate is usable,
+  and a usable file whose label can mean just one of the pages is never unplaced.
 - The reading order has each of the notebook's pages, in order.
+- A leaf that the catalog records as lost is never requested. Any other page is requested just if
+  no usable picture was matched to it.
+- A picture is only matched to a page that its label can mean, and always is if there's just one.
+- Only a picture that was found to be readable and nonempty is placed, and only on its own page.
+  One whose name isn't in doubt is preferred, then one that's checked, then the highest shot number,
+  and then the last path. Its shot number, and whether it counts as checked, come from its own name.
+- So an unchecked picture is never placed while its page has a usable, checked picture whose name
+  isn't in doubt.
+- A name is only doubted if its shot was due to a page that isn't lost and has no picture: the
+  numbers fit that gap exactly in some run, and the run goes on beside it. So the folder's first and
+  last shots are never doubted, and none is if every page that isn't lost has a picture.
 
-It's also proved that no notebook that's read from a catalog has more than 100000 leaves.
+**Around the survey:**
+- It's given a notebook from the file CATALOG, and all the files that were found under its name.
+- The check of a picture only passes if the file has some bytes, was read through, and showed no
+  damage to any check that its extension calls for.
 
-The rest is only tested: reading the catalog and refusing a longer list, matching names to pages,
-finding the files, telling which formats are checked, judging whether a picture is readable and
-whole, explaining the gaps, and writing the notes and the results.
+## Where the proofs stop
+They say nothing of a run that crashes. These jobs are only tested:
+- Reading words: splitting a cell into items, and taking a leaf from `xiv`, the pages that `iv` can
+  mean, or a shot number, label and format from a file's name. The claims use the program's own
+  readings of those.
+- Accepting every sound catalog, and refusing a list that's too long.
+- Choosing between two pages that a label can mean.
+- Doubting every name that should be, and choosing among the explanations of a gap.
+- Finding the files, having each one checked, noticing a writer, and the format checks themselves.
+- Surveying every notebook, and listing the files that are outside them.
+- Writing the notes, the text and the CSV, and choosing the exit code.
 
 The program may read only CATALOG and SCANS, and may write no file. That's enforced as it runs.
