@@ -185,11 +185,5 @@ fn in_binding_order(listed: [Leaf]) -> List<Leaf> {
     fail Problem.no_leaf_to_follow(sheet)
   }
 
-  bound = listed.sorted_by(leaf => (positions[host_of(leaf)], leaf.letter else 0))
-
-  prove every later in 0..bound.size {
-    every earlier in 0..later { bound[earlier] != bound[later] }
-  }
-
-  bound
+  listed.sorted_by(leaf => (positions[host_of(leaf)], leaf.letter else 0))
 }

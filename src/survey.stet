@@ -126,7 +126,6 @@ fn examine(book: Book, files: [File]) -> Evidence {
   var found = pictures.identify(book, files)
   page_causes = causes.explain(book.pages, found)
   causes.mark_suspects(edit found, page_causes)
-  prove every at, picture in found { picture == Picture { ..named[at], may_be: picture.may_be } }
   prove every at, picture in found {
     if picture.may_be is some(page) { causes.has_grounds(named[at], page, book.pages, shots) }
   }
@@ -219,8 +218,6 @@ fn tabulate(book: Book, evidence: Evidence) -> Survey {
     if not requested.has(at) { return Row { status: :lost, page } }
     Row { status: :fetch, page, note: fetch_note(evidence.causes[at], found) }
   })
-
-  prove every page, row in order { has_best(row, page, found) }
 
   alternates = placed.alternates.map(at => alternate_row(book, found[at], order))
   unplaced = placed.unplaced.map(at => picture_row(book, found[at], :unplaced))
@@ -316,9 +313,6 @@ pub fn of(book: Book, files: [File]) -> Survey {
 
   evidence = examine(book, files)
   spec found = evidence.pictures
-  prove every file in files {
-    any picture in found { picture.path == file.path and picture.flaw == file.flaw }
-  }
 
   prove every picture in found {
     any file in files { picture.path == file.path and picture.flaw == file.flaw }

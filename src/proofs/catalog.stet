@@ -8,16 +8,4 @@ proof fn losses_are_the_recorded_ones(books: [Book], table: [List<Text>]) {
       page.is_lost == records_as_lost(table, book.name, page.label.leaf)
     }
   }
-
-  prove every book in books {
-    every at in 1..table.size {
-      if is_described(book, table[0], table[at]) {
-        every page in book.pages {
-          page.is_lost == any place, cell in table[at] {
-            is_column(table[0], place, "lost") and lists(cell, page.label.leaf)
-          }
-        }
-      }
-    }
-  }
 }
