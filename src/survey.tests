@@ -13,6 +13,12 @@ test "a shot that may be the missing page doesn't replace the one before it" {
     == ["repeats 1v, for which 2_1v.jpg is used; may be 2r"]
 }
 
+test "a stale label on the second leaf is doubted, though the backs were counted again" {
+  found = surveyed("1-5", "", "1_1r 2_1r 3_3r 4_4r 5_5r 1_1v 2_2v 3_3v 4_4v 5_5v")
+  expect found.order[0].file == "1_1r.jpg"
+  expect found.order[2].note == "may be misnamed: it was due as shot 2, which is 2_1r.jpg"
+}
+
 test "a suspect is placed by its name if its page has nothing else" {
   found = surveyed("1-4", "", "1_1r 2_1v 3_4r 4_2v")
   expect found.order[6].file == "3_4r.jpg" and found.order[6].note == "may be 2r"
