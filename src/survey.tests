@@ -45,7 +45,15 @@ test "an unchecked picture's note ends by saying so, unless it's unplaced" {
 }
 
 // The rest of this file plays an operator who shoots a book of 12 leaves and makes one slip.
-type Method = leaf_by_leaf | backs_later | backs_reversed | backs_counted_again
+// `counts_again` says that the camera's numbers start over for the second side.
+table Method                   | counts_again: Bool {
+  leaf_by_leaf                 | false
+  backs_later                  | false
+  backs_reversed               | false
+  backs_counted_again          | true
+  backs_reversed_counted_again | true
+  fronts_counted_again         | true
+}
 
 table Slip                | note: Str {
   turns_two_leaves        | "skipped opening"
@@ -63,7 +71,8 @@ fn shooting_order(method: Method) -> List<Int> {
   match method {
     :leaf_by_leaf => (fronts + backs).sorted()
     :backs_later | :backs_counted_again => fronts + backs
-    :backs_reversed => fronts + backs.reversed()
+    :backs_reversed | :backs_reversed_counted_again => fronts + backs.reversed()
+    :fronts_counted_again => backs + fronts
   }
 }
 
@@ -78,8 +87,8 @@ test "each slip is found and named, however the book was shot" {
     }
 
     var names = "", shot = 100, label = ""
-    for shown in shooting_order(method) {
-      if method is :backs_counted_again and shown == 1 { shot = 100 }
+    for at, shown in shooting_order(method) {
+      if method.counts_again and at == 12 { shot = 100 }
       is_missed = missed.has(shown)
       if is_missed and slip is :turns_two_leaves | :leaf_has_fallen_out | :misses_a_page {
         continue
@@ -106,7 +115,7 @@ test "only the shot with a stale label is doubted, and it displaces no picture" 
     // The stale shot is always in a checked format, so that only the doubt can hold it back.
     var files = List<File>(), expected = List<Text?>.filled(24, none)
     for at, shown in order {
-      shot = if method is :backs_counted_again { at % 12 + 1 } else { at + 1 }
+      shot = if method.counts_again { at % 12 + 1 } else { at + 1 }
       if at == slip_at {
         files.push(File { path: "{shot}_{label_of(order[at - 1])}.jpg" })
       } else {
@@ -123,5 +132,35 @@ test "only the shot with a stale label is doubted, and it displaces no picture" 
 
     expect doubted.map(row => row.file else "") == [files[slip_at].path]
     expect doubted[0].note.ends_with("may be {label_of(missed)}")
+  }
+}
+
+test "a slip that uses up a shot is traced anywhere inside a run, wherever there's a retake" {
+  method = each(Method.all)
+  slip = each(Slip.loses_a_file, :forgets_to_change_label)
+  order = shooting_order(method)
+  for slip_at, missed in order {
+    // A run's first and last pages have shots on only one side, so no numbers can fit them.
+    if slip_at is 0 | 23 or (slip_at is 11 | 12 and method is not :leaf_by_leaf) { continue }
+    for retaken in order {
+      if retaken == missed { continue }
+      var names = "", shot = 0, stale: Text? = none
+      for at, shown in order {
+        if method.counts_again and at == 12 { shot = 0 }
+        for _ in 0..1 + Int(shown == retaken) {
+          shot += 1
+          if shown != missed {
+            names.add("{shot}_{label_of(shown)} ")
+          } else if slip is :forgets_to_change_label {
+            names.add("{shot}_{label_of(order[at - 1])} ")
+            stale = "{shot}_{label_of(order[at - 1])}.jpg"
+          }
+        }
+      }
+
+      found = surveyed("1-12", "", names)
+      expect not found.order[missed].note.starts_with("skipped")
+      expect stale is none or found.order.all(row => row.file != stale)
+    }
   }
 }
