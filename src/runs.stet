@@ -48,7 +48,8 @@ pub type Trace =
   | due_at(shot: Size)        // The camera took one shot for each page of the gap.
   | passed_after(shot: Size)  // The camera took none: its next shot is beyond the gap.
 
-// `support` counts the ends of the gap that are in step with `run`.
+// `support` is how far `run` goes on from both ends of the gap. If fronts and backs were each
+// counted from the same number, they look like one run of both sides, but only for a page or two.
 pub data Finding { run: Run, trace: Trace, support: Int }
 
 // Returns the shot numbers that are named for each page. A bad picture still shows what was shot.
@@ -128,14 +129,14 @@ pub spec fn was_due(order: [Size], shots: [Set<Size>], page: Int, shot: Int) -> 
   }
 }
 
-// Says whether the run goes on from this shot of the page at `step`, past any immediate retakes, to
-// the page beside it. `direction` is 1 or -1.
-fn goes_on(order: [Size], shots: [Set<Size>], step: Size, shot: Int, direction: Int) -> Bool {
-  claim if result and direction is 1 | -1 and is_shot_at(order, shots, step, shot) {
+// Returns the shot with which the run goes on from this one, past any immediate retakes of the page
+// at `step`, to the page beside it. `direction` is 1 or -1.
+fn next_shot(order: [Size], shots: [Set<Size>], step: Int, shot: Int, direction: Int) -> Int? {
+  claim if result is not none and direction is 1 | -1 and is_shot_at(order, shots, step, shot) {
     leads_on(order, shots, step, shot, direction)
   }
 
-  neighbor = order.get(step + direction) else return false
+  neighbor = try order.get(step + direction)
   var number = shot
   while has_shot(shots[order[step]], number) {
     invariant if direction == 1 {
@@ -150,7 +151,19 @@ fn goes_on(order: [Size], shots: [Set<Size>], step: Size, shot: Int, direction: 
     number += direction
   }
 
-  has_shot(shots[neighbor], number)
+  if has_shot(shots[neighbor], number) { number } else { none }
+}
+
+// Counts the pages that the run goes on to without a break. Reaching its end counts as one more, so
+// that a gap near the end isn't at a disadvantage.
+fn reach(order: [Size], shots: [Set<Size>], step: Int, shot: Int, direction: Int) -> Int {
+  var at = step, number = shot
+  while next_shot(order, shots, at, number, direction) is some(next) {
+    at += direction
+    number = next
+  }
+
+  (at - step).abs() + Int(order.get(at + direction) is none)
 }
 
 // `shot` is the last before a gap. `is_passed` says that the very next one is beyond the gap.
@@ -166,10 +179,15 @@ fn fit_gap(order: [Size], shots: [Set<Size>], before: Size, after: Size) -> Fit?
   for is_passed in [false, true] {
     distance = if is_passed { 1 } else { after - before }
     for shot in shots[order[before]] {
-      if not has_shot(shots[order[after]], shot + distance) { continue }
-      support = Int(goes_on(order, shots, before, shot, -1))
-        + Int(goes_on(order, shots, after, shot + distance, 1))
-      if support > 0 { return Fit { shot, is_passed, support } }
+      last = shot + distance
+      if not has_shot(shots[order[after]], last) { continue }
+      if next_shot(order, shots, before, shot, -1) is none
+          and next_shot(order, shots, after, last, 1) is none {
+        continue
+      }
+
+      support = reach(order, shots, before, shot, -1) + reach(order, shots, after, last, 1)
+      return Fit { shot, is_passed, support }
     }
   }
 
