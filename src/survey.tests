@@ -19,6 +19,12 @@ test "a stale label on the second leaf is doubted, though the backs were counted
   expect found.order[2].note == "may be misnamed: it was due as shot 2, which is 2_1r.jpg"
 }
 
+test "a retake of a back isn't taken for a front whose file is missing" {
+  found = surveyed("1-5", "", "1_1r 2_2r 4_4r 5_5r 1_1v 2_2v 3_2v 4_3v 5_4v 6_5v")
+  expect found.order[3].file == "3_2v.jpg"
+  expect found.order[4].note == "file missing: it was due as shot 3"
+}
+
 test "a suspect is placed by its name if its page has nothing else" {
   found = surveyed("1-4", "", "1_1r 2_1v 3_4r 4_2v")
   expect found.order[6].file == "3_4r.jpg" and found.order[6].note == "may be 2r"
