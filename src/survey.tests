@@ -141,6 +141,11 @@ test "only the shot with a stale label is doubted, and it displaces no picture" 
   }
 }
 
+fn doubted_files(found: Survey) -> List<Text> {
+  rows = (found.order + found.set_aside).filter(row => row.note.contains("may be"))
+  rows.filter_map(row => row.file)
+}
+
 test "a slip that uses up a shot is traced anywhere inside a run, wherever there's a retake" {
   method = each(Method.all)
   slip = each(Slip.loses_a_file, :forgets_to_change_label)
@@ -150,23 +155,23 @@ test "a slip that uses up a shot is traced anywhere inside a run, wherever there
     if slip_at is 0 | 23 or (slip_at is 11 | 12 and method is not :leaf_by_leaf) { continue }
     for retaken in order {
       if retaken == missed { continue }
-      var names = "", shot = 0, stale: Text? = none
+
+      var names = "", shot = 0, doubted = List<Text>(), latest = List<Text?>.filled(24, none)
       for at, shown in order {
         if method.counts_again and at == 12 { shot = 0 }
         for _ in 0..1 + Int(shown == retaken) {
           shot += 1
-          if shown != missed {
-            names.add("{shot}_{label_of(shown)} ")
-          } else if slip is :forgets_to_change_label {
-            names.add("{shot}_{label_of(order[at - 1])} ")
-            stale = "{shot}_{label_of(order[at - 1])}.jpg"
-          }
+          if shown == missed and slip is :loses_a_file { continue }
+          name = "{shot}_{label_of(if shown == missed { order[at - 1] } else { shown })}"
+          names.add("{name} ")
+          if shown == missed { doubted.push("{name}.jpg") } else { latest[shown] = "{name}.jpg" }
         }
       }
 
       found = surveyed("1-12", "", names)
-      expect not found.order[missed].note.starts_with("skipped")
-      expect stale is none or found.order.all(row => row.file != stale)
+      expect found.order[missed].note.first_bytes(slip.note.size) == slip.note
+      expect found.order.map(row => row.file) == latest
+      expect doubted_files(found) == doubted
     }
   }
 }
