@@ -39,8 +39,17 @@ fn pictures_by_shot(pictures: [Picture]) -> Map<Size, List<Size>> {
 }
 
 // If the camera started counting again for the other side's run, that run has the same numbers.
-fn is_from_other_run(picture: Picture, run: Run, pages: [Page], shots: [Set<Size>]) -> Bool {
-  picture.subject is :page(page) and not run.takes(pages[page].label.side) and shots[page].size == 1
+// A picture of that side belongs to it if its page has no other shot, or if it's in step there.
+fn is_from_other_run(
+  picture: Picture,
+  run: Run,
+  pages: [Page],
+  shots: [Set<Size>],
+  in_step: Set<(Size, Int)>,
+) -> Bool {
+  picture.subject is :page(page)
+    and not run.takes(pages[page].label.side)
+    and (shots[page].size == 1 or in_step.has((page, picture.order())))
 }
 
 // The only grounds for doubt: in some run, the picture has the very shot number that was due to
@@ -99,6 +108,7 @@ pub fn explain(pages: [Page], pictures: [Picture]) -> List<Cause?> {
   shots = runs.shots_by_page(pages.size, pictures)
   findings = runs.trace_gaps(pages, shots)
   holders = pictures_by_shot(pictures)
+  in_step = runs.shots_in_step(pages, shots)
   var causes: List<Cause?> = shots.map(named => if named.is_empty() { Cause.unknown } else { none })
 
   // Pages that were passed over together make one stretch, even if they were in separate runs.
@@ -111,7 +121,7 @@ pub fn explain(pages: [Page], pictures: [Picture]) -> List<Cause?> {
         :passed_after(shot) => :passed_over(skip, shot)
         :due_at(shot) => {
           suspects = (holders.get(shot) else []).filter(
-            at => not is_from_other_run(pictures[at], finding.run, pages, shots)
+            at => not is_from_other_run(pictures[at], finding.run, pages, shots, in_step)
           )
           prove every at in suspects {
             at < pictures.size and has_grounds(pictures[at], page, pages, shots)

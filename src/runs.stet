@@ -166,6 +166,33 @@ fn reach(order: [Size], shots: [Set<Size>], step: Int, shot: Int, direction: Int
   (at - step).abs() + Int(order.get(at + direction) is none)
 }
 
+// Returns the pages and shots that a run of just one side passes through without a break.
+pub fn shots_in_step(pages: [Page], shots: [Set<Size>]) -> Set<(Size, Int)> {
+  var found = Set<(Size, Int)>()
+  for run in [Run.fronts, :backs, :backs_reversed] {
+    order = run.order(pages, shots)
+    for step, page in order {
+      for first in shots[page] {
+        // A shot and its immediate retakes are judged together.
+        if has_shot(shots[page], first - 1) { continue }
+        has_break = [-1, 1].any(direction => {
+          0 <= step + direction < order.size
+            and next_shot(order, shots, step, first, direction) is none
+        })
+
+        if has_break { continue }
+        var shot: Int = first
+        while has_shot(shots[page], shot) {
+          found.add((page, shot))
+          shot += 1
+        }
+      }
+    }
+  }
+
+  found
+}
+
 // `shot` is the last before a gap. `is_passed` says that the very next one is beyond the gap.
 data Fit { shot: Size, is_passed: Bool, support: Int }
 
