@@ -38,6 +38,11 @@ test "iv stays unplaced if its neighbors disagree, or are far off" {
   expect subjects("i-v", "1_iii.jpg 9_iv.jpg") == "iii-r ambiguous"
 }
 
+test "every file of the neighboring shots counts, and for every file of iv" {
+  expect subjects("i-v", "b/1_iv.jpg f/1_i.jpg b/2_iiv.jpg f/2_ii.jpg") == "i-v i-r ii-v ii-r"
+  expect subjects("i-v", "1_i.jpg 2_iv.jpg 2_iv.nef 3_v.jpg") == "i-r ambiguous ambiguous v-r"
+}
+
 table Extension | is_checked: Bool {
   jpg           | true
   tiff          | true
