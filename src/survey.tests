@@ -175,3 +175,24 @@ test "a slip that uses up a shot is traced anywhere inside a run, wherever there
     }
   }
 }
+
+test "Roman labels that have two readings are placed rightly, however the book was shot" {
+  method = each(Method.all)
+  extensions = each("jpg", "jpg nef")
+  has_subfolders = each(false, true)
+  numerals = "i ii iii iv v x xi xii xiii xiv xv xvi".words().list()
+  var files = List<File>(), expected = List<Text?>.filled(24, none)
+  for at, shown in shooting_order(method) {
+    shot = if method.counts_again { at % 12 + 1 } else { at + 1 }
+    folder = if has_subfolders { ["fronts/", "backs/"][shown % 2] } else { "" }
+    for extension in extensions.words() {
+      path = "{folder}{shot}_{numerals[shown / 2]}{["", "v"][shown % 2]}.{extension}"
+      files.push(File { path })
+      expected[shown] = path
+    }
+  }
+
+  found = of(catalog.describe("A", numerals.join(" "), ""), files)
+  expect found.order.map(row => row.file) == expected
+  expect found.count(:unplaced) == 0
+}
