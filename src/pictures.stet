@@ -198,14 +198,21 @@ fn can_follow(book: Book, page: Size, next: Size) -> Bool {
   next - page is 1 | 2 or (next - page == -2 and book.pages[page].label.side is :back)
 }
 
-// Says whether the shot just before or just after this one agrees that it shows `page`.
-fn fits_sequence(book: Book, found: [Picture], at: Size, page: Size) -> Bool {
-  for direction in [-1, 1] {
-    neighbor = found.get(at + direction) else continue
-    :page(known) = neighbor.subject else continue
-    if neighbor.order() != found[at].order() + direction { continue }
-    (first, second) = if direction < 0 { (known, page) } else { (page, known) }
-    if can_follow(book, first, second) { return true }
+// Several files may have one shot number, if the camera saves two formats or counted again.
+data Sighting { shot: Int, page: Size }
+
+fn sighting_of(picture: Picture) -> Sighting? {
+  :page(page) = picture.subject else return none
+  Sighting { shot: picture.order(), page }
+}
+
+// Says whether a shot just before or just after this one agrees that it shows `page`.
+fn fits_sequence(book: Book, known: Set<Sighting>, shot: Int, page: Size) -> Bool {
+  for other in max(page - 2, 0)..min(page + 3, book.pages.size) {
+    is_before = known.has(Sighting { shot: shot - 1, page: other })
+    is_after = known.has(Sighting { shot: shot + 1, page: other })
+    if is_before and can_follow(book, other, page) { return true }
+    if is_after and can_follow(book, page, other) { return true }
   }
 
   false
@@ -224,6 +231,7 @@ fn settled(book: Book, pages: Map<Label, Size>, found: [Picture]) -> List<Pictur
   claim every picture in result { agrees_with_name(picture, book) }
 
   is_always_back = marks_roman_fronts(book, found)
+  known = Set.of(found.filter_map(sighting_of))
   List.filled_by(found.size, at => {
     picture = found[at]
     if picture.subject is not :unknown(:ambiguous) { return picture }
@@ -231,7 +239,7 @@ fn settled(book: Book, pages: Map<Label, Size>, found: [Picture]) -> List<Pictur
       if is_always_back {
         book.pages[page].label.side is :back
       } else {
-        fits_sequence(book, found, at, page)
+        fits_sequence(book, known, picture.order(), page)
       }
     })
 
