@@ -23,3 +23,19 @@ test parse {
   "cover.jpg", "A"                    => none
   "99999999999999999999_1r.jpg", "A"  => none
 }
+
+type Word = List<Part> where it.size <= 4
+
+table Part | text: Str {
+  number   | "12"
+  front    | "r"
+  numeral  | "v"
+  word     | "cover"
+  joint    | "_"
+}
+
+test "a notebook's name in front of a file's adds nothing to what it says" (parts: Word) {
+  notebook = each("A", "trench-3", "1962-b", "ur 1962.2")
+  name = "{parts.map(part => part.text).join("")}.jpg"
+  expect parse("{notebook}{each("_", " - ")}{name}", notebook) == parse(name, notebook)
+}
