@@ -43,9 +43,10 @@ fn parse_stem(stem: Str) -> Name? {
 // whose digits are then not taken for the shot number.
 pub fn parse(path: Str, notebook: Str) -> Name? {
   (stem, _) = last_name(path).cut_last('.')
-  if stem.strip_prefix(notebook) is some(rest) and rest.skip(0, separators) > 0 {
-    if parse_stem(rest) is some(name) { return name }
-  }
+  rest = stem.strip_prefix(notebook) else return parse_stem(stem)
+  if not rest.is_empty() and rest.skip(0, separators) == 0 { return parse_stem(stem) }
+  if notebook.skip(0, digits) < notebook.size { return parse_stem(rest) }
 
-  parse_stem(stem)
+  // The notebook's name is a number, which a shot may have too.
+  parse_stem(rest) else parse_stem(stem)
 }

@@ -19,6 +19,7 @@ test parse {
   "1_1r.jpg", "1"                     => Name { shot: 1, label: "1r" }
   "IMG_0024.jpg", "A"                 => Name { shot: 24, label: "" }
   "trench-3_12r.jpg", "trench-3"      => none
+  "trench-3.jpg", "trench-3"          => none
   "12r.jpg", "A"                      => none
   "cover.jpg", "A"                    => none
   "99999999999999999999_1r.jpg", "A"  => none
