@@ -36,6 +36,12 @@ test "a picture with no label isn't placed, however well it fits" {
   expect found.set_aside[0].note == "its name has no label; may be 2r"
 }
 
+test "a shot may have the number that the notebook is named by" {
+  files = "1_v-r 2_v-v 3_1-r 4_1-v 5_2-r".words().map(name => File { path: "{name}.jpg" })
+  found = of(catalog.describe("4", "v 1-2", ""), files)
+  expect found.order[0].file == "1_v-r.jpg" and found.order[3].file == "4_1-v.jpg"
+}
+
 test "a picture of a lost leaf is pointed out" {
   found = surveyed("1", "1", "1_1r")
   expect found.order.map(row => row.status) == [:placed, :lost]
