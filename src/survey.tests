@@ -202,3 +202,20 @@ test "Roman labels that have two readings are placed rightly, however the book w
   expect found.order.map(row => row.file) == expected
   expect found.count(:unplaced) == 0
 }
+
+test "a notebook that's named by a number is placed rightly, whether or not its files have it" {
+  notebook = each(1..=25)
+  start = each("", "{notebook}_")
+  (front, back) = each(("", "v"), ("r", "-v"), ("_recto", " back"))
+  leaves = "v 1 2 3 4 5 6 7 8 9 10 11".words().list()
+  files = List.filled_by(24, page => File {
+    path: "{start}{page + 1}_{leaves[page / 2]}{if page % 2 == 0 { front } else { back }}.jpg",
+  })
+
+  // A picture that has a shot number but no label isn't taken for a leaf's.
+  unlabeled = File { path: "{notebook}_3.jpg" }
+  all = if start.is_empty() { files } else { files + [unlabeled] }
+  found = of(catalog.describe("{notebook}", leaves.join(" "), ""), all)
+  for page, file in files { expect found.order[page].file == file.path }
+  expect found.count(:alternate) == 0
+}
