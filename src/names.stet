@@ -1,5 +1,6 @@
 // What a file's name says: whether it's a picture, its shot number and its label.
 import ./formats/structure { Family }
+import ./labels
 
 // `checked` formats have their structure checked. The others are only read through.
 pub type Format = checked(Family) | unchecked
@@ -39,14 +40,38 @@ fn parse_stem(stem: Str) -> Name? {
   Name { shot: try Size.of(try stem[start..end].parse_digits(10)), label: stem[label_start..] }
 }
 
+fn stem_of(path: Str) -> Str { last_name(path).cut_last('.').0 }
+
+fn has_label(name: Name) -> Bool { not labels.readings(name.label).is_empty() }
+
+// How a folder's pictures are named. In notebook 7, 7_12.jpg may be shot 12 with no label, or shot
+// 7 of page 12r. `is_also_a_shot` says that it's the second.
+pub data Naming { notebook: Text, is_also_a_shot: Bool = false }
+
+// A notebook's number is also a shot's if some picture has the number before or after it, and then
+// a label.
+pub fn naming_of(notebook: Str, paths: [Text]) -> Naming {
+  number = notebook.parse_size_clamped() else return Naming { notebook }
+  is_also_a_shot = paths.any(path => {
+    format_of(path) is not none
+      and parse_stem(stem_of(path)) is some(name)
+      and name.shot - number is 1 | -1
+      and has_label(name)
+  })
+
+  Naming { notebook, is_also_a_shot }
+}
+
 // Reads a picture's path, such as backs/IMG_0023_12v.jpg. The name may begin with the notebook's,
 // whose digits are then not taken for the shot number.
-pub fn parse(path: Str, notebook: Str) -> Name? {
-  (stem, _) = last_name(path).cut_last('.')
-  rest = stem.strip_prefix(notebook) else return parse_stem(stem)
-  if not rest.is_empty() and rest.skip(0, separators) == 0 { return parse_stem(stem) }
-  if notebook.skip(0, digits) < notebook.size { return parse_stem(rest) }
+pub fn parse(path: Str, naming: Naming) -> Name? {
+  stem = stem_of(path)
+  whole = parse_stem(stem)
+  rest = stem.strip_prefix(naming.notebook) else return whole
+  if not rest.is_empty() and rest.skip(0, separators) == 0 { return whole }
+  if naming.notebook.parse_size_clamped() is none { return parse_stem(rest) }
 
   // The notebook's name is a number, which a shot may have too.
-  parse_stem(rest) else parse_stem(stem)
+  if naming.is_also_a_shot and whole is some(name) and has_label(name) { return name }
+  parse_stem(rest) else whole
 }

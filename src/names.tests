@@ -9,7 +9,9 @@ test format_of {
   ".thumbnails/0001_1r.jpg" => none
 }
 
-test parse {
+fn parse_alone(path: Str, notebook: Str) -> Name? { parse(path, naming_of(notebook, [path])) }
+
+test parse_alone {
   "0023_12v.jpg", "A"                 => Name { shot: 23, label: "12v" }
   "run 2/IMG_0023-xiv-v.jpg", "A"     => Name { shot: 23, label: "xiv-v" }
   "DSC0023 - 12a.back.tif", "A"       => Name { shot: 23, label: "12a.back" }
@@ -25,6 +27,18 @@ test parse {
   "99999999999999999999_1r.jpg", "A"  => none
 }
 
+fn parse_beside(path: Str, other: Str) -> Name? { parse(path, naming_of("7", [path, other])) }
+
+test parse_beside {
+  "7_12.jpg", "8_12v.jpg"   => Name { shot: 7, label: "12" }
+  "7_12.jpg", "6_11v.jpg"   => Name { shot: 7, label: "12" }
+  "7_12.jpg", "9_13r.jpg"   => Name { shot: 12, label: "" }
+  "7_12.jpg", "7_8_4v.jpg"  => Name { shot: 12, label: "" }
+  "7_12.jpg", "8_1_4v.jpg"  => Name { shot: 12, label: "" }
+  "7_12.jpg", "8_12v.txt"   => Name { shot: 12, label: "" }
+  "7_90_2v.jpg", "8_4v.jpg" => Name { shot: 90, label: "2v" }
+}
+
 type Word = List<Part> where it.size <= 4
 
 table Part | text: Str {
@@ -38,5 +52,5 @@ table Part | text: Str {
 test "a notebook's name in front of a file's adds nothing to what it says" (parts: Word) {
   notebook = each("A", "trench-3", "1962-b", "ur 1962.2")
   name = "{parts.map(part => part.text).join("")}.jpg"
-  expect parse("{notebook}{each("_", " - ")}{name}", notebook) == parse(name, notebook)
+  expect parse_alone("{notebook}{each("_", " - ")}{name}", notebook) == parse_alone(name, notebook)
 }

@@ -3,7 +3,7 @@ import system { FsError }
 import ./catalog { Book }
 import ./formats/window { Damage }
 import ./labels { Label }
-import ./names { Name }
+import ./names { Name, Naming }
 
 // Why a picture can't stand for its page.
 pub type Flaw = empty | being_written | damaged(Damage) | unreadable(FsError)
@@ -43,13 +43,17 @@ pub fn Picture.order(self) -> Int {
   @shot else -1
 }
 
-// What a file's name says, if it's a picture's and has a shot number.
-spec fn name_of(path: Str, book: Book) -> Name? {
-  if path.size > Size.max_items() or book.name.size > Size.max_items() { return none }
-  if names.format_of(path) is none { none } else { names.parse(path, book.name) }
+pub fn naming_of(book: Book, files: [File]) -> Naming {
+  names.naming_of(book.name, files.map(file => file.path))
 }
 
-pub spec fn shot_of(path: Str, book: Book) -> Size? { name_of(path, book)?.shot }
+// What a file's name says, if it's a picture's and has a shot number.
+spec fn name_of(path: Str, naming: Naming) -> Name? {
+  if path.size > Size.max_items() { return none }
+  if names.format_of(path) is none { none } else { names.parse(path, naming) }
+}
+
+pub spec fn shot_of(path: Str, naming: Naming) -> Size? { name_of(path, naming)?.shot }
 
 pub spec fn has_checked_format(path: Str) -> Bool {
   path.size <= Size.max_items() and names.format_of(path) is some(:checked(_))
@@ -62,29 +66,30 @@ spec fn can_mean(label: Str, book: Book, page: Int) -> Bool {
 }
 
 // The label in the file's name can mean this page.
-pub spec fn is_named_for(path: Str, book: Book, page: Int) -> Bool {
+pub spec fn is_named_for(path: Str, naming: Naming, book: Book, page: Int) -> Bool {
   opaque
-  name_of(path, book) is some(name) and can_mean(name.label, book, page)
+  name_of(path, naming) is some(name) and can_mean(name.label, book, page)
 }
 
 // It can't mean any other page of the book, as iv may.
-pub spec fn is_named_only_for(path: Str, book: Book, page: Int) -> Bool {
-  is_named_for(path, book, page)
-    and every other in 0..book.pages.size { other == page or not is_named_for(path, book, other) }
+pub spec fn is_named_only_for(path: Str, naming: Naming, book: Book, page: Int) -> Bool {
+  is_named_for(path, naming, book, page) and every other in 0..book.pages.size {
+    other == page or not is_named_for(path, naming, book, other)
+  }
 }
 
 // A picture is only matched to a page that its name gives, and always is if its name gives just
 // one. Its shot number, and whether it counts as checked, come from its own name too.
-pub spec fn agrees_with_name(picture: Picture, book: Book) -> Bool {
+pub spec fn agrees_with_name(picture: Picture, naming: Naming, book: Book) -> Bool {
   opaque
-  picture.shot == shot_of(picture.path, book)
+  picture.shot == shot_of(picture.path, naming)
     and (picture.subject is not :unknown(:ambiguous)
-      or name_of(picture.path, book)?.label == picture.label)
+      or name_of(picture.path, naming)?.label == picture.label)
     and picture.is_checked == (picture.shot is not none and has_checked_format(picture.path))
     and match picture.subject {
-      :page(page) => is_named_for(picture.path, book, page)
+      :page(page) => is_named_for(picture.path, naming, book, page)
       :unknown(_) => not any page in 0..book.pages.size {
-        is_named_only_for(picture.path, book, page)
+        is_named_only_for(picture.path, naming, book, page)
       }
     }
 }
@@ -133,38 +138,41 @@ fn subject_of(label: Str, pages: Map<Label, Size>) -> Subject {
   }
 }
 
-fn identify_file(file: File, book: Book, pages: Map<Label, Size>) -> Picture {
+fn identify_file(file: File, naming: Naming, book: Book, pages: Map<Label, Size>) -> Picture {
   claim result.path == file.path and result.flaw == file.flaw and result.may_be is none
-  claim if is_index(pages, book) { agrees_with_name(result, book) }
+  claim if is_index(pages, book) { agrees_with_name(result, naming, book) }
 
   unmatched = Picture { path: file.path, flaw: file.flaw, subject: :unknown(:not_a_picture) }
   format = names.format_of(file.path) else return unmatched
-  name = names.parse(file.path, book.name)
+  name = names.parse(file.path, naming)
     else return Picture { ..unmatched, subject: :unknown(:no_shot_number) }
   prove every page in 0..book.pages.size {
-    is_named_for(file.path, book, page) == labels.readings(name.label).has(book.pages[page].label)
+    is_named_for(file.path, naming, book, page)
+      == labels.readings(name.label).has(book.pages[page].label)
   }
 
   prove if is_index(pages, book) {
     every page in 0..book.pages.size {
-      if is_named_only_for(file.path, book, page) { pages_named(name.label, pages) == [page] }
+      if is_named_only_for(file.path, naming, book, page) {
+        pages_named(name.label, pages) == [page]
+      }
     }
   } by {
     spec named = pages_named(name.label, pages)
     prove every page in named {
-      page < book.pages.size and is_named_for(file.path, book, page)
+      page < book.pages.size and is_named_for(file.path, naming, book, page)
     }
 
     prove every page in 0..book.pages.size {
-      if is_named_for(file.path, book, page) { named.size > 0 }
+      if is_named_for(file.path, naming, book, page) { named.size > 0 }
     }
 
     prove if named.size > 1 {
       any first in 0..book.pages.size {
         any second in 0..book.pages.size {
           first != second
-            and is_named_for(file.path, book, first)
-            and is_named_for(file.path, book, second)
+            and is_named_for(file.path, naming, book, first)
+            and is_named_for(file.path, naming, book, second)
         }
       }
     }
@@ -220,15 +228,15 @@ fn fits_sequence(book: Book, known: Set<Sighting>, shot: Int, page: Size) -> Boo
 
 // Settles labels such as iv, by the folder's habits or else by the neighboring shots. All of them
 // are judged before any is changed, so that one guess can't lead to another.
-fn settled(book: Book, pages: Map<Label, Size>, found: [Picture]) -> List<Picture> {
+fn settled(naming: Naming, book: Book, pages: Map<Label, Size>, found: [Picture]) -> List<Picture> {
   proved require is_index(pages, book)
-    and every picture in found { agrees_with_name(picture, book) }
+    and every picture in found { agrees_with_name(picture, naming, book) }
   claim result.size == found.size
   claim every at, picture in found {
     result[at] == Picture { ..picture, subject: result[at].subject }
   }
 
-  claim every picture in result { agrees_with_name(picture, book) }
+  claim every picture in result { agrees_with_name(picture, naming, book) }
 
   is_always_back = marks_roman_fronts(book, found)
   known = Set.of(found.filter_map(sighting_of))
@@ -243,7 +251,7 @@ fn settled(book: Book, pages: Map<Label, Size>, found: [Picture]) -> List<Pictur
       }
     })
 
-    prove every page in fitting { is_named_for(picture.path, book, page) }
+    prove every page in fitting { is_named_for(picture.path, naming, book, page) }
     if fitting is [page] { Picture { ..picture, subject: :page(page) } } else { picture }
   })
 }
@@ -263,7 +271,9 @@ pub fn identify(book: Book, files: [File]) -> List<Picture> {
   // None is repeated either.
   claim is_permutation(result.map(picture => picture.path), files.map(file => file.path))
 
-  claim every picture in result { agrees_with_name(picture, book) and picture.may_be is none }
+  claim every picture in result {
+    agrees_with_name(picture, naming_of(book, files), book) and picture.may_be is none
+  }
 
   // Between equal shot numbers, the path that sorts last comes last.
   claim every later, picture in result {
@@ -272,13 +282,14 @@ pub fn identify(book: Book, files: [File]) -> List<Picture> {
     }
   }
 
+  naming = naming_of(book, files)
   pages = index_pages(book)
-  var found = files.map(file => identify_file(file, book, pages))
+  var found = files.map(file => identify_file(file, naming, book, pages))
   spec unsorted = found
   found.sort_by(picture => (picture.order(), picture.path[..]))
   proof permutation_map(found, unsorted, picture => picture.path)
   prove unsorted.map(picture => picture.path) == files.map(file => file.path)
-  identified = settled(book, pages, found)
+  identified = settled(naming, book, pages, found)
   prove identified.map(picture => picture.path) == found.map(picture => picture.path)
   identified
 }

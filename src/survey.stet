@@ -5,6 +5,7 @@ import csv
 import ./catalog { Book }
 import ./causes { Cause }
 import ./labels { Label }
+import ./names { Naming }
 import ./pictures { File, Flaw, Picture }
 import ./placement { Placement }
 import ./runs
@@ -88,15 +89,17 @@ fn fetch_note(cause: Cause?, found: [Picture]) -> Text {
 // folder's first nor its last. Without that, there's no cause to doubt its name.
 spec fn could_be_doubted(path: Str, book: Book, files: [File]) -> Bool {
   opaque
-  pictures.shot_of(path, book) is some(shot)
+  naming = pictures.naming_of(book, files)
+  pictures.shot_of(path, naming) is some(shot)
     and (any at, page in book.pages {
-      not page.is_lost and not any file in files { pictures.is_named_only_for(file.path, book, at) }
+      not page.is_lost
+        and not any file in files { pictures.is_named_only_for(file.path, naming, book, at) }
     })
     and (any file in files {
-      pictures.shot_of(file.path, book) is some(other) and other < shot
+      pictures.shot_of(file.path, naming) is some(other) and other < shot
     })
     and any file in files {
-      pictures.shot_of(file.path, book) is some(other) and other > shot
+      pictures.shot_of(file.path, naming) is some(other) and other > shot
     }
 }
 
@@ -105,6 +108,7 @@ data Evidence { pictures: List<Picture>, causes: List<Cause?> }
 
 // Matches the files to pages, explains the gaps, and marks the pictures that may be misnamed.
 fn examine(book: Book, files: [File]) -> Evidence {
+  spec naming = pictures.naming_of(book, files)
   spec named = pictures.identify(book, files)
   spec shots = runs.shots_by_page(book.pages.size, named)
 
@@ -114,7 +118,7 @@ fn examine(book: Book, files: [File]) -> Evidence {
     picture == Picture { ..named[at], may_be: picture.may_be }
   }
 
-  claim every picture in result.pictures { pictures.agrees_with_name(picture, book) }
+  claim every picture in result.pictures { pictures.agrees_with_name(picture, naming, book) }
   claim every picture in result.pictures {
     if picture.may_be is some(page) { causes.has_grounds(picture, page, book.pages, shots) }
   }
@@ -236,12 +240,14 @@ fn tabulate(book: Book, evidence: Evidence) -> Survey {
 }
 
 // What decides between two files if neither is in doubt.
-spec fn merit(path: Str, book: Book) -> (Bool, Int) {
-  (pictures.has_checked_format(path), pictures.shot_of(path, book) else -1)
+spec fn merit(path: Str, naming: Naming) -> (Bool, Int) {
+  (pictures.has_checked_format(path), pictures.shot_of(path, naming) else -1)
 }
 
 // Says which file stands for each page of the book, and what becomes of the other pages and files.
 pub fn of(book: Book, files: [File]) -> Survey {
+  spec naming = pictures.naming_of(book, files)
+
   // The reading order has the catalog's pages, in its order.
   claim result.order.size == book.pages.size
   claim every at, row in result.order { row.page == book.pages[at].label }
@@ -275,7 +281,7 @@ pub fn of(book: Book, files: [File]) -> Survey {
   // page.
   claim every page, row in result.order {
     if row.file is some(path) {
-      pictures.is_named_for(path, book, page)
+      pictures.is_named_for(path, naming, book, page)
         and any file in files { file.path == path and file.flaw is none }
     }
   }
@@ -288,10 +294,10 @@ pub fn of(book: Book, files: [File]) -> Survey {
   // its own kind.
   claim every page, row in result.order {
     every file in files {
-      if file.flaw is none and pictures.is_named_only_for(file.path, book, page) {
+      if file.flaw is none and pictures.is_named_only_for(file.path, naming, book, page) {
         row.file is some(path)
           and (could_be_doubted(file.path, book, files)
-            or merit(path, book) >= merit(file.path, book))
+            or merit(path, naming) >= merit(file.path, naming))
       }
     }
   }
@@ -301,11 +307,12 @@ pub fn of(book: Book, files: [File]) -> Survey {
     any file in files {
       row.file == file.path
         and if row.status is :alternate {
-          file.flaw is none
-            and any page in 0..book.pages.size { pictures.is_named_for(file.path, book, page) }
+          file.flaw is none and any page in 0..book.pages.size {
+            pictures.is_named_for(file.path, naming, book, page)
+          }
         } else {
           file.flaw is not none or not any page in 0..book.pages.size {
-            pictures.is_named_only_for(file.path, book, page)
+            pictures.is_named_only_for(file.path, naming, book, page)
           }
         }
     }
@@ -334,14 +341,14 @@ pub fn of(book: Book, files: [File]) -> Survey {
 
   prove every picture in found {
     if picture.subject is :page(page) {
-      pictures.is_named_for(picture.path, book, page)
-        and merit(picture.path, book) == (picture.is_checked, picture.shot else -1)
+      pictures.is_named_for(picture.path, naming, book, page)
+        and merit(picture.path, naming) == (picture.is_checked, picture.shot else -1)
     }
   }
 
   prove every picture in found {
     every page in 0..book.pages.size {
-      if pictures.is_named_only_for(picture.path, book, page) {
+      if pictures.is_named_only_for(picture.path, naming, book, page) {
         picture.subject is :page(own) and own == page
       }
     }
@@ -352,7 +359,7 @@ pub fn of(book: Book, files: [File]) -> Survey {
       if placement.can_stand_for(picture, page) {
         row.file is some(path)
           and (could_be_doubted(picture.path, book, files)
-            or merit(path, book) >= merit(picture.path, book))
+            or merit(path, naming) >= merit(picture.path, naming))
       }
     }
   }

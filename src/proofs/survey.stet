@@ -9,7 +9,9 @@ proof fn doubt_shows_in_names(
   at: Size,
   page: Size,
 ) {
-  require every picture in named { pictures.agrees_with_name(picture, book) }
+  spec naming = pictures.naming_of(book, files)
+
+  require every picture in named { pictures.agrees_with_name(picture, naming, book) }
   require every picture in named {
     any file in files { file.path == picture.path }
   }
@@ -28,14 +30,18 @@ proof fn doubt_shows_in_names(
   }
 
   require at < named.size and causes.has_grounds(named[at], page, book.pages, shots)
+
   claim could_be_doubted(named[at].path, book, files)
 
   causes.doubt_needs_a_gap(named[at], page, book.pages, shots)
-  prove every picture in named { picture.shot == pictures.shot_of(picture.path, book) }
+  prove every picture in named { picture.shot == pictures.shot_of(picture.path, naming) }
   prove named[at].shot is not none
   prove every picture in named { picture.subject is not :page(_) or picture.shot is not none }
   prove every picture in named { picture.subject != :page(page) }
-  prove every picture in named { not pictures.is_named_only_for(picture.path, book, page) }
+  prove every picture in named {
+    not pictures.is_named_only_for(picture.path, naming, book, page)
+  }
+
   prove any picture in named { picture.shot is some(shot) and shot < named[at].order() }
   prove any picture in named { picture.shot is some(shot) and shot > named[at].order() }
 }
