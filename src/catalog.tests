@@ -20,6 +20,11 @@ test leaves_of {
   "1-20", "71"         => "line 2: leaf 71 is lost, but isn't one of the leaves"
 }
 
+test "sheet c of leaf x isn't put where leaf 90 would go" {
+  expect leaves_of("x-xi xa xb xc xd", "")
+    == "line 2: xc is a Roman numeral, so write x.c for the sheet"
+}
+
 // Each kind of leaf, in order. A range can join any two of one kind.
 const kinds = ["i ii iii iv v", "8 9 10 11", "9a 9b 9c"]
 

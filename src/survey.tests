@@ -42,6 +42,11 @@ test "a shot may have the number that the notebook is named by" {
   expect found.order[0].file == "1_v-r.jpg" and found.order[3].file == "4_1-v.jpg"
 }
 
+test "sheet c of leaf x can be scanned under the name that it's requested by" {
+  page = surveyed("x xa-xd", "", "").order[6].page else panic("it's in the reading order")
+  expect surveyed("x xa-xd", "", "1_{page}").order[6].status == :placed
+}
+
 test "a picture of a lost leaf is pointed out" {
   found = surveyed("1", "1", "1_1r")
   expect found.order.map(row => row.status) == [:placed, :lost]
