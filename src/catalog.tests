@@ -25,6 +25,15 @@ test "sheet c of leaf x isn't put where leaf 90 would go" {
     == "line 2: xc is a Roman numeral, so write x.c for the sheet"
 }
 
+test "a Roman leaf's sheets follow it or are refused, if each is written as a numeral and a letter" {
+  for number in 1..=1100 {
+    host = Leaf { numbering: :roman, number }
+    sheets = "a b c d e".words().map(letter => "{host}{letter}").join(" ")
+    found = leaves_of("{host} 1 {sheets}", "")
+    expect found == "{host} {sheets} 1" or found.ends_with("for the sheet")
+  }
+}
+
 // Each kind of leaf, in order. A range can join any two of one kind.
 const kinds = ["i ii iii iv v", "8 9 10 11", "9a 9b 9c"]
 

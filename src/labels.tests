@@ -35,3 +35,15 @@ test "a label as it's printed has one reading" (number: u8, is_inserted: Bool, s
   label = Label { leaf, side }
   expect readings("{label}") == [label]
 }
+
+test "every sheet reads back as it's printed, and as nothing else" {
+  for number in 1..=1100 {
+    for letter in "abcdefghijklmnopqstuwxyz".bytes {
+      leaf = Leaf { numbering: :roman, number, letter: Letter(letter) }
+      expect parse_leaf("{leaf}") == leaf
+      for side in Side.all {
+        expect readings("{Label { leaf, side }}") == [Label { leaf, side }]
+      }
+    }
+  }
+}
