@@ -23,6 +23,7 @@ pub type Problem =
   | bad_range(Text)
   | repeated_leaf(Leaf)
   | no_leaf_to_follow(Leaf)
+  | sheet_as_numeral(Leaf, sheet: Leaf)
   | lost_but_not_listed(Leaf)
 
 pub data Error { line: Size, problem: Problem }
@@ -40,6 +41,7 @@ pub Error is Shown {
       :bad_range(item) => "\"{item}\" isn't a leaf or a range such as 12a, 1-48 or i-iv"
       :repeated_leaf(leaf) => "leaf {leaf} is listed twice"
       :no_leaf_to_follow(sheet) => "sheet {sheet} needs leaf {host_of(sheet)} to follow"
+      :sheet_as_numeral(leaf, sheet) => "{leaf} is a Roman numeral, so write {sheet} for the sheet"
       :lost_but_not_listed(leaf) => "leaf {leaf} is lost, but isn't one of the leaves"
     }
 
@@ -125,9 +127,11 @@ pub fn describe(name: Str, leaves_cell: Str, lost_cell: Str) -> Book {
     every earlier in 0..later { is_bound_before(leaves_cell, leaves[earlier], leaves[later]) }
   }
 
+  listed = Set.of(leaves)
+  check_numerals(leaves, listed)
+
   // A slip here would send someone to look for a lost leaf, so it isn't passed over.
   lost = parse_leaves(lost_cell)
-  listed = Set.of(leaves)
   if lost.first_where(leaf => not listed.has(leaf)) is some(leaf) {
     fail Problem.lost_but_not_listed(leaf)
   }

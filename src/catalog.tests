@@ -8,16 +8,19 @@ fn leaves_of(leaves: Str, lost: Str) -> Text {
 }
 
 test leaves_of {
-  "i-iv 1-3", ""       => "i ii iii iv 1 2 3"
-  "1–3, I; 7", "2"     => "1 (2) 3 i 7"
-  "1-3 2c 2a-2b", "2b" => "1 2 2a (2b) 2c 3"
-  "iia i-iii", ""      => "i ii iia iii"
-  "1-3 1a", "1-2"      => "(1) 1a (2) 3"
-  "1 1q-1s", ""        => "1 1q 1s"
-  "", ""               => "line 2: the notebook has no leaves"
-  "1-3 3", ""          => "line 2: leaf 3 is listed twice"
-  "1-3 4a", ""         => "line 2: sheet 4a needs leaf 4 to follow"
-  "1-20", "71"         => "line 2: leaf 71 is lost, but isn't one of the leaves"
+  "i-iv 1-3", ""          => "i ii iii iv 1 2 3"
+  "1–3, I; 7", "2"        => "1 (2) 3 i 7"
+  "1-3 2c 2a-2b", "2b"    => "1 2 2a (2b) 2c 3"
+  "iia i-iii", ""         => "i ii iia iii"
+  "1-3 1a", "1-2"         => "(1) 1a (2) 3"
+  "1 1q-1s", ""           => "1 1q 1s"
+  "x-xi xb xa x.c", "x.c" => "x xa xb (x.c) xi"
+  "x xb lxxxix xc", ""    => "x xb lxxxix xc"
+  "x xb-x.c xc", "xc"     => "x xb x.c (xc)"
+  "", ""                  => "line 2: the notebook has no leaves"
+  "1-3 3", ""             => "line 2: leaf 3 is listed twice"
+  "1-3 4a", ""            => "line 2: sheet 4a needs leaf 4 to follow"
+  "1-20", "71"            => "line 2: leaf 71 is lost, but isn't one of the leaves"
 }
 
 test "sheet c of leaf x isn't put where leaf 90 would go" {

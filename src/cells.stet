@@ -187,3 +187,17 @@ fn in_binding_order(listed: [Leaf]) -> List<Leaf> {
 
   listed.sorted_by(leaf => (positions[host_of(leaf)], leaf.letter else 0))
 }
+
+// The xc in "xa xb xc" reads as leaf 90, and would be bound in the wrong place. It's only believed
+// if the book has leaf 89, or has the sheet as well.
+fn check_numerals(leaves: [Leaf], listed: Set<Leaf>) {
+  for leaf in leaves {
+    sheet = labels.sheet_spelled_like(leaf) else continue
+    letter = sheet.letter else panic("a sheet has a letter")
+    follows_sheet = listed.has(Leaf { ..sheet, letter: Letter(letter - 1) })
+    follows_leaf = listed.has(Leaf { ..leaf, number: leaf.number - 1 })
+    if follows_sheet and not follows_leaf and not listed.has(sheet) {
+      fail Problem.sheet_as_numeral(leaf, sheet)
+    }
+  }
+}

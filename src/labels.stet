@@ -14,6 +14,7 @@ pub table Side | mark: Str {
 // One side of a leaf.
 pub data Label { leaf: Leaf, side: Side }
 
+// A sheet's letter is set off by a dot where the two would spell a numeral, as in x.c.
 pub Leaf is Shown {
   fn text(self) -> Text {
     var text = match @numbering {
@@ -21,7 +22,9 @@ pub Leaf is Shown {
       :arabic => "{@number}"
     }
 
-    if @letter is some(letter) { text.push(letter) }
+    letter = @letter else return text
+    if parse_roman("{text}{Char(letter)}") is not none { text.push('.') }
+    text.push(letter)
     text
   }
 }
@@ -91,7 +94,19 @@ pub fn parse_leaf(written: Str) -> Leaf? {
   if parse_numbered_leaf(text) is some(leaf) { return leaf }
   letter = try Letter.of(try text.bytes.last())
   if not can_mark_sheet(letter) { return none }
-  Leaf { ..try parse_numbered_leaf(text[..text.size - 1]), letter }
+  host = text[..text.size - 1]
+  if host.strip_suffix(".") is some(numeral) {
+    return Leaf { numbering: :roman, number: try parse_roman(numeral), letter }
+  }
+
+  Leaf { ..try parse_numbered_leaf(host), letter }
+}
+
+// Returns the sheet that someone may have meant by a Roman leaf's name, as x.c by xc.
+pub fn sheet_spelled_like(leaf: Leaf) -> Leaf? {
+  if leaf.numbering is not :roman or leaf.letter is not none { return none }
+  numeral = roman_numeral(leaf.number)
+  parse_leaf("{numeral.first_bytes(numeral.size - 1)}.{numeral.last_bytes(1)}")
 }
 
 const side_words: List<(Text, Side)> = [

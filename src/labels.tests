@@ -20,8 +20,9 @@ test read_as {
 }
 
 test "other words have no reading" {
-  expect read_as(each("", "r", "cover", "iiiii", "12rv", "12ab", "-3", "+3", "12v-13r", "12é"))
-    == ""
+  expect read_as(
+    each("", "r", "cover", "iiiii", "12rv", "12ab", "-3", "+3", "12v-13r", "12é", "12.a", ".c")
+  ) == ""
   expect read_as("99999999999999999999r") == ""
 }
 
