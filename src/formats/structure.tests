@@ -44,6 +44,17 @@ test "a JPEG with no picture data, or whose end was zeroed, isn't whole" {
   expect damage_in(concat([sample_jpeg[..sample_jpeg.size - 9], [0; 9]])) == :cut_short
 }
 
+// The sample up to where its picture data begins.
+fn jpeg_headers() -> List<u8> {
+  at = sample_jpeg.find_bytes([0xff, 0xda]) else panic("the sample has a scan")
+  length = sample_jpeg.be16(at + 2) else panic("its header has a length")
+  copy sample_jpeg[..at + 2 + length]
+}
+
+test "padding isn't a JPEG's picture data" {
+  expect damage_in(concat([jpeg_headers(), [0xff, 0xff, 0xd9]])) == :malformed
+}
+
 test "a PNG is whole, and isn't if it's cut anywhere" { expect_only_whole(sample_png) }
 
 test "a change to any byte of a PNG is noticed" {
