@@ -55,6 +55,21 @@ test "padding isn't a JPEG's picture data" {
   expect damage_in(concat([jpeg_headers(), [0xff, 0xff, 0xd9]])) == :malformed
 }
 
+table ScanPart | bytes: [u8]        | is_data: Bool {
+  plain        | [0xd0]             | true
+  escaped      | [0xff, 0]          | true
+  restart      | [0xff, 0xd3]       | false
+  padding      | [0xff, 0xff, 0xd0] | false
+}
+
+test "a JPEG is whole just if its scan has some data" (parts: List<ScanPart>, padding: u8) {
+  var bytes = jpeg_headers()
+  for part in parts { bytes.extend(part.bytes) }
+  bytes.grow_by(padding, 0xff)
+  bytes.extend([0xff, 0xd9])
+  expect damage_in(bytes) == if parts.any(part => part.is_data) { none } else { :malformed }
+}
+
 test "a PNG is whole, and isn't if it's cut anywhere" { expect_only_whole(sample_png) }
 
 test "a change to any byte of a PNG is noticed" {
