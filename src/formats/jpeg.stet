@@ -11,17 +11,24 @@ fn is_frame_header(marker: u8) -> Bool {
   marker is 0xc0..=0xcf and marker is not 0xc4 | 0xc8 | 0xcc
 }
 
-// Returns where the marker that follows a scan's data begins. In the data, the prefix may be
-// followed by a zero, by a restart marker or by another prefix as padding.
-fn end_of_scan(edit file: Window, start: Int) -> Int {
-  var at = start
+// `end` is where the marker that follows a scan begins.
+data Scan { end: Int, has_data: Bool }
+
+// In a scan, the prefix may be followed by a zero, which makes it data, by a restart marker or by
+// another prefix as padding.
+fn read_scan(edit file: Window, start: Int) -> Scan {
+  var at = start, has_data = false
   loop {
     piece = file.at_least(at, 1)
     found = piece.find_or_end(marker_prefix)
     at += found
+    if found > 0 { has_data = true }
     if found == piece.size { continue }
-    if file.byte(at + 1) is not 0 | 0xd0..=0xd7 | 0xff { return at }
-    at += 1
+    match file.byte(at + 1) {
+      0 | 0xff => at += 1
+      0xd0..=0xd7 => at += 2
+      else => return Scan { end: at, has_data }
+    }
   }
 }
 
@@ -41,9 +48,9 @@ pub fn check(edit file: Window) {
     at += 1 + length
 
     if marker == start_of_scan {
-      end = end_of_scan(edit file, at)
-      if has_frame and end > at { has_scan = true }
-      at = end
+      scan = read_scan(edit file, at)
+      if has_frame and scan.has_data { has_scan = true }
+      at = scan.end
     }
   }
 
