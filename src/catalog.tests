@@ -114,6 +114,10 @@ test "a second column of losses isn't passed over, though other headings may be 
   expect error_in("notebook,leaves,lost,Site,site\nA,1-2,2,,\n") == "none"
 }
 
+test "other columns may have the very same heading" {
+  expect error_in("notebook,leaves,lost,date,date\nA,1-2,2,1961,1962\n") == "none"
+}
+
 fn error_in(text: Str) -> Text {
   _ = parse(text) catch e { return "{e}" }
   "none"
