@@ -118,6 +118,21 @@ test "other columns may have the very same heading" {
   expect error_in("notebook,leaves,lost,date,date\nA,1-2,2,1961,1962\n") == "none"
 }
 
+type Heading = date | site | losses | untitled
+
+test "other columns and blank rows never change the books" (others: List<(Heading, u8)>) {
+  var columns: List<(Text, Text)> = [("notebook", "A"), ("leaves", "1-3"), ("lost", "2")]
+  for (heading, at) in others {
+    title = if heading is :untitled { "" } else { heading.name }
+    columns.insert(Int(at) % (columns.size + 1), (title, "3"))
+  }
+
+  header = columns.map(column => column.0).join(",")
+  row = columns.map(column => column.1).join(",")
+  blank = each("", "\n", "  \n", ",\n", "{",".repeat(columns.size - 1)}\n")
+  expect parse("{header}\n{blank}{row}\n{blank}") == [describe("A", "1-3", "2")]
+}
+
 fn error_in(text: Str) -> Text {
   _ = parse(text) catch e { return "{e}" }
   "none"
