@@ -16,6 +16,7 @@ pub type Problem =
   | not_csv(Text)
   | no_column(Text)
   | repeated_column(Text)
+  | wrong_cell_count
   | bad_name(Text)
   | repeated_name(Text)
   | no_leaves
@@ -34,6 +35,7 @@ pub Error is Shown {
       :not_csv(reason) => reason
       :no_column(name) => "there's no column called {name}"
       :repeated_column(name) => "there's more than one column called {name}"
+      :wrong_cell_count => "a row has a different number of cells than the header"
       :bad_name(name) => "\"{name}\" can't be the name of a folder"
       :repeated_name(name) => "{name} is described twice"
       :no_leaves => "the notebook has no leaves"
@@ -197,23 +199,24 @@ fn parse_rows(text: Str) -> List<Book> {
     are_described(result, table, table.size)
   }
 
-  var reader = csv.named_reader(text, ',')
-  name_at = column(reader.names, "notebook")
-  leaves_at = column(reader.names, "leaves")
-  lost_at = column(reader.names, "lost")
+  // A named reader would refuse other columns that share a heading, and blank rows that are short.
+  var reader = csv.reader(text, ',')
+  header: List<Text> = if reader.next() { reader.row } else { [] }
+  name_at = column(header, "notebook")
+  leaves_at = column(header, "leaves")
+  lost_at = column(header, "lost")
 
   var books = List<Book>(), names = Set<Text>()
   spec var rows_read = 1
   spec body = csv.without_bom(text, true)
   spec cells = csv.table_of(body, ',')
   spec limit = reader.max_cells
-  spec header = reader.names
   proof csv.table_splits_at_first_record(header, body, ',')
   while reader.next() {
     invariant have_own_names(books) and every book in books { names.has(book.name) }
     invariant reader.max_cells == limit
     invariant if csv.is_table(reader.remaining(), ',', limit) { csv.is_table(body, ',', limit) }
-    invariant reader.names == header and reader.separator_byte() == ',' and not reader.is_exact()
+    invariant reader.separator_byte() == ',' and not reader.is_exact()
     invariant 1 <= rows_read <= cells.size
       and cells[rows_read..] == csv.table_of(reader.remaining(), ',')
     invariant if csv.rows(text, ',') returns table {
@@ -227,6 +230,7 @@ fn parse_rows(text: Str) -> List<Book> {
 
     spec rows_read += 1
     if row.all(cell => cell.is_blank()) { continue }
+    if row.size != header.size { fail Error { line: reader.line, problem: :wrong_cell_count } }
     book = describe(row[name_at].trim(), row[leaves_at], row[lost_at]) catch problem {
       fail Error { line: reader.line, problem }
     }

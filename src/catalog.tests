@@ -143,5 +143,7 @@ test error_in {
   "notebook,leaves,lots\n"             => "line 1: there's no column called lost"
   "notebook,leaves,lost\nA,1,\nA,2,\n" => "line 3: A is described twice"
   "notebook,leaves,lost\n../A,1,\n"    => "line 2: \"../A\" can't be the name of a folder"
+  "notebook,leaves,lost\nA,1-3,1,2\n"  => "line 2: a row has a different number of cells than the header"
+  "notebook,leaves,lost,lost\n"        => "line 1: there's more than one column called lost"
   "notebook,leaves,lost\nA,1\n"        => "line 2: a row has a different number of cells than the header"
 }
