@@ -2,6 +2,7 @@
 // followed, and pipes and devices are never read.
 import cores
 import io
+import system
 import ./formats/structure
 import ./formats/window { Window }
 import ./names { Format }
@@ -27,11 +28,13 @@ pub fn list_files(folder: io.Folder) -> List<File> {
 }
 
 fn read_picture(folder: io.Folder, path: Str, format: Format) -> Flaw? {
-  // A picture only passes if it has some bytes, they were read, and any check of its format passed.
+  // A picture only passes if it has some bytes, all were read, and any check of its format passed.
   claim if succeeds and result is none {
     (any io.Folder.open(_, name) returned _ { name == path })
       and (any io.File.size(_) returned size { size > 0 })
-      and io.File.read_with returned _
+      and (any io.File.read_with(_, from, limit, _) returned _ {
+        from == 0 and limit == system.no_limit
+      })
       and if format is :checked(family) {
         any structure.find_damage(_, checked) returned damage {
           checked == family and damage is none
