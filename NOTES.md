@@ -4,6 +4,28 @@
 Neither SPEC.md nor a ticket settles these, so they were decided here. The owner may want them
 otherwise.
 
+- **Should a doubt outlast the rescan that it led to?** It doesn't. With `1_1r 2_1v 3_1v 4_2v`, shot
+  3 may be 2r, so shot 2 is used for 1v. If 2r is scanned again and shot 3 isn't renamed, shot 3 is
+  used for 1v, with no note and exit code 0. Keeping the doubt would change rule 8, and would also
+  hold back some true retakes.
+- **Should a repeat be doubted where the numbers can't be checked?** It isn't on a run's first or
+  last page, or where a second slip spoils the fit. So with `3_2r 4_2r` and no 2v, shot 4 is used
+  for 2r, and 2v has "no picture". Any repeat beside a page with no picture could be doubted
+  instead.
+- **Is a repeat beside a gap in one side's run a retake or a stale label?** It's taken for a stale
+  label, even if the other run skipped the facing page, so the earlier shot stays. That could be
+  called a skipped opening instead, and the repeat used.
+- **Should a jp2's last box be looked into if its length is given as 0?** It isn't, so such a retake
+  replaces a good picture however it was cut. It could be required to end with FF D9.
+- **Which of two files with one shot number is used?** The path that sorts last, so
+  `thumbs/3_1v.jpg` beats `3_1v.jpg`. The larger file, or the one nearer the top, could win instead.
+- **What's a retake once the camera has started counting again?** Only a higher number, so
+  `0001_1v` is an alternate to `9999_1v`. The files' times could decide instead.
+- **Should a guess at `iv` be noted?** It isn't. If fronts have no side written, a retake of i-v
+  that's shot just after iii-v is taken for iv-r, and replaces its picture. A guess could give way
+  to an earlier shot, or be left unplaced.
+- **Must a picture's name have the notebook's in the same case?** Yes, so in trench-3,
+  `Trench-3_0002.jpg` is shot 3, of 2r. Case could be ignored.
 - **Which directories are sub-directories?** Those under the SubIFDs tag, and also the Exif, GPS and
   interoperability ones. So a TIFF whose Exif position is stale may be unplaced, though its pixels
   are whole. In a plain TIFF, a sub-directory needn't have a size or pixels.
@@ -31,13 +53,16 @@ otherwise.
 - A picture of a lost leaf is placed, with a note.
 - A range of numbered leaves doesn't include the sheets inserted among them, so `12-13` under lost
   leaves 12a wanted. No sheet has the letter r or v.
-- A name that spells a Roman numeral is that leaf, so `xc` is leaf 90. Sheet c of leaf x can only be
-  listed inside a range, such as `xa-xd`, and no picture can be named for it.
+- A numeral that could be the next sheet, as `xc` could if there's an `xb`, is a mistake in the
+  catalog, unless the notebook also has that sheet or the leaf before the numeral.
 - Any mistake in the catalog, such as a lost leaf that isn't one of the leaves, stops the whole
   survey.
-- Headings may be in either case, with spaces around them. Two that read as notebook, as leaves or as
-  lost are a mistake in the catalog.
-- The first number in a file's name is its shot, unless the name begins with the notebook's own.
+- Headings may be in either case, with spaces around them. Two that read as notebook, as leaves or
+  as lost are a mistake in the catalog, and others may repeat. A blank row may have any number of
+  cells.
+- The first number in a file's name is its shot, unless the name begins with the notebook's own. In
+  a notebook such as 7, `7_12.jpg` is shot 7 of 12r if another picture is named like `6_11v` or
+  `8_12v`, and otherwise is shot 12 with no label.
 - Shot numbers are compared across all of a notebook's subfolders, so a retake has to have a higher
   number than the shot that it improves on. Between equal numbers, the path that sorts last wins.
 - A label such as `iv` may be leaf 4 or the back of leaf i. If the notebook has both, it's the back
@@ -55,5 +80,6 @@ otherwise.
   link or can't be listed gets no survey, and the others go on.
 - Files outside the cataloged notebooks' folders are listed as unplaced, unless notebooks are named.
   Unplaced files don't affect the exit code.
-- A gap is explained only if the shot numbers fit it exactly, and the run goes on beside it.
+- A gap is explained only if the shot numbers fit it exactly, and the run goes on beside it. If
+  several runs fit, the one that goes on furthest explains it.
 - In the CSV, a cell that a spreadsheet could take for a formula gets a `'` in front.

@@ -57,6 +57,9 @@ It's a CSV file in UTF-8, with at least these columns.
 | leaves | Its leaves in order, such as `i-iv 1-48 12a 30a-30c`. A sheet with a letter goes after the leaf with its number, wherever it's listed. |
 | lost | Those of its leaves that are lost, such as `17 20-21`, or nothing. |
 
+Where a sheet's name would spell a Roman numeral, its letter is set off by a dot, here and in a
+picture's name. So `x.c` is sheet c of leaf x, and `xc` is leaf 90.
+
 A notebook has at most 100000 leaves, inserted sheets included. A leaves cell or a lost cell that
 lists more is a mistake in the catalog.
 
@@ -134,9 +137,10 @@ Pixels aren't decoded, so some damage still passes:
 ## Where the proofs stop
 They say nothing of a run that crashes. These jobs are only tested:
 - Reading words: splitting a cell into items, and taking a leaf from `xiv`, the pages that `iv` can
-  mean, or a shot number, label and format from a file's name. The claims use the program's own
-  readings of those.
-- Accepting every sound catalog, and refusing a list that's too long.
+  mean, or a shot number, label and format from a file's name, including whether its first number
+  is the notebook's. The claims use the program's own readings of those.
+- Accepting every sound catalog, and refusing a list that's too long or a sheet that's written as a
+  numeral.
 - Choosing between two pages that a label can mean.
 - Doubting every name that should be, and choosing among the explanations of a gap.
 - Finding the files, having each one checked, noticing a writer, and the format checks themselves.

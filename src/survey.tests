@@ -61,7 +61,7 @@ test "an unchecked picture's note ends by saying so, unless it's unplaced" {
   expect found.set_aside[1].note == "the catalog has no such page"
 }
 
-// The rest of this file plays an operator who shoots a book of 12 leaves and makes one slip.
+// The rest of this file plays an operator who shoots a book of 12 leaves, with at most one slip.
 // `counts_again` says that the camera's numbers start over for the second side.
 table Method                   | counts_again: Bool {
   leaf_by_leaf                 | false
@@ -122,6 +122,12 @@ test "each slip is found and named, however the book was shot" {
   }
 }
 
+fn doubted_rows(found: Survey) -> List<Row> {
+  (found.order + found.set_aside).filter(row => {
+    row.status is not :fetch and row.note.contains("may be")
+  })
+}
+
 test "only the shot with a stale label is doubted, and it displaces no picture" {
   method = each(Method.all)
   extension = each("jpg", "raf")
@@ -143,18 +149,10 @@ test "only the shot with a stale label is doubted, and it displaces no picture" 
 
     found = of(catalog.describe("A", "1-12", ""), files)
     expect found.order.map(row => row.file) == expected
-    doubted = (found.order + found.set_aside).filter(row => {
-      row.status is not :fetch and row.note.contains("may be")
-    })
-
+    doubted = doubted_rows(found)
     expect doubted.map(row => row.file else "") == [files[slip_at].path]
     expect doubted[0].note.ends_with("may be {label_of(missed)}")
   }
-}
-
-fn doubted_files(found: Survey) -> List<Text> {
-  rows = (found.order + found.set_aside).filter(row => row.note.contains("may be"))
-  rows.filter_map(row => row.file)
 }
 
 test "a slip that uses up a shot is traced anywhere inside a run, wherever there's a retake" {
@@ -182,7 +180,7 @@ test "a slip that uses up a shot is traced anywhere inside a run, wherever there
       found = surveyed("1-12", "", names)
       expect found.order[missed].note.first_bytes(slip.note.size) == slip.note
       expect found.order.map(row => row.file) == latest
-      expect doubted_files(found) == doubted
+      expect doubted_rows(found).filter_map(row => row.file) == doubted
     }
   }
 }
