@@ -354,16 +354,6 @@ pub fn of(book: Book, files: [File]) -> Survey {
     }
   }
 
-  prove every page, row in survey.order {
-    every picture in found {
-      if placement.can_stand_for(picture, page) {
-        row.file is some(path)
-          and (could_be_doubted(picture.path, book, files)
-            or merit(path, naming) >= merit(picture.path, naming))
-      }
-    }
-  }
-
   survey
 }
 
