@@ -328,6 +328,24 @@ test "a checked picture that may be misnamed gives way to an unchecked one" with
   })
 }
 
+test "a picture that may be misnamed stays in doubt once that page is rescanned" with scenarios {
+  with_catalog("A,1-2,", () => {
+    write_tiffs("1_1r 2_1v 3_1v 4_2v 5_2r")
+    stdout = """
+      A: 4 of 4 pages placed, 0 to fetch, 0 lost
+        Reading order
+          1r  1_1r.tif
+          1v  2_1v.tif
+          2r  5_2r.tif
+          2v  4_2v.tif
+        Alternates
+          3_1v.tif  repeats 1v, for which 2_1v.tif is used; may be 2r
+
+      """
+    expect run_command("catalog.csv scans") == CommandResult { stdout }
+  })
+}
+
 // Each extension that's a picture's, with a whole file for those that are checked.
 fn formats() -> List<(Text, List<u8>?)> {
   [

@@ -13,6 +13,33 @@ test "a shot that may be the missing page doesn't replace the one before it" {
     == ["repeats 1v, for which 2_1v.jpg is used; may be 2r"]
 }
 
+fn files_in_order(found: Survey) -> Text {
+  found.order.map(row => (row.file else "-").trim_suffix(".jpg")).join(" ")
+}
+
+test "a page that's still wanted keeps its reason when the rest of its gap is rescanned" {
+  found = surveyed("1-3", "", "1_1r 2_1v 3_1v 4_1v 5_3r 6_3v 7_2r")
+  expect files_in_order(found) == "1_1r 2_1v 7_2r - 5_3r 6_3v"
+  expect found.order[3].note == "may be misnamed: it was due as shot 4, which is 4_1v.jpg"
+  expect found.set_aside.map(row => row.note) == [
+    "repeats 1v, for which 2_1v.jpg is used; may be 2r",
+    "repeats 1v, for which 2_1v.jpg is used; may be 2v",
+  ]
+}
+
+test "a doubt in the run of fronts outlasts a rescan that follows the backs" {
+  found = surveyed("1-4", "", "1_1r 2_2r 3_2r 4_4r 5_1v 6_2v 7_3v 8_4v 9_3r")
+  expect files_in_order(found) == "1_1r 5_1v 2_2r 6_2v 9_3r 7_3v 4_4r 8_4v"
+  expect found.set_aside.map(row => row.note)
+    == ["repeats 2r, for which 2_2r.jpg is used; may be 3r"]
+}
+
+test "a back that was shot in the run of backs isn't taken for a rescan" {
+  found = surveyed("1-3", "", "1_1r 2_2r 3_2r 4_3r 5_3v 6_2v 7_1v")
+  expect files_in_order(found) == "1_1r 7_1v 3_2r 6_2v 4_3r 5_3v"
+  expect found.set_aside.map(row => row.note) == ["repeats 2r, for which 3_2r.jpg is used"]
+}
+
 test "a stale label on the second leaf is doubted, though the backs were counted again" {
   found = surveyed("1-5", "", "1_1r 2_1r 3_3r 4_4r 5_5r 1_1v 2_2v 3_3v 4_4v 5_5v")
   expect found.order[0].file == "1_1r.jpg"
