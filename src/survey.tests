@@ -212,6 +212,49 @@ test "a slip that uses up a shot is traced anywhere inside a run, wherever there
   }
 }
 
+test "a rescan changes no other page, and no doubt, however the book was shot" {
+  method = each(Method.all)
+  slip = each(Slip.loses_a_file, :forgets_to_change_label)
+  flaw = each<Flaw?>(none, :empty)
+  book = catalog.describe("A", "1-12", "")
+  order = shooting_order(method)
+
+  // The slip lasts for one page or two, and either or both are scanned again.
+  (length, rescanned) = each<(Int, List<Int>)>((1, [0]), (2, [0]), (2, [1]), (2, [0, 1]))
+  for start in 1..24 - length {
+    if method is not :leaf_by_leaf and start <= 12 and start + length >= 12 { continue }
+
+    var files = List<File>()
+    for at, shown in order {
+      shot = if method.counts_again { at % 12 + 1 } else { at + 1 }
+      if not (start <= at < start + length) {
+        files.push(File { path: "{shot}_{label_of(shown)}.jpg" })
+      } else if slip is :forgets_to_change_label {
+        files.push(File { path: "{shot}_{label_of(order[start - 1])}.jpg" })
+      }
+    }
+
+    first = of(book, files)
+    var expected = copy first.order
+    for at, offset in rescanned {
+      page = order[start + offset]
+      expect first.order[page].note.starts_with(slip.note)
+      shot = 25 + at
+      path = "{shot}_{label_of(page)}.jpg"
+      files.push(File { path, flaw })
+      expected[page] = if flaw is none {
+        Row { ..expected[page], status: :placed, file: path, shot, note: "" }
+      } else {
+        Row { ..expected[page], note: "none of its pictures is usable" }
+      }
+    }
+
+    second = of(book, files)
+    expect second.order == expected
+    expect second.set_aside.filter(row => row.status is :alternate) == first.set_aside
+  }
+}
+
 test "Roman labels that have two readings are placed rightly, however the book was shot" {
   method = each(Method.all)
   extensions = each("jpg", "jpg nef")
