@@ -4,10 +4,6 @@
 Neither SPEC.md nor a ticket settles these, so they were decided here. The owner may want them
 otherwise.
 
-- **Should a doubt outlast the rescan that it led to?** It doesn't. With `1_1r 2_1v 3_1v 4_2v`, shot
-  3 may be 2r, so shot 2 is used for 1v. If 2r is scanned again and shot 3 isn't renamed, shot 3 is
-  used for 1v, with no note and exit code 0. Keeping the doubt would change rule 8, and would also
-  hold back some true retakes.
 - **Should a repeat be doubted where the numbers can't be checked?** It isn't on a run's first or
   last page, or where a second slip spoils the fit. So with `3_2r 4_2r` and no 2v, shot 4 is used
   for 2r, and 2v has "no picture". Any repeat beside a page with no picture could be doubted
@@ -45,7 +41,9 @@ otherwise.
 6. The survey never changes the scans or the catalog.
 7. An unchecked picture is never placed while its page has a usable, checked picture whose name isn't
    in doubt.
-8. A name is only put in doubt if its shot was due to a page that isn't lost and has no picture.
+8. A name is only put in doubt if its shot was due to a page that isn't lost, and that has no picture
+   or only later ones.
+9. A picture that's in doubt never replaces a usable one that isn't.
 
 ## Other rules
 - A label numbers a leaf, each picture shows one side, and both sides are wanted.
@@ -82,4 +80,9 @@ otherwise.
   Unplaced files don't affect the exit code.
 - A gap is explained only if the shot numbers fit it exactly, and the run goes on beside it. If
   several runs fit, the one that goes on furthest explains it.
+- Where the numbers give a gap one shot for each page, a page whose shots are all higher than the one
+  that ends the gap is still part of it, unless a run of just its own side passes through it without
+  a break. So its doubt lasts, and the gap's other pages keep their reasons. A lost page that was
+  shot later takes its number in the gap, but puts no name in doubt.
+- A stale label among the rescans of a gap is doubted too, but the first gap gives the page's reason.
 - In the CSV, a cell that a spreadsheet could take for a formula gets a `'` in front.

@@ -107,6 +107,17 @@ Pixels aren't decoded, so some damage still passes:
 | none of its pictures is usable | They're listed as unplaced, with the reasons. |
 | no picture | The shot numbers don't say why. |
 
+### A picture that's in doubt
+With `1_1r 2_1v 3_1v 4_2v`, shot 3 was taken when 2r was due. Its note says "may be 2r", and shot 2
+is used for 1v. The doubt lasts after 2r is scanned again, and doesn't itself affect the exit code.
+
+This holds back a few true retakes. Shot 3 may really be a second shot of 1v, after which 2r was
+skipped. And a page that was shot later counts as a rescan unless a run of just its own side passes
+through it without a break, so a back that's beside a slip in the run of backs may count as one.
+
+To settle a doubt, look at the picture. If it shows the other page, correct its label. If it's a true
+retake, give it a shot number higher than any in the folder, or move the earlier shot out of SCANS.
+
 ## What's proved
 **The catalog.** If it's accepted, then:
 - Each row that isn't blank gives one notebook. Its pages are both sides of each leaf in its leaves
@@ -125,9 +136,10 @@ Pixels aren't decoded, so some damage still passes:
   and then the last path. Its shot number, and whether it counts as checked, come from its own name.
 - So an unchecked picture is never placed while its page has a usable, checked picture whose name
   isn't in doubt.
-- A name is only doubted if its shot was due to a page that isn't lost and has no picture: the
-  numbers fit that gap exactly in some run, and the run goes on beside it. So the folder's first and
-  last shots are never doubted, and none is if every page that isn't lost has a picture.
+- A name is only doubted if its shot was due to a page that isn't lost, and that has no picture or
+  only later ones: the numbers fit that gap exactly in some run, and the run goes on beside it. Any
+  pictures of the gap's pages have higher numbers than the shot that ends it, and weren't found to be
+  in a run of their own side. So the folder's first and last shots are never doubted.
 
 **Around the survey:**
 - It's given a notebook from the file CATALOG, and all the files that were found under its name.
@@ -142,7 +154,8 @@ They say nothing of a run that crashes. These jobs are only tested:
 - Accepting every sound catalog, and refusing a list that's too long or a sheet that's written as a
   numeral.
 - Choosing between two pages that a label can mean.
-- Doubting every name that should be, and choosing among the explanations of a gap.
+- Doubting every name that should be, keeping the doubt after a rescan, finding the pages that a run
+  of one side passes through, and choosing among the explanations of a gap.
 - Finding the files, having each one checked, noticing a writer, and the format checks themselves.
 - Surveying every notebook, and listing the files that are outside them.
 - Writing the notes, the text and the CSV, and choosing the exit code.

@@ -1,4 +1,5 @@
-// Says why a page has no picture. This only explains: it never adds or removes a request.
+// Says why a page has no picture, and which pictures may be misnamed. This only explains: it never
+// adds or removes a request.
 import ./catalog { Page }
 import ./labels { Side }
 import ./pictures { Picture }
@@ -53,25 +54,29 @@ fn is_from_other_run(
 }
 
 // The only grounds for doubt: in some run, the picture has the very shot number that was due to
-// the page. The one shot of a page that the run doesn't take is above suspicion.
+// the page, which isn't lost. The one shot of a page that the run doesn't take is above suspicion.
 pub spec fn has_grounds(picture: Picture, page: Int, pages: [Page], shots: [Set<Size>]) -> Bool {
   opaque
-  picture.shot is some(shot) and any run: Run {
-    runs.was_due(run.order(pages, shots), shots, page, shot)
-      and not (picture.subject is :page(own)
-        and own < pages.size
-        and own < shots.size
-        and shots[own].size == 1
-        and not run.takes(pages[own].label.side))
-  }
+  0 <= page < pages.size
+    and not pages[page].is_lost
+    and picture.shot is some(shot)
+    and any run: Run {
+      runs.was_due(run.order(pages, shots), shots, runs.shots_in_step(pages, shots), page, shot)
+        and not (picture.subject is :page(own)
+          and own < pages.size
+          and own < shots.size
+          and shots[own].size == 1
+          and not run.takes(pages[own].label.side))
+    }
 }
 
-// Whatever the runs, a doubt needs a page that's wanted but has no shot, and shots on both sides of
-// the picture's own. So the last shot of all is never doubted.
+// Whatever the runs, a doubt needs a page that's wanted but has no shot yet, and shots on both
+// sides of the picture's own. So the last shot of all is never doubted.
 pub proof fn doubt_needs_a_gap(picture: Picture, page: Size, pages: [Page], shots: [Set<Size>]) {
   require shots.size == pages.size
   require has_grounds(picture, page, pages, shots)
-  claim page < pages.size and not pages[page].is_lost and shots[page].is_empty()
+  claim page < pages.size and not pages[page].is_lost
+  claim every shot in shots[page] { shot > picture.order() + 1 }
   claim any named in shots {
     any shot in named { shot < picture.order() }
   }
@@ -81,63 +86,66 @@ pub proof fn doubt_needs_a_gap(picture: Picture, page: Size, pages: [Page], shot
   }
 }
 
-pub spec fn is_suspect(cause: Cause?, at: Int) -> Bool {
-  cause is some(:misnamed(_, suspects)) and any suspect in suspects { suspect == at }
-}
+// Each list has an item for each page. A page only has a cause if no picture is named for it, but
+// its suspects, which are the pictures that may really show it, outlast a rescan.
+pub data Explanation { causes: List<Cause?>, suspects: List<List<Size>> }
 
-spec fn is_fair(
-  cause: Cause?,
-  page: Int,
-  pages: [Page],
-  pictures: [Picture],
-  shots: [Set<Size>],
-) -> Bool {
-  cause is not some(:misnamed(_, _))
-    or cause is some(:misnamed(_, suspects)) and every at in suspects {
-      at < pictures.size and has_grounds(pictures[at], page, pages, shots)
+pub fn explain(pages: [Page], pictures: [Picture]) -> Explanation {
+  claim result.causes.size == pages.size and result.suspects.size == pages.size
+  claim every page, suspects in result.suspects {
+    every at in suspects {
+      at < pictures.size
+        and has_grounds(pictures[at], page, pages, runs.shots_by_page(pages.size, pictures))
     }
-}
+  }
 
-// Returns a cause for each page that no picture is named for, and none for the others.
-pub fn explain(pages: [Page], pictures: [Picture]) -> List<Cause?> {
-  claim result.size == pages.size
-  claim every page, cause in result {
-    is_fair(cause, page, pages, pictures, runs.shots_by_page(pages.size, pictures))
+  // A cause only names its page's suspects.
+  claim every page, cause in result.causes {
+    if cause is some(:misnamed(_, named)) {
+      every at in named { result.suspects[page].has(at) }
+    }
   }
 
   shots = runs.shots_by_page(pages.size, pictures)
-  findings = runs.trace_gaps(pages, shots)
-  holders = pictures_by_shot(pictures)
   in_step = runs.shots_in_step(pages, shots)
+  findings = runs.trace_gaps(pages, shots, in_step)
+  holders = pictures_by_shot(pictures)
   var causes: List<Cause?> = shots.map(named => if named.is_empty() { Cause.unknown } else { none })
+  var suspects = List.filled(pages.size, List<Size>())
 
   // Pages that were passed over together make one stretch, even if they were in separate runs.
   order = Run.both_sides.order(pages, shots)
-  for stretch in order.chunks_by(page => findings[page]?.trace is some(:passed_after(_))) {
+  for stretch in order.chunks_by(page => findings[page].first()?.trace is some(:passed_after(_))) {
     skip = skip_between(pages[stretch[0]].label.side, pages[stretch[stretch.size - 1]].label.side)
     for page in stretch {
-      finding = findings[page] else continue
-      causes[page] = match finding.trace {
-        :passed_after(shot) => :passed_over(skip, shot)
-        :due_at(shot) => {
-          suspects = (holders.get(shot) else []).filter(
-            at => not is_from_other_run(pictures[at], finding.run, pages, shots, in_step)
-          )
-          prove every at in suspects {
-            at < pictures.size and has_grounds(pictures[at], page, pages, shots)
-          }
+      // A lost page that was shot later has its place in a gap, but is no cause for doubt.
+      if pages[page].is_lost { continue }
+      for rank, finding in findings[page] {
+        cause: Cause = match finding.trace {
+          :passed_after(shot) => :passed_over(skip, shot)
+          :due_at(shot) => {
+            named = (holders.get(shot) else []).filter(
+              at => not is_from_other_run(pictures[at], finding.run, pages, shots, in_step)
+            )
+            prove every at in named {
+              at < pictures.size and has_grounds(pictures[at], page, pages, shots)
+            }
 
-          if suspects.is_empty() { :file_missing(shot) } else { :misnamed(shot, suspects) }
+            suspects[page].extend(named)
+            if named.is_empty() { :file_missing(shot) } else { :misnamed(shot, named) }
+          }
         }
+
+        if rank == 0 and shots[page].is_empty() { causes[page] = cause }
       }
     }
   }
 
-  causes
+  Explanation { causes, suspects }
 }
 
 // Notes on each suspect which page it may really be.
-pub fn mark_suspects(edit pictures: [Picture], causes: [Cause?]) {
+pub fn mark_suspects(edit pictures: [Picture], suspects: [List<Size>]) {
   claim every at, picture in old pictures {
     pictures[at] == Picture { ..picture, may_be: pictures[at].may_be }
   }
@@ -145,16 +153,14 @@ pub fn mark_suspects(edit pictures: [Picture], causes: [Cause?]) {
   // The suspects are put in doubt, and no other picture is.
   claim pictures.size == (old pictures).size
   claim every at, picture in pictures {
-    if any cause in causes { is_suspect(cause, at) } {
-      picture.may_be is some(page) and page < causes.size and is_suspect(causes[page], at)
+    if any named in suspects { named.has(at) } {
+      picture.may_be is some(page) and page < suspects.size and suspects[page].has(at)
     } else {
       picture.may_be == (old pictures)[at].may_be
     }
   }
 
-  for page, cause in causes {
-    if cause is some(:misnamed(_, suspects)) {
-      for at in suspects { pictures[at].may_be = page }
-    }
+  for page, named in suspects {
+    for at in named { pictures[at].may_be = page }
   }
 }

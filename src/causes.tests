@@ -6,7 +6,7 @@ fn explained(names: Str) -> Text {
   book = catalog.describe("A", "1-5 2a", "2a")
   found = pictures.identify(book, names.words().map(name => File { path: "{name}.jpg" }))
   var lines = List<Text>()
-  for at, cause in explain(book.pages, found) {
+  for at, cause in explain(book.pages, found).causes {
     label = book.pages[at].label
     match cause else :unknown {
       :passed_over(skip, _) => lines.push("{label} {skip.name}")

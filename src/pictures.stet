@@ -24,8 +24,9 @@ pub table Mismatch | message: Str {
 // A page is given by its position in the book.
 pub type Subject = page(Size) | unknown(Mismatch)
 
-// `label` is as it's written in the name. `may_be` is another page, with no picture, that was due
-// when this one was shot. `is_checked` says that its format is one in which damage is looked for.
+// `label` is as it's written in the name. `may_be` is another page, with no picture or only later
+// ones, that was due when this one was shot. `is_checked` says that its format is one in which
+// damage is looked for.
 pub data Picture {
   path: Text,
   flaw: Flaw?,

@@ -43,14 +43,18 @@ pub fn Run.order(self, pages: [Page], shots: [Set<Size>]) -> List<Size> {
   order
 }
 
-// What the numbers say of a page that has no picture.
+// What the numbers say of a page that has no picture, or only later ones.
 pub type Trace =
   | due_at(shot: Size)        // The camera took one shot for each page of the gap.
   | passed_after(shot: Size)  // The camera took none: its next shot is beyond the gap.
 
-// `support` is how far `run` goes on from both ends of the gap. If fronts and backs were each
+// Numbers that fit a gap. `shot` is the last before it, `last` ends it, and `first_rescan` is the
+// earliest that its pages have had since. `is_passed` says that the camera took none for them.
+// `support` is how far the run goes on from both ends of the gap. If fronts and backs were each
 // counted from the same number, they look like one run of both sides, but only for a page or two.
-pub data Finding { run: Run, trace: Trace, support: Int }
+pub data Fit { shot: Size, last: Int, first_rescan: Int, is_passed: Bool, support: Int }
+
+pub data Finding { run: Run, trace: Trace, fit: Fit }
 
 // Returns the shot numbers that are named for each page. A bad picture still shows what was shot.
 pub fn shots_by_page(page_count: Size, pictures: [Picture]) -> List<Set<Size>> {
@@ -110,20 +114,28 @@ spec fn is_exact_fit(
     and (leads_on(order, shots, before, shot, -1) or leads_on(order, shots, after, last, 1))
 }
 
-spec fn is_gap(order: [Size], shots: [Set<Size>], before: Int, after: Int) -> Bool {
-  0 <= before < after < order.size and every step in before + 1..after {
-    order[step] < shots.size and shots[order[step]].is_empty()
-  }
+// The page has no shots, or only rescans from after `last`. One that a run of just its own side
+// passes through was shot in its turn, however late that was.
+spec fn is_missed(page: Size, shots: [Set<Size>], in_step: Set<(Size, Int)>, last: Int) -> Bool {
+  page < shots.size and every shot in shots[page] { shot > last and not in_step.has((page, shot)) }
 }
 
 // The page is in a gap that the numbers fit exactly, and this is the shot that falls to it.
-pub spec fn was_due(order: [Size], shots: [Set<Size>], page: Int, shot: Int) -> Bool {
+pub spec fn was_due(
+  order: [Size],
+  shots: [Set<Size>],
+  in_step: Set<(Size, Int)>,
+  page: Int,
+  shot: Int,
+) -> Bool {
   opaque
   any after in 0..order.size {
     any step in 0..after {
       order[step] == page and any before in 0..step {
-        is_gap(order, shots, before, after)
-          and is_exact_fit(order, shots, before, after, shot - (step - before))
+        is_exact_fit(order, shots, before, after, shot - (step - before))
+          and every inside in before + 1..after {
+            is_missed(order[inside], shots, in_step, shot + after - step)
+          }
       }
     }
   }
@@ -193,80 +205,153 @@ pub fn shots_in_step(pages: [Page], shots: [Set<Size>]) -> Set<(Size, Int)> {
   found
 }
 
-// `shot` is the last before a gap. `is_passed` says that the very next one is beyond the gap.
-data Fit { shot: Size, is_passed: Bool, support: Int }
+// This stands for the first shot of a page that has none.
+const no_shot = Int.max_value()
 
-// Looks for numbers that fit the gap between two steps of a run exactly. They can fit by chance in
-// a run that was never made, so the run has to go on beside the gap.
-fn fit_gap(order: [Size], shots: [Set<Size>], before: Size, after: Size) -> Fit? {
-  claim if result is some(fit) and not fit.is_passed {
-    is_exact_fit(order, shots, before, after, fit.shot)
+// Returns the shot number below which a page counts as missed.
+fn missed_until(page: Size, shots: [Set<Size>], in_step: Set<(Size, Int)>) -> Int {
+  claim every last in 0..result { is_missed(page, shots, in_step, last) }
+
+  var first = no_shot
+  for shot in shots[page] {
+    if in_step.has((page, shot)) { return 0 }
+    first = min(first, shot)
   }
 
+  first
+}
+
+// Two steps of a run. The pages between them were all missed until `first_rescan`.
+data Gap { before: Size, after: Size, first_rescan: Int }
+
+// Takes the shot until which each step was missed, and returns the pairs of steps that were both
+// shot before any between them. A gap comes after those that its own rescans leave inside it.
+fn find_gaps(until: [Int]) -> List<Gap> {
+  claim every gap in result {
+    gap.before < gap.after < until.size
+      and every step in gap.before + 1..gap.after { until[step] >= gap.first_rescan }
+  }
+
+  // `earlier` leads from each step to the nearest before it that wasn't shot later, or to -1.
+  var gaps = List<Gap>(), earlier = List<Int>()
+  for after, own in until {
+    invariant earlier.size == after and every step, nearest in earlier {
+      -1 <= nearest < step and every between in nearest + 1..step { until[between] > until[step] }
+    }
+
+    var before = after - 1, first_rescan = no_shot
+    while before >= 0 and until[before] > own {
+      invariant -1 <= before < after
+        and every step in before + 1..after { until[step] >= first_rescan and until[step] > own }
+
+      first_rescan = min(first_rescan, until[before])
+      before = earlier[before]
+      if before >= 0 and until[before] != no_shot { gaps.push(Gap { before, after, first_rescan }) }
+    }
+
+    earlier.push(before)
+  }
+
+  gaps
+}
+
+// Looks for numbers that fit a gap exactly. They can fit by chance in a run that was never made, so
+// the run has to go on beside the gap.
+fn fit_gap(order: [Size], shots: [Set<Size>], gap: Gap) -> Fit? {
+  claim if result is some(fit) and not fit.is_passed {
+    is_exact_fit(order, shots, gap.before, gap.after, fit.shot)
+      and fit.shot + gap.after - gap.before < gap.first_rescan
+  }
+
+  Gap { before, after, first_rescan } = gap
   for is_passed in [false, true] {
+    // A rescanned page only counts as part of a gap that had one shot for each page.
+    if is_passed and first_rescan != no_shot { break }
     distance = if is_passed { 1 } else { after - before }
     for shot in shots[order[before]] {
       last = shot + distance
-      if not has_shot(shots[order[after]], last) { continue }
+      if last >= first_rescan or not has_shot(shots[order[after]], last) { continue }
       if next_shot(order, shots, before, shot, -1) is none
           and next_shot(order, shots, after, last, 1) is none {
         continue
       }
 
       support = reach(order, shots, before, shot, -1) + reach(order, shots, after, last, 1)
-      return Fit { shot, is_passed, support }
+      return Fit { shot, last, first_rescan, is_passed, support }
     }
   }
 
   none
 }
 
+// Says whether a gap was left while an earlier one was being scanned again, so that both can be
+// true.
+fn Fit.is_among_rescans_of(self, earlier: Fit) -> Bool {
+  @shot > earlier.last and @last >= earlier.first_rescan
+}
+
+// Takes a page's findings in the order of their gaps. Returns the widest in the run that goes on
+// furthest, and then any that show a further slip among the rescans.
+fn best_of(findings: [Finding]) -> List<Finding> {
+  claim every finding in result { findings.has(finding) }
+
+  var kept = List<Finding>(), rest = copy findings
+  while rest.max_by(finding => finding.fit.support)?.run is some(run) {
+    for _, finding in reverse findings {
+      if finding.run != run { continue }
+      if kept.last() is some(held) and not finding.fit.is_among_rescans_of(held.fit) { continue }
+      kept.push(finding)
+    }
+
+    rest.retain(finding => finding.run != run)
+  }
+
+  kept
+}
+
 // Each finding that a page was due is borne out by the numbers in the run that it names.
-pub spec fn are_founded(findings: [Finding?], pages: [Page], shots: [Set<Size>]) -> Bool {
-  every page, finding in findings {
-    if finding is some(Finding { run, trace: :due_at(shot), .. }) {
-      was_due(run.order(pages, shots), shots, page, shot)
+pub spec fn are_founded(
+  findings: [List<Finding>],
+  pages: [Page],
+  shots: [Set<Size>],
+  in_step: Set<(Size, Int)>,
+) -> Bool {
+  every page, own in findings {
+    every finding in own {
+      if finding.trace is :due_at(shot) {
+        was_due(finding.run.order(pages, shots), shots, in_step, page, shot)
+      }
     }
   }
 }
 
-// Returns the best supported finding for each page. Each gap is judged by its own neighbors, so a
-// book may have been shot in several ways, and the camera may have started counting again.
-pub fn trace_gaps(pages: [Page], shots: [Set<Size>]) -> List<Finding?> {
-  claim result.size == pages.size and are_founded(result, pages, shots)
+// Returns the findings for each page, with the best first. Each gap is judged by its own neighbors,
+// so a book may have been shot in several ways, and the camera may have started counting again.
+pub fn trace_gaps(
+  pages: [Page],
+  shots: [Set<Size>],
+  in_step: Set<(Size, Int)>,
+) -> List<List<Finding>> {
+  claim result.size == pages.size and are_founded(result, pages, shots, in_step)
 
-  var best = List<Finding?>.filled(pages.size, none)
+  var found = List.filled(pages.size, List<Finding>())
   for run in Run.all {
-    invariant best.size == pages.size and are_founded(best, pages, shots)
+    invariant found.size == pages.size and are_founded(found, pages, shots, in_step)
 
     order = run.order(pages, shots)
-    var last_shot: Size? = none
-    for after, page in order {
-      invariant if last_shot is some(before) {
-        before < after and every step in before + 1..after {
-          order[step] < shots.size and shots[order[step]].is_empty()
+    for gap in find_gaps(order.map(page => missed_until(page, shots, in_step))) {
+      fit = fit_gap(order, shots, gap) else continue
+      for step in gap.before + 1..gap.after {
+        trace: Trace = if fit.is_passed {
+          :passed_after(fit.shot)
+        } else {
+          :due_at(fit.shot + step - gap.before)
         }
+
+        found[order[step]].push(Finding { run, trace, fit })
       }
-
-      if shots[page].is_empty() { continue }
-      if last_shot is some(before)
-          and before + 1 < after
-          and fit_gap(order, shots, before, after) is some(fit) {
-        for step in before + 1..after {
-          if fit.support <= (best[order[step]]?.support else 0) { continue }
-          trace: Trace = if fit.is_passed {
-            :passed_after(fit.shot)
-          } else {
-            :due_at(fit.shot + step - before)
-          }
-
-          best[order[step]] = Finding { run, trace, support: fit.support }
-        }
-      }
-
-      last_shot = after
     }
   }
 
-  best
+  found.map(findings => best_of(findings))
 }

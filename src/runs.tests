@@ -11,9 +11,9 @@ fn traced(labels: Str, lost: Str) -> Text {
 
   shots = shots_by_page(book.pages.size, pictures.identify(book, files))
   var found = List<Text>()
-  for at, finding in trace_gaps(book.pages, shots) {
-    if finding is some(Finding { run, trace, .. }) {
-      found.push("{book.pages[at].label} {run} {trace}")
+  for at, findings in trace_gaps(book.pages, shots, shots_in_step(book.pages, shots)) {
+    for finding in findings {
+      found.push("{book.pages[at].label} {finding.run} {finding.trace}")
     }
   }
 
@@ -34,4 +34,25 @@ test traced {
 
 test "numbers that don't fit exactly, or have no run beside them, show nothing" {
   expect traced(each("1r 1v - 3r 3v", "1r 2v", "2r 2v 3r", ""), "") == ""
+}
+
+// The shot until which a page was missed. 4 stands for a page that has none.
+type Until = Int where 0 <= it <= 4
+
+test "every pair of steps that were shot before all those between them is a gap" (
+  drawn: List<Until>,
+) {
+  until = drawn.map(shot => if shot == 4 { no_shot } else { Int(shot) })
+  var expected = List<Gap>()
+  for after in 0..until.size {
+    for before in reverse 0..after {
+      first_rescan = until[before + 1..after].min() else continue
+      if first_rescan > max(until[before], until[after]) {
+        expected.push(Gap { before, after, first_rescan })
+      }
+    }
+  }
+
+  // No numbers can fit a gap that begins no earlier than its rescans.
+  expect find_gaps(until).filter(gap => until[gap.before] < gap.first_rescan) == expected
 }

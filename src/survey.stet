@@ -85,15 +85,19 @@ fn fetch_note(cause: Cause?, found: [Picture]) -> Text {
   }
 }
 
-// A page that isn't lost has no file that's named for it alone, and this file's shot is neither the
-// folder's first nor its last. Without that, there's no cause to doubt its name.
+// A page that isn't lost has no file that's named for it alone, or only files from after the next
+// shot, and this file's shot is neither the folder's first nor its last. Without that, there's no
+// cause to doubt its name.
 spec fn could_be_doubted(path: Str, book: Book, files: [File]) -> Bool {
   opaque
   naming = pictures.naming_of(book, files)
   pictures.shot_of(path, naming) is some(shot)
     and (any at, page in book.pages {
-      not page.is_lost
-        and not any file in files { pictures.is_named_only_for(file.path, naming, book, at) }
+      not page.is_lost and every file in files {
+        if pictures.is_named_only_for(file.path, naming, book, at) {
+          pictures.shot_of(file.path, naming) is some(rescan) and rescan > shot + 1
+        }
+      }
     })
     and (any file in files {
       pictures.shot_of(file.path, naming) is some(other) and other < shot
@@ -128,8 +132,8 @@ fn examine(book: Book, files: [File]) -> Evidence {
   }
 
   var found = pictures.identify(book, files)
-  page_causes = causes.explain(book.pages, found)
-  causes.mark_suspects(edit found, page_causes)
+  explanation = causes.explain(book.pages, found)
+  causes.mark_suspects(edit found, explanation.suspects)
   prove every at, picture in found {
     if picture.may_be is some(page) { causes.has_grounds(named[at], page, book.pages, shots) }
   }
@@ -140,7 +144,7 @@ fn examine(book: Book, files: [File]) -> Evidence {
     if picture.may_be is some(page) { doubt_shows_in_names(book, files, named, shots, at, page) }
   }
 
-  Evidence { pictures: found, causes: page_causes }
+  Evidence { pictures: found, causes: explanation.causes }
 }
 
 // A name that isn't in doubt comes first, then a checked format, the shot number and the path.

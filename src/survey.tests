@@ -40,6 +40,38 @@ test "a back that was shot in the run of backs isn't taken for a rescan" {
   expect found.set_aside.map(row => row.note) == ["repeats 2r, for which 3_2r.jpg is used"]
 }
 
+test "a lost leaf that's scanned later puts no name in doubt" {
+  expect doubted_rows(surveyed("1-2", "2", "1_1r 2_1v 3_1v 4_2v 5_2r")) == []
+  found = surveyed("1-3", "2", "1_1r 2_1v 3_1v 4_1v 5_1v 6_3v 7_2r 8_2v")
+  expect doubted_rows(found).filter_map(row => row.file) == ["5_1v.jpg"]
+}
+
+test "a rescan only counts as part of a gap that had a shot for each page, and has to follow it" {
+  expect surveyed("1-3", "", "1_1r 2_1v 3_3r 4_3v 5_2r").order[3].note == "no picture"
+  expect doubted_rows(surveyed("1-2", "", "1_1r 2_1v 3_1v 4_2v 9_2r {each(0..=4)}_2r")) == []
+}
+
+test "a stale label among the rescans is doubted too, in whichever run they were shot" {
+  last = each("", "30_3r")
+  found = surveyed("1-5", "", "1_1r 2_1v 5_1v 9_5r 10_5v 20_2r 21_2v 22_2v 23_3v 24_4r {last}")
+  expect files_in_order(found).starts_with("1_1r 2_1v 20_2r 21_2v ")
+  expect doubted_rows(found).filter_map(row => row.file) == ["5_1v.jpg", "22_2v.jpg"]
+  if last.is_empty() {
+    expect found.order[4].note.ends_with("due as shot 5, which is 5_1v.jpg")
+  }
+
+  fronts =
+    surveyed("1-6", "", "1_1r 2_2r 5_5r 6_6r 20_3r 21_3v 22_3v 23_4v {last.replace("3r", "4r")}")
+  expect doubted_rows(fronts).filter_map(row => row.file) == ["22_3v.jpg"]
+}
+
+test "a true retake that's held back is used once it has the highest number, or is alone" {
+  for (names, used) in [("2_1v 6_1v", "6_1v"), ("3_1v", "3_1v")] {
+    found = surveyed("1-2", "", "1_1r 4_2v 5_2r {names}")
+    expect files_in_order(found) == "1_1r {used} 5_2r 4_2v" and doubted_rows(found) == []
+  }
+}
+
 test "a stale label on the second leaf is doubted, though the backs were counted again" {
   found = surveyed("1-5", "", "1_1r 2_1r 3_3r 4_4r 5_5r 1_1v 2_2v 3_3v 4_4v 5_5v")
   expect found.order[0].file == "1_1r.jpg"
@@ -202,6 +234,13 @@ test "a slip that uses up a shot is traced anywhere inside a run, wherever there
           names.add("{name} ")
           if shown == missed { doubted.push("{name}.jpg") } else { latest[shown] = "{name}.jpg" }
         }
+      }
+
+      // With 10v missed, the run of backs breaks beside 11v, which then counts as a rescan. So a
+      // retake just before the pile is turned makes shot 12 look due to it.
+      if method is :backs_reversed and label_of(missed) == "10v" {
+        if label_of(retaken) is "11r" | "12r" { doubted.insert(0, "12_{label_of(retaken)}.jpg") }
+        if label_of(retaken) == "11r" { latest[retaken] = "11_11r.jpg" }
       }
 
       found = surveyed("1-12", "", names)

@@ -37,9 +37,14 @@ proof fn doubt_shows_in_names(
   prove every picture in named { picture.shot == pictures.shot_of(picture.path, naming) }
   prove named[at].shot is not none
   prove every picture in named { picture.subject is not :page(_) or picture.shot is not none }
-  prove every picture in named { picture.subject != :page(page) }
   prove every picture in named {
-    not pictures.is_named_only_for(picture.path, naming, book, page)
+    if picture.subject == :page(page) { picture.order() > named[at].order() + 1 }
+  }
+
+  prove every picture in named {
+    if pictures.is_named_only_for(picture.path, naming, book, page) {
+      picture.subject == :page(page)
+    }
   }
 
   prove any picture in named { picture.shot is some(shot) and shot < named[at].order() }
