@@ -346,6 +346,27 @@ test "a picture that may be misnamed stays in doubt once that page is rescanned"
   })
 }
 
+test "a small copy doesn't beat its original, but a small retake does" with scenarios {
+  with_catalog("A,1-2,", () => {
+    write_tiffs("thumbs/1_1r 2_1v copy/2_1v 5_2v")
+    for name in "1_1r 3_2r 4_2v".words() { write_file("scans/A/{name}.tif", samples.plain_tiff(8)) }
+    stdout = """
+      A: 4 of 4 pages placed, 0 to fetch, 0 lost
+        Reading order
+          1r  1_1r.tif
+          1v  copy/2_1v.tif
+          2r  3_2r.tif
+          2v  5_2v.tif
+        Alternates
+          thumbs/1_1r.tif  repeats 1r, for which 1_1r.tif is used
+          2_1v.tif         repeats 1v, for which copy/2_1v.tif is used
+          4_2v.tif         repeats 2v, for which 5_2v.tif is used
+
+      """
+    expect run_command("catalog.csv scans") == CommandResult { stdout }
+  })
+}
+
 // Each extension that's a picture's, with a whole file for those that are checked.
 fn formats() -> List<(Text, List<u8>?)> {
   [

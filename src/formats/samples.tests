@@ -46,10 +46,10 @@ pub fn square(side: Int, pixels_at: Int) -> List<Field> {
   [(256, [side]), (257, [side]), (273, [pixels_at]), (279, [side * side])]
 }
 
-pub fn plain_tiff() -> List<u8> {
+pub fn plain_tiff(side: Size = 2) -> List<u8> {
   var out = tiff_header(8)
-  add_directory(edit out, square(2, 62))
-  concat([out, "pppp"])
+  add_directory(edit out, square(side, 62))
+  concat([out, "p".repeat(side * side)])
 }
 
 // A thumbnail, and then the picture in a sub-directory, whose pixels are bytes 256 to 319.
