@@ -487,3 +487,35 @@ test "any folder's table keeps the rules" (shots: Shots, is_lost: [Bool; 4]) wit
     expect result.exit_code == Int(rows.any(row => row[2] == "fetch"))
   })
 }
+
+type Few = Int where 1 <= it <= 3
+data Version { folder: Few, shot: Few, side: Few, is_checked: Bool, is_cut: Bool }
+type Versions = List<Version> where 1 <= it.size <= 8
+
+test "of a page's equally good pictures, the largest is placed" (versions: Versions)
+    with scenarios {
+  with_catalog("A,1,", () => {
+    var files = Map<Text, Version>()
+    for version in versions {
+      folder = ["", "0/", "thumbs/"][version.folder - 1]
+      files["{folder}{version.shot}_1r.{if version.is_checked { "tif" } else { "raf" }}"] = version
+    }
+
+    var usable = List<(Bool, Int, Int, Text)>()
+    for path, version in files {
+      whole = samples.plain_tiff(version.side)
+      size = whole.size - Int(version.is_cut)
+      write_file("scans/A/{path}", whole[..size])
+      if not (version.is_cut and version.is_checked) {
+        usable.push((version.is_checked, version.shot, size, path))
+      }
+    }
+
+    rows = csv.rows(run_command("--csv catalog.csv scans").stdout, ',')
+    expect rows[1][4] == (usable.max().map(((_, _, _, path)) => path) else "")
+
+    // Size has no say in the order of the lists.
+    alternates = rows.filter(row => row[2] == "alternate").map(row => (row[3], row[4]))
+    expect alternates.is_sorted()
+  })
+}
