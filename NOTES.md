@@ -13,8 +13,6 @@ otherwise.
   called a skipped opening instead, and the repeat used.
 - **Should a jp2's last box be looked into if its length is given as 0?** It isn't, so such a retake
   replaces a good picture however it was cut. It could be required to end with FF D9.
-- **Which of two files with one shot number is used?** The path that sorts last, so
-  `thumbs/3_1v.jpg` beats `3_1v.jpg`. The larger file, or the one nearer the top, could win instead.
 - **What's a retake once the camera has started counting again?** Only a higher number, so
   `0001_1v` is an alternate to `9999_1v`. The files' times could decide instead.
 - **Should a guess at `iv` be noted?** It isn't. If fronts have no side written, a retake of i-v
@@ -44,6 +42,8 @@ otherwise.
 8. A name is only put in doubt if its shot was due to a page that isn't lost, and that has no picture
    or only later ones.
 9. A picture that's in doubt never replaces a usable one that isn't.
+10. Of a page's usable pictures that are equal in doubt, checking and shot number, a smaller file is
+    never preferred.
 
 ## Other rules
 - A label numbers a leaf, each picture shows one side, and both sides are wanted.
@@ -62,7 +62,8 @@ otherwise.
   a notebook such as 7, `7_12.jpg` is shot 7 of 12r if another picture is named like `6_11v` or
   `8_12v`, and otherwise is shot 12 with no label.
 - Shot numbers are compared across all of a notebook's subfolders, so a retake has to have a higher
-  number than the shot that it improves on. Between equal numbers, the path that sorts last wins.
+  number than the shot that it improves on. Lists go by shot number and then by path, whatever the
+  files' sizes.
 - A label such as `iv` may be leaf 4 or the back of leaf i. If the notebook has both, it's the back
   in a folder whose Roman fronts all have their side written. Otherwise the shots just before and
   after it decide, and if they can't, it's unplaced. Writing `i-v` or `iv-r` avoids this.

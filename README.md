@@ -85,8 +85,9 @@ A whole JPEG or PNG is usable under any of these extensions.
 
 Of a page's usable pictures, one that may be misnamed gives way to any that isn't in doubt. After
 that, one that's only read through gives way to any that's checked, earlier or later. Otherwise the
-latest is placed. If an unchecked picture is placed or is an alternate, its note ends with "not
-checked for damage".
+latest is placed. Between equal shot numbers it's the file with more bytes, and then the path that
+sorts last. If an unchecked picture is placed or is an alternate, its note ends with "not checked for
+damage".
 
 Pixels aren't decoded, so some damage still passes:
 - A picture that's blurred or dark.
@@ -133,7 +134,8 @@ retake, give it a shot number higher than any in the folder, or move the earlier
 - A picture is only matched to a page that its label can mean, and always is if there's just one.
 - Only a picture that was found to be readable and nonempty is placed, and only on its own page.
   One whose name isn't in doubt is preferred, then one that's checked, then the highest shot number,
-  and then the last path. Its shot number, and whether it counts as checked, come from its own name.
+  then the most bytes, and then the last path. Its shot number, and whether it counts as checked,
+  come from its own name.
 - So an unchecked picture is never placed while its page has a usable, checked picture whose name
   isn't in doubt.
 - A name is only doubted if its shot was due to a page that isn't lost, and that has no picture or
@@ -144,7 +146,7 @@ retake, give it a shot number higher than any in the folder, or move the earlier
 **Around the survey:**
 - It's given a notebook from the file CATALOG, and all the files that were found under its name.
 - The check of a picture only passes if the file has some bytes, was read through, and showed no
-  damage to any check that its extension calls for.
+  damage to any check that its extension calls for. Its size is one that the open file gave.
 
 ## Where the proofs stop
 They say nothing of a run that crashes. These jobs are only tested:

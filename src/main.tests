@@ -474,12 +474,12 @@ test "any folder's table keeps the rules" (shots: Shots, is_lost: [Bool; 4]) wit
       good = files.filter_map((name, shot) => {
         if shot.written != written or not is_readable(shot) { return none }
         is_sure = not rows.any(other => other[4] == name and other[5].contains("may be"))
-        (is_sure, shot.is_checked, shot.number, name)
+        (is_sure, shot.is_checked, shot.number, shot.state is :whole, name)
       })
 
       best = good.max()
       expect row[1] == written.page
-      expect row[4] == (best.map(((_, _, _, name)) => name) else "")
+      expect row[4] == (best.map(((_, _, _, _, name)) => name) else "")
       expect row[2]
         == if best is not none { "placed" } else if is_lost[at / 2] { "lost" } else { "fetch" }
     }

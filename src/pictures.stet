@@ -8,8 +8,9 @@ import ./names { Name, Naming }
 // Why a picture can't stand for its page.
 pub type Flaw = empty | being_written | damaged(Damage) | unreadable(FsError)
 
-// A file as it was found. `path` is below the notebook's folder.
-pub data File { path: Text, flaw: Flaw? = none }
+// A file as it was found. `path` is below the notebook's folder. `size` is the bytes that a usable
+// picture had when it was read, and is 0 for any other file.
+pub data File { path: Text, flaw: Flaw? = none, size: Size = 0 }
 
 // Why a file isn't matched to a page.
 pub table Mismatch | message: Str {
@@ -30,6 +31,7 @@ pub type Subject = page(Size) | unknown(Mismatch)
 pub data Picture {
   path: Text,
   flaw: Flaw?,
+  size: Size,
   subject: Subject,
   is_checked: Bool = false,
   shot: Size? = none,
@@ -42,6 +44,10 @@ pub fn Picture.order(self) -> Int {
   claim if @shot is some(shot) { result == shot } else { result < 0 }
 
   @shot else -1
+}
+
+pub spec fn Picture.is_from(self, file: File) -> Bool {
+  @path == file.path and @flaw == file.flaw and @size == file.size
 }
 
 pub fn naming_of(book: Book, files: [File]) -> Naming {
@@ -140,10 +146,16 @@ fn subject_of(label: Str, pages: Map<Label, Size>) -> Subject {
 }
 
 fn identify_file(file: File, naming: Naming, book: Book, pages: Map<Label, Size>) -> Picture {
-  claim result.path == file.path and result.flaw == file.flaw and result.may_be is none
+  claim result.is_from(file) and result.may_be is none
   claim if is_index(pages, book) { agrees_with_name(result, naming, book) }
 
-  unmatched = Picture { path: file.path, flaw: file.flaw, subject: :unknown(:not_a_picture) }
+  unmatched = Picture {
+    path: file.path,
+    flaw: file.flaw,
+    size: file.size,
+    subject: :unknown(:not_a_picture),
+  }
+
   format = names.format_of(file.path) else return unmatched
   name = names.parse(file.path, naming)
     else return Picture { ..unmatched, subject: :unknown(:no_shot_number) }
@@ -259,14 +271,14 @@ fn settled(naming: Naming, book: Book, pages: Map<Label, Size>, found: [Picture]
 
 // Returns a picture for each file, in the order that they were shot.
 pub fn identify(book: Book, files: [File]) -> List<Picture> {
-  // No file is dropped or made up, and each keeps its flaw.
+  // No file is dropped or made up, and each keeps its flaw and its size.
   claim result.size == files.size
   claim every file in files {
-    any picture in result { picture.path == file.path and picture.flaw == file.flaw }
+    any picture in result { picture.is_from(file) }
   }
 
   claim every picture in result {
-    any file in files { picture.path == file.path and picture.flaw == file.flaw }
+    any file in files { picture.is_from(file) }
   }
 
   // None is repeated either.

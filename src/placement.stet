@@ -22,11 +22,12 @@ fn usable_page(picture: Picture) -> Size? {
   if picture.flaw is none and picture.subject is :page(page) { page } else { none }
 }
 
-// A name that's beyond doubt wins, then a format that's checked, and then the later shot.
+// A name that's beyond doubt wins, then a format that's checked, the later shot and the larger
+// file.
 fn is_better(picture: Picture, other: Picture) -> Bool {
   if (picture.may_be is none) != (other.may_be is none) { return picture.may_be is none }
   if picture.is_checked != other.is_checked { return picture.is_checked }
-  picture.order() > other.order()
+  (picture.order(), picture.size) > (other.order(), other.size)
 }
 
 // Returns the best usable picture of each page.
@@ -94,13 +95,14 @@ pub fn place(pages: [Page], pictures: [Picture]) -> Placement {
   }
 
   // A page that has such pictures gets one, so a bad retake never costs it a good shot. It gets the
-  // latest of the most trusted ones.
+  // latest of the most trusted ones, and the largest file of that shot.
   claim every page, choice in result.chosen {
     every picture in pictures {
       if can_stand_for(picture, page) {
         choice is some(at)
           and trust(pictures[at]) >= trust(picture)
-          and (trust(pictures[at]) > trust(picture) or pictures[at].order() >= picture.order())
+          and (trust(pictures[at]) > trust(picture)
+            or (pictures[at].order(), pictures[at].size) >= (picture.order(), picture.size))
       }
     }
   }
@@ -112,6 +114,7 @@ pub fn place(pages: [Page], pictures: [Picture]) -> Placement {
         if can_stand_for(pictures[later], page) {
           trust(pictures[later]) != trust(pictures[at])
             or pictures[later].order() != pictures[at].order()
+            or pictures[later].size != pictures[at].size
         }
       }
     }

@@ -28,6 +28,6 @@ test "a picture of a lost leaf is placed, and the leaf's other side isn't reques
     == Placement { chosen: [0, 1, 2, none], alternates: [], unplaced: [3], requests: [] }
 }
 
-test "of two files with one shot number, the later name is placed" {
+test "of two files with one shot number and size, the later name is placed" {
   expect placed("1_1r.tif 1_1r.jpg").chosen[0] == 1
 }

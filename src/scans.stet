@@ -27,11 +27,13 @@ pub fn list_files(folder: io.Folder) -> List<File> {
   entries.filter(entry => entry.stat.kind is not :folder).map(entry => File { path: entry.name })
 }
 
-fn read_picture(folder: io.Folder, path: Str, format: Format) -> Flaw? {
+fn read_picture(folder: io.Folder, path: Str, format: Format) -> File {
+  claim if succeeds { result.path == path }
+
   // A picture only passes if it has some bytes, all were read, and any check of its format passed.
-  claim if succeeds and result is none {
+  claim if succeeds and result.flaw is none {
     (any io.Folder.open(_, name) returned _ { name == path })
-      and (any io.File.size(_) returned size { size > 0 })
+      and (any io.File.size(_) returned size { size > 0 and size == result.size })
       and (any io.File.read_with(_, from, limit, _) returned _ {
         from == 0 and limit == system.no_limit
       })
@@ -45,38 +47,47 @@ fn read_picture(folder: io.Folder, path: Str, format: Format) -> Flaw? {
   file = folder.open(path)
 
   // Where the system can't tell, a writer is only noticed if it writes during the read.
-  if folder.is_open_for_writing(path) == true { return :being_written }
+  if folder.is_open_for_writing(path) == true { return File { path, flaw: :being_written } }
   file.fail_if_changed(() => {
     size = file.size()
-    if size == 0 { return Flaw.empty }
+    if size == 0 { return File { path, flaw: :empty } }
 
     // A failing disk only shows when its bytes are read. A file that's cut meanwhile fails as a
     // slow disk does, so only its size tells the two apart.
     file.read_with(_ => {}) catch e {
-      if e.reason is :busy and file.size() != size { return Flaw.being_written }
+      if e.reason is :busy and file.size() != size { return File { path, flaw: :being_written } }
       fail e
     }
 
-    :checked(family) = format else return none
-    structure.find_damage(Window(file), family).map(damage => Flaw.damaged(damage))
+    if format is :checked(family) and structure.find_damage(Window(file), family) is some(damage) {
+      return File { path, flaw: :damaged(damage) }
+    }
+
+    File { path, size }
   })
 }
 
-fn find_flaw(folder: io.Folder, path: Str) -> Flaw? {
+fn check_file(folder: io.Folder, path: Str) -> File {
+  claim if succeeds { result.path == path }
+
   // No failure to read a picture is passed over, and it's checked as its extension says.
-  claim if succeeds and result is none and names.format_of(path) is some(format) {
-    read_picture(path: path, format: format) returned none
+  claim if succeeds and result.flaw is none and names.format_of(path) is some(format) {
+    any read_picture(path: name, format: checked) returned found {
+      name == path and checked == format and found == result
+    }
   }
 
-  format = try names.format_of(path)
+  format = names.format_of(path) else return File { path }
   read_picture(folder, path, format) catch e {
-    match e.reason {
+    flaw: Flaw = match e.reason {
       :changed => :being_written
       :denied | :busy | :missing | :link | :not_file | :other => :unreadable(e.reason)
 
       // Running out of open files, for one, says nothing about the picture.
       else => fail e
     }
+
+    File { path, flaw }
   }
 }
 
@@ -84,5 +95,5 @@ fn find_flaw(folder: io.Folder, path: Str) -> Flaw? {
 pub fn read_notebook(scans: io.Folder, name: Str) -> List<File> {
   if scans.stat(name) is none { return [] }
   folder = scans.subfolder(name)
-  cores.map(list_files(folder), file => File { ..file, flaw: find_flaw(folder, file.path) })
+  cores.map(list_files(folder), file => check_file(folder, file.path))
 }

@@ -14,7 +14,7 @@ test "pictures are read, in subfolders too, and other files are only listed" {
   Fs.write_file("scans/A/backs/2_1v.png", "")
   Fs.write_file("scans/A/notes.txt", "")
   expect read_a() == [
-    File { path: "1_1r.png" },
+    File { path: "1_1r.png", size: sample_png.size },
     File { path: "backs/2_1v.png", flaw: :empty },
     File { path: "notes.txt" },
   ]
@@ -85,7 +85,7 @@ test "a JPEG has its structure checked" {
 fn flaw_in(extension: Str, bytes: [u8]) -> Flaw? {
   path = "1_1r.{extension}"
   Fs.write_file("scans/A/{path}", bytes)
-  find_flaw(io.Folder.open_to_read("scans/A"), path)
+  check_file(io.Folder.open_to_read("scans/A"), path).flaw
 }
 
 // Returns a file without its last byte, and cut at some other place past its signature.
