@@ -287,6 +287,27 @@ test "a heic retake is placed only if it has picture data" with scenarios {
   })
 }
 
+test "a cut jp2 whose picture box has no length leaves the good picture" with scenarios {
+  with_catalog("A,1,", () => {
+    write_tiffs("1_1r 2_1v")
+    start = concat([samples.jp2()[..32], [0; 4], "jp2c", "p".repeat(16)])
+    write_file("scans/A/3_1r.jp2", start)
+    write_file("scans/A/4_1v.jp2", concat([start, [0xff, 0xd9]]))
+    stdout = """
+      A: 2 of 2 pages placed, 0 to fetch, 0 lost
+        Reading order
+          1r  1_1r.tif
+          1v  4_1v.jp2
+        Alternates
+          2_1v.tif  repeats 1v, for which 4_1v.jp2 is used
+        Unplaced
+          3_1r.jp2  cut short
+
+      """
+    expect run_command("catalog.csv scans") == CommandResult { stdout }
+  })
+}
+
 test "an unchecked picture gives way to a checked one, and says what it is" with scenarios {
   with_catalog("A,1,", () => {
     write_tiffs("1_1r")
