@@ -135,8 +135,14 @@ table BoxedExtension | first: Str | data: Str {
   jp2                | "jP  "     | "jp2c"
 }
 
+table EndByte | byte: u8 {
+  marker      | 0xff
+  end         | 0xd9
+}
+
 type ContentsSize = Int where 0 <= it <= 5
-data DrawnBox { is_data: Bool, size: ContentsSize, has_long_length: Bool }
+type Ending = List<EndByte> where it.size <= 3
+data DrawnBox { is_data: Bool, size: ContentsSize, ending: Ending, has_long_length: Bool }
 type DrawnBoxes = List<DrawnBox> where it.size <= 4
 
 test "a file of boxes is usable just if it ends where a box does, after some picture data" (
@@ -149,21 +155,30 @@ test "a file of boxes is usable just if it ends where a box does, after some pic
   var ends = Map.of_pairs([(Int(bytes.size), false)])
   for index, box in boxes {
     kind = if box.is_data { extension.data } else { "free" }
+    contents = concat(["p".repeat(box.size), box.ending.map(each => each.byte)])
     is_open = last_runs_to_end and index == boxes.size - 1
     bytes.extend(
       if is_open {
         concat([[0; 4], kind])
       } else if box.has_long_length {
-        concat([u32(1).be_bytes(), kind, u64(16 + box.size).be_bytes()])
+        concat([u32(1).be_bytes(), kind, u64(16 + contents.size).be_bytes()])
       } else {
-        concat([u32(8 + box.size).be_bytes(), kind])
+        concat([u32(8 + contents.size).be_bytes(), kind])
       }
     )
 
-    for written in 0..=box.size {
-      if written > 0 { bytes.push('p') }
+    for written in 0..=contents.size {
+      if written > 0 { bytes.push(contents[written - 1]) }
       if written > 0 and box.is_data { has_data = true }
-      if is_open or written == box.size { ends[bytes.size] = has_data }
+
+      // A box with no length may end anywhere, except that a jp2's picture has a mark at its end.
+      is_end = if not is_open {
+        written == contents.size
+      } else {
+        kind != "jp2c" or written == 0 or contents[..written].ends_with([0xff, 0xd9])
+      }
+
+      if is_end { ends[bytes.size] = has_data }
     }
   }
 
