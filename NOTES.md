@@ -11,8 +11,6 @@ otherwise.
 - **Is a repeat beside a gap in one side's run a retake or a stale label?** It's taken for a stale
   label, even if the other run skipped the facing page, so the earlier shot stays. That could be
   called a skipped opening instead, and the repeat used.
-- **Should a jp2's last box be looked into if its length is given as 0?** It isn't, so such a retake
-  replaces a good picture however it was cut. It could be required to end with FF D9.
 - **What's a retake once the camera has started counting again?** Only a higher number, so
   `0001_1v` is an alternate to `9999_1v`. The files' times could decide instead.
 - **Should a guess at `iv` be noted?** It isn't. If fronts have no side written, a retake of i-v

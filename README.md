@@ -78,7 +78,7 @@ Most formats also have to be structurally whole. One that isn't is unplaced, wit
 | png | Its chunks lead from its header to its end, and match their checksums. |
 | tif, tiff | Every directory and sub-directory, and all their strips or tiles, lie inside the file. Each page has a size and pixels. |
 | dng, nef, cr2, arw, pef | It begins as a TIFF does. Every directory and sub-directory, and all their pixel data, lie inside the file. At least one has pixels that aren't marked as a thumbnail. |
-| cr3, heic, jp2 | It begins with its format's first box, no top-level box runs past its end, and one holds picture data. |
+| cr3, heic, jp2 | It begins with its format's first box, no top-level box runs past its end, and one holds picture data. A jp2's picture box whose length is given as 0 ends with FF D9. |
 | bmp, gif, webp, iiq, orf, raf, rw2 | Nothing: it's only read through. |
 
 A whole JPEG or PNG is usable under any of these extensions.
@@ -96,7 +96,7 @@ Pixels aren't decoded, so some damage still passes:
 - In a raw file, a directory that was zeroed, if another has a preview that isn't marked as one.
 - Damage to what only a camera maker's private notes point to.
 - In a cr3, heic or jp2, anything inside a box. A cut also passes if it's between boxes after some
-  picture data, or in a last box whose length is given as 0.
+  picture data, or in a last box whose length is given as 0, unless that's a jp2's picture.
 
 | A request says | It means |
 |-|-|

@@ -1,10 +1,11 @@
 // Checks that a file's top-level boxes lead from its start to its end, by way of some picture data.
 import ./window { Damage, Window }
 
-// The types of the box that a file begins with, and of those that hold its picture.
-pub table Layout | first: [u8] | picture: [u8] {
-  iso_media      | "ftyp"      | "mdat"
-  jpeg_2000      | "jP  "      | "jp2c"
+// The types of the box that a file begins with, and of those that hold its picture. `end_mark` is
+// what the picture's data ends with, if the format says.
+pub table Layout | first: [u8] | picture: [u8] | end_mark: [u8] {
+  iso_media      | "ftyp"      | "mdat"        | []
+  jpeg_2000      | "jP  "      | "jp2c"        | [0xff, 0xd9]
 }
 
 const short_header = 8
@@ -22,15 +23,21 @@ pub fn check(edit file: Window, layout: Layout) {
   var at = 0, has_picture = false
   while at < file.size {
     is_picture = has_type(edit file, at, layout.picture)
-    (header, length) = match file.number(at, 4) {
+    given = file.number(at, 4)
+    (header, length) = match given {
       0 => (short_header, file.size - at)
       1 => (long_header, file.number(at + short_header, 8))
-      given => (short_header, given)
+      else => (short_header, given)
     }
 
     if length < header { fail Damage.malformed }
     file.check_range(at, length)
-    if is_picture and length > header { has_picture = true }
+    if is_picture and length > header {
+      // With no length to go by, only the mark shows that the picture is all there.
+      if given == 0 and not file.ends_with(layout.end_mark) { fail Damage.cut_short }
+      has_picture = true
+    }
+
     at += length
   }
 

@@ -58,3 +58,7 @@ pub fn Window.number(edit self, at: Int, width: Size, order: ByteOrder = :big) -
 pub fn Window.starts_with(edit self, signature: [u8]) -> Bool {
   signature.size <= @size and @at_least(0, signature.size).starts_with(signature)
 }
+
+pub fn Window.ends_with(edit self, mark: [u8]) -> Bool {
+  mark.size <= @size and @at_least(@size - mark.size, mark.size).starts_with(mark)
+}
