@@ -246,6 +246,27 @@ test "a whole raw retake is placed, and a TIFF's sub-directories count" with sce
   })
 }
 
+test "a stale Exif position spoils a raw file, but not a TIFF" with scenarios {
+  with_catalog("A,1,", () => {
+    var stale = samples.tiff_header(8, :big)
+    samples.add_directory(edit stale, samples.square(2, 74) + [(34665, [4096])], layout: :big)
+    stale.extend("pppp")
+    write_tiffs("1_1r")
+    write_file("scans/A/2_1v.tif", stale)
+    write_file("scans/A/4_1v.nef", stale)
+    stdout = """
+      A: 2 of 2 pages placed, 0 to fetch, 0 lost
+        Reading order
+          1r  1_1r.tif
+          1v  2_1v.tif
+        Unplaced
+          4_1v.nef  cut short
+
+      """
+    expect run_command("catalog.csv scans") == CommandResult { stdout }
+  })
+}
+
 test "a page whose only cr3 is cut short is requested" with scenarios {
   with_catalog("A,1-2,2", () => {
     write_file("scans/A/1_1r.cr3", samples.cr3())
