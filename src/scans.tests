@@ -111,7 +111,7 @@ test "a raw file is usable just if it's all there, and has more than thumbnails"
   }
 }
 
-test "a plain TIFF is usable just if it's all there, and each page has a size and pixels" (
+test "a plain TIFF is usable just if all but its metadata is there, and each page has a size and pixels" (
   tree: Tree,
   layout: Layout,
   turn: u8,
@@ -125,7 +125,8 @@ test "a plain TIFF is usable just if it's all there, and each page has a size an
 
   expect flaw_in("tif", built.bytes) is none
   for part in cut_copies(built.bytes, 4, cut) {
-    expect flaw_in("tif", part) == :damaged(:cut_short)
+    is_cut = part.size < built.pictures_end
+    expect flaw_in("tif", part) == if is_cut { :damaged(:cut_short) } else { none }
   }
 }
 

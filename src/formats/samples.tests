@@ -81,7 +81,8 @@ pub data Drawn { parent: u8, link: Link, contents: Contents }
 pub type Tree = List<Drawn> where 1 <= it.size <= 6
 
 // `pages` is the contents of the first directory, and of those that follow it as next ones.
-pub data Built { bytes: List<u8>, pages: List<Contents> }
+// Past `pictures_end` there's only metadata, and what it leads to.
+pub data Built { bytes: List<u8>, pages: List<Contents>, pictures_end: Int }
 
 const next_tag = 0  // This stands for the position after a directory's fields.
 const slot_size = 400
@@ -113,7 +114,7 @@ fn fields_of(contents: Contents, pixels: Int) -> List<Field> {
 pub fn tree_of_directories(tree: Tree, layout: Layout, turn: Int) -> Built {
   starts = List.filled_by(tree.size, index => 16 + (index + turn) % tree.size * slot_size)
   var links = List.filled(tree.size, Map<Int, List<Int>>()), taken: List<Link> = [:next]
-  var pages = [0] + List<Int>()
+  var pages = [0] + List<Int>(), pictures = [0] + List<Int>()
   for index in 1..tree.size {
     parent = Int(tree[index].parent) % index
     var link = tree[index].link
@@ -124,9 +125,10 @@ pub fn tree_of_directories(tree: Tree, layout: Layout, turn: Int) -> Built {
     links[parent].get_or_insert(tag_of(link), []).push(starts[index])
     taken.push(link)
     if link is :next and pages.has(parent) { pages.push(index) }
+    if link is :next | :sub_directory and pictures.has(parent) { pictures.push(index) }
   }
 
-  var bytes = tiff_header(starts[0], layout)
+  var bytes = tiff_header(starts[0], layout), pictures_end = 0
   for start in starts.sorted() {
     index = starts.find(start) else panic("it's one of the starts")
     contents = tree[index].contents
@@ -139,9 +141,10 @@ pub fn tree_of_directories(tree: Tree, layout: Layout, turn: Int) -> Built {
     bytes.grow_to(start, 0)
     add_directory(edit bytes, fields.sorted_by(field => field.0), next, layout)
     if contents is not :no_pixels | :empty_strip | :nothing { bytes.grow_to(pixels + 4, 'p') }
+    if pictures.has(index) { pictures_end = bytes.size }
   }
 
-  Built { bytes, pages: pages.map(index => tree[index].contents) }
+  Built { bytes, pages: pages.map(index => tree[index].contents), pictures_end }
 }
 
 pub fn box(kind: Str, contents: [u8]) -> List<u8> {

@@ -162,6 +162,17 @@ test "metadata may be left out by a position of 0, and stray bytes after it are 
   expect damage_in(bytes, family: each(Family.plain, :raw_tiff)) is none
 }
 
+test "a TIFF is whole whatever its metadata fields point to" (position: u32) {
+  field: List<Field> = [(each(34665, 34853, 40965), List.filled(each(1, 2), Int(position)))]
+  expect damage_in(two_directories([(330, [second_directory])], 0, field)) is none
+
+  // A field with two values only has their position, which may be stale too.
+  var in_page = two_directories(field, 0, [])
+  value_at = 66
+  in_page[value_at..value_at + 4].copy_from(position.le_bytes())
+  expect damage_in(in_page) is none
+}
+
 test "each of a raw file's strips needs a position and a size" {
   strips = each<List<Field>>(
     [(273, [1])],
