@@ -18,9 +18,6 @@ otherwise.
   to an earlier shot, or be left unplaced.
 - **Must a picture's name have the notebook's in the same case?** Yes, so in trench-3,
   `Trench-3_0002.jpg` is shot 3, of 2r. Case could be ignored.
-- **Which directories are sub-directories?** Those under the SubIFDs tag, and also the Exif, GPS and
-  interoperability ones. So a TIFF whose Exif position is stale may be unplaced, though its pixels
-  are whole. In a plain TIFF, a sub-directory needn't have a size or pixels.
 - **What if a raw file is all there, but its only pixels are a thumbnail's?** It's damaged, since a
   thumbnail isn't enough. A thumbnail is a directory that's marked as a reduced copy, or a preview
   in the JPEG fields.
@@ -68,6 +65,8 @@ otherwise.
 - A picture is known by its extension, in either case. Other files, hidden files and those in hidden
   folders are listed as unplaced.
 - The extension alone says whether a picture is checked, so a JPEG that's named .bmp isn't.
+- Sub-directories are those under the SubIFDs tag, and in a raw file also the Exif, GPS and
+  interoperability ones. In a plain TIFF, a sub-directory needn't have a size or pixels.
 - A raw file is "cut short" if anything that it gives lies past its end, whatever else is wrong with
   it. Directories that loop, and strips that lack a position or a size, make it "damaged".
 - An mdat or jp2c box that's empty holds no picture data. A first box is known by its type alone.

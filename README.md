@@ -95,6 +95,7 @@ Pixels aren't decoded, so some damage still passes:
 - Pixel data that's wrong or zeroed in a file of the right length, except in a PNG.
 - In a raw file, a directory that was zeroed, if another has a preview that isn't marked as one.
 - Damage to what only a camera maker's private notes point to.
+- Outside raw files, damage to what the Exif, GPS and interoperability fields point to.
 - In a cr3, heic or jp2, anything inside a box. A cut also passes if it's between boxes after some
   picture data, or in a last box whose length is given as 0, unless that's a jp2's picture.
 

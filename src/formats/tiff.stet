@@ -53,11 +53,14 @@ fn read_field(edit file: Window, layout: Layout, at: Int) -> Values? {
 // `next` is where the position of the next directory is, which is 0 after the last.
 data Directory { fields: Map<Size, Values>, next: Values }
 
-fn read_directory(edit file: Window, layout: Layout, start: Size) -> Directory {
+// Outside raw files, the fields that point to metadata are left out. An editor often leaves them
+// stale, and the picture doesn't need them.
+fn read_directory(edit file: Window, layout: Layout, start: Size, is_raw: Bool) -> Directory {
   var fields = Map<Size, Values>(), at = start + layout.count_width
   for _ in 0..file.number(start, layout.count_width, layout.order) {
     tag = file.number(at, 2, layout.order)
-    if read_field(edit file, layout, at) is some(values) { fields[tag] = values }
+    is_wanted = is_raw or not metadata_directories.has(tag)
+    if is_wanted and read_field(edit file, layout, at) is some(values) { fields[tag] = values }
     at += 4 + 2 * layout.width
   }
 
@@ -139,7 +142,7 @@ fn steps_below(directory: Directory) -> List<Step> {
 
 // Checks every directory that the steps lead to, and says whether any has more than a thumbnail.
 // It carries on past other damage, since a file that's also cut short is reported as that.
-fn check_tree(edit file: Window, layout: Layout, take steps: List<Step>) -> Bool {
+fn check_tree(edit file: Window, layout: Layout, take steps: List<Step>, is_raw: Bool) -> Bool {
   var seen = Set<Size>(), ancestors = Set<Size>(), has_picture = false, is_malformed = false
   while steps.pop() is some(step) {
     match step {
@@ -152,7 +155,7 @@ fn check_tree(edit file: Window, layout: Layout, take steps: List<Step>) -> Bool
         if ancestors.has(start) { is_malformed = true }
         if start == 0 or seen.has(start) { continue }
 
-        directory = read_directory(edit file, layout, start)
+        directory = read_directory(edit file, layout, start, is_raw)
         pixels = check_pixels(edit file, layout, directory.fields)
         if pixels is :picture { has_picture = true }
         if pixels is :malformed { is_malformed = true }
@@ -180,7 +183,7 @@ pub fn check(edit file: Window, layout: Layout) {
     if start == 0 { break }
     if seen.has(start) { fail Damage.malformed }
     seen.add(start)
-    directory = read_directory(edit file, layout, start)
+    directory = read_directory(edit file, layout, start, is_raw: false)
     check_page(edit file, layout, directory.fields)
     below.append(steps_below(directory))
     next = directory.next
@@ -188,11 +191,11 @@ pub fn check(edit file: Window, layout: Layout) {
 
   // A writer leaves the first position at 0 until it has finished.
   if seen.is_empty() { fail Damage.cut_short }
-  _ = check_tree(edit file, layout, below)
+  _ = check_tree(edit file, layout, below, is_raw: false)
 }
 
 // Any directory of a raw file may be without a size or pixels, so long as one has the picture.
 pub fn check_raw(edit file: Window, layout: Layout) {
-  has_picture = check_tree(edit file, layout, [:visit(first_position(layout), false)])
+  has_picture = check_tree(edit file, layout, [:visit(first_position(layout), false)], is_raw: true)
   if not has_picture { fail Damage.malformed }
 }
