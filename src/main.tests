@@ -174,6 +174,26 @@ test "only the notebooks that are named are surveyed" with scenarios {
   })
 }
 
+test "a notebook's name may be in either case in a picture's, but nowhere else" with scenarios {
+  with_catalog("trench-3,1-2,", () => {
+    write_pictures("trench-3", "Trench-3_0001_1r TRENCH-3_0002_1v Trench-3_0005")
+    write_pictures("trench-3", "trench-3_0003_2r trench-3_0004_2v")
+    write_pictures("Trench-3", "6_1r")
+    stdout = """
+      notebook,page,status,shot,file,note
+      trench-3,1r,placed,1,Trench-3_0001_1r.png,
+      trench-3,1v,placed,2,TRENCH-3_0002_1v.png,
+      trench-3,2r,placed,3,trench-3_0003_2r.png,
+      trench-3,2v,placed,4,trench-3_0004_2v.png,
+      trench-3,,unplaced,5,Trench-3_0005.png,its name has no label
+      Trench-3,,unplaced,,6_1r.png,not in the folder of a cataloged notebook
+
+      """
+    expect run_command("--csv catalog.csv scans") == CommandResult { stdout }
+    expect run_command("catalog.csv scans Trench-3") == failure("Trench-3 isn't in the catalog")
+  })
+}
+
 fn write_tiffs(names: Str) {
   for name in names.words() { write_file("scans/A/{name}.tif", samples.plain_tiff()) }
 }
