@@ -54,3 +54,23 @@ test "a notebook's name in front of a file's adds nothing to what it says" (part
   name = "{parts.map(part => part.text).join("")}.jpg"
   expect parse_alone("{notebook}{each("_", " - ")}{name}", notebook) == parse_alone(name, notebook)
 }
+
+test "the case of a notebook's name in a file's changes nothing" (parts: Word, are_capitals: u16) {
+  notebook = each("A", "trench-3", "Trench-3", "1962-B", "Çatal 2.az")
+  var written = ""
+  for at, char in notebook.char_list() {
+    letter = "{char}"
+    written.add(
+      if (are_capitals >> at) % 2 == 1 { letter.upper_ascii() } else { letter.lower_ascii() }
+    )
+  }
+
+  rest = "{parts.map(part => part.text).join("")}.jpg"
+  expect parse_alone("{written}_{rest}", notebook) == parse_alone(rest, notebook)
+}
+
+test "only the letters A to Z match in either case, and only in the whole of the notebook's name" {
+  expect parse_alone("çatal-3_12.jpg", "Çatal-3") == Name { shot: 3, label: "12" }
+  expect parse_alone("Trench-31_12.jpg", "trench-3") == Name { shot: 31, label: "12" }
+  expect parse_alone("é3_12.jpg", "A") == Name { shot: 3, label: "12" }
+}
