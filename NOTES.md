@@ -16,8 +16,6 @@ otherwise.
 - **Should a guess at `iv` be noted?** It isn't. If fronts have no side written, a retake of i-v
   that's shot just after iii-v is taken for iv-r, and replaces its picture. A guess could give way
   to an earlier shot, or be left unplaced.
-- **Must a picture's name have the notebook's in the same case?** Yes, so in trench-3,
-  `Trench-3_0002.jpg` is shot 3, of 2r. Case could be ignored.
 - **What if a raw file is all there, but its only pixels are a thumbnail's?** It's damaged, since a
   thumbnail isn't enough. A thumbnail is a directory that's marked as a reduced copy, or a preview
   in the JPEG fields.

@@ -68,6 +68,9 @@ A name has the shot number and then the label, as in `0023_12v.jpg`, `IMG_0007_x
 `0031_12a.png`. The side is r, recto or front, or else v, verso or back, and a label with no side is
 a front. Pictures may be in subfolders. A later shot of the same page is a retake.
 
+A name may begin with the notebook's, as in `Trench-3_0023_12v.jpg`. There the letters A to Z match
+in either case, but a folder's name and a NOTEBOOK argument have to match the catalog exactly.
+
 A picture isn't used if it's empty, can't be read to its end, is still being written, or is a link.
 Most formats also have to be structurally whole. One that isn't is unplaced, with a reason such as
 "cut short" or "damaged".

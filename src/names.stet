@@ -63,11 +63,13 @@ pub fn naming_of(notebook: Str, paths: [Text]) -> Naming {
 }
 
 // Reads a picture's path, such as backs/IMG_0023_12v.jpg. The name may begin with the notebook's,
-// whose digits are then not taken for the shot number.
+// in either case, whose digits are then not taken for the shot number.
 pub fn parse(path: Str, naming: Naming) -> Name? {
   stem = stem_of(path)
   whole = parse_stem(stem)
-  rest = stem.strip_prefix(naming.notebook) else return whole
+  start = stem.first_bytes(naming.notebook.size)
+  if not start.equals_no_case_ascii(naming.notebook) { return whole }
+  rest = stem[start.size..]
   if not rest.is_empty() and rest.skip(0, separators) == 0 { return whole }
   if naming.notebook.parse_size_clamped() is none { return parse_stem(rest) }
 
