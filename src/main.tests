@@ -429,6 +429,29 @@ test "a small copy doesn't beat its original, but a small retake does" with scen
   })
 }
 
+test "a guess at iv is shown, on the picture that's placed and on its alternate" with scenarios {
+  with_catalog("A,i-iv,", () => {
+    write_tiffs("1_i 2_iv 3_ii 4_iiv 5_iii 6_iiiv 7_iv 8_ivv 9_iiiv 10_iv")
+    stdout = """
+      A: 8 of 8 pages placed, 0 to fetch, 0 lost
+        Reading order
+          i-r    1_i.tif
+          i-v    2_iv.tif    label could also mean iv-r
+          ii-r   3_ii.tif
+          ii-v   4_iiv.tif
+          iii-r  5_iii.tif
+          iii-v  9_iiiv.tif
+          iv-r   10_iv.tif   label could also mean i-v
+          iv-v   8_ivv.tif
+        Alternates
+          6_iiiv.tif  repeats iii-v, for which 9_iiiv.tif is used
+          7_iv.tif    repeats iv-r, for which 10_iv.tif is used; label could also mean i-v
+
+      """
+    expect run_command("catalog.csv scans") == CommandResult { stdout }
+  })
+}
+
 // Each extension that's a picture's, with a whole file for those that are checked.
 fn formats() -> List<(Text, List<u8>?)> {
   [
