@@ -315,6 +315,41 @@ test "Roman labels that have two readings are placed rightly, however the book w
   expect found.count(:unplaced) == 0
 }
 
+test "just the labels that the neighboring shots settled say what else they could mean" {
+  method = each(Method.all)
+  front = each("", "r")
+  (extension, ending) = each(("jpg", ""), ("raf", "; not checked for damage"))
+  numerals = "i ii iii iv v x xi xii xiii xiv xv xvi".words().list()
+  labels = List.filled_by(24, page => "{numerals[page / 2]}{[front, "v"][page % 2]}")
+  var files = List<File>()
+  for at, shown in shooting_order(method) {
+    shot = if method.counts_again { at % 12 + 1 } else { at + 1 }
+    files.push(File { path: "{shot}_{labels[shown]}.{extension}" })
+  }
+
+  // Only where fronts have no side written do two pages share a label.
+  found = of(catalog.describe("A", numerals.join(" "), ""), files)
+  for page, row in found.order {
+    var expected = copy ending.trim_prefix("; ")
+    for other, label in labels {
+      if other == page or label != labels[page] { continue }
+      expected = "label could also mean {numerals[other / 2]}-{["r", "v"][other % 2]}{ending}"
+    }
+
+    expect row.status is :placed and row.note == expected
+  }
+}
+
+test "a guess is noted after a picture's other remarks, even if it's unplaced" {
+  expect surveyed("i-iv", "iv", "1_iiv 2_iii 3_iv 4_iv-r 5_ivv").set_aside[0].note
+    == "repeats iv-r, for which 4_iv-r.jpg is used; the catalog records this leaf as lost; "
+      + "may be iii-v; label could also mean i-v"
+
+  empty = [File { path: "1_i.jpg" }, File { path: "2_iv.jpg", flaw: :empty }]
+  expect of(catalog.describe("A", "i-iv", ""), empty).set_aside[0].note
+    == "empty; label could also mean iv-r"
+}
+
 test "a notebook that's named by a number is placed rightly, whether or not its files have it" {
   notebook = each(1..=25)
   start = each("", "{notebook}_")
