@@ -13,9 +13,6 @@ otherwise.
   called a skipped opening instead, and the repeat used.
 - **What's a retake once the camera has started counting again?** Only a higher number, so
   `0001_1v` is an alternate to `9999_1v`. The files' times could decide instead.
-- **Should a guess at `iv` be noted?** It isn't. If fronts have no side written, a retake of i-v
-  that's shot just after iii-v is taken for iv-r, and replaces its picture. A guess could give way
-  to an earlier shot, or be left unplaced.
 - **What if a raw file is all there, but its only pixels are a thumbnail's?** It's damaged, since a
   thumbnail isn't enough. A thumbnail is a directory that's marked as a reduced copy, or a preview
   in the JPEG fields.
@@ -59,7 +56,9 @@ otherwise.
   files' sizes.
 - A label such as `iv` may be leaf 4 or the back of leaf i. If the notebook has both, it's the back
   in a folder whose Roman fronts all have their side written. Otherwise the shots just before and
-  after it decide, and if they can't, it's unplaced. Writing `i-v` or `iv-r` avoids this.
+  after it decide, and if they can't, it's unplaced. Writing `i-v` or `iv-r` avoids this. Where the
+  shots decided, even an unplaced picture's note names the other page. That comes last, but before
+  "not checked for damage".
 - A picture is known by its extension, in either case. Other files, hidden files and those in hidden
   folders are listed as unplaced.
 - The extension alone says whether a picture is checked, so a JPEG that's named .bmp isn't.

@@ -68,6 +68,9 @@ A name has the shot number and then the label, as in `0023_12v.jpg`, `IMG_0007_x
 `0031_12a.png`. The side is r, recto or front, or else v, verso or back, and a label with no side is
 a front. Pictures may be in subfolders. A later shot of the same page is a retake.
 
+A label such as `iv` can mean i-v or iv-r. If the neighboring shots had to settle it, the picture's
+note names the page that wasn't chosen, as in "label could also mean i-v".
+
 A name may begin with the notebook's, as in `Trench-3_0023_12v.jpg`. There the letters A to Z match
 in either case, but a folder's name and a NOTEBOOK argument have to match the catalog exactly.
 

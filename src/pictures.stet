@@ -27,7 +27,8 @@ pub type Subject = page(Size) | unknown(Mismatch)
 
 // `label` is as it's written in the name. `may_be` is another page, with no picture or only later
 // ones, that was due when this one was shot. `is_checked` says that its format is one in which
-// damage is looked for.
+// damage is looked for. `could_mean` is the page that its label wasn't taken for, if that was a
+// guess from the neighboring shots.
 pub data Picture {
   path: Text,
   flaw: Flaw?,
@@ -37,6 +38,7 @@ pub data Picture {
   shot: Size? = none,
   label: Text = "",
   may_be: Size? = none,
+  could_mean: Size? = none,
 }
 
 // Files with no shot number come before all the others.
@@ -246,7 +248,8 @@ fn settled(naming: Naming, book: Book, pages: Map<Label, Size>, found: [Picture]
     and every picture in found { agrees_with_name(picture, naming, book) }
   claim result.size == found.size
   claim every at, picture in found {
-    result[at] == Picture { ..picture, subject: result[at].subject }
+    result[at]
+      == Picture { ..picture, subject: result[at].subject, could_mean: result[at].could_mean }
   }
 
   claim every picture in result { agrees_with_name(picture, naming, book) }
@@ -256,7 +259,8 @@ fn settled(naming: Naming, book: Book, pages: Map<Label, Size>, found: [Picture]
   List.filled_by(found.size, at => {
     picture = found[at]
     if picture.subject is not :unknown(:ambiguous) { return picture }
-    fitting = pages_named(picture.label, pages).filter(page => {
+    readings = pages_named(picture.label, pages)
+    fitting = readings.filter(page => {
       if is_always_back {
         book.pages[page].label.side is :back
       } else {
@@ -265,7 +269,9 @@ fn settled(naming: Naming, book: Book, pages: Map<Label, Size>, found: [Picture]
     })
 
     prove every page in fitting { is_named_for(picture.path, naming, book, page) }
-    if fitting is [page] { Picture { ..picture, subject: :page(page) } } else { picture }
+    [page] = fitting else return picture
+    could_mean = if is_always_back { none } else { readings.first_where(other => other != page) }
+    Picture { ..picture, subject: :page(page), could_mean }
   })
 }
 

@@ -55,6 +55,7 @@ fn remarks(book: Book, picture: Picture) -> List<Text> {
 
   if picture.flaw is some(flaw) { found.push(describe_flaw(flaw)) }
   if picture.may_be is some(at) { found.push("may be {book.pages[at].label}") }
+  if picture.could_mean is some(at) { found.push("label could also mean {book.pages[at].label}") }
   found
 }
 
