@@ -4,20 +4,12 @@
 Neither SPEC.md nor a ticket settles these, so they were decided here. The owner may want them
 otherwise.
 
-- **Should a repeat be doubted where the numbers can't be checked?** It isn't on a run's first or
-  last page, or where a second slip spoils the fit. So with `3_2r 4_2r` and no 2v, shot 4 is used
-  for 2r, and 2v has "no picture". Any repeat beside a page with no picture could be doubted
-  instead.
-- **Is a repeat beside a gap in one side's run a retake or a stale label?** It's taken for a stale
-  label, even if the other run skipped the facing page, so the earlier shot stays. That could be
-  called a skipped opening instead, and the repeat used.
-- **What's a retake once the camera has started counting again?** Only a higher number, so
-  `0001_1v` is an alternate to `9999_1v`. The files' times could decide instead.
-- **What if a raw file is all there, but its only pixels are a thumbnail's?** It's damaged, since a
-  thumbnail isn't enough. A thumbnail is a directory that's marked as a reduced copy, or a preview
-  in the JPEG fields.
-- **Does a leaf that a lost cell lists twice count twice toward the limit?** Yes, so
-  `1-60000 1-60000` is refused.
+- **Is a missing file a break in a run of one side?** Yes, as any page with no shot is. So in
+  `1_1r 2_2r 3_2r 4_3r 5_3v 6_2v`, with no 1v, shot 6 counts as a rescan and the retake 3 is held
+  back. A run that only comes to the page, or goes on from it, could be enough instead.
+- **Is a lost leaf that's scanned later part of a gap?** Yes: it takes its numbers there, though no
+  name is doubted for it. So if it turns up inside a gap that the numbers fitted without it, they no
+  longer fit, and that doubt is dropped. It could be left out of the gap instead.
 
 ## Rules that must always hold
 1. Every picture is placed once, marked as an alternate or listed as unplaced.
@@ -41,6 +33,7 @@ otherwise.
 - A picture of a lost leaf is placed, with a note.
 - A range of numbered leaves doesn't include the sheets inserted among them, so `12-13` under lost
   leaves 12a wanted. No sheet has the letter r or v.
+- A leaf that a lost cell lists twice counts twice toward the limit, so `1-60000 1-60000` is refused.
 - A numeral that could be the next sheet, as `xc` could if there's an `xb`, is a mistake in the
   catalog, unless the notebook also has that sheet or the leaf before the numeral.
 - Any mistake in the catalog, such as a lost leaf that isn't one of the leaves, stops the whole
@@ -66,6 +59,8 @@ otherwise.
   interoperability ones. In a plain TIFF, a sub-directory needn't have a size or pixels.
 - A raw file is "cut short" if anything that it gives lies past its end, whatever else is wrong with
   it. Directories that loop, and strips that lack a position or a size, make it "damaged".
+- A raw file whose only pixels are a thumbnail's is "damaged". A thumbnail is a directory that's
+  marked as a reduced copy, or a preview in the JPEG fields.
 - An mdat or jp2c box that's empty holds no picture data. A first box is known by its type alone.
 - Linux only says that a file is open for writing to its owner or root, on a local disk. Elsewhere a
   writer is noticed only if the file changes while it's read.
@@ -77,7 +72,6 @@ otherwise.
   several runs fit, the one that goes on furthest explains it.
 - Where the numbers give a gap one shot for each page, a page whose shots are all higher than the one
   that ends the gap is still part of it, unless a run of just its own side passes through it without
-  a break. So its doubt lasts, and the gap's other pages keep their reasons. A lost page that was
-  shot later takes its number in the gap, but puts no name in doubt.
+  a break. So its doubt lasts, and the gap's other pages keep their reasons.
 - A stale label among the rescans of a gap is doubted too, but the first gap gives the page's reason.
 - In the CSV, a cell that a spreadsheet could take for a formula gets a `'` in front.

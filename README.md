@@ -126,6 +126,20 @@ through it without a break, so a back that's beside a slip in the run of backs m
 To settle a doubt, look at the picture. If it shows the other page, correct its label. If it's a true
 retake, give it a shot number higher than any in the folder, or move the earlier shot out of SCANS.
 
+### Where a wrong or older picture can be placed
+- A stale label isn't doubted on a run's first or last page, or where a second slip spoils the
+  numbers. With `3_2r 4_2r` and no 2v, shot 4 is used for 2r, and 2v has "no picture". So look at
+  any repeat that's beside a page to fetch.
+- A doubt is dropped if the rescans make a run of one side through its page, as three fronts in a
+  row do, or if a lost leaf inside its gap is scanned. So settle doubts before scanning again.
+- A repeat beside a gap in one side's run is taken for a stale label, even if the other run skipped
+  the facing page. The earlier shot stays until the doubt is settled.
+- Only a higher number makes a retake. Once the camera has started counting again, `0001_1v` is an
+  alternate to `9999_1v`, until it's renumbered.
+- A guess at `iv` can be wrong. If fronts have no side written, a retake of i-v that's shot just
+  after iii-v replaces the picture of iv-r, with a note. Writing `i-v` or `iv-r` avoids this.
+- A raw retake that only has a thumbnail's pixels is "damaged", so the earlier shot stays.
+
 ## What's proved
 **The catalog.** If it's accepted, then:
 - Each row that isn't blank gives one notebook. Its pages are both sides of each leaf in its leaves
