@@ -70,19 +70,25 @@ pub spec fn has_grounds(picture: Picture, page: Int, pages: [Page], shots: [Set<
     }
 }
 
-// Whatever the runs, a doubt needs a page that's wanted but has no shot yet, and shots on both
-// sides of the picture's own. So the last shot of all is never doubted.
+pub spec fn is_between(page: Int, one: Int, other: Int) -> Bool {
+  one < page < other or other < page < one
+}
+
+// Whatever the runs, a doubt needs a page that's wanted, and that had no shot when the camera went
+// from one side of it to the other, taking this picture on the way. So the last shot of all is
+// never doubted.
 pub proof fn doubt_needs_a_gap(picture: Picture, page: Size, pages: [Page], shots: [Set<Size>]) {
   require shots.size == pages.size
   require has_grounds(picture, page, pages, shots)
   claim page < pages.size and not pages[page].is_lost
-  claim every shot in shots[page] { shot > picture.order() + 1 }
-  claim any named in shots {
-    any shot in named { shot < picture.order() }
-  }
-
-  claim any named in shots {
-    any shot in named { shot > picture.order() }
+  claim any from in 0..shots.size {
+    any to in 0..shots.size {
+      is_between(page, from, to)
+        and (any first in shots[from] { first < picture.order() })
+        and any last in shots[to] {
+          last > picture.order() and every rescan in shots[page] { rescan > last }
+        }
+    }
   }
 }
 

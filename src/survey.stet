@@ -86,25 +86,43 @@ fn fetch_note(cause: Cause?, found: [Picture]) -> Text {
   }
 }
 
-// A page that isn't lost has no file that's named for it alone, or only files from after the next
-// shot, and this file's shot is neither the folder's first nor its last. Without that, there's no
-// cause to doubt its name.
-spec fn could_be_doubted(path: Str, book: Book, files: [File]) -> Bool {
+// Some file that's named for the page has this shot number.
+spec fn shows(shot: Int, page: Int, book: Book, files: [File]) -> Bool {
   opaque
   naming = pictures.naming_of(book, files)
-  pictures.shot_of(path, naming) is some(shot)
-    and (any at, page in book.pages {
-      not page.is_lost and every file in files {
-        if pictures.is_named_only_for(file.path, naming, book, at) {
-          pictures.shot_of(file.path, naming) is some(rescan) and rescan > shot + 1
+  any file in files {
+    pictures.is_named_for(file.path, naming, book, page)
+      and pictures.shot_of(file.path, naming) is some(own)
+      and own == shot
+  }
+}
+
+// Any file that's named for the page alone was shot after `last`.
+spec fn was_missed(page: Int, last: Int, book: Book, files: [File]) -> Bool {
+  opaque
+  naming = pictures.naming_of(book, files)
+  every file in files {
+    if pictures.is_named_only_for(file.path, naming, book, page) {
+      pictures.shot_of(file.path, naming) is some(rescan) and rescan > last
+    }
+  }
+}
+
+// The file was shot on the way from one side of a page to the other, and that page isn't lost but
+// had no file by then. Without that, there's no cause to doubt its name.
+spec fn could_be_doubted(path: Str, book: Book, files: [File]) -> Bool {
+  opaque
+  pictures.shot_of(path, pictures.naming_of(book, files)) is some(shot)
+    and any at, page in book.pages {
+      not page.is_lost and any from in 0..book.pages.size {
+        any to in 0..book.pages.size {
+          causes.is_between(at, from, to)
+            and (any first: Size { first < shot and shows(first, from, book, files) })
+            and any last: Size {
+              last > shot and shows(last, to, book, files) and was_missed(at, last, book, files)
+            }
         }
       }
-    })
-    and (any file in files {
-      pictures.shot_of(file.path, naming) is some(other) and other < shot
-    })
-    and any file in files {
-      pictures.shot_of(file.path, naming) is some(other) and other > shot
     }
 }
 

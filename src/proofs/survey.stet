@@ -38,17 +38,24 @@ proof fn doubt_shows_in_names(
   prove named[at].shot is not none
   prove every picture in named { picture.subject is not :page(_) or picture.shot is not none }
   prove every picture in named {
-    if picture.subject == :page(page) { picture.order() > named[at].order() + 1 }
-  }
-
-  prove every picture in named {
     if pictures.is_named_only_for(picture.path, naming, book, page) {
       picture.subject == :page(page)
     }
   }
 
-  prove any picture in named { picture.shot is some(shot) and shot < named[at].order() }
-  prove any picture in named { picture.shot is some(shot) and shot > named[at].order() }
+  prove every own, taken in shots {
+    every shot in taken { shows(shot, own, book, files) }
+  }
+
+  prove every file in files {
+    if pictures.is_named_only_for(file.path, naming, book, page) {
+      pictures.shot_of(file.path, naming) is some(rescan) and shots[page].has(rescan)
+    }
+  }
+
+  prove every last: Size {
+    if every rescan in shots[page] { rescan > last } { was_missed(page, last, book, files) }
+  }
 }
 
 // The picture at `at` is among the first `done`, and has this path.
