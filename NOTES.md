@@ -1,15 +1,11 @@
 # Notes
 
 ## Open questions
-Neither SPEC.md nor a ticket settles these, so they were decided here. The owner may want them
-otherwise.
+Neither SPEC.md nor a ticket settles this, so it was decided here. The owner may want it otherwise.
 
-- **Is a missing file a break in a run of one side?** Yes, as any page with no shot is. So in
-  `1_1r 2_2r 3_2r 4_3r 5_3v 6_2v`, with no 1v, shot 6 counts as a rescan and the retake 3 is held
-  back. A run that only comes to the page, or goes on from it, could be enough instead.
-- **Is a lost leaf that's scanned later part of a gap?** Yes: it takes its numbers there, though no
-  name is doubted for it. So if it turns up inside a gap that the numbers fitted without it, they no
-  longer fit, and that doubt is dropped. It could be left out of the gap instead.
+- **Is an `iv` that can't be settled a retake of either page?** No: it's listed as unplaced, and
+  neither page's note names it. A visit's lone retakes have no neighbors to settle them, so this is
+  likelier with `--visits`. Both pages could say "retake PATH not used" instead.
 
 ## Rules that must always hold
 1. Every picture is placed once, marked as an alternate or listed as unplaced.
@@ -22,10 +18,15 @@ otherwise.
 7. An unchecked picture is never placed while its page has a usable, checked picture whose name isn't
    in doubt.
 8. A name is only put in doubt if its shot was due to a page that isn't lost, and that has no picture
-   or only later ones.
+   or only later ones in that visit.
 9. A picture that's in doubt never replaces a usable one that isn't.
-10. Of a page's usable pictures that are equal in doubt, checking and shot number, a smaller file is
-    never preferred.
+10. Of a page's usable pictures that are equal in doubt, checking, visit and shot number, a smaller
+    file is never preferred.
+11. Of a page's usable pictures that are equal in doubt and checking, one from an earlier visit is
+    never preferred, whatever the shot numbers.
+12. A page never keeps an earlier visit's picture over a later visit's without a note that says so.
+13. Without `--visits`, all of a notebook's files are one undated visit, whatever their folders are
+    called, so visits change nothing in its survey.
 
 ## Other rules
 - A label numbers a leaf, each picture shows one side, and both sides are wanted.
@@ -44,14 +45,19 @@ otherwise.
 - The first number in a file's name is its shot, unless the name begins with the notebook's own. In
   a notebook such as 7, `7_12.jpg` is shot 7 of 12r if another picture is named like `6_11v` or
   `8_12v`, and otherwise is shot 12 with no label.
-- Shot numbers are compared across all of a notebook's subfolders, so a retake has to have a higher
-  number than the shot that it improves on. Lists go by shot number and then by path, whatever the
-  files' sizes.
+- Shot numbers are compared across all of a visit's subfolders, and never between visits. So within a
+  visit, a retake has to have a higher number than the shot that it improves on. Lists go by visit,
+  shot number and path, whatever the files' sizes.
+- A folder with no files is no visit, so its date isn't checked. Hidden files and others that aren't
+  pictures do count. Of several dates that aren't in the calendar, the error names the first. The
+  calendar has the years 0000 to 9999.
+- Habits of naming, such as writing the side of Roman fronts or beginning with the notebook's number,
+  are judged over all of a notebook's visits.
 - A label such as `iv` may be leaf 4 or the back of leaf i. If the notebook has both, it's the back
   in a folder whose Roman fronts all have their side written. Otherwise the shots just before and
-  after it decide, and if they can't, it's unplaced. Writing `i-v` or `iv-r` avoids this. Where the
-  shots decided, even an unplaced picture's note names the other page. That comes last, but before
-  "not checked for damage".
+  after it in its visit decide, and if they can't, it's unplaced. Writing `i-v` or `iv-r` avoids
+  this. Where the shots decided, even an unplaced picture's note names the other page. That comes
+  last, but before "not checked for damage".
 - A picture is known by its extension, in either case. Other files, hidden files and those in hidden
   folders are listed as unplaced.
 - The extension alone says whether a picture is checked, so a JPEG that's named .bmp isn't.
@@ -73,5 +79,13 @@ otherwise.
 - Where the numbers give a gap one shot for each page, a page whose shots are all higher than the one
   that ends the gap is still part of it, unless a run of just its own side passes through it without
   a break. So its doubt lasts, and the gap's other pages keep their reasons.
+- Any page with no shot is a break in a run of one side, even if its file is just missing.
+- A lost leaf that's scanned later in the same visit takes its numbers in a gap, though no name is
+  doubted for it.
+- A visit's second fit treats a page as lost if an earlier visit has any usable picture of it, even
+  one that's in doubt. If both fits doubt a picture, its note names the page from the second.
+- A page with no picture takes its reason from the second fit of the earliest visit that explains it.
+  Neighboring pages that were passed over make one stretch, even in different visits, but only while
+  they have no picture. So once one side of an absent leaf is scanned, the other is "skipped".
 - A stale label among the rescans of a gap is doubted too, but the first gap gives the page's reason.
 - In the CSV, a cell that a spreadsheet could take for a formula gets a `'` in front.
