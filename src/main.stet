@@ -1,4 +1,4 @@
-// missing-leaves [--csv] CATALOG SCANS [NOTEBOOK...]
+// missing-leaves [--csv] [--visits] CATALOG SCANS [NOTEBOOK...]
 //
 // Surveys each notebook's folder in SCANS against the catalog, and prints what it finds.
 import cli
@@ -7,6 +7,7 @@ import ./catalog { Book }
 import ./report
 import ./scans
 import ./survey { Survey }
+import ./visits
 
 // Puts scanned notebooks in reading order, and lists the pages to fetch and scan again.
 data Options {
@@ -14,6 +15,7 @@ data Options {
   scans: cli.File,        // a folder that has a folder of pictures for each notebook
   notebooks: List<Text>,  // survey only these
   csv: Bool,              // print one table, with a row for each page and each other file
+  visits: Bool,           // take a notebook's dated folders for visits, each with its own numbers
 }
 
 Options is cli.Cli {
@@ -29,8 +31,8 @@ table Outcome    | exit_code: u8 {
 fn complain(message: Str) { io.print_error("missing-leaves: {message}") }
 
 // Prints a folder's survey. A folder that can't be listed gets none, since its pages may well be
-// there.
-fn print_survey(as_csv: Bool, make: fn() -> Survey fails io.Error) -> Outcome {
+// there. Nor does one whose visits can't be put in order.
+fn print_survey(as_csv: Bool, make: fn() -> Survey fails io.Error | visits.BadDate) -> Outcome {
   found = make() catch e {
     complain("not surveyed: {e}")
     return :failed
@@ -69,11 +71,16 @@ fn run(options: Options) -> Outcome {
   }
 
   // Each survey is of a book just as the catalog gave it, and of all that was found under its name.
+  // Its files are sorted into visits just if that was asked for.
   claim before survey.of(book, files) {
     (any catalog.parse(_) returned books { books.has(book) })
       and last scans.read_notebook(_, name) returned found
       and name == book.name
-      and found == files
+      and if options.visits {
+        last visits.assign(_, given) returned assigned and given == found and assigned == files
+      } else {
+        found == files
+      }
   }
 
   books = catalog.parse(io.read_text(options.catalog.path()))
@@ -89,9 +96,10 @@ fn run(options: Options) -> Outcome {
   var outcomes = List<Outcome>()
   for book in books {
     if not wanted.is_empty() and not wanted.has(book.name) { continue }
-    outcomes.push(
-      print_survey(options.csv, () => survey.of(book, scans.read_notebook(root, book.name)))
-    )
+    outcomes.push(print_survey(options.csv, () => {
+      files = scans.read_notebook(root, book.name)
+      survey.of(book, if options.visits { visits.assign(book.name, files) } else { files })
+    }))
   }
 
   if wanted.is_empty() { outcomes.append(print_uncataloged(books, root, options.csv)) }

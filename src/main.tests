@@ -604,3 +604,18 @@ test "of a page's equally good pictures, the largest is placed" (versions: Versi
     expect alternates.is_sorted()
   })
 }
+
+test "a visit's date that isn't in the calendar stops just that notebook" with scenarios {
+  with_catalog("A,1,\nB,1,", () => {
+    write_pictures("A", "1_1r")
+    write_pictures("A/2026-02-29 backs", "1_1v")
+    write_pictures("B/2024-02-29", "1_1r 2_1v")
+    write_pictures("B/2026-02-301", "9_1v")
+    result = run_command("--visits catalog.csv scans")
+    expect result.exit_code == 2
+    expect result.stderr
+      == "missing-leaves: not surveyed: \"A/2026-02-29 backs\": its date isn't in the calendar\n"
+    expect result.stdout.starts_with("B: 2 of 2 pages placed")
+    expect run_command("catalog.csv scans").exit_code == 0
+  })
+}

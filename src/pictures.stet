@@ -9,8 +9,9 @@ import ./names { Name, Naming }
 pub type Flaw = empty | being_written | damaged(Damage) | unreadable(FsError)
 
 // A file as it was found. `path` is below the notebook's folder. `size` is the bytes that a usable
-// picture had when it was read, and is 0 for any other file.
-pub data File { path: Text, flaw: Flaw? = none, size: Size = 0 }
+// picture had when it was read, and is 0 for any other file. `visit` is 0 if it's undated, and the
+// dated visits count on from there in their order.
+pub data File { path: Text, flaw: Flaw? = none, size: Size = 0, visit: Size = 0 }
 
 // Why a file isn't matched to a page.
 pub table Mismatch | message: Str {

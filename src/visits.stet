@@ -1,0 +1,59 @@
+// Sorts a notebook's files into visits, by the dated folders that they're in.
+import printf
+import system
+import time
+import ./pictures { File }
+
+// A visit's folder whose date isn't in the calendar.
+pub data BadDate { notebook: Text, folder: Text }
+
+pub BadDate is Shown {
+  fn text(self) -> Text {
+    printf.replace_control_chars("\"{@notebook}/{@folder}\": its date isn't in the calendar")
+  }
+}
+
+const date_form = "0000-00-00"
+
+// Says whether a name begins with YYYY-MM-DD and no further digit.
+fn is_dated(name: Str) -> Bool {
+  if name.size < date_form.size { return false }
+  for at, mark in date_form.bytes {
+    fits = if mark.is_digit() { name[at].is_digit() } else { name[at] == mark }
+    if not fits { return false }
+  }
+
+  name.size == date_form.size or not name[date_form.size].is_digit()
+}
+
+// Returns the name of the dated visit that a file is in.
+pub fn folder_of(path: Str) -> Str? {
+  (top, below) = path.cut('/')
+  if below is not none and is_dated(top) { top } else { none }
+}
+
+// Returns the bytes of that name, which is empty for the undated visit. A name that isn't UTF-8
+// would sort elsewhere as text.
+fn sort_key(path: Str) -> List<u8> { system.raw_name_bytes(folder_of(path) else "") }
+
+fn has_bad_date(path: Str) -> Bool {
+  folder_of(path) is some(folder) and time.Date.parse(folder.first_bytes(date_form.size)) is none
+}
+
+// Gives each file the number of its visit.
+pub fn assign(notebook: Str, files: [File]) -> List<File> {
+  if files.filter(file => has_bad_date(file.path)).min_by(file => sort_key(file.path))
+      is some(file) {
+    fail BadDate { notebook, folder: file.path.cut('/').0 }
+  }
+
+  // The undated visit is number 0, even if it has no files.
+  var keys = files.map(file => sort_key(file.path))
+  keys.push([])
+  keys.sort()
+  keys.dedup()
+  files.map(file => {
+    own = sort_key(file.path)
+    File { ..file, visit: keys.partition_point(key => key < own) }
+  })
+}
