@@ -619,3 +619,60 @@ test "a visit's date that isn't in the calendar stops just that notebook" with s
     expect run_command("catalog.csv scans").exit_code == 0
   })
 }
+
+// Writes TIFFs in a folder of notebook A.
+fn write_visit(folder: Str, names: Str) {
+  for name in names.words() {
+    write_file("scans/A/{folder}/{name}.tif", samples.plain_tiff())
+  }
+}
+
+fn write_three_visits() {
+  write_tiffs("101_1r 102_1v 103_2r 104_2v retakes/200_1v retakes/2026-06-01/201_2v")
+  write_visit("2026-04-20 rescans", "1_1v 2_2v")
+  write_visit("2026-05-01/card", "1_2v")
+}
+
+test "a later visit wins, whatever its shot numbers" with scenarios {
+  with_catalog("A,1-2,", () => {
+    write_three_visits()
+    stdout = """
+      A: 4 of 4 pages placed, 0 to fetch, 0 lost
+        Reading order
+          1r  101_1r.tif
+          1v  2026-04-20 rescans/1_1v.tif
+          2r  103_2r.tif
+          2v  2026-05-01/card/1_2v.tif
+        Alternates
+          102_1v.tif                     repeats 1v, for which 2026-04-20 rescans/1_1v.tif is used
+          104_2v.tif                     repeats 2v, for which 2026-05-01/card/1_2v.tif is used
+          retakes/200_1v.tif             repeats 1v, for which 2026-04-20 rescans/1_1v.tif is used
+          retakes/2026-06-01/201_2v.tif  repeats 2v, for which 2026-05-01/card/1_2v.tif is used
+          2026-04-20 rescans/2_2v.tif    repeats 2v, for which 2026-05-01/card/1_2v.tif is used
+
+      """
+    expect run_command("--visits catalog.csv scans") == CommandResult { stdout }
+  })
+}
+
+test "without --visits, a dated folder is like any other" with scenarios {
+  with_catalog("A,1-2,", () => {
+    write_three_visits()
+    stdout = """
+      A: 4 of 4 pages placed, 0 to fetch, 0 lost
+        Reading order
+          1r  101_1r.tif
+          1v  retakes/200_1v.tif
+          2r  103_2r.tif
+          2v  retakes/2026-06-01/201_2v.tif
+        Alternates
+          2026-04-20 rescans/1_1v.tif  repeats 1v, for which retakes/200_1v.tif is used
+          2026-05-01/card/1_2v.tif     repeats 2v, for which retakes/2026-06-01/201_2v.tif is used
+          2026-04-20 rescans/2_2v.tif  repeats 2v, for which retakes/2026-06-01/201_2v.tif is used
+          102_1v.tif                   repeats 1v, for which retakes/200_1v.tif is used
+          104_2v.tif                   repeats 2v, for which retakes/2026-06-01/201_2v.tif is used
+
+      """
+    expect run_command("catalog.csv scans") == CommandResult { stdout }
+  })
+}

@@ -34,6 +34,7 @@ pub data Picture {
   path: Text,
   flaw: Flaw?,
   size: Size,
+  visit: Size,
   subject: Subject,
   is_checked: Bool = false,
   shot: Size? = none,
@@ -42,7 +43,7 @@ pub data Picture {
   could_mean: Size? = none,
 }
 
-// Files with no shot number come before all the others.
+// Files with no shot number come before the others of their visit.
 pub fn Picture.order(self) -> Int {
   claim if @shot is some(shot) { result == shot } else { result < 0 }
 
@@ -50,7 +51,7 @@ pub fn Picture.order(self) -> Int {
 }
 
 pub spec fn Picture.is_from(self, file: File) -> Bool {
-  @path == file.path and @flaw == file.flaw and @size == file.size
+  @path == file.path and @flaw == file.flaw and @size == file.size and @visit == file.visit
 }
 
 pub fn naming_of(book: Book, files: [File]) -> Naming {
@@ -156,6 +157,7 @@ fn identify_file(file: File, naming: Naming, book: Book, pages: Map<Label, Size>
     path: file.path,
     flaw: file.flaw,
     size: file.size,
+    visit: file.visit,
     subject: :unknown(:not_a_picture),
   }
 
@@ -278,7 +280,7 @@ fn settled(naming: Naming, book: Book, pages: Map<Label, Size>, found: [Picture]
 
 // Returns a picture for each file, in the order that they were shot.
 pub fn identify(book: Book, files: [File]) -> List<Picture> {
-  // No file is dropped or made up, and each keeps its flaw and its size.
+  // No file is dropped or made up, and each keeps its flaw, its size and its visit.
   claim result.size == files.size
   claim every file in files {
     any picture in result { picture.is_from(file) }
@@ -295,10 +297,11 @@ pub fn identify(book: Book, files: [File]) -> List<Picture> {
     agrees_with_name(picture, naming_of(book, files), book) and picture.may_be is none
   }
 
-  // Between equal shot numbers, the path that sorts last comes last.
+  // They go by visit and shot number, and then the path that sorts last comes last.
   claim every later, picture in result {
     every earlier in 0..later {
-      (result[earlier].order(), result[earlier].path) <= (picture.order(), picture.path)
+      (result[earlier].visit, result[earlier].order(), result[earlier].path)
+        <= (picture.visit, picture.order(), picture.path)
     }
   }
 
@@ -306,7 +309,7 @@ pub fn identify(book: Book, files: [File]) -> List<Picture> {
   pages = index_pages(book)
   var found = files.map(file => identify_file(file, naming, book, pages))
   spec unsorted = found
-  found.sort_by(picture => (picture.order(), picture.path[..]))
+  found.sort_by(picture => (picture.visit, picture.order(), picture.path[..]))
   proof permutation_map(found, unsorted, picture => picture.path)
   prove unsorted.map(picture => picture.path) == files.map(file => file.path)
   identified = settled(naming, book, pages, found)

@@ -22,12 +22,12 @@ fn usable_page(picture: Picture) -> Size? {
   if picture.flaw is none and picture.subject is :page(page) { page } else { none }
 }
 
-// A name that's beyond doubt wins, then a format that's checked, the later shot and the larger
-// file.
+// A name that's beyond doubt wins, then a format that's checked, the later visit, the later shot
+// and the larger file.
 fn is_better(picture: Picture, other: Picture) -> Bool {
   if (picture.may_be is none) != (other.may_be is none) { return picture.may_be is none }
   if picture.is_checked != other.is_checked { return picture.is_checked }
-  (picture.order(), picture.size) > (other.order(), other.size)
+  (picture.visit, picture.order(), picture.size) > (other.visit, other.order(), other.size)
 }
 
 // Returns the best usable picture of each page.
@@ -95,14 +95,15 @@ pub fn place(pages: [Page], pictures: [Picture]) -> Placement {
   }
 
   // A page that has such pictures gets one, so a bad retake never costs it a good shot. It gets the
-  // latest of the most trusted ones, and the largest file of that shot.
+  // latest of the most trusted ones, by visit and then by shot, and the largest file of that shot.
   claim every page, choice in result.chosen {
     every picture in pictures {
       if can_stand_for(picture, page) {
         choice is some(at)
           and trust(pictures[at]) >= trust(picture)
           and (trust(pictures[at]) > trust(picture)
-            or (pictures[at].order(), pictures[at].size) >= (picture.order(), picture.size))
+            or (pictures[at].visit, pictures[at].order(), pictures[at].size)
+              >= (picture.visit, picture.order(), picture.size))
       }
     }
   }
@@ -113,6 +114,7 @@ pub fn place(pages: [Page], pictures: [Picture]) -> Placement {
       every later in at + 1..pictures.size {
         if can_stand_for(pictures[later], page) {
           trust(pictures[later]) != trust(pictures[at])
+            or pictures[later].visit != pictures[at].visit
             or pictures[later].order() != pictures[at].order()
             or pictures[later].size != pictures[at].size
         }
@@ -125,6 +127,18 @@ pub fn place(pages: [Page], pictures: [Picture]) -> Placement {
     if choice is some(at) and not pictures[at].is_checked {
       not any picture in pictures {
         can_stand_for(picture, page) and picture.is_checked and picture.may_be is none
+      }
+    }
+  }
+
+  // An old picture never beats a retake that's as trustworthy, whatever the camera's numbers were.
+  claim every page, choice in result.chosen {
+    every picture in pictures {
+      if choice is some(at)
+          and can_stand_for(picture, page)
+          and picture.visit > pictures[at].visit {
+        (picture.may_be is not none and pictures[at].may_be is none)
+          or (not picture.is_checked and pictures[at].is_checked)
       }
     }
   }

@@ -166,13 +166,13 @@ fn examine(book: Book, files: [File]) -> Evidence {
   Evidence { pictures: found, causes: explanation.causes }
 }
 
-// A name that isn't in doubt comes first, then a checked format, the shot number, the size and the
-// path.
+// A name that isn't in doubt comes first, then a checked format, the visit, the shot number, the
+// size and the path.
 spec fn is_as_good(picture: Picture, other: Picture) -> Bool {
   if (picture.may_be is none) != (other.may_be is none) { return picture.may_be is none }
   if picture.is_checked != other.is_checked { return picture.is_checked }
-  ((picture.shot else -1), picture.size, picture.path)
-    >= ((other.shot else -1), other.size, other.path)
+  (picture.visit, (picture.shot else -1), picture.size, picture.path)
+    >= (other.visit, (other.shot else -1), other.size, other.path)
 }
 
 // The row has the best of the page's usable pictures, and only lacks a file if there are none.
@@ -195,7 +195,8 @@ spec fn has_best(row: Row, page: Int, found: [Picture]) -> Bool {
 spec fn are_sorted(found: [Picture]) -> Bool {
   every later, picture in found {
     every earlier in 0..later {
-      (found[earlier].order(), found[earlier].path) <= (picture.order(), picture.path)
+      (found[earlier].visit, found[earlier].order(), found[earlier].path)
+        <= (picture.visit, picture.order(), picture.path)
     }
   }
 }
@@ -265,8 +266,8 @@ fn tabulate(book: Book, evidence: Evidence) -> Survey {
 }
 
 // What decides between two files if neither is in doubt.
-spec fn merit(path: Str, size: Size, naming: Naming) -> (Bool, Int, Size) {
-  (pictures.has_checked_format(path), pictures.shot_of(path, naming) else -1, size)
+spec fn merit(path: Str, visit: Size, size: Size, naming: Naming) -> (Bool, Size, Int, Size) {
+  (pictures.has_checked_format(path), visit, pictures.shot_of(path, naming) else -1, size)
 }
 
 // Says which file stands for each page of the book, and what becomes of the other pages and files.
@@ -315,15 +316,16 @@ pub fn of(book: Book, files: [File]) -> Survey {
   claim every page, row in result.order { has_best(row, page, examine(book, files).pictures) }
 
   // The same from the side of a good file: its page is never requested. Unless there's cause to
-  // doubt it, it never gives way to an unchecked picture if it's checked, or to an earlier shot or
-  // a smaller copy of its own kind.
+  // doubt it, it never gives way to an unchecked picture if it's checked, or to an earlier visit,
+  // an earlier shot or a smaller copy of its own kind.
   claim every page, row in result.order {
     every file in files {
       if file.flaw is none and pictures.is_named_only_for(file.path, naming, book, page) {
         row.file is some(path)
           and (could_be_doubted(file.path, book, files) or any placed in files {
             placed.path == path
-              and merit(path, placed.size, naming) >= merit(file.path, file.size, naming)
+              and merit(path, placed.visit, placed.size, naming)
+                >= merit(file.path, file.visit, file.size, naming)
           })
       }
     }
@@ -369,8 +371,8 @@ pub fn of(book: Book, files: [File]) -> Survey {
   prove every picture in found {
     if picture.subject is :page(page) {
       pictures.is_named_for(picture.path, naming, book, page)
-        and merit(picture.path, picture.size, naming)
-          == (picture.is_checked, picture.shot else -1, picture.size)
+        and merit(picture.path, picture.visit, picture.size, naming)
+          == (picture.is_checked, picture.visit, picture.shot else -1, picture.size)
     }
   }
 
