@@ -676,3 +676,32 @@ test "without --visits, a dated folder is like any other" with scenarios {
     expect run_command("catalog.csv scans") == CommandResult { stdout }
   })
 }
+
+test "a page that keeps an earlier visit's picture names its last retake" with scenarios {
+  with_catalog("A,1-2,", () => {
+    write_visit("2026-03-02", "11_1r 12_1v 13_2r")
+    write_visit("2026-04-20", "3_2r 5_2v")
+    for name in ["2026-03-02/14_2v", "2026-04-20/1_1r"] {
+      write_file("scans/A/{name}.tif", samples.plain_tiff()[..64])
+    }
+
+    write_file("scans/A/2026-04-20/2_1v.bmp", "BM")
+    write_file("scans/A/2026-04-20/4_2r.tif", "")
+    write_file("scans/A/2026-05-01/1_1r.tif", "")
+    stdout = """
+      notebook,page,status,shot,file,note
+      A,1r,placed,11,2026-03-02/11_1r.tif,retake 2026-05-01/1_1r.tif not used
+      A,1v,placed,12,2026-03-02/12_1v.tif,retake 2026-04-20/2_1v.bmp not used
+      A,2r,placed,3,2026-04-20/3_2r.tif,
+      A,2v,placed,5,2026-04-20/5_2v.tif,
+      A,2r,alternate,13,2026-03-02/13_2r.tif,"repeats 2r, for which 2026-04-20/3_2r.tif is used"
+      "A","1v","alternate","2","2026-04-20/2_1v.bmp","repeats 1v, for which 2026-03-02/12_1v.tif is used; not checked for damage"
+      A,2v,unplaced,14,2026-03-02/14_2v.tif,cut short
+      A,1r,unplaced,1,2026-04-20/1_1r.tif,cut short
+      A,2r,unplaced,4,2026-04-20/4_2r.tif,empty
+      A,1r,unplaced,1,2026-05-01/1_1r.tif,empty
+
+      """
+    expect run_command("--csv --visits catalog.csv scans") == CommandResult { stdout }
+  })
+}

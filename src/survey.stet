@@ -66,6 +66,22 @@ fn picture_row(book: Book, picture: Picture, status: Status, notes: List<Text> =
   Row { status, page, file: picture.path, shot: picture.shot, note: words.join("; ") }
 }
 
+// Returns the position of the last picture that's named for each page, whether or not it's usable.
+fn last_pictures(page_count: Size, found: [Picture]) -> List<Size?> {
+  var last = List<Size?>.filled(page_count, none)
+  for at, picture in found {
+    if picture.subject is :page(page) { last[page] = at }
+  }
+
+  last
+}
+
+// `last` is the last picture that's named for the same page.
+fn placed_row(book: Book, picture: Picture, last: Picture) -> Row {
+  if last.visit <= picture.visit { return picture_row(book, picture, :placed) }
+  picture_row(book, picture, :placed, ["retake {last.path} not used"])
+}
+
 fn alternate_row(book: Book, picture: Picture, order: [Row]) -> Row {
   :page(at) = picture.subject else panic("an alternate is named for a page")
   label = book.pages[at].label
@@ -242,8 +258,13 @@ fn tabulate(book: Book, evidence: Evidence) -> Survey {
   placed = placement.place(book.pages, found)
 
   requested = Set.of(placed.requests)
+  lasts = last_pictures(book.pages.size, found)
   order = List.filled_by(book.pages.size, at => {
-    if placed.chosen[at] is some(picture) { return picture_row(book, found[picture], :placed) }
+    if placed.chosen[at] is some(picture) {
+      last = lasts[at] else panic("a placed picture is named for its page")
+      return placed_row(book, found[picture], found[last])
+    }
+
     page = book.pages[at].label
     if not requested.has(at) { return Row { status: :lost, page } }
     Row { status: :fetch, page, note: fetch_note(evidence.causes[at], found) }

@@ -1,4 +1,5 @@
 import ./catalog
+import ./visits
 
 fn surveyed(leaves: Str, lost: Str, names: Str) -> Survey {
   of(catalog.describe("A", leaves, lost), names.words().map(name => File { path: "{name}.jpg" }))
@@ -365,4 +366,11 @@ test "a notebook that's named by a number is placed rightly, whether or not its 
   found = of(catalog.describe("{notebook}", leaves.join(" "), ""), all)
   for page, file in files { expect found.order[page].file == file.path }
   expect found.count(:alternate) == 0
+}
+
+test "a retake that isn't used comes first in the note" {
+  files = [File { path: "9_1r.raf" }, File { path: "2026-01-01/1_1r.jpg", flaw: :empty }]
+  expect of(catalog.describe("A", "1", "1"), visits.assign("A", files)).order[0].note
+    == "retake 2026-01-01/1_1r.jpg not used; the catalog records this leaf as lost; "
+      + "not checked for damage"
 }
