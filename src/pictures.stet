@@ -225,18 +225,18 @@ fn can_follow(book: Book, page: Size, next: Size) -> Bool {
 }
 
 // Several files may have one shot number, if the camera saves two formats or counted again.
-data Sighting { shot: Int, page: Size }
+data Sighting { visit: Size, shot: Int, page: Size }
 
 fn sighting_of(picture: Picture) -> Sighting? {
   :page(page) = picture.subject else return none
-  Sighting { shot: picture.order(), page }
+  Sighting { visit: picture.visit, shot: picture.order(), page }
 }
 
-// Says whether a shot just before or just after this one agrees that it shows `page`.
-fn fits_sequence(book: Book, known: Set<Sighting>, shot: Int, page: Size) -> Bool {
+// Says whether a shot just before or just after this one in its visit agrees that it shows `page`.
+fn fits_sequence(book: Book, known: Set<Sighting>, visit: Size, shot: Int, page: Size) -> Bool {
   for other in max(page - 2, 0)..min(page + 3, book.pages.size) {
-    is_before = known.has(Sighting { shot: shot - 1, page: other })
-    is_after = known.has(Sighting { shot: shot + 1, page: other })
+    is_before = known.has(Sighting { visit, shot: shot - 1, page: other })
+    is_after = known.has(Sighting { visit, shot: shot + 1, page: other })
     if is_before and can_follow(book, other, page) { return true }
     if is_after and can_follow(book, page, other) { return true }
   }
@@ -267,7 +267,7 @@ fn settled(naming: Naming, book: Book, pages: Map<Label, Size>, found: [Picture]
       if is_always_back {
         book.pages[page].label.side is :back
       } else {
-        fits_sequence(book, known, picture.order(), page)
+        fits_sequence(book, known, picture.visit, picture.order(), page)
       }
     })
 

@@ -1,9 +1,10 @@
 import ./catalog
+import ./visits
 
-// Says which page each file is taken for, in shot order.
+// Says which page each file is taken for, in the order of their visits and shots.
 fn subjects(leaves: Str, paths: Str) -> Text {
   book = catalog.describe("A", leaves, "")
-  found = identify(book, paths.words().map(path => File { path }))
+  found = identify(book, visits.assign("A", paths.words().map(path => File { path })))
   found
     .map(picture => match picture.subject {
       :page(at) => "{book.pages[at].label}"
@@ -41,6 +42,17 @@ test "iv stays unplaced if its neighbors disagree, or are far off" {
 test "every file of the neighboring shots counts, and for every file of iv" {
   expect subjects("i-v", "b/1_iv.jpg f/1_i.jpg b/2_iiv.jpg f/2_ii.jpg") == "i-v i-r ii-v ii-r"
   expect subjects("i-v", "1_i.jpg 2_iv.jpg 2_iv.nef 3_v.jpg") == "i-r ambiguous ambiguous v-r"
+}
+
+test "only the shots of its own visit are neighbors of iv" {
+  expect subjects("i-v", "1_i.jpg 2026-01-01/2_iv.jpg") == "i-r ambiguous"
+  expect subjects("i-v", "1_i.jpg 2026-01-01/1_iii.jpg 2026-01-01/2_iv.jpg") == "i-r iii-r iv-r"
+}
+
+test "the habit of marking Roman fronts is judged over all the visits" {
+  expect subjects("i-v", "1_iiir.jpg 2026-01-01/9_iv.jpg") == "iii-r i-v"
+  expect subjects("i-v", "1_ii.jpg 2026-01-01/1_iiir.jpg 2026-01-01/9_iv.jpg")
+    == "ii-r iii-r ambiguous"
 }
 
 table Extension | is_checked: Bool {
