@@ -18,6 +18,9 @@ pub type Cause =
   | misnamed(shot: Size, suspects: List<Size>)
   | unknown
 
+// `visit` is the one whose shot number the cause quotes.
+pub data Reason { cause: Cause, visit: Size = 0 }
+
 // Turning two leaves at once hides a back and the front that faces it. No way of turning hides
 // just the two sides of one leaf, so that leaf wasn't in the book.
 table skip_between(first: Side, last: Side) -> Skip {
@@ -26,13 +29,16 @@ table skip_between(first: Side, last: Side) -> Skip {
   _      | _      => :page
 }
 
-fn pictures_by_shot(pictures: [Picture]) -> Map<Size, List<Size>> {
+fn pictures_by_shot(pictures: [Picture], visit: Size) -> Map<Size, List<Size>> {
   claim every shot, holders in result {
-    every at in holders { at < pictures.size and pictures[at].shot == shot }
+    every at in holders {
+      at < pictures.size and pictures[at].visit == visit and pictures[at].shot == shot
+    }
   }
 
   var holders = Map<Size, List<Size>>()
   for at, picture in pictures {
+    if picture.visit != visit { continue }
     if picture.shot is some(shot) { holders.get_or_insert(shot, []).push(at) }
   }
 
@@ -92,62 +98,121 @@ pub proof fn doubt_needs_a_gap(picture: Picture, page: Size, pages: [Page], shot
   }
 }
 
-// Each list has an item for each page. A page only has a cause if no picture is named for it, but
-// its suspects, which are the pictures that may really show it, outlast a rescan.
-pub data Explanation { causes: List<Cause?>, suspects: List<List<Size>> }
+// What one visit's numbers say. Each list has an item for each page, and a page's suspects are the
+// pictures that may really show it.
+data Fitting { causes: List<Cause>, suspects: List<List<Size>> }
 
-pub fn explain(pages: [Page], pictures: [Picture]) -> Explanation {
+// Fits one visit's numbers to its gaps, as if there were no other visit.
+fn fit_visit(pages: [Page], pictures: [Picture], visit: Size) -> Fitting {
   claim result.causes.size == pages.size and result.suspects.size == pages.size
   claim every page, suspects in result.suspects {
     every at in suspects {
       at < pictures.size
-        and has_grounds(pictures[at], page, pages, runs.shots_by_page(pages.size, pictures))
+        and pictures[at].visit == visit
+        and has_grounds(pictures[at], page, pages, runs.shots_by_page(pages.size, pictures, visit))
     }
   }
 
-  // A cause only names its page's suspects.
   claim every page, cause in result.causes {
-    if cause is some(:misnamed(_, named)) {
+    if cause is :misnamed(_, named) {
       every at in named { result.suspects[page].has(at) }
     }
   }
 
-  shots = runs.shots_by_page(pages.size, pictures)
+  shots = runs.shots_by_page(pages.size, pictures, visit)
   in_step = runs.shots_in_step(pages, shots)
   findings = runs.trace_gaps(pages, shots, in_step)
-  holders = pictures_by_shot(pictures)
-  var causes: List<Cause?> = shots.map(named => if named.is_empty() { Cause.unknown } else { none })
+  holders = pictures_by_shot(pictures, visit)
+  var causes = List.filled(pages.size, Cause.unknown)
   var suspects = List.filled(pages.size, List<Size>())
+  for page in 0..pages.size {
+    // A lost page that was shot later has its place in a gap, but is no cause for doubt.
+    if pages[page].is_lost { continue }
+    for rank, finding in findings[page] {
+      cause: Cause = match finding.trace {
+        :passed_after(shot) => :passed_over(:page, shot)
+        :due_at(shot) => {
+          named = (holders.get(shot) else []).filter(
+            at => not is_from_other_run(pictures[at], finding.run, pages, shots, in_step)
+          )
+          prove every at in named {
+            at < pictures.size and has_grounds(pictures[at], page, pages, shots)
+          }
 
-  // Pages that were passed over together make one stretch, even if they were in separate runs.
-  order = Run.both_sides.order(pages, shots)
-  for stretch in order.chunks_by(page => findings[page].first()?.trace is some(:passed_after(_))) {
+          suspects[page].extend(named)
+          if named.is_empty() { :file_missing(shot) } else { :misnamed(shot, named) }
+        }
+      }
+
+      if rank == 0 { causes[page] = cause }
+    }
+  }
+
+  Fitting { causes, suspects }
+}
+
+// Pages that were passed over together make one stretch, even if they were in separate runs or
+// visits. This gives each the kind of skip that its whole stretch shows.
+fn join_stretches(pages: [Page], edit reasons: [Reason?]) {
+  var order = List<Size>()
+  for at, page in pages {
+    if not page.is_lost or reasons[at] is none { order.push(at) }
+  }
+
+  for stretch in order.chunks_by(page => reasons[page]?.cause is some(:passed_over(_, _))) {
     skip = skip_between(pages[stretch[0]].label.side, pages[stretch[stretch.size - 1]].label.side)
     for page in stretch {
-      // A lost page that was shot later has its place in a gap, but is no cause for doubt.
-      if pages[page].is_lost { continue }
-      for rank, finding in findings[page] {
-        cause: Cause = match finding.trace {
-          :passed_after(shot) => :passed_over(skip, shot)
-          :due_at(shot) => {
-            named = (holders.get(shot) else []).filter(
-              at => not is_from_other_run(pictures[at], finding.run, pages, shots, in_step)
-            )
-            prove every at in named {
-              at < pictures.size and has_grounds(pictures[at], page, pages, shots)
-            }
+      if reasons[page] is some(Reason { cause: :passed_over(_, shot), visit }) {
+        reasons[page] = Reason { cause: :passed_over(skip, shot), visit }
+      }
+    }
+  }
+}
 
-            suspects[page].extend(named)
-            if named.is_empty() { :file_missing(shot) } else { :misnamed(shot, named) }
-          }
-        }
+// Each list has an item for each page. A page only has a reason if no picture is named for it, but
+// its suspects outlast a rescan.
+pub data Explanation { reasons: List<Reason?>, suspects: List<List<Size>> }
 
-        if rank == 0 and shots[page].is_empty() { causes[page] = cause }
+// Takes the pictures in the order of their visits.
+pub fn explain(pages: [Page], pictures: [Picture]) -> Explanation {
+  claim result.reasons.size == pages.size and result.suspects.size == pages.size
+  claim every page, suspects in result.suspects {
+    every at in suspects {
+      at < pictures.size
+        and has_grounds(
+          pictures[at],
+          page,
+          pages,
+          runs.shots_by_page(pages.size, pictures, pictures[at].visit),
+        )
+    }
+  }
+
+  // A reason only names its page's suspects.
+  claim every page, reason in result.reasons {
+    if reason?.cause is some(:misnamed(_, named)) {
+      every at in named { result.suspects[page].has(at) }
+    }
+  }
+
+  var reasons = List<Reason?>.filled(pages.size, Reason { cause: :unknown })
+  for picture in pictures {
+    if picture.subject is :page(page) { reasons[page] = none }
+  }
+
+  var suspects = List.filled(pages.size, List<Size>())
+  for visit in Set.of(pictures.map(picture => picture.visit)) {
+    fitting = fit_visit(pages, pictures, visit)
+    for page, cause in fitting.causes {
+      suspects[page].extend(fitting.suspects[page])
+      if reasons[page]?.cause is some(:unknown) and cause is not :unknown {
+        reasons[page] = Reason { cause, visit }
       }
     }
   }
 
-  Explanation { causes, suspects }
+  join_stretches(pages, edit reasons)
+  Explanation { reasons, suspects }
 }
 
 // Notes on each suspect which page it may really be.

@@ -6,9 +6,9 @@ fn explained(names: Str) -> Text {
   book = catalog.describe("A", "1-5 2a", "2a")
   found = pictures.identify(book, names.words().map(name => File { path: "{name}.jpg" }))
   var lines = List<Text>()
-  for at, cause in explain(book.pages, found).causes {
+  for at, reason in explain(book.pages, found).reasons {
     label = book.pages[at].label
-    match cause else :unknown {
+    match reason?.cause else :unknown {
       :passed_over(skip, _) => lines.push("{label} {skip.name}")
       :file_missing(shot) => lines.push("{label} file {shot}")
       :misnamed(_, suspects) =>

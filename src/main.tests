@@ -705,3 +705,93 @@ test "a page that keeps an earlier visit's picture names its last retake" with s
     expect run_command("--csv --visits catalog.csv scans") == CommandResult { stdout }
   })
 }
+
+test "a doubt outlasts a visit whose low numbers make a run of fronts" with scenarios {
+  with_catalog("A,1-4,", () => {
+    write_visit("2026-03-02", "1_1r 2_1v 3_1v 4_2v 5_3r 6_3v 7_4r 8_4v")
+    write_visit("2026-04-20", "1_1r 2_2r 3_3r")
+    stdout = """
+      A: 8 of 8 pages placed, 0 to fetch, 0 lost
+        Reading order
+          1r  2026-04-20/1_1r.tif
+          1v  2026-03-02/2_1v.tif
+          2r  2026-04-20/2_2r.tif
+          2v  2026-03-02/4_2v.tif
+          3r  2026-04-20/3_3r.tif
+          3v  2026-03-02/6_3v.tif
+          4r  2026-03-02/7_4r.tif
+          4v  2026-03-02/8_4v.tif
+        Alternates
+          2026-03-02/1_1r.tif  repeats 1r, for which 2026-04-20/1_1r.tif is used
+          2026-03-02/3_1v.tif  repeats 1v, for which 2026-03-02/2_1v.tif is used; may be 2r
+          2026-03-02/5_3r.tif  repeats 3r, for which 2026-04-20/3_3r.tif is used
+
+      """
+    expect run_command("--visits catalog.csv scans") == CommandResult { stdout }
+  })
+}
+
+test "fronts on one day and backs on the next show a skipped opening" with scenarios {
+  with_catalog("A,1-9,9", () => {
+    write_visit("2026-03-02", "1_1r 2_2r 3_4r 4_5r 5_7r 6_8r")
+    write_visit("2026-03-03", "1_1v 2_3v 3_4v 4_5v 5_7v 6_8v")
+    stdout = """
+      A: 12 of 18 pages placed, 4 to fetch, 2 lost
+        Reading order
+          1r  2026-03-02/1_1r.tif
+          1v  2026-03-03/1_1v.tif
+          2r  2026-03-02/2_2r.tif
+          2v  (fetch)
+          3r  (fetch)
+          3v  2026-03-03/2_3v.tif
+          4r  2026-03-02/3_4r.tif
+          4v  2026-03-03/3_4v.tif
+          5r  2026-03-02/4_5r.tif
+          5v  2026-03-03/4_5v.tif
+          6r  (fetch)
+          6v  (fetch)
+          7r  2026-03-02/5_7r.tif
+          7v  2026-03-03/5_7v.tif
+          8r  2026-03-02/6_8r.tif
+          8v  2026-03-03/6_8v.tif
+          9r  (lost)
+          9v  (lost)
+        Fetch and scan again
+          2v  skipped opening: shot 2 follows straight on from shot 1 (visit 2026-03-03)
+          3r  skipped opening: shot 3 follows straight on from shot 2 (visit 2026-03-02)
+          6r  leaf seems absent, but isn't recorded as lost: shot 5 follows straight on from shot 4 (visit 2026-03-02)
+          6v  leaf seems absent, but isn't recorded as lost: shot 5 follows straight on from shot 4 (visit 2026-03-03)
+
+      """
+    expect run_command("--visits catalog.csv scans") == CommandResult { exit_code: 1, stdout }
+  })
+}
+
+test "no gap spans two visits, and a stale label in a reshot stretch is doubted" with scenarios {
+  with_catalog("A,1-4,", () => {
+    write_visit("2026-03-02", "1_1r 2_1v 3_2r 4_2v")
+    write_visit("2026-03-02 b", "5_4r 6_4v")
+    write_visit("2026-04-20", "1_1r 2_1v 3_1v 4_2v")
+    stdout = """
+      A: 6 of 8 pages placed, 2 to fetch, 0 lost
+        Reading order
+          1r  2026-04-20/1_1r.tif
+          1v  2026-04-20/2_1v.tif
+          2r  2026-03-02/3_2r.tif
+          2v  2026-04-20/4_2v.tif
+          3r  (fetch)
+          3v  (fetch)
+          4r  2026-03-02 b/5_4r.tif
+          4v  2026-03-02 b/6_4v.tif
+        Fetch and scan again
+          3r to 3v  no picture
+        Alternates
+          2026-03-02/1_1r.tif  repeats 1r, for which 2026-04-20/1_1r.tif is used
+          2026-03-02/2_1v.tif  repeats 1v, for which 2026-04-20/2_1v.tif is used
+          2026-03-02/4_2v.tif  repeats 2v, for which 2026-04-20/4_2v.tif is used
+          2026-04-20/3_1v.tif  repeats 1v, for which 2026-04-20/2_1v.tif is used; may be 2r
+
+      """
+    expect run_command("--visits catalog.csv scans") == CommandResult { exit_code: 1, stdout }
+  })
+}

@@ -56,19 +56,24 @@ pub data Fit { shot: Size, last: Int, first_rescan: Int, is_passed: Bool, suppor
 
 pub data Finding { run: Run, trace: Trace, fit: Fit }
 
-// Returns the shot numbers that are named for each page. A bad picture still shows what was shot.
-pub fn shots_by_page(page_count: Size, pictures: [Picture]) -> List<Set<Size>> {
+// Returns the shot numbers that are named for each page in one visit. A bad picture still shows
+// what was shot.
+pub fn shots_by_page(page_count: Size, pictures: [Picture], visit: Size) -> List<Set<Size>> {
   claim result.size == page_count
   claim every page, named in result {
     every shot: Size {
       named.has(shot) == any picture in pictures {
-        picture.subject is :page(at) and at == page and picture.shot == shot
+        picture.subject is :page(at)
+          and at == page
+          and picture.visit == visit
+          and picture.shot == shot
       }
     }
   }
 
   var shots = List.filled(page_count, Set<Size>())
   for picture in pictures {
+    if picture.visit != visit { continue }
     if picture.subject is :page(page) and picture.shot is some(shot) { shots[page].add(shot) }
   }
 

@@ -9,7 +9,7 @@ fn traced(labels: Str, lost: Str) -> Text {
     if label != "-" { files.push(File { path: "{at + 1}_{label}.jpg" }) }
   }
 
-  shots = shots_by_page(book.pages.size, pictures.identify(book, files))
+  shots = shots_by_page(book.pages.size, pictures.identify(book, files), 0)
   var found = List<Text>()
   for at, findings in trace_gaps(book.pages, shots, shots_in_step(book.pages, shots)) {
     for finding in findings {

@@ -3,12 +3,13 @@ part proofs/survey
 
 import csv
 import ./catalog { Book }
-import ./causes { Cause }
+import ./causes { Reason }
 import ./labels { Label }
 import ./names { Naming }
 import ./pictures { File, Flaw, Picture }
 import ./placement { Placement }
 import ./runs
+import ./visits
 
 pub type Status = placed | fetch | lost | alternate | unplaced
 
@@ -89,67 +90,71 @@ fn alternate_row(book: Book, picture: Picture, order: [Row]) -> Row {
   picture_row(book, picture, :alternate, ["repeats {label}, for which {placed} is used"])
 }
 
-// `cause` is none if the page has pictures.
-fn fetch_note(cause: Cause?, found: [Picture]) -> Text {
-  known = cause else return "none of its pictures is usable"
-  match known {
+// `reason` is none if the page has pictures.
+fn fetch_note(reason: Reason?, found: [Picture], visit_names: Map<Size, Text>) -> Text {
+  known = reason else return "none of its pictures is usable"
+  note = match known.cause {
     :passed_over(skip, shot) =>
       "{skip.message}: shot {shot + 1} follows straight on from shot {shot}"
     :file_missing(shot) => "file missing: it was due as shot {shot}"
     :misnamed(shot, suspects) =>
       "may be misnamed: it was due as shot {shot}, which is {found[suspects[0]].path}"
-    :unknown => "no picture"
+    :unknown => return "no picture"
   }
+
+  if visit_names.get(known.visit) is some(name) { "{note} (visit {name})" } else { note }
 }
 
-// Some file that's named for the page has this shot number.
-spec fn shows(shot: Int, page: Int, book: Book, files: [File]) -> Bool {
+// Some file of the visit that's named for the page has this shot number.
+spec fn shows(visit: Size, shot: Int, page: Int, book: Book, files: [File]) -> Bool {
   opaque
   naming = pictures.naming_of(book, files)
   any file in files {
-    pictures.is_named_for(file.path, naming, book, page)
+    file.visit == visit
+      and pictures.is_named_for(file.path, naming, book, page)
       and pictures.shot_of(file.path, naming) is some(own)
       and own == shot
   }
 }
 
-// Any file that's named for the page alone was shot after `last`.
-spec fn was_missed(page: Int, last: Int, book: Book, files: [File]) -> Bool {
+// Any file of the visit that's named for the page alone was shot after `last`.
+spec fn was_missed(visit: Size, page: Int, last: Int, book: Book, files: [File]) -> Bool {
   opaque
   naming = pictures.naming_of(book, files)
   every file in files {
-    if pictures.is_named_only_for(file.path, naming, book, page) {
+    if file.visit == visit and pictures.is_named_only_for(file.path, naming, book, page) {
       pictures.shot_of(file.path, naming) is some(rescan) and rescan > last
     }
   }
 }
 
 // The file was shot on the way from one side of a page to the other, and that page isn't lost but
-// had no file by then. Without that, there's no cause to doubt its name.
-spec fn could_be_doubted(path: Str, book: Book, files: [File]) -> Bool {
+// had no file by then in that visit. Without that, there's no cause to doubt its name.
+spec fn could_be_doubted(path: Str, visit: Size, book: Book, files: [File]) -> Bool {
   opaque
   pictures.shot_of(path, pictures.naming_of(book, files)) is some(shot)
     and any at, page in book.pages {
       not page.is_lost and any from in 0..book.pages.size {
         any to in 0..book.pages.size {
           causes.is_between(at, from, to)
-            and (any first: Size { first < shot and shows(first, from, book, files) })
+            and (any first: Size { first < shot and shows(visit, first, from, book, files) })
             and any last: Size {
-              last > shot and shows(last, to, book, files) and was_missed(at, last, book, files)
+              last > shot
+                and shows(visit, last, to, book, files)
+                and was_missed(visit, at, last, book, files)
             }
         }
       }
     }
 }
 
-// `causes` has an item for each page.
-data Evidence { pictures: List<Picture>, causes: List<Cause?> }
+// `reasons` has an item for each page.
+data Evidence { pictures: List<Picture>, reasons: List<Reason?> }
 
 // Matches the files to pages, explains the gaps, and marks the pictures that may be misnamed.
 fn examine(book: Book, files: [File]) -> Evidence {
   spec naming = pictures.naming_of(book, files)
   spec named = pictures.identify(book, files)
-  spec shots = runs.shots_by_page(book.pages.size, named)
 
   // Only a doubt is added to what a file and its name say, and only on good grounds.
   claim result.pictures.size == named.size and are_sorted(result.pictures)
@@ -159,27 +164,50 @@ fn examine(book: Book, files: [File]) -> Evidence {
 
   claim every picture in result.pictures { pictures.agrees_with_name(picture, naming, book) }
   claim every picture in result.pictures {
-    if picture.may_be is some(page) { causes.has_grounds(picture, page, book.pages, shots) }
+    if picture.may_be is some(page) {
+      causes.has_grounds(
+        picture,
+        page,
+        book.pages,
+        runs.shots_by_page(book.pages.size, named, picture.visit),
+      )
+    }
   }
 
   claim every picture in result.pictures {
-    picture.may_be is none or could_be_doubted(picture.path, book, files)
+    picture.may_be is none or could_be_doubted(picture.path, picture.visit, book, files)
   }
 
   var found = pictures.identify(book, files)
   explanation = causes.explain(book.pages, found)
   causes.mark_suspects(edit found, explanation.suspects)
   prove every at, picture in found {
-    if picture.may_be is some(page) { causes.has_grounds(named[at], page, book.pages, shots) }
+    if picture.may_be is some(page) {
+      causes.has_grounds(
+        named[at],
+        page,
+        book.pages,
+        runs.shots_by_page(book.pages.size, named, picture.visit),
+      )
+    }
   }
 
   prove every at, picture in found {
-    if picture.may_be is not none { could_be_doubted(picture.path, book, files) }
+    if picture.may_be is not none { could_be_doubted(picture.path, picture.visit, book, files) }
   } by {
-    if picture.may_be is some(page) { doubt_shows_in_names(book, files, named, shots, at, page) }
+    if picture.may_be is some(page) {
+      doubt_shows_in_names(
+        book,
+        files,
+        named,
+        runs.shots_by_page(book.pages.size, named, picture.visit),
+        at,
+        page,
+      )
+    }
   }
 
-  Evidence { pictures: found, causes: explanation.causes }
+  Evidence { pictures: found, reasons: explanation.reasons }
 }
 
 // A name that isn't in doubt comes first, then a checked format, the visit, the shot number, the
@@ -257,6 +285,7 @@ fn tabulate(book: Book, evidence: Evidence) -> Survey {
   found = evidence.pictures
   placed = placement.place(book.pages, found)
 
+  visit_names = visits.names_of(found)
   requested = Set.of(placed.requests)
   lasts = last_pictures(book.pages.size, found)
   order = List.filled_by(book.pages.size, at => {
@@ -267,7 +296,7 @@ fn tabulate(book: Book, evidence: Evidence) -> Survey {
 
     page = book.pages[at].label
     if not requested.has(at) { return Row { status: :lost, page } }
-    Row { status: :fetch, page, note: fetch_note(evidence.causes[at], found) }
+    Row { status: :fetch, page, note: fetch_note(evidence.reasons[at], found, visit_names) }
   })
 
   alternates = placed.alternates.map(at => alternate_row(book, found[at], order))
@@ -343,7 +372,7 @@ pub fn of(book: Book, files: [File]) -> Survey {
     every file in files {
       if file.flaw is none and pictures.is_named_only_for(file.path, naming, book, page) {
         row.file is some(path)
-          and (could_be_doubted(file.path, book, files) or any placed in files {
+          and (could_be_doubted(file.path, file.visit, book, files) or any placed in files {
             placed.path == path
               and merit(path, placed.visit, placed.size, naming)
                 >= merit(file.path, file.visit, file.size, naming)

@@ -2,7 +2,7 @@
 import printf
 import system
 import time
-import ./pictures { File }
+import ./pictures { File, Picture }
 
 // A visit's folder whose date isn't in the calendar.
 pub data BadDate { notebook: Text, folder: Text }
@@ -56,4 +56,15 @@ pub fn assign(notebook: Str, files: [File]) -> List<File> {
     own = sort_key(file.path)
     File { ..file, visit: keys.partition_point(key => key < own) }
   })
+}
+
+// Returns the name of each dated visit, by its number.
+pub fn names_of(pictures: [Picture]) -> Map<Size, Text> {
+  var names = Map<Size, Text>()
+  for picture in pictures {
+    if picture.visit == 0 or names.has(picture.visit) { continue }
+    names[picture.visit] = folder_of(picture.path) else panic("a dated visit has a folder")
+  }
+
+  names
 }

@@ -11,28 +11,33 @@ proof fn doubt_shows_in_names(
 ) {
   spec naming = pictures.naming_of(book, files)
 
+  require at < named.size
   require every picture in named { pictures.agrees_with_name(picture, naming, book) }
   require every picture in named {
-    any file in files { file.path == picture.path }
+    any file in files { picture.is_from(file) }
   }
 
   require every file in files {
-    any picture in named { file.path == picture.path }
+    any picture in named { picture.is_from(file) }
   }
 
   require shots.size == book.pages.size
   require every own, taken in shots {
     every shot: Size {
       taken.has(shot) == any picture in named {
-        picture.subject is :page(each) and each == own and picture.shot == shot
+        picture.subject is :page(each)
+          and each == own
+          and picture.visit == named[at].visit
+          and picture.shot == shot
       }
     }
   }
 
-  require at < named.size and causes.has_grounds(named[at], page, book.pages, shots)
+  require causes.has_grounds(named[at], page, book.pages, shots)
 
-  claim could_be_doubted(named[at].path, book, files)
+  claim could_be_doubted(named[at].path, named[at].visit, book, files)
 
+  visit = named[at].visit
   causes.doubt_needs_a_gap(named[at], page, book.pages, shots)
   prove every picture in named { picture.shot == pictures.shot_of(picture.path, naming) }
   prove named[at].shot is not none
@@ -44,17 +49,17 @@ proof fn doubt_shows_in_names(
   }
 
   prove every own, taken in shots {
-    every shot in taken { shows(shot, own, book, files) }
+    every shot in taken { shows(visit, shot, own, book, files) }
   }
 
   prove every file in files {
-    if pictures.is_named_only_for(file.path, naming, book, page) {
+    if file.visit == visit and pictures.is_named_only_for(file.path, naming, book, page) {
       pictures.shot_of(file.path, naming) is some(rescan) and shots[page].has(rescan)
     }
   }
 
   prove every last: Size {
-    if every rescan in shots[page] { rescan > last } { was_missed(page, last, book, files) }
+    if every rescan in shots[page] { rescan > last } { was_missed(visit, page, last, book, files) }
   }
 }
 
