@@ -3,6 +3,7 @@
 import ./catalog { Page }
 import ./labels { Side }
 import ./pictures { Picture }
+import ./placement
 import ./runs { Finding, Run }
 
 pub table Skip | message: Str {
@@ -169,29 +170,82 @@ fn join_stretches(pages: [Page], edit reasons: [Reason?]) {
   }
 }
 
-// Each list has an item for each page. A page only has a reason if no picture is named for it, but
-// its suspects outlast a rescan.
-pub data Explanation { reasons: List<Reason?>, suspects: List<List<Size>> }
+// Returns the pages as a visit that works through the list meets them. It passes over those that
+// have a usable picture from an earlier visit, as it does the lost ones.
+fn pages_on_list(pages: [Page], pictures: [Picture], visit: Size) -> List<Page> {
+  claim result.size == pages.size
+  claim every at, page in pages {
+    result[at].label == page.label
+      and result[at].is_lost
+        == (page.is_lost or any picture in pictures {
+          picture.visit < visit and placement.can_stand_for(picture, at)
+        })
+  }
 
-// Takes the pictures in the order of their visits.
+  var listed = copy pages
+  for picture in pictures {
+    if picture.visit < visit and placement.usable_page(picture) is some(page) {
+      listed[page].is_lost = true
+    }
+  }
+
+  listed
+}
+
+// The picture's own visit gives grounds for doubt, if it's taken as the only one.
+pub spec fn has_first_grounds(
+  picture: Picture,
+  page: Int,
+  pages: [Page],
+  pictures: [Picture],
+) -> Bool {
+  has_grounds(picture, page, pages, runs.shots_by_page(pages.size, pictures, picture.visit))
+}
+
+// It does if it's taken to work through the list.
+pub spec fn has_second_grounds(
+  picture: Picture,
+  page: Int,
+  pages: [Page],
+  pictures: [Picture],
+) -> Bool {
+  has_grounds(
+    picture,
+    page,
+    pages_on_list(pages, pictures, picture.visit),
+    runs.shots_by_page(pages.size, pictures, picture.visit),
+  )
+}
+
+// Each list has an item for each page. A page only has a reason if no picture is named for it, but
+// its suspects outlast a rescan. They're kept apart by which of a visit's two fits found them.
+pub data Explanation {
+  reasons: List<Reason?>,
+  first_suspects: List<List<Size>>,
+  second_suspects: List<List<Size>>,
+}
+
+// Takes the pictures in the order of their visits, and fits each visit twice: as if it were the
+// only one, and as if it worked through the list of pages to fetch.
 pub fn explain(pages: [Page], pictures: [Picture]) -> Explanation {
-  claim result.reasons.size == pages.size and result.suspects.size == pages.size
-  claim every page, suspects in result.suspects {
+  claim result.reasons.size == pages.size
+  claim result.first_suspects.size == pages.size and result.second_suspects.size == pages.size
+  claim every page, suspects in result.first_suspects {
     every at in suspects {
-      at < pictures.size
-        and has_grounds(
-          pictures[at],
-          page,
-          pages,
-          runs.shots_by_page(pages.size, pictures, pictures[at].visit),
-        )
+      at < pictures.size and has_first_grounds(pictures[at], page, pages, pictures)
+    }
+  }
+
+  claim every page, suspects in result.second_suspects {
+    every at in suspects {
+      at < pictures.size and has_second_grounds(pictures[at], page, pages, pictures)
     }
   }
 
   // A reason only names its page's suspects.
   claim every page, reason in result.reasons {
     if reason?.cause is some(:misnamed(_, named)) {
-      every at in named { result.suspects[page].has(at) }
+      every at in named { result.second_suspects[page].has(at) }
     }
   }
 
@@ -200,11 +254,20 @@ pub fn explain(pages: [Page], pictures: [Picture]) -> Explanation {
     if picture.subject is :page(page) { reasons[page] = none }
   }
 
-  var suspects = List.filled(pages.size, List<Size>())
+  var first_suspects = List.filled(pages.size, List<Size>())
+  var second_suspects = List.filled(pages.size, List<Size>())
   for visit in Set.of(pictures.map(picture => picture.visit)) {
-    fitting = fit_visit(pages, pictures, visit)
-    for page, cause in fitting.causes {
-      suspects[page].extend(fitting.suspects[page])
+    listed = pages_on_list(pages, pictures, visit)
+
+    // Until some page has a usable picture, the first fit finds just what the second does.
+    if listed != pages {
+      first = fit_visit(pages, pictures, visit)
+      for page, named in first.suspects { first_suspects[page].extend(named) }
+    }
+
+    second = fit_visit(listed, pictures, visit)
+    for page, cause in second.causes {
+      second_suspects[page].extend(second.suspects[page])
       if reasons[page]?.cause is some(:unknown) and cause is not :unknown {
         reasons[page] = Reason { cause, visit }
       }
@@ -212,7 +275,7 @@ pub fn explain(pages: [Page], pictures: [Picture]) -> Explanation {
   }
 
   join_stretches(pages, edit reasons)
-  Explanation { reasons, suspects }
+  Explanation { reasons, first_suspects, second_suspects }
 }
 
 // Notes on each suspect which page it may really be.

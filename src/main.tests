@@ -795,3 +795,35 @@ test "no gap spans two visits, and a stale label in a reshot stretch is doubted"
     expect run_command("--visits catalog.csv scans") == CommandResult { exit_code: 1, stdout }
   })
 }
+
+test "a visit that works through the list is followed, and old reasons stay" with scenarios {
+  with_catalog("A,1-7,", () => {
+    write_visit("2026-03-02", "1_1r 2_1v 3_2r 4_3v 5_4r 6_4v 7_6r 8_6v 10_7v")
+    write_visit("2026-04-20", "1_2v 2_3r 3_3r 4_5v")
+    stdout = """
+      A: 12 of 14 pages placed, 2 to fetch, 0 lost
+        Reading order
+          1r  2026-03-02/1_1r.tif
+          1v  2026-03-02/2_1v.tif
+          2r  2026-03-02/3_2r.tif
+          2v  2026-04-20/1_2v.tif
+          3r  2026-04-20/2_3r.tif
+          3v  2026-03-02/4_3v.tif
+          4r  2026-03-02/5_4r.tif
+          4v  2026-03-02/6_4v.tif
+          5r  (fetch)
+          5v  2026-04-20/4_5v.tif
+          6r  2026-03-02/7_6r.tif
+          6v  2026-03-02/8_6v.tif
+          7r  (fetch)
+          7v  2026-03-02/10_7v.tif
+        Fetch and scan again
+          5r  skipped: shot 7 follows straight on from shot 6 (visit 2026-03-02)
+          7r  file missing: it was due as shot 9 (visit 2026-03-02)
+        Alternates
+          2026-04-20/3_3r.tif  repeats 3r, for which 2026-04-20/2_3r.tif is used; may be 5r
+
+      """
+    expect run_command("--visits catalog.csv scans") == CommandResult { exit_code: 1, stdout }
+  })
+}

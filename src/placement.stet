@@ -18,7 +18,7 @@ pub spec fn can_stand_for(picture: Picture, page: Int) -> Bool {
 // A name that isn't in doubt counts for more than a format that's checked.
 spec fn trust(picture: Picture) -> Int { 2 * Int(picture.may_be is none) + Int(picture.is_checked) }
 
-fn usable_page(picture: Picture) -> Size? {
+pub fn usable_page(picture: Picture) -> Size? {
   if picture.flaw is none and picture.subject is :page(page) { page } else { none }
 }
 

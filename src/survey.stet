@@ -163,14 +163,10 @@ fn examine(book: Book, files: [File]) -> Evidence {
   }
 
   claim every picture in result.pictures { pictures.agrees_with_name(picture, naming, book) }
-  claim every picture in result.pictures {
+  claim every at, picture in result.pictures {
     if picture.may_be is some(page) {
-      causes.has_grounds(
-        picture,
-        page,
-        book.pages,
-        runs.shots_by_page(book.pages.size, named, picture.visit),
-      )
+      causes.has_first_grounds(named[at], page, book.pages, named)
+        or causes.has_second_grounds(named[at], page, book.pages, named)
     }
   }
 
@@ -180,15 +176,14 @@ fn examine(book: Book, files: [File]) -> Evidence {
 
   var found = pictures.identify(book, files)
   explanation = causes.explain(book.pages, found)
-  causes.mark_suspects(edit found, explanation.suspects)
+
+  // If both fits doubt a picture, the second's page is the one that's kept.
+  causes.mark_suspects(edit found, explanation.first_suspects)
+  causes.mark_suspects(edit found, explanation.second_suspects)
   prove every at, picture in found {
     if picture.may_be is some(page) {
-      causes.has_grounds(
-        named[at],
-        page,
-        book.pages,
-        runs.shots_by_page(book.pages.size, named, picture.visit),
-      )
+      causes.has_first_grounds(named[at], page, book.pages, named)
+        or causes.has_second_grounds(named[at], page, book.pages, named)
     }
   }
 

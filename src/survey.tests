@@ -374,3 +374,57 @@ test "a retake that isn't used comes first in the note" {
     == "retake 2026-01-01/1_1r.jpg not used; the catalog records this leaf as lost; "
       + "not checked for damage"
 }
+
+// Takes the names in the undated visit, and then in one for each day of January. A name with "bad"
+// in it is an empty file.
+fn visited(leaves: Str, lost: Str, days: [Text]) -> Survey {
+  var files = List<File>()
+  for day, names in days {
+    folder = if day == 0 { "" } else { "2026-01-{day.zero_pad(2)}/" }
+    for name in names.words() {
+      files.push(File {
+        path: "{folder}{name}.jpg",
+        flaw: if name.contains("bad") { :empty } else { none },
+      })
+    }
+  }
+
+  of(catalog.describe("A", leaves, lost), visits.assign("A", files))
+}
+
+test "the second fit passes over a page just if an earlier visit has a usable picture of it" {
+  rescans = "1_1r 2_1v 3_1v 4_3r"
+  expect visited("1-3", "", ["9_2r", rescans]).order[3].note
+    == "may be misnamed: it was due as shot 3, which is 2026-01-01/3_1v.jpg (visit 2026-01-01)"
+
+  // While 2r is wanted too, shot 3 is a retake, after which the whole leaf was passed over.
+  skipped = "skipped: shot 4 follows straight on from shot 3 (visit 2026-01-01)"
+  expect visited("1-3", "", ["bad9_2r", rescans]).order[3].note == skipped
+  expect visited("1-3", "", ["", rescans, "9_2r"]).order[3].note == skipped
+}
+
+test "a picture that both fits doubt is noted with the second's page" {
+  // Alone, shot 3 was due to 2v in a run of backs. On the list, only 2r is left between 1v and 3v.
+  rescans = "1_i-v 2_1v 3_1v 4_3v"
+  alone = visited("i 1-3", "", ["", rescans])
+  expect doubted_rows(alone).map(row => copy row.note.last_bytes(9)) == ["may be 2v"]
+  listed = visited("i 1-3", "", ["10_2v 20_3r 30_1r", rescans])
+  expect doubted_rows(listed).map(row => copy row.note.last_bytes(9)) == ["may be 2r"]
+}
+
+test "a reason comes from the earliest visit that explains the page, and never from a first fit" {
+  (skipped, missing) = ("1_1r 2_1v 3_2v", "1_1r 2_1v 4_2v")
+  expect visited("1-2", "", [skipped, missing]).order[2].note
+    == "skipped: shot 3 follows straight on from shot 2"
+  expect visited("1-2", "", ["9_1r", missing, skipped]).order[2].note
+    == "file missing: it was due as shot 3 (visit 2026-01-01)"
+  expect visited("1-4", "", ["10_1v 20_3v", "1_1r 2_2r 3_3r 4_4r 11_1v 13_3v 14_4v"]).order[3].note
+    == "file missing: it was due as shot 12 (visit 2026-01-01)"
+  expect visited("1-3", "", ["10_2v", "1_1r 2_1v 5_3r"]).order[2].note == "no picture"
+}
+
+test "a stretch goes on across a lost leaf, unless some visit has a picture of it" {
+  (fronts, backs) = ("1_1r 2_2r 3_4r 4_5r", "1_1v 2_3v 3_4v 4_5v")
+  expect visited("1-5 2a", "2a", [fronts, backs]).order[3].note.starts_with("skipped opening:")
+  expect visited("1-5 2a", "2a", [fronts, backs, "bad1_2a"]).order[3].note.starts_with("skipped:")
+}
