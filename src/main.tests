@@ -611,11 +611,23 @@ test "a visit's date that isn't in the calendar stops just that notebook" with s
     write_pictures("A/2026-02-29 backs", "1_1v")
     write_pictures("B/2024-02-29", "1_1r 2_1v")
     write_pictures("B/2026-02-301", "9_1v")
-    result = run_command("--visits catalog.csv scans")
-    expect result.exit_code == 2
-    expect result.stderr
-      == "missing-leaves: not surveyed: \"A/2026-02-29 backs\": its date isn't in the calendar\n"
-    expect result.stdout.starts_with("B: 2 of 2 pages placed")
+    stdout = """
+      B: 2 of 2 pages placed, 0 to fetch, 0 lost
+        Visits
+          (undated)   0 placed, 1 alternate, 0 unplaced
+          2024-02-29  2 placed, 0 alternate, 0 unplaced
+        Reading order
+          1r  2024-02-29/1_1r.png
+          1v  2024-02-29/2_1v.png
+        Alternates
+          2026-02-301/9_1v.png  repeats 1v, for which 2024-02-29/2_1v.png is used
+
+      """
+    expect run_command("--visits catalog.csv scans") == CommandResult {
+      ..failure("not surveyed: \"A/2026-02-29 backs\": its date isn't in the calendar"),
+      stdout,
+    }
+
     expect run_command("catalog.csv scans").exit_code == 0
   })
 }
@@ -638,6 +650,10 @@ test "a later visit wins, whatever its shot numbers" with scenarios {
     write_three_visits()
     stdout = """
       A: 4 of 4 pages placed, 0 to fetch, 0 lost
+        Visits
+          (undated)           2 placed, 4 alternate, 0 unplaced
+          2026-04-20 rescans  1 placed, 1 alternate, 0 unplaced
+          2026-05-01          1 placed, 0 alternate, 0 unplaced
         Reading order
           1r  101_1r.tif
           1v  2026-04-20 rescans/1_1v.tif
@@ -712,6 +728,9 @@ test "a doubt outlasts a visit whose low numbers make a run of fronts" with scen
     write_visit("2026-04-20", "1_1r 2_2r 3_3r")
     stdout = """
       A: 8 of 8 pages placed, 0 to fetch, 0 lost
+        Visits
+          2026-03-02  5 placed, 3 alternate, 0 unplaced
+          2026-04-20  3 placed, 0 alternate, 0 unplaced
         Reading order
           1r  2026-04-20/1_1r.tif
           1v  2026-03-02/2_1v.tif
@@ -737,6 +756,9 @@ test "fronts on one day and backs on the next show a skipped opening" with scena
     write_visit("2026-03-03", "1_1v 2_3v 3_4v 4_5v 5_7v 6_8v")
     stdout = """
       A: 12 of 18 pages placed, 4 to fetch, 2 lost
+        Visits
+          2026-03-02  6 placed, 0 alternate, 0 unplaced
+          2026-03-03  6 placed, 0 alternate, 0 unplaced
         Reading order
           1r  2026-03-02/1_1r.tif
           1v  2026-03-03/1_1v.tif
@@ -774,6 +796,10 @@ test "no gap spans two visits, and a stale label in a reshot stretch is doubted"
     write_visit("2026-04-20", "1_1r 2_1v 3_1v 4_2v")
     stdout = """
       A: 6 of 8 pages placed, 2 to fetch, 0 lost
+        Visits
+          2026-03-02    1 placed, 3 alternate, 0 unplaced
+          2026-03-02 b  2 placed, 0 alternate, 0 unplaced
+          2026-04-20    3 placed, 1 alternate, 0 unplaced
         Reading order
           1r  2026-04-20/1_1r.tif
           1v  2026-04-20/2_1v.tif
@@ -802,6 +828,9 @@ test "a visit that works through the list is followed, and old reasons stay" wit
     write_visit("2026-04-20", "1_2v 2_3r 3_3r 4_5v")
     stdout = """
       A: 12 of 14 pages placed, 2 to fetch, 0 lost
+        Visits
+          2026-03-02  9 placed, 0 alternate, 0 unplaced
+          2026-04-20  3 placed, 1 alternate, 0 unplaced
         Reading order
           1r  2026-03-02/1_1r.tif
           1v  2026-03-02/2_1v.tif

@@ -3,7 +3,7 @@ import csv
 import printf
 import system
 import unicode
-import ./survey { Row, Survey }
+import ./survey { Row, Survey, Tally }
 
 fn page_text(row: Row) -> Text { row.page.map(page => "{page}") else "" }
 
@@ -11,6 +11,13 @@ fn section(title: Str, rows: [List<Text>]) -> Text {
   if rows.is_empty() { return "" }
   lines = unicode.format_table(rows, []).lines().map(line => "    {line.trim_end()}\n")
   "  {title}\n{lines.join("")}"
+}
+
+fn visit_line(tally: Tally) -> List<Text> {
+  [
+    tally.name else "(undated)",
+    "{tally.placed} placed, {tally.alternate} alternate, {tally.unplaced} unplaced",
+  ]
 }
 
 fn order_line(row: Row) -> List<Text> {
@@ -47,6 +54,7 @@ fn heading(found: Survey) -> Text {
 
 pub fn text(found: Survey) -> Text {
   heading(found)
+    + section("Visits", found.visits.map(visit_line))
     + section("Reading order", found.order.map(order_line))
     + section("Fetch and scan again", fetch_lines(found.order))
     + section("Alternates", file_lines(found.set_aside, :alternate))

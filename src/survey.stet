@@ -22,8 +22,12 @@ pub data Row {
   note: Text = "",
 }
 
+// What became of one visit's files. The undated visit has no name.
+pub data Tally { name: Text?, placed: Size = 0, alternate: Size = 0, unplaced: Size = 0 }
+
 // `order` has a row for each page, and `set_aside` has one for each file that isn't in `order`.
-pub data Survey { notebook: Text, order: List<Row>, set_aside: List<Row> }
+// `visits` is empty unless some visit is dated.
+pub data Survey { notebook: Text, order: List<Row>, set_aside: List<Row>, visits: List<Tally> = [] }
 
 pub fn Survey.count(self, status: Status) -> Int {
   @order.count(row => row.status == status) + @set_aside.count(row => row.status == status)
@@ -103,6 +107,19 @@ fn fetch_note(reason: Reason?, found: [Picture], visit_names: Map<Size, Text>) -
   }
 
   if visit_names.get(known.visit) is some(name) { "{note} (visit {name})" } else { note }
+}
+
+fn tally_visits(found: [Picture], placed: Placement, visit_names: Map<Size, Text>) -> List<Tally> {
+  if visit_names.is_empty() { return [] }
+  var tallies =
+    Map.of(found, picture => (picture.visit, Tally { name: visit_names.get(picture.visit) }))
+  for choice in placed.chosen {
+    if choice is some(at) { tallies[found[at].visit].placed += 1 }
+  }
+
+  for at in placed.alternates { tallies[found[at].visit].alternate += 1 }
+  for at in placed.unplaced { tallies[found[at].visit].unplaced += 1 }
+  tallies.values()
 }
 
 // Some file of the visit that's named for the page has this shot number.
@@ -307,7 +324,12 @@ fn tabulate(book: Book, evidence: Evidence) -> Survey {
       == placed.alternates.count(at => has_path(found, found.size, at, path))
   }
 
-  Survey { notebook: book.name, order, set_aside: alternates + unplaced }
+  Survey {
+    notebook: book.name,
+    order,
+    set_aside: alternates + unplaced,
+    visits: tally_visits(found, placed, visit_names),
+  }
 }
 
 // What decides between two files if neither is in doubt.

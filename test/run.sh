@@ -52,6 +52,23 @@ rm scans/A/2_1v.png
 expect_exit 1 "$PROGRAM" catalog.csv scans
 expect_text out '1v  (fetch)'
 
+# A folder with no files is no visit, whatever its date, and nor is a link.
+mkdir -p scans/A/2026-01-01/card scans/A/2026-02-30
+ln -s 2026-01-01 scans/A/2026-03-01
+expect_exit 1 "$PROGRAM" catalog.csv scans
+mv out before
+expect_exit 1 "$PROGRAM" --visits catalog.csv scans
+cmp before out
+
+# Any file makes one, and its name mustn't reach the terminal either.
+mkdir "$(printf 'scans/A/2026-01-02\033')"
+: > "$(printf 'scans/A/2026-01-02\033/.hidden')"
+expect_exit 1 "$PROGRAM" --visits catalog.csv scans
+expect_text out '2026-01-02�  0 placed, 0 alternate, 1 unplaced'
+mv "$(printf 'scans/A/2026-01-02\033')" "$(printf 'scans/A/2026-01-32\033')"
+expect_exit 2 "$PROGRAM" --visits catalog.csv scans
+expect_text err '"A/2026-01-32�": its date'
+
 # The largest notebook is surveyed, and a range that couldn't fit in memory is refused.
 printf 'notebook,leaves,lost\nA,1-100000,\n' > largest.csv
 expect_exit 1 "$PROGRAM" largest.csv scans
