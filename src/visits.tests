@@ -1,3 +1,7 @@
+import ./catalog { Book }
+import ./report
+import ./survey { Survey }
+
 test folder_of {
   "2026-04-20/1_1r.jpg"              => "2026-04-20"
   "2026-04-20 rescans/card/1_1r.jpg" => "2026-04-20 rescans"
@@ -14,8 +18,8 @@ test folder_of {
   "2026-04-20 1_1r.jpg"              => none
 }
 
-fn numbers(folders: [Text]) -> List<Size> {
-  assign("A", folders.map(folder => File { path: "{folder}/1_1r.jpg" })).map(file => file.visit)
+fn numbers(names: [Text]) -> List<Size> {
+  assign("A", names.map(name => File { path: "{name}/1_1r.jpg" })).map(file => file.visit)
 }
 
 test "visits go in the order of their names, and not of their files' paths" {
@@ -36,4 +40,173 @@ test "a date has to be in the calendar" {
     notebook: "A",
     folder: "{date} backs",
   }
+}
+
+// The rest of this file plays visits to a book of six leaves, and compares the survey with a model.
+// The model fits numbers by surveying one visit's files as if they had no folder.
+type Move = shoot | retake | skip | lose_file | keep_label | spoil | shoot_unchecked
+type Moves = List<Move> where it.size <= 12
+type Way = both_sides | one_side | through_list
+type Start = Int where 0 <= it <= 5
+data Day { way: Way, start: Start, moves: Moves }
+type Days = List<Day> where it.size <= 4
+
+// A file that was played. `name` is its path without the visit's folder.
+data Shot { day: Size, number: Size, page: Size, name: Text, is_usable: Bool }
+
+// Their paths sort in another order than their names.
+const folders: List<Text> = ["", "2026-03-02", "2026-03-02 b", "2026-04-20"]
+
+fn Shot.path(self) -> Text {
+  if @day == 0 { @name } else { "{folders[@day]}/{@name}" }
+}
+
+fn file_at(path: Str, shot: Shot) -> File {
+  File { path, flaw: if shot.is_usable { none } else { :empty } }
+}
+
+fn has_earlier(shots: [Shot], day: Int, page: Int) -> Bool {
+  shots.any(shot => shot.day < day and shot.page == page and shot.is_usable)
+}
+
+// Returns the files in the order of their visits and numbers.
+fn play(book: Book, days: [Day]) -> List<Shot> {
+  var shots = List<Shot>()
+  for day, plan in days {
+    due = List.filled_by(book.pages.size, page => page).filter(page => match plan.way {
+      :both_sides => page >= plan.start
+      :one_side => page % 2 == plan.start % 2
+      :through_list => not has_earlier(shots, day, page)
+    })
+
+    var step = 0, number = 0, page = 0
+    for move in plan.moves {
+      if move is not :retake {
+        next = due.get(step) else break
+        step += 1
+        if move is :skip { continue }
+        if move is not :keep_label { page = next }
+      }
+
+      number += 1
+      if move is :lose_file { continue }
+      extension = if move is :shoot_unchecked { "raf" } else { "jpg" }
+      name = "{number}_{book.pages[page].label}.{extension}"
+      shots.push(Shot { day, number, page, name, is_usable: move is not :spoil })
+    }
+  }
+
+  shots
+}
+
+fn fit(book: Book, shots: [Shot], day: Int, is_second: Bool) -> Survey {
+  var seen = copy book
+  for page in 0..book.pages.size {
+    if is_second and has_earlier(shots, day, page) { seen.pages[page].is_lost = true }
+  }
+
+  survey.of(seen, shots.filter(shot => shot.day == day).map(shot => file_at(shot.name, shot)))
+}
+
+fn doubt_in(found: Survey, path: Str) -> Text? {
+  row = (found.order + found.set_aside).first_where(row => row.file == path)
+    else panic("every file has a row")
+  copy try row.note.split_text("; ").first_where(part => part.starts_with("may be "))
+}
+
+fn model_doubt(book: Book, shots: [Shot], shot: Shot) -> Text? {
+  doubt_in(fit(book, shots, shot.day, true), shot.name)
+    else doubt_in(fit(book, shots, shot.day, false), shot.name)
+}
+
+// Leaves out the kind of skip, which depends on the page's neighbors.
+fn model_reason(book: Book, shots: [Shot], page: Int) -> Text {
+  if shots.any(shot => shot.page == page) { return "none of its pictures is usable" }
+  for day, folder in folders {
+    var note = copy fit(book, shots, day, true).order[page].note
+    if note == "no picture" { continue }
+    if note.contains("follows straight on") { note = note.cut(':').1 else panic("no colon") }
+    return if day == 0 {
+      note
+    } else {
+      note.replace("which is ", "which is {folder}/") + " (visit {folder})"
+    }
+  }
+
+  "no picture"
+}
+
+fn model_reasons(book: Book, shots: [Shot]) -> List<Text> {
+  var reasons = List<Text>.filled(book.pages.size, ""), there = List<Size>()
+  for at, page in book.pages {
+    if not page.is_lost { reasons[at] = model_reason(book, shots, at) }
+    if not page.is_lost or shots.any(shot => shot.page == at) { there.push(at) }
+  }
+
+  for stretch in there.chunks_by(page => reasons[page].contains("follows straight on")) {
+    if not reasons[stretch[0]].contains("follows straight on") { continue }
+    kind = match (stretch[0] % 2, stretch[stretch.size - 1] % 2) {
+      (1, 0) => "skipped opening"
+      (0, 1) => "leaf seems absent, but isn't recorded as lost"
+      else => "skipped"
+    }
+
+    for page in stretch { reasons[page] = "{kind}:{reasons[page]}" }
+  }
+
+  reasons
+}
+
+test "any visits are surveyed as the model says" (days: Days, has_lost_leaf: Bool) {
+  book = catalog.describe("A", "1-6", if has_lost_leaf { "3" } else { "" })
+  shots = play(book, days)
+  found = survey.of(book, assign("A", shots.reversed().map(shot => file_at(shot.path(), shot))))
+  for shot in shots {
+    expect doubt_in(found, shot.path()) == model_doubt(book, shots, shot)
+  }
+
+  reasons = model_reasons(book, shots)
+  for page, row in found.order {
+    own = shots.filter(shot => shot.page == page)
+    best = own.filter(shot => shot.is_usable).max_by(shot => {
+      (model_doubt(book, shots, shot) is none, shot.name.ends_with("jpg"), shot.day, shot.number)
+    })
+
+    expect row.file == best.map(shot => shot.path())
+    if best is none {
+      expect row.note == reasons[page]
+    } else if own.last_where(shot => shot.day > (best?.day else 0)) is some(retake) {
+      expect row.note.starts_with("retake {retake.path()} not used")
+    } else {
+      expect not row.note.contains("retake")
+    }
+  }
+
+  is_placed = shots.map(shot => found.order[shot.page].file == shot.path())
+  var alternates = List<Text>(), unplaced = List<Text>(), tallies = Map<Size, survey.Tally>()
+  for at, shot in shots {
+    name = if shot.day == 0 { none } else { some(folders[shot.day]) }
+    edit tally = tallies.get_or_insert(shot.day, survey.Tally { name })
+    if is_placed[at] {
+      tally.placed += 1
+    } else if shot.is_usable {
+      tally.alternate += 1
+      alternates.push(shot.path())
+    } else {
+      tally.unplaced += 1
+      unplaced.push(shot.path())
+    }
+  }
+
+  expect found.set_aside.filter_map(row => row.file) == alternates + unplaced
+  expect found.visits == if shots.any(shot => shot.day > 0) { tallies.values() } else { [] }
+}
+
+test "without visits, a folder's date changes nothing but the paths" (days: Days) {
+  book = catalog.describe("A", "1-6", "")
+  files = play(book, days).map(shot => file_at(shot.path(), shot))
+  dated = survey.of(book, files)
+  plain =
+    survey.of(book, files.map(file => File { ..file, path: file.path.replace("2026-", "2026_") }))
+  expect report.text(dated).replace("2026-", "2026_") == report.text(plain)
 }
