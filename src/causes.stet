@@ -155,6 +155,10 @@ fn fit_visit(pages: [Page], pictures: [Picture], visit: Size) -> Fitting {
 // Pages that were passed over together make one stretch, even if they were in separate runs or
 // visits. This gives each the kind of skip that its whole stretch shows.
 fn join_stretches(pages: [Page], edit reasons: [Reason?]) {
+  claim every page, reason in reasons {
+    reason == (old reasons)[page] or reason?.cause is some(:passed_over(_, _))
+  }
+
   var order = List<Size>()
   for at, page in pages {
     if not page.is_lost or reasons[at] is none { order.push(at) }
@@ -172,7 +176,7 @@ fn join_stretches(pages: [Page], edit reasons: [Reason?]) {
 
 // Returns the pages as a visit that works through the list meets them. It passes over those that
 // have a usable picture from an earlier visit, as it does the lost ones.
-fn pages_on_list(pages: [Page], pictures: [Picture], visit: Size) -> List<Page> {
+pub fn pages_on_list(pages: [Page], pictures: [Picture], visit: Size) -> List<Page> {
   claim result.size == pages.size
   claim every at, page in pages {
     result[at].label == page.label
@@ -192,29 +196,23 @@ fn pages_on_list(pages: [Page], pictures: [Picture], visit: Size) -> List<Page> 
   listed
 }
 
-// The picture's own visit gives grounds for doubt, if it's taken as the only one.
-pub spec fn has_first_grounds(
+// The numbers of the picture's own visit give grounds for doubt, in one of its two fits.
+pub spec fn has_grounds_in_visit(
   picture: Picture,
   page: Int,
   pages: [Page],
   pictures: [Picture],
 ) -> Bool {
-  has_grounds(picture, page, pages, runs.shots_by_page(pages.size, pictures, picture.visit))
-}
-
-// It does if it's taken to work through the list.
-pub spec fn has_second_grounds(
-  picture: Picture,
-  page: Int,
-  pages: [Page],
-  pictures: [Picture],
-) -> Bool {
-  has_grounds(
-    picture,
-    page,
-    pages_on_list(pages, pictures, picture.visit),
-    runs.shots_by_page(pages.size, pictures, picture.visit),
-  )
+  opaque
+  runs.shots_by_page(pages.size, pictures, picture.visit) returns _
+    and pages_on_list(pages, pictures, picture.visit) returns _
+    and (has_grounds(picture, page, pages, runs.shots_by_page(pages.size, pictures, picture.visit))
+      or has_grounds(
+        picture,
+        page,
+        pages_on_list(pages, pictures, picture.visit),
+        runs.shots_by_page(pages.size, pictures, picture.visit),
+      ))
 }
 
 // Each list has an item for each page. A page only has a reason if no picture is named for it, but
@@ -225,6 +223,14 @@ pub data Explanation {
   second_suspects: List<List<Size>>,
 }
 
+spec fn name_only_suspects(reasons: [Reason?], suspects: [List<Size>]) -> Bool {
+  reasons.size == suspects.size and every page, reason in reasons {
+    if reason is some(known) and known.cause is :misnamed(_, named) {
+      every at in named { suspects[page].has(at) }
+    }
+  }
+}
+
 // Takes the pictures in the order of their visits, and fits each visit twice: as if it were the
 // only one, and as if it worked through the list of pages to fetch.
 pub fn explain(pages: [Page], pictures: [Picture]) -> Explanation {
@@ -232,41 +238,49 @@ pub fn explain(pages: [Page], pictures: [Picture]) -> Explanation {
   claim result.first_suspects.size == pages.size and result.second_suspects.size == pages.size
   claim every page, suspects in result.first_suspects {
     every at in suspects {
-      at < pictures.size and has_first_grounds(pictures[at], page, pages, pictures)
+      at < pictures.size and has_grounds_in_visit(pictures[at], page, pages, pictures)
     }
   }
 
   claim every page, suspects in result.second_suspects {
     every at in suspects {
-      at < pictures.size and has_second_grounds(pictures[at], page, pages, pictures)
+      at < pictures.size and has_grounds_in_visit(pictures[at], page, pages, pictures)
     }
   }
 
   // A reason only names its page's suspects.
-  claim every page, reason in result.reasons {
-    if reason?.cause is some(:misnamed(_, named)) {
-      every at in named { result.second_suspects[page].has(at) }
-    }
-  }
+  claim name_only_suspects(result.reasons, result.second_suspects)
 
   var reasons = List<Reason?>.filled(pages.size, Reason { cause: :unknown })
   for picture in pictures {
+    invariant every reason in reasons { reason is none or reason == Reason { cause: :unknown } }
+
     if picture.subject is :page(page) { reasons[page] = none }
   }
 
   var first_suspects = List.filled(pages.size, List<Size>())
   var second_suspects = List.filled(pages.size, List<Size>())
   for visit in Set.of(pictures.map(picture => picture.visit)) {
+    invariant name_only_suspects(reasons, second_suspects)
+
     listed = pages_on_list(pages, pictures, visit)
 
     // Until some page has a usable picture, the first fit finds just what the second does.
     if listed != pages {
       first = fit_visit(pages, pictures, visit)
+      prove every page, named in first.suspects {
+        every at in named {
+          at < pictures.size and has_grounds_in_visit(pictures[at], page, pages, pictures)
+        }
+      }
+
       for page, named in first.suspects { first_suspects[page].extend(named) }
     }
 
     second = fit_visit(listed, pictures, visit)
     for page, cause in second.causes {
+      invariant name_only_suspects(reasons, second_suspects)
+
       second_suspects[page].extend(second.suspects[page])
       if reasons[page]?.cause is some(:unknown) and cause is not :unknown {
         reasons[page] = Reason { cause, visit }

@@ -2,7 +2,7 @@
 part proofs/survey
 
 import csv
-import ./catalog { Book }
+import ./catalog { Book, Page }
 import ./causes { Reason }
 import ./labels { Label }
 import ./names { Naming }
@@ -73,6 +73,17 @@ fn picture_row(book: Book, picture: Picture, status: Status, notes: List<Text> =
 
 // Returns the position of the last picture that's named for each page, whether or not it's usable.
 fn last_pictures(page_count: Size, found: [Picture]) -> List<Size?> {
+  claim result.size == page_count
+  claim every page, choice in result {
+    if choice is some(at) { at < found.size and found[at].subject == :page(page) }
+  }
+
+  claim every at, picture in found {
+    if picture.subject is :page(page) {
+      page < page_count and result[page] is some(last) and last >= at
+    }
+  }
+
   var last = List<Size?>.filled(page_count, none)
   for at, picture in found {
     if picture.subject is :page(page) { last[page] = at }
@@ -81,8 +92,17 @@ fn last_pictures(page_count: Size, found: [Picture]) -> List<Size?> {
   last
 }
 
+spec fn names_retake(note: Str, path: Str) -> Bool {
+  opaque
+  note.starts_with("retake ")
+    and note[7..].starts_with(path)
+    and note[7 + path.size..].starts_with(" not used")
+}
+
 // `last` is the last picture that's named for the same page.
 fn placed_row(book: Book, picture: Picture, last: Picture) -> Row {
+  claim if last.visit > picture.visit { names_retake(result.note, last.path) }
+
   if last.visit <= picture.visit { return picture_row(book, picture, :placed) }
   picture_row(book, picture, :placed, ["retake {last.path} not used"])
 }
@@ -182,8 +202,7 @@ fn examine(book: Book, files: [File]) -> Evidence {
   claim every picture in result.pictures { pictures.agrees_with_name(picture, naming, book) }
   claim every at, picture in result.pictures {
     if picture.may_be is some(page) {
-      causes.has_first_grounds(named[at], page, book.pages, named)
-        or causes.has_second_grounds(named[at], page, book.pages, named)
+      causes.has_grounds_in_visit(named[at], page, book.pages, named)
     }
   }
 
@@ -199,24 +218,14 @@ fn examine(book: Book, files: [File]) -> Evidence {
   causes.mark_suspects(edit found, explanation.second_suspects)
   prove every at, picture in found {
     if picture.may_be is some(page) {
-      causes.has_first_grounds(named[at], page, book.pages, named)
-        or causes.has_second_grounds(named[at], page, book.pages, named)
+      causes.has_grounds_in_visit(named[at], page, book.pages, named)
     }
   }
 
   prove every at, picture in found {
     if picture.may_be is not none { could_be_doubted(picture.path, picture.visit, book, files) }
   } by {
-    if picture.may_be is some(page) {
-      doubt_shows_in_names(
-        book,
-        files,
-        named,
-        runs.shots_by_page(book.pages.size, named, picture.visit),
-        at,
-        page,
-      )
-    }
+    if picture.may_be is some(page) { doubt_shows_in_visit(book, files, named, at, page) }
   }
 
   Evidence { pictures: found, reasons: explanation.reasons }
@@ -247,6 +256,25 @@ spec fn has_best(row: Row, page: Int, found: [Picture]) -> Bool {
       }
   }
 }
+
+// If the page has a picture from a later visit than the one that's placed, its note begins by
+// naming the last such picture.
+spec fn notes_retake(row: Row, page: Int, found: [Picture]) -> Bool {
+  opaque
+  row.file is none or any placed in found {
+    row.file == placed.path and any last in found {
+      is_of(last, page)
+        and (last.visit <= placed.visit or names_retake(row.note, last.path))
+        and every other in found {
+          if is_of(other, page) {
+            (other.visit, other.order(), other.path) <= (last.visit, last.order(), last.path)
+          }
+        }
+    }
+  }
+}
+
+spec fn is_of(picture: Picture, page: Int) -> Bool { picture.subject is :page(own) and own == page }
 
 spec fn are_sorted(found: [Picture]) -> Bool {
   every later, picture in found {
@@ -290,6 +318,7 @@ fn tabulate(book: Book, evidence: Evidence) -> Survey {
   }
 
   claim every page, row in result.order { has_best(row, page, evidence.pictures) }
+  claim every page, row in result.order { notes_retake(row, page, evidence.pictures) }
   claim every row in result.set_aside {
     any picture in evidence.pictures { is_rightly_set_aside(row, picture) }
   }
@@ -398,6 +427,21 @@ pub fn of(book: Book, files: [File]) -> Survey {
     }
   }
 
+  // A page that keeps an earlier visit's picture names its last retake.
+  claim every page, row in result.order { notes_retake(row, page, examine(book, files).pictures) }
+
+  // The same from the side of a retake, good or bad: it's never passed over in silence.
+  claim every page, row in result.order {
+    every file in files {
+      if row.file is some(path) and pictures.is_named_only_for(file.path, naming, book, page) {
+        (any placed in files { placed.path == path and placed.visit >= file.visit })
+          or any retake in files {
+            retake.visit >= file.visit and names_retake(row.note, retake.path)
+          }
+      }
+    }
+  }
+
   // An alternate is readable and named for a page. An unplaced file is flawed, or has no one page.
   claim every row in result.set_aside {
     any file in files {
@@ -419,6 +463,10 @@ pub fn of(book: Book, files: [File]) -> Survey {
 
   prove every picture in found {
     any file in files { picture.is_from(file) }
+  }
+
+  prove every file in files {
+    any picture in found { picture.is_from(file) }
   }
 
   prove every path: Text {
@@ -448,6 +496,42 @@ pub fn of(book: Book, files: [File]) -> Survey {
       if pictures.is_named_only_for(picture.path, naming, book, page) {
         picture.subject is :page(own) and own == page
       }
+    }
+  }
+
+  prove every page, row in survey.order {
+    every file in files {
+      if file.flaw is none and pictures.is_named_only_for(file.path, naming, book, page) {
+        row.file is some(path)
+          and (could_be_doubted(file.path, file.visit, book, files) or any placed in files {
+            placed.path == path
+              and merit(path, placed.visit, placed.size, naming)
+                >= merit(file.path, file.visit, file.size, naming)
+          })
+      }
+    }
+  } by {
+    if file.flaw is none and pictures.is_named_only_for(file.path, naming, book, page) {
+      prove any picture in found {
+        picture.is_from(file) and placement.can_stand_for(picture, page)
+      }
+
+      prove has_best(row, page, found)
+    }
+  }
+
+  prove every page, row in survey.order {
+    every file in files {
+      if row.file is some(path) and pictures.is_named_only_for(file.path, naming, book, page) {
+        (any placed in files { placed.path == path and placed.visit >= file.visit })
+          or any retake in files {
+            retake.visit >= file.visit and names_retake(row.note, retake.path)
+          }
+      }
+    }
+  } by {
+    if pictures.is_named_only_for(file.path, naming, book, page) {
+      retake_shows_in_note(files, found, row, page, file)
     }
   }
 

@@ -40,22 +40,58 @@ fn has_bad_date(path: Str) -> Bool {
   folder_of(path) is some(folder) and time.Date.parse(folder.first_bytes(date_form.size)) is none
 }
 
+// Numbers the keys in their order. The empty one is 0, and no other is, even if it's missing.
+fn rank(keys: [List<u8>]) -> List<Size> {
+  claim result.size == keys.size
+  claim every one, key in keys {
+    every other in 0..keys.size { (result[one] < result[other]) == (key < keys[other]) }
+  }
+
+  var known = copy keys
+  known.push([])
+  known.sort()
+  known.dedup()
+  keys.map(key => position(known, key))
+}
+
+fn position(known: [List<u8>], key: List<u8>) -> Size {
+  proved require known.has(key)
+  proved require every later in 0..known.size {
+    every earlier in 0..later { known[earlier] < known[later] }
+  }
+
+  claim result < known.size and known[result] == key
+
+  known.partition_point(other => other < key)
+}
+
 // Gives each file the number of its visit.
 pub fn assign(notebook: Str, files: [File]) -> List<File> {
+  claim fails == any file in files { has_bad_date(file.path) }
+
+  // Nothing else about a file changes.
+  claim if succeeds {
+    result.size == files.size
+      and every at, file in files { result[at] == File { ..file, visit: result[at].visit } }
+  }
+
+  // The numbers go in the byte order of the names, so two files share one just if they share a
+  // name.
+  claim if succeeds {
+    every one in result {
+      every other in result {
+        (one.visit < other.visit) == (sort_key(one.path) < sort_key(other.path))
+      }
+    }
+  }
+
   if files.filter(file => has_bad_date(file.path)).min_by(file => sort_key(file.path))
       is some(file) {
     fail BadDate { notebook, folder: file.path.cut('/').0 }
   }
 
-  // The undated visit is number 0, even if it has no files.
-  var keys = files.map(file => sort_key(file.path))
-  keys.push([])
-  keys.sort()
-  keys.dedup()
-  files.map(file => {
-    own = sort_key(file.path)
-    File { ..file, visit: keys.partition_point(key => key < own) }
-  })
+  numbers = rank(files.map(file => sort_key(file.path)))
+  List.filled_by(files.size, at => File { ..files[at], visit: numbers[at] })
 }
 
 // Returns the name of each dated visit, by its number.

@@ -1,10 +1,12 @@
 part of survey
 
-// Restates what any doubt needs in terms of just the files' names.
+// Restates what any doubt needs in terms of just the files' names. `fitted` is the pages as the
+// fit that found it took them.
 proof fn doubt_shows_in_names(
   book: Book,
   files: [File],
   named: [Picture],
+  fitted: [Page],
   shots: [Set<Size>],
   at: Size,
   page: Size,
@@ -33,12 +35,14 @@ proof fn doubt_shows_in_names(
     }
   }
 
-  require causes.has_grounds(named[at], page, book.pages, shots)
+  require fitted.size == book.pages.size
+  require every own, taken in fitted { taken.is_lost or not book.pages[own].is_lost }
+  require causes.has_grounds(named[at], page, fitted, shots)
 
   claim could_be_doubted(named[at].path, named[at].visit, book, files)
 
   visit = named[at].visit
-  causes.doubt_needs_a_gap(named[at], page, book.pages, shots)
+  causes.doubt_needs_a_gap(named[at], page, fitted, shots)
   prove every picture in named { picture.shot == pictures.shot_of(picture.path, naming) }
   prove named[at].shot is not none
   prove every picture in named { picture.subject is not :page(_) or picture.shot is not none }
@@ -60,6 +64,50 @@ proof fn doubt_shows_in_names(
 
   prove every last: Size {
     if every rescan in shots[page] { rescan > last } { was_missed(visit, page, last, book, files) }
+  }
+}
+
+// The same goes for a doubt from either fit of the picture's visit.
+proof fn doubt_shows_in_visit(book: Book, files: [File], named: [Picture], at: Size, page: Size) {
+  spec naming = pictures.naming_of(book, files)
+
+  require every picture in named { pictures.agrees_with_name(picture, naming, book) }
+  require every picture in named {
+    any file in files { picture.is_from(file) }
+  }
+
+  require every file in files {
+    any picture in named { picture.is_from(file) }
+  }
+
+  require at < named.size and causes.has_grounds_in_visit(named[at], page, book.pages, named)
+
+  claim could_be_doubted(named[at].path, named[at].visit, book, files)
+
+  if runs.shots_by_page(book.pages.size, named, named[at].visit) returns shots
+      and causes.pages_on_list(book.pages, named, named[at].visit) returns listed {
+    if causes.has_grounds(named[at], page, book.pages, shots) {
+      doubt_shows_in_names(book, files, named, book.pages, shots, at, page)
+    } else {
+      doubt_shows_in_names(book, files, named, listed, shots, at, page)
+    }
+  }
+}
+
+// Restates what a row says of its page's retakes in terms of the files.
+proof fn retake_shows_in_note(files: [File], found: [Picture], row: Row, page: Int, file: File) {
+  require every picture in found {
+    any other in files { picture.is_from(other) }
+  }
+
+  require any picture in found { picture.is_from(file) and is_of(picture, page) }
+  require notes_retake(row, page, found)
+
+  claim if row.file is some(path) {
+    (any placed in files { placed.path == path and placed.visit >= file.visit })
+      or any retake in files {
+        retake.visit >= file.visit and names_retake(row.note, retake.path)
+      }
   }
 }
 
