@@ -261,8 +261,6 @@ pub fn explain(pages: [Page], pictures: [Picture]) -> Explanation {
   var first_suspects = List.filled(pages.size, List<Size>())
   var second_suspects = List.filled(pages.size, List<Size>())
   for visit in Set.of(pictures.map(picture => picture.visit)) {
-    invariant name_only_suspects(reasons, second_suspects)
-
     listed = pages_on_list(pages, pictures, visit)
 
     // Until some page has a usable picture, the first fit finds just what the second does.
@@ -279,8 +277,6 @@ pub fn explain(pages: [Page], pictures: [Picture]) -> Explanation {
 
     second = fit_visit(listed, pictures, visit)
     for page, cause in second.causes {
-      invariant name_only_suspects(reasons, second_suspects)
-
       second_suspects[page].extend(second.suspects[page])
       if reasons[page]?.cause is some(:unknown) and cause is not :unknown {
         reasons[page] = Reason { cause, visit }

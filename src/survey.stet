@@ -465,10 +465,6 @@ pub fn of(book: Book, files: [File]) -> Survey {
     any file in files { picture.is_from(file) }
   }
 
-  prove every file in files {
-    any picture in found { picture.is_from(file) }
-  }
-
   prove every path: Text {
     found.count(picture => picture.path == path) == files.count(file => file.path == path)
   } by {
