@@ -1,5 +1,6 @@
 #!/usr/bin/env python3
-# Surveys a notebook of 20,000 leaves, shot in separate runs, with one very large retake.
+# Surveys a notebook of 20,000 leaves, shot in separate runs, with one very large retake. Then
+# does so again after a visit for each skipped opening.
 import csv
 import os
 import resource
@@ -44,3 +45,21 @@ assert [row["page"] for row in requests] == skipped
 assert all(row["note"].startswith("skipped opening") for row in requests)
 assert sorted(row["file"] for row in rows if row["file"]) == sorted(os.listdir("scans/A"))
 assert rows[0]["file"] == "99999_1r.jpg"
+
+# Each visit rescans one opening with a fresh card, and spoils a retake of 1r.
+rescans = {}
+for day, pair in enumerate(zip(skipped[::2], skipped[1::2]), 1):
+    folder = f"2026-01-{day:02}"
+    os.makedirs(f"scans/A/{folder}")
+    open(f"scans/A/{folder}/3_1r.jpg", "wb").close()
+    for shot, page in enumerate(pair, 1):
+        rescans[page] = f"{folder}/{shot}_{page}.jpg"
+        with open(f"scans/A/{rescans[page]}", "wb") as file:
+            file.write(picture)
+
+result = subprocess.run(command + ["--visits"], capture_output=True, text=True)
+assert result.returncode == 0, result.stderr
+
+placed = [row for row in csv.DictReader(result.stdout.splitlines()) if row["status"] == "placed"]
+assert {row["page"]: row["file"] for row in placed if "/" in row["file"]} == rescans
+assert [row["note"] for row in placed if row["note"]] == [f"retake {folder}/3_1r.jpg not used"]
