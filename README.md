@@ -6,11 +6,12 @@ absent leaf, a missing file or a wrong name, even if fronts and backs were shot 
 
 Build it with `stet build`, which writes tmp/main.
 
-    tmp/main [--csv] CATALOG SCANS [NOTEBOOK...]
+    tmp/main [--csv] [--visits] CATALOG SCANS [NOTEBOOK...]
 
 It exits with 0 if there's nothing to fetch, with 1 if there is, and with 2 if the catalog is wrong
 or a folder couldn't be surveyed. `--csv` prints one table, with the columns notebook, page, status,
-shot, file and note. A status is placed, fetch, lost, alternate or unplaced.
+shot, file and note. A status is placed, fetch, lost, alternate or unplaced. `--visits` takes a
+notebook's dated folders for separate visits, each with its own shot numbers.
 
 ## An example
 
@@ -47,6 +48,46 @@ prints
         03_1r.jpg  repeats 1r, for which 09_1r.jpg is used
       Unplaced
         10_3r.jpg  cut short
+
+### A second visit
+Go back to the notebook with a fresh card, and put its pictures in a folder that begins with the date.
+
+    mkdir tmp/scans/trench-3/2026-04-20
+    for name in 01_1v 02_4v 03_5r; do
+      cp test/samples/page.jpg tmp/scans/trench-3/2026-04-20/$name.jpg
+    done
+    head -c 400 test/samples/page.jpg > tmp/scans/trench-3/2026-04-20/04_3r.jpg
+    tmp/main --visits tmp/catalog.csv tmp/scans
+
+prints
+
+    trench-3: 10 of 14 pages placed, 2 to fetch, 2 lost
+      Visits
+        (undated)   7 placed, 2 alternate, 1 unplaced
+        2026-04-20  3 placed, 0 alternate, 1 unplaced
+      Reading order
+        i-r  01_ir.jpg
+        i-v  02_iv.jpg
+        1r   09_1r.jpg
+        1v   2026-04-20/01_1v.jpg
+        1ar  (fetch)
+        1av  (fetch)
+        2r   (lost)
+        2v   (lost)
+        3r   05_3r.jpg             retake 2026-04-20/04_3r.jpg not used
+        3v   06_3v.jpg
+        4r   07_4r.jpg
+        4v   2026-04-20/02_4v.jpg
+        5r   2026-04-20/03_5r.jpg
+        5v   08_5v.jpg
+      Fetch and scan again
+        1ar to 1av  leaf seems absent, but isn't recorded as lost: shot 5 follows straight on from shot 4
+      Alternates
+        03_1r.jpg  repeats 1r, for which 09_1r.jpg is used
+        04_1v.jpg  repeats 1v, for which 2026-04-20/01_1v.jpg is used
+      Unplaced
+        10_3r.jpg             cut short
+        2026-04-20/04_3r.jpg  cut short
 
 ## The catalog
 It's a CSV file in UTF-8, with at least these columns.
@@ -91,9 +132,9 @@ A whole JPEG or PNG is usable under any of these extensions.
 
 Of a page's usable pictures, one that may be misnamed gives way to any that isn't in doubt. After
 that, one that's only read through gives way to any that's checked, earlier or later. Otherwise the
-latest is placed. Between equal shot numbers it's the file with more bytes, and then the path that
-sorts last. If an unchecked picture is placed or is an alternate, its note ends with "not checked for
-damage".
+latest is placed, by visit and then by shot number. Between equal shot numbers it's the file with more
+bytes, and then the path that sorts last. If an unchecked picture is placed or is an alternate, its
+note ends with "not checked for damage".
 
 Pixels aren't decoded, so some damage still passes:
 - A picture that's blurred or dark.
@@ -115,6 +156,26 @@ Pixels aren't decoded, so some damage still passes:
 | none of its pictures is usable | They're listed as unplaced, with the reasons. |
 | no picture | The shot numbers don't say why. |
 
+### Visits
+With `--visits`, a visit is a folder directly inside a notebook's, with everything below it, whose name
+begins with YYYY-MM-DD and no further digit, such as `2026-04-20 rescans`. Visits go in the byte order
+of their names, after one undated visit that has the notebook's other files. A visit with no files is
+ignored. If a visit's date isn't in the calendar, that notebook gets an error and no survey. Without
+`--visits`, all of a notebook's files are one visit.
+
+Shot numbers are only compared within a visit. So start a new visit for each fresh card, and when the
+camera's counter wraps: `2026-04-20 b` comes after `2026-04-20`.
+
+If a page keeps its picture though a later visit has one, usable or not, its note begins "retake PATH
+not used" and names the last of them. The text also says what became of each visit's files, if any
+visit is dated.
+
+Each visit's numbers are fitted to its gaps twice. The first fit takes it for the only visit, which
+catches a stale label where a whole stretch was shot again. The second follows a visit that works
+through the list, by passing over the pages that an earlier visit has a usable picture of. A doubt from
+either counts, and no later visit's shots end it. A request's reason comes from the second fit of the
+earliest visit that explains it, and ends with "(visit NAME)" if it quotes a dated visit's number.
+
 ### A picture that's in doubt
 With `1_1r 2_1v 3_1v 4_2v`, shot 3 was taken when 2r was due. Its note says "may be 2r", and shot 2
 is used for 1v. The doubt lasts after 2r is scanned again, and doesn't itself affect the exit code.
@@ -124,18 +185,23 @@ skipped. And a page that was shot later counts as a rescan unless a run of just 
 through it without a break, so a back that's beside a slip in the run of backs may count as one.
 
 To settle a doubt, look at the picture. If it shows the other page, correct its label. If it's a true
-retake, give it a shot number higher than any in the folder, or move the earlier shot out of SCANS.
+retake, give it a shot number higher than any in its visit, or move it to a new visit, or move the
+earlier shot out of SCANS.
 
 ### Where a wrong or older picture can be placed
 - A stale label isn't doubted on a run's first or last page, or where a second slip spoils the
   numbers. With `3_2r 4_2r` and no 2v, shot 4 is used for 2r, and 2v has "no picture". So look at
   any repeat that's beside a page to fetch.
-- A doubt is dropped if the rescans make a run of one side through its page, as three fronts in a
-  row do, or if a lost leaf inside its gap is scanned. So settle doubts before scanning again.
+- A stale label among scattered retakes can go undoubted, since they follow neither the book nor the
+  list. In a visit with `1_3r 2_3r 3_9v`, whose shot 2 really shows 7r, that shot is
+  used for 3r. So look at any page that a visit has two pictures of.
+- A doubt is dropped if rescans in the same visit make a run of one side through its page, as three
+  fronts in a row do, or if a lost leaf inside its gap is scanned in that visit. So settle doubts
+  before scanning again, or put the rescans in a new visit.
 - A repeat beside a gap in one side's run is taken for a stale label, even if the other run skipped
   the facing page. The earlier shot stays until the doubt is settled.
-- Only a higher number makes a retake. Once the camera has started counting again, `0001_1v` is an
-  alternate to `9999_1v`, until it's renumbered.
+- Within a visit, only a higher number makes a retake. Once the camera has started counting again,
+  `0001_1v` is an alternate to `9999_1v`, until it's renumbered or moved to a new visit.
 - A guess at `iv` can be wrong. If fronts have no side written, a retake of i-v that's shot just
   after iii-v replaces the picture of iv-r, with a note. Writing `i-v` or `iv-r` avoids this.
 - A raw retake that only has a thumbnail's pixels is "damaged", so the earlier shot stays.
@@ -154,18 +220,26 @@ retake, give it a shot number higher than any in the folder, or move the earlier
   no usable picture was matched to it.
 - A picture is only matched to a page that its label can mean, and always is if there's just one.
 - Only a picture that was found to be readable and nonempty is placed, and only on its own page.
-  One whose name isn't in doubt is preferred, then one that's checked, then the highest shot number,
-  then the most bytes, and then the last path. Its shot number, and whether it counts as checked,
-  come from its own name.
-- So an unchecked picture is never placed while its page has a usable, checked picture whose name
+  One whose name isn't in doubt is preferred, then one that's checked, then the latest visit, then
+  the highest shot number, then the most bytes, and then the last path. Its shot number, and whether
+  it counts as checked, come from its own name.
+- So of a page's usable pictures that are equal in doubt and checking, one from an earlier visit is
+  never preferred, whatever the shot numbers.
+- If a picture from a later visit than the placed one was matched to the page, usable or not, the
+  placed one's note begins "retake PATH not used", and names the last such picture.
+- An unchecked picture is never placed while its page has a usable, checked picture whose name
   isn't in doubt.
 - A name is only doubted if its shot was due to a page that isn't lost, and that has no picture or
-  only later ones: the numbers fit that gap exactly in some run, and the run goes on beside it. Any
-  pictures of the gap's pages have higher numbers than the shot that ends it, and weren't found to be
-  in a run of their own side. So the folder's first and last shots are never doubted.
+  only later ones in that visit: the visit's numbers fit that gap exactly in some run of one of its
+  two fits, and the run goes on beside it. Any pictures that the visit has of the gap's pages have
+  higher numbers than the shot that ends it, and weren't found to be in a run of their own side. So a
+  visit's first and last shots are never doubted.
 
 **Around the survey:**
 - It's given a notebook from the file CATALOG, and all the files that were found under its name.
+- Those files are sorted into visits just if `--visits` is given. That fails just if a dated folder's
+  date was found not to be in the calendar. Otherwise it changes nothing else about a file, and the
+  visits go in the byte order of their folders' names.
 - The check of a picture only passes if the file has some bytes, was read through, and showed no
   damage to any check that its extension calls for. Its size is one that the open file gave.
 
@@ -177,10 +251,13 @@ They say nothing of a run that crashes. These jobs are only tested:
 - Accepting every sound catalog, and refusing a list that's too long or a sheet that's written as a
   numeral.
 - Choosing between two pages that a label can mean.
-- Doubting every name that should be, keeping the doubt after a rescan, finding the pages that a run
-  of one side passes through, and choosing among the explanations of a gap.
+- Telling a dated folder by its name, and checking its date.
+- That without `--visits`, a dated folder is surveyed like any other.
+- Doubting every name that should be, keeping the doubt after a rescan or a later visit, finding the
+  pages that a run of one side passes through, and choosing among the explanations of a gap.
 - Finding the files, having each one checked, noticing a writer, and the format checks themselves.
 - Surveying every notebook, and listing the files that are outside them.
-- Writing the notes, the text and the CSV, and choosing the exit code.
+- Writing the rest of the notes, counting each visit's files, writing the text and the CSV, and
+  choosing the exit code.
 
 The program may read only CATALOG and SCANS, and may write no file. That's enforced as it runs.

@@ -131,7 +131,7 @@ fn fit_visit(pages: [Page], pictures: [Picture], visit: Size) -> Fitting {
     if pages[page].is_lost { continue }
     for rank, finding in findings[page] {
       cause: Cause = match finding.trace {
-        :passed_after(shot) => :passed_over(:page, shot)
+        :passed_after(shot) => :passed_over(:page, shot)  // join_stretches gives the kind of skip.
         :due_at(shot) => {
           named = (holders.get(shot) else []).filter(
             at => not is_from_other_run(pictures[at], finding.run, pages, shots, in_step)

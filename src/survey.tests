@@ -428,3 +428,9 @@ test "a stretch goes on across a lost leaf, unless some visit has a picture of i
   expect visited("1-5 2a", "2a", [fronts, backs]).order[3].note.starts_with("skipped opening:")
   expect visited("1-5 2a", "2a", [fronts, backs, "bad1_2a"]).order[3].note.starts_with("skipped:")
 }
+
+test "a stale label among scattered retakes goes undoubted, as README.md warns" {
+  first = List.filled_by(18, page => "{page + 1}_{label_of(page)}").join(" ")
+  found = visited("1-9", "", [first, "1_3r 2_3r 3_9v"])
+  expect found.order[4].file == "2026-01-01/2_3r.jpg" and doubted_rows(found) == []
+}
