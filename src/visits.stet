@@ -51,7 +51,16 @@ fn rank(keys: [List<u8>]) -> List<Size> {
   known.push([])
   known.sort()
   known.dedup()
-  keys.map(key => position(known, key))
+  var numbers = List<Size>()
+  for at, key in keys {
+    // Each number leads back to its key. Saying so saves the prover a long search.
+    invariant numbers.size == at
+      and every done, number in numbers { number < known.size and known[number] == keys[done] }
+
+    numbers.push(position(known, key))
+  }
+
+  numbers
 }
 
 fn position(known: [List<u8>], key: List<u8>) -> Size {
