@@ -157,11 +157,11 @@ Pixels aren't decoded, so some damage still passes:
 | no picture | The shot numbers don't say why. |
 
 ### Visits
-With `--visits`, a visit is a folder directly inside a notebook's, with everything below it, whose name
-begins with YYYY-MM-DD and no further digit, such as `2026-04-20 rescans`. Visits go in the byte order
-of their names, after one undated visit that has the notebook's other files. A visit with no files is
-ignored. If a visit's date isn't in the calendar, that notebook gets an error and no survey. Without
-`--visits`, all of a notebook's files are one visit.
+With `--visits`, a visit is a folder directly inside a notebook's, with everything below it, whose
+name begins with YYYY-MM-DD and no further digit, such as `2026-04-20 rescans`. Visits go in the byte
+order of their names, after one undated visit that has the notebook's other files. A visit with no
+files is ignored. If a visit's date isn't in the calendar, that notebook gets an error and no survey.
+Without `--visits`, all of a notebook's files are one visit.
 
 Shot numbers are only compared within a visit. So start a new visit for each fresh card, and when the
 camera's counter wraps: `2026-04-20 b` comes after `2026-04-20`.
@@ -172,9 +172,10 @@ visit is dated.
 
 Each visit's numbers are fitted to its gaps twice. The first fit takes it for the only visit, which
 catches a stale label where a whole stretch was shot again. The second follows a visit that works
-through the list, by passing over the pages that an earlier visit has a usable picture of. A doubt from
-either counts, and no later visit's shots end it. A request's reason comes from the second fit of the
-earliest visit that explains it, and ends with "(visit NAME)" if it quotes a dated visit's number.
+through the list, by passing over the pages that an earlier visit has a usable picture of. A doubt
+from either counts, and no later visit's shots end it. A request's reason comes from the second fit
+of the earliest visit that explains it, and ends with "(visit NAME)" if it quotes a dated visit's
+number.
 
 ### A picture that's in doubt
 With `1_1r 2_1v 3_1v 4_2v`, shot 3 was taken when 2r was due. Its note says "may be 2r", and shot 2
@@ -193,8 +194,8 @@ earlier shot out of SCANS.
   numbers. With `3_2r 4_2r` and no 2v, shot 4 is used for 2r, and 2v has "no picture". So look at
   any repeat that's beside a page to fetch.
 - A stale label among scattered retakes can go undoubted, since they follow neither the book nor the
-  list. In a visit with `1_3r 2_3r 3_9v`, whose shot 2 really shows 7r, that shot is
-  used for 3r. So look at any page that a visit has two pictures of.
+  list. In a visit with `1_3r 2_3r 3_9v`, whose shot 2 really shows 7r, that shot is used for 3r. So
+  look at any page that a visit has two pictures of.
 - A doubt is dropped if rescans in the same visit make a run of one side through its page, as three
   fronts in a row do, or if a lost leaf inside its gap is scanned in that visit. So settle doubts
   before scanning again, or put the rescans in a new visit.
