@@ -3,16 +3,18 @@
 ## Open questions
 Neither SPEC.md nor a ticket settles this, so it was decided here. The owner may want it otherwise.
 
-- **Is an `iv` that can't be settled a retake of either page?** No: it's listed as unplaced, and
-  neither page's note names it. A visit's lone retakes have no neighbors to settle them, so this is
-  likelier with `--visits`. Both pages could say "retake PATH not used" instead.
+- **What does a mark for rescan do to a lost leaf?** The ticket puts every marked page on the list to
+  fetch, but rule 2 outranks it, so the page is shown as lost and isn't requested. The rest of the
+  ticket applies: any usable pictures of it are unplaced while the mark lasts. The mark could instead
+  leave them placed, or be a mistake in the catalog.
 
 ## Rules that must always hold
 1. Every picture is placed once, marked as an alternate or listed as unplaced.
 2. A leaf that the catalog records as lost is never requested.
 3. A retake replaces an earlier shot only when it is readable and nonempty. One that's cut short or
    damaged, in a way that README.md says is checked, never does.
-4. Every other page either has a readable picture or is on the list to fetch, and never both.
+4. Every other page either has a readable picture placed or is on the list to fetch, and never both.
+   It's on the list just if it has no usable picture or is marked for rescan.
 5. The reading order is the catalog's order, and a picture only stands for a page that its name gives.
 6. The survey never changes the scans or the catalog.
 7. An unchecked picture is never placed while its page has a usable, checked picture whose name isn't
@@ -27,21 +29,25 @@ Neither SPEC.md nor a ticket settles this, so it was decided here. The owner may
 12. A page never keeps an earlier visit's picture over a later visit's without a note that says so.
 13. Without `--visits`, all of a notebook's files are one undated visit, whatever their folders are
     called, so visits change nothing in its survey.
+14. A mark for rescan changes nothing about any other page or its pictures.
+15. With no marks, a survey is the same as from a catalog with no rescan column, so the column
+    changes nothing in it.
 
 ## Other rules
 - A label numbers a leaf, each picture shows one side, and both sides are wanted.
 - Shot numbers never overrule a label. The survey only says which page such a picture may be.
-- A picture of a lost leaf is placed, with a note.
+- A picture of a lost leaf is placed, with a note, unless its page is marked for rescan.
 - A range of numbered leaves doesn't include the sheets inserted among them, so `12-13` under lost
-  leaves 12a wanted. No sheet has the letter r or v.
-- A leaf that a lost cell lists twice counts twice toward the limit, so `1-60000 1-60000` is refused.
+  leaves 12a wanted, and under rescan leaves it unmarked. No sheet has the letter r or v.
+- A leaf that a lost cell or a rescan cell lists twice counts twice toward the limit, so
+  `1-60000 1-60000` is refused, and so is `1-60000:r 1-60000:v`.
 - A numeral that could be the next sheet, as `xc` could if there's an `xb`, is a mistake in the
   catalog, unless the notebook also has that sheet or the leaf before the numeral.
 - Any mistake in the catalog, such as a lost leaf that isn't one of the leaves, stops the whole
   survey.
-- Headings may be in either case, with spaces around them. Two that read as notebook, as leaves or
-  as lost are a mistake in the catalog, and others may repeat. A blank row may have any number of
-  cells.
+- Headings may be in either case, with spaces around them. Two that read as notebook, as leaves, as
+  lost or as rescan are a mistake in the catalog, and others may repeat. A blank row may have any
+  number of cells.
 - The first number in a file's name is its shot, unless the name begins with the notebook's own. In
   a notebook such as 7, `7_12.jpg` is shot 7 of 12r if another picture is named like `6_11v` or
   `8_12v`, and otherwise is shot 12 with no label.
@@ -58,6 +64,7 @@ Neither SPEC.md nor a ticket settles this, so it was decided here. The owner may
   after it in its visit decide, and if they can't, it's unplaced. Writing `i-v` or `iv-r` avoids
   this. Where the shots decided, even an unplaced picture's note names the other page. That comes
   last, but before "not checked for damage".
+- An `iv` that can't be settled is a retake of neither page, so neither page's note names it.
 - A picture is known by its extension, in either case. Other files, hidden files and those in hidden
   folders are listed as unplaced.
 - The extension alone says whether a picture is checked, so a JPEG that's named .bmp isn't.
@@ -83,7 +90,8 @@ Neither SPEC.md nor a ticket settles this, so it was decided here. The owner may
 - A lost leaf that's scanned later in the same visit takes its numbers in a gap, though no name is
   doubted for it.
 - A visit's second fit treats a page as lost if an earlier visit has any usable picture of it, even
-  one that's in doubt. If both fits doubt a picture, its note names the page from the second.
+  one that's in doubt or whose page is marked for rescan. If both fits doubt a picture, its note
+  names the page from the second.
 - A page with no picture takes its reason from the second fit of the earliest visit that explains it.
   Neighboring pages that were passed over make one stretch, even in different visits, but only while
   they have no picture. So once one side of an absent leaf is scanned, the other is "skipped".
