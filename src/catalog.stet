@@ -1,13 +1,14 @@
-// The catalog's description of each notebook: its leaves in order, and which of them are lost.
+// The catalog's description of each notebook: its leaves in order, which of them are lost, and
+// which pages are marked for rescan.
 part cells, proofs/catalog
 
 import csv
-import ./labels { Label, Leaf, Letter }
+import ./labels { Label, Leaf, Letter, Side }
 
 const max_leaves = 100_000
 
-// One side of a leaf.
-pub data Page { label: Label, is_lost: Bool }
+// One side of a leaf. `is_marked` says that it's marked for rescan.
+pub data Page { label: Label, is_lost: Bool, is_marked: Bool }
 
 // `name` is also the name of the notebook's folder. `pages` is in reading order.
 pub data Book { name: Text, pages: List<Page> }
@@ -26,6 +27,8 @@ pub type Problem =
   | no_leaf_to_follow(Leaf)
   | sheet_as_numeral(Leaf, sheet: Leaf)
   | lost_but_not_listed(Leaf)
+  | bad_mark(Text)
+  | marked_but_not_listed(Leaf)
 
 pub data Error { line: Size, problem: Problem }
 
@@ -45,13 +48,16 @@ pub Error is Shown {
       :no_leaf_to_follow(sheet) => "sheet {sheet} needs leaf {host_of(sheet)} to follow"
       :sheet_as_numeral(leaf, sheet) => "{leaf} is a Roman numeral, so write {sheet} for the sheet"
       :lost_but_not_listed(leaf) => "leaf {leaf} is lost, but isn't one of the leaves"
+      :bad_mark(item) => "\"{item}\" isn't a mark for rescan such as 7, 12a:v or 20-24:r"
+      :marked_but_not_listed(leaf) =>
+        "leaf {leaf} is marked for rescan, but isn't one of the leaves"
     }
 
     "line {@line}: {message}"
   }
 }
 
-fn pages_of(leaves: [Leaf], lost: Set<Leaf>) -> List<Page> {
+fn pages_of(leaves: [Leaf], lost: Set<Leaf>, marked: Set<Label>) -> List<Page> {
   // Each leaf gives its front and then its back, and they're lost just if the leaf is.
   claim result.size == 2 * leaves.size
   claim every at, page in result {
@@ -69,9 +75,9 @@ fn pages_of(leaves: [Leaf], lost: Set<Leaf>) -> List<Page> {
     }
   }
 
-  List.filled_by(2 * leaves.size, at => Page {
-    label: Label { leaf: leaves[at / 2], side: if at % 2 == 0 { :front } else { :back } },
-    is_lost: lost.has(leaves[at / 2]),
+  List.filled_by(2 * leaves.size, at => {
+    label = Label { leaf: leaves[at / 2], side: if at % 2 == 0 { :front } else { :back } }
+    Page { label, is_lost: lost.has(label.leaf), is_marked: marked.has(label) }
   })
 }
 
@@ -106,7 +112,7 @@ pub spec fn has_losses(book: Book, cell: Str) -> Bool {
 }
 
 // Builds a book from the cells of its row.
-pub fn describe(name: Str, leaves_cell: Str, lost_cell: Str) -> Book {
+pub fn describe(name: Str, leaves_cell: Str, lost_cell: Str, rescan_cell: Str = "") -> Book {
   claim if succeeds { result.name == name }
 
   claim if succeeds {
@@ -138,7 +144,12 @@ pub fn describe(name: Str, leaves_cell: Str, lost_cell: Str) -> Book {
     fail Problem.lost_but_not_listed(leaf)
   }
 
-  Book { name, pages: pages_of(leaves, Set.of(lost)) }
+  marked = parse_marks(rescan_cell)
+  if marked.first_where(label => not listed.has(label.leaf)) is some(label) {
+    fail Problem.marked_but_not_listed(label.leaf)
+  }
+
+  Book { name, pages: pages_of(leaves, Set.of(lost), Set.of(marked)) }
 }
 
 // Only this column has the title, in either case and with any spaces around it.
@@ -147,15 +158,21 @@ pub spec fn is_column(header: [Text], at: Int, title: Str) -> Bool {
     and every other, heading in header { (heading.trim().lower_ascii() == title) == (other == at) }
 }
 
+fn find_column(names: [Text], wanted: Str) -> Size? {
+  claim if succeeds and result is some(at) { is_column(names, at, wanted) }
+
+  titles = names.map(name => name.trim().lower_ascii())
+  at = try titles.find(wanted)
+
+  // Reading just one of them could pass over a loss or a mark.
+  if titles[at + 1..].has(wanted) { fail Error { line: 1, problem: :repeated_column(wanted) } }
+  at
+}
+
 fn column(names: [Text], wanted: Str) -> Size {
   claim if succeeds { is_column(names, result, wanted) }
 
-  titles = names.map(name => name.trim().lower_ascii())
-  at = titles.find(wanted) else fail Error { line: 1, problem: :no_column(wanted) }
-
-  // Reading just one of them could pass over a loss.
-  if titles[at + 1..].has(wanted) { fail Error { line: 1, problem: :repeated_column(wanted) } }
-  at
+  find_column(names, wanted) else fail Error { line: 1, problem: :no_column(wanted) }
 }
 
 // The book is what a row says, under the headings notebook, leaves and lost.
@@ -205,6 +222,7 @@ fn parse_rows(text: Str) -> List<Book> {
   name_at = column(header, "notebook")
   leaves_at = column(header, "leaves")
   lost_at = column(header, "lost")
+  rescan_at = find_column(header, "rescan")
 
   var books = List<Book>(), names = Set<Text>()
   spec var rows_read = 1
@@ -231,7 +249,8 @@ fn parse_rows(text: Str) -> List<Book> {
     spec rows_read += 1
     if row.all(cell => cell.is_blank()) { continue }
     if row.size != header.size { fail Error { line: reader.line, problem: :wrong_cell_count } }
-    book = describe(row[name_at].trim(), row[leaves_at], row[lost_at]) catch problem {
+    rescan_cell: Str = if rescan_at is some(at) { row[at] } else { "" }
+    book = describe(row[name_at].trim(), row[leaves_at], row[lost_at], rescan_cell) catch problem {
       fail Error { line: reader.line, problem }
     }
 
@@ -267,7 +286,7 @@ pub spec fn records_as_lost(table: [List<Text>], notebook: Str, leaf: Leaf) -> B
   }
 }
 
-// Reads a CSV file with the columns notebook, leaves and lost, and any others.
+// Reads a CSV file with the columns notebook, leaves and lost, perhaps rescan, and any others.
 pub fn parse(text: Str) -> List<Book> {
   // The books, with their pages and losses, are those that the rows describe.
   claim if succeeds {

@@ -43,15 +43,21 @@ const kinds = ["i ii iii iv v", "8 9 10 11", "9a 9b 9c"]
 type Kind = Int where 0 <= it <= 2
 data Loss { kind: Kind, start: u8, length: u8, is_capital: Bool }
 
+// Returns an item of a cell, and the leaves that it lists.
+fn written(loss: Loss, dash: Str) -> (Text, List<Text>) {
+  all = kinds[loss.kind].words().list()
+  range = all[Int(loss.start) % all.size..].first_items(1 + Int(loss.length) % all.size)
+  item = if range is [only] { copy only } else { "{range[0]}{dash}{range[range.size - 1]}" }
+  (if loss.is_capital { item.upper_ascii() } else { item }, range.map(leaf => copy leaf))
+}
+
 test "a lost cell is accepted and understood, however it's written" (losses: List<Loss>) {
   separator = each(" ", ",", "; ", "\t", "\r\n")
   dash = each("-", "–")
   var cell = "", lost = Set<Text>()
   for loss in losses {
-    all = kinds[loss.kind].words().list()
-    range = all[Int(loss.start) % all.size..].first_items(1 + Int(loss.length) % all.size)
-    item = if range is [only] { copy only } else { "{range[0]}{dash}{range[range.size - 1]}" }
-    cell.add(if loss.is_capital { item.upper_ascii() } else { item })
+    (item, range) = written(loss, dash)
+    cell.add(item)
     cell.add(separator)
     for leaf in range { lost.add(leaf) }
   }
@@ -146,4 +152,76 @@ test error_in {
   "notebook,leaves,lost\nA,1-3,1,2\n"  => "line 2: a row has a different number of cells than the header"
   "notebook,leaves,lost,lost\n"        => "line 1: there's more than one column called lost"
   "notebook,leaves,lost\nA,1\n"        => "line 2: a row has a different number of cells than the header"
+}
+
+// Lists a notebook's marked pages, or else says what's wrong.
+fn marks_of(leaves: Str, rescan: Str) -> Text {
+  books = parse("notebook,leaves,lost,rescan\nA,\"{leaves}\",,\"{rescan}\"\n") catch e {
+    return "{e}"
+  }
+
+  books[0].pages.filter(page => page.is_marked).map(page => "{page.label}").join(" ")
+}
+
+test marks_of {
+  "1-3", " "                    => ""
+  "1-30 12a", "7 12a:v 20-22:r" => "7r 7v 12av 20r 21r 22r"
+  "1-3 1a", "1-2"               => "1r 1v 2r 2v"
+  "1-3", "2:r 1-2:r 2:v 2"      => "1r 2r 2v"
+  "i-v", "iv"                   => "iv-r iv-v"
+  "i-v", "I:v; v:v"             => "i-v v-v"
+  "x x.c", "x.c:r"              => "x.c-r"
+  "1-3", "1 17:v"               => "line 2: leaf 17 is marked for rescan, but isn't one of the leaves"
+  "1-2 4", "1-4:r"              => "line 2: leaf 3 is marked for rescan, but isn't one of the leaves"
+}
+
+test "a mark that can't be read is named in full" {
+  item = each("2:x", "2:R", "2:V", "2:", ":r", "2:rv", "2:r:v", "2:recto", "2r", "1:r-3", "3-1:v")
+  expect marks_of("1-3", "1 {item}")
+    == "line 2: \"{item}\" isn't a mark for rescan such as 7, 12a:v or 20-24:r"
+}
+
+test "only a rescan cell takes a side" {
+  expected = "line 2: \"2:r\" isn't a leaf or a range such as 12a, 1-48 or i-iv"
+  expect leaves_of("1 2:r", "") == expected and leaves_of("1-3", "2:r") == expected
+}
+
+test "a rescan cell is accepted and understood, however it's written" (items: List<(Loss, Side?)>) {
+  separator = each(" ", ",", "; ", "\t", "\r\n")
+  dash = each("-", "–")
+  var cell = "", marked = Set<(Text, Side)>()
+  for (loss, only) in items {
+    (item, range) = written(loss, dash)
+    cell.add(item + (only.map(side => ":{side.mark}") else "") + separator)
+    for leaf in range {
+      for side in Side.all {
+        if only is none or only == side { marked.add((leaf, side)) }
+      }
+    }
+  }
+
+  for page in describe("A", "i-v 8-11 9a-9c", "", cell).pages {
+    expect page.is_marked == marked.has(("{page.label.leaf}", page.label.side))
+  }
+}
+
+test "a rescan cell may list 100000 leaves and no more, whichever sides it marks" {
+  (cell, count) =
+    each(("1-100000", 200_000), ("1-100000:v", 100_000), ("1-50000:r 1-50000", 100_000))
+  expect describe("A", "1-100000", "", cell).pages.count(page => page.is_marked) == count
+  expect marks_of("1", "{cell} 1:r") == too_many
+}
+
+test "a range of marks is refused for its length, however long" {
+  expect marks_of("1", "1-{each("100001", "18446744073709551617")}{each("", ":r")}") == too_many
+}
+
+test "the heading rescan is read like the others, and may be left out" {
+  heading = each("rescan", " Rescan ", "RESCAN")
+  expect parse("{heading},notebook,leaves,lost\n1:v,A,1-2,2\n,B,1,\n")
+    == [describe("A", "1-2", "2", "1:v"), describe("B", "1", "", "")]
+  expect parse("notebook,leaves,lost,{heading}\nA,1-2,2,\n")
+    == parse("notebook,leaves,lost\nA,1-2,2\n")
+  expect error_in("notebook,leaves,lost,rescan,{heading}\nA,1-2,,,2\n")
+    == "line 1: there's more than one column called rescan"
 }

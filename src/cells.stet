@@ -141,6 +141,32 @@ fn parse_leaves(cell: Str) -> List<Leaf> {
   leaves
 }
 
+// Splits an item such as 20-24:r into its range and its side. With no side, it marks both.
+fn cut_side(item: Str) -> (Str, Side?) {
+  if item.strip_suffix(":r") is some(range) { return (range, :front) }
+  if item.strip_suffix(":v") is some(range) { return (range, :back) }
+  (item, none)
+}
+
+// Returns the pages that a rescan cell marks. Its limit is on leaves, whichever sides are marked.
+fn parse_marks(cell: Str) -> List<Label> {
+  var marked = List<Label>(), leaf_count = 0
+  for item in items_of(cell) {
+    if item.is_empty() { continue }
+    (range, side) = cut_side(item)
+    if range.is_empty() { fail Problem.bad_mark(item) }
+    leaves = parse_range(range) else fail Problem.bad_mark(item)
+    leaf_count += leaves.size
+    check_leaf_count(leaf_count)
+    for leaf in leaves {
+      if side != :back { marked.push(Label { leaf, side: :front }) }
+      if side != :front { marked.push(Label { leaf, side: :back }) }
+    }
+  }
+
+  marked
+}
+
 // Numbered leaves are in the cell's order, and each is followed by its sheets, in the alphabet's.
 spec fn is_bound_before(cell: Str, first: Leaf, second: Leaf) -> Bool {
   if first.numbering == second.numbering and first.number == second.number {

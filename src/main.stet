@@ -11,7 +11,7 @@ import ./visits
 
 // Puts scanned notebooks in reading order, and lists the pages to fetch and scan again.
 data Options {
-  catalog: cli.File,      // a CSV file with the columns notebook, leaves and lost
+  catalog: cli.File,      // a CSV file with the columns notebook, leaves, lost and perhaps rescan
   scans: cli.File,        // a folder that has a folder of pictures for each notebook
   notebooks: List<Text>,  // survey only these
   csv: Bool,              // print one table, with a row for each page and each other file
