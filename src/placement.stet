@@ -153,7 +153,10 @@ pub fn place(pages: [Page], pictures: [Picture]) -> Placement {
     at < pictures.size and not (pictures[at].flaw is none and pictures[at].subject is :page(_))
   }
 
-  chosen = choose(pages.size, pictures)
+  var chosen = choose(pages.size, pictures)
+  for at, page in pages {
+    if page.is_marked { chosen[at] = none }
+  }
 
   var alternates = List<Size>(), unplaced = List<Size>(), requests = List<Size>()
   for at, picture in pictures {
@@ -163,8 +166,8 @@ pub fn place(pages: [Page], pictures: [Picture]) -> Placement {
     }
 
     match usable_page(picture) {
-      some(page) => if chosen[page] != at { alternates.push(at) }
-      none => unplaced.push(at)
+      some(page) if not pages[page].is_marked => if chosen[page] != at { alternates.push(at) }
+      else => unplaced.push(at)
     }
   }
 

@@ -50,6 +50,8 @@ fn describe_flaw(flaw: Flaw) -> Text {
   }
 }
 
+const mark_note = "marked for rescan"
+
 // Everything that's wrong or odd about a picture, which explains why it has its status.
 fn remarks(book: Book, picture: Picture) -> List<Text> {
   var found = List<Text>()
@@ -58,7 +60,12 @@ fn remarks(book: Book, picture: Picture) -> List<Text> {
     :unknown(mismatch) => found.push(mismatch.message)
   }
 
-  if picture.flaw is some(flaw) { found.push(describe_flaw(flaw)) }
+  if picture.flaw is some(flaw) {
+    found.push(describe_flaw(flaw))
+  } else if picture.subject is :page(at) and book.pages[at].is_marked {
+    found.push(mark_note)
+  }
+
   if picture.may_be is some(at) { found.push("may be {book.pages[at].label}") }
   if picture.could_mean is some(at) { found.push("label could also mean {book.pages[at].label}") }
   found
@@ -337,6 +344,7 @@ fn tabulate(book: Book, evidence: Evidence) -> Survey {
 
     page = book.pages[at].label
     if not requested.has(at) { return Row { status: :lost, page } }
+    if book.pages[at].is_marked { return Row { status: :fetch, page, note: mark_note } }
     Row { status: :fetch, page, note: fetch_note(evidence.reasons[at], found, visit_names) }
   })
 
