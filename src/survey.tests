@@ -434,3 +434,17 @@ test "a stale label among scattered retakes goes undoubted, as README.md warns" 
   found = visited("1-9", "", [first, "1_3r 2_3r 3_9v"])
   expect found.order[4].file == "2026-01-01/2_3r.jpg" and doubted_rows(found) == []
 }
+
+test "a marked page's picture still settles iv, and a guessed one says what else it could mean" {
+  files = "1_i 2_iv".words().map(name => File { path: "{name}.jpg" })
+  expect of(catalog.describe("A", "i-iv", "", "i:r"), files).order[1].file == "2_iv.jpg"
+  expect of(catalog.describe("A", "i-iv", "", "i:v"), files).set_aside.map(row => row.note)
+    == ["marked for rescan; label could also mean iv-r"]
+}
+
+test "a retake of a marked page waits for the mark to be cleared, and is then placed" {
+  files = visits.assign("A", ["9_1r.jpg", "2026-01-01/1_1r.jpg"].map(path => File { path }))
+  marked = of(catalog.describe("A", "1", "", "1:r"), files)
+  expect marked.order[0].status == :fetch and marked.count(:unplaced) == 2
+  expect of(catalog.describe("A", "1", "", ""), files).order[0].file == "2026-01-01/1_1r.jpg"
+}
