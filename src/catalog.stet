@@ -7,11 +7,14 @@ import ./labels { Label, Leaf, Letter, Side }
 
 const max_leaves = 100_000
 
-// One side of a leaf. `is_marked` says that it's marked for rescan.
-pub data Page { label: Label, is_lost: Bool, is_marked: Bool }
+// One side of a leaf.
+pub data Page { label: Label, is_lost: Bool }
 
-// `name` is also the name of the notebook's folder. `pages` is in reading order.
-pub data Book { name: Text, pages: List<Page> }
+// `name` is also the name of the notebook's folder. `pages` is in reading order. The marks for
+// rescan are kept apart from the pages, so that fitting shot numbers to pages can't depend on them.
+pub data Book { name: Text, pages: List<Page>, marked: Set<Label> }
+
+pub fn Book.is_marked(self, page: Int) -> Bool { @marked.has(@pages[page].label) }
 
 pub type Problem =
   | not_csv(Text)
@@ -57,7 +60,7 @@ pub Error is Shown {
   }
 }
 
-fn pages_of(leaves: [Leaf], lost: Set<Leaf>, marked: Set<Label>) -> List<Page> {
+fn pages_of(leaves: [Leaf], lost: Set<Leaf>) -> List<Page> {
   // Each leaf gives its front and then its back, and they're lost just if the leaf is.
   claim result.size == 2 * leaves.size
   claim every at, page in result {
@@ -75,9 +78,9 @@ fn pages_of(leaves: [Leaf], lost: Set<Leaf>, marked: Set<Label>) -> List<Page> {
     }
   }
 
-  List.filled_by(2 * leaves.size, at => {
-    label = Label { leaf: leaves[at / 2], side: if at % 2 == 0 { :front } else { :back } }
-    Page { label, is_lost: lost.has(label.leaf), is_marked: marked.has(label) }
+  List.filled_by(2 * leaves.size, at => Page {
+    label: Label { leaf: leaves[at / 2], side: if at % 2 == 0 { :front } else { :back } },
+    is_lost: lost.has(leaves[at / 2]),
   })
 }
 
@@ -149,7 +152,7 @@ pub fn describe(name: Str, leaves_cell: Str, lost_cell: Str, rescan_cell: Str = 
     fail Problem.marked_but_not_listed(label.leaf)
   }
 
-  Book { name, pages: pages_of(leaves, Set.of(lost), Set.of(marked)) }
+  Book { name, pages: pages_of(leaves, Set.of(lost)), marked: Set.of(marked) }
 }
 
 // Only this column has the title, in either case and with any spaces around it.

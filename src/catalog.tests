@@ -160,7 +160,10 @@ fn marks_of(leaves: Str, rescan: Str) -> Text {
     return "{e}"
   }
 
-  books[0].pages.filter(page => page.is_marked).map(page => "{page.label}").join(" ")
+  books[0].pages
+    .filter(page => books[0].marked.has(page.label))
+    .map(page => "{page.label}")
+    .join(" ")
 }
 
 test marks_of {
@@ -200,15 +203,16 @@ test "a rescan cell is accepted and understood, however it's written" (items: Li
     }
   }
 
-  for page in describe("A", "i-v 8-11 9a-9c", "", cell).pages {
-    expect page.is_marked == marked.has(("{page.label.leaf}", page.label.side))
+  book = describe("A", "i-v 8-11 9a-9c", "", cell)
+  for at, page in book.pages {
+    expect book.is_marked(at) == marked.has(("{page.label.leaf}", page.label.side))
   }
 }
 
 test "a rescan cell may list 100000 leaves and no more, whichever sides it marks" {
   (cell, count) =
     each(("1-100000", 200_000), ("1-100000:v", 100_000), ("1-50000:r 1-50000", 100_000))
-  expect describe("A", "1-100000", "", cell).pages.count(page => page.is_marked) == count
+  expect describe("A", "1-100000", "", cell).marked.size == count
   expect marks_of("1", "{cell} 1:r") == too_many
 }
 

@@ -1,5 +1,5 @@
 // Decides which picture stands for each page, and which pages have to be scanned again.
-import ./catalog { Page }
+import ./catalog { Book }
 import ./pictures { Picture }
 
 // Pages and pictures are given by their positions. `chosen` has an item for each page.
@@ -68,7 +68,9 @@ spec fn is_chosen(chosen: [Size?], pictures: [Picture], at: Int) -> Bool {
     and chosen[page] == at
 }
 
-pub fn place(pages: [Page], pictures: [Picture]) -> Placement {
+pub fn place(book: Book, pictures: [Picture]) -> Placement {
+  spec pages = book.pages
+
   claim result.chosen.size == pages.size
 
   // Every picture is placed once, marked as an alternate or listed as unplaced.
@@ -153,9 +155,9 @@ pub fn place(pages: [Page], pictures: [Picture]) -> Placement {
     at < pictures.size and not (pictures[at].flaw is none and pictures[at].subject is :page(_))
   }
 
-  var chosen = choose(pages.size, pictures)
-  for at, page in pages {
-    if page.is_marked { chosen[at] = none }
+  var chosen = choose(book.pages.size, pictures)
+  for at in 0..book.pages.size {
+    if book.is_marked(at) { chosen[at] = none }
   }
 
   var alternates = List<Size>(), unplaced = List<Size>(), requests = List<Size>()
@@ -166,12 +168,12 @@ pub fn place(pages: [Page], pictures: [Picture]) -> Placement {
     }
 
     match usable_page(picture) {
-      some(page) if not pages[page].is_marked => if chosen[page] != at { alternates.push(at) }
+      some(page) if not book.is_marked(page) => if chosen[page] != at { alternates.push(at) }
       else => unplaced.push(at)
     }
   }
 
-  for at, page in pages {
+  for at, page in book.pages {
     if chosen[at] is none and not page.is_lost { requests.push(at) }
   }
 

@@ -6,7 +6,7 @@ fn placed(paths: Str) -> Placement {
   book = catalog.describe("A", "1-2", "2")
   files =
     paths.words().map(path => File { path, flaw: if path.contains("bad") { :empty } else { none } })
-  place(book.pages, pictures.identify(book, files))
+  place(book, pictures.identify(book, files))
 }
 
 test "with no pictures, every page is requested except the lost ones" {

@@ -62,7 +62,7 @@ fn remarks(book: Book, picture: Picture) -> List<Text> {
 
   if picture.flaw is some(flaw) {
     found.push(describe_flaw(flaw))
-  } else if picture.subject is :page(at) and book.pages[at].is_marked {
+  } else if picture.subject is :page(at) and book.is_marked(at) {
     found.push(mark_note)
   }
 
@@ -331,7 +331,7 @@ fn tabulate(book: Book, evidence: Evidence) -> Survey {
   }
 
   found = evidence.pictures
-  placed = placement.place(book.pages, found)
+  placed = placement.place(book, found)
 
   visit_names = visits.names_of(found)
   requested = Set.of(placed.requests)
@@ -344,7 +344,7 @@ fn tabulate(book: Book, evidence: Evidence) -> Survey {
 
     page = book.pages[at].label
     if not requested.has(at) { return Row { status: :lost, page } }
-    if book.pages[at].is_marked { return Row { status: :fetch, page, note: mark_note } }
+    if book.is_marked(at) { return Row { status: :fetch, page, note: mark_note } }
     Row { status: :fetch, page, note: fetch_note(evidence.reasons[at], found, visit_names) }
   })
 
