@@ -14,7 +14,11 @@ pub data Page { label: Label, is_lost: Bool }
 // rescan are kept apart from the pages, so that fitting shot numbers to pages can't depend on them.
 pub data Book { name: Text, pages: List<Page>, marked: Set<Label> }
 
-pub fn Book.is_marked(self, page: Int) -> Bool { @marked.has(@pages[page].label) }
+pub fn Book.is_marked(self, page: Int) -> Bool {
+  claim result == any label in @marked { label == @pages[page].label }
+
+  @marked.has(@pages[page].label)
+}
 
 pub type Problem =
   | not_csv(Text)
@@ -114,6 +118,12 @@ pub spec fn has_losses(book: Book, cell: Str) -> Bool {
   every page in book.pages { page.is_lost == lists(cell, page.label.leaf) }
 }
 
+// A page is marked for rescan just if the cell marks it.
+pub spec fn has_marks(book: Book, cell: Str) -> Bool {
+  opaque
+  every label: Label { book.marked.has(label) == marks(cell, label) }
+}
+
 // Builds a book from the cells of its row.
 pub fn describe(name: Str, leaves_cell: Str, lost_cell: Str, rescan_cell: Str = "") -> Book {
   claim if succeeds { result.name == name }
@@ -128,6 +138,16 @@ pub fn describe(name: Str, leaves_cell: Str, lost_cell: Str, rescan_cell: Str = 
   claim if succeeds {
     every leaf: Leaf {
       if lists(lost_cell, leaf) { lists(leaves_cell, leaf) }
+    }
+  }
+
+  claim if succeeds { has_marks(result, rescan_cell) }
+  claim if succeeds and rescan_cell.is_empty() { result.marked.is_empty() }
+
+  // No mark is passed over.
+  claim if succeeds {
+    every label: Label {
+      if marks(rescan_cell, label) { lists(leaves_cell, label.leaf) }
     }
   }
 
@@ -161,8 +181,13 @@ pub spec fn is_column(header: [Text], at: Int, title: Str) -> Bool {
     and every other, heading in header { (heading.trim().lower_ascii() == title) == (other == at) }
 }
 
+spec fn lacks_column(header: [Text], title: Str) -> Bool {
+  every heading in header { heading.trim().lower_ascii() != title }
+}
+
 fn find_column(names: [Text], wanted: Str) -> Size? {
   claim if succeeds and result is some(at) { is_column(names, at, wanted) }
+  claim if succeeds and result is none { lacks_column(names, wanted) }
 
   titles = names.map(name => name.trim().lower_ascii())
   at = try titles.find(wanted)
@@ -178,7 +203,7 @@ fn column(names: [Text], wanted: Str) -> Size {
   find_column(names, wanted) else fail Error { line: 1, problem: :no_column(wanted) }
 }
 
-// The book is what a row says, under the headings notebook, leaves and lost.
+// The book is what a row says, under the headings notebook, leaves, lost and any rescan.
 pub spec fn is_described(book: Book, header: [Text], row: [Text]) -> Bool {
   opaque
   row.size == header.size
@@ -189,6 +214,8 @@ pub spec fn is_described(book: Book, header: [Text], row: [Text]) -> Bool {
       is_column(header, at, "leaves") and has_leaves(book, cell) and has_order(book, cell)
     })
     and (any at, cell in row { is_column(header, at, "lost") and has_losses(book, cell) })
+    and ((lacks_column(header, "rescan") and book.marked.is_empty())
+      or any at, cell in row { is_column(header, at, "rescan") and has_marks(book, cell) })
 }
 
 spec fn is_blank(row: [Text]) -> Bool { row.all(cell => cell.is_blank()) }
@@ -265,6 +292,12 @@ fn parse_rows(text: Str) -> List<Book> {
       and has_leaves(book, row[leaves_at])
       and has_order(book, row[leaves_at])
     prove is_column(header, lost_at, "lost") and has_losses(book, row[lost_at])
+    prove if rescan_at is some(at) {
+      is_column(header, at, "rescan") and has_marks(book, row[at])
+    } else {
+      lacks_column(header, "rescan") and book.marked.is_empty()
+    }
+
     prove is_described(book, header, row)
     prove if csv.rows(text, ',') returns table {
       is_described(book, table[0], table[rows_read - 1])
@@ -291,7 +324,7 @@ pub spec fn records_as_lost(table: [List<Text>], notebook: Str, leaf: Leaf) -> B
 
 // Reads a CSV file with the columns notebook, leaves and lost, perhaps rescan, and any others.
 pub fn parse(text: Str) -> List<Book> {
-  // The books, with their pages and losses, are those that the rows describe.
+  // The books, with their pages, losses and marks, are those that the rows describe.
   claim if succeeds {
     csv.rows(text, ',') returns table and are_described(result, table, table.size)
   }

@@ -141,27 +141,70 @@ fn parse_leaves(cell: Str) -> List<Leaf> {
   leaves
 }
 
-// Splits an item such as 20-24:r into its range and its side. With no side, it marks both.
+// Splits an item such as 20-24:r into its range and its side, if it has one.
 fn cut_side(item: Str) -> (Str, Side?) {
   if item.strip_suffix(":r") is some(range) { return (range, :front) }
   if item.strip_suffix(":v") is some(range) { return (range, :back) }
   (item, none)
 }
 
+// Returns one side of each leaf, or both if none is given.
+fn sides_of(leaves: [Leaf], only: Side?) -> List<Label> {
+  claim every label: Label {
+    result.has(label) == (leaves.has(label.leaf) and (only is none or only == label.side))
+  }
+
+  var pages = List<Label>()
+  for leaf in leaves {
+    if only != :back { pages.push(Label { leaf, side: :front }) }
+    if only != :front { pages.push(Label { leaf, side: :back }) }
+  }
+
+  pages
+}
+
+// The item's range has the page's leaf, and the item doesn't name the other side.
+spec fn is_marked_by(item: Str, label: Label) -> Bool {
+  opaque
+  if item.strip_suffix(":r") is some(range) {
+    label.side is :front and is_in_range(range, label.leaf)
+  } else if item.strip_suffix(":v") is some(range) {
+    label.side is :back and is_in_range(range, label.leaf)
+  } else {
+    is_in_range(item, label.leaf)
+  }
+}
+
+// Some item of the cell marks this page.
+pub spec fn marks(cell: Str, label: Label) -> Bool {
+  opaque
+  cell.size <= Size.max_items() and any item in items_of(cell) { is_marked_by(item, label) }
+}
+
 // Returns the pages that a rescan cell marks. Its limit is on leaves, whichever sides are marked.
 fn parse_marks(cell: Str) -> List<Label> {
+  claim if succeeds {
+    every label: Label { result.has(label) == marks(cell, label) }
+  }
+
+  claim if succeeds and cell.is_empty() { result.is_empty() }
+
   var marked = List<Label>(), leaf_count = 0
-  for item in items_of(cell) {
+  items = items_of(cell)
+  for at, item in items {
+    invariant every label: Label {
+      marked.has(label) == any done in 0..at { is_marked_by(items[done], label) }
+    }
+
     if item.is_empty() { continue }
     (range, side) = cut_side(item)
     if range.is_empty() { fail Problem.bad_mark(item) }
     leaves = parse_range(range) else fail Problem.bad_mark(item)
     leaf_count += leaves.size
     check_leaf_count(leaf_count)
-    for leaf in leaves {
-      if side != :back { marked.push(Label { leaf, side: :front }) }
-      if side != :front { marked.push(Label { leaf, side: :back }) }
-    }
+    pages = sides_of(leaves, side)
+    prove every label: Label { pages.has(label) == is_marked_by(items[at], label) }
+    marked.append(pages)
   }
 
   marked

@@ -1,6 +1,6 @@
 // The files in a notebook's folder, matched to the catalog's pages by their names.
 import system { FsError }
-import ./catalog { Book }
+import ./catalog { Book, Page }
 import ./formats/window { Damage }
 import ./labels { Label }
 import ./names { Name, Naming }
@@ -220,8 +220,8 @@ fn marks_roman_fronts(book: Book, found: [Picture]) -> Bool {
 }
 
 // Says whether some run would shoot `next` straight after `page`. Only backs are shot in reverse.
-fn can_follow(book: Book, page: Size, next: Size) -> Bool {
-  next - page is 1 | 2 or (next - page == -2 and book.pages[page].label.side is :back)
+fn can_follow(pages: [Page], page: Size, next: Size) -> Bool {
+  next - page is 1 | 2 or (next - page == -2 and pages[page].label.side is :back)
 }
 
 // Several files may have one shot number, if the camera saves two formats or counted again.
@@ -233,12 +233,12 @@ fn sighting_of(picture: Picture) -> Sighting? {
 }
 
 // Says whether a shot just before or just after this one in its visit agrees that it shows `page`.
-fn fits_sequence(book: Book, known: Set<Sighting>, visit: Size, shot: Int, page: Size) -> Bool {
-  for other in max(page - 2, 0)..min(page + 3, book.pages.size) {
+fn fits_sequence(pages: [Page], known: Set<Sighting>, visit: Size, shot: Int, page: Size) -> Bool {
+  for other in max(page - 2, 0)..min(page + 3, pages.size) {
     is_before = known.has(Sighting { visit, shot: shot - 1, page: other })
     is_after = known.has(Sighting { visit, shot: shot + 1, page: other })
-    if is_before and can_follow(book, other, page) { return true }
-    if is_after and can_follow(book, page, other) { return true }
+    if is_before and can_follow(pages, other, page) { return true }
+    if is_after and can_follow(pages, page, other) { return true }
   }
 
   false
@@ -267,7 +267,7 @@ fn settled(naming: Naming, book: Book, pages: Map<Label, Size>, found: [Picture]
       if is_always_back {
         book.pages[page].label.side is :back
       } else {
-        fits_sequence(book, known, picture.visit, picture.order(), page)
+        fits_sequence(book.pages, known, picture.visit, picture.order(), page)
       }
     })
 

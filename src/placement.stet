@@ -15,6 +15,14 @@ pub spec fn can_stand_for(picture: Picture, page: Int) -> Bool {
   picture.flaw is none and picture.subject is :page(named) and named == page
 }
 
+// The picture can stand for some page that isn't marked for rescan.
+pub spec fn is_placeable(picture: Picture, book: Book) -> Bool {
+  picture.flaw is none
+    and picture.subject is :page(page)
+    and page < book.pages.size
+    and not book.is_marked(page)
+}
+
 // A name that isn't in doubt counts for more than a format that's checked.
 spec fn trust(picture: Picture) -> Int { 2 * Int(picture.may_be is none) + Int(picture.is_checked) }
 
@@ -84,10 +92,12 @@ pub fn place(book: Book, pictures: [Picture]) -> Placement {
   // A leaf that the catalog records as lost is never requested.
   claim every page in result.requests { page < pages.size and not pages[page].is_lost }
 
-  // Any other page is requested just if it has no picture that's readable and nonempty.
+  // Any other page is requested just if it's marked, or has no picture that's readable and
+  // nonempty.
   claim every at, page in pages {
     if not page.is_lost {
-      result.requests.has(at) == (not any picture in pictures { can_stand_for(picture, at) })
+      result.requests.has(at)
+        == (book.is_marked(at) or not any picture in pictures { can_stand_for(picture, at) })
     }
   }
 
@@ -96,11 +106,17 @@ pub fn place(book: Book, pictures: [Picture]) -> Placement {
     if choice is some(at) { at < pictures.size and can_stand_for(pictures[at], page) }
   }
 
-  // A page that has such pictures gets one, so a bad retake never costs it a good shot. It gets the
-  // latest of the most trusted ones, by visit and then by shot, and the largest file of that shot.
+  // A marked page gets none.
+  claim every at in 0..pages.size {
+    if book.is_marked(at) { result.chosen[at] is none }
+  }
+
+  // Any other page that has such pictures gets one, so a bad retake never costs it a good shot. It
+  // gets the latest of the most trusted ones, by visit and then by shot, and the largest file of
+  // that shot.
   claim every page, choice in result.chosen {
     every picture in pictures {
-      if can_stand_for(picture, page) {
+      if can_stand_for(picture, page) and not book.is_marked(page) {
         choice is some(at)
           and trust(pictures[at]) >= trust(picture)
           and (trust(pictures[at]) > trust(picture)
@@ -146,14 +162,10 @@ pub fn place(book: Book, pictures: [Picture]) -> Placement {
   }
 
   // An alternate could be used in place of the picture that was placed.
-  claim every at in result.alternates {
-    at < pictures.size and pictures[at].flaw is none and pictures[at].subject is :page(_)
-  }
+  claim every at in result.alternates { at < pictures.size and is_placeable(pictures[at], book) }
 
   // An unplaced picture couldn't be.
-  claim every at in result.unplaced {
-    at < pictures.size and not (pictures[at].flaw is none and pictures[at].subject is :page(_))
-  }
+  claim every at in result.unplaced { at < pictures.size and not is_placeable(pictures[at], book) }
 
   var chosen = choose(book.pages.size, pictures)
   for at in 0..book.pages.size {

@@ -264,6 +264,11 @@ spec fn has_best(row: Row, page: Int, found: [Picture]) -> Bool {
   }
 }
 
+// The row has no picture, and a request gives the mark as its reason.
+spec fn awaits_rescan(row: Row) -> Bool {
+  row.file is none and (row.status is not :fetch or row.note == "marked for rescan")
+}
+
 // If the page has a picture from a later visit than the one that's placed, its note begins by
 // naming the last such picture.
 spec fn notes_retake(row: Row, page: Int, found: [Picture]) -> Bool {
@@ -292,15 +297,11 @@ spec fn are_sorted(found: [Picture]) -> Bool {
   }
 }
 
-// An alternate is usable, and an unplaced file isn't.
-spec fn is_rightly_set_aside(row: Row, picture: Picture) -> Bool {
+// An alternate is usable and its page isn't marked. Any other file is unplaced.
+spec fn is_rightly_set_aside(row: Row, picture: Picture, book: Book) -> Bool {
   row.file == picture.path
     and row.status
-      == if picture.flaw is none and picture.subject is :page(_) {
-        Status.alternate
-      } else {
-        :unplaced
-      }
+      == if placement.is_placeable(picture, book) { Status.alternate } else { :unplaced }
 }
 
 // Places the pictures, and makes a row for each page and each other picture.
@@ -324,10 +325,13 @@ fn tabulate(book: Book, evidence: Evidence) -> Survey {
     result.rows_with(path) == evidence.pictures.count(picture => picture.path == path)
   }
 
-  claim every page, row in result.order { has_best(row, page, evidence.pictures) }
+  claim every page, row in result.order {
+    if book.is_marked(page) { awaits_rescan(row) } else { has_best(row, page, evidence.pictures) }
+  }
+
   claim every page, row in result.order { notes_retake(row, page, evidence.pictures) }
   claim every row in result.set_aside {
-    any picture in evidence.pictures { is_rightly_set_aside(row, picture) }
+    any picture in evidence.pictures { is_rightly_set_aside(row, picture, book) }
   }
 
   found = evidence.pictures
@@ -416,15 +420,23 @@ pub fn of(book: Book, files: [File]) -> Survey {
     }
   }
 
-  // A page that has a usable picture gets the best one.
-  claim every page, row in result.order { has_best(row, page, examine(book, files).pictures) }
+  // A marked page gets no picture. Any other that has a usable picture gets the best one.
+  claim every page, row in result.order {
+    if book.is_marked(page) {
+      awaits_rescan(row)
+    } else {
+      has_best(row, page, examine(book, files).pictures)
+    }
+  }
 
-  // The same from the side of a good file: its page is never requested. Unless there's cause to
-  // doubt it, it never gives way to an unchecked picture if it's checked, or to an earlier visit,
-  // an earlier shot or a smaller copy of its own kind.
+  // The same from the side of a good file: its page is only requested if it's marked. Unless
+  // there's cause to doubt it, it never gives way to an unchecked picture if it's checked, or to an
+  // earlier visit, an earlier shot or a smaller copy of its own kind.
   claim every page, row in result.order {
     every file in files {
-      if file.flaw is none and pictures.is_named_only_for(file.path, naming, book, page) {
+      if file.flaw is none
+          and pictures.is_named_only_for(file.path, naming, book, page)
+          and not book.is_marked(page) {
         row.file is some(path)
           and (could_be_doubted(file.path, file.visit, book, files) or any placed in files {
             placed.path == path
@@ -450,17 +462,18 @@ pub fn of(book: Book, files: [File]) -> Survey {
     }
   }
 
-  // An alternate is readable and named for a page. An unplaced file is flawed, or has no one page.
+  // An alternate is readable and named for a page that isn't marked. An unplaced file is flawed, or
+  // has no one page that isn't marked.
   claim every row in result.set_aside {
     any file in files {
       row.file == file.path
         and if row.status is :alternate {
           file.flaw is none and any page in 0..book.pages.size {
-            pictures.is_named_for(file.path, naming, book, page)
+            pictures.is_named_for(file.path, naming, book, page) and not book.is_marked(page)
           }
         } else {
           file.flaw is not none or not any page in 0..book.pages.size {
-            pictures.is_named_only_for(file.path, naming, book, page)
+            pictures.is_named_only_for(file.path, naming, book, page) and not book.is_marked(page)
           }
         }
     }
@@ -505,7 +518,9 @@ pub fn of(book: Book, files: [File]) -> Survey {
 
   prove every page, row in survey.order {
     every file in files {
-      if file.flaw is none and pictures.is_named_only_for(file.path, naming, book, page) {
+      if file.flaw is none
+          and pictures.is_named_only_for(file.path, naming, book, page)
+          and not book.is_marked(page) {
         row.file is some(path)
           and (could_be_doubted(file.path, file.visit, book, files) or any placed in files {
             placed.path == path
@@ -515,7 +530,9 @@ pub fn of(book: Book, files: [File]) -> Survey {
       }
     }
   } by {
-    if file.flaw is none and pictures.is_named_only_for(file.path, naming, book, page) {
+    if file.flaw is none
+        and pictures.is_named_only_for(file.path, naming, book, page)
+        and not book.is_marked(page) {
       prove any picture in found {
         picture.is_from(file) and placement.can_stand_for(picture, page)
       }
@@ -557,6 +574,27 @@ pub proof fn lost_leaves_are_never_requested(text: Str, book: Book, files: [File
           row.status is not :lost
         }
     }
+  }
+}
+
+// Labels are settled, names are doubted and gaps are explained as if nothing were marked.
+pub proof fn marks_change_no_evidence(book: Book, other: Book, files: [File]) {
+  require book.name == other.name and book.pages == other.pages
+  claim examine(book, files) == examine(other, files)
+}
+
+// Whatever else is marked, a page that isn't keeps its status and its picture.
+pub proof fn marks_change_no_other_page(book: Book, other: Book, files: [File]) {
+  require book.name == other.name and book.pages == other.pages
+  claim if of(book, files) returns one and of(other, files) returns two {
+    every at, row in one.order {
+      if not book.is_marked(at) and not other.is_marked(at) {
+        row.status == two.order[at].status and row.file == two.order[at].file
+      }
+    }
+  } by {
+    marks_change_no_evidence(book, other, files)
+    if examine(book, files) returns evidence { best_is_unique(evidence.pictures) }
   }
 }
 

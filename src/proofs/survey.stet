@@ -144,3 +144,14 @@ proof fn paths_are_counted_once(placed: Placement, found: [Picture], path: Str, 
     }
   }
 }
+
+// The path breaks any tie, so a page has just one best picture.
+proof fn best_is_unique(found: [Picture]) {
+  claim every one: Row {
+    every two: Row {
+      every page: Int {
+        if has_best(one, page, found) and has_best(two, page, found) { one.file == two.file }
+      }
+    }
+  }
+}
