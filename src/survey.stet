@@ -593,6 +593,7 @@ pub proof fn marks_change_no_other_page(book: Book, other: Book, files: [File]) 
       }
     }
   } by {
+    // Both surveys choose from the same pictures, of which just one is a page's best.
     marks_change_no_evidence(book, other, files)
     if examine(book, files) returns evidence { best_is_unique(evidence.pictures) }
   }
