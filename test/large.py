@@ -1,6 +1,6 @@
 #!/usr/bin/env python3
 # Surveys a notebook of 20,000 leaves, shot in separate runs, with one very large retake. Then
-# does so again after a visit for each skipped opening.
+# does so again after a visit for each skipped opening, and with every back marked for rescan.
 import csv
 import os
 import resource
@@ -63,3 +63,19 @@ assert result.returncode == 0, result.stderr
 placed = [row for row in csv.DictReader(result.stdout.splitlines()) if row["status"] == "placed"]
 assert {row["page"]: row["file"] for row in placed if "/" in row["file"]} == rescans
 assert [row["note"] for row in placed if row["note"]] == [f"retake {folder}/3_1r.jpg not used"]
+
+# Marking every back requests just those, and the fronts keep their rows.
+with open("catalog.csv", "w") as catalog:
+    catalog.write(f"notebook,leaves,lost,rescan\nA,1-{LEAVES},500-501,1-{LEAVES}:v\n")
+
+result = subprocess.run(command + ["--visits"], capture_output=True, text=True)
+assert result.returncode == 1, result.stderr
+
+rows = list(csv.DictReader(result.stdout.splitlines()))
+marked = [row for row in rows if row["note"] == "marked for rescan"]
+backs = [row for row in placed if row["page"].endswith("v")]
+assert [row["page"] for row in rows if row["status"] == "fetch"] == [f"{leaf}v" for leaf in leaves]
+assert {row["file"] for row in marked if row["file"]} == {row["file"] for row in backs}
+assert [row for row in rows if row["status"] == "placed"] == [
+    row for row in placed if row["page"].endswith("r")
+]

@@ -73,6 +73,9 @@ expect_text err '"A/2026-01-32�": its date'
 printf 'notebook,leaves,lost\nA,1-100000,\n' > largest.csv
 expect_exit 1 "$PROGRAM" largest.csv scans
 expect_text out 'A: 3 of 200000 pages placed'
+printf 'notebook,leaves,lost,rescan\nA,1-100000,,1-100000\n' > marked.csv
+expect_exit 1 "$PROGRAM" marked.csv scans
+expect_text out '1r to 100000v  marked for rescan'
 printf 'notebook,leaves,lost\nA,1-40000000000,\n' > mistyped.csv
 expect_exit 2 "$PROGRAM" mistyped.csv scans
 expect_text err 'line 2: a cell lists more than 100000 leaves'
