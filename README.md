@@ -89,20 +89,70 @@ prints
         10_3r.jpg             cut short
         2026-04-20/04_3r.jpg  cut short
 
+### A blurred picture
+Say that the picture of 3v is blurred. Leave it where it is, and mark the page in the catalog.
+
+    printf 'notebook,leaves,lost,rescan\ntrench-3,i 1-5 1a,2,3:v\n' > tmp/catalog.csv
+    tmp/main --visits tmp/catalog.csv tmp/scans | grep -E 'trench|3v'
+
+prints
+
+    trench-3: 9 of 14 pages placed, 3 to fetch, 2 lost
+        3v   (fetch)
+        3v          marked for rescan
+        06_3v.jpg             marked for rescan
+
+Those lines are from the reading order, the list to fetch and the unplaced files. Scan it again.
+
+    mkdir tmp/scans/trench-3/2026-05-11
+    cp test/samples/page.jpg tmp/scans/trench-3/2026-05-11/01_3v.jpg
+    tmp/main --visits tmp/catalog.csv tmp/scans | grep -E 'trench|3v'
+
+The page is still requested, and the retake is unplaced too.
+
+    trench-3: 9 of 14 pages placed, 3 to fetch, 2 lost
+        3v   (fetch)
+        3v          marked for rescan
+        06_3v.jpg             marked for rescan
+        2026-05-11/01_3v.jpg  marked for rescan
+
+Look at the retake, and if it's good, clear the mark.
+
+    printf 'notebook,leaves,lost,rescan\ntrench-3,i 1-5 1a,2,\n' > tmp/catalog.csv
+    tmp/main --visits tmp/catalog.csv tmp/scans | grep -E 'trench|3v'
+
+prints
+
+    trench-3: 10 of 14 pages placed, 2 to fetch, 2 lost
+        3v   2026-05-11/01_3v.jpg
+        06_3v.jpg  repeats 3v, for which 2026-05-11/01_3v.jpg is used
+
+Once the mark is cleared, the page's picture is chosen by the usual rules, so check that it's the
+retake. One that's in doubt, or in a format that isn't checked, can lose to the blurred picture.
+
 ## The catalog
-It's a CSV file in UTF-8, with at least these columns.
+It's a CSV file in UTF-8, with at least the first three of these columns.
 
 | Column | What it holds |
 |-|-|
 | notebook | The name of the notebook's folder in SCANS. |
 | leaves | Its leaves in order, such as `i-iv 1-48 12a 30a-30c`. A sheet with a letter goes after the leaf with its number, wherever it's listed. |
 | lost | Those of its leaves that are lost, such as `17 20-21`, or nothing. |
+| rescan | The pages that are marked for rescan, such as `7 12a:v 20-24:r`, or nothing. |
 
 Where a sheet's name would spell a Roman numeral, its letter is set off by a dot, here and in a
 picture's name. So `x.c` is sheet c of leaf x, and `xc` is leaf 90.
 
-A notebook has at most 100000 leaves, inserted sheets included. A leaves cell or a lost cell that
+A notebook has at most 100000 leaves, inserted sheets included. A leaves, lost or rescan cell that
 lists more is a mistake in the catalog.
+
+A rescan cell lists leaves and ranges as a lost cell does, and marks both sides of each. An item that
+ends in `:r` or `:v`, in lower case, marks just that side. Items may overlap. One that can't be read,
+or that has a leaf that isn't among the notebook's, is a mistake in the catalog.
+
+A marked page is requested whether or not it has pictures, unless its leaf is lost. Its usable
+pictures, from every visit, are unplaced until the mark is taken out. Labels are settled, and shot
+numbers are fitted to gaps, as if nothing were marked.
 
 ## The pictures
 A name has the shot number and then the label, as in `0023_12v.jpg`, `IMG_0007_xiv-r.tif` or
@@ -137,7 +187,7 @@ bytes, and then the path that sorts last. If an unchecked picture is placed or i
 note ends with "not checked for damage".
 
 Pixels aren't decoded, so some damage still passes:
-- A picture that's blurred or dark.
+- A picture that's blurred or dark. Mark its page for rescan.
 - Any damage but emptiness, in a format that's only read through.
 - Pixel data that's wrong or zeroed in a file of the right length, except in a PNG.
 - In a raw file, a directory that was zeroed, if another has a preview that isn't marked as one.
@@ -153,6 +203,7 @@ Pixels aren't decoded, so some damage still passes:
 | skipped | It went straight past some other pages. |
 | file missing | A shot was taken when the page was due, so look on the camera's card first. |
 | may be misnamed | The shot that was taken when the page was due has another label, or none. Look at it, and rename it if so. |
+| marked for rescan | The catalog's rescan cell marks it. Clear the mark once you've looked at the retake. |
 | none of its pictures is usable | They're listed as unplaced, with the reasons. |
 | no picture | The shot numbers don't say why. |
 
@@ -212,13 +263,20 @@ earlier shot out of SCANS.
 - Each row that isn't blank gives one notebook. Its pages are both sides of each leaf in its leaves
   cell, once each and in the catalog's order. It has at most 100000 leaves.
 - A page is marked as lost just if the row's lost cell lists its leaf, alone or in a range.
+- A page is marked for rescan just if an item of the row's rescan cell lists its leaf, and doesn't
+  name the other side. With no such column, or an empty cell, none is.
 
 **A notebook's survey,** for any files that were found in its folder:
 - Every file is placed once, marked as an alternate or listed as unplaced. An alternate is usable,
-  and a usable file whose label can mean just one of the pages is never unplaced.
+  and a usable file whose label can mean just one of the pages is only unplaced if that page is
+  marked for rescan.
 - The reading order has each of the notebook's pages, in order.
-- A leaf that the catalog records as lost is never requested. Any other page is requested just if
-  no usable picture was matched to it.
+- A leaf that the catalog records as lost is never requested, even if it's marked for rescan. Any
+  other page is requested just if it's marked or no usable picture was matched to it.
+- A page that's marked for rescan has no placed picture and no alternate, and a request for it gives
+  the reason "marked for rescan".
+- Marks change nothing in how labels are settled, names are doubted or gaps are explained. A page
+  that isn't marked has the same status and the same picture, whatever else is marked.
 - A picture is only matched to a page that its label can mean, and always is if there's just one.
 - Only a picture that was found to be readable and nonempty is placed, and only on its own page.
   One whose name isn't in doubt is preferred, then one that's checked, then the latest visit, then
@@ -254,6 +312,8 @@ They say nothing of a run that crashes. These jobs are only tested:
 - Choosing between two pages that a label can mean.
 - Telling a dated folder by its name, and checking its date.
 - That without `--visits`, a dated folder is surveyed like any other.
+- That a mark leaves other pages' notes, and the rows of their other files, as they were, and that
+  an empty rescan column changes no word of a survey.
 - Doubting every name that should be, keeping the doubt after a rescan or a later visit, finding the
   pages that a run of one side passes through, and choosing among the explanations of a gap.
 - Finding the files, having each one checked, noticing a writer, and the format checks themselves.
