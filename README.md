@@ -259,63 +259,73 @@ earlier shot out of SCANS.
 - A raw retake that only has a thumbnail's pixels is "damaged", so the earlier shot stays.
 
 ## What's proved
+The proofs go by a picture's name, and never by what it shows. So they don't say that the right
+picture is placed if a label is wrong, or that a wrong label is noticed. Here a picture is "usable"
+if the checks found nothing wrong with it, and "matched" to the page that its label was taken for.
+
 **The catalog.** If it's accepted, then:
 - Each row that isn't blank gives one notebook. Its pages are both sides of each leaf in its leaves
   cell, once each and in the catalog's order. It has at most 100000 leaves.
-- A page is marked as lost just if the row's lost cell lists its leaf, alone or in a range.
+- A page counts as lost just if the row's lost cell lists its leaf, alone or in a range.
 - A page is marked for rescan just if an item of the row's rescan cell lists its leaf, and doesn't
   name the other side. With no such column, or an empty cell, none is.
 
-**A notebook's survey,** for any files that were found in its folder:
-- Every file is placed once, marked as an alternate or listed as unplaced. An alternate is usable,
-  and a usable file whose label can mean just one of the pages is only unplaced if that page is
-  marked for rescan.
+**Pages and files,** for any files that were found in a notebook's folder:
 - The reading order has each of the notebook's pages, in order.
-- A leaf that the catalog records as lost is never requested, even if it's marked for rescan. Any
-  other page is requested just if it's marked or no usable picture was matched to it.
-- A page that's marked for rescan has no placed picture and no alternate, and a request for it gives
-  the reason "marked for rescan".
-- Marks change nothing in how labels are settled, names are doubted or gaps are explained. A page
-  that isn't marked has the same status and the same picture, whatever else is marked.
+- Every file is placed once, marked as an alternate or listed as unplaced.
 - A picture is only matched to a page that its label can mean, and always is if there's just one.
-- Only a picture that was found to be readable and nonempty is placed, and only on its own page.
-  One whose name isn't in doubt is preferred, then one that's checked, then the latest visit, then
-  the highest shot number, then the most bytes, and then the last path. Its shot number, and whether
-  it counts as checked, come from its own name.
-- So of a page's usable pictures that are equal in doubt and checking, one from an earlier visit is
-  never preferred, whatever the shot numbers.
-- If a picture from a later visit than the placed one was matched to the page, usable or not, the
-  placed one's note begins "retake PATH not used", and names the last such picture.
-- An unchecked picture is never placed while its page has a usable, checked picture whose name
-  isn't in doubt.
-- A name is only doubted if its shot was due to a page that isn't lost, and that has no picture or
-  only later ones in that visit: the visit's numbers fit that gap exactly in some run of one of its
-  two fits, and the run goes on beside it. Any pictures that the visit has of the gap's pages have
-  higher numbers than the shot that ends it, and weren't found to be in a run of their own side. So a
-  visit's first and last shots are never doubted.
+- Only a usable picture is placed or is an alternate, and it's only placed on its own page.
+- A usable picture that's matched to a page is only unplaced if that page is marked for rescan.
+- A leaf that the catalog records as lost is never requested, even if it's marked. Any other page is
+  requested just if it's marked or no usable picture was matched to it.
+
+**Choosing a page's picture:**
+- Of its usable pictures, one whose name isn't in doubt is preferred. After that comes a checked
+  format, the latest visit, the highest shot number, the most bytes and the last path, in that order.
+  The shot number and the format come from the picture's own name.
+- So an unchecked picture never beats a checked one that isn't in doubt. And if two are equal in
+  doubt and checking, the earlier visit's never wins, whatever the shot numbers.
+- If the page keeps its picture though one from a later visit was matched to it, usable or not, its
+  note begins "retake PATH not used" and names the last of them.
+
+**Doubts:**
+- A name is only doubted if its shot was due to a page that isn't lost. That page is in a gap with
+  exactly one shot number for each page, in either of the visit's two fits, and the run goes on
+  beside the gap.
+- Any pictures that the visit has of the gap's pages were shot after the gap ended, and weren't found
+  to be in a run of just their own side.
+- A visit's first and last shots are never doubted.
+
+**Marks for rescan:**
+- A marked page has no placed picture and no alternate. A request for it gives the reason "marked for
+  rescan".
+- Marks change nothing in how labels are settled, names are doubted or gaps are explained.
+- A page that isn't marked has the same status and the same picture, whatever else is marked.
 
 **Around the survey:**
-- It's given a notebook from the file CATALOG, and all the files that were found under its name.
-- Those files are sorted into visits just if `--visits` is given. That fails just if a dated folder's
-  date was found not to be in the calendar. Otherwise it changes nothing else about a file, and the
-  visits go in the byte order of their folders' names.
-- The check of a picture only passes if the file has some bytes, was read through, and showed no
-  damage to any check that its extension calls for. Its size is one that the open file gave.
+- Each survey is of a notebook from the file CATALOG, and of all the files that were found under its
+  name.
+- Those files are sorted into visits just if `--visits` is given, in the byte order of the folders'
+  names. Sorting changes nothing else about a file, and fails just if a folder's date was found not
+  to be in the calendar.
+- A picture only passes its check if the file has some bytes, was read through, and showed no damage
+  to any check that its extension calls for. Its size is one that the open file gave.
 
 ## Where the proofs stop
 They say nothing of a run that crashes. These jobs are only tested:
-- Reading words: splitting a cell into items, and taking a leaf from `xiv`, the pages that `iv` can
-  mean, or a shot number, label and format from a file's name, including whether its first number
-  is the notebook's. The claims use the program's own readings of those.
-- Accepting every sound catalog, and refusing a list that's too long or a sheet that's written as a
-  numeral.
+- Noticing a wrong label, and keeping the doubt after a rescan or a later visit. Some wrong labels are
+  missed, as "Where a wrong or older picture can be placed" and REVIEWS.md say.
+- Giving the right reason for a request that isn't a mark, such as "skipped opening" or "file
+  missing", and finding the pages that a run of one side passes through.
+- Reading words: the items in a cell, the leaf in `xiv`, the pages that `iv` can mean, and the shot
+  number, label and format in a file's name. The proofs take the program's readings of those as right.
 - Choosing between two pages that a label can mean.
+- Accepting every sound catalog, and refusing one with an item that can't be read, a list that's too
+  long or a sheet that's written as a numeral.
 - Telling a dated folder by its name, and checking its date.
 - That without `--visits`, a dated folder is surveyed like any other.
 - That a mark leaves other pages' notes, and the rows of their other files, as they were, and that
   an empty rescan column changes no word of a survey.
-- Doubting every name that should be, keeping the doubt after a rescan or a later visit, finding the
-  pages that a run of one side passes through, and choosing among the explanations of a gap.
 - Finding the files, having each one checked, noticing a writer, and the format checks themselves.
 - Surveying every notebook, and listing the files that are outside them.
 - Writing the rest of the notes, counting each visit's files, writing the text and the CSV, and
