@@ -37,8 +37,11 @@ It also happens in these cases:
   exits with 0 at once.
 - Without `--visits`, when `1_1v 2_2v 3_3r 4_4v 5_5v` are the only files. Shot 3 is placed as 3r with
   no note, and 3v is "file missing".
-- With the backs first and the fronts on the later day. In a book of 8 leaves, all 144 ways of giving
-  an inner shot of the later run a label of the other side placed the wrong picture with no note.
+- With the backs first and the fronts on the later day.
+
+A book of 8 leaves was shot in two visits in three ways: backs second, backs second in reverse, and
+fronts second. All 144 ways of giving an inner shot of the second visit a label of the other side
+placed the wrong picture with no note.
 
 ### For the owner to decide
 Each of these was seen. They follow the written rules, but could hurt a user.
