@@ -112,8 +112,8 @@ warns of a wrong guess at a retake, but here there's no retake and no slip.
     3_iv.jpg  repeats iv-r, for which 8_iv.jpg is used; label could also mean i-v
 
 Scan i-v as asked, as `9_i-v`, and it exits with 0. The reading order then shows i-v twice and iv-r
-never. The note gives no hint, since the rightly placed `3_iv.jpg` has the same one. This happened in
-all 13 such books, with 4 to 16 Roman leaves.
+never. The note is little help, since a right guess at `iv` gets the same one. This happened in all
+13 such books, with 4 to 16 Roman leaves.
 
 A page is also requested where the neighbors do decide. In both of these, every page is placed if the
 lost leaf is left out of the leaves instead:
@@ -169,7 +169,7 @@ Other surprises:
 ### What else was tried, with no bug found
 - Simulated shoots, checked against what each picture shows: 12650 faultless books with Roman leaves,
   sheets and losses, 6000 with skips, missing files and retakes, and 5000 visits that follow the list.
-  These found the bug and items 12, 14, 19 and 22. A faultless visit was never doubted.
+  These found the bug and items 12, 14, 19 and 22. Following the list with no slip raised no doubt.
 - Pictures, subfolders, notebooks and SCANS whose access is denied. No such picture was placed, and a
   folder that couldn't be listed always gave exit code 2.
 - Pictures under another program's lease, 3235 surveys while a program kept opening the pictures for
