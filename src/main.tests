@@ -194,8 +194,10 @@ test "a notebook's name may be in either case in a picture's, but nowhere else" 
   })
 }
 
-fn write_tiffs(names: Str) {
-  for name in names.words() { write_file("scans/A/{name}.tif", samples.plain_tiff()) }
+fn write_tiffs(names: Str, notebook: Str = "A") {
+  for name in names.words() {
+    write_file("scans/{notebook}/{name}.tif", samples.plain_tiff())
+  }
 }
 
 test "a raw retake that's cut short or full of zeros leaves the good picture" with scenarios {
@@ -854,6 +856,95 @@ test "a visit that works through the list is followed, and old reasons stay" wit
 
       """
     expect run_command("--visits catalog.csv scans") == CommandResult { exit_code: 1, stdout }
+  })
+}
+
+test "a back that's labeled as a front doesn't replace the front" with scenarios {
+  with_catalog("A,1-5,", () => {
+    write_tiffs("1_1r 2_2r 3_3r 4_4r 5_5r")
+    write_visit("2026-04-20", "1_1v 2_2v 3_3r 4_4v 5_5v")
+    stdout = """
+      A: 9 of 10 pages placed, 1 to fetch, 0 lost
+        Visits
+          (undated)   5 placed, 0 alternate, 0 unplaced
+          2026-04-20  4 placed, 1 alternate, 0 unplaced
+        Reading order
+          1r  1_1r.tif
+          1v  2026-04-20/1_1v.tif
+          2r  2_2r.tif
+          2v  2026-04-20/2_2v.tif
+          3r  3_3r.tif             retake 2026-04-20/3_3r.tif not used
+          3v  (fetch)
+          4r  4_4r.tif
+          4v  2026-04-20/4_4v.tif
+          5r  5_5r.tif
+          5v  2026-04-20/5_5v.tif
+        Fetch and scan again
+          3v  may be misnamed: it was due as shot 3, which is 2026-04-20/3_3r.tif (visit 2026-04-20)
+        Alternates
+          2026-04-20/3_3r.tif  repeats 3r, for which 3_3r.tif is used; may be 3v
+
+      """
+    expect run_command("--visits catalog.csv scans") == CommandResult { exit_code: 1, stdout }
+  })
+}
+
+test "a back with no side written stays in doubt once it's scanned again" with scenarios {
+  with_catalog("A,1-4,", () => {
+    write_tiffs("1_1r 2_2r 3_3r 4_4r")
+    write_visit("2026-04-20", "1_4v 2_3 3_2v 4_1v")
+    write_visit("2026-05-11", "1_3v")
+    stdout = """
+      notebook,page,status,shot,file,note
+      A,1r,placed,1,1_1r.tif,
+      A,1v,placed,4,2026-04-20/4_1v.tif,
+      A,2r,placed,2,2_2r.tif,
+      A,2v,placed,3,2026-04-20/3_2v.tif,
+      A,3r,placed,3,3_3r.tif,retake 2026-04-20/2_3.tif not used
+      A,3v,placed,1,2026-05-11/1_3v.tif,
+      A,4r,placed,4,4_4r.tif,
+      A,4v,placed,1,2026-04-20/1_4v.tif,
+      "A","3r","alternate","2","2026-04-20/2_3.tif","repeats 3r, for which 3_3r.tif is used; may be 3v"
+
+      """
+    expect run_command("--csv --visits catalog.csv scans") == CommandResult { stdout }
+  })
+}
+
+test "a front isn't taken for a back if it's in its own run, or the backs stop short"
+    with scenarios {
+  with_catalog("A,1-4,\nB,1-5,", () => {
+    write_visit("fronts", "1_1r 2_2r 3_3r 4_4r")
+    write_visit("backs", "1_1v 2_2v 4_4v")
+    write_tiffs("1_1r 2_1v 3_2r 4_2v 5_3r 6_3v 7_4r 8_4v 9_5r 10_5v", notebook: "B")
+    write_tiffs("2026-04-20/1_1v 2026-04-20/2_2v 2026-04-20/3_3r 2026-04-20/4_4v", notebook: "B")
+    stdout = """
+      notebook,page,status,shot,file,note
+      A,1r,placed,1,fronts/1_1r.tif,
+      A,1v,placed,1,backs/1_1v.tif,
+      A,2r,placed,2,fronts/2_2r.tif,
+      A,2v,placed,2,backs/2_2v.tif,
+      A,3r,placed,3,fronts/3_3r.tif,
+      A,3v,fetch,,,file missing: it was due as shot 3
+      A,4r,placed,4,fronts/4_4r.tif,
+      A,4v,placed,4,backs/4_4v.tif,
+      B,1r,placed,1,1_1r.tif,
+      B,1v,placed,1,2026-04-20/1_1v.tif,
+      B,2r,placed,3,3_2r.tif,
+      B,2v,placed,2,2026-04-20/2_2v.tif,
+      B,3r,placed,3,2026-04-20/3_3r.tif,
+      B,3v,placed,6,6_3v.tif,
+      B,4r,placed,7,7_4r.tif,
+      B,4v,placed,4,2026-04-20/4_4v.tif,
+      B,5r,placed,9,9_5r.tif,
+      B,5v,placed,10,10_5v.tif,
+      B,1v,alternate,2,2_1v.tif,"repeats 1v, for which 2026-04-20/1_1v.tif is used"
+      B,2v,alternate,4,4_2v.tif,"repeats 2v, for which 2026-04-20/2_2v.tif is used"
+      B,3r,alternate,5,5_3r.tif,"repeats 3r, for which 2026-04-20/3_3r.tif is used"
+      B,4v,alternate,8,8_4v.tif,"repeats 4v, for which 2026-04-20/4_4v.tif is used"
+
+      """
+    expect run_command("--csv --visits catalog.csv scans") == CommandResult { exit_code: 1, stdout }
   })
 }
 
