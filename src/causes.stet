@@ -101,10 +101,10 @@ pub proof fn doubt_needs_a_gap(picture: Picture, page: Size, pages: [Page], shot
 
 // What one visit's numbers say. Each list has an item for each page, and a page's suspects are the
 // pictures that may really show it.
-data Fitting { causes: List<Cause>, suspects: List<List<Size>> }
+pub data Fitting { causes: List<Cause>, suspects: List<List<Size>> }
 
 // Fits one visit's numbers to its gaps, as if there were no other visit.
-fn fit_visit(pages: [Page], pictures: [Picture], visit: Size) -> Fitting {
+pub fn fit_visit(pages: [Page], pictures: [Picture], visit: Size) -> Fitting {
   claim result.causes.size == pages.size and result.suspects.size == pages.size
   claim every page, suspects in result.suspects {
     every at in suspects {

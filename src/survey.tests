@@ -429,6 +429,43 @@ test "a stretch goes on across a lost leaf, unless some visit has a picture of i
   expect visited("1-5 2a", "2a", [fronts, backs, "bad1_2a"]).order[3].note.starts_with("skipped:")
 }
 
+// Names the pages' shots in one visit, counting from 1.
+fn names_for(pages: [Int]) -> Text {
+  List.filled_by(pages.size, at => "{at + 1}_{label_of(pages[at])}").join(" ")
+}
+
+test "inside a run of one side, no wrong label displaces another page's picture" {
+  order = shooting_order(each(Method.backs_later, :backs_reversed, :fronts_counted_again))
+  run = order[12..]
+  earlier = order[..each(12, 24)]
+  for slip_at in 1..11 {
+    for named in earlier {
+      // Two shots of one page in a row may be a retake, which other tests cover.
+      if run[slip_at - 1..slip_at + 2].has(named) { continue }
+
+      var labels = copy run
+      labels[slip_at] = named
+      found = visited("1-12", "", [names_for(earlier), names_for(labels)])
+      slip = "2026-01-01/{slip_at + 1}_{label_of(named)}.jpg"
+      for page, row in found.order {
+        expect row.file
+          == if run.find(page) is some(at) and at != slip_at {
+            some("2026-01-01/{at + 1}_{label_of(page)}.jpg")
+          } else {
+            earlier.find(page).map(at => "{at + 1}_{label_of(page)}.jpg")
+          }
+      }
+
+      doubted = doubted_rows(found)
+      expect doubted.filter_map(row => row.file) == [slip]
+      expect doubted[0].note.ends_with("; may be {label_of(run[slip_at])}")
+      expect earlier.has(run[slip_at])
+        or found.order[run[slip_at]].note
+          == "may be misnamed: it was due as shot {slip_at + 1}, which is {slip} (visit 2026-01-01)"
+    }
+  }
+}
+
 test "a stale label among scattered retakes goes undoubted, as README.md warns" {
   first = List.filled_by(18, page => "{page + 1}_{label_of(page)}").join(" ")
   found = visited("1-9", "", [first, "1_3r 2_3r 3_9v"])

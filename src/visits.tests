@@ -1,6 +1,9 @@
 import ./catalog { Book }
+import ./causes
 import ./labels
+import ./pictures
 import ./report
+import ./runs
 import ./survey { Survey }
 
 test folder_of {
@@ -44,10 +47,10 @@ test "a date has to be in the calendar" {
 }
 
 // The rest of this file plays visits to a book of six leaves, and compares the survey with a model.
-// The model fits numbers by surveying one visit's files as if they had no folder.
-type Move = shoot | retake | skip | lose_file | keep_label | spoil | shoot_unchecked
+// The model fits numbers by taking one visit's files as if they were the only ones.
+type Move = shoot | retake | skip | lose_file | keep_label | swap_side | spoil | shoot_unchecked
 type Moves = List<Move> where it.size <= 12
-type Way = both_sides | one_side | through_list
+type Way = both_sides | one_side | backs_reversed | through_list
 type Start = Int where 0 <= it <= 5
 data Day { way: Way, start: Start, moves: Moves }
 type Days = List<Day> where it.size <= 4
@@ -74,11 +77,13 @@ fn has_earlier(shots: [Shot], day: Int, page: Int) -> Bool {
 fn play(book: Book, days: [Day]) -> List<Shot> {
   var shots = List<Shot>()
   for day, plan in days {
-    due = List.filled_by(book.pages.size, page => page).filter(page => match plan.way {
-      :both_sides => page >= plan.start
-      :one_side => page % 2 == plan.start % 2
-      :through_list => not has_earlier(shots, day, page)
-    })
+    all = List.filled_by(book.pages.size, page => page)
+    due = match plan.way {
+      :both_sides => all.filter(page => page >= plan.start)
+      :one_side => all.filter(page => page % 2 == plan.start % 2)
+      :backs_reversed => all.filter(page => page % 2 == 1).reversed()
+      :through_list => all.filter(page => not has_earlier(shots, day, page))
+    }
 
     var step = 0, number = 0, page = 0
     for move in plan.moves {
@@ -87,6 +92,7 @@ fn play(book: Book, days: [Day]) -> List<Shot> {
         step += 1
         if move is :skip { continue }
         if move is not :keep_label { page = next }
+        if move is :swap_side { page = next ^ 1 }
       }
 
       number += 1
@@ -100,13 +106,65 @@ fn play(book: Book, days: [Day]) -> List<Shot> {
   shots
 }
 
-fn fit(book: Book, shots: [Shot], day: Int, is_second: Bool) -> Survey {
-  var seen = copy book
+fn pictures_of(book: Book, own: [Shot]) -> List<Picture> {
+  pictures.identify(book, own.map(shot => file_at(shot.name, shot)))
+}
+
+// Its pictures are given by their positions among that day's.
+fn fit(book: Book, shots: [Shot], day: Int, is_second: Bool) -> causes.Fitting {
+  var seen = copy book.pages
   for page in 0..book.pages.size {
-    if is_second and has_earlier(shots, day, page) { seen.pages[page].is_lost = true }
+    if is_second and has_earlier(shots, day, page) { seen[page].is_lost = true }
   }
 
-  survey.of(seen, shots.filter(shot => shot.day == day).map(shot => file_at(shot.name, shot)))
+  causes.fit_visit(seen, pictures_of(book, shots.filter(shot => shot.day == day)), 0)
+}
+
+// Past any retakes of the page at `step`, the next shot is of the next page in `direction`.
+fn goes_on(own: [Shot], order: [Size], step: Int, number: Int, direction: Int) -> Bool {
+  page = own.first_where(shot => shot.number == number + direction)?.page else return false
+  if page == order[step] {
+    return goes_on(own, order, step, number + direction, direction)
+  }
+
+  order.get(step + direction) == page
+}
+
+// Returns the page that a shot was due to, if it's a lone one inside a run of the other side.
+fn model_other_side(book: Book, shots: [Shot], shot: Shot) -> Size? {
+  own = shots.filter(other => other.day == shot.day)
+  if own.any(other => other.page % 2 == shot.page % 2 and other.number - shot.number is 1 | -1) {
+    return none
+  }
+
+  taken = runs.shots_by_page(book.pages.size, pictures_of(book, own), 0)
+  in_step = runs.shots_in_step(book.pages, taken)
+  var due = List<Size>()
+  for run in runs.Run.all {
+    if run.takes(book.pages[shot.page].label.side) { continue }
+    order = run.order(book.pages, taken)
+    for after in 0..order.size {
+      for before in 0..after {
+        length = after - before
+        first = taken[order[before]].keys().first_where(first => {
+          taken[order[after]].has(first + length)
+            and order[before + 1..after].all(page => {
+              taken[page].all(late => late > first + length and not in_step.has((page, late)))
+            })
+            and (goes_on(own, order, before, first, -1)
+              or goes_on(own, order, after, first + length, 1))
+        }) else continue
+
+        if first < shot.number < first + length
+            and (before == 0 or goes_on(own, order, before, first, -1))
+            and (after == order.size - 1 or goes_on(own, order, after, first + length, 1)) {
+          due.push(order[before + shot.number - first])
+        }
+      }
+    }
+  }
+
+  due.filter(page => not book.pages[page].is_lost).max()
 }
 
 fn doubt_in(found: Survey, path: Str) -> Text? {
@@ -116,21 +174,32 @@ fn doubt_in(found: Survey, path: Str) -> Text? {
 }
 
 fn model_doubt(book: Book, shots: [Shot], shot: Shot) -> Text? {
-  doubt_in(fit(book, shots, shot.day, true), shot.name)
-    else doubt_in(fit(book, shots, shot.day, false), shot.name)
+  at = shots.count(other => other.day == shot.day and other.number < shot.number)
+  page = fit(book, shots, shot.day, true).suspects.find_last_where(named => named.has(at))
+    else fit(book, shots, shot.day, false).suspects.find_last_where(named => named.has(at))
+    else model_other_side(book, shots, shot)
+  "may be {book.pages[try page].label}"
+}
+
+fn misnamed(shot: Shot) -> Text {
+  "may be misnamed: it was due as shot {shot.number}, which is {shot.path()}"
 }
 
 // Leaves out the kind of skip, which depends on the page's neighbors.
 fn model_reason(book: Book, shots: [Shot], page: Int) -> Text {
   if shots.any(shot => shot.page == page) { return "none of its pictures is usable" }
   for day, folder in folders {
-    var note = copy fit(book, shots, day, true).order[page].note
-    if note == "no picture" { continue }
-    if note.contains("follows straight on") { note = note.cut(':').1 else panic("no colon") }
-    return if day == 0 {
-      note
-    } else {
-      note.replace("which is ", "which is {folder}/") + " (visit {folder})"
+    own = shots.filter(shot => shot.day == day)
+    visit = if day == 0 { "" } else { " (visit {folder})" }
+    if own.first_where(shot => model_other_side(book, shots, shot) == page) is some(shot) {
+      return misnamed(shot) + visit
+    }
+
+    match fit(book, shots, day, true).causes[page] {
+      :passed_over(_, shot) => return " shot {shot + 1} follows straight on from shot {shot}{visit}"
+      :file_missing(shot) => return "file missing: it was due as shot {shot}{visit}"
+      :misnamed(_, named) => return misnamed(own[named[0]]) + visit
+      :unknown => {}
     }
   }
 
@@ -158,7 +227,7 @@ fn model_reasons(book: Book, shots: [Shot]) -> List<Text> {
   reasons
 }
 
-test "any visits are surveyed as the model says" (days: Days, has_lost_leaf: Bool) {
+fn compare_with_model(days: [Day], has_lost_leaf: Bool) {
   book = catalog.describe("A", "1-6", if has_lost_leaf { "3" } else { "" })
   shots = play(book, days)
   found = survey.of(book, assign("A", shots.reversed().map(shot => file_at(shot.path(), shot))))
@@ -201,6 +270,19 @@ test "any visits are surveyed as the model says" (days: Days, has_lost_leaf: Boo
 
   expect found.set_aside.filter_map(row => row.file) == alternates + unplaced
   expect found.visits == if shots.any(shot => shot.day > 0) { tallies.values() } else { [] }
+}
+
+test "any visits are surveyed as the model says" (days: Days, has_lost_leaf: Bool) {
+  compare_with_model(days, has_lost_leaf)
+}
+
+test "so is a run of one side with a label of the other, and any second slip" {
+  (way, start) = each<(Way, Start)>((:one_side, 0), (:one_side, 1), (:backs_reversed, 0))
+  earlier = Day { way: :one_side, start: 1 - start, moves: List.filled(each(0, 6), Move.shoot) }
+  var moves = List.filled(7, Move.shoot)
+  moves[each(0..6)] = each(Move.all)
+  moves[each(0..6)] = :swap_side
+  compare_with_model([earlier, Day { way, start, moves }], false)
 }
 
 test "without visits, a folder's date changes nothing but the paths" (days: Days) {
