@@ -82,7 +82,9 @@ Neither SPEC.md nor a ticket settles this, so it was decided here. The owner may
 - Files outside the cataloged notebooks' folders are listed as unplaced, unless notebooks are named.
   Unplaced files don't affect the exit code.
 - A gap is explained only if the shot numbers fit it exactly, and the run goes on beside it. If
-  several runs fit, the one that goes on furthest explains it.
+  several runs fit, the one that goes on furthest explains it, but a stray in any of them is doubted.
+- A stray's neighbors are the pictures that were matched to a page, usable or not. If a stray is also
+  doubted on other grounds, its note names the page from those.
 - Where the numbers give a gap one shot for each page, a page whose shots are all higher than the one
   that ends the gap is still part of it, unless a run of just its own side passes through it without
   a break. So its doubt lasts, and the gap's other pages keep their reasons.
@@ -92,8 +94,10 @@ Neither SPEC.md nor a ticket settles this, so it was decided here. The owner may
 - A visit's second fit treats a page as lost if an earlier visit has any usable picture of it, even
   one that's in doubt or whose page is marked for rescan. If both fits doubt a picture, its note
   names the page from the second.
-- A page with no picture takes its reason from the second fit of the earliest visit that explains it.
-  Neighboring pages that were passed over make one stretch, even in different visits, but only while
-  they have no picture. So once one side of an absent leaf is scanned, the other is "skipped".
+- A page with no picture takes its reason from the earliest visit that explains it: from its first
+  stray that was due to the page, or else from its second fit.
+- Neighboring pages that were passed over make one stretch, even in different visits, but only while
+  they have no picture and no stray gives their reason. So once one side of an absent leaf is
+  scanned, the other is "skipped".
 - A stale label among the rescans of a gap is doubted too, but the first gap gives the page's reason.
 - In the CSV, a cell that a spreadsheet could take for a formula gets a `'` in front.

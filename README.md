@@ -224,9 +224,9 @@ visit is dated.
 Each visit's numbers are fitted to its gaps twice. The first fit takes it for the only visit, which
 catches a stale label where a whole stretch was shot again. The second follows a visit that works
 through the list, by passing over the pages that an earlier visit has a usable picture of. A doubt
-from either counts, and no later visit's shots end it. A request's reason comes from the second fit
-of the earliest visit that explains it, and ends with "(visit NAME)" if it quotes a dated visit's
-number.
+from either counts, and no later visit's shots end it. A request's reason comes from the earliest
+visit that explains it, by a stray (see below) or else by its second fit. It ends with "(visit NAME)"
+if it quotes a dated visit's number.
 
 ### A picture that's in doubt
 With `1_1r 2_1v 3_1v 4_2v`, shot 3 was taken when 2r was due. Its note says "may be 2r", and shot 2
@@ -236,6 +236,15 @@ This holds back a few true retakes. Shot 3 may really be a second shot of 1v, af
 skipped. And a page that was shot later counts as a rescan unless a run of just its own side passes
 through it without a break, so a back that's beside a slip in the run of backs may count as one.
 
+With `1_1v 2_2v 3_3r 4_4v 5_5v`, shot 3 is a stray: it's named for one side, but was due in a run of
+just the other. Its note says "may be 3v", even if it's the visit's only shot of 3r, and that visit's
+reason for 3v is "may be misnamed". Strays are looked for in a visit's first fit, with or without
+`--visits`. At each end of the gap, the run has to go on or have no further page. And no picture of
+the stray's own side in that visit may have the shot number just before or after it.
+
+This holds back a rightly named picture that happens to fit. If a visit works through the list
+1v 2v 4r 4v 5v, its picture of 4r "may be 3v", and gives way to any earlier one that isn't in doubt.
+
 To settle a doubt, look at the picture. If it shows the other page, correct its label. If it's a true
 retake, give it a shot number higher than any in its visit, or move it to a new visit, or move the
 earlier shot out of SCANS.
@@ -244,6 +253,11 @@ earlier shot out of SCANS.
 - A stale label isn't doubted on a run's first or last page, or where a second slip spoils the
   numbers. With `3_2r 4_2r` and no 2v, shot 4 is used for 2r, and 2v has "no picture". So look at
   any repeat that's beside a page to fetch.
+- A label of the wrong side can be missed on a run's first or last page, where two come in a row, or
+  where the run stops just beside it and short of the book's end. In a book of five leaves, a visit
+  with `1_1v 2_2v 3_3r 4_4v` has shot 3 used for 3r, with no note. It can also be missed if the other
+  side's run has the same numbers in that visit. So look at any front that a visit for backs replaced.
+- A picture that's in doubt is still placed, with its note, if its page has no other that's usable.
 - A stale label among scattered retakes can go undoubted, since they follow neither the book nor the
   list. In a visit with `1_3r 2_3r 3_9v`, whose shot 2 really shows 7r, that shot is used for 3r. So
   look at any page that a visit has two pictures of.
@@ -294,6 +308,8 @@ if the checks found nothing wrong with it, and "matched" to the page that its la
   beside the gap.
 - Any pictures that the visit has of the gap's pages were shot after the gap ended, and weren't found
   to be in a run of just their own side.
+- A visit's only shot of a page isn't doubted for a run of just the other side, unless it meets the
+  conditions for a stray.
 - A visit's first and last shots are never doubted.
 
 **Marks for rescan:**

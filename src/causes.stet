@@ -37,6 +37,12 @@ fn pictures_by_shot(pictures: [Picture], visit: Size) -> Map<Size, List<Size>> {
     }
   }
 
+  claim every at, picture in pictures {
+    if picture.visit == visit and picture.shot is some(shot) {
+      result.get(shot) is some(holders) and holders.has(at)
+    }
+  }
+
   var holders = Map<Size, List<Size>>()
   for at, picture in pictures {
     if picture.visit != visit { continue }
@@ -44,6 +50,10 @@ fn pictures_by_shot(pictures: [Picture], visit: Size) -> Map<Size, List<Size>> {
   }
 
   holders
+}
+
+fn is_named_for_other_side(picture: Picture, run: Run, pages: [Page]) -> Bool {
+  picture.subject is :page(page) and not run.takes(pages[page].label.side)
 }
 
 // If the camera started counting again for the other side's run, that run has the same numbers.
@@ -60,20 +70,73 @@ fn is_from_other_run(
     and (shots[page].size == 1 or in_step.has((page, picture.order())))
 }
 
-// The only grounds for doubt: in some run, the picture has the very shot number that was due to
-// the page, which isn't lost. The one shot of a page that the run doesn't take is above suspicion.
+// Returns the pictures with this number that are named for a side that the run doesn't take, unless
+// a number beside it has one too. They're strays, since they can't be from a run of their own side.
+fn strays_at(
+  shot: Size,
+  run: Run,
+  pages: [Page],
+  pictures: [Picture],
+  holders: Map<Size, List<Size>>,
+) -> List<Size> {
+  claim every at in result {
+    (holders.get(shot) is some(own) and own.has(at))
+      and at < pictures.size
+      and pictures[at].subject is :page(page)
+      and page < pages.size
+      and not run.takes(pages[page].label.side)
+  }
+
+  claim result.is_empty() or every number, beside in holders {
+    if number - shot is 1 | -1 {
+      every at in beside { not is_named_for_other_side(pictures[at], run, pages) }
+    }
+  }
+
+  for number in [shot - 1, shot + 1] {
+    beside = holders.get(Size.of(number) else continue) else continue
+    if beside.any(at => is_named_for_other_side(pictures[at], run, pages)) { return [] }
+  }
+
+  (holders.get(shot) else []).filter(at => is_named_for_other_side(pictures[at], run, pages))
+}
+
+// The usual grounds for doubt: in some run, the picture has the very shot number that was due to
+// the page, which isn't lost. They don't touch the one shot of a page that the run doesn't take.
 pub spec fn has_grounds(picture: Picture, page: Int, pages: [Page], shots: [Set<Size>]) -> Bool {
   opaque
   0 <= page < pages.size
     and not pages[page].is_lost
     and picture.shot is some(shot)
     and any run: Run {
-      runs.was_due(run.order(pages, shots), shots, runs.shots_in_step(pages, shots), page, shot)
+      in_step = runs.shots_in_step(pages, shots)
+      runs.was_due(run.order(pages, shots), shots, in_step, page, shot, must_be_enclosed: false)
         and not (picture.subject is :page(own)
           and own < pages.size
           and own < shots.size
           and shots[own].size == 1
           and not run.takes(pages[own].label.side))
+    }
+}
+
+// The only other grounds: it has that number in an enclosed gap in a run of just the other side,
+// and no page of its own side has the number before or after.
+pub spec fn is_stray(picture: Picture, page: Int, pages: [Page], shots: [Set<Size>]) -> Bool {
+  opaque
+  0 <= page < pages.size
+    and not pages[page].is_lost
+    and picture.shot is some(shot)
+    and picture.subject is :page(own)
+    and own < pages.size
+    and (any run: Run {
+      in_step = runs.shots_in_step(pages, shots)
+      runs.was_due(run.order(pages, shots), shots, in_step, page, shot, must_be_enclosed: true)
+        and not run.takes(pages[own].label.side)
+    })
+    and every other, taken in shots {
+      if other < pages.size and pages[other].label.side == pages[own].label.side {
+        every number in taken { number != shot - 1 and number != shot + 1 }
+      }
     }
 }
 
@@ -86,7 +149,7 @@ pub spec fn is_between(page: Int, one: Int, other: Int) -> Bool {
 // never doubted.
 pub proof fn doubt_needs_a_gap(picture: Picture, page: Size, pages: [Page], shots: [Set<Size>]) {
   require shots.size == pages.size
-  require has_grounds(picture, page, pages, shots)
+  require has_grounds(picture, page, pages, shots) or is_stray(picture, page, pages, shots)
   claim page < pages.size and not pages[page].is_lost
   claim any from in 0..shots.size {
     any to in 0..shots.size {
@@ -100,8 +163,8 @@ pub proof fn doubt_needs_a_gap(picture: Picture, page: Size, pages: [Page], shot
 }
 
 // What one visit's numbers say. Each list has an item for each page, and a page's suspects are the
-// pictures that may really show it.
-pub data Fitting { causes: List<Cause>, suspects: List<List<Size>> }
+// pictures that may really show it. So are its strays, which have no part in `causes`.
+pub data Fitting { causes: List<Cause>, suspects: List<List<Size>>, strays: List<List<Size>> }
 
 // Fits one visit's numbers to its gaps, as if there were no other visit.
 pub fn fit_visit(pages: [Page], pictures: [Picture], visit: Size) -> Fitting {
@@ -111,6 +174,15 @@ pub fn fit_visit(pages: [Page], pictures: [Picture], visit: Size) -> Fitting {
       at < pictures.size
         and pictures[at].visit == visit
         and has_grounds(pictures[at], page, pages, runs.shots_by_page(pages.size, pictures, visit))
+    }
+  }
+
+  claim result.strays.size == pages.size
+  claim every page, strays in result.strays {
+    every at in strays {
+      at < pictures.size
+        and pictures[at].visit == visit
+        and is_stray(pictures[at], page, pages, runs.shots_by_page(pages.size, pictures, visit))
     }
   }
 
@@ -126,10 +198,11 @@ pub fn fit_visit(pages: [Page], pictures: [Picture], visit: Size) -> Fitting {
   holders = pictures_by_shot(pictures, visit)
   var causes = List.filled(pages.size, Cause.unknown)
   var suspects = List.filled(pages.size, List<Size>())
+  var strays = List.filled(pages.size, List<Size>())
   for page in 0..pages.size {
     // A lost page that was shot later has its place in a gap, but is no cause for doubt.
     if pages[page].is_lost { continue }
-    for rank, finding in findings[page] {
+    for rank, finding in runs.best_of(findings[page]) {
       cause: Cause = match finding.trace {
         :passed_after(shot) => :passed_over(:page, shot)  // join_stretches gives the kind of skip.
         :due_at(shot) => {
@@ -147,9 +220,21 @@ pub fn fit_visit(pages: [Page], pictures: [Picture], visit: Size) -> Fitting {
 
       if rank == 0 { causes[page] = cause }
     }
+
+    // A stray counts even if another run goes on further.
+    for finding in findings[page] {
+      if finding.fit.is_enclosed and finding.trace is :due_at(shot) {
+        named = strays_at(shot, finding.run, pages, pictures, holders)
+        prove every at in named {
+          at < pictures.size and is_stray(pictures[at], page, pages, shots)
+        }
+
+        strays[page].extend(named)
+      }
+    }
   }
 
-  Fitting { causes, suspects }
+  Fitting { causes, suspects, strays }
 }
 
 // Pages that were passed over together make one stretch, even if they were in separate runs or
@@ -207,6 +292,7 @@ pub spec fn has_grounds_in_visit(
   runs.shots_by_page(pages.size, pictures, picture.visit) returns _
     and pages_on_list(pages, pictures, picture.visit) returns _
     and (has_grounds(picture, page, pages, runs.shots_by_page(pages.size, pictures, picture.visit))
+      or is_stray(picture, page, pages, runs.shots_by_page(pages.size, pictures, picture.visit))
       or has_grounds(
         picture,
         page,
@@ -217,16 +303,22 @@ pub spec fn has_grounds_in_visit(
 
 // Each list has an item for each page. A page only has a reason if no picture is named for it, but
 // its suspects outlast a rescan. They're kept apart by which of a visit's two fits found them.
+// Strays only come from the first.
 pub data Explanation {
   reasons: List<Reason?>,
+  strays: List<List<Size>>,
   first_suspects: List<List<Size>>,
   second_suspects: List<List<Size>>,
 }
 
-spec fn name_only_suspects(reasons: [Reason?], suspects: [List<Size>]) -> Bool {
-  reasons.size == suspects.size and every page, reason in reasons {
+spec fn name_only_suspects(
+  reasons: [Reason?],
+  suspects: [List<Size>],
+  strays: [List<Size>],
+) -> Bool {
+  reasons.size == suspects.size and reasons.size == strays.size and every page, reason in reasons {
     if reason is some(known) and known.cause is :misnamed(_, named) {
-      every at in named { suspects[page].has(at) }
+      every at in named { suspects[page].has(at) or strays[page].has(at) }
     }
   }
 }
@@ -234,7 +326,7 @@ spec fn name_only_suspects(reasons: [Reason?], suspects: [List<Size>]) -> Bool {
 // Takes the pictures in the order of their visits, and fits each visit twice: as if it were the
 // only one, and as if it worked through the list of pages to fetch.
 pub fn explain(pages: [Page], pictures: [Picture]) -> Explanation {
-  claim result.reasons.size == pages.size
+  claim result.reasons.size == pages.size and result.strays.size == pages.size
   claim result.first_suspects.size == pages.size and result.second_suspects.size == pages.size
   claim every page, suspects in result.first_suspects {
     every at in suspects {
@@ -248,8 +340,14 @@ pub fn explain(pages: [Page], pictures: [Picture]) -> Explanation {
     }
   }
 
-  // A reason only names its page's suspects.
-  claim name_only_suspects(result.reasons, result.second_suspects)
+  claim every page, strays in result.strays {
+    every at in strays {
+      at < pictures.size and has_grounds_in_visit(pictures[at], page, pages, pictures)
+    }
+  }
+
+  // A reason only names its page's suspects and strays.
+  claim name_only_suspects(result.reasons, result.second_suspects, result.strays)
 
   var reasons = List<Reason?>.filled(pages.size, Reason { cause: :unknown })
   for picture in pictures {
@@ -260,32 +358,39 @@ pub fn explain(pages: [Page], pictures: [Picture]) -> Explanation {
 
   var first_suspects = List.filled(pages.size, List<Size>())
   var second_suspects = List.filled(pages.size, List<Size>())
+  var strays = List.filled(pages.size, List<Size>())
   for visit in Set.of(pictures.map(picture => picture.visit)) {
+    invariant name_only_suspects(reasons, second_suspects, strays)
+
     listed = pages_on_list(pages, pictures, visit)
-
-    // Until some page has a usable picture, the first fit finds just what the second does.
-    if listed != pages {
-      first = fit_visit(pages, pictures, visit)
-      prove every page, named in first.suspects {
-        every at in named {
-          at < pictures.size and has_grounds_in_visit(pictures[at], page, pages, pictures)
-        }
+    first = fit_visit(pages, pictures, visit)
+    prove every page, named in first.suspects {
+      every at in named {
+        at < pictures.size and has_grounds_in_visit(pictures[at], page, pages, pictures)
       }
-
-      for page, named in first.suspects { first_suspects[page].extend(named) }
     }
 
-    second = fit_visit(listed, pictures, visit)
-    for page, cause in second.causes {
+    // Until some page has a usable picture, the second fit finds just what the first does.
+    refit = if listed == pages { none } else { some(fit_visit(listed, pictures, visit)) }
+    second = refit else first
+    for page in 0..pages.size {
+      invariant name_only_suspects(reasons, second_suspects, strays)
+
+      strays[page].extend(first.strays[page])
+      first_suspects[page].extend(first.suspects[page])
       second_suspects[page].extend(second.suspects[page])
-      if reasons[page]?.cause is some(:unknown) and cause is not :unknown {
-        reasons[page] = Reason { cause, visit }
+      if reasons[page]?.cause is not some(:unknown) { continue }
+      if first.strays[page].min() is some(at) {
+        shot = pictures[at].shot else panic("a stray has a shot number")
+        reasons[page] = Reason { cause: :misnamed(shot, [at]), visit }
+      } else if second.causes[page] is not :unknown {
+        reasons[page] = Reason { cause: second.causes[page], visit }
       }
     }
   }
 
   join_stretches(pages, edit reasons)
-  Explanation { reasons, first_suspects, second_suspects }
+  Explanation { reasons, strays, first_suspects, second_suspects }
 }
 
 // Notes on each suspect which page it may really be.

@@ -52,7 +52,15 @@ pub type Trace =
 // earliest that its pages have had since. `is_passed` says that the camera took none for them.
 // `support` is how far the run goes on from both ends of the gap. If fronts and backs were each
 // counted from the same number, they look like one run of both sides, but only for a page or two.
-pub data Fit { shot: Size, last: Int, first_rescan: Int, is_passed: Bool, support: Int }
+// `is_enclosed` says that at each end, the run goes on or has no further page.
+pub data Fit {
+  shot: Size,
+  last: Int,
+  first_rescan: Int,
+  is_passed: Bool,
+  support: Int,
+  is_enclosed: Bool,
+}
 
 pub data Finding { run: Run, trace: Trace, fit: Fit }
 
@@ -119,6 +127,13 @@ spec fn is_exact_fit(
     and (leads_on(order, shots, before, shot, -1) or leads_on(order, shots, after, last, 1))
 }
 
+// At each end of that gap, the run goes on or has no further page.
+spec fn encloses(order: [Size], shots: [Set<Size>], before: Int, after: Int, shot: Int) -> Bool {
+  opaque
+  (before == 0 or leads_on(order, shots, before, shot, -1))
+    and (after == order.size - 1 or leads_on(order, shots, after, shot + after - before, 1))
+}
+
 // The page has no shots, or only rescans from after `last`. One that a run of just its own side
 // passes through was shot in its turn, however late that was.
 spec fn is_missed(page: Size, shots: [Set<Size>], in_step: Set<(Size, Int)>, last: Int) -> Bool {
@@ -132,12 +147,15 @@ pub spec fn was_due(
   in_step: Set<(Size, Int)>,
   page: Int,
   shot: Int,
+  must_be_enclosed: Bool,
 ) -> Bool {
   opaque
   any after in 0..order.size {
     any step in 0..after {
       order[step] == page and any before in 0..step {
         is_exact_fit(order, shots, before, after, shot - (step - before))
+          and (not must_be_enclosed
+            or encloses(order, shots, before, after, shot - (step - before)))
           and every inside in before + 1..after {
             is_missed(order[inside], shots, in_step, shot + after - step)
           }
@@ -266,6 +284,7 @@ fn fit_gap(order: [Size], shots: [Set<Size>], gap: Gap) -> Fit? {
   claim if result is some(fit) and not fit.is_passed {
     is_exact_fit(order, shots, gap.before, gap.after, fit.shot)
       and fit.shot + gap.after - gap.before < gap.first_rescan
+      and (not fit.is_enclosed or encloses(order, shots, gap.before, gap.after, fit.shot))
   }
 
   Gap { before, after, first_rescan } = gap
@@ -276,13 +295,13 @@ fn fit_gap(order: [Size], shots: [Set<Size>], gap: Gap) -> Fit? {
     for shot in shots[order[before]] {
       last = shot + distance
       if last >= first_rescan or not has_shot(shots[order[after]], last) { continue }
-      if next_shot(order, shots, before, shot, -1) is none
-          and next_shot(order, shots, after, last, 1) is none {
-        continue
-      }
+      goes_back = next_shot(order, shots, before, shot, -1) is not none
+      goes_on = next_shot(order, shots, after, last, 1) is not none
+      if not goes_back and not goes_on { continue }
 
       support = reach(order, shots, before, shot, -1) + reach(order, shots, after, last, 1)
-      return Fit { shot, last, first_rescan, is_passed, support }
+      is_enclosed = (goes_back or before == 0) and (goes_on or after == order.size - 1)
+      return Fit { shot, last, first_rescan, is_passed, support, is_enclosed }
     }
   }
 
@@ -297,7 +316,7 @@ fn Fit.is_among_rescans_of(self, earlier: Fit) -> Bool {
 
 // Takes a page's findings in the order of their gaps. Returns the widest in the run that goes on
 // furthest, and then any that show a further slip among the rescans.
-fn best_of(findings: [Finding]) -> List<Finding> {
+pub fn best_of(findings: [Finding]) -> List<Finding> {
   claim every finding in result { findings.has(finding) }
 
   var kept = List<Finding>(), rest = copy findings
@@ -324,14 +343,16 @@ pub spec fn are_founded(
   every page, own in findings {
     every finding in own {
       if finding.trace is :due_at(shot) {
-        was_due(finding.run.order(pages, shots), shots, in_step, page, shot)
+        order = finding.run.order(pages, shots)
+        was_due(order, shots, in_step, page, shot, must_be_enclosed: false)
+          and was_due(order, shots, in_step, page, shot, finding.fit.is_enclosed)
       }
     }
   }
 }
 
-// Returns the findings for each page, with the best first. Each gap is judged by its own neighbors,
-// so a book may have been shot in several ways, and the camera may have started counting again.
+// Returns every run's findings for each page. Each gap is judged by its own neighbors, so a book
+// may have been shot in several ways, and the camera may have started counting again.
 pub fn trace_gaps(
   pages: [Page],
   shots: [Set<Size>],
@@ -358,5 +379,5 @@ pub fn trace_gaps(
     }
   }
 
-  found.map(findings => best_of(findings))
+  found
 }

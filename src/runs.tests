@@ -12,7 +12,7 @@ fn traced(labels: Str, lost: Str) -> Text {
   shots = shots_by_page(book.pages.size, pictures.identify(book, files), 0)
   var found = List<Text>()
   for at, findings in trace_gaps(book.pages, shots, shots_in_step(book.pages, shots)) {
-    for finding in findings {
+    for finding in best_of(findings) {
       found.push("{book.pages[at].label} {finding.run} {finding.trace}")
     }
   }

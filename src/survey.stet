@@ -220,7 +220,8 @@ fn examine(book: Book, files: [File]) -> Evidence {
   var found = pictures.identify(book, files)
   explanation = causes.explain(book.pages, found)
 
-  // If both fits doubt a picture, the second's page is the one that's kept.
+  // If a picture is doubted more than once, the last of these pages is the one that's kept.
+  causes.mark_suspects(edit found, explanation.strays)
   causes.mark_suspects(edit found, explanation.first_suspects)
   causes.mark_suspects(edit found, explanation.second_suspects)
   prove every at, picture in found {

@@ -466,6 +466,44 @@ test "inside a run of one side, no wrong label displaces another page's picture"
   }
 }
 
+test "a stray is doubted even if it's its page's only picture, or another run goes on further" {
+  alone = surveyed("1-5", "", "1_1v 2_2v 3_3r 4_4v 5_5v")
+  expect alone.order[4].file == "3_3r.jpg" and alone.order[4].note == "may be 3v"
+  expect alone.order[5].note == "may be misnamed: it was due as shot 3, which is 3_3r.jpg"
+
+  // The run of both sides, in which the file of 3v is missing, covers the whole book.
+  whole = "11_1r 12_1v 13_2r 14_2v 15_3r 17_4r 18_4v 19_5r 20_5v"
+  found = surveyed("1-5", "", "{whole} 31_1v 32_2v 33_3r 34_4v 35_5v")
+  expect found.order[4].file == "15_3r.jpg"
+  expect found.order[5].note == "may be misnamed: it was due as shot 33, which is 33_3r.jpg"
+}
+
+test "a stray needs a page that's wanted, a run at both ends, and no neighbor of its own side" {
+  (lost, names) = each(
+    ("3", "1_1v 2_2v 3_1r 4_4v 5_5v 9_3v"),
+    ("", "0_3v 1_1v 2_2v 3_3r 4_4v 5_5v"),
+    ("", "2_2v 3_3r 4_4v 5_5v"),
+    ("", "1_1v 2_2v 3_3r 4_4r 5_5v"),
+    ("", "1_1v 2_2v 3_3r 4_4v 5_5v bad{each(2, 4)}_5r"),
+  )
+  expect doubted_rows(visited("1-5", lost, [names])).filter(row => row.shot == 3) == []
+}
+
+test "a stray changes no earlier visit's reason, but its page is no longer part of a stretch" {
+  backs = "1_1v 2_2v 3_3r 4_4v 5_5v"
+  expect visited("1-5", "", ["1_1v 2_2v 4_4v", backs]).order[5].note
+    == "file missing: it was due as shot 3"
+  expect visited("1-5", "", ["1_1r 2_2r 3_3r 4_5r", backs]).order[6].note
+    == "skipped: shot 4 follows straight on from shot 3"
+}
+
+test "a true retake among pages of the other side is held back, as README.md warns" {
+  first = names_for(shooting_order(:leaf_by_leaf)[..10])
+  found = visited("1-5", "", [first, "1_1v 2_2v 3_4r 4_4v 5_5v"])
+  expect found.order[6].note == "retake 2026-01-01/3_4r.jpg not used"
+  expect doubted_rows(found).map(row => copy row.note.last_bytes(9)) == ["may be 3v"]
+}
+
 test "a stale label among scattered retakes goes undoubted, as README.md warns" {
   first = List.filled_by(18, page => "{page + 1}_{label_of(page)}").join(" ")
   found = visited("1-9", "", [first, "1_3r 2_3r 3_9v"])
