@@ -341,6 +341,11 @@ test "just the labels that the neighboring shots settled say what else they coul
   }
 }
 
+test "a back that can only be i-v is placed, though a lost leaf follows it" {
+  found = surveyed("i-iv 1", "ii", "1_i 2_iii 3_iv 4_1 5_iv 6_iiiv 7_ivv 8_1v")
+  expect files_in_order(found) == "1_i 5_iv - - 2_iii 6_iiiv 3_iv 7_ivv 4_1 8_1v"
+}
+
 test "a guess is noted after a picture's other remarks, even if it's unplaced" {
   expect surveyed("i-iv", "iv", "1_iiv 2_iii 3_iv 4_iv-r 5_ivv").set_aside[0].note
     == "repeats iv-r, for which 4_iv-r.jpg is used; the catalog records this leaf as lost; "
