@@ -55,6 +55,88 @@ test "the habit of marking Roman fronts is judged over all the visits" {
     == "ii-r iii-r ambiguous"
 }
 
+// In a book of leaves i to vi, a shot is named for a page by its position. 1 and 6 are both iv.
+type Position = Int where 0 <= it <= 11
+data Neighbor { page: Position, is_after: Bool }
+type Neighbors = List<Neighbor> where it.size <= 4
+
+const numerals: List<Text> = ["i", "ii", "iii", "iv", "v", "vi"]
+
+fn label_at(page: Int) -> Text { "{numerals[page / 2]}{["", "v"][page % 2]}" }
+
+// Says whether a run goes straight from one page to the other, once absent leaves are taken out.
+fn model_follows(from: Int, to: Int, is_absent: [Bool]) -> Bool {
+  there = List.filled_by(12, page => page).filter(page => {
+    not is_absent[page / 2] or page / 2 == from / 2 or page / 2 == to / 2
+  })
+
+  backs = there.filter(page => page % 2 == 1)
+  [there, there.filter(page => page % 2 == 0), backs, backs.reversed()].any(run => {
+    run.find(from) is some(at) and run.get(at + 1) == to
+  })
+}
+
+test "iv goes to the page that more of its neighbors agree with, whatever is lost" (
+  is_lost: [Bool; 6],
+  neighbors: Neighbors,
+  far_off: Position,
+  in_other_visit: Position,
+) {
+  // Other guesses say nothing. The front of ii shows that fronts have no side written.
+  sure = neighbors.filter(neighbor => neighbor.page is not 1 | 6)
+  pictured = (sure.map(neighbor => neighbor.page) + [far_off]).filter(page => page is not 1 | 6)
+  is_absent =
+    List.filled_by(6, leaf => is_lost[leaf] and not pictured.any(page => page / 2 == leaf))
+  votes = [1, 6].map(page => {
+    Int(sure.any(other => not other.is_after and model_follows(other.page, page, is_absent)))
+      + Int(sure.any(other => other.is_after and model_follows(page, other.page, is_absent)))
+  })
+
+  var files: List<File> = [
+    File { path: "5_iv.jpg" },
+    File { path: "9_{label_at(far_off)}.jpg", flaw: :empty },
+    File { path: "4_{label_at(in_other_visit)}.png", visit: 1 },
+    File { path: "6_ii.png", visit: 2 },
+  ]
+
+  for Neighbor { page, is_after } in neighbors {
+    files.push(File { path: "{if is_after { 6 } else { 4 }}_{label_at(page)}.jpg" })
+  }
+
+  var lost = ""
+  for leaf, numeral in numerals {
+    if is_lost[leaf] { lost.add("{numeral} ") }
+  }
+
+  picture = identify(catalog.describe("A", "i-vi", lost), files)
+      .first_where(picture => picture.shot == 5)
+    else panic("every file gives a picture")
+  expected: (Subject, Size?) = match (votes[0] - votes[1]).sign() {
+    1 => (:page(1), 6)
+    -1 => (:page(6), 1)
+    else => (:unknown(:ambiguous), none)
+  }
+
+  expect (picture.subject, picture.could_mean) == expected
+}
+
+test "a faultless scan has no picture taken for the wrong page, whichever leaves are lost" {
+  lost = numerals.filter(_ => each(false, true))
+  there = List.filled_by(12, page => page).filter(page => not lost.has(numerals[page / 2]))
+  fronts = there.filter(page => page % 2 == 0)
+  backs = there.filter(page => page % 2 == 1)
+  order = each(there, fronts + backs, fronts + backs.reversed(), backs + fronts)
+  files = List.filled_by(order.size, at => File { path: "{at + 1}_{label_at(order[at])}.jpg" })
+  for at, picture in identify(catalog.describe("A", "i-vi", lost.join(" ")), files) {
+    // If just leaf iv is left, its front after its back fits a run of backs in reverse, to i-v.
+    if order == [7, 6] and at == 1 {
+      expect picture.subject == :page(1)
+    } else {
+      expect picture.subject == :page(order[at]) or picture.subject == :unknown(:ambiguous)
+    }
+  }
+}
+
 table Extension | is_checked: Bool {
   jpg           | true
   tiff          | true
