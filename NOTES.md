@@ -65,6 +65,8 @@ Neither SPEC.md nor a ticket settles this, so it was decided here. The owner may
   this. Where the shots decided, even an unplaced picture's note names the other page. That comes
   last, but before "not checked for damage".
 - An `iv` that can't be settled is a retake of neither page, so neither page's note names it.
+- In settling an `iv`, a visit has a picture of a lost leaf if it has one of either side, usable or
+  not. Another label that has to be settled counts neither for that nor as a neighbor.
 - A picture is known by its extension, in either case. Other files, hidden files and those in hidden
   folders are listed as unplaced.
 - The extension alone says whether a picture is checked, so a JPEG that's named .bmp isn't.

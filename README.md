@@ -159,8 +159,13 @@ A name has the shot number and then the label, as in `0023_12v.jpg`, `IMG_0007_x
 `0031_12a.png`. The side is r, recto or front, or else v, verso or back, and a label with no side is
 a front. Pictures may be in subfolders. A later shot of the same page is a retake.
 
-A label such as `iv` can mean i-v or iv-r. If the neighboring shots had to settle it, the picture's
-note names the page that wasn't chosen, as in "label could also mean i-v".
+A label such as `iv` can mean i-v or iv-r, even if one of those leaves is lost. Where the neighboring
+shots have to settle it, the shot number before and the one after each count once for any page that
+they agree with. Lost leaves that the visit has no picture of don't keep two pages apart. The page
+with more wins, and the picture's note names the other, as in "label could also mean i-v".
+
+A tie is unplaced, so a faultless scan can still get a request. If leaf ii is lost, an `iv` that ends
+a run just after iii-v could be either page. Rename it `i-v` or `iv-r`.
 
 A name may begin with the notebook's, as in `Trench-3_0023_12v.jpg`. There the letters A to Z match
 in either case, but a folder's name and a NOTEBOOK argument have to match the catalog exactly.
@@ -269,7 +274,8 @@ earlier shot out of SCANS.
 - Within a visit, only a higher number makes a retake. Once the camera has started counting again,
   `0001_1v` is an alternate to `9999_1v`, until it's renumbered or moved to a new visit.
 - A guess at `iv` can be wrong. If fronts have no side written, a retake of i-v that's shot just
-  after iii-v replaces the picture of iv-r, with a note. Writing `i-v` or `iv-r` avoids this.
+  after iii-v replaces the picture of iv-r, with a note. If ii and iii are lost, a picture of iv-r
+  that's shot just after iv-v is taken for i-v. Writing `i-v` or `iv-r` avoids this.
 - A raw retake that only has a thumbnail's pixels is "damaged", so the earlier shot stays.
 
 ## What's proved

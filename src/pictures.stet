@@ -219,9 +219,10 @@ fn marks_roman_fronts(book: Book, found: [Picture]) -> Bool {
   has_marked
 }
 
-// Says whether some run would shoot `next` straight after `page`. Only backs are shot in reverse.
-fn can_follow(pages: [Page], page: Size, next: Size) -> Bool {
-  next - page is 1 | 2 or (next - page == -2 and pages[page].label.side is :back)
+// Takes two positions in a list of whole leaves' pages, and says whether some run would shoot
+// `next` straight after `step`. Only backs are shot in reverse.
+fn can_follow(step: Size, next: Size) -> Bool {
+  next - step is 1 | 2 or (next - step == -2 and step % 2 == 1)
 }
 
 // Several files may have one shot number, if the camera saves two formats or counted again.
@@ -232,16 +233,66 @@ fn sighting_of(picture: Picture) -> Sighting? {
   Sighting { visit: picture.visit, shot: picture.order(), page }
 }
 
-// Says whether a shot just before or just after this one in its visit agrees that it shows `page`.
-fn fits_sequence(pages: [Page], known: Set<Sighting>, visit: Size, shot: Int, page: Size) -> Bool {
-  for other in max(page - 2, 0)..min(page + 3, pages.size) {
-    is_before = known.has(Sighting { visit, shot: shot - 1, page: other })
-    is_after = known.has(Sighting { visit, shot: shot + 1, page: other })
-    if is_before and can_follow(pages, other, page) { return true }
-    if is_after and can_follow(pages, page, other) { return true }
+// What the labels that have just one meaning show. `kept` is the leaves that aren't lost, and
+// `turned_up` is the lost ones that each visit has a picture of. Both are sorted, and give a leaf
+// by the position of its front.
+data Known { sightings: Set<Sighting>, kept: List<Size>, turned_up: Map<Size, List<Size>> }
+
+fn front_of(page: Size) -> Size { page - page % 2 }
+
+fn Known.new(pages: [Page], found: [Picture]) -> Known {
+  sightings = Set.of(found.filter_map(sighting_of))
+  var kept = List<Size>(), turned_up = Map<Size, List<Size>>()
+  for front in 0..pages.size by 2 {
+    if not pages[front].is_lost { kept.push(front) }
   }
 
-  false
+  for Sighting { visit, page, .. } in sightings {
+    if pages[page].is_lost { turned_up.get_or_insert(visit, []).push(front_of(page)) }
+  }
+
+  for _, edit leaves in turned_up {
+    leaves.sort()
+    leaves.dedup()
+  }
+
+  Known { sightings, kept, turned_up }
+}
+
+// Returns the part of a sorted list that has the nearest leaves before and after this one.
+fn leaves_near(leaf: Size, leaves: [Size]) -> [Size] {
+  at = leaves.partition_point(other => other < leaf)
+  leaves[max(at - 1, 0)..].first_items(3)
+}
+
+// Returns the pages of this page's leaf, and of at least the one on each side, as the visit met
+// them. It passed over any other lost leaf that it has no picture of.
+fn Known.pages_near(self, visit: Size, page: Size) -> List<Size> {
+  leaf = front_of(page)
+  var leaves: List<Size> = [leaf]
+  leaves.extend(leaves_near(leaf, @kept))
+  if @turned_up.get(visit) is some(lost) { leaves.extend(leaves_near(leaf, lost)) }
+  leaves.sort()
+  leaves.dedup()
+  leaves.flat_map(front => [front, front + 1])
+}
+
+// Counts how many of the two shot numbers beside this one in its visit agree that it shows `page`.
+fn Known.votes_for(self, visit: Size, shot: Int, page: Size) -> Int {
+  near = @pages_near(visit, page)
+  own = near.find(page) else panic("a page is near itself")
+  var before = false, after = false
+  for step, other in near {
+    if can_follow(step, own) and @sightings.has(Sighting { visit, shot: shot - 1, page: other }) {
+      before = true
+    }
+
+    if can_follow(own, step) and @sightings.has(Sighting { visit, shot: shot + 1, page: other }) {
+      after = true
+    }
+  }
+
+  Int(before) + Int(after)
 }
 
 // Settles labels such as iv, by the folder's habits or else by the neighboring shots. All of them
@@ -258,7 +309,7 @@ fn settled(naming: Naming, book: Book, pages: Map<Label, Size>, found: [Picture]
   claim every picture in result { agrees_with_name(picture, naming, book) }
 
   is_always_back = marks_roman_fronts(book, found)
-  known = Set.of(found.filter_map(sighting_of))
+  known = Known(book.pages, found)
   List.filled_by(found.size, at => {
     picture = found[at]
     if picture.subject is not :unknown(:ambiguous) { return picture }
@@ -267,7 +318,10 @@ fn settled(naming: Naming, book: Book, pages: Map<Label, Size>, found: [Picture]
       if is_always_back {
         book.pages[page].label.side is :back
       } else {
-        fits_sequence(book.pages, known, picture.visit, picture.order(), page)
+        votes = known.votes_for(picture.visit, picture.order(), page)
+        readings.all(other => {
+          other == page or known.votes_for(picture.visit, picture.order(), other) < votes
+        })
       }
     })
 
