@@ -693,6 +693,28 @@ test "a visit's date that isn't in the calendar stops just that notebook" with s
   })
 }
 
+test "a mistyped date stops its notebook, so that its retakes aren't lost" with scenarios {
+  with_catalog("A,1,\nB,1,\nC,1,", () => {
+    write_tiffs("2026-04-20/1_1r 2026-04-20/2_1v 2026-5-11/1_1r")
+    write_tiffs("1_1r 2026_05_11_backs/1_1v", notebook: "B")
+    write_tiffs("2026-05/1_1r backs/2026-5-11/2_1v", notebook: "C")
+    stdout = """
+      notebook,page,status,shot,file,note
+      C,1r,placed,1,2026-05/1_1r.tif,
+      C,1v,placed,2,backs/2026-5-11/2_1v.tif,
+
+      """
+    stderr = """
+      missing-leaves: not surveyed: "A/2026-5-11": write its date as YYYY-MM-DD
+      missing-leaves: not surveyed: "B/2026_05_11_backs": write its date as YYYY-MM-DD
+
+      """
+    expect run_command("--csv --visits catalog.csv scans")
+      == CommandResult { exit_code: 2, stdout, stderr }
+    expect run_command("catalog.csv scans").exit_code == 0
+  })
+}
+
 // Writes TIFFs in a folder of notebook A.
 fn write_visit(folder: Str, names: Str) {
   for name in names.words() {
