@@ -46,6 +46,45 @@ test "a date has to be in the calendar" {
   }
 }
 
+// Says what becomes of a folder that's beside the visit of 2026-04-20.
+fn fate_of(folder: Str) -> Text {
+  found = numbers([folder, "2026-04-20"]) catch e { return "{e}" }
+  if found[0] == 0 { "undated" } else if found[0] > found[1] { "later" } else { "earlier" }
+}
+
+test "a folder that begins with a date is a visit or is refused, however the date is written" {
+  ending = each("", " backs", "-2", "é")
+  for year in ["026", "2026", "20260"] {
+    for month in ["", "5", "05", "005"] {
+      for day in ["", "1", "11", "111"] {
+        for first in ["-", "_", ".", " ", "--"] {
+          for second in ["-", "_", ".", " ", "--"] {
+            folder = "{year}{first}{month}{second}{day}{ending}"
+            is_date = year.size == 4
+              and [month, day].all(group => group.size is 1 | 2)
+              and [first, second].all(mark => mark is "-" | "_" | ".")
+            expect fate_of(folder)
+              == if folder == "2026-05-11{ending}" {
+                "later"
+              } else if is_date {
+                "\"A/{folder}\": write its date as YYYY-MM-DD"
+              } else {
+                "undated"
+              }
+          }
+        }
+      }
+    }
+  }
+}
+
+test "only a folder directly inside the notebook's is refused, and the error names the first" {
+  expect assign("A", [File { path: each("2026-5-11_1r.jpg", "backs/2026-5-11/1_1r.jpg") }])[0].visit
+    == 0
+  expect numbers(["2026.1.1", "2026-5-11", "2026-13-01"]) fails BadDate { folder: "2026-13-01", .. }
+  expect numbers(["2026.1.1", "2026-13-01", "2026-1-1"]) fails BadDate { folder: "2026-1-1", .. }
+}
+
 // The rest of this file plays visits to a book of six leaves, and compares the survey with a model.
 // The model fits numbers by taking one visit's files as if they were the only ones.
 type Move = shoot | retake | skip | lose_file | keep_label | swap_side | spoil | shoot_unchecked
