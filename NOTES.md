@@ -55,8 +55,8 @@ Neither SPEC.md nor a ticket settles this, so it was decided here. The owner may
   visit, a retake has to have a higher number than the shot that it improves on. Lists go by visit,
   shot number and path, whatever the files' sizes.
 - A folder with no files is no visit, so its date isn't checked. Hidden files and others that aren't
-  pictures do count. Of several dates that aren't in the calendar, the error names the first. The
-  calendar has the years 0000 to 9999.
+  pictures do count. Of several dates that are mistyped or aren't in the calendar, the error names the
+  first in byte order. The calendar has the years 0000 to 9999.
 - Habits of naming, such as writing the side of Roman fronts or beginning with the notebook's number,
   are judged over all of a notebook's visits.
 - A label such as `iv` may be leaf 4 or the back of leaf i. If the notebook has both, it's the back

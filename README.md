@@ -219,6 +219,15 @@ order of their names, after one undated visit that has the notebook's other file
 files is ignored. If a visit's date isn't in the calendar, that notebook gets an error and no survey.
 Without `--visits`, all of a notebook's files are one visit.
 
+A mistyped date is refused in the same way, and the error says to write YYYY-MM-DD. That's any other
+folder directly inside a notebook's whose name begins with four digits and then two groups of one or
+two, each after `-`, `_` or `.`, and no further digit, such as `2026-5-11` or `2026_05_11`. Rename
+such a folder even if its name isn't meant as a date, as `1962.3.14 finds` may not be.
+
+Other ways of writing a date are still missed, such as `20260511`, `11-05-2026`, `2026 05 11`,
+`2026-05` and `backs/2026-05-11`. Those files are in the undated visit, so they lose to any dated
+visit's pictures, with no note on their pages. Check that each visit is listed under "Visits".
+
 Shot numbers are only compared within a visit. So start a new visit for each fresh card, and when the
 camera's counter wraps: `2026-04-20 b` comes after `2026-04-20`.
 
@@ -328,8 +337,8 @@ if the checks found nothing wrong with it, and "matched" to the page that its la
 - Each survey is of a notebook from the file CATALOG, and of all the files that were found under its
   name.
 - Those files are sorted into visits just if `--visits` is given, in the byte order of the folders'
-  names. Sorting changes nothing else about a file, and fails just if a folder's date was found not
-  to be in the calendar.
+  names. Sorting changes nothing else about a file, and fails just if a folder's date was found to be
+  mistyped or not in the calendar.
 - A picture only passes its check if the file has some bytes, was read through, and showed no damage
   to any check that its extension calls for. Its size is one that the open file gave.
 

@@ -4,12 +4,18 @@ import system
 import time
 import ./pictures { File, Picture }
 
-// A visit's folder whose date isn't in the calendar.
+// A folder whose date isn't in the calendar, or isn't written as a visit's.
 pub data BadDate { notebook: Text, folder: Text }
 
 pub BadDate is Shown {
   fn text(self) -> Text {
-    printf.replace_control_chars("\"{@notebook}/{@folder}\": its date isn't in the calendar")
+    problem = if is_dated(@folder) {
+      "its date isn't in the calendar"
+    } else {
+      "write its date as YYYY-MM-DD"
+    }
+
+    printf.replace_control_chars("\"{@notebook}/{@folder}\": {problem}")
   }
 }
 
@@ -26,10 +32,32 @@ fn is_dated(name: Str) -> Bool {
   name.size == date_form.size or not name[date_form.size].is_digit()
 }
 
+const digits = ascii_set("0123456789")
+
+// Says whether a name begins with a date in any usual form, such as 2026-5-11 or 2026_05_11.
+fn looks_dated(name: Str) -> Bool {
+  var end = name.skip(0, digits)
+  if end != 4 { return false }
+  for _ in 0..2 {
+    if name.get(end) is not some('-' | '_' | '.') { return false }
+    start = end + 1
+    end = name.skip(start, digits)
+    if end - start is not 1 | 2 { return false }
+  }
+
+  true
+}
+
+// Returns the first folder in a file's path, or nothing if it has none.
+fn top_folder(path: Str) -> Str {
+  (top, below) = path.cut('/')
+  if below is none { "" } else { top }
+}
+
 // Returns the name of the dated visit that a file is in.
 pub fn folder_of(path: Str) -> Str? {
-  (top, below) = path.cut('/')
-  if below is not none and is_dated(top) { top } else { none }
+  folder = top_folder(path)
+  if is_dated(folder) { folder } else { none }
 }
 
 // Returns the bytes of that name, which is empty for the undated visit. A name that isn't UTF-8
@@ -37,7 +65,9 @@ pub fn folder_of(path: Str) -> Str? {
 fn sort_key(path: Str) -> List<u8> { system.raw_name_bytes(folder_of(path) else "") }
 
 fn has_bad_date(path: Str) -> Bool {
-  folder_of(path) is some(folder) and time.Date.parse(folder.first_bytes(date_form.size)) is none
+  // A mistyped date would join the undated visit, and its retakes would lose to older pictures.
+  folder = folder_of(path) else return looks_dated(top_folder(path))
+  time.Date.parse(folder.first_bytes(date_form.size)) is none
 }
 
 // Numbers the keys in their order. The empty one is 0, and no other is, even if it's missing.
@@ -94,9 +124,9 @@ pub fn assign(notebook: Str, files: [File]) -> List<File> {
     }
   }
 
-  if files.filter(file => has_bad_date(file.path)).min_by(file => sort_key(file.path))
-      is some(file) {
-    fail BadDate { notebook, folder: file.path.cut('/').0 }
+  misdated = files.filter(file => has_bad_date(file.path))
+  if misdated.min_by(file => system.raw_name_bytes(top_folder(file.path))) is some(file) {
+    fail BadDate { notebook, folder: top_folder(file.path) }
   }
 
   numbers = rank(files.map(file => sort_key(file.path)))
