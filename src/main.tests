@@ -1211,16 +1211,35 @@ test "a lost leaf isn't requested even if it's marked" with scenarios {
   with_marks("A,1-2,2,2", () => {
     write_tiffs("1_1r 2_1v 3_2r")
     stdout = """
-      A: 2 of 4 pages placed, 0 to fetch, 2 lost
+      A: 3 of 4 pages placed, 0 to fetch, 1 lost
         Reading order
           1r  1_1r.tif
           1v  2_1v.tif
-          2r  (lost)
+          2r  3_2r.tif  the catalog records this leaf as lost
           2v  (lost)
-        Unplaced
-          3_2r.tif  the catalog records this leaf as lost; marked for rescan
 
       """
     expect run_command("catalog.csv scans") == CommandResult { exit_code: 0, stdout }
+  })
+}
+
+test "a lost leaf in a marked range keeps its pictures" with scenarios {
+  scenarios.run(main, autostart: false, () => {
+    write_file("catalog.csv", "notebook,leaves,lost,rescan,rescan notes\nA,1-3,2,1-3:v,too dark\n")
+    write_tiffs("1_1r 2_1v 3_2r 4_2v 5_2v 6_3r 7_3v")
+    stdout = """
+      notebook,page,status,shot,file,note
+      A,1r,placed,1,1_1r.tif,
+      A,1v,fetch,,,marked for rescan
+      A,2r,placed,3,3_2r.tif,the catalog records this leaf as lost
+      A,2v,placed,5,5_2v.tif,the catalog records this leaf as lost
+      A,3r,placed,6,6_3r.tif,
+      A,3v,fetch,,,marked for rescan
+      "A","2v","alternate","4","4_2v.tif","repeats 2v, for which 5_2v.tif is used; the catalog records this leaf as lost"
+      A,1v,unplaced,2,2_1v.tif,marked for rescan
+      A,3v,unplaced,7,7_3v.tif,marked for rescan
+
+      """
+    expect run_command("--csv catalog.csv scans") == CommandResult { exit_code: 1, stdout }
   })
 }
