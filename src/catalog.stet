@@ -118,10 +118,13 @@ pub spec fn has_losses(book: Book, cell: Str) -> Bool {
   every page in book.pages { page.is_lost == lists(cell, page.label.leaf) }
 }
 
-// A page is marked for rescan just if the cell marks it.
+// A page is marked for rescan just if the cell marks it and it isn't lost.
 pub spec fn has_marks(book: Book, cell: Str) -> Bool {
   opaque
-  every label: Label { book.marked.has(label) == marks(cell, label) }
+  every label: Label {
+    book.marked.has(label)
+      == (marks(cell, label) and not any page in book.pages { page.label == label and page.is_lost })
+  }
 }
 
 // Builds a book from the cells of its row.
@@ -173,6 +176,25 @@ pub fn describe(name: Str, leaves_cell: Str, lost_cell: Str, rescan_cell: Str = 
   }
 
   Book { name, pages: pages_of(leaves, Set.of(lost)), marked: Set.of(marked) }
+}
+
+// Rescan cells that differ only in lost leaves give the very same book. A survey is made from just
+// the book and its files, so a mark on a lost leaf changes nothing in it.
+pub proof fn marks_on_lost_leaves_change_nothing(
+  name: Str,
+  leaves_cell: Str,
+  lost_cell: Str,
+  one_cell: Str,
+  other_cell: Str,
+) {
+  require every label: Label {
+    lists(lost_cell, label.leaf) or marks(one_cell, label) == marks(other_cell, label)
+  }
+
+  claim if describe(name, leaves_cell, lost_cell, one_cell) returns one
+      and describe(name, leaves_cell, lost_cell, other_cell) returns other {
+    one == other
+  }
 }
 
 // Only this column has the title, in either case and with any spaces around it.

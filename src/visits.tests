@@ -336,13 +336,13 @@ test "without visits, a folder's date changes nothing but the paths" (days: Days
 // Returns what a usable picture's row becomes once its page is marked.
 fn as_marked(row: survey.Row) -> survey.Row {
   remarks = row.note.split_text("; ").map(part => copy part)
-  note = remarks.filter(part => part.ends_with("as lost"))
-    + ["marked for rescan"]
-    + remarks.filter(part => part.starts_with("may be") or part.starts_with("label could"))
+  mark: List<Text> = ["marked for rescan"]
+  note =
+    mark + remarks.filter(part => part.starts_with("may be") or part.starts_with("label could"))
   survey.Row { ..row, status: :unplaced, note: note.join("; ") }
 }
 
-test "any marks change just their own pages and those pages' usable pictures" (
+test "any marks change just their own pages and usable pictures, and nothing that's lost" (
   days: Days,
   is_marked: [Bool; 12],
   has_lost_leaf: Bool,
@@ -365,10 +365,8 @@ test "any marks change just their own pages and those pages' usable pictures" (
   found = survey.of(catalog.describe("A", leaves, lost, cell), files)
   for at, row in plain.order {
     expect found.order[at]
-      == if not is_marked[at] {
+      == if not is_marked[at] or book.pages[at].is_lost {
         row
-      } else if book.pages[at].is_lost {
-        survey.Row { status: :lost, page: row.page }
       } else {
         survey.Row { status: :fetch, page: row.page, note: "marked for rescan" }
       }
@@ -378,7 +376,8 @@ test "any marks change just their own pages and those pages' usable pictures" (
   rows = files.map(file => {
     row = (plain.order + plain.set_aside).first_where(row => row.file == file.path)
       else panic("every file has a row")
-    is_hit = row.status is not :unplaced and marked.any(label => row.page == label)
+    is_hit = row.status is not :unplaced
+      and marked.any(label => row.page == label and "{label.leaf}" != lost)
     if is_hit { as_marked(row) } else { copy row }
   })
 
