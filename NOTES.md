@@ -1,12 +1,7 @@
 # Notes
 
 ## Open questions
-Neither SPEC.md nor a ticket settles this, so it was decided here. The owner may want it otherwise.
-
-- **What does a mark for rescan do to a lost leaf?** The ticket puts every marked page on the list to
-  fetch, but rule 2 outranks it, so the page is shown as lost and isn't requested. The rest of the
-  ticket applies: any usable pictures of it are unplaced while the mark lasts. The mark could instead
-  leave them placed, or be a mistake in the catalog.
+None.
 
 ## Rules that must always hold
 1. Every picture is placed once, marked as an alternate or listed as unplaced.
@@ -32,11 +27,12 @@ Neither SPEC.md nor a ticket settles this, so it was decided here. The owner may
 14. A mark for rescan changes nothing about any other page or its pictures.
 15. With no marks, a survey is the same as from a catalog with no rescan column, so the column
     changes nothing in it.
+16. A mark on a lost leaf changes nothing in a survey.
 
 ## Other rules
 - A label numbers a leaf, each picture shows one side, and both sides are wanted.
 - Shot numbers never overrule a label. The survey only says which page such a picture may be.
-- A picture of a lost leaf is placed, with a note, unless its page is marked for rescan.
+- A picture of a lost leaf is placed, with a note.
 - A range of numbered leaves doesn't include the sheets inserted among them, so `12-13` under lost
   leaves 12a wanted, and under rescan leaves it unmarked. No sheet has the letter r or v.
 - A leaf that a lost cell or a rescan cell lists twice counts twice toward the limit, so

@@ -150,9 +150,9 @@ A rescan cell lists leaves and ranges as a lost cell does, and marks both sides 
 ends in `:r` or `:v`, in lower case, marks just that side. Items may overlap. One that can't be read,
 or that has a leaf that isn't among the notebook's, is a mistake in the catalog.
 
-A marked page is requested whether or not it has pictures, unless its leaf is lost. Its usable
-pictures, from every visit, are unplaced until the mark is taken out. Labels are settled, and shot
-numbers are fitted to gaps, as if nothing were marked.
+A marked page is requested whether or not it has pictures. Its usable pictures, from every visit, are
+unplaced until the mark is taken out. Labels are settled, and shot numbers are fitted to gaps, as if
+nothing were marked. A mark on a lost leaf, alone or in a range, is accepted and does nothing.
 
 ## The pictures
 A name has the shot number and then the label, as in `0023_12v.jpg`, `IMG_0007_xiv-r.tif` or
@@ -296,8 +296,9 @@ if the checks found nothing wrong with it, and "matched" to the page that its la
 - Each row that isn't blank gives one notebook. Its pages are both sides of each leaf in its leaves
   cell, once each and in the catalog's order. It has at most 100000 leaves.
 - A page counts as lost just if the row's lost cell lists its leaf, alone or in a range.
-- A page is marked for rescan just if an item of the row's rescan cell lists its leaf, and doesn't
-  name the other side. With no such column, or an empty cell, none is.
+- A page is marked for rescan just if it isn't lost, and an item of the row's rescan cell lists its
+  leaf and doesn't name the other side. With no such column, or an empty cell, none is.
+- So a mark on a lost leaf changes nothing in the notebook that's surveyed.
 
 **Pages and files,** for any files that were found in a notebook's folder:
 - The reading order has each of the notebook's pages, in order.
@@ -305,8 +306,8 @@ if the checks found nothing wrong with it, and "matched" to the page that its la
 - A picture is only matched to a page that its label can mean, and always is if there's just one.
 - Only a usable picture is placed or is an alternate, and it's only placed on its own page.
 - A usable picture that's matched to a page is only unplaced if that page is marked for rescan.
-- A leaf that the catalog records as lost is never requested, even if it's marked. Any other page is
-  requested just if it's marked or no usable picture was matched to it.
+- A leaf that the catalog records as lost is never requested. Any other page is requested just if
+  it's marked or no usable picture was matched to it.
 
 **Choosing a page's picture:**
 - Of its usable pictures, one whose name isn't in doubt is preferred. After that comes a checked

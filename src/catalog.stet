@@ -12,6 +12,7 @@ pub data Page { label: Label, is_lost: Bool }
 
 // `name` is also the name of the notebook's folder. `pages` is in reading order. The marks for
 // rescan are kept apart from the pages, so that fitting shot numbers to pages can't depend on them.
+// No lost page has one.
 pub data Book { name: Text, pages: List<Page>, marked: Set<Label> }
 
 pub fn Book.is_marked(self, page: Int) -> Bool {
@@ -123,7 +124,8 @@ pub spec fn has_marks(book: Book, cell: Str) -> Bool {
   opaque
   every label: Label {
     book.marked.has(label)
-      == (marks(cell, label) and not any page in book.pages { page.label == label and page.is_lost })
+      == (marks(cell, label)
+        and not any page in book.pages { page.label == label and page.is_lost })
   }
 }
 
@@ -170,12 +172,15 @@ pub fn describe(name: Str, leaves_cell: Str, lost_cell: Str, rescan_cell: Str = 
     fail Problem.lost_but_not_listed(leaf)
   }
 
-  marked = parse_marks(rescan_cell)
+  var marked = parse_marks(rescan_cell)
   if marked.first_where(label => not listed.has(label.leaf)) is some(label) {
     fail Problem.marked_but_not_listed(label.leaf)
   }
 
-  Book { name, pages: pages_of(leaves, Set.of(lost)), marked: Set.of(marked) }
+  // A lost leaf can't be shot again, so any pictures that there are of it have to stay.
+  gone = Set.of(lost)
+  marked.retain(label => not gone.has(label.leaf))
+  Book { name, pages: pages_of(leaves, gone), marked: Set.of(marked) }
 }
 
 // Rescan cells that differ only in lost leaves give the very same book. A survey is made from just
@@ -194,6 +199,13 @@ pub proof fn marks_on_lost_leaves_change_nothing(
   claim if describe(name, leaves_cell, lost_cell, one_cell) returns one
       and describe(name, leaves_cell, lost_cell, other_cell) returns other {
     one == other
+  } by {
+    if describe(name, leaves_cell, lost_cell, one_cell) returns one
+        and describe(name, leaves_cell, lost_cell, other_cell) returns other {
+      prove one.pages == other.pages
+      prove every label: Label { one.marked.has(label) == other.marked.has(label) }
+      prove one.marked == other.marked
+    }
   }
 }
 
