@@ -1243,3 +1243,13 @@ test "a lost leaf in a marked range keeps its pictures" with scenarios {
     expect run_command("--csv catalog.csv scans") == CommandResult { exit_code: 1, stdout }
   })
 }
+
+test "a misspelled heading stops the survey, so that its marks aren't dropped" with scenarios {
+  heading = each("re-scan", "rescan\u{a0}")
+  scenarios.run(main, autostart: false, () => {
+    write_file("catalog.csv", "notebook,leaves,lost,{heading}\nA,1,,1:r\n")
+    write_tiffs("1_1r 2_1v")
+    expect run_command("catalog.csv scans")
+      == failure("catalog.csv: line 1: the heading \"{heading}\" should be written as rescan")
+  })
+}
