@@ -229,3 +229,49 @@ test "the heading rescan is read like the others, and may be left out" {
   expect error_in("notebook,leaves,lost,rescan,{heading}\nA,1-2,,,2\n")
     == "line 1: there's more than one column called rescan"
 }
+
+table Extra      | text: Str {
+  space          | " "
+  tab            | "\t"
+  line_break     | "\n"
+  no_break_space | "\u{a0}"
+  zero_width     | "\u{200b}"
+  hyphen         | "-"
+  comma          | ","
+  question       | "?"
+  digit          | "2"
+  accented       | "é"
+}
+
+// A heading has letters, which may be capitals, and extras before any of them or at its end.
+fn heading_of(word: Str, is_capital: [Bool], extras: [(Extra, u8)]) -> Text {
+  var parts = List.filled_by(word.size, at => {
+    letter = word[at..at + 1]
+    if is_capital[at] { letter.upper_ascii() } else { copy letter }
+  })
+
+  for (extra, at) in extras { parts.insert(Int(at) % (parts.size + 1), copy extra.text) }
+  parts.join("")
+}
+
+test "marks under a heading that spells rescan are read or refused, and never dropped" (
+  is_capital: [Bool; 7],
+  extras: List<(Extra, u8)>,
+) {
+  heading = heading_of(each("rescan", "rescans"), is_capital, extras)
+  text = "notebook,leaves,\"{heading}\",lost\nA,1,1:r,\n"
+  if heading.trim().lower_ascii() == "rescan" {
+    expect parse(text) == [describe("A", "1", "", "1:r")]
+  } else {
+    // A column that's spelled rightly doesn't excuse it.
+    refusal = "line 1: the heading \"{heading}\" should be written as rescan"
+    expect error_in(text) == refusal
+    expect error_in("rescan,notebook,leaves,lost,\"{heading}\"\n") == refusal
+  }
+}
+
+test "a heading with other letters is ignored" (is_capital: [Bool; 11], extras: List<(Extra, u8)>) {
+  word = each("rescannotes", "torescan", "rescanned", "rescanss", "resan", "scan", "recsan", "")
+  expect parse("notebook,leaves,lost,\"{heading_of(word, is_capital, extras)}\"\nA,1,,1:r\n")
+    == [describe("A", "1", "")]
+}
