@@ -150,6 +150,12 @@ A rescan cell lists leaves and ranges as a lost cell does, and marks both sides 
 ends in `:r` or `:v`, in lower case, marks just that side. Items may overlap. One that can't be read,
 or that has a leaf that isn't among the notebook's, is a mistake in the catalog.
 
+The heading `rescan` may be in either case, with plain spaces around it. Any other heading whose
+letters A to Z, taken alone, spell rescan or rescans is a mistake in the catalog, such as `re-scan`,
+`Rescans` or `rescan` with a no-break space. That holds back the whole survey, even if the column is
+empty or is a second one such as `rescan 2`. A heading with other letters is still ignored, and so
+are any marks under it, as with `rescan notes`, `to rescan`, `resacn` or `réscan`.
+
 A marked page is requested whether or not it has pictures. Its usable pictures, from every visit, are
 unplaced until the mark is taken out. Labels are settled, and shot numbers are fitted to gaps, as if
 nothing were marked. A mark on a lost leaf, alone or in a range, is accepted and does nothing.
@@ -353,7 +359,7 @@ They say nothing of a run that crashes. These jobs are only tested:
   number, label and format in a file's name. The proofs take the program's readings of those as right.
 - Choosing between two pages that a label can mean.
 - Accepting every sound catalog, and refusing one with an item that can't be read, a list that's too
-  long or a sheet that's written as a numeral.
+  long, a sheet that's written as a numeral or a misspelled heading.
 - Telling a dated folder by its name, and checking its date.
 - That without `--visits`, a dated folder is surveyed like any other.
 - That a mark leaves other pages' notes, and the rows of their other files, as they were, and that

@@ -25,6 +25,7 @@ pub type Problem =
   | not_csv(Text)
   | no_column(Text)
   | repeated_column(Text)
+  | misspelled_rescan(Text)
   | wrong_cell_count
   | bad_name(Text)
   | repeated_name(Text)
@@ -46,6 +47,7 @@ pub Error is Shown {
       :not_csv(reason) => reason
       :no_column(name) => "there's no column called {name}"
       :repeated_column(name) => "there's more than one column called {name}"
+      :misspelled_rescan(heading) => "the heading \"{heading}\" should be written as rescan"
       :wrong_cell_count => "a row has a different number of cells than the header"
       :bad_name(name) => "\"{name}\" can't be the name of a folder"
       :repeated_name(name) => "{name} is described twice"
@@ -237,6 +239,26 @@ fn column(names: [Text], wanted: Str) -> Size {
   find_column(names, wanted) else fail Error { line: 1, problem: :no_column(wanted) }
 }
 
+fn spells_rescan(heading: Str) -> Bool {
+  letters = heading.lower_ascii().bytes.filter(byte => byte.is_letter())
+  letters.utf8() is some("rescan" | "rescans")
+}
+
+// This column may be left out, so a slip in its heading would drop every mark without a word.
+fn find_rescan_column(names: [Text]) -> Size? {
+  claim if succeeds and result is some(at) { is_column(names, at, "rescan") }
+  claim if succeeds and result is none { lacks_column(names, "rescan") }
+
+  found = find_column(names, "rescan")
+  for at, name in names {
+    if found != at and spells_rescan(name) {
+      fail Error { line: 1, problem: :misspelled_rescan(name) }
+    }
+  }
+
+  found
+}
+
 // The book is what a row says, under the headings notebook, leaves, lost and any rescan.
 pub spec fn is_described(book: Book, header: [Text], row: [Text]) -> Bool {
   opaque
@@ -286,7 +308,7 @@ fn parse_rows(text: Str) -> List<Book> {
   name_at = column(header, "notebook")
   leaves_at = column(header, "leaves")
   lost_at = column(header, "lost")
-  rescan_at = find_column(header, "rescan")
+  rescan_at = find_rescan_column(header)
 
   var books = List<Book>(), names = Set<Text>()
   spec var rows_read = 1
