@@ -1,7 +1,11 @@
 # Notes
 
 ## Open questions
-None.
+Neither SPEC.md nor a ticket settles this, so it was decided here. The owner may want it otherwise.
+
+- **Does a page that a stray was due to still count in a skipped stretch?** It does, since a stray
+  changes no other page's reason. So 4r can be a "skipped opening" while 3v "may be misnamed", though
+  both can't be true. Leaving 3v out would make 4r just "skipped".
 
 ## Rules that must always hold
 1. Every picture is placed once, marked as an alternate or listed as unplaced.
@@ -95,7 +99,6 @@ None.
 - A page with no picture takes its reason from the earliest visit that explains it: from its first
   stray that was due to the page, or else from its second fit.
 - Neighboring pages that were passed over make one stretch, even in different visits, but only while
-  they have no picture and no stray gives their reason. So once one side of an absent leaf is
-  scanned, the other is "skipped".
+  they have no picture. So once one side of an absent leaf is scanned, the other is "skipped".
 - A stale label among the rescans of a gap is doubted too, but the first gap gives the page's reason.
 - In the CSV, a cell that a spreadsheet could take for a formula gets a `'` in front.

@@ -323,6 +323,24 @@ spec fn name_only_suspects(
   }
 }
 
+// A page's first stray gives its reason, unless an earlier visit explains the page. This comes
+// after the stretches are joined, so that it changes no other page's reason.
+fn name_strays(pictures: [Picture], strays: [List<Size>], edit reasons: [Reason?]) {
+  claim every page, reason in reasons {
+    reason == (old reasons)[page]
+      or (page < strays.size and reason?.cause is some(:misnamed(_, [at])) and strays[page].has(at))
+  }
+
+  for page, named in strays {
+    at = named.min() else continue
+    known = reasons[page] else continue
+    visit = pictures[at].visit
+    if known.cause is not :unknown and known.visit < visit { continue }
+    shot = pictures[at].shot else panic("a stray has a shot number")
+    reasons[page] = Reason { cause: :misnamed(shot, [at]), visit }
+  }
+}
+
 // Takes the pictures in the order of their visits, and fits each visit twice: as if it were the
 // only one, and as if it worked through the list of pages to fetch.
 pub fn explain(pages: [Page], pictures: [Picture]) -> Explanation {
@@ -373,23 +391,20 @@ pub fn explain(pages: [Page], pictures: [Picture]) -> Explanation {
     // Until some page has a usable picture, the second fit finds just what the first does.
     refit = if listed == pages { none } else { some(fit_visit(listed, pictures, visit)) }
     second = refit else first
-    for page in 0..pages.size {
+    for page, cause in second.causes {
       invariant name_only_suspects(reasons, second_suspects, strays)
 
       strays[page].extend(first.strays[page])
       first_suspects[page].extend(first.suspects[page])
       second_suspects[page].extend(second.suspects[page])
-      if reasons[page]?.cause is not some(:unknown) { continue }
-      if first.strays[page].min() is some(at) {
-        shot = pictures[at].shot else panic("a stray has a shot number")
-        reasons[page] = Reason { cause: :misnamed(shot, [at]), visit }
-      } else if second.causes[page] is not :unknown {
-        reasons[page] = Reason { cause: second.causes[page], visit }
+      if reasons[page]?.cause is some(:unknown) and cause is not :unknown {
+        reasons[page] = Reason { cause, visit }
       }
     }
   }
 
   join_stretches(pages, edit reasons)
+  name_strays(pictures, strays, edit reasons)
   Explanation { reasons, strays, first_suspects, second_suspects }
 }
 

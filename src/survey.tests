@@ -494,12 +494,12 @@ test "a stray needs a page that's wanted, a run at both ends, and no neighbor of
   expect doubted_rows(visited("1-5", lost, [names])).filter(row => row.shot == 3) == []
 }
 
-test "a stray changes no earlier visit's reason, but its page is no longer part of a stretch" {
+test "a stray changes no earlier visit's reason, and no other page's" {
   backs = "1_1v 2_2v 3_3r 4_4v 5_5v"
   expect visited("1-5", "", ["1_1v 2_2v 4_4v", backs]).order[5].note
     == "file missing: it was due as shot 3"
   expect visited("1-5", "", ["1_1r 2_2r 3_3r 4_5r", backs]).order[6].note
-    == "skipped: shot 4 follows straight on from shot 3"
+    == "skipped opening: shot 4 follows straight on from shot 3"
 }
 
 test "a true retake among pages of the other side is held back, as README.md warns" {

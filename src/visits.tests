@@ -220,24 +220,24 @@ fn model_doubt(book: Book, shots: [Shot], shot: Shot) -> Text? {
   "may be {book.pages[try page].label}"
 }
 
+fn visit_note(day: Int) -> Text {
+  if day == 0 { "" } else { " (visit {folders[day]})" }
+}
+
 fn misnamed(shot: Shot) -> Text {
-  "may be misnamed: it was due as shot {shot.number}, which is {shot.path()}"
+  "may be misnamed: it was due as shot {shot.number}, which is {shot.path()}{visit_note(shot.day)}"
 }
 
 // Leaves out the kind of skip, which depends on the page's neighbors.
 fn model_reason(book: Book, shots: [Shot], page: Int) -> Text {
   if shots.any(shot => shot.page == page) { return "none of its pictures is usable" }
-  for day, folder in folders {
+  for day in 0..folders.size {
     own = shots.filter(shot => shot.day == day)
-    visit = if day == 0 { "" } else { " (visit {folder})" }
-    if own.first_where(shot => model_other_side(book, shots, shot) == page) is some(shot) {
-      return misnamed(shot) + visit
-    }
-
+    visit = visit_note(day)
     match fit(book, shots, day, true).causes[page] {
       :passed_over(_, shot) => return " shot {shot + 1} follows straight on from shot {shot}{visit}"
       :file_missing(shot) => return "file missing: it was due as shot {shot}{visit}"
-      :misnamed(_, named) => return misnamed(own[named[0]]) + visit
+      :misnamed(_, named) => return misnamed(own[named[0]])
       :unknown => {}
     }
   }
@@ -261,6 +261,17 @@ fn model_reasons(book: Book, shots: [Shot]) -> List<Text> {
     }
 
     for page in stretch { reasons[page] = "{kind}:{reasons[page]}" }
+  }
+
+  for shot in shots.reversed() {
+    page = model_other_side(book, shots, shot) else continue
+    is_explained = List
+      .filled_by(shot.day, day => day)
+      .any(day => { fit(book, shots, day, true).causes[page] is not :unknown })
+
+    if not is_explained and not shots.any(other => other.page == page) {
+      reasons[page] = misnamed(shot)
+    }
   }
 
   reasons
