@@ -231,7 +231,7 @@ two, each after `-`, `_` or `.`, and no further digit, such as `2026-5-11` or `2
 such a folder even if its name isn't meant as a date, as `1962.3.14 finds` may not be.
 
 Other ways of writing a date are still missed, such as `20260511`, `11-05-2026`, `2026 05 11`,
-`2026-05` and `backs/2026-05-11`. Those files are in the undated visit, so they lose to any dated
+`2026-05` and `backs/2026-05-11`. Those files are in the undated visit, so they can lose to a dated
 visit's pictures, with no note on their pages. Check that each visit is listed under "Visits".
 
 Shot numbers are only compared within a visit. So start a new visit for each fresh card, and when the
@@ -273,10 +273,11 @@ earlier shot out of SCANS.
 - A stale label isn't doubted on a run's first or last page, or where a second slip spoils the
   numbers. With `3_2r 4_2r` and no 2v, shot 4 is used for 2r, and 2v has "no picture". So look at
   any repeat that's beside a page to fetch.
-- A label of the wrong side can be missed on a run's first or last page, where two come in a row, or
-  where the run stops just beside it and short of the book's end. In a book of five leaves, a visit
-  with `1_1v 2_2v 3_3r 4_4v` has shot 3 used for 3r, with no note. It can also be missed if the other
-  side's run has the same numbers in that visit. So look at any front that a visit for backs replaced.
+- A label of the wrong side can be missed on a run's first or last page, where two come in a row,
+  where a second slip spoils the numbers, or if the other side's run has the same numbers in that
+  visit. So can one where the run stops just beside it, short of the book's end: in a book of five
+  leaves, a visit with `1_1v 2_2v 3_3r 4_4v` has shot 3 used for 3r, with no note. So look at any
+  front that a visit for backs replaced, and the other way around.
 - A picture that's in doubt is still placed, with its note, if its page has no other that's usable.
 - A stale label among scattered retakes can go undoubted, since they follow neither the book nor the
   list. In a visit with `1_3r 2_3r 3_9v`, whose shot 2 really shows 7r, that shot is used for 3r. So
@@ -290,7 +291,7 @@ earlier shot out of SCANS.
   `0001_1v` is an alternate to `9999_1v`, until it's renumbered or moved to a new visit.
 - A guess at `iv` can be wrong. If fronts have no side written, a retake of i-v that's shot just
   after iii-v replaces the picture of iv-r, with a note. If ii and iii are lost, a picture of iv-r
-  that's shot just after iv-v is taken for i-v. Writing `i-v` or `iv-r` avoids this.
+  that's shot just after iv-v can be taken for i-v. Writing `i-v` or `iv-r` avoids this.
 - A raw retake that only has a thumbnail's pixels is "damaged", so the earlier shot stays.
 
 ## What's proved
