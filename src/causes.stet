@@ -391,6 +391,14 @@ pub fn explain(pages: [Page], pictures: [Picture]) -> Explanation {
     // Until some page has a usable picture, the second fit finds just what the first does.
     refit = if listed == pages { none } else { some(fit_visit(listed, pictures, visit)) }
     second = refit else first
+
+    // Saying so saves the prover a long search.
+    prove every page, named in second.suspects {
+      every at in named {
+        at < pictures.size and has_grounds_in_visit(pictures[at], page, pages, pictures)
+      }
+    }
+
     for page, cause in second.causes {
       invariant name_only_suspects(reasons, second_suspects, strays)
 
