@@ -1,12 +1,5 @@
 # Notes
 
-## Open questions
-Neither SPEC.md nor a ticket settles this, so it was decided here. The owner may want it otherwise.
-
-- **Does a page that a stray was due to still count in a skipped stretch?** It does, since a stray
-  changes no other page's reason. So 4r can be a "skipped opening" while 3v "may be misnamed", though
-  both can't be true. Leaving 3v out would make 4r just "skipped".
-
 ## Rules that must always hold
 1. Every picture is placed once, marked as an alternate or listed as unplaced.
 2. A leaf that the catalog records as lost is never requested.
@@ -16,22 +9,15 @@ Neither SPEC.md nor a ticket settles this, so it was decided here. The owner may
    It's on the list just if it has no usable picture or is marked for rescan.
 5. The reading order is the catalog's order, and a picture only stands for a page that its name gives.
 6. The survey never changes the scans or the catalog.
-7. An unchecked picture is never placed while its page has a usable, checked picture whose name isn't
-   in doubt.
+7. A page's usable pictures are preferred in one order: a name that isn't in doubt, then a checked
+   format, the later visit, the higher shot number, the larger file and the path that sorts last.
 8. A name is only put in doubt if its shot was due to a page that isn't lost, and that has no picture
    or only later ones in that visit.
-9. A picture that's in doubt never replaces a usable one that isn't.
-10. Of a page's usable pictures that are equal in doubt, checking, visit and shot number, a smaller
-    file is never preferred.
-11. Of a page's usable pictures that are equal in doubt and checking, one from an earlier visit is
-    never preferred, whatever the shot numbers.
-12. A page never keeps an earlier visit's picture over a later visit's without a note that says so.
-13. Without `--visits`, all of a notebook's files are one undated visit, whatever their folders are
-    called, so visits change nothing in its survey.
-14. A mark for rescan changes nothing about any other page or its pictures.
-15. With no marks, a survey is the same as from a catalog with no rescan column, so the column
-    changes nothing in it.
-16. A mark on a lost leaf changes nothing in a survey.
+9. A page never keeps an earlier visit's picture over a later visit's without a note that says so.
+10. Without `--visits`, all of a notebook's files are one undated visit, whatever their folders are
+    called.
+11. A mark for rescan changes nothing about any other page or its pictures, and a mark on a lost leaf
+    changes nothing at all.
 
 ## Other rules
 - A label numbers a leaf, each picture shows one side, and both sides are wanted.
@@ -100,5 +86,7 @@ Neither SPEC.md nor a ticket settles this, so it was decided here. The owner may
   stray that was due to the page, or else from its second fit.
 - Neighboring pages that were passed over make one stretch, even in different visits, but only while
   they have no picture. So once one side of an absent leaf is scanned, the other is "skipped".
+- A page that a stray was due to still counts in a skipped stretch. So 4r can be a "skipped opening"
+  while 3v "may be misnamed", though both can't be true.
 - A stale label among the rescans of a gap is doubted too, but the first gap gives the page's reason.
 - In the CSV, a cell that a spreadsheet could take for a formula gets a `'` in front.
