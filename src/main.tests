@@ -7,23 +7,35 @@ import ./formats/samples
 const sample_jpeg: [u8] = embed "../test/samples/page.jpg"
 const sample_png: [u8] = embed "../test/samples/page.png"
 
-fn write_pictures(folder: Str, names: Str) {
-  for name in names.words() { write_file("scans/{folder}/{name}.png", sample_png) }
-}
-
-fn with_catalog(rows: Str, scene: fn()) {
+// Plays a scene on a machine that has the file catalog.csv, with these rows.
+fn with_catalog(rows: Str, more_headings: Str = "", scene: fn()) {
+  comma = if more_headings.is_empty() { "" } else { "," }
   scenarios.run(main, autostart: false, () => {
-    write_file("catalog.csv", "notebook,leaves,lost\n{rows}\n")
+    write_file("catalog.csv", "notebook,leaves,lost{comma}{more_headings}\n{rows}\n")
     scene()
   })
 }
 
+type Extension = tif | png
+
+// Writes a whole picture under each name, in a folder below scans.
+fn write_pictures(folder: Str, names: Str, extension: Extension = :tif) {
+  picture = match extension {
+    :tif => samples.plain_tiff()
+    :png => copy sample_png
+  }
+
+  for name in names.words() {
+    write_file("scans/{folder}/{name}.{extension.name}", picture)
+  }
+}
+
 test "a survey accounts for every page and every file" with scenarios {
   with_catalog("A,i 1-3 1a,2\nB,1,", () => {
-    write_pictures("A", "1_ir 2_iv 3_1r 4_1v 5_1a 6_3v 7_1r 9_cover")
+    write_pictures("A", "1_ir 2_iv 3_1r 4_1v 5_1a 6_3v 7_1r 9_cover", :png)
     write_file("scans/A/8_1v.png", "")
     write_file("scans/A/notes.txt", "")
-    write_pictures("C", "1_1r")
+    write_pictures("C", "1_1r", :png)
     write_file("scans/stray.jpg", "")
     stdout = """
       A: 6 of 10 pages placed, 2 to fetch, 2 lost
@@ -67,7 +79,7 @@ test "a survey accounts for every page and every file" with scenarios {
 
 test "--csv prints the same findings as one table" with scenarios {
   with_catalog("A,1-2,2", () => {
-    write_pictures("A", "1_1r 2_1r =sum")
+    write_pictures("A", "1_1r 2_1r =sum", :png)
     stdout = """
       notebook,page,status,shot,file,note
       A,1r,placed,2,2_1r.png,
@@ -84,15 +96,15 @@ test "--csv prints the same findings as one table" with scenarios {
 
 test "with nothing to fetch, the exit code is 0" with scenarios {
   with_catalog("A,1-2,2", () => {
-    write_pictures("A", "1_1r 2_1v")
+    write_pictures("A", "1_1r 2_1v", :png)
     expect run_command("catalog.csv scans").exit_code == 0
   })
 }
 
 test "a folder that can't be listed is reported, and the others are surveyed" with scenarios {
   with_catalog("A,1,\nB,1,", () => {
-    write_pictures("A/backs", "2_1v")
-    write_pictures("B", "1_1r")
+    write_pictures("A/backs", "2_1v", :png)
+    write_pictures("B", "1_1r", :png)
     scenarios.main_host().edit_disk(disk => disk.denied = ["scans/A/backs"])
     result = run_command("catalog.csv scans")
     expect result.exit_code == 2
@@ -106,10 +118,10 @@ test "the exit code is the worst of any notebook's, in any order" with scenarios
   (first, second) = (each(0..=2), each(0..=2))
   with_catalog("A{first},1,\nB{second},1,", () => {
     for (letter, code) in [("A", first), ("B", second)] {
-      write_pictures("{letter}{code}", if code == 1 { "1_1r" } else { "1_1r 2_1v" })
+      write_pictures("{letter}{code}", if code == 1 { "1_1r" } else { "1_1r 2_1v" }, :png)
     }
 
-    write_pictures("uncataloged", "1_1r")
+    write_pictures("uncataloged", "1_1r", :png)
     scenarios.main_host().edit_disk(disk => disk.denied = ["scans/A2", "scans/B2"])
     expect run_command("catalog.csv scans").exit_code == max(first, second)
   })
@@ -117,9 +129,9 @@ test "the exit code is the worst of any notebook's, in any order" with scenarios
 
 test "a file outside the cataloged notebooks is listed once, however deep it is" with scenarios {
   with_catalog(each("", "A,1,1"), () => {
-    write_pictures("a/backs", "1_1r")
-    write_pictures("a", "1_1r")
-    write_pictures(".hidden", "1_1r")
+    write_pictures("a/backs", "1_1r", :png)
+    write_pictures("a", "1_1r", :png)
+    write_pictures(".hidden", "1_1r", :png)
     result = run_command("--csv catalog.csv scans")
     unplaced = csv.rows(result.stdout, ',').filter(row => row[2] == "unplaced")
     expect unplaced.map(row => "{row[0]}/{row[4]}")
@@ -143,7 +155,7 @@ test "a bad catalog or a missing folder of scans stops the survey" with scenario
 
 test "a cell that lists more than 100000 leaves stops the survey" with scenarios {
   with_catalog(each("A,1-100000 1a,", "A,1-1000000,", "A,1,1-40000000000"), () => {
-    write_tiffs("1_1r 2_1v")
+    write_pictures("A", "1_1r 2_1v")
     expect run_command("catalog.csv scans")
       == failure("catalog.csv: line 2: a cell lists more than 100000 leaves")
   })
@@ -151,7 +163,7 @@ test "a cell that lists more than 100000 leaves stops the survey" with scenarios
 
 test "a reader that goes away ends the tool with 141" with scenarios {
   with_catalog("A,1,", () => {
-    write_pictures("A", "1_1r")
+    write_pictures("A", "1_1r", :png)
     process = start_command("catalog.csv scans")
     process.close_output()
     expect process.wait_for_exit(1m) == 141
@@ -160,8 +172,8 @@ test "a reader that goes away ends the tool with 141" with scenarios {
 
 test "only the notebooks that are named are surveyed" with scenarios {
   with_catalog("A,1,\nB,1,", () => {
-    write_pictures("B", "1_1r 2_1v")
-    write_pictures("C", "1_1r")
+    write_pictures("B", "1_1r 2_1v", :png)
+    write_pictures("C", "1_1r", :png)
     stdout = """
       B: 2 of 2 pages placed, 0 to fetch, 0 lost
         Reading order
@@ -176,9 +188,9 @@ test "only the notebooks that are named are surveyed" with scenarios {
 
 test "a notebook's name may be in either case in a picture's, but nowhere else" with scenarios {
   with_catalog("trench-3,1-2,", () => {
-    write_pictures("trench-3", "Trench-3_0001_1r TRENCH-3_0002_1v Trench-3_0005")
-    write_pictures("trench-3", "trench-3_0003_2r trench-3_0004_2v")
-    write_pictures("Trench-3", "6_1r")
+    write_pictures("trench-3", "Trench-3_0001_1r TRENCH-3_0002_1v Trench-3_0005", :png)
+    write_pictures("trench-3", "trench-3_0003_2r trench-3_0004_2v", :png)
+    write_pictures("Trench-3", "6_1r", :png)
     stdout = """
       notebook,page,status,shot,file,note
       trench-3,1r,placed,1,Trench-3_0001_1r.png,
@@ -194,15 +206,9 @@ test "a notebook's name may be in either case in a picture's, but nowhere else" 
   })
 }
 
-fn write_tiffs(names: Str, notebook: Str = "A") {
-  for name in names.words() {
-    write_file("scans/{notebook}/{name}.tif", samples.plain_tiff())
-  }
-}
-
 test "a raw retake that's cut short or full of zeros leaves the good picture" with scenarios {
   with_catalog("A,1,", () => {
-    write_tiffs("1_1r 2_1v")
+    write_pictures("A", "1_1r 2_1v")
     write_file("scans/A/3_1r.nef", samples.raw()[..300])
     write_file("scans/A/4_1v.dng", List.filled(64, u8(0)))
     stdout = """
@@ -221,7 +227,7 @@ test "a raw retake that's cut short or full of zeros leaves the good picture" wi
 
 test "a retake that changes while it's read leaves the good picture" with scenarios {
   with_catalog("A,1,", () => {
-    write_pictures("A", "1_1r")
+    write_pictures("A", "1_1r", :png)
     var rows = List<Text>()
     for operation in 1..100 {
       write_file("scans/A/2_1r.png", sample_png)
@@ -248,7 +254,7 @@ test "a retake that changes while it's read leaves the good picture" with scenar
 
 test "a whole raw retake is placed, and a TIFF's sub-directories count" with scenarios {
   with_catalog("A,1,", () => {
-    write_tiffs("1_1r 2_1v")
+    write_pictures("A", "1_1r 2_1v")
     write_file("scans/A/3_1r.nef", samples.raw())
     write_file("scans/A/4_1v.ARW", samples.raw_with_bare_directory())
     write_file("scans/A/5_1r.tif", samples.raw()[..300])
@@ -273,7 +279,7 @@ test "a stale Exif position spoils a raw file, but not a TIFF" with scenarios {
     var stale = samples.tiff_header(8, :big)
     samples.add_directory(edit stale, samples.square(2, 74) + [(34665, [4096])], layout: :big)
     stale.extend("pppp")
-    write_tiffs("1_1r")
+    write_pictures("A", "1_1r")
     write_file("scans/A/2_1v.tif", stale)
     write_file("scans/A/4_1v.nef", stale)
     stdout = """
@@ -312,7 +318,7 @@ test "a page whose only cr3 is cut short is requested" with scenarios {
 
 test "a heic retake is placed only if it has picture data" with scenarios {
   with_catalog("A,1,", () => {
-    write_tiffs("1_1r 2_1v")
+    write_pictures("A", "1_1r 2_1v")
     write_file("scans/A/3_1r.heic", samples.heic())
     write_file("scans/A/4_1v.heic", samples.heic()[..36])
     stdout = """
@@ -332,7 +338,7 @@ test "a heic retake is placed only if it has picture data" with scenarios {
 
 test "a cut jp2 whose picture box has no length leaves the good picture" with scenarios {
   with_catalog("A,1,", () => {
-    write_tiffs("1_1r 2_1v")
+    write_pictures("A", "1_1r 2_1v")
     start = concat([samples.jp2()[..32], [0; 4], "jp2c", "p".repeat(16)])
     write_file("scans/A/3_1r.jp2", start)
     write_file("scans/A/4_1v.jp2", concat([start, [0xff, 0xd9]]))
@@ -353,7 +359,7 @@ test "a cut jp2 whose picture box has no length leaves the good picture" with sc
 
 test "an unchecked picture gives way to a checked one, and says what it is" with scenarios {
   with_catalog("A,1,", () => {
-    write_tiffs("1_1r")
+    write_pictures("A", "1_1r")
     write_file("scans/A/2_1v.raf", "picture")
     write_file("scans/A/3_1r.bmp", "BM")
     write_file("scans/A/4_1v.raf", "picture")
@@ -373,7 +379,7 @@ test "an unchecked picture gives way to a checked one, and says what it is" with
 
 test "a checked picture that may be misnamed gives way to an unchecked one" with scenarios {
   with_catalog("A,1-2,", () => {
-    write_tiffs("1_1r 3_1v 4_2v")
+    write_pictures("A", "1_1r 3_1v 4_2v")
     write_file("scans/A/2_1v.raf", "picture")
     stdout = """
       A: 3 of 4 pages placed, 1 to fetch, 0 lost
@@ -394,7 +400,7 @@ test "a checked picture that may be misnamed gives way to an unchecked one" with
 
 test "a picture that may be misnamed stays in doubt once that page is rescanned" with scenarios {
   with_catalog("A,1-2,", () => {
-    write_tiffs("1_1r 2_1v 3_1v 4_2v 5_2r")
+    write_pictures("A", "1_1r 2_1v 3_1v 4_2v 5_2r")
     stdout = """
       A: 4 of 4 pages placed, 0 to fetch, 0 lost
         Reading order
@@ -412,7 +418,7 @@ test "a picture that may be misnamed stays in doubt once that page is rescanned"
 
 test "a small copy doesn't beat its original, but a small retake does" with scenarios {
   with_catalog("A,1-2,", () => {
-    write_tiffs("thumbs/1_1r 2_1v copy/2_1v 5_2v")
+    write_pictures("A", "thumbs/1_1r 2_1v copy/2_1v 5_2v")
     for name in "1_1r 3_2r 4_2v".words() { write_file("scans/A/{name}.tif", samples.plain_tiff(8)) }
     stdout = """
       A: 4 of 4 pages placed, 0 to fetch, 0 lost
@@ -433,7 +439,7 @@ test "a small copy doesn't beat its original, but a small retake does" with scen
 
 test "a guess at iv is shown, on the picture that's placed and on its alternate" with scenarios {
   with_catalog("A,i-iv,", () => {
-    write_tiffs("1_i 2_iv 3_ii 4_iiv 5_iii 6_iiiv 7_iv 8_ivv 9_iiiv 10_iv")
+    write_pictures("A", "1_i 2_iv 3_ii 4_iiv 5_iii 6_iiiv 7_iv 8_ivv 9_iiiv 10_iv")
     stdout = """
       A: 8 of 8 pages placed, 0 to fetch, 0 lost
         Reading order
@@ -456,7 +462,7 @@ test "a guess at iv is shown, on the picture that's placed and on its alternate"
 
 test "beside a lost leaf, a back that could be iv doesn't replace that front" with scenarios {
   with_catalog("A,i-iv 1,ii", () => {
-    write_tiffs("1_i 2_iii 3_iv 4_1 5_1v 6_ivv 7_iiiv 8_iv")
+    write_pictures("A", "1_i 2_iii 3_iv 4_1 5_1v 6_ivv 7_iiiv 8_iv")
     stdout = """
       notebook,page,status,shot,file,note
       A,i-r,placed,1,1_i.tif,
@@ -478,9 +484,9 @@ test "beside a lost leaf, a back that could be iv doesn't replace that front" wi
 
 test "iv is settled across a lost leaf, unless the visit has a picture of it" with scenarios {
   with_catalog("A,i-iv,iii\nB,i-iv,iii\nC,i-iv,iii", () => {
-    write_tiffs("1_i 2_ii 3_iv 2026-04-20/1_iv 2026-04-20/2_iiv 2026-04-20/3_ivv")
-    write_tiffs("1_i 2_iv 3_ii 4_iiv 5_iv 6_ivv", notebook: "B")
-    write_tiffs("1_i 2_ii 3_iii 4_iv 5_ivv 6_iiiv 7_iiv 8_iv", notebook: "C")
+    write_pictures("A", "1_i 2_ii 3_iv 2026-04-20/1_iv 2026-04-20/2_iiv 2026-04-20/3_ivv")
+    write_pictures("B", "1_i 2_iv 3_ii 4_iiv 5_iv 6_ivv")
+    write_pictures("C", "1_i 2_ii 3_iii 4_iv 5_ivv 6_iiiv 7_iiv 8_iv")
     stdout = """
       notebook,page,status,shot,file,note
       A,i-r,placed,1,1_i.tif,
@@ -540,7 +546,7 @@ test "in any format, a retake replaces a good picture only if it's known to be w
   ]
 
   with_catalog("A,1,", () => {
-    write_tiffs("1_1r 2_1v")
+    write_pictures("A", "1_1r 2_1v")
     for extension in extensions.words() {
       for at, contents in broken { write_file("scans/A/{10 + at}_1r.{extension}", contents) }
       write_file("scans/A/20_1v.{extension}", bytes)
@@ -668,10 +674,10 @@ test "of a page's equally good pictures, the largest is placed" (versions: Versi
 
 test "a visit's date that isn't in the calendar stops just that notebook" with scenarios {
   with_catalog("A,1,\nB,1,", () => {
-    write_pictures("A", "1_1r")
-    write_pictures("A/2026-02-29 backs", "1_1v")
-    write_pictures("B/2024-02-29", "1_1r 2_1v")
-    write_pictures("B/2026-02-301", "9_1v")
+    write_pictures("A", "1_1r", :png)
+    write_pictures("A/2026-02-29 backs", "1_1v", :png)
+    write_pictures("B/2024-02-29", "1_1r 2_1v", :png)
+    write_pictures("B/2026-02-301", "9_1v", :png)
     stdout = """
       B: 2 of 2 pages placed, 0 to fetch, 0 lost
         Visits
@@ -695,9 +701,9 @@ test "a visit's date that isn't in the calendar stops just that notebook" with s
 
 test "a mistyped date stops its notebook, so that its retakes aren't lost" with scenarios {
   with_catalog("A,1,\nB,1,\nC,1,", () => {
-    write_tiffs("2026-04-20/1_1r 2026-04-20/2_1v 2026-5-11/1_1r")
-    write_tiffs("1_1r 2026_05_11_backs/1_1v", notebook: "B")
-    write_tiffs("2026-05/1_1r backs/2026-5-11/2_1v", notebook: "C")
+    write_pictures("A", "2026-04-20/1_1r 2026-04-20/2_1v 2026-5-11/1_1r")
+    write_pictures("B", "1_1r 2026_05_11_backs/1_1v")
+    write_pictures("C", "2026-05/1_1r backs/2026-5-11/2_1v")
     stdout = """
       notebook,page,status,shot,file,note
       C,1r,placed,1,2026-05/1_1r.tif,
@@ -715,17 +721,10 @@ test "a mistyped date stops its notebook, so that its retakes aren't lost" with 
   })
 }
 
-// Writes TIFFs in a folder of notebook A.
-fn write_visit(folder: Str, names: Str) {
-  for name in names.words() {
-    write_file("scans/A/{folder}/{name}.tif", samples.plain_tiff())
-  }
-}
-
 fn write_three_visits() {
-  write_tiffs("101_1r 102_1v 103_2r 104_2v retakes/200_1v retakes/2026-06-01/201_2v")
-  write_visit("2026-04-20 rescans", "1_1v 2_2v")
-  write_visit("2026-05-01/card", "1_2v")
+  write_pictures("A", "101_1r 102_1v 103_2r 104_2v retakes/200_1v retakes/2026-06-01/201_2v")
+  write_pictures("A/2026-04-20 rescans", "1_1v 2_2v")
+  write_pictures("A/2026-05-01/card", "1_2v")
 }
 
 test "a later visit wins, whatever its shot numbers" with scenarios {
@@ -778,8 +777,8 @@ test "without --visits, a dated folder is like any other" with scenarios {
 
 test "a page that keeps an earlier visit's picture names its last retake" with scenarios {
   with_catalog("A,1-2,", () => {
-    write_visit("2026-03-02", "11_1r 12_1v 13_2r")
-    write_visit("2026-04-20", "3_2r 5_2v")
+    write_pictures("A/2026-03-02", "11_1r 12_1v 13_2r")
+    write_pictures("A/2026-04-20", "3_2r 5_2v")
     for name in ["2026-03-02/14_2v", "2026-04-20/1_1r"] {
       write_file("scans/A/{name}.tif", samples.plain_tiff()[..64])
     }
@@ -807,8 +806,8 @@ test "a page that keeps an earlier visit's picture names its last retake" with s
 
 test "a doubt outlasts a visit whose low numbers make a run of fronts" with scenarios {
   with_catalog("A,1-4,", () => {
-    write_visit("2026-03-02", "1_1r 2_1v 3_1v 4_2v 5_3r 6_3v 7_4r 8_4v")
-    write_visit("2026-04-20", "1_1r 2_2r 3_3r")
+    write_pictures("A/2026-03-02", "1_1r 2_1v 3_1v 4_2v 5_3r 6_3v 7_4r 8_4v")
+    write_pictures("A/2026-04-20", "1_1r 2_2r 3_3r")
     stdout = """
       A: 8 of 8 pages placed, 0 to fetch, 0 lost
         Visits
@@ -835,8 +834,8 @@ test "a doubt outlasts a visit whose low numbers make a run of fronts" with scen
 
 test "fronts on one day and backs on the next show a skipped opening" with scenarios {
   with_catalog("A,1-9,9", () => {
-    write_visit("2026-03-02", "1_1r 2_2r 3_4r 4_5r 5_7r 6_8r")
-    write_visit("2026-03-03", "1_1v 2_3v 3_4v 4_5v 5_7v 6_8v")
+    write_pictures("A/2026-03-02", "1_1r 2_2r 3_4r 4_5r 5_7r 6_8r")
+    write_pictures("A/2026-03-03", "1_1v 2_3v 3_4v 4_5v 5_7v 6_8v")
     stdout = """
       A: 12 of 18 pages placed, 4 to fetch, 2 lost
         Visits
@@ -874,9 +873,9 @@ test "fronts on one day and backs on the next show a skipped opening" with scena
 
 test "no gap spans two visits, and a stale label in a reshot stretch is doubted" with scenarios {
   with_catalog("A,1-4,", () => {
-    write_visit("2026-03-02", "1_1r 2_1v 3_2r 4_2v")
-    write_visit("2026-03-02 b", "5_4r 6_4v")
-    write_visit("2026-04-20", "1_1r 2_1v 3_1v 4_2v")
+    write_pictures("A/2026-03-02", "1_1r 2_1v 3_2r 4_2v")
+    write_pictures("A/2026-03-02 b", "5_4r 6_4v")
+    write_pictures("A/2026-04-20", "1_1r 2_1v 3_1v 4_2v")
     stdout = """
       A: 6 of 8 pages placed, 2 to fetch, 0 lost
         Visits
@@ -907,8 +906,8 @@ test "no gap spans two visits, and a stale label in a reshot stretch is doubted"
 
 test "a visit that works through the list is followed, and old reasons stay" with scenarios {
   with_catalog("A,1-7,", () => {
-    write_visit("2026-03-02", "1_1r 2_1v 3_2r 4_3v 5_4r 6_4v 7_6r 8_6v 10_7v")
-    write_visit("2026-04-20", "1_2v 2_3r 3_3r 4_5v")
+    write_pictures("A/2026-03-02", "1_1r 2_1v 3_2r 4_3v 5_4r 6_4v 7_6r 8_6v 10_7v")
+    write_pictures("A/2026-04-20", "1_2v 2_3r 3_3r 4_5v")
     stdout = """
       A: 12 of 14 pages placed, 2 to fetch, 0 lost
         Visits
@@ -942,8 +941,8 @@ test "a visit that works through the list is followed, and old reasons stay" wit
 
 test "a back that's labeled as a front doesn't replace the front" with scenarios {
   with_catalog("A,1-5,", () => {
-    write_tiffs("1_1r 2_2r 3_3r 4_4r 5_5r")
-    write_visit("2026-04-20", "1_1v 2_2v 3_3r 4_4v 5_5v")
+    write_pictures("A", "1_1r 2_2r 3_3r 4_4r 5_5r")
+    write_pictures("A/2026-04-20", "1_1v 2_2v 3_3r 4_4v 5_5v")
     stdout = """
       A: 9 of 10 pages placed, 1 to fetch, 0 lost
         Visits
@@ -972,9 +971,9 @@ test "a back that's labeled as a front doesn't replace the front" with scenarios
 
 test "a back with no side written stays in doubt once it's scanned again" with scenarios {
   with_catalog("A,1-4,", () => {
-    write_tiffs("1_1r 2_2r 3_3r 4_4r")
-    write_visit("2026-04-20", "1_4v 2_3 3_2v 4_1v")
-    write_visit("2026-05-11", "1_3v")
+    write_pictures("A", "1_1r 2_2r 3_3r 4_4r")
+    write_pictures("A/2026-04-20", "1_4v 2_3 3_2v 4_1v")
+    write_pictures("A/2026-05-11", "1_3v")
     stdout = """
       notebook,page,status,shot,file,note
       A,1r,placed,1,1_1r.tif,
@@ -995,10 +994,10 @@ test "a back with no side written stays in doubt once it's scanned again" with s
 test "a front isn't taken for a back if it's in its own run, or the backs stop short"
     with scenarios {
   with_catalog("A,1-4,\nB,1-5,", () => {
-    write_visit("fronts", "1_1r 2_2r 3_3r 4_4r")
-    write_visit("backs", "1_1v 2_2v 4_4v")
-    write_tiffs("1_1r 2_1v 3_2r 4_2v 5_3r 6_3v 7_4r 8_4v 9_5r 10_5v", notebook: "B")
-    write_tiffs("2026-04-20/1_1v 2026-04-20/2_2v 2026-04-20/3_3r 2026-04-20/4_4v", notebook: "B")
+    write_pictures("A/fronts", "1_1r 2_2r 3_3r 4_4r")
+    write_pictures("A/backs", "1_1v 2_2v 4_4v")
+    write_pictures("B", "1_1r 2_1v 3_2r 4_2v 5_3r 6_3v 7_4r 8_4v 9_5r 10_5v")
+    write_pictures("B", "2026-04-20/1_1v 2026-04-20/2_2v 2026-04-20/3_3r 2026-04-20/4_4v")
     stdout = """
       notebook,page,status,shot,file,note
       A,1r,placed,1,fronts/1_1r.tif,
@@ -1029,16 +1028,9 @@ test "a front isn't taken for a back if it's in its own run, or the backs stop s
   })
 }
 
-fn with_marks(rows: Str, scene: fn()) {
-  scenarios.run(main, autostart: false, () => {
-    write_file("catalog.csv", "notebook,leaves,lost,rescan\n{rows}\n")
-    scene()
-  })
-}
-
 test "a marked page is requested, and all its good pictures are unplaced" with scenarios {
-  with_marks("A,1-2,,2:r", () => {
-    write_tiffs("1_1r 2_1v 3_2r 4_2r 5_2v")
+  with_catalog("A,1-2,,2:r", more_headings: "rescan", () => {
+    write_pictures("A", "1_1r 2_1v 3_2r 4_2r 5_2v")
     stdout = """
       A: 3 of 4 pages placed, 1 to fetch, 0 lost
         Reading order
@@ -1058,8 +1050,8 @@ test "a marked page is requested, and all its good pictures are unplaced" with s
 }
 
 test "a marked range leaves out the sheets among its leaves" with scenarios {
-  with_marks("A,1-5 2a,5,1-3", () => {
-    write_tiffs("01_1r 02_1v 03_2r 04_2v 05_2ar 06_2av 07_3r 08_3v 09_4r 10_4v")
+  with_catalog("A,1-5 2a,5,1-3", more_headings: "rescan", () => {
+    write_pictures("A", "01_1r 02_1v 03_2r 04_2v 05_2ar 06_2av 07_3r 08_3v 09_4r 10_4v")
     stdout = """
       A: 4 of 12 pages placed, 6 to fetch, 2 lost
         Reading order
@@ -1092,9 +1084,8 @@ test "a marked range leaves out the sheets among its leaves" with scenarios {
 }
 
 test "marks may name one side and may overlap, and --csv shows them" with scenarios {
-  scenarios.run(main, autostart: false, () => {
-    write_file("catalog.csv", "notebook,leaves,lost, Rescan \nA,i-ii 1-2 1a,,i-ii:v 1-2:v 1a:r 2\n")
-    write_tiffs("01_ir 02_iir 03_1r 04_1ar 05_2r 06_i-v 07_iiv 08_1v 09_1av 10_2v")
+  with_catalog("A,i-ii 1-2 1a,,i-ii:v 1-2:v 1a:r 2", more_headings: " Rescan ", () => {
+    write_pictures("A", "01_ir 02_iir 03_1r 04_1ar 05_2r 06_i-v 07_iiv 08_1v 09_1av 10_2v")
     stdout = """
       notebook,page,status,shot,file,note
       A,i-r,placed,1,01_ir.tif,
@@ -1120,8 +1111,8 @@ test "marks may name one side and may overlap, and --csv shows them" with scenar
 }
 
 test "a mark changes no other page's reason, and no bad picture's note" with scenarios {
-  with_marks("A,1-4,,1:v 2:v 4:r", () => {
-    write_tiffs("1_1r 2_1v 3_2r 4_3v 6_4v")
+  with_catalog("A,1-4,,1:v 2:v 4:r", more_headings: "rescan", () => {
+    write_pictures("A", "1_1r 2_1v 3_2r 4_3v 6_4v")
     write_file("scans/A/5_4r.tif", samples.plain_tiff()[..64])
     write_file("scans/A/7_1v.tif", samples.plain_tiff()[..64])
     stdout = """
@@ -1151,8 +1142,8 @@ test "a mark changes no other page's reason, and no bad picture's note" with sce
 }
 
 test "a mark covers every visit, and a doubt stays" with scenarios {
-  with_marks("A,1-3,,1:v 3:r", () => {
-    write_tiffs("1_1r 2_1v 3_1v 4_2v 5_3r 6_3v 2026-04-20/1_2r")
+  with_catalog("A,1-3,,1:v 3:r", more_headings: "rescan", () => {
+    write_pictures("A", "1_1r 2_1v 3_1v 4_2v 5_3r 6_3v 2026-04-20/1_2r")
     write_file("scans/A/2026-04-20/2_3r.bmp", samples.plain_tiff())
     stdout = """
       A: 4 of 6 pages placed, 2 to fetch, 0 lost
@@ -1181,8 +1172,8 @@ test "a mark covers every visit, and a doubt stays" with scenarios {
 }
 
 test "one notebook's marks don't touch another" with scenarios {
-  with_marks("A,1,,\nB,1-2,,2:v", () => {
-    write_tiffs("1_1r 2_1v 3_1v")
+  with_catalog("A,1,,\nB,1-2,,2:v", more_headings: "rescan", () => {
+    write_pictures("A", "1_1r 2_1v 3_1v")
     stdout = """
       A: 2 of 2 pages placed, 0 to fetch, 0 lost
         Reading order
@@ -1201,15 +1192,15 @@ test "a bad mark stops the survey, and the error names it" with scenarios {
     ("1 17:v", "leaf 17 is marked for rescan, but isn't one of the leaves"),
     ("2:x", "\"2:x\" isn't a mark for rescan such as 7, 12a:v or 20-24:r"),
   )
-  with_marks("A,1-3,,{cell}", () => {
-    write_tiffs("1_1r")
+  with_catalog("A,1-3,,{cell}", more_headings: "rescan", () => {
+    write_pictures("A", "1_1r")
     expect run_command("catalog.csv scans") == failure("catalog.csv: line 2: {message}")
   })
 }
 
 test "a lost leaf isn't requested even if it's marked" with scenarios {
-  with_marks("A,1-2,2,2", () => {
-    write_tiffs("1_1r 2_1v 3_2r")
+  with_catalog("A,1-2,2,2", more_headings: "rescan", () => {
+    write_pictures("A", "1_1r 2_1v 3_2r")
     stdout = """
       A: 3 of 4 pages placed, 0 to fetch, 1 lost
         Reading order
@@ -1224,9 +1215,8 @@ test "a lost leaf isn't requested even if it's marked" with scenarios {
 }
 
 test "a lost leaf in a marked range keeps its pictures" with scenarios {
-  scenarios.run(main, autostart: false, () => {
-    write_file("catalog.csv", "notebook,leaves,lost,rescan,rescan notes\nA,1-3,2,1-3:v,too dark\n")
-    write_tiffs("1_1r 2_1v 3_2r 4_2v 5_2v 6_3r 7_3v")
+  with_catalog("A,1-3,2,1-3:v,too dark", more_headings: "rescan,rescan notes", () => {
+    write_pictures("A", "1_1r 2_1v 3_2r 4_2v 5_2v 6_3r 7_3v")
     stdout = """
       notebook,page,status,shot,file,note
       A,1r,placed,1,1_1r.tif,
@@ -1246,9 +1236,8 @@ test "a lost leaf in a marked range keeps its pictures" with scenarios {
 
 test "a misspelled heading stops the survey, so that its marks aren't dropped" with scenarios {
   heading = each("re-scan", "rescan\u{a0}")
-  scenarios.run(main, autostart: false, () => {
-    write_file("catalog.csv", "notebook,leaves,lost,{heading}\nA,1,,1:r\n")
-    write_tiffs("1_1r 2_1v")
+  with_catalog("A,1,,1:r", more_headings: heading, () => {
+    write_pictures("A", "1_1r 2_1v")
     expect run_command("catalog.csv scans")
       == failure("catalog.csv: line 1: the heading \"{heading}\" should be written as rescan")
   })
