@@ -1,0 +1,105 @@
+// Runs the command on pictures whose names could be read in more than one way.
+import server/scenarios { CommandResult, run_command }
+import /src/main { failure, with_catalog, write_pictures }
+
+test "a notebook's name may be in either case in a picture's, but nowhere else" with scenarios {
+  with_catalog("trench-3,1-2,", () => {
+    write_pictures("trench-3", "Trench-3_0001_1r TRENCH-3_0002_1v Trench-3_0005", :png)
+    write_pictures("trench-3", "trench-3_0003_2r trench-3_0004_2v", :png)
+    write_pictures("Trench-3", "6_1r", :png)
+    stdout = """
+      notebook,page,status,shot,file,note
+      trench-3,1r,placed,1,Trench-3_0001_1r.png,
+      trench-3,1v,placed,2,TRENCH-3_0002_1v.png,
+      trench-3,2r,placed,3,trench-3_0003_2r.png,
+      trench-3,2v,placed,4,trench-3_0004_2v.png,
+      trench-3,,unplaced,5,Trench-3_0005.png,its name has no label
+      Trench-3,,unplaced,,6_1r.png,not in the folder of a cataloged notebook
+
+      """
+    expect run_command("--csv catalog.csv scans") == CommandResult { stdout }
+    expect run_command("catalog.csv scans Trench-3") == failure("Trench-3 isn't in the catalog")
+  })
+}
+
+test "a guess at iv is shown, on the picture that's placed and on its alternate" with scenarios {
+  with_catalog("A,i-iv,", () => {
+    write_pictures("A", "1_i 2_iv 3_ii 4_iiv 5_iii 6_iiiv 7_iv 8_ivv 9_iiiv 10_iv")
+    stdout = """
+      A: 8 of 8 pages placed, 0 to fetch, 0 lost
+        Reading order
+          i-r    1_i.tif
+          i-v    2_iv.tif    label could also mean iv-r
+          ii-r   3_ii.tif
+          ii-v   4_iiv.tif
+          iii-r  5_iii.tif
+          iii-v  9_iiiv.tif
+          iv-r   10_iv.tif   label could also mean i-v
+          iv-v   8_ivv.tif
+        Alternates
+          6_iiiv.tif  repeats iii-v, for which 9_iiiv.tif is used
+          7_iv.tif    repeats iv-r, for which 10_iv.tif is used; label could also mean i-v
+
+      """
+    expect run_command("catalog.csv scans") == CommandResult { stdout }
+  })
+}
+
+test "beside a lost leaf, a back that could be iv doesn't replace that front" with scenarios {
+  with_catalog("A,i-iv 1,ii", () => {
+    write_pictures("A", "1_i 2_iii 3_iv 4_1 5_1v 6_ivv 7_iiiv 8_iv")
+    stdout = """
+      notebook,page,status,shot,file,note
+      A,i-r,placed,1,1_i.tif,
+      A,i-v,fetch,,,no picture
+      A,ii-r,lost,,,
+      A,ii-v,lost,,,
+      A,iii-r,placed,2,2_iii.tif,
+      A,iii-v,placed,7,7_iiiv.tif,
+      A,iv-r,placed,3,3_iv.tif,label could also mean i-v
+      A,iv-v,placed,6,6_ivv.tif,
+      A,1r,placed,4,4_1.tif,
+      A,1v,placed,5,5_1v.tif,
+      A,,unplaced,8,8_iv.tif,its label could mean either of two pages
+
+      """
+    expect run_command("--csv catalog.csv scans") == CommandResult { exit_code: 1, stdout }
+  })
+}
+
+test "iv is settled across a lost leaf, unless the visit has a picture of it" with scenarios {
+  with_catalog("A,i-iv,iii\nB,i-iv,iii\nC,i-iv,iii", () => {
+    write_pictures("A", "1_i 2_ii 3_iv 2026-04-20/1_iv 2026-04-20/2_iiv 2026-04-20/3_ivv")
+    write_pictures("B", "1_i 2_iv 3_ii 4_iiv 5_iv 6_ivv")
+    write_pictures("C", "1_i 2_ii 3_iii 4_iv 5_ivv 6_iiiv 7_iiv 8_iv")
+    stdout = """
+      notebook,page,status,shot,file,note
+      A,i-r,placed,1,1_i.tif,
+      A,i-v,placed,1,2026-04-20/1_iv.tif,label could also mean iv-r
+      A,ii-r,placed,2,2_ii.tif,
+      A,ii-v,placed,2,2026-04-20/2_iiv.tif,
+      A,iii-r,lost,,,
+      A,iii-v,lost,,,
+      A,iv-r,placed,3,3_iv.tif,label could also mean i-v
+      A,iv-v,placed,3,2026-04-20/3_ivv.tif,
+      B,i-r,placed,1,1_i.tif,
+      B,i-v,placed,2,2_iv.tif,label could also mean iv-r
+      B,ii-r,placed,3,3_ii.tif,
+      B,ii-v,placed,4,4_iiv.tif,
+      B,iii-r,lost,,,
+      B,iii-v,lost,,,
+      B,iv-r,placed,5,5_iv.tif,label could also mean i-v
+      B,iv-v,placed,6,6_ivv.tif,
+      C,i-r,placed,1,1_i.tif,
+      C,i-v,placed,8,8_iv.tif,label could also mean iv-r
+      C,ii-r,placed,2,2_ii.tif,
+      C,ii-v,placed,7,7_iiv.tif,
+      C,iii-r,placed,3,3_iii.tif,the catalog records this leaf as lost
+      C,iii-v,placed,6,6_iiiv.tif,the catalog records this leaf as lost
+      C,iv-r,placed,4,4_iv.tif,label could also mean i-v
+      C,iv-v,placed,5,5_ivv.tif,
+
+      """
+    expect run_command("--csv --visits catalog.csv scans") == CommandResult { stdout }
+  })
+}
