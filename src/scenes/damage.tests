@@ -198,3 +198,35 @@ test "a retake that changes while it's read leaves the good picture" with scenar
     ]
   })
 }
+
+test "a position beyond any file's end makes a TIFF damaged, and a raw file cut short"
+    with scenarios {
+  with_catalog("A,1,", () => {
+    write_pictures("A", "1_1r 2_1v")
+    far = samples.tiff_header(1 << 62, :little_bigtiff)
+    write_file("scans/A/3_1r.tif", far)
+    write_file("scans/A/4_1r.nef", far)
+
+    // The other retakes have just a preview, a directory that leads to itself, and no picture.
+    var preview = samples.tiff_header(8), looped = samples.tiff_header(8)
+    samples.add_directory(edit preview, [(513, [38]), (514, [4])])
+    samples.add_directory(edit looped, samples.square(2, 62), next: 8)
+    write_file("scans/A/5_1v.dng", concat([preview, "pppp"]))
+    write_file("scans/A/6_1v.tif", concat([looped, "pppp"]))
+    write_file("scans/A/7_1v.jpg", "<html>")
+    stdout = """
+      A: 2 of 2 pages placed, 0 to fetch, 0 lost
+        Reading order
+          1r  1_1r.tif
+          1v  2_1v.tif
+        Unplaced
+          3_1r.tif  damaged
+          4_1r.nef  cut short
+          5_1v.dng  damaged
+          6_1v.tif  damaged
+          7_1v.jpg  not a JPEG, PNG or TIFF inside
+
+      """
+    expect run_command("catalog.csv scans") == CommandResult { stdout }
+  })
+}

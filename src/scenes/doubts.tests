@@ -225,3 +225,47 @@ test "a front isn't taken for a back if it's in its own run, or the backs stop s
     expect run_command("--csv --visits catalog.csv scans") == CommandResult { exit_code: 1, stdout }
   })
 }
+
+test "a picture that both fits doubt may be the page on the list" with scenarios {
+  with_catalog("A,i 1-3,", () => {
+    write_pictures("A", "10_2v 20_3r 30_1r")
+    write_pictures("A/2026-04-20", "1_i-v 2_1v 3_1v 4_3v")
+    stdout = """
+      notebook,page,status,shot,file,note
+      A,i-r,fetch,,,no picture
+      A,i-v,placed,1,2026-04-20/1_i-v.tif,
+      A,1r,placed,30,30_1r.tif,
+      A,1v,placed,2,2026-04-20/2_1v.tif,
+      A,2r,fetch,,,"may be misnamed: it was due as shot 3, which is 2026-04-20/3_1v.tif (visit 2026-04-20)"
+      A,2v,placed,10,10_2v.tif,
+      A,3r,placed,20,20_3r.tif,
+      A,3v,placed,4,2026-04-20/4_3v.tif,
+      "A","1v","alternate","3","2026-04-20/3_1v.tif","repeats 1v, for which 2026-04-20/2_1v.tif is used; may be 2r"
+
+      """
+    expect run_command("--csv --visits catalog.csv scans") == CommandResult { exit_code: 1, stdout }
+  })
+}
+
+test "a page that a stray was due to still counts in a skipped opening" with scenarios {
+  with_catalog("A,1-5,", () => {
+    write_pictures("A", "1_1r 2_2r 3_3r 4_5r")
+    write_pictures("A/2026-04-20", "1_1v 2_2v 3_3r 4_4v 5_5v")
+    stdout = """
+      notebook,page,status,shot,file,note
+      A,1r,placed,1,1_1r.tif,
+      A,1v,placed,1,2026-04-20/1_1v.tif,
+      A,2r,placed,2,2_2r.tif,
+      A,2v,placed,2,2026-04-20/2_2v.tif,
+      A,3r,placed,3,3_3r.tif,retake 2026-04-20/3_3r.tif not used
+      A,3v,fetch,,,"may be misnamed: it was due as shot 3, which is 2026-04-20/3_3r.tif (visit 2026-04-20)"
+      A,4r,fetch,,,skipped opening: shot 4 follows straight on from shot 3
+      A,4v,placed,4,2026-04-20/4_4v.tif,
+      A,5r,placed,4,4_5r.tif,
+      A,5v,placed,5,2026-04-20/5_5v.tif,
+      "A","3r","alternate","3","2026-04-20/3_3r.tif","repeats 3r, for which 3_3r.tif is used; may be 3v"
+
+      """
+    expect run_command("--csv --visits catalog.csv scans") == CommandResult { exit_code: 1, stdout }
+  })
+}

@@ -1,5 +1,6 @@
-// Runs the command on pictures whose names could be read in more than one way.
-import server/scenarios { CommandResult, run_command }
+// Runs the command on pictures whose names give no page, or could give more than one.
+import server/scenarios { CommandResult, run_command, write_file }
+import /src/formats/samples
 import /src/main { failure, with_catalog, write_pictures }
 
 test "a notebook's name may be in either case in a picture's, but nowhere else" with scenarios {
@@ -101,5 +102,102 @@ test "iv is settled across a lost leaf, unless the visit has a picture of it" wi
 
       """
     expect run_command("--csv --visits catalog.csv scans") == CommandResult { stdout }
+  })
+}
+
+test "a file whose name gives no page is unplaced, and its note says why" with scenarios {
+  with_catalog("A,1-2,\nB,1-2,2", () => {
+    write_pictures("A", "1_1r 2_1v 3 4_2v 7_cover 8_9r cover .thumbs/9_1r")
+    write_file("scans/A/notes.txt", "x")
+    write_pictures("C", "1_1r")
+    write_file("scans/loose.tif", samples.plain_tiff())
+    stdout = """
+      A: 3 of 4 pages placed, 1 to fetch, 0 lost
+        Reading order
+          1r  1_1r.tif
+          1v  2_1v.tif
+          2r  (fetch)
+          2v  4_2v.tif
+        Fetch and scan again
+          2r  may be misnamed: it was due as shot 3, which is 3.tif
+        Unplaced
+          .thumbs/9_1r.tif  not a picture
+          cover.tif         its name has no shot number
+          notes.txt         not a picture
+          3.tif             its name has no label; may be 2r
+          7_cover.tif       its label isn't understood
+          8_9r.tif          the catalog has no such page
+      B: 0 of 4 pages placed, 2 to fetch, 2 lost
+        Reading order
+          1r  (fetch)
+          1v  (fetch)
+          2r  (lost)
+          2v  (lost)
+        Fetch and scan again
+          1r to 1v  no picture
+      C: not in the catalog
+        Unplaced
+          1_1r.tif  not in the folder of a cataloged notebook
+      .: not in the catalog
+        Unplaced
+          loose.tif  not in the folder of a cataloged notebook
+
+      """
+    expect run_command("catalog.csv scans") == CommandResult { exit_code: 1, stdout }
+  })
+}
+
+test "iv is a back if every Roman front has its side written, in any visit" with scenarios {
+  with_catalog("A,i iii-iv,\nB,i iii-iv,", () => {
+    write_pictures("A", "1_ir 2_iiir 3_ivr")
+    write_pictures("B", "1_i 2_iiir 3_ivr")
+    for notebook in ["A", "B"] { write_pictures("{notebook}/2026-04-20", "1_ivv 2_iiiv 9_iv") }
+    stdout = """
+      notebook,page,status,shot,file,note
+      A,i-r,placed,1,1_ir.tif,
+      A,i-v,placed,9,2026-04-20/9_iv.tif,
+      A,iii-r,placed,2,2_iiir.tif,
+      A,iii-v,placed,2,2026-04-20/2_iiiv.tif,
+      A,iv-r,placed,3,3_ivr.tif,
+      A,iv-v,placed,1,2026-04-20/1_ivv.tif,
+      B,i-r,placed,1,1_i.tif,
+      B,i-v,fetch,,,no picture
+      B,iii-r,placed,2,2_iiir.tif,
+      B,iii-v,placed,2,2026-04-20/2_iiiv.tif,
+      B,iv-r,placed,3,3_ivr.tif,
+      B,iv-v,placed,1,2026-04-20/1_ivv.tif,
+      B,,unplaced,9,2026-04-20/9_iv.tif,its label could mean either of two pages
+
+      """
+    expect run_command("--csv --visits catalog.csv scans") == CommandResult { exit_code: 1, stdout }
+  })
+}
+
+test "a notebook's number is a shot only if another picture has the one beside it" with scenarios {
+  with_catalog("7,11-12,\n8,x x.c,", () => {
+    write_pictures("7", "5_11 6_11v 7_12 8_12v")
+    write_pictures("8", "8_1_x 8_2_x-v 8_3_x.c 8_4_x.c-v 8_12")
+    stdout = """
+      notebook,page,status,shot,file,note
+      7,11r,placed,5,5_11.tif,
+      7,11v,placed,6,6_11v.tif,
+      7,12r,placed,7,7_12.tif,
+      7,12v,placed,8,8_12v.tif,
+      8,x-r,placed,1,8_1_x.tif,
+      8,x-v,placed,2,8_2_x-v.tif,
+      8,x.c-r,placed,3,8_3_x.c.tif,
+      8,x.c-v,placed,4,8_4_x.c-v.tif,
+      8,,unplaced,12,8_12.tif,its name has no label
+
+      """
+    expect run_command("--csv catalog.csv scans") == CommandResult { stdout }
+  })
+}
+
+test "a sheet that's written as a numeral stops the survey" with scenarios {
+  with_catalog("A,x-xi xa xb xc,", () => {
+    write_pictures("A", "1_x")
+    expect run_command("catalog.csv scans")
+      == failure("catalog.csv: line 2: xc is a Roman numeral, so write x.c for the sheet")
   })
 }

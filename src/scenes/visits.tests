@@ -173,3 +173,21 @@ test "a mistyped date stops its notebook, so that its retakes aren't lost" with 
     expect run_command("catalog.csv scans").exit_code == 0
   })
 }
+
+test "the first bad date is named, and a date with no separators is missed" with scenarios {
+  with_catalog("A,1,\nB,1,", () => {
+    write_pictures("A", "2026-5-11/1_1r 2026-13-01/1_1v")
+    write_pictures("B", "20260511/9_1r 2026-04-20/1_1r 2026-04-20/2_1v")
+    stdout = """
+      notebook,page,status,shot,file,note
+      B,1r,placed,1,2026-04-20/1_1r.tif,
+      B,1v,placed,2,2026-04-20/2_1v.tif,
+      B,1r,alternate,9,20260511/9_1r.tif,"repeats 1r, for which 2026-04-20/1_1r.tif is used"
+
+      """
+    expect run_command("--csv --visits catalog.csv scans") == CommandResult {
+      ..failure("not surveyed: \"A/2026-13-01\": its date isn't in the calendar"),
+      stdout,
+    }
+  })
+}
