@@ -1,8 +1,32 @@
 import ./catalog
 import ./visits
 
-fn surveyed(leaves: Str, lost: Str, names: Str) -> Survey {
-  of(catalog.describe("A", leaves, lost), names.words().map(name => File { path: "{name}.jpg" }))
+// Takes the names in the undated visit, and then those in one for each day of January. A name with
+// "bad" in it is an empty file.
+fn surveyed(leaves: Str, lost: Str, undated: Str, dated: [Text] = []) -> Survey {
+  var files = files_in("", undated)
+  for at, names in dated {
+    files.append(files_in("2026-01-{(at + 1).zero_pad(2)}/", names))
+  }
+
+  of(catalog.describe("A", leaves, lost), visits.assign("A", files))
+}
+
+fn files_in(folder: Str, names: Str) -> List<File> {
+  names.words().map(name => File {
+    path: "{folder}{name}.jpg",
+    flaw: if name.contains("bad") { :empty } else { none },
+  })
+}
+
+fn doubted_rows(found: Survey) -> List<Row> {
+  (found.order + found.set_aside).filter(row => {
+    row.status is not :fetch and row.note.contains("may be")
+  })
+}
+
+fn files_in_order(found: Survey) -> Text {
+  found.order.map(row => (row.file else "-").trim_suffix(".jpg")).join(" ")
 }
 
 test "a shot that may be the missing page doesn't replace the one before it" {
@@ -12,10 +36,6 @@ test "a shot that may be the missing page doesn't replace the one before it" {
   expect found.order[2].note == "may be misnamed: it was due as shot 3, which is 3_1v.jpg"
   expect found.set_aside.map(row => row.note)
     == ["repeats 1v, for which 2_1v.jpg is used; may be 2r"]
-}
-
-fn files_in_order(found: Survey) -> Text {
-  found.order.map(row => (row.file else "-").trim_suffix(".jpg")).join(" ")
 }
 
 test "a page that's still wanted keeps its reason when the rest of its gap is rescanned" {
@@ -97,7 +117,7 @@ test "a picture with no label isn't placed, however well it fits" {
 }
 
 test "a shot may have the number that the notebook is named by" {
-  files = "1_v-r 2_v-v 3_1-r 4_1-v 5_2-r".words().map(name => File { path: "{name}.jpg" })
+  files = files_in("", "1_v-r 2_v-v 3_1-r 4_1-v 5_2-r")
   found = of(catalog.describe("4", "v 1-2", ""), files)
   expect found.order[0].file == "1_v-r.jpg" and found.order[3].file == "4_1-v.jpg"
 }
@@ -180,12 +200,6 @@ test "each slip is found and named, however the book was shot" {
     expect requests.map(row => row.page.map(each => "{each}") else "") == missed.map(label_of)
     for row in requests { expect row.note.first_bytes(slip.note.size) == slip.note }
   }
-}
-
-fn doubted_rows(found: Survey) -> List<Row> {
-  (found.order + found.set_aside).filter(row => {
-    row.status is not :fetch and row.note.contains("may be")
-  })
 }
 
 test "only the shot with a stale label is doubted, and it displaces no picture" {
@@ -380,58 +394,41 @@ test "a retake that isn't used comes first in the note" {
       + "not checked for damage"
 }
 
-// Takes the names in the undated visit, and then in one for each day of January. A name with "bad"
-// in it is an empty file.
-fn visited(leaves: Str, lost: Str, days: [Text]) -> Survey {
-  var files = List<File>()
-  for day, names in days {
-    folder = if day == 0 { "" } else { "2026-01-{day.zero_pad(2)}/" }
-    for name in names.words() {
-      files.push(File {
-        path: "{folder}{name}.jpg",
-        flaw: if name.contains("bad") { :empty } else { none },
-      })
-    }
-  }
-
-  of(catalog.describe("A", leaves, lost), visits.assign("A", files))
-}
-
 test "the second fit passes over a page just if an earlier visit has a usable picture of it" {
   rescans = "1_1r 2_1v 3_1v 4_3r"
-  expect visited("1-3", "", ["9_2r", rescans]).order[3].note
+  expect surveyed("1-3", "", "9_2r", [rescans]).order[3].note
     == "may be misnamed: it was due as shot 3, which is 2026-01-01/3_1v.jpg (visit 2026-01-01)"
 
   // While 2r is wanted too, shot 3 is a retake, after which the whole leaf was passed over.
   skipped = "skipped: shot 4 follows straight on from shot 3 (visit 2026-01-01)"
-  expect visited("1-3", "", ["bad9_2r", rescans]).order[3].note == skipped
-  expect visited("1-3", "", ["", rescans, "9_2r"]).order[3].note == skipped
+  expect surveyed("1-3", "", "bad9_2r", [rescans]).order[3].note == skipped
+  expect surveyed("1-3", "", "", [rescans, "9_2r"]).order[3].note == skipped
 }
 
 test "a picture that both fits doubt is noted with the second's page" {
   // Alone, shot 3 was due to 2v in a run of backs. On the list, only 2r is left between 1v and 3v.
   rescans = "1_i-v 2_1v 3_1v 4_3v"
-  alone = visited("i 1-3", "", ["", rescans])
+  alone = surveyed("i 1-3", "", "", [rescans])
   expect doubted_rows(alone).map(row => copy row.note.last_bytes(9)) == ["may be 2v"]
-  listed = visited("i 1-3", "", ["10_2v 20_3r 30_1r", rescans])
+  listed = surveyed("i 1-3", "", "10_2v 20_3r 30_1r", [rescans])
   expect doubted_rows(listed).map(row => copy row.note.last_bytes(9)) == ["may be 2r"]
 }
 
 test "a reason comes from the earliest visit that explains the page, and never from a first fit" {
   (skipped, missing) = ("1_1r 2_1v 3_2v", "1_1r 2_1v 4_2v")
-  expect visited("1-2", "", [skipped, missing]).order[2].note
+  expect surveyed("1-2", "", skipped, [missing]).order[2].note
     == "skipped: shot 3 follows straight on from shot 2"
-  expect visited("1-2", "", ["9_1r", missing, skipped]).order[2].note
+  expect surveyed("1-2", "", "9_1r", [missing, skipped]).order[2].note
     == "file missing: it was due as shot 3 (visit 2026-01-01)"
-  expect visited("1-4", "", ["10_1v 20_3v", "1_1r 2_2r 3_3r 4_4r 11_1v 13_3v 14_4v"]).order[3].note
+  expect surveyed("1-4", "", "10_1v 20_3v", ["1_1r 2_2r 3_3r 4_4r 11_1v 13_3v 14_4v"]).order[3].note
     == "file missing: it was due as shot 12 (visit 2026-01-01)"
-  expect visited("1-3", "", ["10_2v", "1_1r 2_1v 5_3r"]).order[2].note == "no picture"
+  expect surveyed("1-3", "", "10_2v", ["1_1r 2_1v 5_3r"]).order[2].note == "no picture"
 }
 
 test "a stretch goes on across a lost leaf, unless some visit has a picture of it" {
   (fronts, backs) = ("1_1r 2_2r 3_4r 4_5r", "1_1v 2_3v 3_4v 4_5v")
-  expect visited("1-5 2a", "2a", [fronts, backs]).order[3].note.starts_with("skipped opening:")
-  expect visited("1-5 2a", "2a", [fronts, backs, "bad1_2a"]).order[3].note.starts_with("skipped:")
+  expect surveyed("1-5 2a", "2a", fronts, [backs]).order[3].note.starts_with("skipped opening:")
+  expect surveyed("1-5 2a", "2a", fronts, [backs, "bad1_2a"]).order[3].note.starts_with("skipped:")
 }
 
 // Names the pages' shots in one visit, counting from 1.
@@ -450,7 +447,7 @@ test "inside a run of one side, no wrong label displaces another page's picture"
 
       var labels = copy run
       labels[slip_at] = named
-      found = visited("1-12", "", [names_for(earlier), names_for(labels)])
+      found = surveyed("1-12", "", names_for(earlier), [names_for(labels)])
       slip = "2026-01-01/{slip_at + 1}_{label_of(named)}.jpg"
       for page, row in found.order {
         expect row.file
@@ -491,32 +488,32 @@ test "a stray needs a page that's wanted, a run at both ends, and no neighbor of
     ("", "1_1v 2_2v 3_3r 4_4r 5_5v"),
     ("", "1_1v 2_2v 3_3r 4_4v 5_5v bad{each(2, 4)}_5r"),
   )
-  expect doubted_rows(visited("1-5", lost, [names])).filter(row => row.shot == 3) == []
+  expect doubted_rows(surveyed("1-5", lost, names)).filter(row => row.shot == 3) == []
 }
 
 test "a stray changes no earlier visit's reason, and no other page's" {
   backs = "1_1v 2_2v 3_3r 4_4v 5_5v"
-  expect visited("1-5", "", ["1_1v 2_2v 4_4v", backs]).order[5].note
+  expect surveyed("1-5", "", "1_1v 2_2v 4_4v", [backs]).order[5].note
     == "file missing: it was due as shot 3"
-  expect visited("1-5", "", ["1_1r 2_2r 3_3r 4_5r", backs]).order[6].note
+  expect surveyed("1-5", "", "1_1r 2_2r 3_3r 4_5r", [backs]).order[6].note
     == "skipped opening: shot 4 follows straight on from shot 3"
 }
 
 test "a true retake among pages of the other side is held back, as README.md warns" {
   first = names_for(shooting_order(:leaf_by_leaf)[..10])
-  found = visited("1-5", "", [first, "1_1v 2_2v 3_4r 4_4v 5_5v"])
+  found = surveyed("1-5", "", first, ["1_1v 2_2v 3_4r 4_4v 5_5v"])
   expect found.order[6].note == "retake 2026-01-01/3_4r.jpg not used"
   expect doubted_rows(found).map(row => copy row.note.last_bytes(9)) == ["may be 3v"]
 }
 
 test "a stale label among scattered retakes goes undoubted, as README.md warns" {
   first = List.filled_by(18, page => "{page + 1}_{label_of(page)}").join(" ")
-  found = visited("1-9", "", [first, "1_3r 2_3r 3_9v"])
+  found = surveyed("1-9", "", first, ["1_3r 2_3r 3_9v"])
   expect found.order[4].file == "2026-01-01/2_3r.jpg" and doubted_rows(found) == []
 }
 
 test "a marked page's picture still settles iv, and a guessed one says what else it could mean" {
-  files = "1_i 2_iv".words().map(name => File { path: "{name}.jpg" })
+  files = files_in("", "1_i 2_iv")
   expect of(catalog.describe("A", "i-iv", "", "i:r"), files).order[1].file == "2_iv.jpg"
   expect of(catalog.describe("A", "i-iv", "", "i:v"), files).set_aside.map(row => row.note)
     == ["marked for rescan; label could also mean iv-r"]
