@@ -34,9 +34,28 @@ fn shooting_order(method: Method) -> List<Int> {
   }
 }
 
+// The camera's number for a shot, and the page that it really shows.
+data Shot { number: Int, page: Int }
+
+// Shoots the pages in turn. A page that's left out takes no number, and a repeated one takes two.
+fn shoot(method: Method, pages: [Int], first_number: Int = 1) -> List<Shot> {
+  var shots = List<Shot>(), number = first_number
+  for page in pages {
+    is_new_side = shots.last() is some(last) and last.page % 2 != page % 2
+    if method.counts_again and is_new_side { number = first_number }
+    shots.push(Shot { number, page })
+    number += 1
+  }
+
+  shots
+}
+
+// Returns the shot's name if it's given this page's label.
+fn Shot.named_for(self, page: Int) -> Text { "{@number}_{label_of(page)}" }
+
 // Names the pages' shots in one visit, counting from 1.
 fn names_for(pages: [Int]) -> Text {
-  List.filled_by(pages.size, at => "{at + 1}_{label_of(pages[at])}").join(" ")
+  shoot(:leaf_by_leaf, pages).map(shot => shot.named_for(shot.page)).join(" ")
 }
 
 test "each slip is found and named, however the book was shot" {
@@ -49,17 +68,13 @@ test "each slip is found and named, however the book was shot" {
       else => [page]
     }
 
-    var names = "", shot = 100, label = ""
-    for at, shown in shooting_order(method) {
-      if method.counts_again and at == 12 { shot = 100 }
-      is_missed = missed.has(shown)
-      if is_missed and slip is :turns_two_leaves | :leaf_has_fallen_out | :misses_a_page {
-        continue
-      }
-
-      shot += 1
-      if not is_missed { label = label_of(shown) }
-      if not (is_missed and slip is :loses_a_file) { names.add("{shot}_{label} ") }
+    uses_a_number = slip is :loses_a_file | :forgets_to_change_label
+    order = shooting_order(method).filter(shown => uses_a_number or not missed.has(shown))
+    var names = "", labeled = 0
+    for shot in shoot(method, order, first_number: 101) {
+      is_missed = missed.has(shot.page)
+      if not is_missed { labeled = shot.page }
+      if not (is_missed and slip is :loses_a_file) { names.add("{shot.named_for(labeled)} ") }
     }
 
     requests = surveyed("1-12", "", names).order.filter(row => row.status is :fetch)
@@ -77,13 +92,12 @@ test "only the shot with a stale label is doubted, and it displaces no picture" 
 
     // The stale shot is always in a checked format, so that only the doubt can hold it back.
     var files = List<File>(), expected = List<Text?>.filled(24, none)
-    for at, shown in order {
-      shot = if method.counts_again { at % 12 + 1 } else { at + 1 }
+    for at, shot in shoot(method, order) {
       if at == slip_at {
-        files.push(File { path: "{shot}_{label_of(order[at - 1])}.jpg" })
+        files.push(File { path: "{shot.named_for(order[at - 1])}.jpg" })
       } else {
-        files.push(File { path: "{shot}_{label_of(shown)}.{extension}" })
-        expected[shown] = files[at].path
+        files.push(File { path: "{shot.named_for(shot.page)}.{extension}" })
+        expected[shot.page] = files[at].path
       }
     }
 
@@ -105,16 +119,14 @@ test "a slip that uses up a shot is traced anywhere inside a run, wherever there
     for retaken in order {
       if retaken == missed { continue }
 
-      var names = "", shot = 0, doubted = List<Text>(), latest = List<Text?>.filled(24, none)
-      for at, shown in order {
-        if method.counts_again and at == 12 { shot = 0 }
-        for _ in 0..1 + Int(shown == retaken) {
-          shot += 1
-          if shown == missed and slip is :loses_a_file { continue }
-          name = "{shot}_{label_of(if shown == missed { order[at - 1] } else { shown })}"
-          names.add("{name} ")
-          if shown == missed { doubted.push("{name}.jpg") } else { latest[shown] = "{name}.jpg" }
-        }
+      var names = "", doubted = List<Text>(), latest = List<Text?>.filled(24, none)
+      with_retake = order.flat_map(page => List.filled(1 + Int(page == retaken), page))
+      for shot in shoot(method, with_retake) {
+        is_missed = shot.page == missed
+        if is_missed and slip is :loses_a_file { continue }
+        name = shot.named_for(if is_missed { order[slip_at - 1] } else { shot.page })
+        names.add("{name} ")
+        if is_missed { doubted.push("{name}.jpg") } else { latest[shot.page] = "{name}.jpg" }
       }
 
       // With 10v missed, the run of backs breaks beside 11v, which then counts as a rescan. So a
@@ -145,12 +157,11 @@ test "a rescan changes no other page, and no doubt, however the book was shot" {
     if method is not :leaf_by_leaf and start <= 12 and start + length >= 12 { continue }
 
     var files = List<File>()
-    for at, shown in order {
-      shot = if method.counts_again { at % 12 + 1 } else { at + 1 }
+    for at, shot in shoot(method, order) {
       if not (start <= at < start + length) {
-        files.push(File { path: "{shot}_{label_of(shown)}.jpg" })
+        files.push(File { path: "{shot.named_for(shot.page)}.jpg" })
       } else if slip is :forgets_to_change_label {
-        files.push(File { path: "{shot}_{label_of(order[start - 1])}.jpg" })
+        files.push(File { path: "{shot.named_for(order[start - 1])}.jpg" })
       }
     }
 
@@ -215,24 +226,26 @@ test "a true retake among pages of the other side is held back, as README.md war
 }
 
 test "a stale label among scattered retakes goes undoubted, as README.md warns" {
-  first = List.filled_by(18, page => "{page + 1}_{label_of(page)}").join(" ")
+  first = names_for(shooting_order(:leaf_by_leaf)[..18])
   found = surveyed("1-9", "", first, ["1_3r 2_3r 3_9v"])
   expect found.order[4].file == "2026-01-01/2_3r.jpg" and doubted_rows(found) == []
 }
+
+const numerals: List<Text> = [
+  "i", "ii", "iii", "iv", "v", "x", "xi", "xii", "xiii", "xiv", "xv", "xvi",
+]
 
 test "Roman labels that have two readings are placed rightly, however the book was shot" {
   method = each(Method.all)
   extensions = each("jpg", "jpg nef")
   has_subfolders = each(false, true)
-  numerals = "i ii iii iv v x xi xii xiii xiv xv xvi".words().list()
   var files = List<File>(), expected = List<Text?>.filled(24, none)
-  for at, shown in shooting_order(method) {
-    shot = if method.counts_again { at % 12 + 1 } else { at + 1 }
-    folder = if has_subfolders { ["fronts/", "backs/"][shown % 2] } else { "" }
+  for Shot { number, page } in shoot(method, shooting_order(method)) {
+    folder = if has_subfolders { ["fronts/", "backs/"][page % 2] } else { "" }
     for extension in extensions.words() {
-      path = "{folder}{shot}_{numerals[shown / 2]}{["", "v"][shown % 2]}.{extension}"
+      path = "{folder}{number}_{numerals[page / 2]}{["", "v"][page % 2]}.{extension}"
       files.push(File { path })
-      expected[shown] = path
+      expected[page] = path
     }
   }
 
@@ -245,12 +258,10 @@ test "just the labels that the neighboring shots settled say what else they coul
   method = each(Method.all)
   front = each("", "r")
   (extension, ending) = each(("jpg", ""), ("raf", "; not checked for damage"))
-  numerals = "i ii iii iv v x xi xii xiii xiv xv xvi".words().list()
   labels = List.filled_by(24, page => "{numerals[page / 2]}{[front, "v"][page % 2]}")
   var files = List<File>()
-  for at, shown in shooting_order(method) {
-    shot = if method.counts_again { at % 12 + 1 } else { at + 1 }
-    files.push(File { path: "{shot}_{labels[shown]}.{extension}" })
+  for Shot { number, page } in shoot(method, shooting_order(method)) {
+    files.push(File { path: "{number}_{labels[page]}.{extension}" })
   }
 
   // Only where fronts have no side written do two pages share a label.
