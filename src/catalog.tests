@@ -41,23 +41,25 @@ test "a Roman leaf's sheets follow it or are refused, if each is written as a nu
 const kinds = ["i ii iii iv v", "8 9 10 11", "9a 9b 9c"]
 
 type Kind = Int where 0 <= it <= 2
-data Loss { kind: Kind, start: u8, length: u8, is_capital: Bool }
 
-// Returns an item of a cell, and the leaves that it lists.
-fn written(loss: Loss, dash: Str) -> (Text, List<Text>) {
-  all = kinds[loss.kind].words().list()
-  range = all[Int(loss.start) % all.size..].first_items(1 + Int(loss.length) % all.size)
-  item = if range is [only] { copy only } else { "{range[0]}{dash}{range[range.size - 1]}" }
-  (if loss.is_capital { item.upper_ascii() } else { item }, range.map(leaf => copy leaf))
+// A leaf or a range, in a lost cell or a rescan cell.
+data Item { kind: Kind, start: u8, length: u8, is_capital: Bool }
+
+// Returns an item's text, and the leaves that it lists.
+fn written(item: Item, dash: Str) -> (Text, List<Text>) {
+  all = kinds[item.kind].words().list()
+  range = all[Int(item.start) % all.size..].first_items(1 + Int(item.length) % all.size)
+  text = if range is [only] { copy only } else { "{range[0]}{dash}{range[range.size - 1]}" }
+  (if item.is_capital { text.upper_ascii() } else { text }, range.map(leaf => copy leaf))
 }
 
-test "a lost cell is accepted and understood, however it's written" (losses: List<Loss>) {
+test "a lost cell is accepted and understood, however it's written" (items: List<Item>) {
   separator = each(" ", ",", "; ", "\t", "\r\n")
   dash = each("-", "–")
   var cell = "", lost = Set<Text>()
-  for loss in losses {
-    (item, range) = written(loss, dash)
-    cell.add(item)
+  for item in items {
+    (text, range) = written(item, dash)
+    cell.add(text)
     cell.add(separator)
     for leaf in range { lost.add(leaf) }
   }
@@ -189,13 +191,13 @@ test "only a rescan cell takes a side" {
   expect leaves_of("1 2:r", "") == expected and leaves_of("1-3", "2:r") == expected
 }
 
-test "a rescan cell is accepted and understood, however it's written" (items: List<(Loss, Side?)>) {
+test "a rescan cell is accepted and understood, however it's written" (items: List<(Item, Side?)>) {
   separator = each(" ", ",", "; ", "\t", "\r\n")
   dash = each("-", "–")
   var cell = "", marked = Set<(Text, Side)>()
-  for (loss, only) in items {
-    (item, range) = written(loss, dash)
-    cell.add(item + (only.map(side => ":{side.mark}") else "") + separator)
+  for (item, only) in items {
+    (text, range) = written(item, dash)
+    cell.add(text + (only.map(side => ":{side.mark}") else "") + separator)
     for leaf in range {
       for side in Side.all {
         if only is none or only == side { marked.add((leaf, side)) }
