@@ -1,9 +1,10 @@
 // Checks that a picture is whole. Pixels aren't decoded.
+import io
 import ./boxes
 import ./jpeg
 import ./png
 import ./tiff
-import ./window { Damage, Window }
+import ./window { Damage, HugeNumber, Window }
 
 // What a file's extension says it holds. `plain` is a JPEG, a PNG or a TIFF, whichever its first
 // bytes give, and a JPEG or a PNG will do for the others too.
@@ -34,9 +35,14 @@ fn check(edit file: Window, family: Family) {
 }
 
 pub fn find_damage(take file: Window, family: Family) -> Damage? {
-  check(edit file, family) catch Damage(damage) {
-    // Outside the plain formats, all that lies past a file's end makes it cut short, however far.
-    return if damage is :huge_number and family is not :plain { :cut_short } else { damage }
+  check(edit file, family) catch failure {
+    match failure {
+      Damage(damage) => return damage
+
+      // Outside the plain formats, all that lies past a file's end makes it cut short, however far.
+      HugeNumber(_) => return if family is :plain { :malformed } else { :cut_short }
+      io.Error(e) => fail e
+    }
   }
 
   none

@@ -1,6 +1,6 @@
 // Checks that each directory of a TIFF, and all the pixels that it points to, lie inside the file.
 // Many cameras' raw files have the same form.
-import ./window { ByteOrder, Damage, Window }
+import ./window { ByteOrder, Damage, HugeNumber, Window }
 
 // `width` is the size of a position or a count of values, and `count_width` of a count of fields.
 pub table Layout | signature: [u8] | order: ByteOrder | width: Size | count_width: Size {
@@ -38,7 +38,7 @@ data Values { at: Int, count: Size, width: Size }
 fn read_field(edit file: Window, layout: Layout, at: Int) -> Values? {
   width = try value_width(file.number(at + 2, 2, layout.order))
   count = file.number(at + 4, layout.width, layout.order)
-  size = Size.of(count * width) else fail Damage.huge_number
+  size = Size.of(count * width) else fail HugeNumber {}
   inside = at + 4 + layout.width
   start = if size <= layout.width {
     inside

@@ -6,8 +6,11 @@ pub table Damage | message: Str {
   unknown_format | "not a JPEG, PNG or TIFF inside"
   cut_short      | "cut short"
   malformed      | "damaged"
-  huge_number    | "damaged"  // a position or a size that's beyond the end of any file
 }
+
+// A position or a size that's beyond the end of any file. What damage that shows depends on the
+// format.
+pub data HugeNumber {}
 
 pub type ByteOrder = big | little
 
@@ -52,7 +55,7 @@ pub fn Window.number(edit self, at: Int, width: Size, order: ByteOrder = :big) -
     number = number * 256 + bytes[if order is :big { index } else { width - 1 - index }]
   }
 
-  Size.of(number) else fail Damage.huge_number
+  Size.of(number) else fail HugeNumber {}
 }
 
 pub fn Window.starts_with(edit self, signature: [u8]) -> Bool {
