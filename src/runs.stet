@@ -231,13 +231,16 @@ pub fn shots_in_step(pages: [Page], shots: [Set<Size>]) -> Set<(Size, Int)> {
 // This stands for the first shot of a page that has none.
 const no_shot = Int.max_value()
 
+// No shot number is below this, so it stands for a page that was shot in its turn.
+const never_missed = 0
+
 // Returns the shot number below which a page counts as missed.
 fn missed_until(page: Size, shots: [Set<Size>], in_step: Set<(Size, Int)>) -> Int {
   claim every last in 0..result { is_missed(page, shots, in_step, last) }
 
   var first = no_shot
   for shot in shots[page] {
-    if in_step.has((page, shot)) { return 0 }
+    if in_step.has((page, shot)) { return never_missed }
     first = min(first, shot)
   }
 
