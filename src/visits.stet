@@ -4,48 +4,43 @@ import system
 import time
 import ./pictures { File, Picture }
 
-// A folder whose date isn't in the calendar, or isn't written as a visit's.
-pub data BadDate { notebook: Text, folder: Text }
+// Why a folder that begins with a date can't be a visit. If a mistyped one joined the undated
+// visit, its retakes would lose to older pictures.
+pub table Problem | message: Str {
+  mistyped        | "write its date as YYYY-MM-DD"
+  not_in_calendar | "its date isn't in the calendar"
+}
+
+pub data BadDate { notebook: Text, folder: Text, problem: Problem }
 
 pub BadDate is Shown {
   fn text(self) -> Text {
-    problem = if is_dated(@folder) {
-      "its date isn't in the calendar"
-    } else {
-      "write its date as YYYY-MM-DD"
-    }
-
-    printf.replace_control_chars("\"{@notebook}/{@folder}\": {problem}")
+    printf.replace_control_chars("\"{@notebook}/{@folder}\": {@problem.message}")
   }
-}
-
-const date_form = "0000-00-00"
-
-// Says whether a name begins with YYYY-MM-DD and no further digit.
-fn is_dated(name: Str) -> Bool {
-  if name.size < date_form.size { return false }
-  for at, mark in date_form.bytes {
-    fits = if mark.is_digit() { name[at].is_digit() } else { name[at] == mark }
-    if not fits { return false }
-  }
-
-  name.size == date_form.size or not name[date_form.size].is_digit()
 }
 
 const digits = ascii_set("0123456789")
 
-// Says whether a name begins with a date in any usual form, such as 2026-5-11 or 2026_05_11.
-fn looks_dated(name: Str) -> Bool {
+// Returns the date that a name begins with, in any usual form, such as 2026-5-11 or 2026_05_11.
+fn leading_date(name: Str) -> Str? {
   var end = name.skip(0, digits)
-  if end != 4 { return false }
+  if end != 4 { return none }
   for _ in 0..2 {
-    if name.get(end) is not some('-' | '_' | '.') { return false }
+    if name.get(end) is not some('-' | '_' | '.') { return none }
     start = end + 1
     end = name.skip(start, digits)
-    if end - start is not 1 | 2 { return false }
+    if end - start is not 1 | 2 { return none }
   }
 
-  true
+  name[..end]
+}
+
+type Dating = undated | dated | bad(Problem)
+
+fn dating_of(folder: Str) -> Dating {
+  date = leading_date(folder) else return :undated
+  if date.bytes is not [_, _, _, _, '-', _, _, '-', _, _] { return :bad(:mistyped) }
+  if time.Date.parse(date) is none { :bad(:not_in_calendar) } else { :dated }
 }
 
 // Returns the first folder in a file's path, or nothing if it has none.
@@ -57,18 +52,12 @@ fn top_folder(path: Str) -> Str {
 // Returns the name of the dated visit that a file is in.
 pub fn folder_of(path: Str) -> Str? {
   folder = top_folder(path)
-  if is_dated(folder) { folder } else { none }
+  if dating_of(folder) is :dated { folder } else { none }
 }
 
 // Returns the bytes of that name, which is empty for the undated visit. A name that isn't UTF-8
 // would sort elsewhere as text.
 fn sort_key(path: Str) -> List<u8> { system.raw_name_bytes(folder_of(path) else "") }
-
-fn has_bad_date(path: Str) -> Bool {
-  // A mistyped date would join the undated visit, and its retakes would lose to older pictures.
-  folder = folder_of(path) else return looks_dated(top_folder(path))
-  time.Date.parse(folder.first_bytes(date_form.size)) is none
-}
 
 // Numbers the keys in their order. The empty one is 0, and no other is, even if it's missing.
 fn rank(keys: [List<u8>]) -> List<Size> {
@@ -106,7 +95,7 @@ fn position(known: [List<u8>], key: List<u8>) -> Size {
 
 // Gives each file the number of its visit.
 pub fn assign(notebook: Str, files: [File]) -> List<File> {
-  claim fails == any file in files { has_bad_date(file.path) }
+  claim fails == any file in files { dating_of(top_folder(file.path)) is :bad(_) }
 
   // Nothing else about a file changes.
   claim if succeeds {
@@ -124,10 +113,13 @@ pub fn assign(notebook: Str, files: [File]) -> List<File> {
     }
   }
 
-  misdated = files.filter(file => has_bad_date(file.path))
-  if misdated.min_by(file => system.raw_name_bytes(top_folder(file.path))) is some(file) {
-    fail BadDate { notebook, folder: top_folder(file.path) }
-  }
+  bad_dates = files.filter_map(file => {
+    folder = top_folder(file.path)
+    :bad(problem) = dating_of(folder) else return none
+    BadDate { notebook, folder, problem }
+  })
+
+  if bad_dates.min_by(bad => system.raw_name_bytes(bad.folder)) is some(first) { fail first }
 
   numbers = rank(files.map(file => sort_key(file.path)))
   List.filled_by(files.size, at => File { ..files[at], visit: numbers[at] })

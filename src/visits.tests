@@ -3,7 +3,7 @@ test folder_of {
   "2026-04-20 rescans/card/1_1r.jpg" => "2026-04-20 rescans"
   "2026-04-20-2/.hidden"             => "2026-04-20-2"
   "2026-04-20é/1_1r.jpg"             => "2026-04-20é"
-  "2026-13-45/1_1r.jpg"              => "2026-13-45"
+  "2026-13-45/1_1r.jpg"              => none
   "2026-04-201/1_1r.jpg"             => none
   "2026-04-2/1_1r.jpg"               => none
   "2026-04-2é/1_1r.jpg"              => none
@@ -12,6 +12,14 @@ test folder_of {
   " 2026-04-20/1_1r.jpg"             => none
   "retakes/2026-04-20/1_1r.jpg"      => none
   "2026-04-20 1_1r.jpg"              => none
+}
+
+test dating_of {
+  "2026-04-20 b" => :dated
+  "2026-13-45"   => :bad(:not_in_calendar)
+  "2026-13-4"    => :bad(:mistyped)
+  "2026-04_20"   => :bad(:mistyped)
+  "2026-04-201"  => :undated
 }
 
 fn numbers(names: [Text]) -> List<Size> {
@@ -35,6 +43,7 @@ test "a date has to be in the calendar" {
   expect numbers(["9999-99-99", "2026-01-01", "{date} backs"]) fails BadDate {
     notebook: "A",
     folder: "{date} backs",
+    problem: :not_in_calendar,
   }
 }
 
