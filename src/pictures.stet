@@ -1,6 +1,7 @@
 // The files in a notebook's folder, matched to the catalog's pages by their names.
 import system { FsError }
-import ./catalog { Book, Page }
+import ./ambiguity
+import ./catalog { Book }
 import ./formats/window { Damage }
 import ./labels { Label }
 import ./names { Name, Naming }
@@ -205,98 +206,7 @@ fn identify_file(file: File, naming: Naming, book: Book, pages: Map<Label, Size>
   }
 }
 
-// Says whether the folder always writes the side on its Roman fronts, as in iir.
-fn marks_roman_fronts(book: Book, found: [Picture]) -> Bool {
-  var has_marked = false
-  for picture in found {
-    :page(at) = picture.subject else continue
-    label = book.pages[at].label
-    if label.leaf.numbering is not :roman or label.side is :back { continue }
-    if labels.parse_leaf(picture.label) is not none { return false }
-    has_marked = true
-  }
-
-  has_marked
-}
-
-// Takes two positions in a list of whole leaves' pages, and says whether some run would shoot
-// `next` straight after `step`. Only backs are shot in reverse.
-fn can_follow(step: Size, next: Size) -> Bool {
-  next - step is 1 | 2 or (next - step == -2 and step % 2 == 1)
-}
-
-// Several files may have one shot number, if the camera saves two formats or counted again.
-data Sighting { visit: Size, shot: Int, page: Size }
-
-fn sighting_of(picture: Picture) -> Sighting? {
-  :page(page) = picture.subject else return none
-  Sighting { visit: picture.visit, shot: picture.order(), page }
-}
-
-// What the labels that have just one meaning show. `kept` is the leaves that aren't lost, and
-// `turned_up` is the lost ones that each visit has a picture of. Both are sorted, and give a leaf
-// by the position of its front.
-data Known { sightings: Set<Sighting>, kept: List<Size>, turned_up: Map<Size, List<Size>> }
-
-fn front_of(page: Size) -> Size { page - page % 2 }
-
-fn Known.new(pages: [Page], found: [Picture]) -> Known {
-  sightings = Set.of(found.filter_map(sighting_of))
-  var kept = List<Size>(), turned_up = Map<Size, List<Size>>()
-  for front in 0..pages.size by 2 {
-    if not pages[front].is_lost { kept.push(front) }
-  }
-
-  for Sighting { visit, page, .. } in sightings {
-    if pages[page].is_lost { turned_up.get_or_insert(visit, []).push(front_of(page)) }
-  }
-
-  for _, edit leaves in turned_up {
-    leaves.sort()
-    leaves.dedup()
-  }
-
-  Known { sightings, kept, turned_up }
-}
-
-// Returns the part of a sorted list that has the nearest leaves before and after this one.
-fn leaves_near(leaf: Size, leaves: [Size]) -> [Size] {
-  at = leaves.partition_point(other => other < leaf)
-  leaves[max(at - 1, 0)..].first_items(3)
-}
-
-// Returns the pages of this page's leaf, and of at least the one on each side, as the visit met
-// them. It passed over any other lost leaf that it has no picture of.
-fn Known.pages_near(self, visit: Size, page: Size) -> List<Size> {
-  leaf = front_of(page)
-  var leaves: List<Size> = [leaf]
-  leaves.extend(leaves_near(leaf, @kept))
-  if @turned_up.get(visit) is some(lost) { leaves.extend(leaves_near(leaf, lost)) }
-  leaves.sort()
-  leaves.dedup()
-  leaves.flat_map(front => [front, front + 1])
-}
-
-// Counts how many of the two shot numbers beside this one in its visit agree that it shows `page`.
-fn Known.votes_for(self, visit: Size, shot: Int, page: Size) -> Int {
-  near = @pages_near(visit, page)
-  own = near.find(page) else panic("a page is near itself")
-  var before = false, after = false
-  for step, other in near {
-    if can_follow(step, own) and @sightings.has(Sighting { visit, shot: shot - 1, page: other }) {
-      before = true
-    }
-
-    if can_follow(own, step) and @sightings.has(Sighting { visit, shot: shot + 1, page: other }) {
-      after = true
-    }
-  }
-
-  Int(before) + Int(after)
-}
-
-// Settles labels such as iv, by the folder's habits or else by the neighboring shots. All of them
-// are judged before any is changed, so that one guess can't lead to another.
+// Matches each picture whose label can mean two pages to one of them, if that can be settled.
 fn settled(naming: Naming, book: Book, pages: Map<Label, Size>, found: [Picture]) -> List<Picture> {
   proved require is_index(pages, book)
     and every picture in found { agrees_with_name(picture, naming, book) }
@@ -308,27 +218,13 @@ fn settled(naming: Naming, book: Book, pages: Map<Label, Size>, found: [Picture]
 
   claim every picture in result { agrees_with_name(picture, naming, book) }
 
-  is_always_back = marks_roman_fronts(book, found)
-  known = Known(book.pages, found)
+  rule = ambiguity.rule_for(book.pages, found)
   List.filled_by(found.size, at => {
     picture = found[at]
     if picture.subject is not :unknown(:ambiguous) { return picture }
-    readings = pages_named(picture.label, pages)
-    fitting = readings.filter(page => {
-      if is_always_back {
-        book.pages[page].label.side is :back
-      } else {
-        votes = known.votes_for(picture.visit, picture.order(), page)
-        readings.all(other => {
-          other == page or known.votes_for(picture.visit, picture.order(), other) < votes
-        })
-      }
-    })
-
-    prove every page in fitting { is_named_for(picture.path, naming, book, page) }
-    [page] = fitting else return picture
-    could_mean = if is_always_back { none } else { readings.first_where(other => other != page) }
-    Picture { ..picture, subject: :page(page), could_mean }
+    choice = rule.choose(picture, pages_named(picture.label, pages), book.pages) else return picture
+    prove is_named_for(picture.path, naming, book, choice.page)
+    Picture { ..picture, subject: :page(choice.page), could_mean: choice.could_mean }
   })
 }
 

@@ -22,7 +22,7 @@ test subjects {
   "i-iv", "1_iv.jpg"                       => "ambiguous"
 }
 
-test "iv is a back in a folder that marks its Roman fronts, wherever it was shot" {
+test "iv is a back in a folder that writes the side on Roman fronts, wherever it was shot" {
   expect subjects("i-v", "1_iiir.jpg 2_iv.jpg") == "iii-r i-v"
 }
 
@@ -49,7 +49,7 @@ test "only the shots of its own visit are neighbors of iv" {
   expect subjects("i-v", "1_i.jpg 2026-01-01/1_iii.jpg 2026-01-01/2_iv.jpg") == "i-r iii-r iv-r"
 }
 
-test "the habit of marking Roman fronts is judged over all the visits" {
+test "the habit of writing the side on Roman fronts is judged over all the visits" {
   expect subjects("i-v", "1_iiir.jpg 2026-01-01/9_iv.jpg") == "iii-r i-v"
   expect subjects("i-v", "1_ii.jpg 2026-01-01/1_iiir.jpg 2026-01-01/9_iv.jpg")
     == "ii-r iii-r ambiguous"

@@ -4,7 +4,13 @@ import ./labels { Side }
 import ./pictures { Picture }
 
 // The ways of working through a book. Turning the pile over gives the backs in reverse.
-pub type Run = both_sides | fronts | backs | backs_reversed
+// `stride` is how many pages on each shot is from the one before.
+pub table Run    | stride: Int {
+  both_sides     | 1
+  fronts         | 2
+  backs          | 2
+  backs_reversed | -2
+}
 
 pub fn Run.takes(self, side: Side) -> Bool {
   claim result == (self is :both_sides or (self is :fronts) == (side is :front))
