@@ -3,8 +3,7 @@
 import ./catalog { Page }
 import ./labels { Side }
 import ./pictures { Picture }
-import ./placement
-import ./runs { Finding, Run }
+import ./runs { Finding, Run, Slot }
 
 pub table Skip | message: Str {
   opening      | "skipped opening"
@@ -52,8 +51,8 @@ fn pictures_by_shot(pictures: [Picture], visit: Size) -> Map<Size, List<Size>> {
   holders
 }
 
-fn is_named_for_other_side(picture: Picture, run: Run, pages: [Page]) -> Bool {
-  picture.subject is :page(page) and not run.takes(pages[page].label.side)
+fn is_named_for_other_side(picture: Picture, run: Run, slots: [Slot]) -> Bool {
+  picture.subject is :page(page) and not run.takes(slots[page].side)
 }
 
 // If the camera started counting again for the other side's run, that run has the same numbers.
@@ -61,12 +60,12 @@ fn is_named_for_other_side(picture: Picture, run: Run, pages: [Page]) -> Bool {
 fn is_from_other_run(
   picture: Picture,
   run: Run,
-  pages: [Page],
+  slots: [Slot],
   shots: [Set<Size>],
   in_step: Set<(Size, Int)>,
 ) -> Bool {
   picture.subject is :page(page)
-    and not run.takes(pages[page].label.side)
+    and not run.takes(slots[page].side)
     and (shots[page].size == 1 or in_step.has((page, picture.order())))
 }
 
@@ -75,7 +74,7 @@ fn is_from_other_run(
 fn strays_at(
   shot: Size,
   run: Run,
-  pages: [Page],
+  slots: [Slot],
   pictures: [Picture],
   holders: Map<Size, List<Size>>,
 ) -> List<Size> {
@@ -83,58 +82,55 @@ fn strays_at(
     (holders.get(shot) is some(own) and own.has(at))
       and at < pictures.size
       and pictures[at].subject is :page(page)
-      and page < pages.size
-      and not run.takes(pages[page].label.side)
+      and page < slots.size
+      and not run.takes(slots[page].side)
   }
 
   claim result.is_empty() or every number, beside in holders {
     if number - shot is 1 | -1 {
-      every at in beside { not is_named_for_other_side(pictures[at], run, pages) }
+      every at in beside { not is_named_for_other_side(pictures[at], run, slots) }
     }
   }
 
   for number in [shot - 1, shot + 1] {
     beside = holders.get(Size.of(number) else continue) else continue
-    if beside.any(at => is_named_for_other_side(pictures[at], run, pages)) { return [] }
+    if beside.any(at => is_named_for_other_side(pictures[at], run, slots)) { return [] }
   }
 
-  (holders.get(shot) else []).filter(at => is_named_for_other_side(pictures[at], run, pages))
+  (holders.get(shot) else []).filter(at => is_named_for_other_side(pictures[at], run, slots))
 }
 
 // The usual grounds for doubt: in some run, the picture has the very shot number that was due to
-// the page, which isn't lost. They don't touch the one shot of a page that the run doesn't take.
-pub spec fn has_grounds(picture: Picture, page: Int, pages: [Page], shots: [Set<Size>]) -> Bool {
+// the page, which is wanted. They don't touch the one shot of a page that the run doesn't take.
+pub spec fn has_grounds(picture: Picture, page: Int, slots: [Slot], shots: [Set<Size>]) -> Bool {
   opaque
-  0 <= page < pages.size
-    and not pages[page].is_lost
-    and picture.shot is some(shot)
-    and any run: Run {
-      in_step = runs.shots_in_step(pages, shots)
-      runs.was_due(run.order(pages, shots), shots, in_step, page, shot, must_be_enclosed: false)
-        and not (picture.subject is :page(own)
-          and own < pages.size
-          and own < shots.size
-          and shots[own].size == 1
-          and not run.takes(pages[own].label.side))
-    }
+  0 <= page < slots.size and slots[page].is_wanted and picture.shot is some(shot) and any run: Run {
+    in_step = runs.shots_in_step(slots, shots)
+    runs.was_due(run.order(slots, shots), shots, in_step, page, shot, must_be_enclosed: false)
+      and not (picture.subject is :page(own)
+        and own < slots.size
+        and own < shots.size
+        and shots[own].size == 1
+        and not run.takes(slots[own].side))
+  }
 }
 
 // The only other grounds: it has that number in an enclosed gap in a run of just the other side,
 // and no page of its own side has the number before or after.
-pub spec fn is_stray(picture: Picture, page: Int, pages: [Page], shots: [Set<Size>]) -> Bool {
+pub spec fn is_stray(picture: Picture, page: Int, slots: [Slot], shots: [Set<Size>]) -> Bool {
   opaque
-  0 <= page < pages.size
-    and not pages[page].is_lost
+  0 <= page < slots.size
+    and slots[page].is_wanted
     and picture.shot is some(shot)
     and picture.subject is :page(own)
-    and own < pages.size
+    and own < slots.size
     and (any run: Run {
-      in_step = runs.shots_in_step(pages, shots)
-      runs.was_due(run.order(pages, shots), shots, in_step, page, shot, must_be_enclosed: true)
-        and not run.takes(pages[own].label.side)
+      in_step = runs.shots_in_step(slots, shots)
+      runs.was_due(run.order(slots, shots), shots, in_step, page, shot, must_be_enclosed: true)
+        and not run.takes(slots[own].side)
     })
     and every other, taken in shots {
-      if other < pages.size and pages[other].label.side == pages[own].label.side {
+      if other < slots.size and slots[other].side == slots[own].side {
         every number in taken { number != shot - 1 and number != shot + 1 }
       }
     }
@@ -147,10 +143,10 @@ pub spec fn is_between(page: Int, one: Int, other: Int) -> Bool {
 // Whatever the runs, a doubt needs a page that's wanted, and that had no shot when the camera went
 // from one side of it to the other, taking this picture on the way. So the last shot of all is
 // never doubted.
-pub proof fn doubt_needs_a_gap(picture: Picture, page: Size, pages: [Page], shots: [Set<Size>]) {
-  require shots.size == pages.size
-  require has_grounds(picture, page, pages, shots) or is_stray(picture, page, pages, shots)
-  claim page < pages.size and not pages[page].is_lost
+pub proof fn doubt_needs_a_gap(picture: Picture, page: Size, slots: [Slot], shots: [Set<Size>]) {
+  require shots.size == slots.size
+  require has_grounds(picture, page, slots, shots) or is_stray(picture, page, slots, shots)
+  claim page < slots.size and slots[page].is_wanted
   claim any from in 0..shots.size {
     any to in 0..shots.size {
       is_between(page, from, to)
@@ -167,22 +163,22 @@ pub proof fn doubt_needs_a_gap(picture: Picture, page: Size, pages: [Page], shot
 pub data Fitting { causes: List<Cause>, suspects: List<List<Size>>, strays: List<List<Size>> }
 
 // Fits one visit's numbers to its gaps, as if there were no other visit.
-pub fn fit_visit(pages: [Page], pictures: [Picture], visit: Size) -> Fitting {
-  claim result.causes.size == pages.size and result.suspects.size == pages.size
+pub fn fit_visit(slots: [Slot], pictures: [Picture], visit: Size) -> Fitting {
+  claim result.causes.size == slots.size and result.suspects.size == slots.size
   claim every page, suspects in result.suspects {
     every at in suspects {
       at < pictures.size
         and pictures[at].visit == visit
-        and has_grounds(pictures[at], page, pages, runs.shots_by_page(pages.size, pictures, visit))
+        and has_grounds(pictures[at], page, slots, runs.shots_by_page(slots.size, pictures, visit))
     }
   }
 
-  claim result.strays.size == pages.size
+  claim result.strays.size == slots.size
   claim every page, strays in result.strays {
     every at in strays {
       at < pictures.size
         and pictures[at].visit == visit
-        and is_stray(pictures[at], page, pages, runs.shots_by_page(pages.size, pictures, visit))
+        and is_stray(pictures[at], page, slots, runs.shots_by_page(slots.size, pictures, visit))
     }
   }
 
@@ -192,25 +188,26 @@ pub fn fit_visit(pages: [Page], pictures: [Picture], visit: Size) -> Fitting {
     }
   }
 
-  shots = runs.shots_by_page(pages.size, pictures, visit)
-  in_step = runs.shots_in_step(pages, shots)
-  findings = runs.trace_gaps(pages, shots, in_step)
+  shots = runs.shots_by_page(slots.size, pictures, visit)
+  in_step = runs.shots_in_step(slots, shots)
+  findings = runs.trace_gaps(slots, shots, in_step)
   holders = pictures_by_shot(pictures, visit)
-  var causes = List.filled(pages.size, Cause.unknown)
-  var suspects = List.filled(pages.size, List<Size>())
-  var strays = List.filled(pages.size, List<Size>())
-  for page in 0..pages.size {
-    // A lost page that was shot later has its place in a gap, but is no cause for doubt.
-    if pages[page].is_lost { continue }
+  var causes = List.filled(slots.size, Cause.unknown)
+  var suspects = List.filled(slots.size, List<Size>())
+  var strays = List.filled(slots.size, List<Size>())
+  for page in 0..slots.size {
+    // A page that isn't wanted but was shot later has its place in a gap, but is no cause for
+    // doubt.
+    if not slots[page].is_wanted { continue }
     for rank, finding in runs.best_of(findings[page]) {
       cause: Cause = match finding.trace {
         :passed_after(shot) => :passed_over(:page, shot)  // join_stretches gives the kind of skip.
         :due_at(shot) => {
           named = (holders.get(shot) else []).filter(
-            at => not is_from_other_run(pictures[at], finding.run, pages, shots, in_step)
+            at => not is_from_other_run(pictures[at], finding.run, slots, shots, in_step)
           )
           prove every at in named {
-            at < pictures.size and has_grounds(pictures[at], page, pages, shots)
+            at < pictures.size and has_grounds(pictures[at], page, slots, shots)
           }
 
           suspects[page].extend(named)
@@ -224,9 +221,9 @@ pub fn fit_visit(pages: [Page], pictures: [Picture], visit: Size) -> Fitting {
     // A stray counts even if another run goes on further.
     for finding in findings[page] {
       if finding.fit.is_enclosed and finding.trace is :due_at(shot) {
-        named = strays_at(shot, finding.run, pages, pictures, holders)
+        named = strays_at(shot, finding.run, slots, pictures, holders)
         prove every at in named {
-          at < pictures.size and is_stray(pictures[at], page, pages, shots)
+          at < pictures.size and is_stray(pictures[at], page, slots, shots)
         }
 
         strays[page].extend(named)
@@ -259,28 +256,6 @@ fn join_stretches(pages: [Page], edit reasons: [Reason?]) {
   }
 }
 
-// Returns the pages as a visit that works through the list meets them. It passes over those that
-// have a usable picture from an earlier visit, as it does the lost ones.
-pub fn pages_on_list(pages: [Page], pictures: [Picture], visit: Size) -> List<Page> {
-  claim result.size == pages.size
-  claim every at, page in pages {
-    result[at].label == page.label
-      and result[at].is_lost
-        == (page.is_lost or any picture in pictures {
-          picture.visit < visit and placement.can_stand_for(picture, at)
-        })
-  }
-
-  var listed = copy pages
-  for picture in pictures {
-    if picture.visit < visit and placement.usable_page(picture) is some(page) {
-      listed[page].is_lost = true
-    }
-  }
-
-  listed
-}
-
 // The numbers of the picture's own visit give grounds for doubt, in one of its two fits.
 pub spec fn has_grounds_in_visit(
   picture: Picture,
@@ -290,13 +265,23 @@ pub spec fn has_grounds_in_visit(
 ) -> Bool {
   opaque
   runs.shots_by_page(pages.size, pictures, picture.visit) returns _
-    and pages_on_list(pages, pictures, picture.visit) returns _
-    and (has_grounds(picture, page, pages, runs.shots_by_page(pages.size, pictures, picture.visit))
-      or is_stray(picture, page, pages, runs.shots_by_page(pages.size, pictures, picture.visit))
+    and runs.still_to_fetch(pages, pictures, picture.visit) returns _
+    and (has_grounds(
+      picture,
+      page,
+      runs.whole_book(pages),
+      runs.shots_by_page(pages.size, pictures, picture.visit),
+    )
+      or is_stray(
+        picture,
+        page,
+        runs.whole_book(pages),
+        runs.shots_by_page(pages.size, pictures, picture.visit),
+      )
       or has_grounds(
         picture,
         page,
-        pages_on_list(pages, pictures, picture.visit),
+        runs.still_to_fetch(pages, pictures, picture.visit),
         runs.shots_by_page(pages.size, pictures, picture.visit),
       ))
 }
@@ -377,11 +362,12 @@ pub fn explain(pages: [Page], pictures: [Picture]) -> Explanation {
   var first_suspects = List.filled(pages.size, List<Size>())
   var second_suspects = List.filled(pages.size, List<Size>())
   var strays = List.filled(pages.size, List<Size>())
+  whole = runs.whole_book(pages)
   for visit in Set.of(pictures.map(picture => picture.visit)) {
     invariant name_only_suspects(reasons, second_suspects, strays)
 
-    listed = pages_on_list(pages, pictures, visit)
-    first = fit_visit(pages, pictures, visit)
+    listed = runs.still_to_fetch(pages, pictures, visit)
+    first = fit_visit(whole, pictures, visit)
     prove every page, named in first.suspects {
       every at in named {
         at < pictures.size and has_grounds_in_visit(pictures[at], page, pages, pictures)
@@ -389,7 +375,7 @@ pub fn explain(pages: [Page], pictures: [Picture]) -> Explanation {
     }
 
     // Until some page has a usable picture, the second fit finds just what the first does.
-    refit = if listed == pages { none } else { some(fit_visit(listed, pictures, visit)) }
+    refit = if listed == whole { none } else { some(fit_visit(listed, pictures, visit)) }
     second = refit else first
 
     // Saying so saves the prover a long search.

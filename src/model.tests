@@ -70,14 +70,17 @@ fn pictures_of(book: Book, own: [Shot]) -> List<Picture> {
   pictures.identify(book, own.map(shot => file_at(shot.name, shot)))
 }
 
+fn slots_of(book: Book, shots: [Shot], day: Int, is_second: Bool) -> List<runs.Slot> {
+  List.filled_by(book.pages.size, page => runs.Slot {
+    side: book.pages[page].label.side,
+    is_wanted: not book.pages[page].is_lost and not (is_second and has_earlier(shots, day, page)),
+  })
+}
+
 // Its pictures are given by their positions among that day's.
 fn fit(book: Book, shots: [Shot], day: Int, is_second: Bool) -> causes.Fitting {
-  var seen = copy book.pages
-  for page in 0..book.pages.size {
-    if is_second and has_earlier(shots, day, page) { seen[page].is_lost = true }
-  }
-
-  causes.fit_visit(seen, pictures_of(book, shots.filter(shot => shot.day == day)), 0)
+  slots = slots_of(book, shots, day, is_second)
+  causes.fit_visit(slots, pictures_of(book, shots.filter(shot => shot.day == day)), 0)
 }
 
 // Past any retakes of the page at `step`, the next shot is of the next page in `direction`.
@@ -98,11 +101,12 @@ fn model_other_side(book: Book, shots: [Shot], shot: Shot) -> Size? {
   }
 
   taken = runs.shots_by_page(book.pages.size, pictures_of(book, own), 0)
-  in_step = runs.shots_in_step(book.pages, taken)
+  slots = slots_of(book, shots, shot.day, false)
+  in_step = runs.shots_in_step(slots, taken)
   var due = List<Size>()
   for run in runs.Run.all {
     if run.takes(book.pages[shot.page].label.side) { continue }
-    order = run.order(book.pages, taken)
+    order = run.order(slots, taken)
     for after in 0..order.size {
       for before in 0..after {
         length = after - before

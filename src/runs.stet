@@ -2,6 +2,7 @@
 import ./catalog { Page }
 import ./labels { Side }
 import ./pictures { Picture }
+import ./placement
 
 // The ways of working through a book. Turning the pile over gives the backs in reverse.
 // `stride` is how many pages on each shot is from the one before.
@@ -22,11 +23,46 @@ pub fn Run.takes(self, side: Side) -> Bool {
   }
 }
 
-// Returns the pages that a run takes, in its order. A lost page leaves no gap in it.
-pub fn Run.order(self, pages: [Page], shots: [Set<Size>]) -> List<Size> {
-  claim every at in result { at < pages.size }
+// A page as a visit meets it. Passing over one that isn't wanted leaves no gap.
+pub data Slot { side: Side, is_wanted: Bool }
+
+// Returns a slot for each page, for a visit that sets out to shoot all that aren't lost.
+pub fn whole_book(pages: [Page]) -> List<Slot> {
+  claim result.size == pages.size
   claim every at, page in pages {
-    result.has(at) == (@takes(page.label.side) and not (page.is_lost and shots[at].is_empty()))
+    result[at].side == page.label.side and result[at].is_wanted == not page.is_lost
+  }
+
+  pages.map(page => Slot { side: page.label.side, is_wanted: not page.is_lost })
+}
+
+// Returns them for a visit that works through the list of pages to fetch. It doesn't want a page
+// that has a usable picture from an earlier visit.
+pub fn still_to_fetch(pages: [Page], pictures: [Picture], visit: Size) -> List<Slot> {
+  claim result.size == pages.size
+  claim every at, page in pages {
+    result[at].side == page.label.side
+      and result[at].is_wanted
+        == (not page.is_lost and not any picture in pictures {
+          picture.visit < visit and placement.can_stand_for(picture, at)
+        })
+  }
+
+  var slots = whole_book(pages)
+  for picture in pictures {
+    if picture.visit < visit and placement.usable_page(picture) is some(page) {
+      slots[page].is_wanted = false
+    }
+  }
+
+  slots
+}
+
+// Returns the pages that a run takes, in its order.
+pub fn Run.order(self, slots: [Slot], shots: [Set<Size>]) -> List<Size> {
+  claim every at in result { at < slots.size }
+  claim every at, slot in slots {
+    result.has(at) == (@takes(slot.side) and (slot.is_wanted or not shots[at].is_empty()))
   }
 
   claim every later in 0..result.size {
@@ -40,9 +76,9 @@ pub fn Run.order(self, pages: [Page], shots: [Set<Size>]) -> List<Size> {
   }
 
   var order = List<Size>()
-  for at, page in pages {
-    is_there = not page.is_lost or not shots[at].is_empty()
-    if is_there and @takes(page.label.side) { order.push(at) }
+  for at, slot in slots {
+    is_there = slot.is_wanted or not shots[at].is_empty()
+    if is_there and @takes(slot.side) { order.push(at) }
   }
 
   if self is :backs_reversed { order.reverse() }
@@ -208,10 +244,10 @@ fn reach(order: [Size], shots: [Set<Size>], step: Int, shot: Int, direction: Int
 }
 
 // Returns the pages and shots that a run of just one side passes through without a break.
-pub fn shots_in_step(pages: [Page], shots: [Set<Size>]) -> Set<(Size, Int)> {
+pub fn shots_in_step(slots: [Slot], shots: [Set<Size>]) -> Set<(Size, Int)> {
   var found = Set<(Size, Int)>()
   for run in [Run.fronts, :backs, :backs_reversed] {
-    order = run.order(pages, shots)
+    order = run.order(slots, shots)
     for step, page in order {
       for first in shots[page] {
         // A shot and its immediate retakes are judged together.
@@ -345,14 +381,14 @@ pub fn best_of(findings: [Finding]) -> List<Finding> {
 // Each finding that a page was due is borne out by the numbers in the run that it names.
 pub spec fn are_founded(
   findings: [List<Finding>],
-  pages: [Page],
+  slots: [Slot],
   shots: [Set<Size>],
   in_step: Set<(Size, Int)>,
 ) -> Bool {
   every page, own in findings {
     every finding in own {
       if finding.trace is :due_at(shot) {
-        order = finding.run.order(pages, shots)
+        order = finding.run.order(slots, shots)
         was_due(order, shots, in_step, page, shot, must_be_enclosed: false)
           and was_due(order, shots, in_step, page, shot, finding.fit.is_enclosed)
       }
@@ -363,17 +399,17 @@ pub spec fn are_founded(
 // Returns every run's findings for each page. Each gap is judged by its own neighbors, so a book
 // may have been shot in several ways, and the camera may have started counting again.
 pub fn trace_gaps(
-  pages: [Page],
+  slots: [Slot],
   shots: [Set<Size>],
   in_step: Set<(Size, Int)>,
 ) -> List<List<Finding>> {
-  claim result.size == pages.size and are_founded(result, pages, shots, in_step)
+  claim result.size == slots.size and are_founded(result, slots, shots, in_step)
 
-  var found = List.filled(pages.size, List<Finding>())
+  var found = List.filled(slots.size, List<Finding>())
   for run in Run.all {
-    invariant found.size == pages.size and are_founded(found, pages, shots, in_step)
+    invariant found.size == slots.size and are_founded(found, slots, shots, in_step)
 
-    order = run.order(pages, shots)
+    order = run.order(slots, shots)
     for gap in find_gaps(order.map(page => missed_until(page, shots, in_step))) {
       fit = fit_gap(order, shots, gap) else continue
       for step in gap.before + 1..gap.after {

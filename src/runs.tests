@@ -11,7 +11,8 @@ fn traced(labels: Str, lost: Str) -> Text {
 
   shots = shots_by_page(book.pages.size, pictures.identify(book, files), 0)
   var found = List<Text>()
-  for at, findings in trace_gaps(book.pages, shots, shots_in_step(book.pages, shots)) {
+  slots = whole_book(book.pages)
+  for at, findings in trace_gaps(slots, shots, shots_in_step(slots, shots)) {
     for finding in best_of(findings) {
       found.push("{book.pages[at].label} {finding.run} {finding.trace}")
     }

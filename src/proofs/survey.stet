@@ -6,7 +6,7 @@ proof fn doubt_shows_in_names(
   book: Book,
   files: [File],
   named: [Picture],
-  fitted: [Page],
+  fitted: [runs.Slot],
   shots: [Set<Size>],
   at: Size,
   page: Size,
@@ -36,7 +36,7 @@ proof fn doubt_shows_in_names(
   }
 
   require fitted.size == book.pages.size
-  require every own, taken in fitted { taken.is_lost or not book.pages[own].is_lost }
+  require every own, taken in fitted { not taken.is_wanted or not book.pages[own].is_lost }
   require causes.has_grounds(named[at], page, fitted, shots)
     or causes.is_stray(named[at], page, fitted, shots)
 
@@ -86,10 +86,10 @@ proof fn doubt_shows_in_visit(book: Book, files: [File], named: [Picture], at: S
   claim could_be_doubted(named[at].path, named[at].visit, book, files)
 
   if runs.shots_by_page(book.pages.size, named, named[at].visit) returns shots
-      and causes.pages_on_list(book.pages, named, named[at].visit) returns listed {
-    if causes.has_grounds(named[at], page, book.pages, shots)
-        or causes.is_stray(named[at], page, book.pages, shots) {
-      doubt_shows_in_names(book, files, named, book.pages, shots, at, page)
+      and runs.still_to_fetch(book.pages, named, named[at].visit) returns listed {
+    if causes.has_grounds(named[at], page, runs.whole_book(book.pages), shots)
+        or causes.is_stray(named[at], page, runs.whole_book(book.pages), shots) {
+      doubt_shows_in_names(book, files, named, runs.whole_book(book.pages), shots, at, page)
     } else {
       doubt_shows_in_names(book, files, named, listed, shots, at, page)
     }
