@@ -1,9 +1,10 @@
 // Says why a page has no picture, and which pictures may be misnamed. This only explains: it never
 // adds or removes a request.
 import ./catalog { Page }
+import ./fits { Clue, Fitting }
 import ./labels { Side }
 import ./pictures { Picture }
-import ./runs { Finding, Run, Slot }
+import ./runs { Run, Slot }
 
 pub table Skip | message: Str {
   opening      | "skipped opening"
@@ -27,77 +28,6 @@ table skip_between(first: Side, last: Side) -> Skip {
   :back  | :front => :opening
   :front | :back  => :absent_leaf
   _      | _      => :page
-}
-
-fn pictures_by_shot(pictures: [Picture], visit: Size) -> Map<Size, List<Size>> {
-  claim every shot, holders in result {
-    every at in holders {
-      at < pictures.size and pictures[at].visit == visit and pictures[at].shot == shot
-    }
-  }
-
-  claim every at, picture in pictures {
-    if picture.visit == visit and picture.shot is some(shot) {
-      result.get(shot) is some(holders) and holders.has(at)
-    }
-  }
-
-  var holders = Map<Size, List<Size>>()
-  for at, picture in pictures {
-    if picture.visit != visit { continue }
-    if picture.shot is some(shot) { holders.get_or_insert(shot, []).push(at) }
-  }
-
-  holders
-}
-
-fn is_named_for_other_side(picture: Picture, run: Run, slots: [Slot]) -> Bool {
-  picture.subject is :page(page) and not run.takes(slots[page].side)
-}
-
-// If the camera started counting again for the other side's run, that run has the same numbers.
-// A picture of that side belongs to it if its page has no other shot, or if it's in step there.
-fn is_from_other_run(
-  picture: Picture,
-  run: Run,
-  slots: [Slot],
-  shots: [Set<Size>],
-  in_step: Set<(Size, Int)>,
-) -> Bool {
-  picture.subject is :page(page)
-    and not run.takes(slots[page].side)
-    and (shots[page].size == 1 or in_step.has((page, picture.order())))
-}
-
-// Returns the pictures with this number that are named for a side that the run doesn't take, unless
-// a number beside it has one too. They're strays, since they can't be from a run of their own side.
-fn strays_at(
-  shot: Size,
-  run: Run,
-  slots: [Slot],
-  pictures: [Picture],
-  holders: Map<Size, List<Size>>,
-) -> List<Size> {
-  claim every at in result {
-    (holders.get(shot) is some(own) and own.has(at))
-      and at < pictures.size
-      and pictures[at].subject is :page(page)
-      and page < slots.size
-      and not run.takes(slots[page].side)
-  }
-
-  claim result.is_empty() or every number, beside in holders {
-    if number - shot is 1 | -1 {
-      every at in beside { not is_named_for_other_side(pictures[at], run, slots) }
-    }
-  }
-
-  for number in [shot - 1, shot + 1] {
-    beside = holders.get(Size.of(number) else continue) else continue
-    if beside.any(at => is_named_for_other_side(pictures[at], run, slots)) { return [] }
-  }
-
-  (holders.get(shot) else []).filter(at => is_named_for_other_side(pictures[at], run, slots))
 }
 
 // The usual grounds for doubt: in some run, the picture has the very shot number that was due to
@@ -158,104 +88,6 @@ pub proof fn doubt_needs_a_gap(picture: Picture, page: Size, slots: [Slot], shot
   }
 }
 
-// What one visit's numbers say. Each list has an item for each page, and a page's suspects are the
-// pictures that may really show it. So are its strays, which have no part in `causes`.
-pub data Fitting { causes: List<Cause>, suspects: List<List<Size>>, strays: List<List<Size>> }
-
-// Fits one visit's numbers to its gaps, as if there were no other visit.
-pub fn fit_visit(slots: [Slot], pictures: [Picture], visit: Size) -> Fitting {
-  claim result.causes.size == slots.size and result.suspects.size == slots.size
-  claim every page, suspects in result.suspects {
-    every at in suspects {
-      at < pictures.size
-        and pictures[at].visit == visit
-        and has_grounds(pictures[at], page, slots, runs.shots_by_page(slots.size, pictures, visit))
-    }
-  }
-
-  claim result.strays.size == slots.size
-  claim every page, strays in result.strays {
-    every at in strays {
-      at < pictures.size
-        and pictures[at].visit == visit
-        and is_stray(pictures[at], page, slots, runs.shots_by_page(slots.size, pictures, visit))
-    }
-  }
-
-  claim every page, cause in result.causes {
-    if cause is :misnamed(_, named) {
-      every at in named { result.suspects[page].has(at) }
-    }
-  }
-
-  shots = runs.shots_by_page(slots.size, pictures, visit)
-  in_step = runs.shots_in_step(slots, shots)
-  findings = runs.trace_gaps(slots, shots, in_step)
-  holders = pictures_by_shot(pictures, visit)
-  var causes = List.filled(slots.size, Cause.unknown)
-  var suspects = List.filled(slots.size, List<Size>())
-  var strays = List.filled(slots.size, List<Size>())
-  for page in 0..slots.size {
-    // A page that isn't wanted but was shot later has its place in a gap, but is no cause for
-    // doubt.
-    if not slots[page].is_wanted { continue }
-    for rank, finding in runs.best_of(findings[page]) {
-      cause: Cause = match finding.trace {
-        :passed_after(shot) => :passed_over(:page, shot)  // join_stretches gives the kind of skip.
-        :due_at(shot) => {
-          named = (holders.get(shot) else []).filter(
-            at => not is_from_other_run(pictures[at], finding.run, slots, shots, in_step)
-          )
-          prove every at in named {
-            at < pictures.size and has_grounds(pictures[at], page, slots, shots)
-          }
-
-          suspects[page].extend(named)
-          if named.is_empty() { :file_missing(shot) } else { :misnamed(shot, named) }
-        }
-      }
-
-      if rank == 0 { causes[page] = cause }
-    }
-
-    // A stray counts even if another run goes on further.
-    for finding in findings[page] {
-      if finding.fit.is_enclosed and finding.trace is :due_at(shot) {
-        named = strays_at(shot, finding.run, slots, pictures, holders)
-        prove every at in named {
-          at < pictures.size and is_stray(pictures[at], page, slots, shots)
-        }
-
-        strays[page].extend(named)
-      }
-    }
-  }
-
-  Fitting { causes, suspects, strays }
-}
-
-// Pages that were passed over together make one stretch, even if they were in separate runs or
-// visits. This gives each the kind of skip that its whole stretch shows.
-fn join_stretches(pages: [Page], edit reasons: [Reason?]) {
-  claim every page, reason in reasons {
-    reason == (old reasons)[page] or reason?.cause is some(:passed_over(_, _))
-  }
-
-  var order = List<Size>()
-  for at, page in pages {
-    if not page.is_lost or reasons[at] is none { order.push(at) }
-  }
-
-  for stretch in order.chunks_by(page => reasons[page]?.cause is some(:passed_over(_, _))) {
-    skip = skip_between(pages[stretch[0]].label.side, pages[stretch[stretch.size - 1]].label.side)
-    for page in stretch {
-      if reasons[page] is some(Reason { cause: :passed_over(_, shot), visit }) {
-        reasons[page] = Reason { cause: :passed_over(skip, shot), visit }
-      }
-    }
-  }
-}
-
 // The numbers of the picture's own visit give grounds for doubt, in one of its two fits.
 pub spec fn has_grounds_in_visit(
   picture: Picture,
@@ -296,34 +128,47 @@ pub data Explanation {
   second_suspects: List<List<Size>>,
 }
 
-spec fn name_only_suspects(
-  reasons: [Reason?],
-  suspects: [List<Size>],
-  strays: [List<Size>],
-) -> Bool {
-  reasons.size == suspects.size and reasons.size == strays.size and every page, reason in reasons {
-    if reason is some(known) and known.cause is :misnamed(_, named) {
-      every at in named { suspects[page].has(at) or strays[page].has(at) }
-    }
+// Pages that were passed over together make one stretch, even if they were in separate runs or
+// visits. This returns, for each of them, the kind of skip that its whole stretch shows.
+fn kinds_of_skip(pages: [Page], has_picture: [Bool], clues: [Clue?]) -> List<Skip?> {
+  var order = List<Size>()
+  for at, page in pages {
+    if not page.is_lost or has_picture[at] { order.push(at) }
   }
+
+  var skips = List<Skip?>.filled(pages.size, none)
+  for stretch in order.split_where(page => clues[page]?.trace is not some(:passed_after(_))) {
+    if stretch.is_empty() { continue }
+    skip = skip_between(pages[stretch[0]].label.side, pages[stretch[stretch.size - 1]].label.side)
+    for page in stretch { skips[page] = skip }
+  }
+
+  skips
 }
 
-// A page's first stray gives its reason, unless an earlier visit explains the page. This comes
-// after the stretches are joined, so that it changes no other page's reason.
-fn name_strays(pictures: [Picture], strays: [List<Size>], edit reasons: [Reason?]) {
-  claim every page, reason in reasons {
-    reason == (old reasons)[page]
-      or (page < strays.size and reason?.cause is some(:misnamed(_, [at])) and strays[page].has(at))
+// Takes what's known of a page that has no picture: the earliest clue, the kind of any skip, and
+// the first stray that was due to it. The stray gives the reason unless the clue is from an earlier
+// visit.
+fn reason_for(clue: Clue?, skip: Skip?, stray: Size?, pictures: [Picture]) -> Reason {
+  claim if result.cause is :misnamed(_, named) {
+    every at in named {
+      stray == at or (clue is some(known) and known.suspects.has(at))
+    }
   }
 
-  for page, named in strays {
-    at = named.min() else continue
-    known = reasons[page] else continue
-    visit = pictures[at].visit
-    if known.cause is not :unknown and known.visit < visit { continue }
+  if stray is some(at) and not (clue is some(known) and known.visit < pictures[at].visit) {
     shot = pictures[at].shot else panic("a stray has a shot number")
-    reasons[page] = Reason { cause: :misnamed(shot, [at]), visit }
+    return Reason { cause: :misnamed(shot, [at]), visit: pictures[at].visit }
   }
+
+  Clue { visit, trace, suspects } = clue else return Reason { cause: :unknown }
+  cause: Cause = match trace {
+    :passed_after(shot) => :passed_over(skip else panic("a skipped page is in a stretch"), shot)
+    :due_at(shot) if suspects.is_empty() => :file_missing(shot)
+    :due_at(shot) => :misnamed(shot, suspects)
+  }
+
+  Reason { cause, visit }
 }
 
 // Takes the pictures in the order of their visits, and fits each visit twice: as if it were the
@@ -350,55 +195,45 @@ pub fn explain(pages: [Page], pictures: [Picture]) -> Explanation {
   }
 
   // A reason only names its page's suspects and strays.
-  claim name_only_suspects(result.reasons, result.second_suspects, result.strays)
-
-  var reasons = List<Reason?>.filled(pages.size, Reason { cause: :unknown })
-  for picture in pictures {
-    invariant every reason in reasons { reason is none or reason == Reason { cause: :unknown } }
-
-    if picture.subject is :page(page) { reasons[page] = none }
+  claim every page, reason in result.reasons {
+    if reason is some(known) and known.cause is :misnamed(_, named) {
+      every at in named {
+        result.second_suspects[page].has(at) or result.strays[page].has(at)
+      }
+    }
   }
 
+  var has_picture = List.filled(pages.size, false)
+  for picture in pictures {
+    if picture.subject is :page(page) { has_picture[page] = true }
+  }
+
+  var clues = List<Clue?>.filled(pages.size, none)
   var first_suspects = List.filled(pages.size, List<Size>())
   var second_suspects = List.filled(pages.size, List<Size>())
   var strays = List.filled(pages.size, List<Size>())
-  whole = runs.whole_book(pages)
   for visit in Set.of(pictures.map(picture => picture.visit)) {
-    invariant name_only_suspects(reasons, second_suspects, strays)
-
-    listed = runs.still_to_fetch(pages, pictures, visit)
-    first = fit_visit(whole, pictures, visit)
-    prove every page, named in first.suspects {
-      every at in named {
-        at < pictures.size and has_grounds_in_visit(pictures[at], page, pages, pictures)
-      }
+    var fitting = Fitting(runs.whole_book(pages), pictures, visit)
+    for page in 0..pages.size {
+      strays[page].append(fitting.strays(page))
+      first_suspects[page].append(fitting.suspects(page))
     }
 
     // Until some page has a usable picture, the second fit finds just what the first does.
-    refit = if listed == whole { none } else { some(fit_visit(listed, pictures, visit)) }
-    second = refit else first
-
-    // Saying so saves the prover a long search.
-    prove every page, named in second.suspects {
-      every at in named {
-        at < pictures.size and has_grounds_in_visit(pictures[at], page, pages, pictures)
-      }
-    }
-
-    for page, cause in second.causes {
-      invariant name_only_suspects(reasons, second_suspects, strays)
-
-      strays[page].extend(first.strays[page])
-      first_suspects[page].extend(first.suspects[page])
-      second_suspects[page].extend(second.suspects[page])
-      if reasons[page]?.cause is some(:unknown) and cause is not :unknown {
-        reasons[page] = Reason { cause, visit }
-      }
+    listed = runs.still_to_fetch(pages, pictures, visit)
+    if listed != fitting.slots { fitting = Fitting(listed, pictures, visit) }
+    for page in 0..pages.size {
+      second_suspects[page].append(fitting.suspects(page))
+      if not has_picture[page] and clues[page] is none { clues[page] = fitting.clue(page) }
     }
   }
 
-  join_stretches(pages, edit reasons)
-  name_strays(pictures, strays, edit reasons)
+  skips = kinds_of_skip(pages, has_picture, clues)
+  reasons = List<Reason?>.filled_by(pages.size, page => {
+    if has_picture[page] { return none }
+    reason_for(clues[page], skips[page], strays[page].min(), pictures)
+  })
+
   Explanation { reasons, strays, first_suspects, second_suspects }
 }
 

@@ -1,7 +1,7 @@
 // Plays visits to a book of six leaves, and compares the whole survey with a slow, plain model. The
 // model fits numbers by taking one visit's files as if they were the only ones.
 import ./catalog { Book }
-import ./causes
+import ./fits
 import ./pictures { File, Picture }
 import ./report
 import ./runs
@@ -77,10 +77,16 @@ fn slots_of(book: Book, shots: [Shot], day: Int, is_second: Bool) -> List<runs.S
   })
 }
 
-// Its pictures are given by their positions among that day's.
-fn fit(book: Book, shots: [Shot], day: Int, is_second: Bool) -> causes.Fitting {
-  slots = slots_of(book, shots, day, is_second)
-  causes.fit_visit(slots, pictures_of(book, shots.filter(shot => shot.day == day)), 0)
+// Each list has an item for each page. Pictures are given by their positions among that day's.
+data Fitted { suspects: List<List<Size>>, clues: List<fits.Clue?> }
+
+fn fit(book: Book, shots: [Shot], day: Int, is_second: Bool) -> Fitted {
+  own = pictures_of(book, shots.filter(shot => shot.day == day))
+  fitting = fits.Fitting(slots_of(book, shots, day, is_second), own, 0)
+  Fitted {
+    suspects: List.filled_by(book.pages.size, page => fitting.suspects(page)),
+    clues: List.filled_by(book.pages.size, page => fitting.clue(page)),
+  }
 }
 
 // Past any retakes of the page at `step`, the next shot is of the next page in `direction`.
@@ -159,11 +165,11 @@ fn model_reason(book: Book, shots: [Shot], page: Int) -> Text {
   for day in 0..folders.size {
     own = shots.filter(shot => shot.day == day)
     visit = visit_note(day)
-    match fit(book, shots, day, true).causes[page] {
-      :passed_over(_, shot) => return " shot {shot + 1} follows straight on from shot {shot}{visit}"
-      :file_missing(shot) => return "file missing: it was due as shot {shot}{visit}"
-      :misnamed(_, named) => return misnamed(own[named[0]])
-      :unknown => {}
+    clue = fit(book, shots, day, true).clues[page] else continue
+    if clue.suspects.first() is some(at) { return misnamed(own[at]) }
+    return match clue.trace {
+      :passed_after(shot) => " shot {shot + 1} follows straight on from shot {shot}{visit}"
+      :due_at(shot) => "file missing: it was due as shot {shot}{visit}"
     }
   }
 
@@ -192,7 +198,7 @@ fn model_reasons(book: Book, shots: [Shot]) -> List<Text> {
     page = model_other_side(book, shots, shot) else continue
     is_explained = List
       .filled_by(shot.day, day => day)
-      .any(day => { fit(book, shots, day, true).causes[page] is not :unknown })
+      .any(day => { fit(book, shots, day, true).clues[page] is not none })
 
     if not is_explained and not shots.any(other => other.page == page) {
       reasons[page] = misnamed(shot)
