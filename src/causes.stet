@@ -1,10 +1,12 @@
-// Says why a page has no picture, and which pictures may be misnamed. This only explains: it never
-// adds or removes a request.
+// Explains the gaps in all of a notebook's visits: it says why a page has no picture, and which
+// names are in doubt. A reason is only words, but a doubt can change which picture is placed.
+// Neither adds or removes a request.
 import ./catalog { Page }
+import ./doubts { Doubt }
 import ./fits { Clue, Fitting }
 import ./labels { Side }
 import ./pictures { Picture }
-import ./runs { Run, Slot }
+import ./runs
 
 pub table Skip | message: Str {
   opening      | "skipped opening"
@@ -28,104 +30,6 @@ table skip_between(first: Side, last: Side) -> Skip {
   :back  | :front => :opening
   :front | :back  => :absent_leaf
   _      | _      => :page
-}
-
-// The usual grounds for doubt: in some run, the picture has the very shot number that was due to
-// the page, which is wanted. They don't touch the one shot of a page that the run doesn't take.
-pub spec fn has_grounds(picture: Picture, page: Int, slots: [Slot], shots: [Set<Size>]) -> Bool {
-  opaque
-  0 <= page < slots.size and slots[page].is_wanted and picture.shot is some(shot) and any run: Run {
-    in_step = runs.shots_in_step(slots, shots)
-    runs.was_due(run.order(slots, shots), shots, in_step, page, shot, must_be_enclosed: false)
-      and not (picture.subject is :page(own)
-        and own < slots.size
-        and own < shots.size
-        and shots[own].size == 1
-        and not run.takes(slots[own].side))
-  }
-}
-
-// The only other grounds: it has that number in an enclosed gap in a run of just the other side,
-// and no page of its own side has the number before or after.
-pub spec fn is_stray(picture: Picture, page: Int, slots: [Slot], shots: [Set<Size>]) -> Bool {
-  opaque
-  0 <= page < slots.size
-    and slots[page].is_wanted
-    and picture.shot is some(shot)
-    and picture.subject is :page(own)
-    and own < slots.size
-    and (any run: Run {
-      in_step = runs.shots_in_step(slots, shots)
-      runs.was_due(run.order(slots, shots), shots, in_step, page, shot, must_be_enclosed: true)
-        and not run.takes(slots[own].side)
-    })
-    and every other, taken in shots {
-      if other < slots.size and slots[other].side == slots[own].side {
-        every number in taken { number != shot - 1 and number != shot + 1 }
-      }
-    }
-}
-
-pub spec fn is_between(page: Int, one: Int, other: Int) -> Bool {
-  one < page < other or other < page < one
-}
-
-// Whatever the runs, a doubt needs a page that's wanted, and that had no shot when the camera went
-// from one side of it to the other, taking this picture on the way. So the last shot of all is
-// never doubted.
-pub proof fn doubt_needs_a_gap(picture: Picture, page: Size, slots: [Slot], shots: [Set<Size>]) {
-  require shots.size == slots.size
-  require has_grounds(picture, page, slots, shots) or is_stray(picture, page, slots, shots)
-  claim page < slots.size and slots[page].is_wanted
-  claim any from in 0..shots.size {
-    any to in 0..shots.size {
-      is_between(page, from, to)
-        and (any first in shots[from] { first < picture.order() })
-        and any last in shots[to] {
-          last > picture.order() and every rescan in shots[page] { rescan > last }
-        }
-    }
-  }
-}
-
-// The numbers of the picture's own visit give grounds for doubt, in one of its two fits.
-pub spec fn has_grounds_in_visit(
-  picture: Picture,
-  page: Int,
-  pages: [Page],
-  pictures: [Picture],
-) -> Bool {
-  opaque
-  runs.shots_by_page(pages.size, pictures, picture.visit) returns _
-    and runs.still_to_fetch(pages, pictures, picture.visit) returns _
-    and (has_grounds(
-      picture,
-      page,
-      runs.whole_book(pages),
-      runs.shots_by_page(pages.size, pictures, picture.visit),
-    )
-      or is_stray(
-        picture,
-        page,
-        runs.whole_book(pages),
-        runs.shots_by_page(pages.size, pictures, picture.visit),
-      )
-      or has_grounds(
-        picture,
-        page,
-        runs.still_to_fetch(pages, pictures, picture.visit),
-        runs.shots_by_page(pages.size, pictures, picture.visit),
-      ))
-}
-
-// Each list has an item for each page. A page only has a reason if no picture is named for it, but
-// its suspects outlast a rescan. They're kept apart by which of a visit's two fits found them.
-// Strays only come from the first.
-pub data Explanation {
-  reasons: List<Reason?>,
-  strays: List<List<Size>>,
-  first_suspects: List<List<Size>>,
-  second_suspects: List<List<Size>>,
 }
 
 // Pages that were passed over together make one stretch, even if they were in separate runs or
@@ -171,35 +75,35 @@ fn reason_for(clue: Clue?, skip: Skip?, stray: Size?, pictures: [Picture]) -> Re
   Reason { cause, visit }
 }
 
+// Returns the earliest stray that was due to each page.
+fn first_strays(page_count: Size, found: [Doubt]) -> List<Size?> {
+  claim result.size == page_count
+  claim every page, stray in result {
+    if stray is some(at) { doubts.has_doubt(found, at, page) }
+  }
+
+  var first = List<Size?>.filled(page_count, none)
+  for Doubt { picture, page, grounds } in found {
+    if grounds is :stray { first[page] = min(first[page] else picture, picture) }
+  }
+
+  first
+}
+
+// `reasons` has an item for each page. A page only has a reason if no picture is named for it, but
+// a doubt outlasts a rescan.
+pub data Explanation { reasons: List<Reason?>, doubts: List<Doubt> }
+
 // Takes the pictures in the order of their visits, and fits each visit twice: as if it were the
 // only one, and as if it worked through the list of pages to fetch.
 pub fn explain(pages: [Page], pictures: [Picture]) -> Explanation {
-  claim result.reasons.size == pages.size and result.strays.size == pages.size
-  claim result.first_suspects.size == pages.size and result.second_suspects.size == pages.size
-  claim every page, suspects in result.first_suspects {
-    every at in suspects {
-      at < pictures.size and has_grounds_in_visit(pictures[at], page, pages, pictures)
-    }
-  }
+  claim result.reasons.size == pages.size
+  claim every doubt in result.doubts { doubt.is_founded(pages, pictures) }
 
-  claim every page, suspects in result.second_suspects {
-    every at in suspects {
-      at < pictures.size and has_grounds_in_visit(pictures[at], page, pages, pictures)
-    }
-  }
-
-  claim every page, strays in result.strays {
-    every at in strays {
-      at < pictures.size and has_grounds_in_visit(pictures[at], page, pages, pictures)
-    }
-  }
-
-  // A reason only names its page's suspects and strays.
+  // A reason only names pictures that may be its page.
   claim every page, reason in result.reasons {
     if reason is some(known) and known.cause is :misnamed(_, named) {
-      every at in named {
-        result.second_suspects[page].has(at) or result.strays[page].has(at)
-      }
+      every at in named { doubts.has_doubt(result.doubts, at, page) }
     }
   }
 
@@ -208,52 +112,34 @@ pub fn explain(pages: [Page], pictures: [Picture]) -> Explanation {
     if picture.subject is :page(page) { has_picture[page] = true }
   }
 
-  var clues = List<Clue?>.filled(pages.size, none)
-  var first_suspects = List.filled(pages.size, List<Size>())
-  var second_suspects = List.filled(pages.size, List<Size>())
-  var strays = List.filled(pages.size, List<Size>())
+  var found = List<Doubt>(), clues = List<Clue?>.filled(pages.size, none)
   for visit in Set.of(pictures.map(picture => picture.visit)) {
     var fitting = Fitting(runs.whole_book(pages), pictures, visit)
-    for page in 0..pages.size {
-      strays[page].append(fitting.strays(page))
-      first_suspects[page].append(fitting.suspects(page))
-    }
+    found.append(fitting.doubts(:stray))
+    found.append(fitting.doubts(:first_fit))
 
     // Until some page has a usable picture, the second fit finds just what the first does.
     listed = runs.still_to_fetch(pages, pictures, visit)
-    if listed != fitting.slots { fitting = Fitting(listed, pictures, visit) }
+    if listed != fitting.slots {
+      fitting = Fitting(listed, pictures, visit)
+      found.append(fitting.doubts(:second_fit))
+    }
+
     for page in 0..pages.size {
-      second_suspects[page].append(fitting.suspects(page))
       if not has_picture[page] and clues[page] is none { clues[page] = fitting.clue(page) }
     }
   }
 
+  // Strays have no part in the stretches, so they change no other page's reason.
   skips = kinds_of_skip(pages, has_picture, clues)
+  strays = first_strays(pages.size, found)
   reasons = List<Reason?>.filled_by(pages.size, page => {
-    if has_picture[page] { return none }
-    reason_for(clues[page], skips[page], strays[page].min(), pictures)
+    if has_picture[page] {
+      none
+    } else {
+      reason_for(clues[page], skips[page], strays[page], pictures)
+    }
   })
 
-  Explanation { reasons, strays, first_suspects, second_suspects }
-}
-
-// Notes on each suspect which page it may really be.
-pub fn mark_suspects(edit pictures: [Picture], suspects: [List<Size>]) {
-  claim every at, picture in old pictures {
-    pictures[at] == Picture { ..picture, may_be: pictures[at].may_be }
-  }
-
-  // The suspects are put in doubt, and no other picture is.
-  claim pictures.size == (old pictures).size
-  claim every at, picture in pictures {
-    if any named in suspects { named.has(at) } {
-      picture.may_be is some(page) and page < suspects.size and suspects[page].has(at)
-    } else {
-      picture.may_be == (old pictures)[at].may_be
-    }
-  }
-
-  for page, named in suspects {
-    for at in named { pictures[at].may_be = page }
-  }
+  Explanation { reasons, doubts: found }
 }

@@ -1,6 +1,6 @@
 // Fits one visit's shot numbers to its gaps, as if there were no other visit, and finds the
 // pictures that were shot when another page was due. Pictures are given by their positions.
-import ./causes
+import ./doubts { Doubt, Grounds }
 import ./pictures { Picture }
 import ./runs { Finding, Run, Slot, Trace }
 
@@ -77,7 +77,7 @@ pub fn Fitting.suspects(self, page: Size) -> List<Size> {
   claim every at in result {
     at < @pictures.size
       and @pictures[at].visit == @visit
-      and causes.has_grounds(@pictures[at], page, @slots, @shots)
+      and doubts.is_suspect(@pictures[at], page, @slots, @shots)
   }
 
   // A page that isn't wanted but was shot later has its place in a gap, but is no cause for doubt.
@@ -111,11 +111,11 @@ fn Fitting.strays_at(self, shot: Size, run: Run) -> List<Size> {
 }
 
 // Returns the strays that were due to a page. One counts even if another run goes on further.
-pub fn Fitting.strays(self, page: Size) -> List<Size> {
+fn Fitting.strays(self, page: Size) -> List<Size> {
   claim every at in result {
     at < @pictures.size
       and @pictures[at].visit == @visit
-      and causes.is_stray(@pictures[at], page, @slots, @shots)
+      and doubts.is_stray(@pictures[at], page, @slots, @shots)
   }
 
   if not @slots[page].is_wanted { return [] }
@@ -127,6 +127,28 @@ pub fn Fitting.strays(self, page: Size) -> List<Size> {
   }
 
   strays
+}
+
+// Returns a doubt for each stray, or for each suspect, as the grounds say.
+pub fn Fitting.doubts(self, grounds: Grounds) -> List<Doubt> {
+  claim every doubt in result {
+    doubt.grounds == grounds
+      and doubt.picture < @pictures.size
+      and @pictures[doubt.picture].visit == @visit
+      and grounds.hold(@pictures[doubt.picture], doubt.page, @slots, @shots)
+  }
+
+  claim grounds is :stray or every page in 0..@slots.size {
+    every at in @suspects(page) { doubts.has_doubt(result, at, page) }
+  }
+
+  var found = List<Doubt>()
+  for page in 0..@slots.size {
+    named = if grounds is :stray { @strays(page) } else { @suspects(page) }
+    for picture in named { found.push(Doubt { picture, page, grounds }) }
+  }
+
+  found
 }
 
 // What a visit's numbers say of a page, and the pictures that have any number that was due to it.

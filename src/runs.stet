@@ -388,9 +388,14 @@ pub spec fn are_founded(
   every page, own in findings {
     every finding in own {
       if finding.trace is :due_at(shot) {
-        order = finding.run.order(slots, shots)
-        was_due(order, shots, in_step, page, shot, must_be_enclosed: false)
-          and was_due(order, shots, in_step, page, shot, finding.fit.is_enclosed)
+        was_due(
+          finding.run.order(slots, shots),
+          shots,
+          in_step,
+          page,
+          shot,
+          finding.fit.is_enclosed,
+        )
       }
     }
   }

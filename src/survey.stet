@@ -4,6 +4,7 @@ part proofs/survey
 import csv
 import ./catalog { Book, Page }
 import ./causes { Reason }
+import ./doubts { Doubt }
 import ./labels { Label }
 import ./names { Naming }
 import ./pictures { File, Flaw, Picture }
@@ -180,7 +181,7 @@ spec fn could_be_doubted(path: Str, visit: Size, book: Book, files: [File]) -> B
     and any at, page in book.pages {
       not page.is_lost and any from in 0..book.pages.size {
         any to in 0..book.pages.size {
-          causes.is_between(at, from, to)
+          doubts.is_between(at, from, to)
             and (any first: Size { first < shot and shows(visit, first, from, book, files) })
             and any last: Size {
               last > shot
@@ -195,7 +196,7 @@ spec fn could_be_doubted(path: Str, visit: Size, book: Book, files: [File]) -> B
 // `reasons` has an item for each page.
 data Evidence { pictures: List<Picture>, reasons: List<Reason?> }
 
-// Matches the files to pages, explains the gaps, and marks the pictures that may be misnamed.
+// Matches the files to pages, explains the gaps, and notes which pictures may be misnamed.
 fn examine(book: Book, files: [File]) -> Evidence {
   spec naming = pictures.naming_of(book, files)
   spec named = pictures.identify(book, files)
@@ -209,7 +210,9 @@ fn examine(book: Book, files: [File]) -> Evidence {
   claim every picture in result.pictures { pictures.agrees_with_name(picture, naming, book) }
   claim every at, picture in result.pictures {
     if picture.may_be is some(page) {
-      causes.has_grounds_in_visit(named[at], page, book.pages, named)
+      any doubt: Doubt {
+        doubt.picture == at and doubt.page == page and doubt.is_founded(book.pages, named)
+      }
     }
   }
 
@@ -219,21 +222,15 @@ fn examine(book: Book, files: [File]) -> Evidence {
 
   var found = pictures.identify(book, files)
   explanation = causes.explain(book.pages, found)
-
-  // If a picture is doubted more than once, the last of these pages is the one that's kept.
-  causes.mark_suspects(edit found, explanation.strays)
-  causes.mark_suspects(edit found, explanation.first_suspects)
-  causes.mark_suspects(edit found, explanation.second_suspects)
-  prove every at, picture in found {
-    if picture.may_be is some(page) {
-      causes.has_grounds_in_visit(named[at], page, book.pages, named)
-    }
-  }
-
+  doubts.note_on(edit found, explanation.doubts)
   prove every at, picture in found {
     if picture.may_be is not none { could_be_doubted(picture.path, picture.visit, book, files) }
   } by {
-    if picture.may_be is some(page) { doubt_shows_in_visit(book, files, named, at, page) }
+    prove every doubt in explanation.doubts {
+      could_be_doubted(named[doubt.picture].path, named[doubt.picture].visit, book, files)
+    } by {
+      doubt_shows_in_visit(book, files, named, doubt)
+    }
   }
 
   Evidence { pictures: found, reasons: explanation.reasons }

@@ -8,10 +8,11 @@ proof fn doubt_shows_in_names(
   named: [Picture],
   fitted: [runs.Slot],
   shots: [Set<Size>],
-  at: Size,
-  page: Size,
+  doubt: Doubt,
 ) {
   spec naming = pictures.naming_of(book, files)
+  spec at = doubt.picture
+  spec page = doubt.page
 
   require at < named.size
   require every picture in named { pictures.agrees_with_name(picture, naming, book) }
@@ -37,13 +38,12 @@ proof fn doubt_shows_in_names(
 
   require fitted.size == book.pages.size
   require every own, taken in fitted { not taken.is_wanted or not book.pages[own].is_lost }
-  require causes.has_grounds(named[at], page, fitted, shots)
-    or causes.is_stray(named[at], page, fitted, shots)
+  require doubt.grounds.hold(named[at], page, fitted, shots)
 
   claim could_be_doubted(named[at].path, named[at].visit, book, files)
 
   visit = named[at].visit
-  causes.doubt_needs_a_gap(named[at], page, fitted, shots)
+  doubts.doubt_needs_a_gap(doubt.grounds, named[at], page, fitted, shots)
   prove every picture in named { picture.shot == pictures.shot_of(picture.path, naming) }
   prove named[at].shot is not none
   prove every picture in named { picture.subject is not :page(_) or picture.shot is not none }
@@ -69,8 +69,9 @@ proof fn doubt_shows_in_names(
 }
 
 // The same goes for a doubt from either fit of the picture's visit.
-proof fn doubt_shows_in_visit(book: Book, files: [File], named: [Picture], at: Size, page: Size) {
+proof fn doubt_shows_in_visit(book: Book, files: [File], named: [Picture], doubt: Doubt) {
   spec naming = pictures.naming_of(book, files)
+  spec at = doubt.picture
 
   require every picture in named { pictures.agrees_with_name(picture, naming, book) }
   require every picture in named {
@@ -81,17 +82,16 @@ proof fn doubt_shows_in_visit(book: Book, files: [File], named: [Picture], at: S
     any picture in named { picture.is_from(file) }
   }
 
-  require at < named.size and causes.has_grounds_in_visit(named[at], page, book.pages, named)
+  require at < named.size and doubt.is_founded(book.pages, named)
 
   claim could_be_doubted(named[at].path, named[at].visit, book, files)
 
   if runs.shots_by_page(book.pages.size, named, named[at].visit) returns shots
       and runs.still_to_fetch(book.pages, named, named[at].visit) returns listed {
-    if causes.has_grounds(named[at], page, runs.whole_book(book.pages), shots)
-        or causes.is_stray(named[at], page, runs.whole_book(book.pages), shots) {
-      doubt_shows_in_names(book, files, named, runs.whole_book(book.pages), shots, at, page)
+    if doubt.grounds is :second_fit {
+      doubt_shows_in_names(book, files, named, listed, shots, doubt)
     } else {
-      doubt_shows_in_names(book, files, named, listed, shots, at, page)
+      doubt_shows_in_names(book, files, named, runs.whole_book(book.pages), shots, doubt)
     }
   }
 }
