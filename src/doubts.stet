@@ -122,6 +122,35 @@ fn Doubt.outweighs(self, other: Doubt) -> Bool {
   (@grounds.weight, @page) > (other.grounds.weight, other.page)
 }
 
+// The doubt is one of the picture's, and no other has more weight, or as much and a later page.
+spec fn is_weightiest(doubt: Doubt, picture: Int, doubts: [Doubt]) -> Bool {
+  doubt.picture == picture and doubts.has(doubt) and every other in doubts {
+    if other.picture == picture {
+      (doubt.grounds.weight, doubt.page) >= (other.grounds.weight, other.page)
+    }
+  }
+}
+
+// Returns the doubt that counts for each picture.
+fn weightiest(picture_count: Size, doubts: [Doubt]) -> List<Doubt?> {
+  claim result.size == picture_count
+  claim every at, choice in result {
+    if choice is some(doubt) { is_weightiest(doubt, at, doubts) }
+  }
+
+  claim every doubt in doubts {
+    doubt.picture < picture_count and result[doubt.picture] is not none
+  }
+
+  var kept = List<Doubt?>.filled(picture_count, none)
+  for doubt in doubts {
+    if kept[doubt.picture] is some(held) and held.outweighs(doubt) { continue }
+    kept[doubt.picture] = doubt
+  }
+
+  kept
+}
+
 // Notes on each doubted picture which page it may really be.
 pub fn note_on(edit pictures: [Picture], doubts: [Doubt]) {
   claim pictures.size == (old pictures).size
@@ -132,23 +161,15 @@ pub fn note_on(edit pictures: [Picture], doubts: [Doubt]) {
   // Just the doubted pictures change, and each gets the page of its weightiest doubt.
   claim every at, picture in pictures {
     if any doubt in doubts { doubt.picture == at } {
-      any best in doubts {
-        best.picture == at and picture.may_be == best.page and every other in doubts {
-          if other.picture == at {
-            (best.grounds.weight, best.page) >= (other.grounds.weight, other.page)
-          }
-        }
+      any doubt in doubts {
+        is_weightiest(doubt, at, doubts) and picture.may_be == doubt.page
       }
     } else {
       picture.may_be == (old pictures)[at].may_be
     }
   }
 
-  var weightiest = Map<Size, Doubt>()
-  for doubt in doubts {
-    if weightiest.get(doubt.picture) is some(held) and held.outweighs(doubt) { continue }
-    weightiest[doubt.picture] = doubt
+  for at, choice in weightiest(pictures.size, doubts) {
+    if choice is some(doubt) { pictures[at].may_be = doubt.page }
   }
-
-  for at, doubt in weightiest { pictures[at].may_be = doubt.page }
 }

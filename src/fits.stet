@@ -80,6 +80,12 @@ pub fn Fitting.suspects(self, page: Size) -> List<Size> {
       and doubts.is_suspect(@pictures[at], page, @slots, @shots)
   }
 
+  claim if @slots[page].is_wanted {
+    every finding in runs.best_of(@findings[page]) {
+      every at in @suspects_in(finding) { result.has(at) }
+    }
+  }
+
   // A page that isn't wanted but was shot later has its place in a gap, but is no cause for doubt.
   if not @slots[page].is_wanted { return [] }
   runs.best_of(@findings[page]).flat_map(finding => @suspects_in(finding))
@@ -139,7 +145,7 @@ pub fn Fitting.doubts(self, grounds: Grounds) -> List<Doubt> {
   }
 
   claim grounds is :stray or every page in 0..@slots.size {
-    every at in @suspects(page) { doubts.has_doubt(result, at, page) }
+    @suspects(page) returns _ and every at in @suspects(page) { doubts.has_doubt(result, at, page) }
   }
 
   var found = List<Doubt>()
@@ -156,8 +162,8 @@ pub data Clue { visit: Size, trace: Trace, suspects: List<Size> }
 
 // Returns the best explanation of a wanted page that the visit missed.
 pub fn Fitting.clue(self, page: Size) -> Clue? {
-  claim if result is some(clue) {
-    every at in clue.suspects { @suspects(page).has(at) }
+  claim if result is some(clue) and @suspects(page) returns named {
+    every at in clue.suspects { named.has(at) }
   }
 
   if not @slots[page].is_wanted { return none }

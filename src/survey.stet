@@ -223,7 +223,7 @@ fn examine(book: Book, files: [File]) -> Evidence {
   var found = pictures.identify(book, files)
   explanation = causes.explain(book.pages, found)
   doubts.note_on(edit found, explanation.doubts)
-  prove every at, picture in found {
+  prove every picture in found {
     if picture.may_be is not none { could_be_doubted(picture.path, picture.visit, book, files) }
   } by {
     prove every doubt in explanation.doubts {

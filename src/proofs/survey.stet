@@ -53,6 +53,12 @@ proof fn doubt_shows_in_names(
     }
   }
 
+  prove every picture in named {
+    if picture.subject is :page(own) and picture.shot is some(shot) {
+      shows(picture.visit, shot, own, book, files)
+    }
+  }
+
   prove every own, taken in shots {
     every shot in taken { shows(visit, shot, own, book, files) }
   }
