@@ -23,19 +23,24 @@ pub spec fn is_placeable(picture: Picture, book: Book) -> Bool {
     and not book.is_marked(page)
 }
 
-// A name that isn't in doubt counts for more than a format that's checked.
-spec fn trust(picture: Picture) -> Int { 2 * Int(picture.may_be is none) + Int(picture.is_checked) }
+// The order of preference. A name that isn't in doubt comes first, then a checked format, the later
+// visit, the higher shot number, the larger file and the path that sorts last.
+pub spec fn is_as_good(picture: Picture, other: Picture) -> Bool {
+  if (picture.may_be is none) != (other.may_be is none) { return picture.may_be is none }
+  if picture.is_checked != other.is_checked { return picture.is_checked }
+  (picture.visit, (picture.shot else -1), picture.size, picture.path)
+    >= (other.visit, (other.shot else -1), other.size, other.path)
+}
 
 pub fn usable_page(picture: Picture) -> Size? {
   if picture.flaw is none and picture.subject is :page(page) { page } else { none }
 }
 
-// A name that's beyond doubt wins, then a format that's checked, the later visit, the later shot
-// and the larger file.
 fn is_better(picture: Picture, other: Picture) -> Bool {
   if (picture.may_be is none) != (other.may_be is none) { return picture.may_be is none }
   if picture.is_checked != other.is_checked { return picture.is_checked }
-  (picture.visit, picture.order(), picture.size) > (other.visit, other.order(), other.size)
+  (picture.visit, picture.order(), picture.size, picture.path[..])
+    > (other.visit, other.order(), other.size, other.path[..])
 }
 
 // Returns the best usable picture of each page.
@@ -47,15 +52,7 @@ fn choose(page_count: Size, pictures: [Picture]) -> List<Size?> {
 
   claim every picture in pictures {
     if usable_page(picture) is some(page) {
-      page < page_count and result[page] is some(at) and not is_better(picture, pictures[at])
-    }
-  }
-
-  claim every page, choice in result {
-    if choice is some(at) {
-      every later in at + 1..pictures.size {
-        if can_stand_for(pictures[later], page) { is_better(pictures[at], pictures[later]) }
-      }
+      page < page_count and result[page] is some(at) and is_as_good(pictures[at], picture)
     }
   }
 
@@ -111,52 +108,12 @@ pub fn place(book: Book, pictures: [Picture]) -> Placement {
     if book.is_marked(at) { result.chosen[at] is none }
   }
 
-  // Any other page that has such pictures gets one, so a bad retake never costs it a good shot. It
-  // gets the latest of the most trusted ones, by visit and then by shot, and the largest file of
-  // that shot.
+  // Any other page that has such pictures gets the best, so a bad retake never costs it a good
+  // shot.
   claim every page, choice in result.chosen {
     every picture in pictures {
       if can_stand_for(picture, page) and not book.is_marked(page) {
-        choice is some(at)
-          and trust(pictures[at]) >= trust(picture)
-          and (trust(pictures[at]) > trust(picture)
-            or (pictures[at].visit, pictures[at].order(), pictures[at].size)
-              >= (picture.visit, picture.order(), picture.size))
-      }
-    }
-  }
-
-  // Of those that tie, it gets the last in the list.
-  claim every page, choice in result.chosen {
-    if choice is some(at) {
-      every later in at + 1..pictures.size {
-        if can_stand_for(pictures[later], page) {
-          trust(pictures[later]) != trust(pictures[at])
-            or pictures[later].visit != pictures[at].visit
-            or pictures[later].order() != pictures[at].order()
-            or pictures[later].size != pictures[at].size
-        }
-      }
-    }
-  }
-
-  // A file that may be broken is never placed while its page has one that's known to be good.
-  claim every page, choice in result.chosen {
-    if choice is some(at) and not pictures[at].is_checked {
-      not any picture in pictures {
-        can_stand_for(picture, page) and picture.is_checked and picture.may_be is none
-      }
-    }
-  }
-
-  // An old picture never beats a retake that's as trustworthy, whatever the camera's numbers were.
-  claim every page, choice in result.chosen {
-    every picture in pictures {
-      if choice is some(at)
-          and can_stand_for(picture, page)
-          and picture.visit > pictures[at].visit {
-        (picture.may_be is not none and pictures[at].may_be is none)
-          or (not picture.is_checked and pictures[at].is_checked)
+        choice is some(at) and is_as_good(pictures[at], picture)
       }
     }
   }

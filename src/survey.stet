@@ -236,15 +236,6 @@ fn examine(book: Book, files: [File]) -> Evidence {
   Evidence { pictures: found, reasons: explanation.reasons }
 }
 
-// A name that isn't in doubt comes first, then a checked format, the visit, the shot number, the
-// size and the path.
-spec fn is_as_good(picture: Picture, other: Picture) -> Bool {
-  if (picture.may_be is none) != (other.may_be is none) { return picture.may_be is none }
-  if picture.is_checked != other.is_checked { return picture.is_checked }
-  (picture.visit, (picture.shot else -1), picture.size, picture.path)
-    >= (other.visit, (other.shot else -1), other.size, other.path)
-}
-
 // The row has the best of the page's usable pictures, and only lacks a file if there are none.
 spec fn has_best(row: Row, page: Int, found: [Picture]) -> Bool {
   opaque
@@ -257,7 +248,7 @@ spec fn has_best(row: Row, page: Int, found: [Picture]) -> Bool {
       and row.shot == best.shot
       and placement.can_stand_for(best, page)
       and every picture in found {
-        if placement.can_stand_for(picture, page) { is_as_good(best, picture) }
+        if placement.can_stand_for(picture, page) { placement.is_as_good(best, picture) }
       }
   }
 }
