@@ -1,4 +1,5 @@
-// Surveys one notebook, and puts the findings in words.
+// Surveys one notebook: examines its files, places the pictures, and makes a row for each page and
+// each other file.
 part proofs/survey
 
 import csv
@@ -7,7 +8,8 @@ import ./causes { Reason }
 import ./doubts { Doubt }
 import ./labels { Label }
 import ./names { Naming }
-import ./pictures { File, Flaw, Picture }
+import ./notes
+import ./pictures { File, Picture }
 import ./placement { Placement }
 import ./runs
 import ./visits
@@ -38,45 +40,23 @@ spec fn Survey.rows_with(self, path: Str) -> Int {
   @order.count(row => row.file == path) + @set_aside.count(row => row.file == path)
 }
 
-fn describe_flaw(flaw: Flaw) -> Text {
-  match flaw {
-    :empty => "empty"
-    :being_written => "still being written"
-    :damaged(damage) => damage.message
-    :unreadable(:denied) => "unreadable: access is denied"
-    :unreadable(:link) => "a link, which isn't followed"
-    :unreadable(:not_file) => "not a regular file"
-    :unreadable(:missing) => "removed during the survey"
-    :unreadable(_) => "unreadable: the disk failed to read it"
-  }
-}
-
-const mark_note = "marked for rescan"
-
-// Everything that's wrong or odd about a picture, which explains why it has its status.
-fn remarks(book: Book, picture: Picture) -> List<Text> {
-  var found = List<Text>()
-  match picture.subject {
-    :page(at) => if book.pages[at].is_lost { found.push("the catalog records this leaf as lost") }
-    :unknown(mismatch) => found.push(mismatch.message)
-  }
-
-  if picture.flaw is some(flaw) {
-    found.push(describe_flaw(flaw))
-  } else if picture.subject is :page(at) and book.is_marked(at) {
-    found.push(mark_note)
-  }
-
-  if picture.may_be is some(at) { found.push("may be {book.pages[at].label}") }
-  if picture.could_mean is some(at) { found.push("label could also mean {book.pages[at].label}") }
-  found
-}
-
-fn picture_row(book: Book, picture: Picture, status: Status, notes: List<Text> = []) -> Row {
+fn picture_row(book: Book, picture: Picture, status: Status, take note: Text) -> Row {
   page = if picture.subject is :page(at) { some(book.pages[at].label) } else { none }
-  var words = notes + remarks(book, picture)
-  if not picture.is_checked and status is not :unplaced { words.push("not checked for damage") }
-  Row { status, page, file: picture.path, shot: picture.shot, note: words.join("; ") }
+  Row { status, page, file: picture.path, shot: picture.shot, note }
+}
+
+fn placed_row(book: Book, picture: Picture, last: Picture) -> Row {
+  picture_row(book, picture, :placed, notes.on_placed(book, picture, last))
+}
+
+fn alternate_row(book: Book, picture: Picture, found: [Picture], placed: Placement) -> Row {
+  :page(page) = picture.subject else panic("an alternate is named for a page")
+  used = placed.chosen[page] else panic("an alternate's page has a picture")
+  picture_row(book, picture, :alternate, notes.on_alternate(book, picture, page, found[used]))
+}
+
+fn unplaced_row(book: Book, picture: Picture) -> Row {
+  picture_row(book, picture, :unplaced, notes.on_unplaced(book, picture))
 }
 
 // Returns the position of the last picture that's named for each page, whether or not it's usable.
@@ -98,43 +78,6 @@ fn last_pictures(page_count: Size, found: [Picture]) -> List<Size?> {
   }
 
   last
-}
-
-spec fn names_retake(note: Str, path: Str) -> Bool {
-  opaque
-  note.starts_with("retake ")
-    and note[7..].starts_with(path)
-    and note[7 + path.size..].starts_with(" not used")
-}
-
-// `last` is the last picture that's named for the same page.
-fn placed_row(book: Book, picture: Picture, last: Picture) -> Row {
-  claim if last.visit > picture.visit { names_retake(result.note, last.path) }
-
-  if last.visit <= picture.visit { return picture_row(book, picture, :placed) }
-  picture_row(book, picture, :placed, ["retake {last.path} not used"])
-}
-
-fn alternate_row(book: Book, picture: Picture, order: [Row]) -> Row {
-  :page(at) = picture.subject else panic("an alternate is named for a page")
-  label = book.pages[at].label
-  placed = order[at].file else panic("an alternate's page has a picture")
-  picture_row(book, picture, :alternate, ["repeats {label}, for which {placed} is used"])
-}
-
-// `reason` is none if the page has pictures.
-fn fetch_note(reason: Reason?, found: [Picture], visit_names: Map<Size, Text>) -> Text {
-  known = reason else return "none of its pictures is usable"
-  note = match known.cause {
-    :passed_over(skip, shot) =>
-      "{skip.message}: shot {shot + 1} follows straight on from shot {shot}"
-    :file_missing(shot) => "file missing: it was due as shot {shot}"
-    :misnamed(shot, suspects) =>
-      "may be misnamed: it was due as shot {shot}, which is {found[suspects[0]].path}"
-    :unknown => return "no picture"
-  }
-
-  if visit_names.get(known.visit) is some(name) { "{note} (visit {name})" } else { note }
 }
 
 fn tally_visits(found: [Picture], placed: Placement, visit_names: Map<Size, Text>) -> List<Tally> {
@@ -265,7 +208,7 @@ spec fn notes_retake(row: Row, page: Int, found: [Picture]) -> Bool {
   row.file is none or any placed in found {
     row.file == placed.path and any last in found {
       is_of(last, page)
-        and (last.visit <= placed.visit or names_retake(row.note, last.path))
+        and (last.visit <= placed.visit or notes.names_retake(row.note, last.path))
         and every other in found {
           if is_of(other, page) {
             (other.visit, other.order(), other.path) <= (last.visit, last.order(), last.path)
@@ -337,12 +280,12 @@ fn tabulate(book: Book, evidence: Evidence) -> Survey {
 
     page = book.pages[at].label
     if not requested.has(at) { return Row { status: :lost, page } }
-    if book.is_marked(at) { return Row { status: :fetch, page, note: mark_note } }
-    Row { status: :fetch, page, note: fetch_note(evidence.reasons[at], found, visit_names) }
+    if book.is_marked(at) { return Row { status: :fetch, page, note: notes.marked } }
+    Row { status: :fetch, page, note: notes.on_request(evidence.reasons[at], found, visit_names) }
   })
 
-  alternates = placed.alternates.map(at => alternate_row(book, found[at], order))
-  unplaced = placed.unplaced.map(at => picture_row(book, found[at], :unplaced))
+  alternates = placed.alternates.map(at => alternate_row(book, found[at], found, placed))
+  unplaced = placed.unplaced.map(at => unplaced_row(book, found[at]))
   prove every path: Text {
     order.count(row => row.file == path) + (alternates + unplaced).count(row => row.file == path)
       == found.count(picture => picture.path == path)
@@ -445,7 +388,7 @@ pub fn of(book: Book, files: [File]) -> Survey {
       if row.file is some(path) and pictures.is_named_only_for(file.path, naming, book, page) {
         (any placed in files { placed.path == path and placed.visit >= file.visit })
           or any retake in files {
-            retake.visit >= file.visit and names_retake(row.note, retake.path)
+            retake.visit >= file.visit and notes.names_retake(row.note, retake.path)
           }
       }
     }
@@ -535,7 +478,7 @@ pub fn of(book: Book, files: [File]) -> Survey {
       if row.file is some(path) and pictures.is_named_only_for(file.path, naming, book, page) {
         (any placed in files { placed.path == path and placed.visit >= file.visit })
           or any retake in files {
-            retake.visit >= file.visit and names_retake(row.note, retake.path)
+            retake.visit >= file.visit and notes.names_retake(row.note, retake.path)
           }
       }
     }
@@ -590,7 +533,6 @@ pub proof fn marks_change_no_other_page(book: Book, other: Book, files: [File]) 
 
 // Lists files that belong to no notebook of the catalog.
 pub fn of_uncataloged(folder: Str, files: [File]) -> Survey {
-  note = "not in the folder of a cataloged notebook"
-  set_aside = files.map(file => Row { status: :unplaced, file: file.path, note })
+  set_aside = files.map(file => Row { status: :unplaced, file: file.path, note: notes.uncataloged })
   Survey { notebook: folder, order: [], set_aside }
 }

@@ -114,7 +114,7 @@ proof fn retake_shows_in_note(files: [File], found: [Picture], row: Row, page: I
   claim if row.file is some(path) {
     (any placed in files { placed.path == path and placed.visit >= file.visit })
       or any retake in files {
-        retake.visit >= file.visit and names_retake(row.note, retake.path)
+        retake.visit >= file.visit and notes.names_retake(row.note, retake.path)
       }
   }
 }
