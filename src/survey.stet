@@ -135,28 +135,12 @@ fn examine(book: Book, files: [File]) -> Evidence {
 // Places the pictures, and makes a row for each page and each other picture.
 fn tabulate(book: Book, evidence: Evidence) -> Survey {
   proved require are_sorted(evidence.pictures)
-  claim result.order.size == book.pages.size
-  claim every at, row in result.order { row.page == book.pages[at].label }
-  claim every at, row in result.order {
-    row.status
-      == if row.file is not none {
-        Status.placed
-      } else if book.pages[at].is_lost {
-        :lost
-      } else {
-        :fetch
-      }
-  }
-
-  claim every row in result.set_aside { row.status is :alternate | :unplaced }
+  claim has_pages_in_order(result, book) and has_right_statuses(result, book)
   claim every path: Text {
     result.rows_with(path) == evidence.pictures.count(picture => picture.path == path)
   }
 
-  claim every page, row in result.order {
-    if book.is_marked(page) { awaits_rescan(row) } else { has_best(row, page, evidence.pictures) }
-  }
-
+  claim every page, row in result.order { is_rightly_filled(row, page, book, evidence.pictures) }
   claim every page, row in result.order { notes_retake(row, page, evidence.pictures) }
   claim every row in result.set_aside {
     any picture in evidence.pictures { is_rightly_set_aside(row, picture, book) }
@@ -203,182 +187,32 @@ fn tabulate(book: Book, evidence: Evidence) -> Survey {
 
 // Says which file stands for each page of the book, and what becomes of the other pages and files.
 pub fn of(book: Book, files: [File]) -> Survey {
-  spec naming = pictures.naming_of(book, files)
-
-  // The reading order has the catalog's pages, in its order.
-  claim result.order.size == book.pages.size
-  claim every at, row in result.order { row.page == book.pages[at].label }
-
-  // A page without a picture is shown as lost if the catalog says so, and otherwise is requested.
-  claim every at, row in result.order {
-    row.status
-      == if row.file is not none {
-        Status.placed
-      } else if book.pages[at].is_lost {
-        :lost
-      } else {
-        :fetch
-      }
-  }
-
-  claim every row in result.set_aside { row.status is :alternate | :unplaced }
+  // The reading order has the catalog's pages, and a page without a picture is requested unless
+  // it's lost.
+  claim has_pages_in_order(result, book) and has_right_statuses(result, book)
 
   // Each file has just one row, and no row has a file that wasn't found.
   claim every path: Text {
     result.rows_with(path) == files.count(file => file.path == path)
   }
 
-  // No file is left out.
-  claim every file in files {
-    (any row in result.order { row.file == file.path })
-      or any row in result.set_aside { row.file == file.path }
-  }
-
-  // Every file in the reading order was found to be readable and nonempty, and is named for its
-  // page.
+  // Each page gets the best of its usable pictures unless it's marked, and names any retake that
+  // isn't used.
   claim every page, row in result.order {
-    if row.file is some(path) {
-      pictures.is_named_for(path, naming, book, page)
-        and any file in files { file.path == path and file.flaw is none }
-    }
+    is_rightly_filled(row, page, book, examine(book, files).pictures)
   }
 
-  // A marked page gets no picture. Any other that has a usable picture gets the best one.
-  claim every page, row in result.order {
-    if book.is_marked(page) {
-      awaits_rescan(row)
-    } else {
-      has_best(row, page, examine(book, files).pictures)
-    }
-  }
-
-  // The same from the side of a good file: its page is only requested if it's marked. Unless
-  // there's cause to doubt it, it never gives way to an unchecked picture if it's checked, or to an
-  // earlier visit, an earlier shot or a smaller copy of its own kind.
-  claim every page, row in result.order {
-    every file in files {
-      if file.flaw is none
-          and pictures.is_named_only_for(file.path, naming, book, page)
-          and not book.is_marked(page) {
-        row.file is some(path)
-          and (could_be_doubted(file.path, file.visit, book, files) or any placed in files {
-            placed.path == path
-              and merit(path, placed.visit, placed.size, naming)
-                >= merit(file.path, file.visit, file.size, naming)
-          })
-      }
-    }
-  }
-
-  // A page that keeps an earlier visit's picture names its last retake.
   claim every page, row in result.order { notes_retake(row, page, examine(book, files).pictures) }
 
-  // The same from the side of a retake, good or bad: it's never passed over in silence.
-  claim every page, row in result.order {
-    every file in files {
-      if row.file is some(path) and pictures.is_named_only_for(file.path, naming, book, page) {
-        (any placed in files { placed.path == path and placed.visit >= file.visit })
-          or any retake in files {
-            retake.visit >= file.visit and notes.names_retake(row.note, retake.path)
-          }
-      }
-    }
-  }
-
-  // An alternate is readable and named for a page that isn't marked. An unplaced file is flawed, or
-  // has no one page that isn't marked.
-  claim every row in result.set_aside {
-    any file in files {
-      row.file == file.path
-        and if row.status is :alternate {
-          file.flaw is none and any page in 0..book.pages.size {
-            pictures.is_named_for(file.path, naming, book, page) and not book.is_marked(page)
-          }
-        } else {
-          file.flaw is not none or not any page in 0..book.pages.size {
-            pictures.is_named_only_for(file.path, naming, book, page) and not book.is_marked(page)
-          }
-        }
-    }
-  }
+  // The rest is from the side of the files, and doesn't depend on how they were examined.
+  claim every page, row in result.order { has_only_a_good_file(row, page, book, files) }
+  claim every page, row in result.order { passes_over_no_better_file(row, page, book, files) }
+  claim every page, row in result.order { hides_no_retake(row, page, book, files) }
+  claim every row in result.set_aside { is_set_aside_for_cause(row, book, files) }
 
   evidence = examine(book, files)
-  spec found = evidence.pictures
-
-  prove every picture in found {
-    any file in files { picture.is_from(file) }
-  }
-
-  prove every path: Text {
-    found.count(picture => picture.path == path) == files.count(file => file.path == path)
-  } by {
-    permutation_count_of(found.map(picture => picture.path), files.map(file => file.path), path)
-  }
-
   survey = tabulate(book, evidence)
-  prove every file in files {
-    (any row in survey.order { row.file == file.path })
-      or any row in survey.set_aside { row.file == file.path }
-  } by {
-    prove files.count(other => other.path == file.path) > 0
-  }
-
-  prove every picture in found {
-    if picture.subject is :page(page) {
-      pictures.is_named_for(picture.path, naming, book, page)
-        and merit(picture.path, picture.visit, picture.size, naming)
-          == (picture.is_checked, picture.visit, picture.shot else -1, picture.size)
-    }
-  }
-
-  prove every picture in found {
-    every page in 0..book.pages.size {
-      if pictures.is_named_only_for(picture.path, naming, book, page) {
-        picture.subject is :page(own) and own == page
-      }
-    }
-  }
-
-  prove every page, row in survey.order {
-    every file in files {
-      if file.flaw is none
-          and pictures.is_named_only_for(file.path, naming, book, page)
-          and not book.is_marked(page) {
-        row.file is some(path)
-          and (could_be_doubted(file.path, file.visit, book, files) or any placed in files {
-            placed.path == path
-              and merit(path, placed.visit, placed.size, naming)
-                >= merit(file.path, file.visit, file.size, naming)
-          })
-      }
-    }
-  } by {
-    if file.flaw is none
-        and pictures.is_named_only_for(file.path, naming, book, page)
-        and not book.is_marked(page) {
-      prove any picture in found {
-        picture.is_from(file) and placement.can_stand_for(picture, page)
-      }
-
-      prove has_best(row, page, found)
-    }
-  }
-
-  prove every page, row in survey.order {
-    every file in files {
-      if row.file is some(path) and pictures.is_named_only_for(file.path, naming, book, page) {
-        (any placed in files { placed.path == path and placed.visit >= file.visit })
-          or any retake in files {
-            retake.visit >= file.visit and notes.names_retake(row.note, retake.path)
-          }
-      }
-    }
-  } by {
-    if pictures.is_named_only_for(file.path, naming, book, page) {
-      retake_shows_in_note(files, found, row, page, file)
-    }
-  }
-
+  proof holds_for_the_files(survey, book, files, evidence.pictures)
   survey
 }
 

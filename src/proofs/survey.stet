@@ -1,5 +1,18 @@
 part of survey
 
+// Each file has a picture and each picture a file, and the pictures agree with their names.
+spec fn are_pictures_of(found: [Picture], book: Book, files: [File]) -> Bool {
+  (every picture in found {
+    pictures.agrees_with_name(picture, pictures.naming_of(book, files), book)
+  })
+    and (every picture in found {
+      any file in files { picture.is_from(file) }
+    })
+    and every file in files {
+      any picture in found { picture.is_from(file) }
+    }
+}
+
 // Restates what any doubt needs in terms of just the files' names. `fitted` is the pages as the
 // fit that found it took them.
 proof fn doubt_shows_in_names(
@@ -15,14 +28,7 @@ proof fn doubt_shows_in_names(
   spec page = doubt.page
 
   require at < named.size
-  require every picture in named { pictures.agrees_with_name(picture, naming, book) }
-  require every picture in named {
-    any file in files { picture.is_from(file) }
-  }
-
-  require every file in files {
-    any picture in named { picture.is_from(file) }
-  }
+  require are_pictures_of(named, book, files)
 
   require shots.size == book.pages.size
   require every own, taken in shots {
@@ -76,17 +82,9 @@ proof fn doubt_shows_in_names(
 
 // The same goes for a doubt from either fit of the picture's visit.
 proof fn doubt_shows_in_visit(book: Book, files: [File], named: [Picture], doubt: Doubt) {
-  spec naming = pictures.naming_of(book, files)
   spec at = doubt.picture
 
-  require every picture in named { pictures.agrees_with_name(picture, naming, book) }
-  require every picture in named {
-    any file in files { picture.is_from(file) }
-  }
-
-  require every file in files {
-    any picture in named { picture.is_from(file) }
-  }
+  require are_pictures_of(named, book, files)
 
   require at < named.size and doubt.is_founded(book.pages, named)
 
@@ -102,21 +100,67 @@ proof fn doubt_shows_in_visit(book: Book, files: [File], named: [Picture], doubt
   }
 }
 
-// Restates what a row says of its page's retakes in terms of the files.
-proof fn retake_shows_in_note(files: [File], found: [Picture], row: Row, page: Int, file: File) {
+// Restates what a page's row says of its pictures in terms of the files.
+proof fn row_holds_for_the_files(row: Row, page: Int, book: Book, files: [File], found: [Picture]) {
+  spec naming = pictures.naming_of(book, files)
+
+  require are_pictures_of(found, book, files)
   require every picture in found {
-    any other in files { picture.is_from(other) }
+    picture.may_be is none or could_be_doubted(picture.path, picture.visit, book, files)
   }
 
-  require any picture in found { picture.is_from(file) and is_of(picture, page) }
-  require notes_retake(row, page, found)
+  require is_rightly_filled(row, page, book, found) and notes_retake(row, page, found)
 
-  claim if row.file is some(path) {
-    (any placed in files { placed.path == path and placed.visit >= file.visit })
-      or any retake in files {
-        retake.visit >= file.visit and notes.names_retake(row.note, retake.path)
-      }
+  claim has_only_a_good_file(row, page, book, files)
+  claim passes_over_no_better_file(row, page, book, files)
+  claim hides_no_retake(row, page, book, files)
+
+  prove every picture in found {
+    if is_of(picture, page) {
+      pictures.is_named_for(picture.path, naming, book, page)
+        and merit(picture.path, picture.visit, picture.size, naming)
+          == (picture.is_checked, picture.visit, picture.shot else -1, picture.size)
+    }
   }
+
+  prove every file in files {
+    if pictures.is_named_only_for(file.path, naming, book, page) {
+      any picture in found { picture.is_from(file) and is_of(picture, page) }
+    }
+  }
+}
+
+// Restates what a survey says of its pictures in terms of the files.
+proof fn holds_for_the_files(survey: Survey, book: Book, files: [File], found: [Picture]) {
+  require are_pictures_of(found, book, files)
+  require is_permutation(found.map(picture => picture.path), files.map(file => file.path))
+  require every picture in found {
+    picture.may_be is none or could_be_doubted(picture.path, picture.visit, book, files)
+  }
+
+  require every page, row in survey.order {
+    is_rightly_filled(row, page, book, found) and notes_retake(row, page, found)
+  }
+
+  require every row in survey.set_aside {
+    any picture in found { is_rightly_set_aside(row, picture, book) }
+  }
+
+  claim every path: Text {
+    found.count(picture => picture.path == path) == files.count(file => file.path == path)
+  } by {
+    permutation_count_of(found.map(picture => picture.path), files.map(file => file.path), path)
+  }
+
+  claim every page, row in survey.order {
+    has_only_a_good_file(row, page, book, files)
+      and passes_over_no_better_file(row, page, book, files)
+      and hides_no_retake(row, page, book, files)
+  } by {
+    row_holds_for_the_files(row, page, book, files, found)
+  }
+
+  claim every row in survey.set_aside { is_set_aside_for_cause(row, book, files) }
 }
 
 // The picture at `at` is among the first `done`, and has this path.

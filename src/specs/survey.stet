@@ -6,6 +6,26 @@ spec fn Survey.rows_with(self, path: Str) -> Int {
   @order.count(row => row.file == path) + @set_aside.count(row => row.file == path)
 }
 
+spec fn has_pages_in_order(survey: Survey, book: Book) -> Bool {
+  survey.order.size == book.pages.size
+    and every at, row in survey.order { row.page == book.pages[at].label }
+}
+
+// A page without a picture is shown as lost if the catalog says so, and otherwise is requested.
+spec fn has_right_statuses(survey: Survey, book: Book) -> Bool {
+  (every at, row in survey.order {
+    at < book.pages.size
+      and row.status
+        == if row.file is not none {
+          Status.placed
+        } else if book.pages[at].is_lost {
+          :lost
+        } else {
+          :fetch
+        }
+  }) and every row in survey.set_aside { row.status is :alternate | :unplaced }
+}
+
 spec fn is_of(picture: Picture, page: Int) -> Bool { picture.subject is :page(own) and own == page }
 
 spec fn are_sorted(found: [Picture]) -> Bool {
@@ -37,6 +57,12 @@ spec fn has_best(row: Row, page: Int, found: [Picture]) -> Bool {
 // The row has no picture, and a request gives the mark as its reason.
 spec fn awaits_rescan(row: Row) -> Bool {
   row.file is none and (row.status is not :fetch or row.note == "marked for rescan")
+}
+
+// A marked page gets no picture. Any other that has a usable picture gets the best one.
+spec fn is_rightly_filled(row: Row, page: Int, book: Book, found: [Picture]) -> Bool {
+  0 <= page < book.pages.size
+    and if book.is_marked(page) { awaits_rescan(row) } else { has_best(row, page, found) }
 }
 
 // If the page has a picture from a later visit than the one that's placed, its note begins by
@@ -109,6 +135,63 @@ spec fn could_be_doubted(path: Str, visit: Size, book: Book, files: [File]) -> B
 // What decides between two files if neither is in doubt.
 spec fn merit(path: Str, visit: Size, size: Size, naming: Naming) -> (Bool, Size, Int, Size) {
   (pictures.has_checked_format(path), visit, pictures.shot_of(path, naming) else -1, size)
+}
+
+// Any file in a page's row was found to be readable and nonempty, and is named for that page.
+spec fn has_only_a_good_file(row: Row, page: Int, book: Book, files: [File]) -> Bool {
+  path = row.file else return true
+  pictures.is_named_for(path, pictures.naming_of(book, files), book, page)
+    and any file in files { file.path == path and file.flaw is none }
+}
+
+// A good file's page is only requested if it's marked. Unless there's cause to doubt the file, it
+// never gives way to an unchecked picture if it's checked, or to an earlier visit, an earlier shot
+// or a smaller copy of its own kind.
+spec fn passes_over_no_better_file(row: Row, page: Int, book: Book, files: [File]) -> Bool {
+  naming = pictures.naming_of(book, files)
+  every file in files {
+    if file.flaw is none
+        and pictures.is_named_only_for(file.path, naming, book, page)
+        and not book.is_marked(page) {
+      row.file is some(path)
+        and (could_be_doubted(file.path, file.visit, book, files) or any placed in files {
+          placed.path == path
+            and merit(path, placed.visit, placed.size, naming)
+              >= merit(file.path, file.visit, file.size, naming)
+        })
+    }
+  }
+}
+
+// A later visit's file, good or bad, is never passed over in silence.
+spec fn hides_no_retake(row: Row, page: Int, book: Book, files: [File]) -> Bool {
+  path = row.file else return true
+  every file in files {
+    if pictures.is_named_only_for(file.path, pictures.naming_of(book, files), book, page) {
+      (any placed in files { placed.path == path and placed.visit >= file.visit })
+        or any retake in files {
+          retake.visit >= file.visit and notes.names_retake(row.note, retake.path)
+        }
+    }
+  }
+}
+
+// An alternate is readable and named for a page that isn't marked. An unplaced file is flawed, or
+// has no one page that isn't marked.
+spec fn is_set_aside_for_cause(row: Row, book: Book, files: [File]) -> Bool {
+  naming = pictures.naming_of(book, files)
+  any file in files {
+    row.file == file.path
+      and if row.status is :alternate {
+        file.flaw is none and any page in 0..book.pages.size {
+          pictures.is_named_for(file.path, naming, book, page) and not book.is_marked(page)
+        }
+      } else {
+        file.flaw is not none or not any page in 0..book.pages.size {
+          pictures.is_named_only_for(file.path, naming, book, page) and not book.is_marked(page)
+        }
+      }
+  }
 }
 
 // From the catalog's text to the survey: a leaf that it records as lost is never requested, and no
