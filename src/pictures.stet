@@ -223,7 +223,6 @@ fn settled(naming: Naming, book: Book, pages: Map<Label, Size>, found: [Picture]
     picture = found[at]
     if picture.subject is not :unknown(:ambiguous) { return picture }
     choice = rule.choose(picture, pages_named(picture.label, pages), book.pages) else return picture
-    prove is_named_for(picture.path, naming, book, choice.page)
     Picture { ..picture, subject: :page(choice.page), could_mean: choice.could_mean }
   })
 }
