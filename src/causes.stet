@@ -90,6 +90,15 @@ fn first_strays(page_count: Size, found: [Doubt]) -> List<Size?> {
   first
 }
 
+// Each page's clue only names pictures that may be that page.
+spec fn name_only_doubted(clues: [Clue?], found: [Doubt]) -> Bool {
+  every page, clue in clues {
+    if clue is some(known) {
+      every at in known.suspects { doubts.has_doubt(found, at, page) }
+    }
+  }
+}
+
 // `reasons` has an item for each page. A page only has a reason if no picture is named for it, but
 // a doubt outlasts a rescan.
 pub data Explanation { reasons: List<Reason?>, doubts: List<Doubt> }
@@ -114,6 +123,8 @@ pub fn explain(pages: [Page], pictures: [Picture]) -> Explanation {
 
   var found = List<Doubt>(), clues = List<Clue?>.filled(pages.size, none)
   for visit in Set.of(pictures.map(picture => picture.visit)) {
+    invariant name_only_doubted(clues, found)
+
     var fitting = Fitting(runs.whole_book(pages), pictures, visit)
     found.append(fitting.doubts(:stray))
     found.append(fitting.doubts(:first_fit))
@@ -126,6 +137,8 @@ pub fn explain(pages: [Page], pictures: [Picture]) -> Explanation {
     }
 
     for page in 0..pages.size {
+      invariant name_only_doubted(clues, found)
+
       if not has_picture[page] and clues[page] is none { clues[page] = fitting.clue(page) }
     }
   }

@@ -119,16 +119,7 @@ fn examine(book: Book, files: [File]) -> Evidence {
   var found = pictures.identify(book, files)
   explanation = causes.explain(book.pages, found)
   doubts.note_on(edit found, explanation.doubts)
-  prove every picture in found {
-    if picture.may_be is not none { could_be_doubted(picture.path, picture.visit, book, files) }
-  } by {
-    prove every doubt in explanation.doubts {
-      could_be_doubted(named[doubt.picture].path, named[doubt.picture].visit, book, files)
-    } by {
-      doubt_shows_in_visit(book, files, named, doubt)
-    }
-  }
-
+  proof all_doubts_show_in_names(book, files, named, explanation.doubts)
   Evidence { pictures: found, reasons: explanation.reasons }
 }
 

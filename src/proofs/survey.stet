@@ -13,7 +13,7 @@ spec fn are_pictures_of(found: [Picture], book: Book, files: [File]) -> Bool {
     }
 }
 
-// Restates what any doubt needs in terms of just the files' names. `fitted` is the pages as the
+// Restates what any doubt needs in terms of just the files' names. `fitted` is the slots as the
 // fit that found it took them.
 proof fn doubt_shows_in_names(
   book: Book,
@@ -80,22 +80,24 @@ proof fn doubt_shows_in_names(
   }
 }
 
-// The same goes for a doubt from either fit of the picture's visit.
-proof fn doubt_shows_in_visit(book: Book, files: [File], named: [Picture], doubt: Doubt) {
-  spec at = doubt.picture
-
+// The same goes for every doubt, from either fit of its picture's visit.
+proof fn all_doubts_show_in_names(book: Book, files: [File], named: [Picture], raised: [Doubt]) {
   require are_pictures_of(named, book, files)
+  require every doubt in raised { doubt.is_founded(book.pages, named) }
 
-  require at < named.size and doubt.is_founded(book.pages, named)
-
-  claim could_be_doubted(named[at].path, named[at].visit, book, files)
-
-  if runs.shots_by_page(book.pages.size, named, named[at].visit) returns shots
-      and runs.still_to_fetch(book.pages, named, named[at].visit) returns listed {
-    if doubt.grounds is :second_fit {
-      doubt_shows_in_names(book, files, named, listed, shots, doubt)
-    } else {
-      doubt_shows_in_names(book, files, named, runs.whole_book(book.pages), shots, doubt)
+  claim every doubt in raised {
+    doubt.picture < named.size
+      and could_be_doubted(named[doubt.picture].path, named[doubt.picture].visit, book, files)
+  } by {
+    prove doubt.picture < named.size
+    spec visit = named[doubt.picture].visit
+    if runs.shots_by_page(book.pages.size, named, visit) returns shots
+        and runs.still_to_fetch(book.pages, named, visit) returns listed {
+      if doubt.grounds is :second_fit {
+        doubt_shows_in_names(book, files, named, listed, shots, doubt)
+      } else {
+        doubt_shows_in_names(book, files, named, runs.whole_book(book.pages), shots, doubt)
+      }
     }
   }
 }
