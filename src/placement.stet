@@ -36,6 +36,7 @@ pub fn usable_page(picture: Picture) -> Size? {
   if picture.flaw is none and picture.subject is :page(page) { page } else { none }
 }
 
+// The claims check this against is_as_good, so keep the two apart.
 fn is_better(picture: Picture, other: Picture) -> Bool {
   if (picture.may_be is none) != (other.may_be is none) { return picture.may_be is none }
   if picture.is_checked != other.is_checked { return picture.is_checked }
