@@ -137,8 +137,6 @@ pub fn explain(pages: [Page], pictures: [Picture]) -> Explanation {
     }
 
     for page in 0..pages.size {
-      invariant name_only_doubted(clues, found)
-
       if not has_picture[page] and clues[page] is none { clues[page] = fitting.clue(page) }
     }
   }

@@ -89,7 +89,6 @@ proof fn all_doubts_show_in_names(book: Book, files: [File], named: [Picture], r
     doubt.picture < named.size
       and could_be_doubted(named[doubt.picture].path, named[doubt.picture].visit, book, files)
   } by {
-    prove doubt.picture < named.size
     spec visit = named[doubt.picture].visit
     if runs.shots_by_page(book.pages.size, named, visit) returns shots
         and runs.still_to_fetch(book.pages, named, visit) returns listed {
